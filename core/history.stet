@@ -1,0 +1,33 @@
+// The successive values of one property of an item, and which of them a reader knows.
+
+// Each recorded change has the next number, starting at 1. Revision 0 is the empty workspace.
+pub type Revision = Int where it >= 0
+
+pub data Entry<Reader: Owned, T: Owned> { revision: Revision, author: Reader, value: T }
+
+// The entries are in the order that they were written.
+pub type History<Reader: Key + Copy + Owned, T: Owned> {
+  pub readonly entries: List<Entry<Reader, T>>,
+} where entries.size > 0
+
+pub fn History.new(take first: Entry<Reader, T>) -> History<Reader, T> {
+  History { entries: [first] }
+}
+
+pub fn History.push(edit self, take entry: Entry<Reader, T>) { @entries.push(entry) }
+
+pub fn History.current(self) -> read Entry<Reader, T> { @entries[@entries.size - 1] }
+
+// Returns the position of the newest entry that a reader wrote or was shown, given that they last
+// looked at the revision `mark`.
+pub fn History.known(self, reader: Reader, mark: Revision) -> Int? {
+  claim if result is some(at) {
+    0 <= at < @entries.size and (@entries[at].revision <= mark or @entries[at].author == reader)
+  }
+
+  claim every at, entry in @entries {
+    if entry.revision <= mark or entry.author == reader { result is some(newest) and at <= newest }
+  }
+
+  @entries.find_last_where(entry => entry.revision <= mark or entry.author == reader)
+}
