@@ -1,0 +1,76 @@
+// One item's past, and what a reader knows of it.
+//
+// The value and the parent have separate histories, so that a reader who changes one of them still
+// hears about someone else's change to the other.
+import ./history { Entry, History, Revision }
+
+// The number that stands for an item inside the package.
+pub type Slot = Size
+
+// When a change was made, and by whom.
+pub data Stamp<Reader: Owned> { revision: Revision, author: Reader }
+
+// An item as it stood at some time.
+pub data View<Value: Owned> { parent: Slot, value: read Value }
+
+// A removal is a value of none. A removed item keeps its parent, which is where it's counted.
+pub data Item<Reader: Key + Copy + Owned, Value: Equal + Copy + Owned> {
+  values: History<Reader, Value?>,
+  parents: History<Reader, Slot>,
+}
+
+fn entry<Reader: Copy + Owned, T: Owned>(stamp: Stamp<Reader>, take value: T) -> Entry<Reader, T> {
+  Entry { revision: stamp.revision, author: stamp.author, value }
+}
+
+pub fn Item.new(stamp: Stamp<Reader>, parent: Slot, take value: Value) -> Item<Reader, Value> {
+  Item {
+    values: History.new(entry(stamp, some(value))),
+    parents: History.new(entry(stamp, parent)),
+  }
+}
+
+// Brings back an item that was removed.
+pub fn Item.restore(edit self, stamp: Stamp<Reader>, parent: Slot, take value: Value) {
+  @values.push(entry(stamp, some(value)))
+  @parents.push(entry(stamp, parent))
+}
+
+pub fn Item.update(edit self, stamp: Stamp<Reader>, author_mark: Revision, take value: Value) {
+  // Someone who edits an item that's new to them has found it, so they know where it is too.
+  if @seen(stamp.author, author_mark) is none { @move(stamp, @parent()) }
+  @values.push(entry(stamp, some(value)))
+}
+
+pub fn Item.move(edit self, stamp: Stamp<Reader>, parent: Slot) {
+  @parents.push(entry(stamp, parent))
+}
+
+pub fn Item.remove(edit self, stamp: Stamp<Reader>) {
+  @values.push(entry<Reader, Value?>(stamp, none))
+}
+
+pub fn Item.parent(self) -> Slot { @parents.current().value }
+
+// Returns none if the item has been removed.
+pub fn Item.current(self) -> View<Value>? {
+  View { parent: @parent(), value: try @values.current().value }
+}
+
+// Returns the item as a reader last saw or wrote it, or none if they don't know it to exist.
+pub fn Item.seen(self, reader: Reader, mark: Revision) -> View<Value>? {
+  View {
+    parent: @parents.entries[try @parents.known(reader, mark)].value,
+    value: try @values.entries[try @values.known(reader, mark)].value,
+  }
+}
+
+// Whether the item has a net change that the reader hasn't seen.
+pub fn Item.is_unseen(self, reader: Reader, mark: Revision) -> Bool {
+  seen = @seen(reader, mark) else return @current() is not none
+  current = @current() else return true
+
+  // An entry isn't compared with itself, since it may be large, or hold a NaN.
+  is_value_known = @values.known(reader, mark) == @values.entries.size - 1
+  seen.parent != current.parent or (not is_value_known and seen.value != current.value)
+}
