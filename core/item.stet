@@ -37,12 +37,16 @@ pub fn Item.restore(edit self, stamp: Stamp<Reader>, parent: Slot, take value: V
 }
 
 pub fn Item.update(edit self, stamp: Stamp<Reader>, author_mark: Revision, take value: Value) {
+  require not @is_removed()
+
   // Someone who edits an item that's new to them has found it, so they know where it is too.
   if @seen(stamp.author, author_mark) is none { @move(stamp, @parent()) }
   @values.push(entry(stamp, some(value)))
 }
 
 pub fn Item.move(edit self, stamp: Stamp<Reader>, parent: Slot) {
+  require not @is_removed()
+
   @parents.push(entry(stamp, parent))
 }
 
@@ -51,6 +55,8 @@ pub fn Item.remove(edit self, stamp: Stamp<Reader>) {
 }
 
 pub fn Item.parent(self) -> Slot { @parents.current().value }
+
+pub fn Item.is_removed(self) -> Bool { @values.current().value is none }
 
 // Returns none if the item has been removed.
 pub fn Item.current(self) -> View<Value>? {
@@ -67,7 +73,7 @@ pub fn Item.seen(self, reader: Reader, mark: Revision) -> View<Value>? {
 
 // Whether the item has a net change that the reader hasn't seen.
 pub fn Item.is_unseen(self, reader: Reader, mark: Revision) -> Bool {
-  seen = @seen(reader, mark) else return @current() is not none
+  seen = @seen(reader, mark) else return not @is_removed()
   current = @current() else return true
 
   // An entry isn't compared with itself, since it may be large, or hold a NaN.

@@ -1,0 +1,65 @@
+// Laws about one item and one reader, proved of the functions that the package uses. This file has
+// no "pub module" line, so users can't import it.
+import ./core/history { Revision }
+import ./core/item { Item, Slot, Stamp }
+
+// Readers and values are numbers here. The code only ever compares them.
+pub type Sample = Item<Int, Int>
+
+pub type Action = restore(Slot, Int) | update(Int) | move(Slot) | remove
+
+// `author_mark` is the revision at which the author last looked at the item.
+pub data Event { stamp: Stamp<Int>, author_mark: Revision, action: Action }
+
+fn apply(edit item: Sample, event: Event) {
+  match event.action {
+    :restore(parent, value) => item.restore(event.stamp, parent, value)
+    :update(value) => item.update(event.stamp, event.author_mark, value)
+    :move(parent) => item.move(event.stamp, parent)
+    :remove => item.remove(event.stamp)
+  }
+}
+
+// An item has a badge exactly when it differs from what the reader knows.
+pub proof fn only_net_changes_count(item: Sample, reader: Int, mark: Revision) {
+  claim item.is_unseen(reader, mark) == (item.seen(reader, mark) != item.current())
+}
+
+pub fn own_change_raises_no_badge(edit item: Sample, event: Event) {
+  spec author = event.stamp.author
+
+  claim if item.is_unseen(author, event.author_mark) {
+    (old item).is_unseen(author, event.author_mark)
+  }
+
+  apply(edit item, event)
+}
+
+// A reader who was shown an item, with nothing newer in it, knows it as it was shown.
+pub proof fn shown_is_seen(item: Sample, reader: Int, shown: Revision) {
+  require item.values.current().revision <= shown and item.parents.current().revision <= shown
+
+  claim item.seen(reader, shown) == item.current()
+}
+
+// Whatever others do after the revision that a reader was shown, the reader's old value stays what
+// it was. So they get a badge if the item ends up different, and none if it's put back.
+pub fn later_changes_are_not_covered(
+  edit item: Sample,
+  reader: Int,
+  shown: Revision,
+  events: [Event],
+) {
+  require events.all(event => event.stamp.revision > shown and event.stamp.author != reader)
+
+  claim item.seen(reader, shown) == (old item).seen(reader, shown)
+  claim if not (old item).is_unseen(reader, shown) {
+    item.is_unseen(reader, shown) == (item.current() != (old item).current())
+  }
+
+  for event in events {
+    invariant item.seen(reader, shown) == (old item).seen(reader, shown)
+
+    apply(edit item, event)
+  }
+}
