@@ -1,0 +1,110 @@
+// The shape of the hierarchy, indexed so that what changed after a revision can be found without
+// looking at the rest.
+import ./history { Revision }
+import ./item { Slot }
+
+// The top level is a folder like any other, except that it isn't an item.
+pub const root: Slot = 0
+
+// A folder's children are a doubly linked list, with the latest change first.
+type Node {
+  parent: Slot? = none,
+  latest: Revision = 0,  // Nothing in this branch, including the node itself, changed after this.
+  newest_child: Slot? = none,
+  newer: Slot? = none,
+  older: Slot? = none,
+}
+
+pub type Tree { nodes: Map<Slot, Node>, next_slot: Slot }
+
+pub fn Tree.new() -> Tree {
+  Tree { nodes: Map.of_pairs([(root, Node {})]), next_slot: root + 1 }
+}
+
+// Returns none for the root.
+pub fn Tree.parent(self, slot: Slot) -> Slot? { @nodes[slot].parent }
+
+pub fn Tree.latest(self, slot: Slot) -> Revision { @nodes[slot].latest }
+
+// Whether a slot is `top` or is beneath it.
+pub fn Tree.is_within(self, slot: Slot, top: Slot) -> Bool {
+  var at = slot
+  while at != top { at = @parent(at) else return false }
+  true
+}
+
+// Returns the children of a folder whose branches changed after a revision, newest first.
+pub fn Tree.children_since(self, folder: Slot, revision: Revision) -> List<Slot> {
+  var children = List<Slot>(), next = @nodes[folder].newest_child
+  while next is some(child) and @latest(child) > revision {
+    children.push(child)
+    next = @nodes[child].older
+  }
+
+  children
+}
+
+// Returns the slots beneath a folder whose branches changed after a revision, parents first.
+pub fn Tree.descendants_since(self, folder: Slot, revision: Revision) -> List<Slot> {
+  var found = @children_since(folder, revision), at = 0
+  while at < found.size {
+    found.append(@children_since(found[at], revision))
+    at += 1
+  }
+
+  found
+}
+
+pub fn Tree.add(edit self, parent: Slot, revision: Revision) -> Slot {
+  slot = @next_slot
+  @next_slot += 1
+  @nodes[slot] = Node {}
+  @link(slot, parent)
+  @touch(slot, revision)
+  slot
+}
+
+pub fn Tree.move(edit self, slot: Slot, parent: Slot, revision: Revision) {
+  require not @is_within(parent, slot)
+
+  @unlink(slot)
+  @link(slot, parent)
+  @touch(slot, revision)
+}
+
+// Records that an item changed. The revision has to be the newest so far, or the children would be
+// out of order.
+pub fn Tree.touch(edit self, slot: Slot, revision: Revision) {
+  require revision >= @latest(root)
+
+  var at = slot
+  while @latest(at) < revision {
+    @nodes[at].latest = revision
+    parent = @parent(at) else return
+    if @nodes[at].newer is not none {
+      @unlink(at)
+      @link(at, parent)
+    }
+
+    at = parent
+  }
+}
+
+fn Tree.link(edit self, slot: Slot, parent: Slot) {
+  older = replace(edit @nodes[parent].newest_child, slot)
+  if older is some(sibling) { @nodes[sibling].newer = slot }
+  edit node = @nodes[slot]
+  node.parent = parent
+  node.newer = none
+  node.older = older
+}
+
+fn Tree.unlink(edit self, slot: Slot) {
+  Node { parent, newer, older, .. } = @nodes[slot]
+  if older is some(sibling) { @nodes[sibling].newer = newer }
+  if newer is some(sibling) {
+    @nodes[sibling].older = older
+  } else {
+    @nodes[parent else panic("the root is never unlinked")].newest_child = older
+  }
+}
