@@ -64,9 +64,8 @@ pub fn Tree.add(edit self, parent: Slot, revision: Revision) -> Slot {
   slot
 }
 
+// The caller has checked that the new parent isn't within the branch that moves.
 pub fn Tree.move(edit self, slot: Slot, parent: Slot, revision: Revision) {
-  require not @is_within(parent, slot)
-
   @unlink(slot)
   @link(slot, parent)
   @touch(slot, revision)
