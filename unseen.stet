@@ -5,6 +5,7 @@ pub module
 
 import ./core/history
 import ./core/item { Item, Slot, Stamp, View }
+import ./core/marks { Marks, Visit }
 import ./core/tree { Tree, root }
 
 // Each recorded change has the next number, starting at 1.
@@ -13,12 +14,25 @@ pub type Revision = history.Revision
 // An item as it stood at some time. A parent of none is the top level.
 pub data State<Id: Owned, Value: Owned> { parent: Id?, value: Value }
 
+// The net change that a reader missed. `seen` is none if the item is new to them, and `current` is
+// none if it has been removed.
+pub data Change<Id: Owned, Value: Owned> {
+  item: Id,
+  seen: State<Id, Value>?,
+  current: State<Id, Value>?,
+}
+
+// What a reader missed, with the latest change first, and the revision that marks it as read.
+pub data Digest<Id: Owned, Value: Owned> { revision: Revision, changes: List<Change<Id, Value>> }
+
 // Why a call failed. A call that fails changes nothing.
 pub table Refusal  | message: Str {
   no_such_item     | "there's no such item"
   no_such_folder   | "there's no such folder"
+  no_such_reader   | "there's no such reader"
   id_in_use        | "an item with that id already exists"
   move_into_itself | "an item can't be moved into its own branch"
+  future_revision  | "the workspace hasn't reached that revision"
 }
 
 Refusal is Shown {
@@ -34,10 +48,18 @@ pub type Workspace<Id: Key + Copy + Owned, Reader: Key + Copy + Owned, Value: Eq
   items: Map<Slot, Item<Reader, Value>>,
   ids: Map<Slot, Id>,
   slots: Map<Id, Slot>,
+  readers: Map<Reader, Marks>,
 }
 
 pub fn Workspace.new() -> Workspace<Id, Reader, Value> {
-  Workspace { revision: 0, tree: Tree.new(), items: Map(), ids: Map(), slots: Map() }
+  Workspace {
+    revision: 0,
+    tree: Tree.new(),
+    items: Map(),
+    ids: Map(),
+    slots: Map(),
+    readers: Map(),
+  }
 }
 
 // Returns an item as it stands, or none if it doesn't exist.
@@ -70,8 +92,9 @@ pub fn Workspace.update(edit self, author: Reader, item: Id, take value: Value) 
   claim if fails { identical(self, old self) }
 
   slot = @live_slot(item) else fail Refusal.no_such_item
+  author_mark = @readers.get(author)?.mark(slot) else 0
   stamp = @next_stamp(author)
-  @items[slot].update(stamp, 0, value)
+  @items[slot].update(stamp, author_mark, value)
   @tree.touch(slot, @revision)
 }
 
@@ -100,6 +123,89 @@ pub fn Workspace.remove(edit self, author: Reader, item: Id) fails Refusal {
   }
 }
 
+// Adds a reader, who starts with nothing unseen unless `is_all_new`. If they're a reader already,
+// this leaves their marks alone. An author needn't be a reader.
+pub fn Workspace.add_reader(edit self, reader: Reader, is_all_new: Bool = false) {
+  if not @readers.has(reader) {
+    @readers[reader] = Marks.new(if is_all_new { 0 } else { @revision })
+  }
+}
+
+pub fn Workspace.remove_reader(edit self, reader: Reader) { @readers.swap_remove(reader) }
+
+// Records that a reader was shown one item, as it stood at the revision `shown`. It doesn't cover
+// what's beneath the item.
+pub fn Workspace.mark_read(edit self, reader: Reader, item: Id, shown: Revision) fails Refusal {
+  claim if fails { identical(self, old self) }
+
+  slot = @slots.get(item) else fail Refusal.no_such_item
+  @check_shown(shown)
+  edit marks = @readers.get(reader) else fail Refusal.no_such_reader
+  marks.read_item(slot, shown)
+}
+
+// Returns the number of items with unseen changes beneath a folder, or in the whole workspace.
+pub fn Workspace.count(self, reader: Reader, folder: Id? = none) -> Int fails Refusal {
+  @unseen_beneath(reader, folder).size
+}
+
+// Returns the count of every folder whose count isn't 0, in one pass.
+pub fn Workspace.counts(self, reader: Reader) -> Map<Id, Int> fails Refusal {
+  visits = @survey(reader, root)
+  var beneath = List.filled(visits.size, 0), counts = Map<Id, Int>()
+  for at, visit in reverse visits {
+    parent = visit.parent else continue
+    if beneath[at] > 0 { counts[@ids[visit.slot]] = beneath[at] }
+    beneath[parent] += beneath[at]
+    if @items[visit.slot].is_unseen(reader, visit.mark) { beneath[parent] += 1 }
+  }
+
+  counts
+}
+
+// Returns the changes that `count` counts.
+pub fn Workspace.changes(self, reader: Reader, folder: Id? = none) -> Digest<Id, Value>
+    fails Refusal {
+  var visits = @unseen_beneath(reader, folder)
+  visits.sort_by_int(visit => -@items[visit.slot].changed_at())
+  Digest {
+    revision: @revision,
+    changes: visits.map(visit => @describe(reader, visit.slot, visit.mark)),
+  }
+}
+
+// Returns what a reader missed of one item, or none if the item itself has no badge.
+pub fn Workspace.change(self, reader: Reader, item: Id) -> Change<Id, Value>? fails Refusal {
+  slot = @slots.get(item) else fail Refusal.no_such_item
+  marks = @readers.get(reader) else fail Refusal.no_such_reader
+  mark = marks.mark(slot)
+  if not @items[slot].is_unseen(reader, mark) { return none }
+  @describe(reader, slot, mark)
+}
+
+fn Workspace.survey(self, reader: Reader, top: Slot) -> List<Visit> {
+  marks = @readers.get(reader) else fail Refusal.no_such_reader
+  marks.survey(@tree, top)
+}
+
+fn Workspace.unseen_beneath(self, reader: Reader, folder: Id?) -> List<Visit> {
+  visits = @survey(reader, @known_folder(folder))
+  visits[1..].filter(visit => @items[visit.slot].is_unseen(reader, visit.mark))
+}
+
+fn Workspace.describe(self, reader: Reader, slot: Slot, mark: Revision) -> Change<Id, Value> {
+  Change {
+    item: @ids[slot],
+    seen: @state(@items[slot].seen(reader, mark)),
+    current: @state(@items[slot].current()),
+  }
+}
+
+// A mark in the future would hide changes that haven't been made yet.
+fn Workspace.check_shown(self, shown: Revision) {
+  if shown > @revision { fail Refusal.future_revision }
+}
+
 fn Workspace.next_stamp(edit self, author: Reader) -> Stamp<Reader> {
   @revision += 1
   Stamp { revision: @revision, author }
@@ -113,6 +219,12 @@ fn Workspace.live_slot(self, item: Id) -> Slot? {
 fn Workspace.live_folder(self, folder: Id?) -> Slot {
   id = folder else return root
   @live_slot(id) else fail Refusal.no_such_folder
+}
+
+// Unlike `live_folder`, this accepts a folder that has been removed.
+fn Workspace.known_folder(self, folder: Id?) -> Slot {
+  id = folder else return root
+  @slots.get(id) else fail Refusal.no_such_folder
 }
 
 fn Workspace.folder_id(self, slot: Slot) -> Id? {

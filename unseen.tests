@@ -1,6 +1,6 @@
 type Office = Workspace<Text, Text, Text>
 
-// docs/ holds plan and drafts/, which holds memo. photos/ is empty.
+// docs/ holds plan and drafts/, which holds memo. photos/ is empty. Ann has seen it all.
 fn office() -> Office {
   var workspace = Office.new()
   workspace.add("bob", "docs", none, "Docs")
@@ -8,7 +8,20 @@ fn office() -> Office {
   workspace.add("bob", "drafts", "docs", "Drafts")
   workspace.add("bob", "memo", "drafts", "v1")
   workspace.add("bob", "photos", none, "Photos")
+  workspace.add_reader("ann")
   workspace
+}
+
+// Ann's changes, each as "item: what she saw -> what's there now".
+fn missed(workspace: Office, folder: Text? = none) -> List<Text> {
+  workspace.changes("ann", folder).changes.map(change => {
+    "{change.item}: {shown(change.seen)} -> {shown(change.current)}"
+  })
+}
+
+fn shown(state: State<Text, Text>?) -> Text {
+  State { parent, value } = state else return "nothing"
+  "{value} in {parent else "top"}"
 }
 
 test "edits and moves are recorded, each with the next revision" {
@@ -39,4 +52,95 @@ test "a change that makes no sense is refused" {
   expect workspace.move("bob", "docs", each("docs", "memo")) fails :move_into_itself
   expect workspace.remove("bob", missing) fails :no_such_item
   expect workspace.revision == 6
+}
+
+test "counts roll up through the folders, and leave out the folder itself" {
+  var workspace = office()
+  workspace.update("bob", "memo", "v2")
+  workspace.update("bob", "memo", "v3")
+  workspace.update("bob", "drafts", "Sketches")
+  workspace.add("bob", "cat", "photos", "Cat")
+  expect workspace.counts("ann")
+    == Map.of_pairs<Text, Int>([("docs", 2), ("drafts", 1), ("photos", 1)])
+  expect workspace.count("ann") == 3 and workspace.count("ann", "docs") == 2
+  expect workspace.change("ann", "drafts") is not none and workspace.change("ann", "docs") is none
+  expect missed(workspace) == [
+    "cat: nothing -> Cat in photos",
+    "drafts: Drafts in docs -> Sketches in docs",
+    "memo: v1 in drafts -> v3 in drafts",
+  ]
+}
+
+test "marking an item read doesn't cover an edit made while it was on screen" {
+  var workspace = office()
+  workspace.update("bob", "plan", "v2")
+  digest = workspace.changes("ann")
+  workspace.update("bob", "plan", "v3")
+  workspace.mark_read("ann", "plan", digest.revision)
+  expect missed(workspace) == ["plan: v2 in docs -> v3 in docs"]
+}
+
+test "a visit that's reported late doesn't bring a badge back" {
+  var workspace = office()
+  workspace.update("bob", "plan", "v2")
+  workspace.mark_read("ann", "plan", 6)
+  workspace.mark_read("ann", "plan", 5)
+  expect workspace.count("ann") == 0
+}
+
+test "a reader's own changes raise no badge" {
+  var workspace = office()
+  workspace.add("ann", "cat", "photos", "Cat")
+  workspace.update("ann", "plan", "v2")
+  workspace.move("ann", "plan", "photos")
+  workspace.remove("ann", "docs")
+  expect workspace.count("ann") == 0
+}
+
+test "changes that were reversed raise no badge" {
+  var workspace = office()
+  for value in ["v2", "v1"] { workspace.update("bob", "plan", value) }
+  for folder in ["photos", "docs"] { workspace.move("bob", "drafts", folder) }
+  workspace.add("bob", "cat", "photos", "Cat")
+  workspace.remove("bob", "photos")
+  workspace.add("bob", "photos", none, "Photos")
+  expect workspace.count("ann") == 0
+}
+
+test "a reader hears when their own edit is reversed" {
+  var workspace = office()
+  workspace.update("ann", "plan", "v2")
+  workspace.update("bob", "plan", "v1")
+  expect missed(workspace) == ["plan: v2 in docs -> v1 in docs"]
+}
+
+test "a moved folder is one change, and a removed one is a change for each item" {
+  var workspace = office()
+  workspace.move("bob", "drafts", "photos")
+  expect missed(workspace, "photos") == ["drafts: Drafts in docs -> Drafts in photos"]
+  expect workspace.count("ann", "docs") == 0
+  workspace.remove("bob", "drafts")
+  expect workspace.count("ann", "photos") == 2
+  expect missed(workspace, "drafts") == ["memo: v1 in drafts -> nothing"]
+}
+
+test "a new reader starts with nothing unseen, or with all that others wrote" {
+  var workspace = office()
+  workspace.add("cy", "cat", "photos", "Cat")
+  workspace.add_reader("cy", is_all_new: true)
+  workspace.add_reader("di")
+  workspace.add_reader("ann")
+  expect workspace.count("cy") == 5 and workspace.count("di") == 0 and workspace.count("ann") == 1
+  workspace.remove_reader("cy")
+  expect workspace.count("cy") fails :no_such_reader
+}
+
+test "a visit or a question that makes no sense is refused" {
+  var workspace = office()
+  expect workspace.mark_read("ann", "plan", 6) fails :future_revision
+  expect workspace.mark_read("ann", "cat", 5) fails :no_such_item
+  expect workspace.mark_read("cy", "plan", 5) fails :no_such_reader
+  expect workspace.changes("ann", "cat") fails :no_such_folder
+  expect workspace.change("ann", "cat") fails :no_such_item
+  expect workspace.change("cy", "plan") fails :no_such_reader
 }

@@ -56,6 +56,10 @@ pub fn Item.remove(edit self, stamp: Stamp<Reader>) {
 
 pub fn Item.parent(self) -> Slot { @parents.current().value }
 
+pub fn Item.changed_at(self) -> Revision {
+  max(@values.current().revision, @parents.current().revision)
+}
+
 pub fn Item.is_removed(self) -> Bool { @values.current().value is none }
 
 // Returns none if the item has been removed.
