@@ -1,0 +1,150 @@
+// Takes the same steps in the package and in the model, and compares every answer after each step.
+import random
+import unseen { State, Workspace }
+import ./model { Model, Thing }
+
+type Small = Int where 0 <= it < 16
+
+type Kind = add | update | move | remove | replace_reader | read_item
+
+// Each kind of step uses the fields that it needs.
+data Step {
+  kind: Kind,
+  person: Small,
+  item: Small,
+  folder: Small?,
+  value: Small,
+  delay: Small,  // How many revisions ago the reader was shown what they now mark as read.
+}
+
+data Both { real: Workspace<Int, Int, Int>, model: Model, next_reader: Int = 0 }
+
+// An author who isn't a reader.
+const robot = -1
+
+fn Both.new() -> Both {
+  var both = Both { real: Workspace.new(), model: Model.new() }
+  for _ in 0..2 { both.add_reader(false) }
+  both
+}
+
+fn Both.add_reader(edit self, is_all_new: Bool) {
+  @real.add_reader(@next_reader, is_all_new)
+  @model.add_reader(@next_reader, is_all_new)
+  @next_reader += 1
+}
+
+fn succeeds_with<E>(call: fn() fails E) -> Bool {
+  call() catch _ { return false }
+  true
+}
+
+fn Both.take_step(edit self, step: Step) {
+  Step { item, folder, .. } = step
+  reader = @model.readers()[step.person % 2]
+  author = if step.person % 4 < 2 { reader } else { robot }
+  value = step.value % 3
+  shown = max(@model.revision() - step.delay, 0)
+  match step.kind {
+    :add => {
+      is_allowed = @model.add(author, item, folder, value)
+      expect succeeds_with(() => @real.add(author, item, folder, value)) == is_allowed
+    }
+    :update => {
+      is_allowed = @model.update(author, item, value)
+      expect succeeds_with(() => @real.update(author, item, value)) == is_allowed
+    }
+    :move => {
+      is_allowed = @model.move(author, item, folder)
+      expect succeeds_with(() => @real.move(author, item, folder)) == is_allowed
+    }
+    :remove => {
+      is_allowed = @model.remove(author, item)
+      expect succeeds_with(() => @real.remove(author, item)) == is_allowed
+    }
+    :replace_reader => {
+      @real.remove_reader(reader)
+      @model.remove_reader(reader)
+      @add_reader(value == 0)
+    }
+    :read_item => if @is_known(item) {
+      @real.mark_read(reader, item, shown)
+      @model.show(reader, item, shown)
+    }
+  }
+}
+
+fn Both.is_known(self, item: Int) -> Bool { @model.items().has(item) }
+
+fn as_thing(state: State<Int, Int>?) -> Thing? {
+  State { parent, value } = try state
+  Thing { parent, value }
+}
+
+fn Both.compare(self) {
+  expect @real.revision == @model.revision()
+  for item in @model.items() { expect as_thing(@real.get(item)) == @model.current(item) }
+  for reader in @model.readers() {
+    unseen = @compare_folder(reader, none)
+    var counts = Map<Int, Int>()
+    for item in @model.items() {
+      count = @compare_folder(reader, item).size
+      if count > 0 { counts[item] = count }
+      expect (@real.change(reader, item) is not none) == unseen.has(item)
+    }
+
+    expect @real.counts(reader) == counts
+  }
+}
+
+// Returns the unseen items.
+fn Both.compare_folder(self, reader: Int, folder: Int?) -> List<Int> {
+  unseen = @model.unseen(reader, folder)
+  changes = @real.changes(reader, folder).changes
+  expect @real.count(reader, folder) == unseen.size
+  expect changes.map(change => change.item).sorted() == unseen.sorted()
+  for change in changes {
+    expect as_thing(change.seen) == @model.seen(reader, change.item)
+    expect as_thing(change.current) == @model.current(change.item)
+    expect @real.change(reader, change.item) == change
+  }
+
+  unseen
+}
+
+test "generated steps agree with the model" (steps: List<Step>) {
+  var both = Both.new()
+  for step in steps {
+    both.take_step(step)
+    both.compare()
+  }
+}
+
+// Generated lists are short, and most of their steps are refused. These runs build deeper trees.
+table weight(kind: Kind) -> F64 {
+  :add or :update or :move => 12.0
+  :read_item               => 8.0
+  :remove                  => 1.5
+  :replace_reader          => 0.3
+}
+
+fn random_step(edit rng: random.Rng, item_count: Int) -> Step {
+  Step {
+    kind: Kind.all[rng.weighted(Kind.all.map(weight)) else panic("the weights are positive")],
+    person: rng.below(4),
+    item: rng.below(item_count),
+    folder: if rng.chance(0.15) { none } else { rng.below(item_count) },
+    value: rng.below(3),
+    delay: if rng.chance(0.5) { 0 } else { rng.below(8) },
+  }
+}
+
+test "long runs agree with the model" {
+  set_time_limit(120s)
+  seed = each(0..40)
+  var rng = random.new(seed), both = Both.new()
+  for _ in 0..300 {
+    both.take_step(random_step(edit rng, 4 + seed % 12))
+    both.compare()
+  }
+}
