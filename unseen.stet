@@ -77,7 +77,7 @@ pub fn Workspace.add(edit self, author: Reader, item: Id, folder: Id?, take valu
   parent = @live_folder(folder)
   stamp = @next_stamp(author)
   if @slots.get(item) is some(slot) {
-    @tree.move(slot, parent, @revision)
+    @move_branch(slot, parent)
     @items[slot].restore(stamp, parent, value)
   } else {
     slot = @tree.add(parent, @revision)
@@ -92,7 +92,7 @@ pub fn Workspace.update(edit self, author: Reader, item: Id, take value: Value) 
   claim if fails { identical(self, old self) }
 
   slot = @live_slot(item) else fail Refusal.no_such_item
-  author_mark = @readers.get(author)?.mark(slot) else 0
+  author_mark = @readers.get(author)?.mark(@tree, slot) else 0
   stamp = @next_stamp(author)
   @items[slot].update(stamp, author_mark, value)
   @tree.touch(slot, @revision)
@@ -106,7 +106,7 @@ pub fn Workspace.move(edit self, author: Reader, item: Id, folder: Id?) fails Re
   parent = @live_folder(folder)
   if @tree.is_within(parent, slot) { fail Refusal.move_into_itself }
   stamp = @next_stamp(author)
-  @tree.move(slot, parent, @revision)
+  @move_branch(slot, parent)
   @items[slot].move(stamp, parent)
 }
 
@@ -141,8 +141,24 @@ pub fn Workspace.mark_read(edit self, reader: Reader, item: Id, shown: Revision)
   slot = @slots.get(item) else fail Refusal.no_such_item
   @check_shown(shown)
   edit marks = @readers.get(reader) else fail Refusal.no_such_reader
-  marks.read_item(slot, shown)
+  marks.read_item(@tree, slot, shown)
 }
+
+// Records that a reader was shown everything that was beneath a folder at the revision `shown`, or
+// the whole workspace if that's none. Like `count`, it leaves out the folder itself.
+pub fn Workspace.mark_folder_read(edit self, reader: Reader, folder: Id?, shown: Revision)
+    fails Refusal {
+  claim if fails { identical(self, old self) }
+
+  top = @known_folder(folder)
+  @check_shown(shown)
+  moved = @moved_since(shown)
+  edit marks = @readers.get(reader) else fail Refusal.no_such_reader
+  marks.read_folder(@tree, top, shown, moved)
+}
+
+// Returns the number of read marks that are stored for a reader, including the exceptions.
+pub fn Workspace.mark_count(self, reader: Reader) -> Int fails Refusal { @marks(reader).count() }
 
 // Returns the number of items with unseen changes beneath a folder, or in the whole workspace.
 pub fn Workspace.count(self, reader: Reader, folder: Id? = none) -> Int fails Refusal {
@@ -177,15 +193,33 @@ pub fn Workspace.changes(self, reader: Reader, folder: Id? = none) -> Digest<Id,
 // Returns what a reader missed of one item, or none if the item itself has no badge.
 pub fn Workspace.change(self, reader: Reader, item: Id) -> Change<Id, Value>? fails Refusal {
   slot = @slots.get(item) else fail Refusal.no_such_item
-  marks = @readers.get(reader) else fail Refusal.no_such_reader
-  mark = marks.mark(slot)
+  mark = @marks(reader).mark(@tree, slot)
   if not @items[slot].is_unseen(reader, mark) { return none }
   @describe(reader, slot, mark)
 }
 
+fn Workspace.marks(self, reader: Reader) -> read Marks {
+  @readers.get(reader) else fail Refusal.no_such_reader
+}
+
 fn Workspace.survey(self, reader: Reader, top: Slot) -> List<Visit> {
-  marks = @readers.get(reader) else fail Refusal.no_such_reader
-  marks.survey(@tree, top)
+  @marks(reader).survey(@tree, top)
+}
+
+fn Workspace.move_branch(edit self, slot: Slot, parent: Slot) {
+  for _, edit marks in @readers { marks.prepare_move(@tree, slot, parent) }
+  @tree.move(slot, parent, @revision)
+}
+
+// Returns each item that had another parent at a revision, and that parent.
+fn Workspace.moved_since(self, revision: Revision) -> Map<Slot, Slot> {
+  var moved = Map<Slot, Slot>()
+  for slot in @tree.descendants_since(root, revision) {
+    parent = @items[slot].parent_as_of(revision) else continue
+    if parent != @items[slot].parent() { moved[slot] = parent }
+  }
+
+  moved
 }
 
 fn Workspace.unseen_beneath(self, reader: Reader, folder: Id?) -> List<Visit> {

@@ -140,7 +140,44 @@ test "a visit or a question that makes no sense is refused" {
   expect workspace.mark_read("ann", "plan", 6) fails :future_revision
   expect workspace.mark_read("ann", "cat", 5) fails :no_such_item
   expect workspace.mark_read("cy", "plan", 5) fails :no_such_reader
+  expect workspace.mark_folder_read("ann", none, 6) fails :future_revision
+  expect workspace.mark_folder_read("ann", "cat", 5) fails :no_such_folder
+  expect workspace.mark_folder_read("cy", none, 5) fails :no_such_reader
   expect workspace.changes("ann", "cat") fails :no_such_folder
   expect workspace.change("ann", "cat") fails :no_such_item
   expect workspace.change("cy", "plan") fails :no_such_reader
+}
+
+test "reading a folder takes one mark, however much is in it" {
+  var workspace = office()
+  for n in 0..1000 {
+    workspace.add("bob", "item {n}", ["photos", "drafts"][n % 2], "v1")
+  }
+
+  workspace.mark_folder_read("ann", "docs", workspace.revision)
+  expect workspace.count("ann") == 500 and workspace.mark_count("ann") == 2
+  workspace.mark_folder_read("ann", none, workspace.revision)
+  expect workspace.count("ann") == 0 and workspace.mark_count("ann") == 1
+}
+
+test "reading a folder covers what it held when it was shown, and not what it holds now" {
+  var workspace = office()
+  workspace.add("bob", "cat", "photos", "v1")
+  workspace.update("bob", "memo", "v2")
+  digest = workspace.changes("ann", "docs")
+  workspace.move("ann", "cat", "drafts")
+  workspace.move("ann", "memo", "photos")
+  workspace.update("bob", "plan", "v2")
+  workspace.mark_folder_read("ann", "docs", digest.revision)
+  expect missed(workspace) == ["plan: v1 in docs -> v2 in docs", "cat: nothing -> v1 in drafts"]
+}
+
+test "a branch stays read or unread when it moves" {
+  var workspace = office()
+  workspace.update("bob", "memo", "v2")
+  workspace.add("bob", "cat", "photos", "v1")
+  workspace.mark_folder_read("ann", "photos", workspace.revision)
+  workspace.move("ann", "drafts", "photos")
+  workspace.move("ann", "cat", "docs")
+  expect missed(workspace) == ["memo: v1 in drafts -> v2 in drafts"]
 }

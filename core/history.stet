@@ -18,6 +18,11 @@ pub fn History.push(edit self, take entry: Entry<Reader, T>) { @entries.push(ent
 
 pub fn History.current(self) -> read Entry<Reader, T> { @entries[@entries.size - 1] }
 
+// Returns the position of the entry that was current at a revision, or none if that's too early.
+pub fn History.as_of(self, revision: Revision) -> Int? {
+  @entries.find_last_where(entry => entry.revision <= revision)
+}
+
 // Returns the position of the newest entry that a reader wrote or was shown, given that they last
 // looked at the revision `mark`.
 pub fn History.known(self, reader: Reader, mark: Revision) -> Int? {

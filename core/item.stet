@@ -56,6 +56,11 @@ pub fn Item.remove(edit self, stamp: Stamp<Reader>) {
 
 pub fn Item.parent(self) -> Slot { @parents.current().value }
 
+// Returns none if the item hadn't been added yet.
+pub fn Item.parent_as_of(self, revision: Revision) -> Slot? {
+  @parents.entries[try @parents.as_of(revision)].value
+}
+
 pub fn Item.changed_at(self) -> Revision {
   max(@values.current().revision, @parents.current().revision)
 }

@@ -1,38 +1,153 @@
 // How far one reader has read. An item's mark is the revision at which they last looked at it.
+//
+// Marks are inherited. A folder's mark is for everything beneath it, and the root always has one. A
+// mark further down is an exception to it, and can be either ahead of it or behind it.
 import ./history { Revision }
 import ./item { Slot }
-import ./tree { Tree }
+import ./tree { Tree, root }
 
-// The floor is the mark of every item that isn't an exception.
-pub type Marks { floor: Revision, items: Map<Slot, Revision> }
+pub type Marks {
+  // Each is for what's beneath the slot, and not for the slot itself.
+  folders: Map<Slot, Revision>,
+  items: Map<Slot, Revision>,  // Each is for the slot alone.
+}
 
 // One item that a survey reached.
 pub data Visit {
   slot: Slot,
   parent: Int?,  // The position of its parent's visit, or none for the folder that was surveyed.
   mark: Revision,
+  folder_mark: Revision,
 }
 
-pub fn Marks.new(floor: Revision) -> Marks { Marks { floor, items: Map() } }
+pub fn Marks.new(floor: Revision) -> Marks {
+  Marks { folders: Map.of_pairs([(root, floor)]), items: Map() }
+}
 
-pub fn Marks.mark(self, slot: Slot) -> Revision { @items.get(slot) else @floor }
+pub fn Marks.count(self) -> Int { @folders.size + @items.size }
+
+pub fn Marks.mark(self, tree: Tree, slot: Slot) -> Revision {
+  @items.get(slot) else @inherited(tree, slot)
+}
+
+fn Marks.folder_mark(self, tree: Tree, folder: Slot) -> Revision {
+  var at = folder
+  loop {
+    if @folders.get(at) is some(mark) { return mark }
+    at = tree.parent(at) else panic("the root always has a mark")
+  }
+}
+
+fn Marks.inherited(self, tree: Tree, slot: Slot) -> Revision {
+  @folder_mark(tree, tree.parent(slot) else root)
+}
+
+// Two marks mean the same to a branch if it hasn't changed since either of them.
+fn are_alike(a: Revision, b: Revision, latest: Revision) -> Bool { a == b or min(a, b) >= latest }
 
 // A mark never goes back, so a visit that's reported late does no harm.
-pub fn Marks.read_item(edit self, slot: Slot, shown: Revision) {
-  if shown > @mark(slot) { @items[slot] = shown }
+pub fn Marks.read_item(edit self, tree: Tree, slot: Slot, shown: Revision) {
+  @items[slot] = max(shown, @mark(tree, slot))
+  @drop_item_if_needless(tree, slot)
 }
 
-// Lists a folder, and then everything beneath it that may have changed since its mark, with parents
-// before their children.
+// Covers what was beneath a folder at the revision `shown`. `moved` has each item that has changed
+// parents since then, and the parent that it had.
+pub fn Marks.read_folder(
+  edit self,
+  tree: Tree,
+  folder: Slot,
+  shown: Revision,
+  moved: Map<Slot, Slot>,
+) {
+  // After this, whatever inherits a mark was beneath the same folders then as the mark's owner.
+  for slot, _ in moved { @pin(tree, slot) }
+  @folders[folder] = @folder_mark(tree, folder)
+
+  for slot, edit mark in @folders {
+    if mark < shown and was_within(tree, moved, slot, folder) { mark = shown }
+  }
+
+  for slot, edit mark in @items {
+    if mark < shown and slot != folder and was_within(tree, moved, slot, folder) { mark = shown }
+  }
+
+  for slot in @folders.keys() { @drop_folder_if_needless(tree, slot) }
+  for slot in @items.keys() { @drop_item_if_needless(tree, slot) }
+}
+
+fn was_within(tree: Tree, moved: Map<Slot, Slot>, slot: Slot, top: Slot) -> Bool {
+  var at = slot
+  while at != top { at = moved.get(at) else tree.parent(at) else return false }
+  true
+}
+
+// Call this before a branch moves, so that it keeps its marks and doesn't inherit its new parent's.
+pub fn Marks.prepare_move(edit self, tree: Tree, slot: Slot, parent: Slot) {
+  if @folders.size == 1 { return }  // Every folder has the root's mark.
+  if are_alike(@inherited(tree, slot), @folder_mark(tree, parent), tree.latest(slot)) { return }
+  @pin(tree, slot)
+}
+
+// Gives a branch marks of its own, in place of those that it inherits.
+fn Marks.pin(edit self, tree: Tree, slot: Slot) {
+  inherited = @inherited(tree, slot)
+  if not @items.has(slot) { @items[slot] = inherited }
+  if not @folders.has(slot) and tree.has_children(slot) { @folders[slot] = inherited }
+}
+
+fn Marks.drop_item_if_needless(edit self, tree: Tree, slot: Slot) {
+  if are_alike(@items[slot], @inherited(tree, slot), tree.latest(slot)) { @items.swap_remove(slot) }
+}
+
+fn Marks.drop_folder_if_needless(edit self, tree: Tree, slot: Slot) {
+  if slot != root and are_alike(@folders[slot], @inherited(tree, slot), tree.latest(slot)) {
+    @folders.swap_remove(slot)
+  }
+}
+
+// Lists a folder, and then everything beneath it that has an exception or may have changed since
+// its mark, with parents before their children.
 pub fn Marks.survey(self, tree: Tree, top: Slot) -> List<Visit> {
-  var visits: List<Visit> = [Visit { slot: top, parent: none, mark: @mark(top) }], at = 0
+  trails = @trails(tree)
+  var visits = List<Visit>(), at = 0
+  visits.push(Visit {
+    slot: top,
+    parent: none,
+    mark: @mark(tree, top),
+    folder_mark: @folder_mark(tree, top),
+  })
+
   while at < visits.size {
-    for slot in tree.children_since(visits[at].slot, @floor) {
-      visits.push(Visit { slot, parent: at, mark: @mark(slot) })
+    folder = visits[at].slot
+    inherited = visits[at].folder_mark
+    var children = tree.children_since(folder, inherited)
+    if trails.get(folder) is some(marked) {
+      children.append(marked.filter(slot => tree.latest(slot) <= inherited))
+    }
+
+    for slot in children {
+      mark = @items.get(slot) else inherited
+      visits.push(Visit { slot, parent: at, mark, folder_mark: @folders.get(slot) else inherited })
     }
 
     at += 1
   }
 
   visits
+}
+
+// Returns the children of each folder that lead to an exception. One that's behind can be in a
+// branch that hasn't changed since the mark above it, where a search by revision wouldn't find it.
+fn Marks.trails(self, tree: Tree) -> Map<Slot, List<Slot>> {
+  var trails = Map<Slot, List<Slot>>(), passed = Set<Slot>()
+  for slot in @folders.keys() + @items.keys() {
+    var at = slot
+    while tree.parent(at) is some(parent) and passed.add(at) {
+      trails.get_or_insert(parent, []).push(at)
+      at = parent
+    }
+  }
+
+  trails
 }

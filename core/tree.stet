@@ -26,6 +26,8 @@ pub fn Tree.parent(self, slot: Slot) -> Slot? { @nodes[slot].parent }
 
 pub fn Tree.latest(self, slot: Slot) -> Revision { @nodes[slot].latest }
 
+pub fn Tree.has_children(self, slot: Slot) -> Bool { @nodes[slot].newest_child is not none }
+
 // Whether a slot is `top` or is beneath it.
 pub fn Tree.is_within(self, slot: Slot, top: Slot) -> Bool {
   var at = slot

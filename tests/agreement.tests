@@ -5,7 +5,7 @@ import ./model { Model, Thing }
 
 type Small = Int where 0 <= it < 16
 
-type Kind = add | update | move | remove | replace_reader | read_item
+type Kind = add | update | move | remove | replace_reader | read_item | read_folder
 
 // Each kind of step uses the fields that it needs.
 data Step {
@@ -71,6 +71,10 @@ fn Both.take_step(edit self, step: Step) {
       @real.mark_read(reader, item, shown)
       @model.show(reader, item, shown)
     }
+    :read_folder => if folder is not some(id) or @is_known(id) {
+      @real.mark_folder_read(reader, folder, shown)
+      @model.show_folder(reader, folder, shown)
+    }
   }
 }
 
@@ -124,6 +128,7 @@ test "generated steps agree with the model" (steps: List<Step>) {
 table weight(kind: Kind) -> F64 {
   :add or :update or :move => 12.0
   :read_item               => 8.0
+  :read_folder             => 6.0
   :remove                  => 1.5
   :replace_reader          => 0.3
 }

@@ -118,3 +118,9 @@ pub fn Model.show(edit self, reader: Int, item: Int, shown: Int) {
     memory = Memory { ..memory, parent: thing.parent, parent_at: shown }
   }
 }
+
+pub fn Model.show_folder(edit self, reader: Int, folder: Int?, shown: Int) {
+  for item in @worlds[shown].keys() {
+    if is_beneath(@worlds[shown], item, folder) { @show(reader, item, shown) }
+  }
+}
