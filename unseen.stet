@@ -39,6 +39,8 @@ Refusal is Shown {
   fn text(self) -> Text { @message }
 }
 
+data Member { marks: Marks, muted: Set<Slot> = Set() }
+
 // A tree of items, any of which can be a folder for others. You choose the types that name items
 // and readers, and the type of what an item holds.
 pub type Workspace<Id: Key + Copy + Owned, Reader: Key + Copy + Owned, Value: Equal + Copy + Owned> {
@@ -48,7 +50,7 @@ pub type Workspace<Id: Key + Copy + Owned, Reader: Key + Copy + Owned, Value: Eq
   items: Map<Slot, Item<Reader, Value>>,
   ids: Map<Slot, Id>,
   slots: Map<Id, Slot>,
-  readers: Map<Reader, Marks>,
+  readers: Map<Reader, Member>,
 }
 
 pub fn Workspace.new() -> Workspace<Id, Reader, Value> {
@@ -92,7 +94,7 @@ pub fn Workspace.update(edit self, author: Reader, item: Id, take value: Value) 
   claim if fails { identical(self, old self) }
 
   slot = @live_slot(item) else fail Refusal.no_such_item
-  author_mark = @readers.get(author)?.mark(@tree, slot) else 0
+  author_mark = @readers.get(author)?.marks.mark(@tree, slot) else 0
   stamp = @next_stamp(author)
   @items[slot].update(stamp, author_mark, value)
   @tree.touch(slot, @revision)
@@ -127,7 +129,7 @@ pub fn Workspace.remove(edit self, author: Reader, item: Id) fails Refusal {
 // this leaves their marks alone. An author needn't be a reader.
 pub fn Workspace.add_reader(edit self, reader: Reader, is_all_new: Bool = false) {
   if not @readers.has(reader) {
-    @readers[reader] = Marks.new(if is_all_new { 0 } else { @revision })
+    @readers[reader] = Member { marks: Marks.new(if is_all_new { 0 } else { @revision }) }
   }
 }
 
@@ -138,14 +140,15 @@ pub fn Workspace.remove_reader(edit self, reader: Reader) { @readers.swap_remove
 pub fn Workspace.mark_read(edit self, reader: Reader, item: Id, shown: Revision) fails Refusal {
   claim if fails { identical(self, old self) }
 
-  slot = @slots.get(item) else fail Refusal.no_such_item
+  slot = @known_slot(item)
   @check_shown(shown)
-  edit marks = @readers.get(reader) else fail Refusal.no_such_reader
-  marks.read_item(@tree, slot, shown)
+  edit member = @readers.get(reader) else fail Refusal.no_such_reader
+  member.marks.read_item(@tree, slot, shown)
 }
 
 // Records that a reader was shown everything that was beneath a folder at the revision `shown`, or
-// the whole workspace if that's none. Like `count`, it leaves out the folder itself.
+// the whole workspace if that's none. Like `count`, it leaves out the folder itself, but it
+// covers muted branches too.
 pub fn Workspace.mark_folder_read(edit self, reader: Reader, folder: Id?, shown: Revision)
     fails Refusal {
   claim if fails { identical(self, old self) }
@@ -153,14 +156,35 @@ pub fn Workspace.mark_folder_read(edit self, reader: Reader, folder: Id?, shown:
   top = @known_folder(folder)
   @check_shown(shown)
   moved = @moved_since(shown)
-  edit marks = @readers.get(reader) else fail Refusal.no_such_reader
-  marks.read_folder(@tree, top, shown, moved)
+  edit member = @readers.get(reader) else fail Refusal.no_such_reader
+  member.marks.read_folder(@tree, top, shown, moved)
 }
 
 // Returns the number of read marks that are stored for a reader, including the exceptions.
-pub fn Workspace.mark_count(self, reader: Reader) -> Int fails Refusal { @marks(reader).count() }
+pub fn Workspace.mark_count(self, reader: Reader) -> Int fails Refusal {
+  @member(reader).marks.count()
+}
 
-// Returns the number of items with unseen changes beneath a folder, or in the whole workspace.
+// Hides the badges of an item and of whatever is beneath it. Their changes stay unseen, and count
+// again once they're unmuted or moved out.
+pub fn Workspace.mute(edit self, reader: Reader, item: Id) fails Refusal {
+  slot = @known_slot(item)
+  @member(reader).muted.add(slot)
+}
+
+// Undoes `mute` for this item. It stays muted if a folder above it is.
+pub fn Workspace.unmute(edit self, reader: Reader, item: Id) fails Refusal {
+  slot = @known_slot(item)
+  @member(reader).muted.swap_remove(slot)
+}
+
+// Whether the reader has muted an item or a folder above it.
+pub fn Workspace.is_muted(self, reader: Reader, item: Id) -> Bool fails Refusal {
+  @tree.is_within_any(@known_slot(item), @member(reader).muted)
+}
+
+// Returns the number of unmuted items with unseen changes beneath a folder, or in the whole
+// workspace.
 pub fn Workspace.count(self, reader: Reader, folder: Id? = none) -> Int fails Refusal {
   @unseen_beneath(reader, folder).size
 }
@@ -192,22 +216,24 @@ pub fn Workspace.changes(self, reader: Reader, folder: Id? = none) -> Digest<Id,
 
 // Returns what a reader missed of one item, or none if the item itself has no badge.
 pub fn Workspace.change(self, reader: Reader, item: Id) -> Change<Id, Value>? fails Refusal {
-  slot = @slots.get(item) else fail Refusal.no_such_item
-  mark = @marks(reader).mark(@tree, slot)
-  if not @items[slot].is_unseen(reader, mark) { return none }
+  slot = @known_slot(item)
+  mark = @member(reader).marks.mark(@tree, slot)
+  if @is_muted(reader, item) or not @items[slot].is_unseen(reader, mark) { return none }
   @describe(reader, slot, mark)
 }
 
-fn Workspace.marks(self, reader: Reader) -> read Marks {
+fn Workspace.member(self, reader: Reader) -> edit Member fails Refusal {
   @readers.get(reader) else fail Refusal.no_such_reader
 }
 
+// Surveys the unmuted part of a folder. The list is empty if all of it is muted.
 fn Workspace.survey(self, reader: Reader, top: Slot) -> List<Visit> {
-  @marks(reader).survey(@tree, top)
+  Member { marks, muted } = @member(reader)
+  if @tree.is_within_any(top, muted) { [] } else { marks.survey(@tree, top, muted) }
 }
 
 fn Workspace.move_branch(edit self, slot: Slot, parent: Slot) {
-  for _, edit marks in @readers { marks.prepare_move(@tree, slot, parent) }
+  for _, edit member in @readers { member.marks.prepare_move(@tree, slot, parent) }
   @tree.move(slot, parent, @revision)
 }
 
@@ -224,7 +250,9 @@ fn Workspace.moved_since(self, revision: Revision) -> Map<Slot, Slot> {
 
 fn Workspace.unseen_beneath(self, reader: Reader, folder: Id?) -> List<Visit> {
   visits = @survey(reader, @known_folder(folder))
-  visits[1..].filter(visit => @items[visit.slot].is_unseen(reader, visit.mark))
+  visits.filter(
+    visit => visit.parent is not none and @items[visit.slot].is_unseen(reader, visit.mark)
+  )
 }
 
 fn Workspace.describe(self, reader: Reader, slot: Slot, mark: Revision) -> Change<Id, Value> {
@@ -255,7 +283,9 @@ fn Workspace.live_folder(self, folder: Id?) -> Slot {
   @live_slot(id) else fail Refusal.no_such_folder
 }
 
-// Unlike `live_folder`, this accepts a folder that has been removed.
+// Unlike `live_slot` and `live_folder`, these two accept an item that has been removed.
+fn Workspace.known_slot(self, item: Id) -> Slot { @slots.get(item) else fail Refusal.no_such_item }
+
 fn Workspace.known_folder(self, folder: Id?) -> Slot {
   id = folder else return root
   @slots.get(id) else fail Refusal.no_such_folder

@@ -143,6 +143,8 @@ test "a visit or a question that makes no sense is refused" {
   expect workspace.mark_folder_read("ann", none, 6) fails :future_revision
   expect workspace.mark_folder_read("ann", "cat", 5) fails :no_such_folder
   expect workspace.mark_folder_read("cy", none, 5) fails :no_such_reader
+  expect workspace.mute("ann", "cat") fails :no_such_item
+  expect workspace.unmute("cy", "plan") fails :no_such_reader
   expect workspace.changes("ann", "cat") fails :no_such_folder
   expect workspace.change("ann", "cat") fails :no_such_item
   expect workspace.change("cy", "plan") fails :no_such_reader
@@ -180,4 +182,33 @@ test "a branch stays read or unread when it moves" {
   workspace.move("ann", "drafts", "photos")
   workspace.move("ann", "cat", "docs")
   expect missed(workspace) == ["memo: v1 in drafts -> v2 in drafts"]
+}
+
+test "a muted branch has no badges, until it's unmuted" {
+  var workspace = office()
+  workspace.mute("ann", "drafts")
+  for item in ["plan", "drafts", "memo"] { workspace.update("bob", item, "v2") }
+  expect missed(workspace) == ["plan: v1 in docs -> v2 in docs"]
+  expect workspace.count("ann", "drafts") == 0 and workspace.change("ann", "memo") is none
+  workspace.unmute("ann", "memo")
+  expect workspace.is_muted("ann", "memo")
+  workspace.unmute("ann", "drafts")
+  expect workspace.count("ann", "docs") == 3
+}
+
+test "an item is muted by where it is now" {
+  var workspace = office()
+  workspace.mute("ann", "drafts")
+  workspace.move("bob", "plan", "drafts")
+  workspace.move("bob", "memo", "docs")
+  expect missed(workspace) == ["memo: v1 in drafts -> v1 in docs"]
+}
+
+test "reading a folder covers its muted branches" {
+  var workspace = office()
+  workspace.mute("ann", "drafts")
+  workspace.update("bob", "memo", "v2")
+  workspace.mark_folder_read("ann", "docs", workspace.revision)
+  workspace.unmute("ann", "drafts")
+  expect workspace.count("ann") == 0
 }

@@ -107,8 +107,8 @@ fn Marks.drop_folder_if_needless(edit self, tree: Tree, slot: Slot) {
 }
 
 // Lists a folder, and then everything beneath it that has an exception or may have changed since
-// its mark, with parents before their children.
-pub fn Marks.survey(self, tree: Tree, top: Slot) -> List<Visit> {
+// its mark, with parents before their children. It doesn't enter the branches in `skipped`.
+pub fn Marks.survey(self, tree: Tree, top: Slot, skipped: Set<Slot>) -> List<Visit> {
   trails = @trails(tree)
   var visits = List<Visit>(), at = 0
   visits.push(Visit {
@@ -127,6 +127,7 @@ pub fn Marks.survey(self, tree: Tree, top: Slot) -> List<Visit> {
     }
 
     for slot in children {
+      if skipped.has(slot) { continue }
       mark = @items.get(slot) else inherited
       visits.push(Visit { slot, parent: at, mark, folder_mark: @folders.get(slot) else inherited })
     }

@@ -35,6 +35,12 @@ pub fn Tree.is_within(self, slot: Slot, top: Slot) -> Bool {
   true
 }
 
+pub fn Tree.is_within_any(self, slot: Slot, tops: Set<Slot>) -> Bool {
+  var at = slot
+  while not tops.has(at) { at = @parent(at) else return false }
+  true
+}
+
 // Returns the children of a folder whose branches changed after a revision, newest first.
 pub fn Tree.children_since(self, folder: Slot, revision: Revision) -> List<Slot> {
   var children = List<Slot>(), next = @nodes[folder].newest_child

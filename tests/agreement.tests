@@ -5,7 +5,7 @@ import ./model { Model, Thing }
 
 type Small = Int where 0 <= it < 16
 
-type Kind = add | update | move | remove | replace_reader | read_item | read_folder
+type Kind = add | update | move | remove | replace_reader | read_item | read_folder | mute | unmute
 
 // Each kind of step uses the fields that it needs.
 data Step {
@@ -75,6 +75,14 @@ fn Both.take_step(edit self, step: Step) {
       @real.mark_folder_read(reader, folder, shown)
       @model.show_folder(reader, folder, shown)
     }
+    :mute => if @is_known(item) {
+      @real.mute(reader, item)
+      @model.mute(reader, item)
+    }
+    :unmute => if @is_known(item) {
+      @real.unmute(reader, item)
+      @model.unmute(reader, item)
+    }
   }
 }
 
@@ -95,6 +103,7 @@ fn Both.compare(self) {
       count = @compare_folder(reader, item).size
       if count > 0 { counts[item] = count }
       expect (@real.change(reader, item) is not none) == unseen.has(item)
+      expect @real.is_muted(reader, item) == @model.is_muted(reader, item)
     }
 
     expect @real.counts(reader) == counts
@@ -129,7 +138,8 @@ table weight(kind: Kind) -> F64 {
   :add or :update or :move => 12.0
   :read_item               => 8.0
   :read_folder             => 6.0
-  :remove                  => 1.5
+  :unmute                  => 5.0
+  :mute or :remove         => 1.5
   :replace_reader          => 0.3
 }
 

@@ -9,7 +9,7 @@ type World = Map<Int, Thing>
 // What a reader remembers of an item, and the revision that each half of that came from.
 data Memory { parent: Int? = none, parent_at: Int = 0, value: Int? = none, value_at: Int = 0 }
 
-data Person { memories: Map<Int, Memory> = Map() }
+data Person { memories: Map<Int, Memory> = Map(), muted: Set<Int> = Set() }
 
 pub type Model { worlds: List<World>, people: Map<Int, Person> }
 
@@ -34,7 +34,9 @@ pub fn Model.seen(self, reader: Int, item: Int) -> Thing? {
 
 pub fn Model.unseen(self, reader: Int, folder: Int?) -> List<Int> {
   @items().filter(item => {
-    is_beneath(@worlds[@revision()], item, folder) and @seen(reader, item) != @current(item)
+    is_beneath(@worlds[@revision()], item, folder)
+      and not @is_muted(reader, item)
+      and @seen(reader, item) != @current(item)
   })
 }
 
@@ -123,4 +125,12 @@ pub fn Model.show_folder(edit self, reader: Int, folder: Int?, shown: Int) {
   for item in @worlds[shown].keys() {
     if is_beneath(@worlds[shown], item, folder) { @show(reader, item, shown) }
   }
+}
+
+pub fn Model.mute(edit self, reader: Int, item: Int) { @people[reader].muted.add(item) }
+
+pub fn Model.unmute(edit self, reader: Int, item: Int) { @people[reader].muted.swap_remove(item) }
+
+pub fn Model.is_muted(self, reader: Int, item: Int) -> Bool {
+  @people[reader].muted.any(top => top == item or is_beneath(@worlds[@revision()], item, top))
 }
