@@ -63,3 +63,22 @@ pub fn later_changes_are_not_covered(
     apply(edit item, event)
   }
 }
+
+// Tidying replaces an item's mark with one that shows the same. No later change or visit, however
+// late it's reported, can tell the two apart.
+pub fn tidied_mark_is_as_good(
+  edit item: Sample,
+  reader: Int,
+  a: Revision,
+  b: Revision,
+  event: Event,
+  shown: Revision,
+) {
+  require item.shows_the_same(reader, a, b) and event.stamp.revision > max(a, b)
+
+  claim item.shows_the_same(reader, a, b)
+  claim item.shows_the_same(reader, max(a, shown), max(b, shown))
+  claim item.seen(reader, a) == item.seen(reader, b)
+
+  apply(edit item, event)
+}

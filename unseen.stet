@@ -144,6 +144,7 @@ pub fn Workspace.mark_read(edit self, reader: Reader, item: Id, shown: Revision)
   @check_shown(shown)
   edit member = @readers.get(reader) else fail Refusal.no_such_reader
   member.marks.read_item(@tree, slot, shown)
+  @tidy_if_due(reader)
 }
 
 // Records that a reader was shown everything that was beneath a folder at the revision `shown`, or
@@ -158,6 +159,7 @@ pub fn Workspace.mark_folder_read(edit self, reader: Reader, folder: Id?, shown:
   moved = @moved_since(shown)
   edit member = @readers.get(reader) else fail Refusal.no_such_reader
   member.marks.read_folder(@tree, top, shown, moved)
+  @tidy_if_due(reader)
 }
 
 // Returns the number of read marks that are stored for a reader, including the exceptions.
@@ -230,6 +232,13 @@ fn Workspace.member(self, reader: Reader) -> edit Member fails Refusal {
 fn Workspace.survey(self, reader: Reader, top: Slot) -> List<Visit> {
   Member { marks, muted } = @member(reader)
   if @tree.is_within_any(top, muted) { [] } else { marks.survey(@tree, top, muted) }
+}
+
+fn Workspace.tidy_if_due(edit self, reader: Reader) {
+  @readers[reader].marks.tidy_if_due(
+    @tree,
+    (slot, a, b) => @items[slot].shows_the_same(reader, a, b),
+  )
 }
 
 fn Workspace.move_branch(edit self, slot: Slot, parent: Slot) {

@@ -212,3 +212,40 @@ test "reading a folder covers its muted branches" {
   workspace.unmute("ann", "drafts")
   expect workspace.count("ann") == 0
 }
+
+test "reading items one at a time doesn't leave a mark for each" {
+  var workspace = office()
+  for n in 0..2000 { workspace.add("bob", "item {n}", "photos", "v1") }
+  for n in 1..2000 {
+    workspace.mark_read("ann", "item {n * 7 % 2000}", workspace.revision)
+  }
+
+  expect missed(workspace) == ["item 0: nothing -> v1 in photos"]
+  expect workspace.mark_count("ann") == 2
+}
+
+test "one item that's never read doesn't make the marks grow" {
+  var workspace = office()
+  workspace.update("bob", "plan", "v2")
+  for n in 0..2000 {
+    workspace.add("bob", "item {n}", "docs", "v1")
+    workspace.mark_read("ann", "item {n}", workspace.revision)
+    expect workspace.mark_count("ann") <= 25
+  }
+
+  expect missed(workspace) == ["plan: v1 in docs -> v2 in docs"]
+}
+
+test "a late visit to a value that was since reversed raises a badge, even after tidying" {
+  var workspace = office()
+  workspace.update("bob", "plan", "v2")
+  shown_at = workspace.revision
+  workspace.update("bob", "plan", "v1")
+  for n in 0..100 {
+    workspace.add("bob", "item {n}", "docs", "v1")
+    workspace.mark_read("ann", "item {n}", workspace.revision)
+  }
+
+  workspace.mark_read("ann", "plan", shown_at)
+  expect missed(workspace) == ["plan: v2 in docs -> v1 in docs"]
+}

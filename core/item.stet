@@ -80,6 +80,13 @@ pub fn Item.seen(self, reader: Reader, mark: Revision) -> View<Value>? {
   }
 }
 
+// Whether a reader knows the same entries with either mark. Equal values aren't enough: if a value
+// went from A to B and back, a visit that saw B can still be reported, and has to raise a badge.
+pub fn Item.shows_the_same(self, reader: Reader, a: Revision, b: Revision) -> Bool {
+  @values.known(reader, a) == @values.known(reader, b)
+    and @parents.known(reader, a) == @parents.known(reader, b)
+}
+
 // Whether the item has a net change that the reader hasn't seen.
 pub fn Item.is_unseen(self, reader: Reader, mark: Revision) -> Bool {
   seen = @seen(reader, mark) else return not @is_removed()

@@ -2,6 +2,8 @@
 //
 // Marks are inherited. A folder's mark is for everything beneath it, and the root always has one. A
 // mark further down is an exception to it, and can be either ahead of it or behind it.
+part tidy
+
 import ./history { Revision }
 import ./item { Slot }
 import ./tree { Tree, root }
@@ -10,6 +12,7 @@ pub type Marks {
   // Each is for what's beneath the slot, and not for the slot itself.
   folders: Map<Slot, Revision>,
   items: Map<Slot, Revision>,  // Each is for the slot alone.
+  visits_until_tidy: Int = min_visits_between_tidies,
 }
 
 // One item that a survey reached.
