@@ -3,6 +3,8 @@
 
 pub module
 
+part forgetting
+
 import ./core/history
 import ./core/item { Item, Slot, Stamp, View }
 import ./core/marks { Marks, Visit }
@@ -26,13 +28,14 @@ pub data Change<Id: Owned, Value: Owned> {
 pub data Digest<Id: Owned, Value: Owned> { revision: Revision, changes: List<Change<Id, Value>> }
 
 // Why a call failed. A call that fails changes nothing.
-pub table Refusal  | message: Str {
-  no_such_item     | "there's no such item"
-  no_such_folder   | "there's no such folder"
-  no_such_reader   | "there's no such reader"
-  id_in_use        | "an item with that id already exists"
-  move_into_itself | "an item can't be moved into its own branch"
-  future_revision  | "the workspace hasn't reached that revision"
+pub table Refusal    | message: Str {
+  no_such_item       | "there's no such item"
+  no_such_folder     | "there's no such folder"
+  no_such_reader     | "there's no such reader"
+  id_in_use          | "an item with that id already exists"
+  move_into_itself   | "an item can't be moved into its own branch"
+  future_revision    | "the workspace hasn't reached that revision"
+  forgotten_revision | "that revision has been forgotten"
 }
 
 Refusal is Shown {
@@ -46,6 +49,8 @@ data Member { marks: Marks, muted: Set<Slot> = Set() }
 pub type Workspace<Id: Key + Copy + Owned, Reader: Key + Copy + Owned, Value: Equal + Copy + Owned> {
   // The latest change. Note it when you show something, and pass it back to mark that as read.
   pub readonly revision: Revision,
+  // The oldest revision that can still be marked as read. `forget_before` raises it.
+  pub readonly oldest_revision: Revision,
   tree: Tree,
   items: Map<Slot, Item<Reader, Value>>,
   ids: Map<Slot, Id>,
@@ -56,6 +61,7 @@ pub type Workspace<Id: Key + Copy + Owned, Reader: Key + Copy + Owned, Value: Eq
 pub fn Workspace.new() -> Workspace<Id, Reader, Value> {
   Workspace {
     revision: 0,
+    oldest_revision: 0,
     tree: Tree.new(),
     items: Map(),
     ids: Map(),
@@ -272,9 +278,11 @@ fn Workspace.describe(self, reader: Reader, slot: Slot, mark: Revision) -> Chang
   }
 }
 
-// A mark in the future would hide changes that haven't been made yet.
+// A mark in the future would hide changes that haven't been made yet, and for one that's too old,
+// there's no telling what was shown.
 fn Workspace.check_shown(self, shown: Revision) {
   if shown > @revision { fail Refusal.future_revision }
+  if shown < @oldest_revision { fail Refusal.forgotten_revision }
 }
 
 fn Workspace.next_stamp(edit self, author: Reader) -> Stamp<Reader> {

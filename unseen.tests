@@ -249,3 +249,46 @@ test "a late visit to a value that was since reversed raises a badge, even after
   workspace.mark_read("ann", "plan", shown_at)
   expect missed(workspace) == ["plan: v2 in docs -> v1 in docs"]
 }
+
+fn values_kept(workspace: Office, item: Str) -> List<Text?> {
+  workspace.items[workspace.slots[item]].values.entries.map(entry => entry.value)
+}
+
+test "forgetting keeps what a reader last saw, and what a recent screen may show" {
+  var workspace = office()
+  for n in 2..=9 { workspace.update("bob", "plan", "v{n}") }
+  workspace.forget_before(workspace.revision - 1)
+  expect values_kept(workspace, "plan") == ["v1", "v8", "v9"]
+  expect missed(workspace) == ["plan: v1 in docs -> v9 in docs"]
+  expect workspace.mark_read("ann", "plan", workspace.revision - 2) fails :forgotten_revision
+  expect workspace.mark_folder_read("ann", none, workspace.revision - 2) fails :forgotten_revision
+  workspace.mark_read("ann", "plan", workspace.revision - 1)
+  expect missed(workspace) == ["plan: v8 in docs -> v9 in docs"]
+}
+
+test "what's forgotten stays forgotten, and the future can't be" {
+  var workspace = office()
+  workspace.forget_before(4)
+  workspace.forget_before(2)
+  expect workspace.forget_before(6) fails :future_revision
+  expect workspace.oldest_revision == 4
+}
+
+test "a removed item is forgotten once every reader knows" {
+  var workspace = office()
+  workspace.remove("bob", "docs")
+  workspace.forget_before(workspace.revision)
+  expect workspace.count("ann") == 4
+  workspace.mark_folder_read("ann", none, workspace.revision)
+  workspace.forget_before(workspace.revision)
+  expect workspace.slots.keys() == ["photos"] and workspace.items.size == 1
+}
+
+test "a removed item that's muted is still muted when it comes back" {
+  var workspace = office()
+  workspace.mute("ann", "photos")
+  workspace.remove("ann", "photos")
+  workspace.forget_before(workspace.revision)
+  workspace.add("bob", "photos", none, "Photos")
+  expect workspace.count("ann") == 0
+}

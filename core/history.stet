@@ -36,3 +36,10 @@ pub fn History.known(self, reader: Reader, mark: Revision) -> Int? {
 
   @entries.find_last_where(entry => entry.revision <= mark or entry.author == reader)
 }
+
+// Drops the entries that had been replaced by `revision`, except those whose own revision is
+// needed.
+pub fn History.forget_before(edit self, revision: Revision, is_needed: fn(Revision) -> Bool) {
+  first_kept = @entries[@as_of(revision) else return].revision
+  @entries.retain(entry => entry.revision >= first_kept or is_needed(entry.revision))
+}

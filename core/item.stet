@@ -54,6 +54,13 @@ pub fn Item.remove(edit self, stamp: Stamp<Reader>) {
   @values.push(entry<Reader, Value?>(stamp, none))
 }
 
+pub fn Item.forget_before(edit self, revision: Revision, is_needed: fn(Revision) -> Bool) {
+  @values.forget_before(revision, is_needed)
+  @parents.forget_before(revision, is_needed)
+}
+
+pub fn Item.has_any_value(self) -> Bool { @values.entries.any(entry => entry.value is not none) }
+
 pub fn Item.parent(self) -> Slot { @parents.current().value }
 
 // Returns none if the item hadn't been added yet.

@@ -92,6 +92,12 @@ pub fn Marks.prepare_move(edit self, tree: Tree, slot: Slot, parent: Slot) {
   @pin(tree, slot)
 }
 
+// Drops the marks of the slots that no longer exist.
+pub fn Marks.retain(edit self, slots: Set<Slot>) {
+  @folders.retain((slot, _) => slots.has(slot))
+  @items.retain((slot, _) => slots.has(slot))
+}
+
 // Gives a branch marks of its own, in place of those that it inherits.
 fn Marks.pin(edit self, tree: Tree, slot: Slot) {
   inherited = @inherited(tree, slot)

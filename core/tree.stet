@@ -79,6 +79,13 @@ pub fn Tree.move(edit self, slot: Slot, parent: Slot, revision: Revision) {
   @touch(slot, revision)
 }
 
+pub fn Tree.remove_leaf(edit self, slot: Slot) {
+  require not @has_children(slot)
+
+  @unlink(slot)
+  @nodes.swap_remove(slot)
+}
+
 // Records that an item changed. The revision has to be the newest so far, or the children would be
 // out of order.
 pub fn Tree.touch(edit self, slot: Slot, revision: Revision) {

@@ -5,7 +5,17 @@ import ./model { Model, Thing }
 
 type Small = Int where 0 <= it < 16
 
-type Kind = add | update | move | remove | replace_reader | read_item | read_folder | mute | unmute
+type Kind =
+  | add
+  | update
+  | move
+  | remove
+  | replace_reader
+  | read_item
+  | read_folder
+  | mute
+  | unmute
+  | forget
 
 // Each kind of step uses the fields that it needs.
 data Step {
@@ -44,7 +54,7 @@ fn Both.take_step(edit self, step: Step) {
   reader = @model.readers()[step.person % 2]
   author = if step.person % 4 < 2 { reader } else { robot }
   value = step.value % 3
-  shown = max(@model.revision() - step.delay, 0)
+  shown = max(@model.revision() - step.delay, @real.oldest_revision)
   match step.kind {
     :add => {
       is_allowed = @model.add(author, item, folder, value)
@@ -83,10 +93,15 @@ fn Both.take_step(edit self, step: Step) {
       @real.unmute(reader, item)
       @model.unmute(reader, item)
     }
+    :forget => @real.forget_before(shown)  // The model never forgets, and still has to agree.
   }
 }
 
-fn Both.is_known(self, item: Int) -> Bool { @model.items().has(item) }
+// Whether the item was added, and hasn't been forgotten. If it's forgotten too soon, the answers
+// for the whole workspace will differ.
+fn Both.is_known(self, item: Int) -> Bool {
+  succeeds_with(() => { _ = @real.is_muted(@model.readers()[0], item) })
+}
 
 fn as_thing(state: State<Int, Int>?) -> Thing? {
   State { parent, value } = try state
@@ -100,6 +115,11 @@ fn Both.compare(self) {
     unseen = @compare_folder(reader, none)
     var counts = Map<Int, Int>()
     for item in @model.items() {
+      if not @is_known(item) {
+        expect @real.oldest_revision > 0 and @model.unseen(reader, item).is_empty()
+        continue
+      }
+
       count = @compare_folder(reader, item).size
       if count > 0 { counts[item] = count }
       expect (@real.change(reader, item) is not none) == unseen.has(item)
@@ -135,12 +155,12 @@ test "generated steps agree with the model" (steps: List<Step>) {
 
 // Generated lists are short, and most of their steps are refused. These runs build deeper trees.
 table weight(kind: Kind) -> F64 {
-  :add or :update or :move => 12.0
-  :read_item               => 8.0
-  :read_folder             => 6.0
-  :unmute                  => 5.0
-  :mute or :remove         => 1.5
-  :replace_reader          => 0.3
+  :add or :update or :move    => 12.0
+  :read_item                  => 8.0
+  :read_folder                => 6.0
+  :unmute                     => 5.0
+  :mute or :remove or :forget => 1.5
+  :replace_reader             => 0.3
 }
 
 fn random_step(edit rng: random.Rng, item_count: Int) -> Step {
