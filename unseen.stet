@@ -3,9 +3,11 @@
 
 pub module
 
-part forgetting
+part forgetting, saving
 
-import ./core/history
+import bytes { Bytes }
+import json { Json }
+import ./core/history { History }
 import ./core/item { Item, Slot, Stamp, View }
 import ./core/marks { Marks, Visit }
 import ./core/tree { Tree, root }

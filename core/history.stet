@@ -14,6 +14,17 @@ pub fn History.new(take first: Entry<Reader, T>) -> History<Reader, T> {
   History { entries: [first] }
 }
 
+// Returns none unless the entries could have been written by the revision `now`.
+pub fn History.of(take entries: List<Entry<Reader, T>>, now: Revision) -> History<Reader, T>? {
+  var previous = 0
+  for entry in entries {
+    if not previous < entry.revision <= now { return none }
+    previous = entry.revision
+  }
+
+  if entries.is_empty() { none } else { History { entries } }
+}
+
 pub fn History.push(edit self, take entry: Entry<Reader, T>) { @entries.push(entry) }
 
 pub fn History.current(self) -> read Entry<Reader, T> { @entries[@entries.size - 1] }

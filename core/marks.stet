@@ -10,8 +10,8 @@ import ./tree { Tree, root }
 
 pub type Marks {
   // Each is for what's beneath the slot, and not for the slot itself.
-  folders: Map<Slot, Revision>,
-  items: Map<Slot, Revision>,  // Each is for the slot alone.
+  pub readonly folders: Map<Slot, Revision>,
+  pub readonly items: Map<Slot, Revision>,  // Each is for the slot alone.
   visits_until_tidy: Int = min_visits_between_tidies,
 }
 
@@ -25,6 +25,11 @@ pub data Visit {
 
 pub fn Marks.new(floor: Revision) -> Marks {
   Marks { folders: Map.of_pairs([(root, floor)]), items: Map() }
+}
+
+// Returns none if the root has no mark.
+pub fn Marks.of(take folders: Map<Slot, Revision>, take items: Map<Slot, Revision>) -> Marks? {
+  if folders.has(root) { Marks { folders, items } } else { none }
 }
 
 pub fn Marks.count(self) -> Int { @folders.size + @items.size }

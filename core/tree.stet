@@ -72,6 +72,15 @@ pub fn Tree.add(edit self, parent: Slot, revision: Revision) -> Slot {
   slot
 }
 
+// Puts a saved slot at the top level, with no changes yet. Returns false if it can't be used.
+pub fn Tree.insert(edit self, slot: Slot) -> Bool {
+  if @nodes.has(slot) { return false }
+  @next_slot = max(@next_slot, Slot.of(slot + 1) else return false)
+  @nodes[slot] = Node {}
+  @link(slot, root)
+  true
+}
+
 // The caller has checked that the new parent isn't within the branch that moves.
 pub fn Tree.move(edit self, slot: Slot, parent: Slot, revision: Revision) {
   @unlink(slot)

@@ -1,4 +1,6 @@
 // Takes the same steps in the package and in the model, and compares every answer after each step.
+import bytes
+import json
 import random
 import unseen { State, Workspace }
 import ./model { Model, Thing }
@@ -16,6 +18,7 @@ type Kind =
   | mute
   | unmute
   | forget
+  | reload
 
 // Each kind of step uses the fields that it needs.
 data Step {
@@ -27,7 +30,9 @@ data Step {
   delay: Small,  // How many revisions ago the reader was shown what they now mark as read.
 }
 
-data Both { real: Workspace<Int, Int, Int>, model: Model, next_reader: Int = 0 }
+type Real = Workspace<Int, Int, Int>
+
+data Both { real: Real, model: Model, next_reader: Int = 0 }
 
 // An author who isn't a reader.
 const robot = -1
@@ -94,6 +99,15 @@ fn Both.take_step(edit self, step: Step) {
       @model.unmute(reader, item)
     }
     :forget => @real.forget_before(shown)  // The model never forgets, and still has to agree.
+    :reload => {
+      loaded = if value == 0 {
+        json.try_decode<Real>(json.encode(@real))
+      } else {
+        bytes.try_decode<Real>(bytes.encode(@real))
+      }
+
+      @real = loaded else panic("a saved workspace reads back")
+    }
   }
 }
 
@@ -155,12 +169,12 @@ test "generated steps agree with the model" (steps: List<Step>) {
 
 // Generated lists are short, and most of their steps are refused. These runs build deeper trees.
 table weight(kind: Kind) -> F64 {
-  :add or :update or :move    => 12.0
-  :read_item                  => 8.0
-  :read_folder                => 6.0
-  :unmute                     => 5.0
-  :mute or :remove or :forget => 1.5
-  :replace_reader             => 0.3
+  :add or :update or :move               => 12.0
+  :read_item                             => 8.0
+  :read_folder                           => 6.0
+  :unmute                                => 5.0
+  :mute or :remove or :forget or :reload => 1.5
+  :replace_reader                        => 0.3
 }
 
 fn random_step(edit rng: random.Rng, item_count: Int) -> Step {

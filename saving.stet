@@ -1,0 +1,130 @@
+// Lets a workspace be written as JSON or bytes, and read back.
+part of unseen
+
+// What's written. The tree's index is left out, and is rebuilt from the histories.
+pub data Saved<Id: Owned, Reader: Owned, Value: Owned> {
+  revision: Revision,
+  oldest_revision: Revision,
+  items: List<SavedItem<Id, Reader, Value>>,
+  readers: List<SavedReader<Reader>>,
+}
+
+pub Saved<Id: Json, Reader: Json, Value: Json> is Json
+pub Saved<Id: Bytes<For>, Reader: Bytes<For>, Value: Bytes<For>> is Bytes
+
+pub type SavedEntry<Reader, T> = history.Entry<Reader, T>
+
+pub data SavedItem<Id: Owned, Reader: Owned, Value: Owned> {
+  id: Id,
+  slot: Slot,
+  values: List<SavedEntry<Reader, Value?>>,
+  parents: List<SavedEntry<Reader, Slot>>,
+}
+
+pub data SavedReader<Reader: Owned> {
+  reader: Reader,
+  folder_marks: Map<Slot, Revision>,
+  item_marks: Map<Slot, Revision>,
+  muted: Set<Slot>,
+}
+
+pub Workspace<Id, Reader, Value> is StandIn {
+  rejection = "isn't a consistent workspace"
+
+  fn stand_in(self) -> Saved<Id, Reader, Value> {
+    Saved {
+      revision: @revision,
+      oldest_revision: @oldest_revision,
+      items: @items.map((slot, item) => SavedItem {
+        id: @ids[slot],
+        slot,
+        values: item.values.entries,
+        parents: item.parents.entries,
+      }),
+      readers: @readers.map((reader, member) => SavedReader {
+        reader,
+        folder_marks: member.marks.folders,
+        item_marks: member.marks.items,
+        muted: member.muted,
+      }),
+    }
+  }
+
+  fn from_stand_in(take saved: Saved<Id, Reader, Value>) -> Workspace<Id, Reader, Value>? {
+    if saved.oldest_revision > saved.revision { return none }
+    var workspace = Workspace<Id, Reader, Value>.new()
+    workspace.revision = saved.revision
+    workspace.oldest_revision = saved.oldest_revision
+    for item in take saved.items {
+      if not workspace.load_item(item) { return none }
+    }
+
+    for reader in take saved.readers {
+      if not workspace.load_reader(reader) { return none }
+    }
+
+    if workspace.are_parents_sound() and workspace.rebuild_tree() { workspace } else { none }
+  }
+}
+
+// Each of these returns false if the data is damaged.
+fn Workspace.load_item(edit self, take saved: SavedItem<Id, Reader, Value>) -> Bool {
+  SavedItem { id, slot, values, parents } = take saved
+  if @slots.has(id) or not @tree.insert(slot) { return false }
+  @items[slot] = Item {
+    values: History.of(values, @revision) else return false,
+    parents: History.of(parents, @revision) else return false,
+  }
+
+  @ids[slot] = id
+  @slots[id] = slot
+  true
+}
+
+fn Workspace.load_reader(edit self, take saved: SavedReader<Reader>) -> Bool {
+  SavedReader { reader, folder_marks, item_marks, muted } = take saved
+  is_sound = folder_marks.all(
+    (slot, mark) => (slot == root or @items.has(slot)) and mark <= @revision
+  )
+    and item_marks.all((slot, mark) => @items.has(slot) and mark <= @revision)
+    and muted.all(slot => @items.has(slot))
+
+  if not is_sound or @readers.has(reader) { return false }
+  @readers[reader] = Member { marks: Marks.of(folder_marks, item_marks) else return false, muted }
+  true
+}
+
+// Every parent existed when it was a parent, and nothing is left beneath a removed folder.
+fn Workspace.are_parents_sound(self) -> Bool {
+  @items.all((_, item) => {
+    for entry in item.parents.entries {
+      if entry.value == root { continue }
+      parent = @items.get(entry.value) else return false
+      if parent.parent_as_of(max(entry.revision, @oldest_revision)) is none { return false }
+    }
+
+    item.is_removed() or item.parent() == root or not @items[item.parent()].is_removed()
+  })
+}
+
+// Replays the moves, since marking a folder read walks up the tree as it was at any revision from
+// the oldest on, and a cycle in any of those would never end.
+fn Workspace.rebuild_tree(edit self) -> Bool {
+  var moves = List<(Revision, Slot, Slot)>()
+  for slot, item in @items {
+    for entry in item.parents.entries[(item.parents.as_of(@oldest_revision) else 0)..] {
+      moves.push((entry.revision, slot, entry.value))
+    }
+  }
+
+  for (_, slot, parent) in moves.sorted() {
+    if @tree.is_within(parent, slot) { return false }
+    @tree.move(slot, parent, 0)
+  }
+
+  for (revision, slot) in @items.map((slot, item) => (item.changed_at(), slot)).sorted() {
+    @tree.touch(slot, revision)
+  }
+
+  true
+}

@@ -1,0 +1,80 @@
+import bytes
+import json
+import unseen { Workspace }
+
+type Office = Workspace<Text, Text, Text>
+
+// Users have workspaces saved in this form, so it has to stay readable.
+const saved = `{"revision":4,"oldest_revision":0,"items":[`
+  + `{"id":"docs","slot":1,"values":[{"revision":1,"author":"bob","value":"Docs"}],`
+  + `"parents":[{"revision":1,"author":"bob","value":0}]},`
+  + `{"id":"plan","slot":2,"values":[{"revision":2,"author":"bob","value":"v1"},`
+  + `{"revision":4,"author":"bob"}],"parents":[{"revision":2,"author":"bob","value":1}]},`
+  + `{"id":"memo","slot":3,"values":[{"revision":3,"author":"bob","value":"v1"}],`
+  + `"parents":[{"revision":3,"author":"bob","value":1}]}],`
+  + `"readers":[{"reader":"ann","folder_marks":[[0,0]],"item_marks":[[2,3]],"muted":[3]}]}`
+
+test "a workspace is written as JSON, and reads back" {
+  var workspace = Office.new()
+  workspace.add_reader("ann")
+  workspace.add("bob", "docs", none, "Docs")
+  workspace.add("bob", "plan", "docs", "v1")
+  workspace.add("bob", "memo", "docs", "v1")
+  workspace.mark_read("ann", "plan", 3)
+  workspace.mute("ann", "memo")
+  workspace.remove("bob", "plan")
+  expect json.encode(workspace) == saved
+  expect json.decode<Office>(saved).changes("ann") == workspace.changes("ann")
+}
+
+test "a value of none isn't mistaken for a removal" {
+  var workspace = Workspace<Int, Int, Int?>.new()
+  workspace.add(0, 1, none, none)
+  expect json.decode<Workspace<Int, Int, Int?>>(json.encode(workspace)).get(1) is not none
+  expect bytes.try_decode<Workspace<Int, Int, Int?>>(bytes.encode(workspace))?.get(1) is not none
+}
+
+const docs_at_top = `{"revision":1,"author":"bob","value":0}`
+
+table Damage           | good: Str                     | bad: Str {
+  oldest_in_future     | `"oldest_revision":0`         | `"oldest_revision":5`
+  entry_in_future      | `{"revision":4,"author"`      | `{"revision":5,"author"`
+  entries_out_of_order | `{"revision":4,"author"`      | `{"revision":2,"author"`
+  no_entries           | docs_at_top                   | ""
+  repeated_id          | `"id":"memo"`                 | `"id":"plan"`
+  repeated_slot        | `"slot":3`                    | `"slot":2`
+  root_as_item         | `"slot":3`                    | `"slot":0`
+  missing_parent       | `3,"author":"bob","value":1`  | `3,"author":"bob","value":9`
+  parent_added_later   | `2,"author":"bob","value":1`  | `2,"author":"bob","value":3`
+  removed_parent       | `3,"author":"bob","value":1`  | `3,"author":"bob","value":2`
+  cycle                | docs_at_top                   | docs_at_top + `,{"revision":4,"author":"bob","value":3}`
+  past_cycle           | `1,"author":"bob","value":0}` | `1,"author":"bob","value":1},{"revision":2,"author":"bob","value":0}`
+  no_root_mark         | `[[0,0]]`                     | `[[1,0]]`
+  mark_in_future       | `[[2,3]]`                     | `[[2,5]]`
+  mark_on_nothing      | `[[2,3]]`                     | `[[9,3]]`
+  mute_on_nothing      | `"muted":[3]`                 | `"muted":[9]`
+  repeated_reader      | `"readers":[`                 | `"readers":[{"reader":"ann","folder_marks":[[0,0]],"item_marks":[],"muted":[]},`
+}
+
+test "a workspace that doesn't hold together isn't read" {
+  damage = each(Damage.all)
+  expect saved.count(damage.good) == 1
+  expect json.try_decode<Office>(saved.replace(damage.good, damage.bad)) is none
+}
+
+test "whatever is read after a digit is changed can be used" {
+  for at, byte in saved.bytes {
+    if not byte.is_digit() { continue }
+    for digit in 0..=5 {
+      var workspace = json.try_decode<Office>("{saved[..at]}{digit}{saved[at + 1..]}") else continue
+      expect workspace.count("ann") == workspace.changes("ann").changes.size
+      for shown in workspace.oldest_revision..=workspace.revision {
+        workspace.mark_folder_read("ann", "docs", shown)
+      }
+
+      workspace.mark_folder_read("ann", none, workspace.revision)
+      workspace.forget_before(workspace.revision)
+      expect workspace.count("ann") == 0
+    }
+  }
+}
