@@ -14,29 +14,47 @@ pub fn Workspace.forget_before(edit self, revision: Revision) fails Refusal {
   }
 
   @forget_removed_items()
-  for reader, edit member in @readers {
-    member.marks.tidy(@tree, (slot, a, b) => @items[slot].shows_the_same(reader, a, b))
-  }
 }
 
-// Returns the slot and revision of each entry that's the last a reader knows. It can leave out the
-// items that a survey does, since there the reader knows the current entries.
+// Returns the slot and revision of each entry that's the last one that some reader knows.
 fn Workspace.entries_last_seen(self) -> Set<(Slot, Revision)> {
-  var needed = Set<(Slot, Revision)>()
-  for reader, member in @readers {
-    for visit in member.marks.survey(@tree, root, Set())[1..] {
-      Item { values, parents } = @items[visit.slot]
-      if values.known(reader, visit.mark) is some(at) {
-        needed.add((visit.slot, values.entries[at].revision))
-      }
+  var needed = Set<(Slot, Revision)>(), all_marks = List<read Marks>()
+  for _, member in @readers { all_marks.push(member.marks) }
+  each_item(@tree, all_marks, (slot, audience) => {
+    Item { values, parents } = @items[slot]
+    for revision in @last_seen_of(values, audience) + @last_seen_of(parents, audience) {
+      needed.add((slot, revision))
+    }
+  })
 
-      if parents.known(reader, visit.mark) is some(at) {
-        needed.add((visit.slot, parents.entries[at].revision))
-      }
+  needed
+}
+
+// Leaves out the current entry, which is always kept.
+fn Workspace.last_seen_of<Id, Reader, Value, T: Owned>(
+  self,
+  past: History<Reader, T>,
+  audience: Audience,
+) -> List<Revision> {
+  entries = past.entries
+  var revisions = List<Revision>()
+  if entries.size == 1 { return revisions }
+
+  authors = Set.of(entries.filter_map(entry => @readers.position(entry.author)))
+  for author in authors {
+    at = past.known(@readers.key_at(author), audience.mark(author))
+      else panic("an author knows an entry")
+    if at < entries.size - 1 { revisions.push(entries[at].revision) }
+  }
+
+  // Everyone else knows the entry that was current at their mark.
+  for at in 0..entries.size - 1 {
+    if audience.one_between(entries[at].revision, entries[at + 1].revision, authors) is not none {
+      revisions.push(entries[at].revision)
     }
   }
 
-  needed
+  revisions
 }
 
 fn Workspace.forget_removed_items(edit self) {

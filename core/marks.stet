@@ -27,9 +27,10 @@ pub fn Marks.new(floor: Revision) -> Marks {
   Marks { folders: Map.of_pairs([(root, floor)]), items: Map() }
 }
 
-// Returns none if the root has no mark.
+// Returns none if the root has no mark. The first visit tidies, or a program that loads its
+// workspace for each visit never would.
 pub fn Marks.of(take folders: Map<Slot, Revision>, take items: Map<Slot, Revision>) -> Marks? {
-  if folders.has(root) { Marks { folders, items } } else { none }
+  if folders.has(root) { Marks { folders, items, visits_until_tidy: 0 } } else { none }
 }
 
 pub fn Marks.count(self) -> Int { @folders.size + @items.size }

@@ -26,7 +26,7 @@ pub fn Marks.tidy_if_due(
 }
 
 // `show_the_same` says whether the reader would know the same of an item with either of two marks.
-pub fn Marks.tidy(edit self, tree: Tree, show_the_same: fn(Slot, Revision, Revision) -> Bool) {
+fn Marks.tidy(edit self, tree: Tree, show_the_same: fn(Slot, Revision, Revision) -> Bool) {
   now = tree.latest(root)
   visits = @survey(tree, root, Set())
   var costs = List.filled(visits.size, Costs {})

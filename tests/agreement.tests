@@ -15,6 +15,7 @@ type Kind =
   | replace_reader
   | read_item
   | read_folder
+  | tidy
   | mute
   | unmute
   | forget
@@ -89,6 +90,11 @@ fn Both.take_step(edit self, step: Step) {
     :read_folder => if folder is not some(id) or @is_known(id) {
       @real.mark_folder_read(reader, folder, shown)
       @model.show_folder(reader, folder, shown)
+    }
+    // Enough visits make a tidy due, and repeating one changes nothing else.
+    :tidy => if @is_known(item) {
+      for _ in 0..24 { @real.mark_read(reader, item, shown) }
+      @model.show(reader, item, shown)
     }
     :mute => if @is_known(item) {
       @real.mute(reader, item)
@@ -172,7 +178,7 @@ table weight(kind: Kind) -> F64 {
   :add or :update or :move               => 12.0
   :read_item                             => 8.0
   :read_folder                           => 6.0
-  :unmute                                => 5.0
+  :unmute or :tidy                       => 5.0
   :mute or :remove or :forget or :reload => 1.5
   :replace_reader                        => 0.3
 }

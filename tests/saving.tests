@@ -78,3 +78,15 @@ test "whatever is read after a digit is changed can be used" {
     }
   }
 }
+
+test "marks stay small in a program that loads its workspace for each visit" {
+  var workspace = Office.new()
+  workspace.add_reader("ann")
+  for n in 0..100 {
+    workspace = json.decode<Office>(json.encode(workspace))
+    workspace.add("bob", "item {n}", none, "v1")
+    workspace.mark_read("ann", "item {n}", workspace.revision)
+  }
+
+  expect workspace.mark_count("ann") == 1
+}
