@@ -73,16 +73,13 @@ pub fn Marks.read_folder(
   for slot, _ in moved { @pin(tree, slot) }
   @folders[folder] = @folder_mark(tree, folder)
 
-  for slot, edit mark in @folders {
-    if mark < shown and was_within(tree, moved, slot, folder) { mark = shown }
-  }
+  folders = @folders.keys().filter(slot => was_within(tree, moved, slot, folder))
+  items = @items.keys().filter(slot => slot != folder and was_within(tree, moved, slot, folder))
+  for slot in folders { @folders[slot] = max(@folders[slot], shown) }
+  for slot in items { @items[slot] = max(@items[slot], shown) }
 
-  for slot, edit mark in @items {
-    if mark < shown and slot != folder and was_within(tree, moved, slot, folder) { mark = shown }
-  }
-
-  for slot in @folders.keys() { @drop_folder_if_needless(tree, slot) }
-  for slot in @items.keys() { @drop_item_if_needless(tree, slot) }
+  for slot in folders + moved.keys() { @drop_folder_if_needless(tree, slot) }
+  for slot in items + moved.keys() { @drop_item_if_needless(tree, slot) }
 }
 
 fn was_within(tree: Tree, moved: Map<Slot, Slot>, slot: Slot, top: Slot) -> Bool {
@@ -112,11 +109,13 @@ fn Marks.pin(edit self, tree: Tree, slot: Slot) {
 }
 
 fn Marks.drop_item_if_needless(edit self, tree: Tree, slot: Slot) {
-  if are_alike(@items[slot], @inherited(tree, slot), tree.latest(slot)) { @items.swap_remove(slot) }
+  mark = @items.get(slot) else return
+  if are_alike(mark, @inherited(tree, slot), tree.latest(slot)) { @items.swap_remove(slot) }
 }
 
 fn Marks.drop_folder_if_needless(edit self, tree: Tree, slot: Slot) {
-  if slot != root and are_alike(@folders[slot], @inherited(tree, slot), tree.latest(slot)) {
+  mark = @folders.get(slot) else return
+  if slot != root and are_alike(mark, @inherited(tree, slot), tree.latest(slot)) {
     @folders.swap_remove(slot)
   }
 }

@@ -1,0 +1,83 @@
+// Runs each call on a large, a flat and a deep workspace, checks the answers, and prints the times.
+import bytes
+import unseen { Workspace }
+
+type Large = Workspace<Int, Int, Int>
+
+const item_count = 200_000
+const reader_count = 1000
+const author = -1
+
+fn timed<E>(label: Str, work: fn() fails E) fails E {
+  start = Clock.monotonic()
+  work()
+  Console.print("{"{(Clock.monotonic() - start).ms()}".pad_start(6)} ms  {label}")
+}
+
+fn check(actual: Int, expected: Int) {
+  if actual != expected { panic("expected {expected}, but got {actual}") }
+}
+
+// Item 0 is at the top, and each folder is filled before the next.
+fn build(size: Int, per_folder: Int, readers: Int) -> Large {
+  var workspace = Large.new()
+  for reader in 0..readers { workspace.add_reader(reader) }
+  Console.print("{size} items, {per_folder} to a folder, and {readers} readers")
+  timed("add them", () => {
+    for item in 0..size {
+      workspace.add(author, item, if item == 0 { none } else { (item - 1) / per_folder }, 0)
+    }
+  })
+
+  workspace
+}
+
+fn exercise(edit workspace: Large, size: Int) {
+  timed("count them, all unseen", () => check(workspace.counts(0)[0], size - 1))
+  timed("list them", () => check(workspace.changes(0).changes.size, size))
+  timed("read all but one, singly and out of order", () => {
+    for n in 1..size { workspace.mark_read(0, n * 7919 % size, workspace.revision) }
+  })
+
+  check(workspace.count(0), 1)
+  check(workspace.mark_count(0), 2)
+
+  workspace.mark_folder_read(1, none, workspace.revision)
+  timed("edit, count and read, 1000 times", () => {
+    for n in 1..=1000 {
+      workspace.update(author, size - n, 1)
+      check(workspace.count(1), 1)
+      workspace.mark_folder_read(1, none, workspace.revision)
+    }
+  })
+
+  timed("move 1000", () => for n in 1..=1000 { workspace.move(author, size - n, none) })
+  check(workspace.count(1), 1000)
+  timed("save and load", () => {
+    workspace = bytes.try_decode<Large>(bytes.encode(workspace)) else panic("it reads back")
+  })
+
+  timed("remove the rest", () => workspace.remove(author, 0))
+  timed("forget", () => workspace.forget_before(workspace.revision))
+  check(workspace.count(1), size)
+  check(workspace.count(2), 1000)
+}
+
+fn main() {
+  var bushy = build(item_count, 10, reader_count)
+  timed("every reader reads a folder", () => {
+    for reader in 3..reader_count { bushy.mark_folder_read(reader, reader, bushy.revision) }
+  })
+
+  timed("one reader reads 10000 folders", () => {
+    for folder in 10_000..20_000 { bushy.mark_folder_read(3, folder, bushy.revision) }
+  })
+
+  exercise(edit bushy, item_count)
+
+  var flat = build(item_count, item_count, 3)
+  exercise(edit flat, item_count)
+
+  var deep = build(5000, 1, 3)
+  exercise(edit deep, 5000)
+}
