@@ -5,6 +5,8 @@ part of unseen
 // about. Nobody's counts or changes are affected, but a visit that was shown before `revision` is
 // refused from now on. So pass a revision that's older than any screen that may still be open.
 pub fn Workspace.forget_before(edit self, revision: Revision) fails Refusal {
+  claim if fails { identical(self, old self) }
+
   if revision > @revision { fail Refusal.future_revision }
   @oldest_revision = max(@oldest_revision, revision)
 

@@ -1,7 +1,7 @@
 // Laws about one item and one reader, proved of the functions that the package uses. This file has
 // no "pub module" line, so users can't import it.
 import ./core/history { Revision }
-import ./core/item { Item, Slot, Stamp }
+import ./core/item { Item, Slot, Stamp, View }
 
 // Readers and values are numbers here. The code only ever compares them.
 pub type Sample = Item<Int, Int>
@@ -23,6 +23,47 @@ fn apply(edit item: Sample, event: Event) {
 // An item has a badge exactly when it differs from what the reader knows.
 pub proof fn only_net_changes_count(item: Sample, reader: Int, mark: Revision) {
   claim item.is_unseen(reader, mark) == (item.seen(reader, mark) != item.current())
+}
+
+// A change takes effect, and its author knows what they wrote. Their edit doesn't tell them of
+// someone else's move, nor their move of someone else's edit.
+pub fn change_is_recorded(edit item: Sample, event: Event) {
+  claim took_effect(event.action, old item, item)
+  claim is_known_to_author(
+    event.action,
+    item.parent(),
+    (old item).seen(event.stamp.author, event.author_mark),
+    item.seen(event.stamp.author, event.author_mark),
+  )
+
+  apply(edit item, event)
+}
+
+spec fn took_effect(action: Action, before: Sample, after: Sample) -> Bool {
+  match action {
+    :restore(parent, value) => is_view(after.current(), parent, value)
+    :update(value) => is_view(after.current(), before.parent(), value)
+    :move(parent) => before.current() is some(view) and is_view(after.current(), parent, view.value)
+    :remove => after.current() is none
+  }
+}
+
+spec fn is_known_to_author(
+  action: Action,
+  folder: Slot,
+  before: View<Int>?,
+  after: View<Int>?,
+) -> Bool {
+  match action {
+    :restore(parent, value) => is_view(after, parent, value)
+    :update(value) => is_view(after, before?.parent else folder, value)
+    :move(parent) => if before is some(view) { is_view(after, parent, view.value) } else { true }
+    :remove => after is none
+  }
+}
+
+spec fn is_view(view: View<Int>?, parent: Slot, value: Int) -> Bool {
+  view is some(found) and found.parent == parent and found.value == value
 }
 
 pub fn own_change_raises_no_badge(edit item: Sample, event: Event) {

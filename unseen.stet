@@ -179,12 +179,16 @@ pub fn Workspace.mark_count(self, reader: Reader) -> Int fails Refusal {
 // Hides the badges of an item and of whatever is beneath it. Their changes stay unseen, and count
 // again once they're unmuted or moved out.
 pub fn Workspace.mute(edit self, reader: Reader, item: Id) fails Refusal {
+  claim if fails { identical(self, old self) }
+
   slot = @known_slot(item)
   @member(reader).muted.add(slot)
 }
 
 // Undoes `mute` for this item. It stays muted if a folder above it is.
 pub fn Workspace.unmute(edit self, reader: Reader, item: Id) fails Refusal {
+  claim if fails { identical(self, old self) }
+
   slot = @known_slot(item)
   @member(reader).muted.swap_remove(slot)
 }
