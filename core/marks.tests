@@ -1,0 +1,33 @@
+import random
+
+// It starts from any marks at all, and not only those that a run of visits is likely to leave.
+test "tidying never changes what's been seen, and never adds marks" {
+  var rng = random.new(each(0..500)), tree = Tree.new(), changes = Map<Slot, List<Revision>>()
+  size = rng.between(2, 20)
+  for revision in 1..=size {
+    changes[tree.add(rng.below(revision), revision)] = [revision]
+  }
+
+  for revision in size + 1..=2 * size {
+    slot = rng.below(size) + 1
+    tree.touch(slot, revision)
+    changes[slot].push(revision)
+  }
+
+  var before = Marks.new(rng.below(2 * size))
+  for slot, _ in changes {
+    if rng.chance(0.3) { before.folders[slot] = rng.below(2 * size + 1) }
+    if rng.chance(0.4) { before.items[slot] = rng.below(2 * size + 1) }
+  }
+
+  var after = copy before
+  after.tidy(tree, (slot, a, b) => covered(changes[slot], a) == covered(changes[slot], b))
+  expect after.count() <= before.count()
+  for slot, revisions in changes {
+    expect covered(revisions, after.mark(tree, slot)) == covered(revisions, before.mark(tree, slot))
+  }
+}
+
+fn covered(revisions: [Revision], mark: Revision) -> Int {
+  revisions.count(revision => revision <= mark)
+}
