@@ -13,3 +13,14 @@
 5. The old value that I'm given is the last one that I saw or wrote, and the current one is what the item holds now.
 6. What I've read stays read, wherever it's moved and whatever other readers do.
 7. My read marks stay small: reading a folder doesn't store a flag for each item in it.
+
+## Other rules
+- Editing an item that's new to me clears its badge. Moving it doesn't, since I haven't seen what it holds.
+- Removing an item clears my badge for it, even if I never saw someone else's edit.
+- An item counts only in the folders that it's in now, and not in one that it was moved out of.
+- Muting goes by where an item is now. If I move a branch out of a muted folder, other people's changes in it count again.
+- A mute outlasts its item's removal, and applies if the item comes back.
+- A visit that's reported late never undoes a newer one. But if it showed a value that has since been reversed, I'm told of the reversal.
+- Changes are listed with the latest first. Items that were removed together come in no set order.
+- A removed item's id can be visited, muted and asked about until it's forgotten, and is then refused like one that never existed.
+- A reader who joins with everything new may be told that an item they once wrote is new, if someone else has changed it and their version has been forgotten.
