@@ -1,9 +1,7 @@
 # Notes
 
 ## Open questions about the spec
-- **Does a reader's edit clear a badge that someone else's edit raised?** Here it does: a reader has seen the value that they wrote, even if it replaced one that they never saw. It doesn't hide someone else's move, and their own move doesn't hide someone else's edit.
-- **Does marking a folder read cover the muted branches in it?** Here it does. Marking each listed change instead leaves them unseen.
-- **Is a removed item still "beneath" a folder?** Here it counts in the folder that it was removed from, for each reader who had seen it, until they're shown that it's gone.
+None.
 
 ## Rules that must always hold
 1. A folder's count is the number of unmuted items beneath it that have changes I haven't seen.
@@ -15,6 +13,8 @@
 7. My read marks stay small: reading a folder doesn't store a flag for each item in it.
 
 ## Other rules
+- My edit clears the badge from someone else's earlier edit, but not from their move. My move doesn't hide their edit.
+- A removed item counts in the folder that it was removed from, for each reader who had seen it, until they're shown that it's gone.
 - Editing an item that's new to me clears its badge. Moving it doesn't, since I haven't seen what it holds.
 - Removing an item clears my badge for it, even if I never saw someone else's edit.
 - An item counts only in the folders that it's in now, and not in one that it was moved out of.

@@ -49,8 +49,8 @@ Any item can be a folder, and a folder of `none` is the top level. Values are co
 | `changes(reader, folder)` | Returns the items that `count` counts, each as it was `seen` and as it's `current`, and the `revision` that this shows. |
 | `change(reader, item)` | Returns the change to one item, or none if it has no badge of its own. |
 | `mark_read(reader, item, shown)` | Records a visit to one item. |
-| `mark_folder_read(reader, folder, shown)` | Records a visit to all that was beneath a folder at the revision `shown`. |
-| `mute(reader, item)`, `unmute`, `is_muted` | Hides a branch's badges. Its changes count again once it's unmuted. |
+| `mark_folder_read(reader, folder, shown)` | Records a visit to all that was beneath a folder at the revision `shown`, including its muted branches. |
+| `mute(reader, item)`, `unmute`, `is_muted` | Hides a branch's badges. Once it's unmuted, the changes that are still unseen count again. Marking a folder above it read covers them, so those don't come back. |
 | `forget_before(revision)` | Frees the old values and removed items that no reader needs. |
 | `mark_count(reader)` | Says how many read marks are stored for a reader. |
 

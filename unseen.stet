@@ -176,8 +176,8 @@ pub fn Workspace.mark_count(self, reader: Reader) -> Int fails Refusal {
   @member(reader).marks.count()
 }
 
-// Hides the badges of an item and of whatever is beneath it. Their changes stay unseen, and count
-// again once they're unmuted or moved out.
+// Hides the badges of an item and of whatever is beneath it. Their changes count again once they're
+// unmuted or moved out, unless a visit has covered them, as one to a folder above them does.
 pub fn Workspace.mute(edit self, reader: Reader, item: Id) fails Refusal {
   claim if fails { identical(self, old self) }
 

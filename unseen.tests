@@ -97,6 +97,22 @@ test "a reader's own changes raise no badge" {
   expect workspace.count("ann") == 0
 }
 
+test "a reader's edit clears the badge from someone else's edit, but not from their move" {
+  var workspace = office()
+  workspace.update("bob", "plan", "v2")
+  workspace.move("bob", "memo", "photos")
+  for item in ["plan", "memo"] { workspace.update("ann", item, "v3") }
+  expect missed(workspace) == ["memo: v3 in drafts -> v3 in photos"]
+}
+
+test "a removed item counts in the folder that it was removed from" {
+  var workspace = office()
+  workspace.move("bob", "plan", "photos")
+  workspace.remove("bob", "plan")
+  expect missed(workspace, "photos") == ["plan: v1 in docs -> nothing"]
+  expect workspace.count("ann", "docs") == 0
+}
+
 test "changes that were reversed raise no badge" {
   var workspace = office()
   for value in ["v2", "v1"] { workspace.update("bob", "plan", value) }
