@@ -1,0 +1,124 @@
+// Filing items away mustn't leave a read mark for each.
+import bytes
+import unseen { Change, State, Workspace }
+
+type Office = Workspace<Text, Text, Text>
+
+const item_count = 10_000
+const handful = 50
+
+fn office(readers: [Text] = ["ann"]) -> Office {
+  var workspace = Office.new()
+  for folder in ["inbox", "done"] { workspace.add("bob", folder, none, "v") }
+  for reader in readers { workspace.add_reader(reader) }
+  workspace
+}
+
+fn add_items(edit workspace: Office) {
+  for n in 0..item_count { workspace.add("bob", "item {n}", "inbox", "v") }
+}
+
+fn move_items(edit workspace: Office, author: Text, folder: Text) {
+  for n in 0..item_count { workspace.move(author, "item {n}", folder) }
+}
+
+// Bob adds the items to inbox, each reader reads it, and then the items are moved to done.
+fn read_and_filed(author: Text, readers: [Text] = ["ann"]) -> Office {
+  var workspace = office(readers)
+  add_items(edit workspace)
+  for reader in readers {
+    workspace.mark_folder_read(reader, "inbox", workspace.revision)
+  }
+
+  move_items(edit workspace, author, "done")
+  workspace
+}
+
+fn expect_counts(workspace: Office, inbox: Int, done: Int) {
+  expect workspace.count("ann", "inbox") == inbox and workspace.count("ann", "done") == done
+  expect workspace.mark_count("ann") <= handful
+}
+
+fn state(folder: Text, value: Text) -> State<Text, Text> { State { parent: folder, value } }
+
+// The changes for the items once they're filed, with the latest first.
+fn filed(seen: State<Text, Text>?) -> List<Change<Text, Text>> {
+  List.filled_by(item_count, n => Change {
+    item: "item {item_count - 1 - n}",
+    seen,
+    current: state("done", "v"),
+  })
+}
+
+test "items that were read are filed, and then history is forgotten and the workspace is saved" {
+  var workspace = read_and_filed("bob")
+  if each(false, true) { workspace.forget_before(workspace.revision) }
+  if each(false, true) {
+    workspace = bytes.try_decode<Office>(bytes.encode(workspace)) else panic("it reads back")
+  }
+
+  expect_counts(workspace, inbox: 0, done: item_count)
+  expect workspace.changes("ann", "done").changes == filed(state("inbox", "v"))
+}
+
+test "items are added and filed while the reader is away" {
+  var workspace = office()
+  workspace.add("bob", "other", "inbox", "v")
+  workspace.mark_folder_read("ann", "inbox", workspace.revision)
+  for n in 0..item_count {
+    workspace.add("bob", "item {n}", "inbox", "v")
+    workspace.move("bob", "item {n}", "done")
+  }
+
+  expect_counts(workspace, inbox: 0, done: item_count)
+  expect workspace.changes("ann", "done").changes == filed(none)
+}
+
+test "items are filed among those that were read in another visit" {
+  var workspace = office()
+  for n in 0..1000 { workspace.add("bob", "older {n}", "done", "v") }
+  workspace.mark_folder_read("ann", "done", workspace.revision)
+  workspace.update("bob", "older 7", "w")
+  add_items(edit workspace)
+  workspace.mark_folder_read("ann", "inbox", workspace.revision)
+  move_items(edit workspace, "bob", "done")
+
+  expect_counts(workspace, inbox: 0, done: item_count + 1)
+  edited = Change { item: "older 7", seen: state("done", "v"), current: state("done", "w") }
+  expect workspace.changes("ann", "done").changes == filed(state("inbox", "v")) + [edited]
+}
+
+test "items are filed and then moved back" {
+  var workspace = read_and_filed("bob")
+  move_items(edit workspace, "bob", "inbox")
+  expect_counts(workspace, inbox: 0, done: 0)
+}
+
+test "the reader files the items" { expect_counts(read_and_filed("ann"), inbox: 0, done: 0) }
+
+test "a visit is reported after the items have been filed" {
+  var workspace = office()
+  add_items(edit workspace)
+  shown = workspace.revision
+  workspace.update("bob", "item 0", "w")
+  move_items(edit workspace, "bob", "done")
+  workspace.mark_folder_read("ann", "inbox", shown)
+
+  expect_counts(workspace, inbox: 0, done: item_count)
+  var expected = filed(state("inbox", "v"))
+  expected[item_count - 1].current = state("done", "w")
+  expect workspace.changes("ann", "done").changes == expected
+}
+
+test "500 readers don't double the size of a saved workspace" {
+  set_time_limit(120s)
+  var with_readers = read_and_filed("bob", List.filled_by(499, n => "reader {n}") + ["ann"])
+  var without = read_and_filed("bob", [])
+  if each(false, true) {
+    with_readers.forget_before(with_readers.revision)
+    without.forget_before(without.revision)
+  }
+
+  expect_counts(with_readers, inbox: 0, done: item_count)
+  expect bytes.encode(with_readers).size <= 2 * bytes.encode(without).size
+}
