@@ -9,8 +9,9 @@ None.
 3. My own edits, moves and removals never make an item unseen for me.
 4. A change that was reversed before I looked raises no badge.
 5. The old value that I'm given is the last one that I saw or wrote, and the current one is what the item holds now.
-6. What I've read stays read, wherever it's moved and whatever other readers do.
+6. Wherever an item is moved, and whatever other readers do, what I've read stays read, and what I haven't stays unseen.
 7. My read marks stay small: reading a folder doesn't store a flag for each item in it.
+8. My read marks stay small when items are filed away, even if I never come back. Only a visit of mine adds a mark, and it adds at most one.
 
 ## Other rules
 - My edit clears the badge from someone else's earlier edit, but not from their move. My move doesn't hide their edit.

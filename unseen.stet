@@ -83,6 +83,7 @@ pub fn Workspace.get(self, item: Id) -> State<Id, Value>? {
 pub fn Workspace.add(edit self, author: Reader, item: Id, folder: Id?, take value: Value)
     fails Refusal {
   claim if fails { identical(self, old self) }
+  claim identical(@readers, old @readers)
 
   if @live_slot(item) is not none { fail Refusal.id_in_use }
   parent = @live_folder(folder)
@@ -101,6 +102,7 @@ pub fn Workspace.add(edit self, author: Reader, item: Id, folder: Id?, take valu
 // Records an edit, which replaces an item's value.
 pub fn Workspace.update(edit self, author: Reader, item: Id, take value: Value) fails Refusal {
   claim if fails { identical(self, old self) }
+  claim identical(@readers, old @readers)
 
   slot = @live_slot(item) else fail Refusal.no_such_item
   author_mark = @readers.get(author)?.marks.mark(@tree, slot) else 0
@@ -112,6 +114,7 @@ pub fn Workspace.update(edit self, author: Reader, item: Id, take value: Value) 
 // Moves an item and all that's beneath it. Only the item itself counts as changed.
 pub fn Workspace.move(edit self, author: Reader, item: Id, folder: Id?) fails Refusal {
   claim if fails { identical(self, old self) }
+  claim identical(@readers, old @readers)
 
   slot = @live_slot(item) else fail Refusal.no_such_item
   parent = @live_folder(folder)
@@ -124,6 +127,7 @@ pub fn Workspace.move(edit self, author: Reader, item: Id, folder: Id?) fails Re
 // Removes an item and all that's beneath it.
 pub fn Workspace.remove(edit self, author: Reader, item: Id) fails Refusal {
   claim if fails { identical(self, old self) }
+  claim identical(@readers, old @readers)
 
   top = @live_slot(item) else fail Refusal.no_such_item
   stamp = @next_stamp(author)

@@ -55,7 +55,26 @@ fn succeeds_with<E>(call: fn() fails E) -> Bool {
   true
 }
 
+// Enough visits make a tidy due, and repeating one changes nothing else.
+const visits_for_tidy = 24
+
+table visits_made(kind: Kind) -> Int {
+  :read_item or :read_folder => 1
+  :tidy                      => visits_for_tidy
+  else                       => 0
+}
+
+// A reader gains at most one mark for each visit of their own, and none from anything else.
 fn Both.take_step(edit self, step: Step) {
+  var limits = Map.of(@model.readers(), reader => (reader, @real.mark_count(reader)))
+  limits[@model.readers()[step.person % 2]] += visits_made(step.kind)
+  @apply(step)
+  for reader in @model.readers() {
+    expect @real.mark_count(reader) <= (limits.get(reader) else 1)
+  }
+}
+
+fn Both.apply(edit self, step: Step) {
   Step { item, folder, .. } = step
   reader = @model.readers()[step.person % 2]
   author = if step.person % 4 < 2 { reader } else { robot }
@@ -91,9 +110,8 @@ fn Both.take_step(edit self, step: Step) {
       @real.mark_folder_read(reader, folder, shown)
       @model.show_folder(reader, folder, shown)
     }
-    // Enough visits make a tidy due, and repeating one changes nothing else.
     :tidy => if @is_known(item) {
-      for _ in 0..24 { @real.mark_read(reader, item, shown) }
+      for _ in 0..visits_for_tidy { @real.mark_read(reader, item, shown) }
       @model.show(reader, item, shown)
     }
     :mute => if @is_known(item) {
