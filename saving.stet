@@ -119,7 +119,7 @@ fn Workspace.rebuild_tree(edit self) -> Bool {
 
   for (_, slot, parent) in moves.sorted() {
     if @tree.is_within(parent, slot) { return false }
-    @tree.move(slot, parent, 0)
+    @tree.place(slot, parent)
   }
 
   for (revision, slot) in @items.map((slot, item) => (item.changed_at(), slot)).sorted() {

@@ -1,5 +1,7 @@
 // The shape of the hierarchy, indexed so that what changed after a revision can be found without
 // looking at the rest.
+part past
+
 import ./history { Revision }
 import ./item { Slot }
 
@@ -10,12 +12,17 @@ pub const root: Slot = 0
 type Node {
   parent: Slot? = none,
   latest: Revision = 0,  // Nothing in this branch, including the node itself, changed after this.
+  last_exit: Revision = 0,  // Nothing was moved out from beneath this node after this.
   newest_child: Slot? = none,
   newer: Slot? = none,
   older: Slot? = none,
 }
 
-pub type Tree { nodes: Map<Slot, Node>, next_slot: Slot }
+pub type Tree {
+  nodes: Map<Slot, Node>,
+  past: Map<Slot, List<Stay>> = Map(),  // Each slot's earlier parents, in order.
+  next_slot: Slot,
+}
 
 pub fn Tree.new() -> Tree {
   Tree { nodes: Map.of_pairs([(root, Node {})]), next_slot: root + 1 }
@@ -25,6 +32,8 @@ pub fn Tree.new() -> Tree {
 pub fn Tree.parent(self, slot: Slot) -> Slot? { @nodes[slot].parent }
 
 pub fn Tree.latest(self, slot: Slot) -> Revision { @nodes[slot].latest }
+
+pub fn Tree.last_exit(self, slot: Slot) -> Revision { @nodes[slot].last_exit }
 
 pub fn Tree.has_children(self, slot: Slot) -> Bool { @nodes[slot].newest_child is not none }
 
@@ -83,9 +92,27 @@ pub fn Tree.insert(edit self, slot: Slot) -> Bool {
 
 // The caller has checked that the new parent isn't within the branch that moves.
 pub fn Tree.move(edit self, slot: Slot, parent: Slot, revision: Revision) {
+  require revision > @latest(root)
+
+  var left = @parent(slot) else panic("the root never moves")
+  if left != parent {
+    @past.get_or_insert(slot, []).push(Stay { parent: left, until: revision - 1 })
+  }
+
+  @place(slot, parent)
+  @touch(slot, revision)
+
+  // The folders that still hold the branch have just been touched.
+  while @latest(left) < revision {
+    @nodes[left].last_exit = revision
+    left = @parent(left) else root
+  }
+}
+
+// Gives a slot another parent, without recording a change.
+pub fn Tree.place(edit self, slot: Slot, parent: Slot) {
   @unlink(slot)
   @link(slot, parent)
-  @touch(slot, revision)
 }
 
 pub fn Tree.remove_leaf(edit self, slot: Slot) {

@@ -1,3 +1,5 @@
+import random
+
 test "only the branches that changed are visited, newest first" {
   var tree = Tree.new()
   docs = tree.add(root, 1)
@@ -47,4 +49,66 @@ test "the index agrees with a plain list of parents" (steps: List<Step>) {
       if changed_at[slot] > revision { expect found.has(slot) }
     }
   }
+}
+
+// A tree whose slots are moved at random, and every slot's parent at each revision.
+fn shuffled(edit rng: random.Rng) -> (Tree, List<List<Slot>>) {
+  var tree = Tree.new(), parents: List<Slot> = [root]
+  size = rng.between(2, 9)
+  for slot in 1..=size {
+    parents.push(rng.below(slot))
+    _ = tree.add(parents[slot], slot)
+  }
+
+  var worlds = List.filled(size + 1, parents)
+  for _ in 0..30 {
+    slot = rng.below(size) + 1
+    parent = rng.below(size + 1)
+    if tree.is_within(parent, slot) { continue }
+    tree.move(slot, parent, worlds.size)
+    parents[slot] = parent
+    worlds.push(parents)
+  }
+
+  (tree, worlds)
+}
+
+// A slot and the folders above it, nearest first.
+fn chain(parents: [Slot], slot: Slot) -> List<Slot> {
+  if slot == root { [root] } else { [slot] + chain(parents, parents[slot]) }
+}
+
+fn traced(tree: Tree, slot: Slot, revision: Revision) -> List<Slot> {
+  var folders = List<Slot>(), previous = tree.latest(root)
+  tree.trace(Span { folder: slot, from: 0, until: previous }, span => {
+    expect span.from <= span.until <= previous
+    previous = span.until
+    if span.from <= revision <= span.until { folders.push(span.folder) }
+    true
+  })
+
+  folders
+}
+
+test "the tree knows what each folder held at each revision, and when something last left it" {
+  var rng = random.new(each(0..50))
+  (tree, worlds) = shuffled(edit rng)
+  for revision, parents in worlds {
+    for slot, _ in parents {
+      expect traced(tree, slot, revision) == chain(parents, slot)
+      for top, _ in parents {
+        was_within = chain(parents, slot).has(top)
+        expect tree.was_within(slot, top, revision) == was_within
+        if was_within and not tree.is_within(slot, top) { expect tree.last_exit(top) > revision }
+      }
+    }
+  }
+}
+
+test "a move within a folder isn't an exit from it" {
+  var tree = Tree.new()
+  docs = tree.add(root, 1)
+  drafts = tree.add(docs, 2)
+  tree.move(tree.add(drafts, 3), docs, 4)
+  expect tree.last_exit(drafts) == 4 and tree.last_exit(docs) == 0
 }
