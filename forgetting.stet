@@ -16,6 +16,7 @@ pub fn Workspace.forget_before(edit self, revision: Revision) fails Refusal {
   }
 
   @forget_removed_items()
+  @tree.forget_past(@oldest_revision, [])
 }
 
 // Returns the slot and revision of each entry that's the last one that some reader knows.

@@ -7,12 +7,15 @@ pub data Saved<Id: Owned, Reader: Owned, Value: Owned> {
   oldest_revision: Revision,
   items: List<SavedItem<Id, Reader, Value>>,
   readers: List<SavedReader<Reader>>,
+  // Where things were before the oldest revision, which the histories no longer say for sure.
+  past: Map<Slot, List<SavedStay>> = Map(),
 }
 
-pub Saved<Id: Json, Reader: Json, Value: Json> is Json
+pub Saved<Id: Json, Reader: Json, Value: Json> is Json { omits_defaults = true }
 pub Saved<Id: Bytes<For>, Reader: Bytes<For>, Value: Bytes<For>> is Bytes
 
 pub type SavedEntry<Reader, T> = history.Entry<Reader, T>
+pub type SavedStay = Stay
 
 pub data SavedItem<Id: Owned, Reader: Owned, Value: Owned> {
   id: Id,
@@ -47,6 +50,7 @@ pub Workspace<Id, Reader, Value> is StandIn {
         item_marks: member.marks.items,
         muted: member.muted,
       }),
+      past: @tree.past_before(@oldest_revision),
     }
   }
 
@@ -59,11 +63,12 @@ pub Workspace<Id, Reader, Value> is StandIn {
       if not workspace.load_item(item) { return none }
     }
 
+    if not (workspace.are_parents_sound() and workspace.rebuild_tree(saved.past)) { return none }
     for reader in take saved.readers {
       if not workspace.load_reader(reader) { return none }
     }
 
-    if workspace.are_parents_sound() and workspace.rebuild_tree() { workspace } else { none }
+    workspace
   }
 }
 
@@ -107,24 +112,23 @@ fn Workspace.are_parents_sound(self) -> Bool {
   })
 }
 
-// Replays the moves, since marking a folder read walks up the tree as it was at any revision from
-// the oldest on, and a cycle in any of those would never end.
-fn Workspace.rebuild_tree(edit self) -> Bool {
-  var moves = List<(Revision, Slot, Slot)>()
+// The histories give the tree's past from the oldest revision on, and `past` has what came before.
+fn Workspace.rebuild_tree(edit self, take past: Map<Slot, List<Stay>>) -> Bool {
+  if past.any((_, stays) => stays.any(stay => stay.until >= @oldest_revision)) { return false }
   for slot, item in @items {
-    for entry in item.parents.entries[(item.parents.as_of(@oldest_revision) else 0)..] {
-      moves.push((entry.revision, slot, entry.value))
-    }
-  }
+    if @tree.is_within(item.parent(), slot) { return false }
+    @tree.place(slot, item.parent())
 
-  for (_, slot, parent) in moves.sorted() {
-    if @tree.is_within(parent, slot) { return false }
-    @tree.place(slot, parent)
+    entries = item.parents.entries[(item.parents.as_of(@oldest_revision) else 0)..]
+    for at in 1..entries.size {
+      stay = Stay { parent: entries[at - 1].value, until: entries[at].revision - 1 }
+      if stay.parent != entries[at].value { past.get_or_insert(slot, []).push(stay) }
+    }
   }
 
   for (revision, slot) in @items.map((slot, item) => (item.changed_at(), slot)).sorted() {
     @tree.touch(slot, revision)
   }
 
-  true
+  @tree.load_past(past, @revision)
 }

@@ -11,7 +11,7 @@ import ./core/audience { Audience, each_item }
 import ./core/history { History }
 import ./core/item { Item, Slot, Stamp, View }
 import ./core/marks { Marks, Visit }
-import ./core/tree { Tree, root }
+import ./core/tree { Stay, Tree, root }
 
 // Each recorded change has the next number, starting at 1.
 pub type Revision = history.Revision

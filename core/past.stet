@@ -23,7 +23,7 @@ pub fn Tree.parent_as_of(self, slot: Slot, revision: Revision) -> Span {
     else return Span { folder: @parent(slot) else root, from: 0, until: revision }
   at = stays.partition_point(stay => stay.until < revision)
   Span {
-    folder: stays.get(at)?.parent else @parent(slot) else root,
+    folder: stays.get(at)?.parent else @nodes.get(slot)?.parent else root,
     from: if at == 0 { 0 } else { stays[at - 1].until + 1 },
     until: revision,
   }
@@ -46,4 +46,78 @@ pub fn Tree.trace(self, first: Span, visit: fn(Span) -> Bool) {
     if above.from > span.from { earlier.push(Span { ..span, until: above.from - 1 }) }
     span = Span { ..above, from: max(above.from, span.from) }
   }
+}
+
+// Whether a slot exists, or is a forgotten folder that the past still runs through.
+pub fn Tree.knows(self, slot: Slot) -> Bool { @nodes.has(slot) or @past.has(slot) }
+
+// Forgets the tree's shape before `oldest`, except at the revisions in `wanted`. Any other revision
+// then looks like the next one that's remembered, so the past never has a cycle.
+pub fn Tree.forget_past(edit self, oldest: Revision, wanted: [Revision]) {
+  early = wanted.filter(revision => revision < oldest).sorted()
+  for slot, edit stays in @past {
+    exists = @nodes.has(slot)
+    stays = stays.filter_map(stay => {
+      if exists and stay.until >= oldest { return stay }
+      at = early.partition_point(revision => revision <= stay.until)
+      Stay { ..stay, until: try early.get(at - 1) }
+    })
+
+    stays.dedup_by(stay => stay.until)
+  }
+
+  var pending = @past.keys().filter(slot => @nodes.has(slot)), reached = Set<Slot>()
+  while pending.pop() is some(slot) {
+    stays = @past.get(slot) else continue
+    if not stays.is_empty() and reached.add(slot) { pending.append(stays.map(stay => stay.parent)) }
+  }
+
+  @past.retain((slot, _) => reached.has(slot))
+}
+
+// Returns the stays that ended before a revision.
+pub fn Tree.past_before(self, revision: Revision) -> Map<Slot, List<Stay>> {
+  var past = Map<Slot, List<Stay>>()
+  for slot, stays in @past {
+    ended = stays.filter(stay => stay.until < revision)
+    if not ended.is_empty() { past[slot] = ended }
+  }
+
+  past
+}
+
+// Gives a loaded tree its past, and brings it up to the revision `now`. Returns false if the past
+// is damaged.
+pub fn Tree.load_past(edit self, take past: Map<Slot, List<Stay>>, now: Revision) -> Bool {
+  @past = past
+  for slot, stays in @past {
+    if slot == root or stays.is_empty() { return false }
+    if any at in 1..stays.size { stays[at - 1].until >= stays[at].until } { return false }
+    @next_slot = max(@next_slot, Slot.of(slot + 1) else return false)
+  }
+
+  // Exits aren't saved, and it's safe to assume a recent one.
+  for slot, edit node in @nodes {
+    if slot != root { node.last_exit = now }
+  }
+
+  @touch(root, now)
+
+  // A cycle would last until one of its stays ended, so those revisions are enough to check.
+  @past.all((_, stays) => stays.all(stay => @has_known_parent(stay)))
+    and @past.all((_, stays) => stays.all(stay => @leads_to_root(stay)))
+}
+
+fn Tree.has_known_parent(self, stay: Stay) -> Bool {
+  @nodes.has(stay.parent) or @arrival(stay.parent) > stay.until
+}
+
+fn Tree.leads_to_root(self, stay: Stay) -> Bool {
+  var at = stay.parent
+  for _ in 0..@nodes.size + @past.size {
+    if at == root { return true }
+    at = @parent_as_of(at, stay.until).folder
+  }
+
+  false
 }

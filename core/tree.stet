@@ -115,9 +115,16 @@ pub fn Tree.place(edit self, slot: Slot, parent: Slot) {
   @link(slot, parent)
 }
 
+// The slot stays in the past, since other slots may once have been beneath it.
 pub fn Tree.remove_leaf(edit self, slot: Slot) {
   require not @has_children(slot)
 
+  stay = Stay {
+    parent: @parent(slot) else panic("the root is never removed"),
+    until: @latest(root),
+  }
+
+  @past.get_or_insert(slot, []).push(stay)
   @unlink(slot)
   @nodes.swap_remove(slot)
 }

@@ -112,3 +112,26 @@ test "a move within a folder isn't an exit from it" {
   tree.move(tree.add(drafts, 3), docs, 4)
   expect tree.last_exit(drafts) == 4 and tree.last_exit(docs) == 0
 }
+
+test "forgetting keeps the revisions that are wanted, even through folders that are gone" {
+  var rng = random.new(each(0..200))
+  (full, worlds) = shuffled(edit rng)
+  var tree = full, slots = tree.descendants_since(root, 0)
+  for _ in 0..rng.below(3) { tree.remove_leaf(slots.pop() else break) }
+  oldest = if slots.size + 1 < worlds[0].size { worlds.size - 1 } else { rng.below(worlds.size) }
+  var wanted = List<Revision>()
+  for revision in 0..oldest {
+    if rng.chance(0.2) { wanted.push(revision) }
+  }
+
+  tree.forget_past(oldest, wanted)
+  for revision, parents in worlds {
+    for slot in slots {
+      folders = traced(tree, slot, revision)  // It has to end, even for a forgotten revision.
+      if revision >= oldest or wanted.has(revision) { expect folders == chain(parents, slot) }
+    }
+  }
+
+  tree.forget_past(worlds.size - 1, [])
+  expect tree.past.is_empty()
+}
