@@ -16,7 +16,14 @@ pub fn Workspace.forget_before(edit self, revision: Revision) fails Refusal {
   }
 
   @forget_removed_items()
-  @tree.forget_past(@oldest_revision, [])
+
+  var wanted = List<Revision>()
+  for _, member in @readers {
+    wanted.append(member.marks.folder_marks().map(mark => mark.as_of))
+  }
+
+  @tree.forget_past(@oldest_revision, wanted)
+  for _, edit member in @readers { member.marks.retain(@tree) }
 }
 
 // Returns the slot and revision of each entry that's the last one that some reader knows.
@@ -69,8 +76,6 @@ fn Workspace.forget_removed_items(edit self) {
     @ids.swap_remove(slot)
     @items.swap_remove(slot)
   }
-
-  for _, edit member in @readers { member.marks.retain(kept) }
 }
 
 // An item is kept if it still has a value in its history, is muted, or was the parent of one that's

@@ -15,6 +15,7 @@ pub Saved<Id: Json, Reader: Json, Value: Json> is Json { omits_defaults = true }
 pub Saved<Id: Bytes<For>, Reader: Bytes<For>, Value: Bytes<For>> is Bytes
 
 pub type SavedEntry<Reader, T> = history.Entry<Reader, T>
+pub type SavedMark = FolderMark
 pub type SavedStay = Stay
 
 pub data SavedItem<Id: Owned, Reader: Owned, Value: Owned> {
@@ -26,10 +27,15 @@ pub data SavedItem<Id: Owned, Reader: Owned, Value: Owned> {
 
 pub data SavedReader<Reader: Owned> {
   reader: Reader,
+  // Each is for what's beneath its folder as it's saved. Only the floor is written here, for the
+  // root, but older workspaces have all of their folder marks here.
   folder_marks: Map<Slot, Revision>,
   item_marks: Map<Slot, Revision>,
   muted: Set<Slot>,
+  dated_marks: List<SavedMark> = [],
 }
+
+pub SavedReader<Reader: Json> is Json { omits_defaults = true }
 
 pub Workspace<Id, Reader, Value> is StandIn {
   rejection = "isn't a consistent workspace"
@@ -46,9 +52,10 @@ pub Workspace<Id, Reader, Value> is StandIn {
       }),
       readers: @readers.map((reader, member) => SavedReader {
         reader,
-        folder_marks: member.marks.folders,
+        folder_marks: Map.of_pairs([(root, member.marks.floor)]),
         item_marks: member.marks.items,
         muted: member.muted,
+        dated_marks: member.marks.folder_marks(),
       }),
       past: @tree.past_before(@oldest_revision),
     }
@@ -87,15 +94,22 @@ fn Workspace.load_item(edit self, take saved: SavedItem<Id, Reader, Value>) -> B
 }
 
 fn Workspace.load_reader(edit self, take saved: SavedReader<Reader>) -> Bool {
-  SavedReader { reader, folder_marks, item_marks, muted } = take saved
-  is_sound = folder_marks.all(
-    (slot, mark) => (slot == root or @items.has(slot)) and mark <= @revision
-  )
+  SavedReader { reader, folder_marks, item_marks, muted, dated_marks } = take saved
+  is_sound = folder_marks.has(root)
+    and folder_marks.all((slot, mark) => @tree.has(slot) and mark <= @revision)
+    and dated_marks.all(mark => @tree.knows(mark.folder) and mark.as_of <= @revision)
     and item_marks.all((slot, mark) => @items.has(slot) and mark <= @revision)
     and muted.all(slot => @items.has(slot))
 
   if not is_sound or @readers.has(reader) { return false }
-  @readers[reader] = Member { marks: Marks.of(folder_marks, item_marks) else return false, muted }
+  floor = folder_marks.values().min() else panic("the root has a mark")
+  present_marks = folder_marks.filter_map((folder, mark) => {
+    if floor == @revision or (folder == root and mark == floor) { return none }
+    FolderMark { folder, as_of: @revision, mark }
+  })
+
+  marks = Marks.of(floor, dated_marks + present_marks, item_marks) else return false
+  @readers[reader] = Member { marks, muted }
   true
 }
 

@@ -10,7 +10,7 @@ import json { Json }
 import ./core/audience { Audience, each_item }
 import ./core/history { History }
 import ./core/item { Item, Slot, Stamp, View }
-import ./core/marks { Marks, Visit }
+import ./core/marks { FolderMark, Marks, Visit }
 import ./core/tree { Stay, Tree, root }
 
 // Each recorded change has the next number, starting at 1.
@@ -89,7 +89,7 @@ pub fn Workspace.add(edit self, author: Reader, item: Id, folder: Id?, take valu
   parent = @live_folder(folder)
   stamp = @next_stamp(author)
   if @slots.get(item) is some(slot) {
-    @move_branch(slot, parent)
+    @tree.move(slot, parent, @revision)
     @items[slot].restore(stamp, parent, value)
   } else {
     slot = @tree.add(parent, @revision)
@@ -120,7 +120,7 @@ pub fn Workspace.move(edit self, author: Reader, item: Id, folder: Id?) fails Re
   parent = @live_folder(folder)
   if @tree.is_within(parent, slot) { fail Refusal.move_into_itself }
   stamp = @next_stamp(author)
-  @move_branch(slot, parent)
+  @tree.move(slot, parent, @revision)
   @items[slot].move(stamp, parent)
 }
 
@@ -169,9 +169,8 @@ pub fn Workspace.mark_folder_read(edit self, reader: Reader, folder: Id?, shown:
 
   top = @known_folder(folder)
   @check_shown(shown)
-  moved = @moved_since(shown)
   edit member = @readers.get(reader) else fail Refusal.no_such_reader
-  member.marks.read_folder(@tree, top, shown, moved)
+  member.marks.read_folder(@tree, top, shown)
   @tidy_if_due(reader)
 }
 
@@ -256,22 +255,6 @@ fn Workspace.tidy_if_due(edit self, reader: Reader) {
     @tree,
     (slot, a, b) => @items[slot].shows_the_same(reader, a, b),
   )
-}
-
-fn Workspace.move_branch(edit self, slot: Slot, parent: Slot) {
-  for _, edit member in @readers { member.marks.prepare_move(@tree, slot, parent) }
-  @tree.move(slot, parent, @revision)
-}
-
-// Returns each item that had another parent at a revision, and that parent.
-fn Workspace.moved_since(self, revision: Revision) -> Map<Slot, Slot> {
-  var moved = Map<Slot, Slot>()
-  for slot in @tree.descendants_since(root, revision) {
-    parent = @items[slot].parent_as_of(revision) else continue
-    if parent != @items[slot].parent() { moved[slot] = parent }
-  }
-
-  moved
 }
 
 fn Workspace.unseen_beneath(self, reader: Reader, folder: Id?) -> List<Visit> {

@@ -10,6 +10,9 @@ pub type Audience { marks: List<Revision>, in_order: SortedSet<(Revision, Int)> 
 
 data Override { reader: Int, mark: Revision }
 
+// The folder, `as_of` and reader of each folder mark.
+type FolderIndex = SortedSet<(Slot, Revision, Int)>
+
 type Step = enter(Slot) | leave(List<Override>)
 
 pub fn Audience.mark(self, reader: Int) -> Revision { @marks[reader] }
@@ -39,12 +42,37 @@ fn Audience.apply(edit self, overrides: [Override]) -> List<Override> {
   })
 }
 
+// Returns the marks that a slot has in place of its parent's, because it used to be elsewhere.
+fn Audience.after_move(
+  self,
+  tree: Tree,
+  readers: [read Marks],
+  index: FolderIndex,
+  slot: Slot,
+) -> List<Override> {
+  if index.is_empty() { return [] }
+  var affected = Set<Int>()
+  arrival = tree.arrival(slot)
+  for span in tree.detours(slot) {
+    for (folder, as_of, reader) in index.iter().at_least((span.folder, span.from, 0)) {
+      if folder != span.folder or as_of > span.until { break }
+      if @marks[reader] < arrival { affected.add(reader) }
+    }
+  }
+
+  affected.map(reader => Override { reader, mark: readers[reader].inherited(tree, slot).mark })
+}
+
 pub fn each_item(tree: Tree, readers: [read Marks], visit: fn(Slot, Audience)) {
   var for_folders = Map<Slot, List<Override>>(), for_items = Map<Slot, List<Override>>()
+  var index = FolderIndex.new()
   for reader, marks in readers {
-    for slot, mark in marks.folders {
+    for slot in Set.of([root] + marks.folders.keys()) {
+      mark = marks.beneath(tree, slot).mark
       for_folders.get_or_insert(slot, []).push(Override { reader, mark })
     }
+
+    for mark in marks.folder_marks() { _ = index.add((mark.folder, mark.as_of, reader)) }
 
     for slot, mark in marks.items {
       for_items.get_or_insert(slot, []).push(Override { reader, mark })
@@ -57,6 +85,8 @@ pub fn each_item(tree: Tree, readers: [read Marks], visit: fn(Slot, Audience)) {
   while steps.pop() is some(step) {
     match step {
       :enter(slot) => {
+        moved = audience.after_move(tree, readers, index, slot)
+        if not moved.is_empty() { steps.push(:leave(audience.apply(moved))) }
         undo = audience.enter(for_items, slot)
         if slot != root { visit(slot, audience) }
         _ = audience.apply(undo)

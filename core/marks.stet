@@ -1,16 +1,24 @@
 // How far one reader has read. An item's mark is the revision at which they last looked at it.
 //
-// Marks are inherited. A folder's mark is for everything beneath it, and the root always has one. A
-// mark further down is an exception to it, and can be either ahead of it or behind it.
+// A folder's mark is for what was beneath the folder at some revision, wherever that has gone
+// since. So a move never changes the marks. An item has the highest of the floor and the folder
+// marks that cover it, unless it has a mark of its own, which can be either ahead of those or
+// behind them.
 part tidy
 
 import ./history { Revision }
 import ./item { Slot }
-import ./tree { Tree, root }
+import ./tree { Span, Tree, root }
+
+// A mark for what was beneath a folder at the revision `as_of`, and not for the folder itself. Of
+// those with the same `as_of`, only the nearest above an item covers it. A visit's mark is its
+// `as_of`, and a lower one leaves a branch out of a mark further up.
+pub data FolderMark { folder: Slot, as_of: Revision, mark: Revision }
 
 pub type Marks {
-  // Each is for what's beneath the slot, and not for the slot itself.
-  pub readonly folders: Map<Slot, Revision>,
+  pub readonly floor: Revision,  // This is for the whole workspace.
+  // Each list is in order of `as_of`, which is always after the floor.
+  pub readonly folders: Map<Slot, List<FolderMark>>,
   pub readonly items: Map<Slot, Revision>,  // Each is for the slot alone.
   visits_until_tidy: Int = min_visits_between_tidies,
 }
@@ -20,35 +28,67 @@ pub data Visit {
   slot: Slot,
   parent: Int?,  // The position of its parent's visit, or none for the folder that was surveyed.
   mark: Revision,
-  folder_mark: Revision,
+  inherited: FolderMark,  // The highest that covers the item.
+  beneath: FolderMark,    // The highest that covers a child which has always been in it.
 }
 
-pub fn Marks.new(floor: Revision) -> Marks {
-  Marks { folders: Map.of_pairs([(root, floor)]), items: Map() }
+pub fn Marks.new(floor: Revision) -> Marks { Marks { floor, folders: Map(), items: Map() } }
+
+// Returns none if the folder marks couldn't have been made. The first visit tidies, or a program
+// that loads its workspace for each visit never would.
+pub fn Marks.of(floor: Revision, folders: [FolderMark], take items: Map<Slot, Revision>) -> Marks? {
+  var marks = Marks { floor, folders: Map(), items, visits_until_tidy: 0 }
+  for mark in folders {
+    previous = marks.folders.get(mark.folder)?.last()?.as_of else floor
+    if mark.as_of <= previous or mark.as_of < mark.mark { return none }
+    marks.insert(mark)
+  }
+
+  marks
 }
 
-// Returns none if the root has no mark. The first visit tidies, or a program that loads its
-// workspace for each visit never would.
-pub fn Marks.of(take folders: Map<Slot, Revision>, take items: Map<Slot, Revision>) -> Marks? {
-  if folders.has(root) { Marks { folders, items, visits_until_tidy: 0 } } else { none }
+pub fn Marks.count(self) -> Int {
+  var count = 1 + @items.size
+  for _, marks in @folders { count += marks.size }
+  count
 }
 
-pub fn Marks.count(self) -> Int { @folders.size + @items.size }
+pub fn Marks.folder_marks(self) -> List<FolderMark> {
+  var all = List<FolderMark>()
+  for _, marks in @folders { all.extend(marks) }
+  all
+}
 
 pub fn Marks.mark(self, tree: Tree, slot: Slot) -> Revision {
-  @items.get(slot) else @inherited(tree, slot)
+  @items.get(slot) else @inherited(tree, slot).mark
 }
 
-fn Marks.folder_mark(self, tree: Tree, folder: Slot) -> Revision {
-  var at = folder
-  loop {
-    if @folders.get(at) is some(mark) { return mark }
-    at = tree.parent(at) else panic("the root always has a mark")
-  }
+// Returns the highest folder mark that covers a slot.
+pub fn Marks.inherited(self, tree: Tree, slot: Slot) -> FolderMark {
+  @highest(tree, slot, ignored: slot)
 }
 
-fn Marks.inherited(self, tree: Tree, slot: Slot) -> Revision {
-  @folder_mark(tree, tree.parent(slot) else root)
+// Returns the highest folder mark that covers a child which has always been in a folder.
+pub fn Marks.beneath(self, tree: Tree, folder: Slot) -> FolderMark {
+  @highest(tree, folder, ignored: none)
+}
+
+// If nothing is higher, this returns the floor as a mark for the root.
+fn Marks.highest(self, tree: Tree, slot: Slot, ignored: Slot?) -> FolderMark {
+  var best = FolderMark { folder: root, as_of: @floor, mark: @floor }, decided = Set<Revision>()
+  if @folders.is_empty() { return best }
+  tree.trace(Span { folder: slot, from: @floor, until: tree.latest(root) }, span => {
+    if span.folder != ignored and @folders.get(span.folder) is some(marks) {
+      for mark in reverse marks[..marks.partition_point(other => other.as_of <= span.until)] {
+        if mark.as_of < span.from or mark.as_of <= best.mark { break }
+        if decided.add(mark.as_of) and mark.mark > best.mark { best = mark }
+      }
+    }
+
+    span.until > best.mark
+  })
+
+  best
 }
 
 // Two marks mean the same to a branch if it hasn't changed since either of them.
@@ -56,94 +96,84 @@ fn are_alike(a: Revision, b: Revision, latest: Revision) -> Bool { a == b or min
 
 // A mark never goes back, so a visit that's reported late does no harm.
 pub fn Marks.read_item(edit self, tree: Tree, slot: Slot, shown: Revision) {
-  @items[slot] = max(shown, @mark(tree, slot))
-  @drop_item_if_needless(tree, slot)
-}
-
-// Covers what was beneath a folder at the revision `shown`. `moved` has each item that has changed
-// parents since then, and the parent that it had.
-pub fn Marks.read_folder(
-  edit self,
-  tree: Tree,
-  folder: Slot,
-  shown: Revision,
-  moved: Map<Slot, Slot>,
-) {
-  // After this, whatever inherits a mark was beneath the same folders then as the mark's owner.
-  for slot, _ in moved { @pin(tree, slot) }
-  @folders[folder] = @folder_mark(tree, folder)
-
-  folders = @folders.keys().filter(slot => was_within(tree, moved, slot, folder))
-  items = @items.keys().filter(slot => slot != folder and was_within(tree, moved, slot, folder))
-  for slot in folders { @folders[slot] = max(@folders[slot], shown) }
-  for slot in items { @items[slot] = max(@items[slot], shown) }
-
-  for slot in folders + moved.keys() { @drop_folder_if_needless(tree, slot) }
-  for slot in items + moved.keys() { @drop_item_if_needless(tree, slot) }
-}
-
-fn was_within(tree: Tree, moved: Map<Slot, Slot>, slot: Slot, top: Slot) -> Bool {
-  var at = slot
-  while at != top { at = moved.get(at) else tree.parent(at) else return false }
-  true
-}
-
-// Call this before a branch moves, so that it keeps its marks and doesn't inherit its new parent's.
-pub fn Marks.prepare_move(edit self, tree: Tree, slot: Slot, parent: Slot) {
-  if @folders.size == 1 { return }  // Every folder has the root's mark.
-  if are_alike(@inherited(tree, slot), @folder_mark(tree, parent), tree.latest(slot)) { return }
-  @pin(tree, slot)
-}
-
-// Drops the marks of the slots that no longer exist.
-pub fn Marks.retain(edit self, slots: Set<Slot>) {
-  @folders.retain((slot, _) => slots.has(slot))
-  @items.retain((slot, _) => slots.has(slot))
-}
-
-// Gives a branch marks of its own, in place of those that it inherits.
-fn Marks.pin(edit self, tree: Tree, slot: Slot) {
-  inherited = @inherited(tree, slot)
-  if not @items.has(slot) { @items[slot] = inherited }
-  if not @folders.has(slot) and tree.has_children(slot) { @folders[slot] = inherited }
-}
-
-fn Marks.drop_item_if_needless(edit self, tree: Tree, slot: Slot) {
-  mark = @items.get(slot) else return
-  if are_alike(mark, @inherited(tree, slot), tree.latest(slot)) { @items.swap_remove(slot) }
-}
-
-fn Marks.drop_folder_if_needless(edit self, tree: Tree, slot: Slot) {
-  mark = @folders.get(slot) else return
-  if slot != root and are_alike(mark, @inherited(tree, slot), tree.latest(slot)) {
-    @folders.swap_remove(slot)
+  inherited = @inherited(tree, slot).mark
+  mark = max(shown, @items.get(slot) else inherited)
+  if are_alike(mark, inherited, tree.latest(slot)) {
+    @items.swap_remove(slot)
+  } else {
+    @items[slot] = mark
   }
+}
+
+// Covers what was beneath a folder at the revision `shown`.
+pub fn Marks.read_folder(edit self, tree: Tree, folder: Slot, shown: Revision) {
+  // An earlier mark has to stay if something that it covers may have left the folder.
+  since = min(tree.last_exit(folder), shown)
+  @retain_folder_marks(mark => {
+    not (since <= mark.as_of <= shown and tree.was_within(mark.folder, folder, mark.as_of))
+  })
+
+  if folder == root {
+    @floor = max(@floor, shown)
+  } else if not @has_read(tree, folder, shown) {
+    @insert(FolderMark { folder, as_of: shown, mark: shown })
+  }
+
+  items = @items.keys().filter(slot => slot != folder and tree.was_within(slot, folder, shown))
+  for slot in items { @read_item(tree, slot, shown) }
+}
+
+// Whether one mark is sure to cover all that a visit to a folder would.
+fn Marks.has_read(self, tree: Tree, folder: Slot, shown: Revision) -> Bool {
+  if shown <= @floor { return true }
+  if tree.last_exit(folder) > shown { return false }
+  best = @beneath(tree, folder)
+  if best.mark < min(shown, tree.latest_child_by(folder, tree.latest(root))) { return false }
+  not @folder_marks().any(other => {
+    other.as_of == best.as_of
+      and other.mark < best.mark
+      and tree.was_within(other.folder, folder, other.as_of)
+  })
+}
+
+// Drops the marks of the items that no longer exist, and of the folders that have left no trace.
+pub fn Marks.retain(edit self, tree: Tree) {
+  @folders.retain((slot, _) => tree.knows(slot))
+  @items.retain((slot, _) => tree.has(slot))
+}
+
+fn Marks.insert(edit self, mark: FolderMark) {
+  edit marks = @folders.get_or_insert(mark.folder, [])
+  marks.insert(marks.partition_point(other => other.as_of < mark.as_of), mark)
+}
+
+fn Marks.retain_folder_marks(edit self, is_kept: fn(FolderMark) -> Bool) {
+  var emptied = List<Slot>()
+  for slot, edit marks in @folders {
+    marks.retain(is_kept)
+    if marks.is_empty() { emptied.push(slot) }
+  }
+
+  for slot in emptied { @folders.swap_remove(slot) }
 }
 
 // Lists a folder, and then everything beneath it that has an exception or may have changed since
 // its mark, with parents before their children. It doesn't enter the branches in `skipped`.
 pub fn Marks.survey(self, tree: Tree, top: Slot, skipped: Set<Slot>) -> List<Visit> {
   trails = @trails(tree)
-  var visits = List<Visit>(), at = 0
-  visits.push(Visit {
-    slot: top,
-    parent: none,
-    mark: @mark(tree, top),
-    folder_mark: @folder_mark(tree, top),
-  })
-
+  var visits: List<Visit> = [@visit(tree, top, none, @inherited(tree, top))], at = 0
   while at < visits.size {
     folder = visits[at].slot
-    inherited = visits[at].folder_mark
-    var children = tree.children_since(folder, inherited)
+    beneath = visits[at].beneath
+    var children = tree.children_since(folder, beneath.mark)
     if trails.get(folder) is some(marked) {
-      children.append(marked.filter(slot => tree.latest(slot) <= inherited))
+      children.append(marked.filter(slot => tree.latest(slot) <= beneath.mark))
     }
 
     for slot in children {
       if skipped.has(slot) { continue }
-      mark = @items.get(slot) else inherited
-      visits.push(Visit { slot, parent: at, mark, folder_mark: @folders.get(slot) else inherited })
+      inherited = if tree.arrival(slot) <= beneath.mark { beneath } else { @inherited(tree, slot) }
+      visits.push(@visit(tree, slot, at, inherited))
     }
 
     at += 1
@@ -152,11 +182,25 @@ pub fn Marks.survey(self, tree: Tree, top: Slot, skipped: Set<Slot>) -> List<Vis
   visits
 }
 
+fn Marks.visit(self, tree: Tree, slot: Slot, parent: Int?, inherited: FolderMark) -> Visit {
+  var beneath = inherited
+  if @folders.get(slot) is some(marks) {
+    own = marks.max_by(mark => mark.mark) else panic("no list of marks is empty")
+    if own.mark >= inherited.mark {
+      beneath = own
+    } else if marks.any(mark => mark.as_of == inherited.as_of) {
+      beneath = @beneath(tree, slot)  // The branch is left out of the mark that it inherits.
+    }
+  }
+
+  Visit { slot, parent, mark: @items.get(slot) else inherited.mark, inherited, beneath }
+}
+
 // Returns the children of each folder that lead to an exception. One that's behind can be in a
 // branch that hasn't changed since the mark above it, where a search by revision wouldn't find it.
 fn Marks.trails(self, tree: Tree) -> Map<Slot, List<Slot>> {
   var trails = Map<Slot, List<Slot>>(), passed = Set<Slot>()
-  for slot in @folders.keys() + @items.keys() {
+  for slot in @folders.keys().filter(folder => tree.has(folder)) + @items.keys() {
     var at = slot
     while tree.parent(at) is some(parent) and passed.add(at) {
       trails.get_or_insert(parent, []).push(at)

@@ -10,13 +10,26 @@ test "tidying never changes what's been seen, and never adds marks" {
 
   for revision in size + 1..=2 * size {
     slot = rng.below(size) + 1
-    tree.touch(slot, revision)
+    parent = rng.below(size + 1)
+    if rng.chance(0.5) or tree.is_within(parent, slot) {
+      tree.touch(slot, revision)
+    } else {
+      tree.move(slot, parent, revision)
+    }
+
     changes[slot].push(revision)
   }
 
   var before = Marks.new(rng.below(2 * size))
+  for as_of in before.floor + 1..=2 * size {
+    if as_of < 2 * size and rng.chance(0.7) { continue }
+    for folder in 0..=size {
+      mark = if rng.chance(0.5) { as_of } else { rng.below(as_of) }
+      if rng.chance(0.3) { before.insert(FolderMark { folder, as_of, mark }) }
+    }
+  }
+
   for slot, _ in changes {
-    if rng.chance(0.3) { before.folders[slot] = rng.below(2 * size + 1) }
     if rng.chance(0.4) { before.items[slot] = rng.below(2 * size + 1) }
   }
 

@@ -48,6 +48,31 @@ pub fn Tree.trace(self, first: Span, visit: fn(Span) -> Bool) {
   }
 }
 
+// Returns the spans in which a folder was above a slot but not above its present parent, or the
+// other way around. It may return others too.
+pub fn Tree.detours(self, slot: Slot) -> List<Span> {
+  stays = @past.get(slot) else return []
+  var detours = List<Span>(), from: Revision = 0
+  for stay in stays {
+    taken = @spans(Span { folder: stay.parent, from, until: stay.until })
+    direct = @spans(Span { folder: @parent(slot) else root, from, until: stay.until })
+    detours.append(taken.difference(direct).keys() + direct.difference(taken).keys())
+    from = stay.until + 1
+  }
+
+  detours
+}
+
+fn Tree.spans(self, first: Span) -> Set<Span> {
+  var spans = Set<Span>()
+  @trace(first, span => {
+    spans.add(span)
+    true
+  })
+
+  spans
+}
+
 // Whether a slot exists, or is a forgotten folder that the past still runs through.
 pub fn Tree.knows(self, slot: Slot) -> Bool { @nodes.has(slot) or @past.has(slot) }
 

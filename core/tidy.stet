@@ -1,15 +1,22 @@
 // Rewrites a reader's marks in fewer entries, without changing what they've seen.
 //
-// Each folder can keep the mark that it has, or be raised to the present. Keeping it needs an
+// Each folder can keep the marks that it has, or be raised to the present. Keeping them needs an
 // exception for each item that was read since, and raising it needs one for each that's unread.
-// This finds the cheapest choice for every folder at once, by counting up from the leaves.
+// This finds the cheapest choice for every folder at once, by counting up from the leaves. It
+// writes that as folder marks as of the present, and drops the older ones that nothing relies on.
 part of marks
 
-// The number of exceptions needed beneath a folder, if its mark is kept and if it's raised.
+// What the marks beneath a folder cost, if it's kept and if it's raised.
 data Costs { kept: Int = 0, raised: Int = 0 }
 
-// A mark for a folder, and the number of exceptions that it takes, including its own.
+// A mark for a folder, and what it costs along with the exceptions that it takes.
 data Choice { mark: Revision, cost: Int }
+
+// Something in the folder at this position in a survey relies on this mark.
+data Use { at: Int, mark: FolderMark }
+
+// What one mark costs. It's large, so that the cost of an older mark can be shared among its uses.
+const one_mark = 1 << 24
 
 // A tidy looks at every item in a survey, so the next waits for a visit for each few of those.
 const items_per_visit = 4
@@ -27,51 +34,138 @@ pub fn Marks.tidy_if_due(
 
 // `show_the_same` says whether the reader would know the same of an item with either of two marks.
 fn Marks.tidy(edit self, tree: Tree, show_the_same: fn(Slot, Revision, Revision) -> Bool) {
-  now = tree.latest(root)
   visits = @survey(tree, root, Set())
-  var costs = List.filled(visits.size, Costs {})
-  for at, visit in reverse visits {
-    parent = visit.parent else continue
-    kept = visits[parent].folder_mark
-    costs[parent].kept += choose(tree, visit, costs[at], kept).cost
-    costs[parent].raised += choose(tree, visit, costs[at], now).cost
-    if not show_the_same(visit.slot, visit.mark, kept) { costs[parent].kept += 1 }
-    if not show_the_same(visit.slot, visit.mark, now) { costs[parent].raised += 1 }
+  var tidied = @folded(tree, visits, show_the_same)
+  tidied.drop_unused(tree, show_the_same)
+
+  // A share of an older mark is only saved if its other uses end too, so the costs can mislead.
+  if tidied.count() <= @count() { self = tidied }
+  @visits_until_tidy = min_visits_between_tidies + visits.size / items_per_visit
+}
+
+// Returns these marks, with those of items and those as of the present chosen afresh.
+fn Marks.folded(
+  self,
+  tree: Tree,
+  visits: [Visit],
+  show_the_same: fn(Slot, Revision, Revision) -> Bool,
+) -> Marks {
+  now = tree.latest(root)
+  kept = @present_marks(visits, now)
+  var costs = List.filled(visits.size, Costs {}), use_counts = Map<FolderMark, Int>()
+  older_uses = @uses(tree, visits, show_the_same).filter(use => use.mark.as_of < now)
+  for use in older_uses { use_counts.increment(use.mark) }
+  for use in older_uses {
+    costs[use.at].kept += one_mark.ceil_div(use_counts[use.mark])
   }
 
-  floor = own_mark(tree, visits[0], costs[0]).mark
-  self = Marks.new(floor)
-  @visits_until_tidy += visits.size / items_per_visit
-  var folder_marks = List.filled(visits.size, floor)
-  for at, visit in visits {
-    inherited = folder_marks[visit.parent else continue]
-    folder_marks[at] = choose(tree, visit, costs[at], inherited).mark
-    if folder_marks[at] != inherited { @folders[visit.slot] = folder_marks[at] }
-    if not show_the_same(visit.slot, visit.mark, inherited) { @items[visit.slot] = visit.mark }
+  for at, visit in reverse visits {
+    parent = visit.parent else continue
+    costs[parent].kept += choose(tree, visit.slot, kept[at], costs[at], kept[parent]).cost
+    costs[parent].raised += choose(tree, visit.slot, kept[at], costs[at], now).cost
+    if not show_the_same(visit.slot, visit.mark, visit.inherited.mark) {
+      costs[parent].kept += one_mark
+    }
+
+    if not show_the_same(visit.slot, visit.mark, now) { costs[parent].raised += one_mark }
   }
+
+  var folded = Marks { floor: @floor, folders: @folders, items: Map() }
+  folded.retain_folder_marks(mark => mark.as_of < now)
+  var chosen = List.filled(visits.size, own_mark(tree, kept[0], costs[0]).mark)
+  for at, visit in visits {
+    parent = visit.parent else continue
+    chosen[at] = choose(tree, visit.slot, kept[at], costs[at], chosen[parent]).mark
+    if chosen[at] != chosen[parent] {
+      folded.insert(FolderMark { folder: visit.slot, as_of: now, mark: chosen[at] })
+    }
+
+    inherited = if chosen[parent] == kept[parent] { visit.inherited.mark } else { chosen[parent] }
+    if not show_the_same(visit.slot, visit.mark, inherited) {
+      folded.items[visit.slot] = visit.mark
+    }
+  }
+
+  if chosen.all(mark => mark == now) { return Marks { ..Marks.new(now), items: folded.items } }
+  if chosen[0] > @floor {
+    folded.insert(FolderMark { folder: root, as_of: now, mark: chosen[0] })
+  }
+
+  folded
+}
+
+// Returns what the marks as of the present give each surveyed folder, or the floor if they don't
+// reach it. A folder that keeps this value keeps whatever the older marks give it, too.
+fn Marks.present_marks(self, visits: [Visit], now: Revision) -> List<Revision> {
+  var marks = List.filled(visits.size, @floor)
+  for at, visit in visits {
+    if @folders.get(visit.slot)?.last() is some(own) and own.as_of == now {
+      marks[at] = own.mark
+    } else if visit.parent is some(parent) {
+      marks[at] = marks[parent]
+    }
+  }
+
+  marks
 }
 
 // Chooses between the mark that a folder inherits and one of its own. The children that the survey
-// left out haven't changed since the folder's old mark, so that mark and the present both suit
-// them.
-fn choose(tree: Tree, visit: Visit, costs: Costs, inherited: Revision) -> Choice {
-  own = own_mark(tree, visit, costs)
-  cost = if inherited == visit.folder_mark or not tree.has_children(visit.slot) {
+// left out haven't changed since they were read, so keeping and raising both suit them.
+fn choose(tree: Tree, slot: Slot, kept: Revision, costs: Costs, inherited: Revision) -> Choice {
+  own = own_mark(tree, kept, costs)
+  cost = if inherited == kept or not tree.has_children(slot) {
     costs.kept
-  } else if inherited >= tree.latest(visit.slot) {
+  } else if inherited >= tree.latest(slot) {
     costs.raised
   } else {
     return own
   }
 
-  if cost <= own.cost { Choice { mark: inherited, cost } } else { own }
+  if (cost, own.mark) <= (own.cost, inherited) { Choice { mark: inherited, cost } } else { own }
 }
 
-// A tie goes to the present, which makes later surveys shorter.
-fn own_mark(tree: Tree, visit: Visit, costs: Costs) -> Choice {
+// Here and in `choose`, a tie goes to the later mark, which makes later surveys shorter.
+fn own_mark(tree: Tree, kept: Revision, costs: Costs) -> Choice {
   if costs.raised <= costs.kept {
-    Choice { mark: tree.latest(root), cost: costs.raised + 1 }
+    Choice { mark: tree.latest(root), cost: costs.raised + one_mark }
   } else {
-    Choice { mark: visit.folder_mark, cost: costs.kept + 1 }
+    Choice { mark: kept, cost: costs.kept + one_mark }
   }
+}
+
+// Finds what the floor wouldn't do for: a surveyed item, or the children that the survey left out.
+fn Marks.uses(
+  self,
+  tree: Tree,
+  visits: [Visit],
+  show_the_same: fn(Slot, Revision, Revision) -> Bool,
+) -> List<Use> {
+  var uses = List<Use>()
+  for at, visit in visits {
+    Visit { slot, mark, inherited, beneath, .. } = visit
+    if beneath.mark > @floor and tree.latest_child_by(slot, beneath.mark) > @floor {
+      uses.push(Use { at, mark: beneath })
+    }
+
+    parent = visit.parent else continue
+    if inherited.mark > @floor
+        and show_the_same(slot, mark, inherited.mark)
+        and not show_the_same(slot, mark, @floor) {
+      uses.push(Use { at: parent, mark: inherited })
+    }
+  }
+
+  uses
+}
+
+// A mark also stays if it may be leaving a branch out of a higher one that's in use.
+fn Marks.drop_unused(edit self, tree: Tree, show_the_same: fn(Slot, Revision, Revision) -> Bool) {
+  if @folders.is_empty() { return }
+  used = Set.of(@uses(tree, @survey(tree, root, Set()), show_the_same).map(use => use.mark))
+  var highest = Map<Revision, Revision>()
+  for mark in used {
+    highest[mark.as_of] = max(mark.mark, highest.get(mark.as_of) else 0)
+  }
+
+  @retain_folder_marks(mark => used.has(mark) or mark.mark < (highest.get(mark.as_of) else 0))
 }

@@ -28,6 +28,8 @@ pub fn Tree.new() -> Tree {
   Tree { nodes: Map.of_pairs([(root, Node {})]), next_slot: root + 1 }
 }
 
+pub fn Tree.has(self, slot: Slot) -> Bool { @nodes.has(slot) }
+
 // Returns none for the root.
 pub fn Tree.parent(self, slot: Slot) -> Slot? { @nodes[slot].parent }
 
@@ -59,6 +61,18 @@ pub fn Tree.children_since(self, folder: Slot, revision: Revision) -> List<Slot>
   }
 
   children
+}
+
+// Returns the latest change among the children's branches that haven't changed after a revision,
+// or 0 if there are none.
+pub fn Tree.latest_child_by(self, folder: Slot, revision: Revision) -> Revision {
+  var next = @nodes[folder].newest_child
+  while next is some(child) {
+    if @latest(child) <= revision { return @latest(child) }
+    next = @nodes[child].older
+  }
+
+  0
 }
 
 // Returns the slots beneath a folder whose branches changed after a revision, parents first.
