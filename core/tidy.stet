@@ -12,8 +12,9 @@ data Costs { kept: Int = 0, raised: Int = 0 }
 // A mark for a folder, and what it costs along with the exceptions that it takes.
 data Choice { mark: Revision, cost: Int }
 
-// Something in the folder at this position in a survey relies on this mark.
-data Use { at: Int, mark: FolderMark }
+// An item that relies on a folder mark, or if that's none, the folder's children that the survey
+// left out. The folder and the item are positions in the survey.
+data Use { folder: Int, item: Int?, mark: FolderMark }
 
 // What one mark costs. It's large, so that the cost of an older mark can be shared among its uses.
 const one_mark = 1 << 24
@@ -56,7 +57,7 @@ fn Marks.folded(
   older_uses = @uses(tree, visits, show_the_same).filter(use => use.mark.as_of < now)
   for use in older_uses { use_counts.increment(use.mark) }
   for use in older_uses {
-    costs[use.at].kept += one_mark.ceil_div(use_counts[use.mark])
+    costs[use.folder].kept += one_mark.ceil_div(use_counts[use.mark])
   }
 
   for at, visit in reverse visits {
@@ -133,7 +134,7 @@ fn own_mark(tree: Tree, kept: Revision, costs: Costs) -> Choice {
   }
 }
 
-// Finds what the floor wouldn't do for: a surveyed item, or the children that the survey left out.
+// Finds what the floor wouldn't do for, and a mark for each.
 fn Marks.uses(
   self,
   tree: Tree,
@@ -144,14 +145,39 @@ fn Marks.uses(
   for at, visit in visits {
     Visit { slot, mark, inherited, beneath, .. } = visit
     if beneath.mark > @floor and tree.latest_child_by(slot, beneath.mark) > @floor {
-      uses.push(Use { at, mark: beneath })
+      uses.push(Use { folder: at, item: none, mark: beneath })
     }
 
     parent = visit.parent else continue
     if inherited.mark > @floor
         and show_the_same(slot, mark, inherited.mark)
         and not show_the_same(slot, mark, @floor) {
-      uses.push(Use { at: parent, mark: inherited })
+      uses.push(Use { folder: parent, item: at, mark: inherited })
+    }
+  }
+
+  // Items that left a folder between different visits may all have been read by the first. So take
+  // the earliest marks first, and add a later one only where those won't do. The marks that leave
+  // branches out have to be there from the start.
+  var taken = Marks { floor: @floor, folders: @folders, items: Map() }
+  taken.retain_folder_marks(mark => mark.mark < mark.as_of)
+  var is_taken = Set.of(taken.folder_marks())
+  uses.sort_by_int(use => use.mark.mark)
+  for edit use in uses {
+    if is_taken.has(use.mark) { continue }
+    Visit { slot, mark, .. } = visits[use.item else use.folder]
+    earlier = if use.item is none { taken.beneath(tree, slot) } else { taken.inherited(tree, slot) }
+    will_do = if use.item is none {
+      earlier.mark >= tree.latest_child_by(slot, use.mark.mark)
+    } else {
+      show_the_same(slot, mark, earlier.mark)
+    }
+
+    if will_do {
+      use.mark = earlier
+    } else {
+      taken.insert(use.mark)
+      is_taken.add(use.mark)
     }
   }
 

@@ -122,3 +122,26 @@ test "500 readers don't double the size of a saved workspace" {
   expect_counts(with_readers, inbox: 0, done: item_count)
   expect bytes.encode(with_readers).size <= 2 * bytes.encode(without).size
 }
+
+test "items that were all read by one visit don't keep a mark for each later visit" {
+  var workspace = office()
+  workspace.add("bob", "unread", none, "v")
+  for n in 0..1000 { workspace.add("bob", "unread {n}", "unread", "v") }
+  are_folders = each(false, true)
+  for n in 0..1000 {
+    workspace.add("bob", "item {n}", "inbox", "v")
+    if are_folders { workspace.add("bob", "page {n}", "item {n}", "v") }
+  }
+
+  for n in 0..1000 {
+    workspace.add("bob", "later {n}", "inbox", "v")
+    workspace.mark_folder_read("ann", "inbox", workspace.revision)
+    workspace.move("bob", "item {n}", "done")
+  }
+
+  // The first visit after loading tidies.
+  workspace = bytes.try_decode<Office>(bytes.encode(workspace)) else panic("it reads back")
+  workspace.mark_folder_read("ann", "inbox", workspace.revision)
+  expect_counts(workspace, inbox: 0, done: 1000)
+  expect workspace.changes("ann", "done").changes.all(change => change.seen == state("inbox", "v"))
+}
