@@ -21,6 +21,7 @@ pub type Marks {
   pub readonly folders: Map<Slot, List<FolderMark>>,
   pub readonly items: Map<Slot, Revision>,  // Each is for the slot alone.
   visits_until_tidy: Int = min_visits_between_tidies,
+  extra_marks_until_tidy: Int = min_visits_between_tidies,
 }
 
 // One item that a survey reached.
@@ -81,7 +82,9 @@ fn Marks.highest(self, tree: Tree, slot: Slot, ignored: Slot?) -> FolderMark {
     if span.folder != ignored and @folders.get(span.folder) is some(marks) {
       for mark in reverse marks[..marks.partition_point(other => other.as_of <= span.until)] {
         if mark.as_of < span.from or mark.as_of <= best.mark { break }
-        if decided.add(mark.as_of) and mark.mark > best.mark { best = mark }
+        if decided.has(mark.as_of) { continue }
+        if mark.mark > best.mark { best = mark }
+        if mark.as_of > best.mark { decided.add(mark.as_of) }
       }
     }
 
@@ -107,6 +110,8 @@ pub fn Marks.read_item(edit self, tree: Tree, slot: Slot, shown: Revision) {
 
 // Covers what was beneath a folder at the revision `shown`.
 pub fn Marks.read_folder(edit self, tree: Tree, folder: Slot, shown: Revision) {
+  had = @folders.get(folder)?.size else 0
+
   // An earlier mark has to stay if something that it covers may have left the folder.
   since = min(tree.last_exit(folder), shown)
   @retain_folder_marks(mark => {
@@ -117,6 +122,7 @@ pub fn Marks.read_folder(edit self, tree: Tree, folder: Slot, shown: Revision) {
     @floor = max(@floor, shown)
   } else if not @has_read(tree, folder, shown) {
     @insert(FolderMark { folder, as_of: shown, mark: shown })
+    if @folders[folder].size > max(had, 1) { @extra_marks_until_tidy -= 1 }
   }
 
   items = @items.keys().filter(slot => slot != folder and tree.was_within(slot, folder, shown))

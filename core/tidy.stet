@@ -23,6 +23,10 @@ const one_mark = 1 << 24
 const items_per_visit = 4
 const min_visits_between_tidies = 16
 
+// A folder gains an extra mark when it's visited again after something has left it. Only a tidy can
+// tell whether the earlier mark is still needed, and few are, so these bring one on much sooner.
+const items_per_extra_mark = 1024
+
 // Call this after each visit. It tidies often enough to keep the marks small, and seldom enough to
 // cost a visit only a few steps on average.
 pub fn Marks.tidy_if_due(
@@ -30,7 +34,11 @@ pub fn Marks.tidy_if_due(
   tree: Tree,
   show_the_same: fn(Slot, Revision, Revision) -> Bool,
 ) {
-  if @visits_until_tidy > 0 { @visits_until_tidy -= 1 } else { @tidy(tree, show_the_same) }
+  if @visits_until_tidy > 0 and @extra_marks_until_tidy > 0 {
+    @visits_until_tidy -= 1
+  } else {
+    @tidy(tree, show_the_same)
+  }
 }
 
 // `show_the_same` says whether the reader would know the same of an item with either of two marks.
@@ -42,6 +50,8 @@ fn Marks.tidy(edit self, tree: Tree, show_the_same: fn(Slot, Revision, Revision)
   // A share of an older mark is only saved if its other uses end too, so the costs can mislead.
   if tidied.count() <= @count() { self = tidied }
   @visits_until_tidy = min_visits_between_tidies + visits.size / items_per_visit
+  @extra_marks_until_tidy =
+    min_visits_between_tidies + @count() + visits.size / items_per_extra_mark
 }
 
 // Returns these marks, with those of items and those as of the present chosen afresh.

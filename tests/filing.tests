@@ -145,3 +145,32 @@ test "items that were all read by one visit don't keep a mark for each later vis
   expect_counts(workspace, inbox: 0, done: 1000)
   expect workspace.changes("ann", "done").changes.all(change => change.seen == state("inbox", "v"))
 }
+
+test "visits to inbox while its items are filed don't pile up" {
+  set_time_limit(120s)
+  var workspace = office()
+  were_read = each(true, false)
+  if were_read { add_items(edit workspace) }
+  for n in 0..item_count {
+    workspace.add("bob", "later {n}", "inbox", "v")
+    workspace.mark_folder_read("ann", "inbox", workspace.revision)
+    if not were_read { workspace.add("bob", "item {n}", "inbox", "v") }
+    workspace.move("bob", "item {n}", "done")
+    expect workspace.mark_count("ann") <= handful
+  }
+
+  expect_counts(workspace, inbox: 0, done: item_count)
+  expect workspace.changes("ann", "done").changes
+    == filed(if were_read { state("inbox", "v") } else { none })
+}
+
+test "visits elsewhere after filing don't pile up" {
+  var workspace = read_and_filed("bob")
+  workspace.add("bob", "news", none, "v")
+  for n in 0..5000 {
+    workspace.add("bob", "story {n}", "news", "v")
+    workspace.mark_folder_read("ann", "news", workspace.revision)
+  }
+
+  expect_counts(workspace, inbox: 0, done: item_count)
+}
