@@ -1,5 +1,6 @@
 // Filing items away mustn't leave a read mark for each.
 import bytes
+import random
 import unseen { Change, State, Workspace }
 
 type Office = Workspace<Text, Text, Text>
@@ -34,6 +35,10 @@ fn read_and_filed(author: Text, readers: [Text] = ["ann"]) -> Office {
   workspace
 }
 
+fn reloaded(workspace: Office) -> Office {
+  bytes.try_decode<Office>(bytes.encode(workspace)) else panic("it reads back")
+}
+
 fn expect_counts(workspace: Office, inbox: Int, done: Int) {
   expect workspace.count("ann", "inbox") == inbox and workspace.count("ann", "done") == done
   expect workspace.mark_count("ann") <= handful
@@ -53,9 +58,7 @@ fn filed(seen: State<Text, Text>?) -> List<Change<Text, Text>> {
 test "items that were read are filed, and then history is forgotten and the workspace is saved" {
   var workspace = read_and_filed("bob")
   if each(false, true) { workspace.forget_before(workspace.revision) }
-  if each(false, true) {
-    workspace = bytes.try_decode<Office>(bytes.encode(workspace)) else panic("it reads back")
-  }
+  if each(false, true) { workspace = reloaded(workspace) }
 
   expect_counts(workspace, inbox: 0, done: item_count)
   expect workspace.changes("ann", "done").changes == filed(state("inbox", "v"))
@@ -140,7 +143,7 @@ test "items that were all read by one visit don't keep a mark for each later vis
   }
 
   // The first visit after loading tidies.
-  workspace = bytes.try_decode<Office>(bytes.encode(workspace)) else panic("it reads back")
+  workspace = reloaded(workspace)
   workspace.mark_folder_read("ann", "inbox", workspace.revision)
   expect_counts(workspace, inbox: 0, done: 1000)
   expect workspace.changes("ann", "done").changes.all(change => change.seen == state("inbox", "v"))
@@ -173,4 +176,71 @@ test "visits elsewhere after filing don't pile up" {
   }
 
   expect_counts(workspace, inbox: 0, done: item_count)
+}
+
+// Each batch is added to folders of its own, and is either read in one visit or left new. A shuffle
+// of them all is moved to done, which is one of those folders, and another goes on to the archive.
+test "batches from any folders, in any order, take no more than a mark for each visit" {
+  var rng = random.new(each(0..30)), workspace = office(), visits = 0
+  var seen = Map<Text, State<Text, Text>?>()
+  workspace.add("bob", "archive", none, "v")
+  tops = ["done", "inbox", "drafts", "shared"]
+  for top in tops[2..] { workspace.add("bob", top, none, "v") }
+  for n in 0..600 {
+    top = tops[n % 4]
+    folder = if rng.chance(0.5) { top } else { "folder {n}" }
+    if folder != top { workspace.add("ann", folder, top, "v") }
+    workspace.add("bob", "item {n}", folder, "v")
+    seen["item {n}"] = none
+    if rng.chance(0.01) {
+      workspace.mark_folder_read("ann", top, workspace.revision)
+      visits += 1
+      for earlier in n % 4..=n by 4 { seen["item {earlier}"] = workspace.get("item {earlier}") }
+    }
+  }
+
+  for folder in ["done", "archive"] {
+    var items = seen.keys()
+    rng.shuffle(edit items)
+    for item in items {
+      workspace.move("bob", item, folder)
+      if rng.chance(0.01) { workspace.forget_before(workspace.revision - rng.below(2)) }
+      if rng.chance(0.005) { workspace = reloaded(workspace) }
+      expect workspace.mark_count("ann") <= 1 + visits
+    }
+
+    for item, before in seen {
+      change = Change { item, seen: before, current: workspace.get(item) }
+      expect workspace.change("ann", item) == (if before == change.current { none } else { change })
+    }
+  }
+}
+
+// This is the limit that README.md gives.
+test "items that were each read in a different visit keep a mark each, until they're read again" {
+  var workspace = office()
+  for n in 0..200 {
+    workspace.add("bob", "item {n}", "inbox", "v")
+    workspace.mark_folder_read("ann", "inbox", workspace.revision)
+    workspace.move("bob", "item {n}", "done")
+  }
+
+  expect workspace.count("ann", "done") == 200 and workspace.mark_count("ann") <= 201
+  for _ in 0..100 {
+    workspace.mark_folder_read("ann", "done", workspace.revision)
+  }
+
+  expect workspace.count("ann") == 0 and workspace.mark_count("ann") == 1
+}
+
+test "a folder that was emptied and removed is forgotten, and what was read in it stays read" {
+  var workspace = office()
+  add_items(edit workspace)
+  workspace.mark_folder_read("ann", "inbox", workspace.revision)
+  move_items(edit workspace, "ann", "done")
+  workspace.remove("ann", "inbox")
+  workspace.forget_before(workspace.revision)
+  workspace = reloaded(workspace)
+  expect workspace.count("ann", "inbox") fails :no_such_folder
+  expect workspace.count("ann") == 0 and workspace.mark_count("ann") == 2
 }

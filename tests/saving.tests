@@ -62,11 +62,58 @@ test "a workspace that doesn't hold together isn't read" {
   expect json.try_decode<Office>(saved.replace(damage.good, damage.bad)) is none
 }
 
+// Ann read memo in the folder "old". She moved it to the top, and "old" has been forgotten.
+const with_past = `{"revision":5,"oldest_revision":5,"items":[`
+  + `{"id":"docs","slot":1,"values":[{"revision":1,"author":"bob","value":"Docs"}],`
+  + `"parents":[{"revision":1,"author":"bob","value":0}]},`
+  + `{"id":"memo","slot":3,"values":[{"revision":3,"author":"bob","value":"v1"}],`
+  + `"parents":[{"revision":4,"author":"ann","value":0}]}],`
+  + `"readers":[{"reader":"ann","folder_marks":[[0,0]],"item_marks":[],"muted":[],`
+  + `"dated_marks":[{"folder":1,"as_of":3,"mark":3}]}],`
+  + `"past":[[3,[{"parent":2,"until":3}]],[2,[{"parent":1,"until":3}]]]}`
+
+test "a folder's mark is written with the past that it needs" {
+  var workspace = Office.new()
+  workspace.add_reader("ann")
+  workspace.add("bob", "docs", none, "Docs")
+  workspace.add("bob", "old", "docs", "Old")
+  workspace.add("bob", "memo", "old", "v1")
+  workspace.mark_folder_read("ann", "docs", 3)
+  workspace.move("ann", "memo", none)
+  workspace.remove("ann", "old")
+  workspace.forget_before(5)
+  expect json.encode(workspace) == with_past
+  expect json.decode<Office>(with_past).changes("ann").changes.map(change => change.item)
+    == ["docs"]
+}
+
+table PastDamage       | good: Str                | bad: Str {
+  as_of_in_future      | `"as_of":3`              | `"as_of":6`
+  mark_after_as_of     | `"mark":3`               | `"mark":4`
+  as_of_at_floor       | `[[0,0]]`                | `[[0,3]]`
+  mark_on_nothing      | `"folder":1`             | `"folder":9`
+  repeated_mark        | `"mark":3}`              | `"mark":3},{"folder":1,"as_of":3,"mark":0}`
+  missing_parent       | `"parent":1`             | `"parent":9`
+  parent_gone_too_soon | `"parent":1,"until":3`   | `"parent":1,"until":2`
+  cycle                | `"parent":1`             | `"parent":3`
+  stay_after_oldest    | `"parent":1,"until":3`   | `"parent":1,"until":5`
+  stays_out_of_order   | `"parent":2,"until":3}`  | `"parent":2,"until":3},{"parent":1,"until":2}`
+  no_stays             | `{"parent":2,"until":3}` | ""
+  root_moved           | `[3,[{`                  | `[0,[{`
+}
+
+test "a workspace whose past doesn't hold together isn't read" {
+  damage = each(PastDamage.all)
+  expect with_past.count(damage.good) == 1
+  expect json.try_decode<Office>(with_past.replace(damage.good, damage.bad)) is none
+}
+
 test "whatever is read after a digit is changed can be used" {
-  for at, byte in saved.bytes {
+  text = each(saved, with_past)
+  for at, byte in text.bytes {
     if not byte.is_digit() { continue }
     for digit in 0..=5 {
-      var workspace = json.try_decode<Office>("{saved[..at]}{digit}{saved[at + 1..]}") else continue
+      var workspace = json.try_decode<Office>("{text[..at]}{digit}{text[at + 1..]}") else continue
       expect workspace.count("ann") == workspace.changes("ann").changes.size
       for shown in workspace.oldest_revision..=workspace.revision {
         workspace.mark_folder_read("ann", "docs", shown)
