@@ -63,6 +63,24 @@ fn exercise(edit workspace: Large, size: Int) {
   check(workspace.count(2), 1000)
 }
 
+// Every reader has read item 0, which holds the rest. Those are then moved to another folder.
+fn file_away(edit workspace: Large, size: Int) {
+  done = size
+  workspace.add(author, done, none, 0)
+  for reader in 0..reader_count { workspace.mark_folder_read(reader, 0, workspace.revision) }
+  timed("file them", () => for item in 1..size { workspace.move(author, item, done) })
+  timed("count them, all filed", () => check(workspace.count(0, done), size - 1))
+  timed("save and load", () => {
+    workspace = bytes.try_decode<Large>(bytes.encode(workspace)) else panic("it reads back")
+  })
+
+  for reader in 0..reader_count { check(workspace.mark_count(reader), 2) }
+  for reader in 10..reader_count { workspace.mark_folder_read(reader, done, workspace.revision) }
+  timed("forget, with 10 readers still away", () => workspace.forget_before(workspace.revision))
+  check(workspace.changes(0, done).changes.count(change => change.seen?.parent == 0), size - 1)
+  check(workspace.count(10, done), 0)
+}
+
 fn main() {
   var bushy = build(item_count, 10, reader_count)
   timed("every reader reads a folder", () => {
@@ -77,6 +95,9 @@ fn main() {
 
   var flat = build(item_count, item_count, 3)
   exercise(edit flat, item_count)
+
+  var inbox = build(item_count, item_count, reader_count)
+  file_away(edit inbox, item_count)
 
   var deep = build(5000, 1, 3)
   exercise(edit deep, 5000)
