@@ -1,8 +1,11 @@
 import random
 
-// It starts from any marks at all, and not only those that a run of visits is likely to leave.
-test "tidying never changes what's been seen, and never adds marks" {
-  var rng = random.new(each(0..500)), tree = Tree.new(), changes = Map<Slot, List<Revision>>()
+// Any marks at all, and not only those that a run of visits is likely to leave. `changes` has the
+// revisions at which each item changed.
+data Drawn { tree: Tree, changes: Map<Slot, List<Revision>>, marks: Marks }
+
+fn draw(edit rng: random.Rng) -> Drawn {
+  var tree = Tree.new(), changes = Map<Slot, List<Revision>>()
   size = rng.between(2, 20)
   for revision in 1..=size {
     changes[tree.add(rng.below(revision), revision)] = [revision]
@@ -20,24 +23,46 @@ test "tidying never changes what's been seen, and never adds marks" {
     changes[slot].push(revision)
   }
 
-  var before = Marks.new(rng.below(2 * size))
-  for as_of in before.floor + 1..=2 * size {
+  var marks = Marks.new(rng.below(2 * size))
+  for as_of in marks.floor + 1..=2 * size {
     if as_of < 2 * size and rng.chance(0.7) { continue }
     for folder in 0..=size {
       mark = if rng.chance(0.5) { as_of } else { rng.below(as_of) }
-      if rng.chance(0.3) { before.insert(FolderMark { folder, as_of, mark }) }
+      if rng.chance(0.3) { marks.insert(FolderMark { folder, as_of, mark }) }
     }
   }
 
   for slot, _ in changes {
-    if rng.chance(0.4) { before.items[slot] = rng.below(2 * size + 1) }
+    if rng.chance(0.4) { marks.items[slot] = rng.below(2 * size + 1) }
   }
 
+  Drawn { tree, changes, marks }
+}
+
+test "tidying never changes what's been seen, and never adds marks" {
+  var rng = random.new(each(0..500))
+  Drawn { tree, changes, marks: before } = draw(edit rng)
   var after = copy before
   after.tidy(tree, (slot, a, b) => covered(changes[slot], a) == covered(changes[slot], b))
   expect after.count() <= before.count()
   for slot, revisions in changes {
     expect covered(revisions, after.mark(tree, slot)) == covered(revisions, before.mark(tree, slot))
+  }
+}
+
+test "a folder's visit covers what was beneath it and nothing else, with at most one more mark" {
+  var rng = random.new(each(0..500))
+  Drawn { tree, changes, marks: before } = draw(edit rng)
+  for folder in 0..=changes.size {
+    shown = rng.below(tree.latest(root) + 1)
+    var after = copy before
+    after.read_folder(tree, folder, shown)
+    expect after.count() <= before.count() + 1
+    for slot, revisions in changes {
+      was_shown = slot != folder and tree.was_within(slot, folder, shown)
+      expected = max(before.mark(tree, slot), if was_shown { shown } else { 0 })
+      expect covered(revisions, after.mark(tree, slot)) == covered(revisions, expected)
+    }
   }
 }
 
