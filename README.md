@@ -61,16 +61,23 @@ Any item can be a folder, and a folder of `none` is the top level. Values are co
 
 ## How it works, and what it costs
 
-A read mark is a revision. A reader has one for the whole workspace, and exceptions for folders or items that are ahead of it or behind it. Exceptions are folded together as they pile up, so a reader who has opened all but one of 200,000 items has two marks. One who has opened a random half still needs a mark for each of those.
+A read mark is a revision. A reader has one for the whole workspace, and exceptions for folders or items that are ahead of it or behind it. A folder's mark is for what the folder held at the visit, wherever that has gone since. So moving items never adds a mark, whoever moves them and whatever the destination holds. Only a reader's own visit adds one. Exceptions are folded together as they pile up, so a reader who has opened all but one of 200,000 items has two marks.
 
-An edit costs the item's depth, however many readers there are. A move also checks each reader. A count looks only at what changed since the reader's marks, and at their exceptions, which a folder visit looks at too. With 200,000 items and 1,000 readers ([test/large.stet](test/large.stet)), these were typical:
+These can still take a mark for each item, until the reader reads the folder that the items are in:
+- **Items that were opened one by one, among others that weren't.** A reader who has opened a random half needs a mark for each of those.
+- **Items that were each read in a different visit, and then moved away by someone else.** A visit keeps its mark while it's the only one to cover something. So if one item arrives, the reader reads the inbox and the item is filed, over and over, there's a mark for each round. A batch of any size takes one.
+- **Items that were filed under the package's first version.** A workspace that it saved opens with the marks that it had.
+
+An edit or a move costs the item's depth, however many readers there are. A count looks only at what changed since the reader's marks, and at their exceptions, which a folder visit looks at too. `forget_before` keeps the moves that a reader's marks depend on, and checks each of those for each reader who hasn't seen it. With 200,000 items and 1,000 readers ([test/large.stet](test/large.stet)), these were typical:
 
 | Job | Time |
 |-|-|
 | Add an item | under 1 µs |
 | Mark an item read | 2 µs on average |
-| Move an item | 70 µs |
+| Move an item | under 1 µs |
 | Count every folder, with everything unseen | 20 ms |
+| Count a folder that they were all filed in | 55 ms |
+| Forget after that, with 10 readers who haven't seen it | 0.9 s |
 | Edit, count and mark read, for a reader who's caught up | about 1 µs |
 | Mark a folder read, for a reader with thousands of exceptions | 0.3 ms |
 
@@ -82,6 +89,6 @@ These are proved for one item, given the reader's mark for it, with numbers as r
 - What others do after the revision that was shown leaves the reader's old value alone. An item that they had read becomes unseen if it ends up different, and not if it's put back.
 - Two marks that tidying treats as the same give the same answer, and still do after a later change or visit.
 
-It's also proved that a call that's refused changes nothing.
+It's also proved that a call that's refused changes nothing, and that adding, editing, moving or removing an item leaves every reader's stored marks as they were.
 
-Finding each item's mark is only tested: through folders, moves, tidying, forgetting and saving. So are the counts, muting, and the size of the marks. The main test compares every answer, after every step of random runs, with a model that keeps a copy of each item for each reader. Lookups by the package's own indexes are checked at run time.
+Finding each item's mark is only tested: through folders, moves, tidying, forgetting and saving. So are the counts, muting, and how many marks a reader's visits leave. The main test compares every answer, after every step of random runs, with a model that keeps a copy of each item for each reader, and checks that nobody gained more marks than they made visits. Lookups by the package's own indexes are checked at run time.
