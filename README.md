@@ -56,16 +56,16 @@ Any item can be a folder, and a folder of `none` is the top level. Values are co
 
 - **`shown` is the revision from when you drew the screen:** a digest's `revision`, or the workspace's at that time. Send it to the client, and have it sent back. If you pass the workspace's revision from when the click arrives, you'll hide what changed in between.
 - **History grows until you call `forget_before`.** Call it now and then, with a revision that's older than any screen that may still be open. No badge changes, but an older visit then fails with `:forgotten_revision`, and you should show the reader a fresh screen.
-- **To save a workspace,** use `json.encode` and `json.decode`, or `bytes.encode` and `bytes.try_decode`. One that doesn't hold together is refused.
+- **To save a workspace,** use `json.encode` and `json.decode`, or `bytes.encode` and `bytes.try_decode`. One that doesn't hold together is refused. What an earlier version saved still opens, but don't open a newer save with an earlier version, which would lose folder marks.
 - **A call that makes no sense fails with a `Refusal`,** such as `:no_such_item` or `:move_into_itself`.
 
 ## How it works, and what it costs
 
 A read mark is a revision. A reader has one for the whole workspace, and exceptions for folders or items that are ahead of it or behind it. A folder's mark is for what the folder held at the visit, wherever that has gone since. So moving items never adds a mark, whoever moves them and whatever the destination holds. Only a reader's own visit adds one. Exceptions are folded together as they pile up, so a reader who has opened all but one of 200,000 items has two marks.
 
-These can still take a mark for each item, until the reader reads the folder that the items are in:
+These can still take a mark for each item. Those marks are folded together some time after the reader reads the folder that the items are now in.
 - **Items that were opened one by one, among others that weren't.** A reader who has opened a random half needs a mark for each of those.
-- **Items that were each read in a different visit, and then moved away by someone else.** A visit keeps its mark while it's the only one to cover something. So if one item arrives, the reader reads the inbox and the item is filed, over and over, there's a mark for each round. A batch of any size takes one.
+- **Items that were each read in a different visit, and then moved away.** A visit keeps its mark while it's the only one to cover something. So if one item arrives, the reader reads the inbox and the item is filed, over and over, there's a mark for each round. A batch of any size takes one.
 - **Items that were filed under the package's first version.** A workspace that it saved opens with the marks that it had.
 
 An edit or a move costs the item's depth, however many readers there are. A count looks only at what changed since the reader's marks, and at their exceptions, which a folder visit looks at too. `forget_before` keeps the moves that a reader's marks depend on, and checks each of those for each reader who hasn't seen it. With 200,000 items and 1,000 readers ([test/large.stet](test/large.stet)), these were typical:
