@@ -2,7 +2,7 @@
 import bytes
 import json
 import random
-import unseen { State, Workspace }
+import unseen { Digest, State, Workspace }
 import ./model { Model, Thing }
 
 type Small = Int where 0 <= it < 16
@@ -171,9 +171,11 @@ fn Both.compare(self) {
 // Returns the unseen items.
 fn Both.compare_folder(self, reader: Int, folder: Int?) -> List<Int> {
   unseen = @model.unseen(reader, folder)
-  changes = @real.changes(reader, folder).changes
+  Digest { revision, changes } = @real.changes(reader, folder)
+  expect revision == @model.revision()
   expect @real.count(reader, folder) == unseen.size
   expect changes.map(change => change.item).sorted() == unseen.sorted()
+  expect changes.map(change => -@model.changed_at(change.item)).is_sorted()
   for change in changes {
     expect as_thing(change.seen) == @model.seen(reader, change.item)
     expect as_thing(change.current) == @model.current(change.item)

@@ -11,13 +11,19 @@ data Memory { parent: Int? = none, parent_at: Int = 0, value: Int? = none, value
 
 data Person { memories: Map<Int, Memory> = Map(), muted: Set<Int> = Set() }
 
-pub type Model { worlds: List<World>, people: Map<Int, Person> }
+pub type Model {
+  worlds: List<World>,
+  people: Map<Int, Person>,
+  changed_at: Map<Int, Int> = Map(),  // The revision of each item's latest change.
+}
 
 pub fn Model.new() -> Model { Model { worlds: [Map()], people: Map() } }
 
 pub fn Model.revision(self) -> Int { @worlds.size - 1 }
 
 pub fn Model.readers(self) -> List<Int> { @people.keys() }
+
+pub fn Model.changed_at(self, item: Int) -> Int { @changed_at[item] }
 
 // Every item that was ever added.
 pub fn Model.items(self) -> List<Int> { @worlds[@revision()].keys() }
@@ -52,6 +58,7 @@ fn Model.begin_revision(edit self) { @worlds.push(@worlds[@revision()]) }
 fn Model.set_value(edit self, author: Int, item: Int, value: Int?) {
   now = @revision()
   @worlds[now][item].value = value
+  @changed_at[item] = now
   edit person = @people.get(author) else return
   edit memory = person.memories.get_or_insert(item, Memory {})
   memory = Memory { ..memory, value, value_at: now }
@@ -60,6 +67,7 @@ fn Model.set_value(edit self, author: Int, item: Int, value: Int?) {
 fn Model.set_parent(edit self, author: Int, item: Int, parent: Int?) {
   now = @revision()
   @worlds[now].get_or_insert(item, Thing { parent, value: none }).parent = parent
+  @changed_at[item] = now
   edit person = @people.get(author) else return
   edit memory = person.memories.get_or_insert(item, Memory {})
   memory = Memory { ..memory, parent, parent_at: now }
