@@ -2,8 +2,8 @@
 import bytes
 import json
 import random
-import unseen { Digest, State, Workspace }
-import ./model { Model, Thing }
+import unseen { Digest, Refusal, State, Workspace }
+import ./model { Model, Reason, Thing }
 
 type Small = Int where 0 <= it < 16
 
@@ -28,7 +28,8 @@ data Step {
   item: Small,
   folder: Small?,
   value: Small,
-  delay: Small,  // How many revisions ago the reader was shown what they now mark as read.
+  delay: Small,       // How many revisions ago the reader was shown what they now mark as read.
+  is_careless: Bool,  // Whether that may be a revision that's forgotten, or hasn't been reached.
 }
 
 type Real = Workspace<Int, Int, Int>
@@ -50,9 +51,12 @@ fn Both.add_reader(edit self, is_all_new: Bool) {
   @next_reader += 1
 }
 
-fn succeeds_with<E>(call: fn() fails E) -> Bool {
-  call() catch _ { return false }
-  true
+// Both calls succeed, or both are refused for the same reason.
+fn expect_alike(real: fn() fails Refusal, model: fn() fails Reason) {
+  var refusal: Text? = none, reason: Text? = none
+  real() catch e { refusal = e.name }
+  model() catch e { reason = e.name }
+  expect refusal == reason
 }
 
 // Enough visits make a tidy due, and repeating one changes nothing else.
@@ -69,6 +73,7 @@ fn Both.take_step(edit self, step: Step) {
   var limits = Map.of(@model.readers(), reader => (reader, @real.mark_count(reader)))
   limits[@model.readers()[step.person % 2]] += visits_made(step.kind)
   @apply(step)
+  @compare_refusals(step.person, step.item, step.folder)
   for reader in @model.readers() {
     expect @real.mark_count(reader) <= (limits.get(reader) else 1)
   }
@@ -79,50 +84,43 @@ fn Both.apply(edit self, step: Step) {
   reader = @model.readers()[step.person % 2]
   author = if step.person % 4 < 2 { reader } else { robot }
   value = step.value % 3
-  shown = max(@model.revision() - step.delay, @real.oldest_revision)
+  shown = if step.is_careless {
+    max(@model.revision() + 1 - step.delay, 0)
+  } else {
+    max(@model.revision() - step.delay, @model.oldest_revision)
+  }
+
   match step.kind {
-    :add => {
-      is_allowed = @model.add(author, item, folder, value)
-      expect succeeds_with(() => @real.add(author, item, folder, value)) == is_allowed
-    }
-    :update => {
-      is_allowed = @model.update(author, item, value)
-      expect succeeds_with(() => @real.update(author, item, value)) == is_allowed
-    }
-    :move => {
-      is_allowed = @model.move(author, item, folder)
-      expect succeeds_with(() => @real.move(author, item, folder)) == is_allowed
-    }
-    :remove => {
-      is_allowed = @model.remove(author, item)
-      expect succeeds_with(() => @real.remove(author, item)) == is_allowed
-    }
+    :add => expect_alike(
+      () => @real.add(author, item, folder, value),
+      () => @model.add(author, item, folder, value),
+    )
+    :update => expect_alike(
+      () => @real.update(author, item, value),
+      () => @model.update(author, item, value),
+    )
+    :move =>
+      expect_alike(() => @real.move(author, item, folder), () => @model.move(author, item, folder))
+    :remove => expect_alike(() => @real.remove(author, item), () => @model.remove(author, item))
     :replace_reader => {
       @real.remove_reader(reader)
       @model.remove_reader(reader)
       @add_reader(value == 0)
     }
-    :read_item => if @is_known(item) {
-      @real.mark_read(reader, item, shown)
-      @model.show(reader, item, shown)
+    :read_item | :tidy => expect_alike(
+      () => for _ in 0..visits_made(step.kind) { @real.mark_read(reader, item, shown) },
+      () => @model.mark_read(reader, item, shown),
+    )
+    :read_folder => expect_alike(
+      () => @real.mark_folder_read(reader, folder, shown),
+      () => @model.mark_folder_read(reader, folder, shown),
+    )
+    :mute => expect_alike(() => @real.mute(reader, item), () => @model.mute(reader, item))
+    :unmute => expect_alike(() => @real.unmute(reader, item), () => @model.unmute(reader, item))
+    :forget => {
+      expect_alike(() => @real.forget_before(shown), () => @model.forget_before(shown))
+      @note_what_was_forgotten()
     }
-    :read_folder => if folder is not some(id) or @is_known(id) {
-      @real.mark_folder_read(reader, folder, shown)
-      @model.show_folder(reader, folder, shown)
-    }
-    :tidy => if @is_known(item) {
-      for _ in 0..visits_for_tidy { @real.mark_read(reader, item, shown) }
-      @model.show(reader, item, shown)
-    }
-    :mute => if @is_known(item) {
-      @real.mute(reader, item)
-      @model.mute(reader, item)
-    }
-    :unmute => if @is_known(item) {
-      @real.unmute(reader, item)
-      @model.unmute(reader, item)
-    }
-    :forget => @real.forget_before(shown)  // The model never forgets, and still has to agree.
     :reload => {
       loaded = if value == 0 {
         json.try_decode<Real>(json.encode(@real))
@@ -135,10 +133,13 @@ fn Both.apply(edit self, step: Step) {
   }
 }
 
-// Whether the item was added, and hasn't been forgotten. If it's forgotten too soon, the answers
-// for the whole workspace will differ.
-fn Both.is_known(self, item: Int) -> Bool {
-  succeeds_with(() => { _ = @real.is_muted(@model.readers()[0], item) })
+fn Both.note_what_was_forgotten(edit self) {
+  kept = @real.stand_in().items
+  for item in @model.items() {
+    if @model.is_known(item) and not kept.any(saved => saved.id == item) {
+      @model.forget_item(item)
+    }
+  }
 }
 
 fn as_thing(state: State<Int, Int>?) -> Thing? {
@@ -147,14 +148,14 @@ fn as_thing(state: State<Int, Int>?) -> Thing? {
 }
 
 fn Both.compare(self) {
-  expect @real.revision == @model.revision()
+  expect @real.revision == @model.revision() and @real.oldest_revision == @model.oldest_revision
   for item in @model.items() { expect as_thing(@real.get(item)) == @model.current(item) }
   for reader in @model.readers() {
     unseen = @compare_folder(reader, none)
     var counts = Map<Int, Int>()
     for item in @model.items() {
-      if not @is_known(item) {
-        expect @real.oldest_revision > 0 and @model.unseen(reader, item).is_empty()
+      if not @model.is_known(item) {
+        expect @model.unseen(reader, item).is_empty()
         continue
       }
 
@@ -166,6 +167,22 @@ fn Both.compare(self) {
 
     expect @real.counts(reader) == counts
   }
+}
+
+// The reader, the item or the folder may not exist.
+fn Both.compare_refusals(self, reader: Int, item: Int, folder: Int?) {
+  expect_alike(() => { _ = @real.change(reader, item) }, () => @model.ask_of_item(reader, item))
+  expect_alike(() => { _ = @real.is_muted(reader, item) }, () => @model.ask_of_item(reader, item))
+  expect_alike(
+    () => { _ = @real.count(reader, folder) },
+    () => @model.ask_of_folder(reader, folder),
+  )
+  expect_alike(
+    () => { _ = @real.changes(reader, folder) },
+    () => @model.ask_of_folder(reader, folder),
+  )
+  expect_alike(() => { _ = @real.counts(reader) }, () => @model.ask_of_folder(reader, none))
+  expect_alike(() => { _ = @real.mark_count(reader) }, () => @model.ask_of_folder(reader, none))
 }
 
 // Returns the unseen items.
@@ -211,6 +228,7 @@ fn random_step(edit rng: random.Rng, item_count: Int) -> Step {
     folder: if rng.chance(0.15) { none } else { rng.below(item_count) },
     value: rng.below(3),
     delay: if rng.chance(0.5) { 0 } else { rng.below(8) },
+    is_careless: rng.chance(0.1),
   }
 }
 

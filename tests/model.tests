@@ -11,10 +11,22 @@ data Memory { parent: Int? = none, parent_at: Int = 0, value: Int? = none, value
 
 data Person { memories: Map<Int, Memory> = Map(), muted: Set<Int> = Set() }
 
+// Why a call is refused. The cases have the names of the package's own.
+pub type Reason =
+  | no_such_item
+  | no_such_folder
+  | no_such_reader
+  | id_in_use
+  | move_into_itself
+  | future_revision
+  | forgotten_revision
+
 pub type Model {
   worlds: List<World>,
   people: Map<Int, Person>,
   changed_at: Map<Int, Int> = Map(),  // The revision of each item's latest change.
+  pub readonly oldest_revision: Int = 0,
+  forgotten: Set<Int> = Set(),
 }
 
 pub fn Model.new() -> Model { Model { worlds: [Map()], people: Map() } }
@@ -27,6 +39,10 @@ pub fn Model.changed_at(self, item: Int) -> Int { @changed_at[item] }
 
 // Every item that was ever added.
 pub fn Model.items(self) -> List<Int> { @worlds[@revision()].keys() }
+
+pub fn Model.is_known(self, item: Int) -> Bool {
+  @changed_at.has(item) and not @forgotten.has(item)
+}
 
 pub fn Model.current(self, item: Int) -> Thing? {
   thing = try @worlds[@revision()].get(item)
@@ -51,7 +67,37 @@ fn is_beneath(world: World, item: Int, folder: Int?) -> Bool {
   parent == folder or (parent is some(above) and is_beneath(world, above, folder))
 }
 
-fn Model.is_folder(self, folder: Int?) -> Bool { @current(folder else return true) is not none }
+fn Model.check_destination(self, folder: Int?) fails Reason {
+  if folder is some(id) and @current(id) is none { fail :no_such_folder }
+}
+
+fn Model.check_shown(self, shown: Int) fails Reason {
+  if shown > @revision() { fail :future_revision }
+  if shown < @oldest_revision { fail :forgotten_revision }
+}
+
+// Each of these two fails if a reader's question would be refused.
+pub fn Model.ask_of_item(self, reader: Int, item: Int) fails Reason {
+  @check_item(item)
+  @check_reader(reader)
+}
+
+pub fn Model.ask_of_folder(self, reader: Int, folder: Int?) fails Reason {
+  @check_folder(folder)
+  @check_reader(reader)
+}
+
+fn Model.check_item(self, item: Int) fails Reason {
+  if not @is_known(item) { fail :no_such_item }
+}
+
+fn Model.check_folder(self, folder: Int?) fails Reason {
+  if folder is some(id) and not @is_known(id) { fail :no_such_folder }
+}
+
+fn Model.check_reader(self, reader: Int) fails Reason {
+  if not @people.has(reader) { fail :no_such_reader }
+}
 
 fn Model.begin_revision(edit self) { @worlds.push(@worlds[@revision()]) }
 
@@ -73,40 +119,40 @@ fn Model.set_parent(edit self, author: Int, item: Int, parent: Int?) {
   memory = Memory { ..memory, parent, parent_at: now }
 }
 
-// Each call that can be refused returns whether it was allowed.
-pub fn Model.add(edit self, author: Int, item: Int, folder: Int?, value: Int) -> Bool {
-  if @current(item) is not none or not @is_folder(folder) { return false }
+pub fn Model.add(edit self, author: Int, item: Int, folder: Int?, value: Int) fails Reason {
+  if @current(item) is not none { fail :id_in_use }
+  @check_destination(folder)
   @begin_revision()
+  @forgotten.swap_remove(item)
   @set_parent(author, item, folder)
   @set_value(author, item, value)
-  true
 }
 
-pub fn Model.update(edit self, author: Int, item: Int, value: Int) -> Bool {
-  thing = @current(item) else return false
+pub fn Model.update(edit self, author: Int, item: Int, value: Int) fails Reason {
+  thing = @current(item) else fail :no_such_item
   @begin_revision()
   if @people.has(author) and @seen(author, item) is none { @set_parent(author, item, thing.parent) }
   @set_value(author, item, value)
-  true
 }
 
-pub fn Model.move(edit self, author: Int, item: Int, folder: Int?) -> Bool {
-  if @current(item) is none or not @is_folder(folder) or folder == item { return false }
-  if folder is some(target) and is_beneath(@worlds[@revision()], target, item) { return false }
+pub fn Model.move(edit self, author: Int, item: Int, folder: Int?) fails Reason {
+  if @current(item) is none { fail :no_such_item }
+  @check_destination(folder)
+  if folder is some(target) and (target == item or is_beneath(@worlds[@revision()], target, item)) {
+    fail :move_into_itself
+  }
+
   @begin_revision()
   @set_parent(author, item, folder)
-  true
 }
 
-pub fn Model.remove(edit self, author: Int, top: Int) -> Bool {
-  if @current(top) is none { return false }
+pub fn Model.remove(edit self, author: Int, top: Int) fails Reason {
+  if @current(top) is none { fail :no_such_item }
   @begin_revision()
   for item in @items() {
     is_inside = item == top or is_beneath(@worlds[@revision()], item, top)
     if is_inside and @current(item) is not none { @set_value(author, item, none) }
   }
-
-  true
 }
 
 pub fn Model.add_reader(edit self, reader: Int, is_all_new: Bool) {
@@ -117,7 +163,7 @@ pub fn Model.add_reader(edit self, reader: Int, is_all_new: Bool) {
 
 pub fn Model.remove_reader(edit self, reader: Int) { @people.swap_remove(reader) }
 
-pub fn Model.show(edit self, reader: Int, item: Int, shown: Int) {
+fn Model.show(edit self, reader: Int, item: Int, shown: Int) {
   thing = @worlds[shown].get(item) else return
   edit memory = @people[reader].memories.get_or_insert(item, Memory {})
   if shown > memory.value_at {
@@ -129,16 +175,49 @@ pub fn Model.show(edit self, reader: Int, item: Int, shown: Int) {
   }
 }
 
-pub fn Model.show_folder(edit self, reader: Int, folder: Int?, shown: Int) {
+pub fn Model.mark_read(edit self, reader: Int, item: Int, shown: Int) fails Reason {
+  @check_item(item)
+  @check_shown(shown)
+  @check_reader(reader)
+  @show(reader, item, shown)
+}
+
+pub fn Model.mark_folder_read(edit self, reader: Int, folder: Int?, shown: Int) fails Reason {
+  @check_folder(folder)
+  @check_shown(shown)
+  @check_reader(reader)
   for item in @worlds[shown].keys() {
     if is_beneath(@worlds[shown], item, folder) { @show(reader, item, shown) }
   }
 }
 
-pub fn Model.mute(edit self, reader: Int, item: Int) { @people[reader].muted.add(item) }
+pub fn Model.mute(edit self, reader: Int, item: Int) fails Reason {
+  @ask_of_item(reader, item)
+  @people[reader].muted.add(item)
+}
 
-pub fn Model.unmute(edit self, reader: Int, item: Int) { @people[reader].muted.swap_remove(item) }
+pub fn Model.unmute(edit self, reader: Int, item: Int) fails Reason {
+  @ask_of_item(reader, item)
+  @people[reader].muted.swap_remove(item)
+}
 
 pub fn Model.is_muted(self, reader: Int, item: Int) -> Bool {
   @people[reader].muted.any(top => top == item or is_beneath(@worlds[@revision()], item, top))
+}
+
+// The model keeps everything, so no answer changes.
+pub fn Model.forget_before(edit self, revision: Int) fails Reason {
+  if revision > @revision() { fail :future_revision }
+  @oldest_revision = max(@oldest_revision, revision)
+}
+
+// The spec doesn't say just when a removed item is forgotten, so the model is told, and objects if
+// it's too soon.
+pub fn Model.forget_item(edit self, item: Int) {
+  expect @current(item) is none and @changed_at[item] <= @oldest_revision
+  for reader, person in @people {
+    expect @seen(reader, item) is none and not person.muted.has(item)
+  }
+
+  @forgotten.add(item)
 }
