@@ -1,7 +1,7 @@
 # Notes
 
 ## Open questions about the spec
-None.
+- Should someone who leaves, and joins again with everything new, be told of an item whose latest change is their own edit? Today it's new to them if someone else added it, since they've lost what they saw of where it is. The edit isn't what raises the badge, but rules 3 and 5 could be read as forbidding it.
 
 ## Rules that must always hold
 1. A folder's count is the number of unmuted items beneath it that have changes I haven't seen.
@@ -24,4 +24,5 @@ None.
 - A visit that's reported late never undoes a newer one. But if it showed a value that has since been reversed, I'm told of the reversal.
 - Changes are listed with the latest first. Items that were removed together come in no set order.
 - A removed item's id can be visited, muted and asked about until it's forgotten, and is then refused like one that never existed.
-- A reader who joins with everything new may be told that an item they once wrote is new, if someone else has changed it and their version has been forgotten.
+- A reader who leaves loses what they saw and what they muted, but not what they wrote.
+- A reader who joins with everything new may be told that an item they once wrote is new, if someone else has changed it and their version has been forgotten. They're never given an earlier version of theirs in place of their last.

@@ -308,3 +308,34 @@ test "a removed item that's muted is still muted when it comes back" {
   workspace.add("bob", "photos", none, "Photos")
   expect workspace.count("ann") == 0
 }
+
+test "an author who joins later is never given an older version of theirs as the last" {
+  var workspace = office()
+  workspace.add("cy", "cat", "photos", "v1")
+  workspace.mark_read("ann", "cat", workspace.revision)  // So v1 has to be kept.
+  workspace.update("cy", "cat", "v2")
+  value = each("v1", "v3")
+  workspace.update("bob", "cat", value)
+  workspace.forget_before(workspace.revision)
+  workspace.add_reader("cy", is_all_new: true)
+  change = workspace.change("cy", "cat") else panic("Bob has changed it")
+  expect shown(change.seen) == "v2 in photos" and change.current?.value == value
+}
+
+test "a reader who leaves loses what they saw and muted, but not what they wrote" {
+  var workspace = office()
+  workspace.add("ann", "cat", "photos", "Cat")
+  workspace.update("ann", "plan", "v2")
+  workspace.mute("ann", "drafts")
+  workspace.remove_reader("ann")
+  workspace.update("bob", "cat", "Kitten")
+  workspace.add_reader("ann", is_all_new: true)
+  expect missed(workspace) == [
+    "cat: Cat in photos -> Kitten in photos",
+    "plan: nothing -> v2 in docs",
+    "photos: nothing -> Photos in top",
+    "memo: nothing -> v1 in drafts",
+    "drafts: nothing -> Drafts in docs",
+    "docs: nothing -> Docs in top",
+  ]
+}

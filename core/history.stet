@@ -49,8 +49,23 @@ pub fn History.known(self, reader: Reader, mark: Revision) -> Int? {
 }
 
 // Drops the entries that had been replaced by `revision`, except those whose own revision is
-// needed.
+// needed. If any of an author's entries is left, so is their last. Otherwise they could join as a
+// reader, and be taken to know an earlier one.
 pub fn History.forget_before(edit self, revision: Revision, is_needed: fn(Revision) -> Bool) {
-  first_kept = @entries[@as_of(revision) else return].revision
-  @entries.retain(entry => entry.revision >= first_kept or is_needed(entry.revision))
+  first_kept = @as_of(revision) else return
+  if first_kept == 0 { return }
+
+  var kept = Set<Revision>(), authors = Set<Reader>()
+  for entry in @entries[..first_kept] {
+    if not is_needed(entry.revision) { continue }
+    kept.add(entry.revision)
+    authors.add(entry.author)
+  }
+
+  for entry in reverse @entries {
+    if authors.swap_remove(entry.author) { kept.add(entry.revision) }
+  }
+
+  since = @entries[first_kept].revision
+  @entries.retain(entry => entry.revision >= since or kept.has(entry.revision))
 }

@@ -12,7 +12,8 @@ type Kind =
   | update
   | move
   | remove
-  | replace_reader
+  | join
+  | leave
   | read_item
   | read_folder
   | tidy
@@ -34,21 +35,20 @@ data Step {
 
 type Real = Workspace<Int, Int, Int>
 
-data Both { real: Real, model: Model, next_reader: Int = 0 }
+data Both { real: Real, model: Model }
 
-// An author who isn't a reader.
-const robot = -1
+// Any of them can make changes, and can join, leave and join again. Two are readers at first.
+const person_count = 4
 
 fn Both.new() -> Both {
   var both = Both { real: Workspace.new(), model: Model.new() }
-  for _ in 0..2 { both.add_reader(false) }
+  for reader in 0..2 { both.add_reader(reader, false) }
   both
 }
 
-fn Both.add_reader(edit self, is_all_new: Bool) {
-  @real.add_reader(@next_reader, is_all_new)
-  @model.add_reader(@next_reader, is_all_new)
-  @next_reader += 1
+fn Both.add_reader(edit self, reader: Int, is_all_new: Bool) {
+  @real.add_reader(reader, is_all_new)
+  @model.add_reader(reader, is_all_new)
 }
 
 // Both calls succeed, or both are refused for the same reason.
@@ -71,7 +71,7 @@ table visits_made(kind: Kind) -> Int {
 // A reader gains at most one mark for each visit of their own, and none from anything else.
 fn Both.take_step(edit self, step: Step) {
   var limits = Map.of(@model.readers(), reader => (reader, @real.mark_count(reader)))
-  limits[@model.readers()[step.person % 2]] += visits_made(step.kind)
+  if edit limits.get(step.person % person_count) is some(limit) { limit += visits_made(step.kind) }
   @apply(step)
   @compare_refusals(step.person, step.item, step.folder)
   for reader in @model.readers() {
@@ -81,8 +81,7 @@ fn Both.take_step(edit self, step: Step) {
 
 fn Both.apply(edit self, step: Step) {
   Step { item, folder, .. } = step
-  reader = @model.readers()[step.person % 2]
-  author = if step.person % 4 < 2 { reader } else { robot }
+  person = step.person % person_count
   value = step.value % 3
   shown = if step.is_careless {
     max(@model.revision() + 1 - step.delay, 0)
@@ -92,31 +91,31 @@ fn Both.apply(edit self, step: Step) {
 
   match step.kind {
     :add => expect_alike(
-      () => @real.add(author, item, folder, value),
-      () => @model.add(author, item, folder, value),
+      () => @real.add(person, item, folder, value),
+      () => @model.add(person, item, folder, value),
     )
     :update => expect_alike(
-      () => @real.update(author, item, value),
-      () => @model.update(author, item, value),
+      () => @real.update(person, item, value),
+      () => @model.update(person, item, value),
     )
     :move =>
-      expect_alike(() => @real.move(author, item, folder), () => @model.move(author, item, folder))
-    :remove => expect_alike(() => @real.remove(author, item), () => @model.remove(author, item))
-    :replace_reader => {
-      @real.remove_reader(reader)
-      @model.remove_reader(reader)
-      @add_reader(value == 0)
+      expect_alike(() => @real.move(person, item, folder), () => @model.move(person, item, folder))
+    :remove => expect_alike(() => @real.remove(person, item), () => @model.remove(person, item))
+    :join => @add_reader(person, value > 0)
+    :leave => {
+      @real.remove_reader(person)
+      @model.remove_reader(person)
     }
     :read_item | :tidy => expect_alike(
-      () => for _ in 0..visits_made(step.kind) { @real.mark_read(reader, item, shown) },
-      () => @model.mark_read(reader, item, shown),
+      () => for _ in 0..visits_made(step.kind) { @real.mark_read(person, item, shown) },
+      () => @model.mark_read(person, item, shown),
     )
     :read_folder => expect_alike(
-      () => @real.mark_folder_read(reader, folder, shown),
-      () => @model.mark_folder_read(reader, folder, shown),
+      () => @real.mark_folder_read(person, folder, shown),
+      () => @model.mark_folder_read(person, folder, shown),
     )
-    :mute => expect_alike(() => @real.mute(reader, item), () => @model.mute(reader, item))
-    :unmute => expect_alike(() => @real.unmute(reader, item), () => @model.unmute(reader, item))
+    :mute => expect_alike(() => @real.mute(person, item), () => @model.mute(person, item))
+    :unmute => expect_alike(() => @real.unmute(person, item), () => @model.unmute(person, item))
     :forget => {
       expect_alike(() => @real.forget_before(shown), () => @model.forget_before(shown))
       @note_what_was_forgotten()
@@ -134,11 +133,18 @@ fn Both.apply(edit self, step: Step) {
 }
 
 fn Both.note_what_was_forgotten(edit self) {
-  kept = @real.stand_in().items
+  kept = Map.of(@real.stand_in().items, saved => (saved.id, saved))
   for item in @model.items() {
-    if @model.is_known(item) and not kept.any(saved => saved.id == item) {
-      @model.forget_item(item)
+    if @model.is_known(item) and not kept.has(item) { @model.forget_item(item) }
+  }
+
+  for write in copy @model.writes {
+    is_author_kept = kept.get(write.item) is some(saved) and match write.half {
+      :value => saved.values.any(entry => entry.author == write.author)
+      :parent => saved.parents.any(entry => entry.author == write.author)
     }
+
+    if not is_author_kept { @model.forget_write(write) }
   }
 }
 
@@ -217,13 +223,14 @@ table weight(kind: Kind) -> F64 {
   :read_folder                           => 6.0
   :unmute or :tidy                       => 5.0
   :mute or :remove or :forget or :reload => 1.5
-  :replace_reader                        => 0.3
+  :join                                  => 1.5
+  :leave                                 => 0.8
 }
 
 fn random_step(edit rng: random.Rng, item_count: Int) -> Step {
   Step {
     kind: Kind.all[rng.weighted(Kind.all.map(weight)) else panic("the weights are positive")],
-    person: rng.below(4),
+    person: rng.below(person_count),
     item: rng.below(item_count),
     folder: if rng.chance(0.15) { none } else { rng.below(item_count) },
     value: rng.below(3),
@@ -238,6 +245,18 @@ test "long runs agree with the model" {
   var rng = random.new(seed), both = Both.new()
   for _ in 0..300 {
     both.take_step(random_step(edit rng, 4 + seed % 12))
+    both.compare()
+  }
+}
+
+// With few items, people often write over each other, and come back to what's been forgotten.
+test "runs in which people keep leaving and joining agree with the model" {
+  set_time_limit(120s)
+  var rng = random.new(each(0..100)), both = Both.new()
+  for _ in 0..150 {
+    var step = random_step(edit rng, 3)
+    if rng.chance(0.3) { step.kind = [Kind.join, :leave, :forget][rng.below(3)] }
+    both.take_step(step)
     both.compare()
   }
 }

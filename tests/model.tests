@@ -9,6 +9,10 @@ type World = Map<Int, Thing>
 // What a reader remembers of an item, and the revision that each half of that came from.
 data Memory { parent: Int? = none, parent_at: Int = 0, value: Int? = none, value_at: Int = 0 }
 
+pub type Half = value | parent
+
+pub data Write { author: Int, item: Int, half: Half, revision: Int }
+
 data Person { memories: Map<Int, Memory> = Map(), muted: Set<Int> = Set() }
 
 // Why a call is refused. The cases have the names of the package's own.
@@ -27,6 +31,8 @@ pub type Model {
   changed_at: Map<Int, Int> = Map(),  // The revision of each item's latest change.
   pub readonly oldest_revision: Int = 0,
   forgotten: Set<Int> = Set(),
+  pub readonly writes: List<Write> = [],
+  forgotten_writes: Set<Write> = Set(),
 }
 
 pub fn Model.new() -> Model { Model { worlds: [Map()], people: Map() } }
@@ -49,9 +55,31 @@ pub fn Model.current(self, item: Int) -> Thing? {
   if thing.value is none { none } else { thing }
 }
 
-pub fn Model.seen(self, reader: Int, item: Int) -> Thing? {
-  memory = try @people[reader].memories.get(item)
-  if memory.value is none { none } else { Thing { parent: memory.parent, value: memory.value } }
+// Someone who isn't a reader knows only what they wrote.
+pub fn Model.seen(self, person: Int, item: Int) -> Thing? {
+  memory = if @people.get(person) is some(reader) {
+    try reader.memories.get(item)
+  } else {
+    @written(person, item)
+  }
+
+  if memory.value is none or memory.parent_at == 0 { return none }
+  Thing { parent: memory.parent, value: memory.value }
+}
+
+fn Model.written(self, author: Int, item: Int) -> Memory {
+  var memory = Memory {}
+  for write in @writes {
+    if write.author != author or write.item != item { continue }
+    at = if @forgotten_writes.has(write) { 0 } else { write.revision }
+    thing = @worlds[at].get(item)
+    memory = match write.half {
+      :value => Memory { ..memory, value: thing?.value, value_at: at }
+      :parent => Memory { ..memory, parent: thing?.parent, parent_at: at }
+    }
+  }
+
+  memory
 }
 
 pub fn Model.unseen(self, reader: Int, folder: Int?) -> List<Int> {
@@ -105,6 +133,7 @@ fn Model.set_value(edit self, author: Int, item: Int, value: Int?) {
   now = @revision()
   @worlds[now][item].value = value
   @changed_at[item] = now
+  @writes.push(Write { author, item, half: :value, revision: now })
   edit person = @people.get(author) else return
   edit memory = person.memories.get_or_insert(item, Memory {})
   memory = Memory { ..memory, value, value_at: now }
@@ -114,6 +143,7 @@ fn Model.set_parent(edit self, author: Int, item: Int, parent: Int?) {
   now = @revision()
   @worlds[now].get_or_insert(item, Thing { parent, value: none }).parent = parent
   @changed_at[item] = now
+  @writes.push(Write { author, item, half: :parent, revision: now })
   edit person = @people.get(author) else return
   edit memory = person.memories.get_or_insert(item, Memory {})
   memory = Memory { ..memory, parent, parent_at: now }
@@ -131,7 +161,7 @@ pub fn Model.add(edit self, author: Int, item: Int, folder: Int?, value: Int) fa
 pub fn Model.update(edit self, author: Int, item: Int, value: Int) fails Reason {
   thing = @current(item) else fail :no_such_item
   @begin_revision()
-  if @people.has(author) and @seen(author, item) is none { @set_parent(author, item, thing.parent) }
+  if @seen(author, item) is none { @set_parent(author, item, thing.parent) }
   @set_value(author, item, value)
 }
 
@@ -156,7 +186,8 @@ pub fn Model.remove(edit self, author: Int, top: Int) fails Reason {
 }
 
 pub fn Model.add_reader(edit self, reader: Int, is_all_new: Bool) {
-  @people[reader] = Person {}
+  if @people.has(reader) { return }
+  @people[reader] = Person { memories: Map.of(@items(), item => (item, @written(reader, item))) }
   if is_all_new { return }
   for item in @items() { @show(reader, item, @revision()) }
 }
@@ -220,4 +251,14 @@ pub fn Model.forget_item(edit self, item: Int) {
   }
 
   @forgotten.add(item)
+}
+
+// In the same way, it's told when nothing is left of what an author wrote to one half of an item.
+pub fn Model.forget_write(edit self, write: Write) {
+  if not @forgotten_writes.add(write) or @forgotten.has(write.item) { return }
+  expect @writes.any(later => {
+    later.item == write.item
+      and later.half == write.half
+      and write.revision < later.revision <= @oldest_revision
+  })
 }
