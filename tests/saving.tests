@@ -1,4 +1,5 @@
 import bytes
+import codec
 import json
 import unseen { Workspace }
 
@@ -85,6 +86,23 @@ test "a folder's mark is written with the past that it needs" {
   expect json.encode(workspace) == with_past
   expect json.decode<Office>(with_past).changes("ann").changes.map(change => change.item)
     == ["docs"]
+}
+
+// The same two workspaces as bytes. Between them, they use every field that's saved.
+const saved_bytes = "hfYJjUSOuVPAZ/yjBOQ32F18eM6jAURkb2NzoQOUkY65LPVERG9jcwFDYm9ioQOUkY65"
+  + "LPUAAUNib2ICRHBsYW6iA5SRjrks9UJ2MQJDYm9i4ARDYm9ioQOUkY65LPUBAkNib2IDRG1lbW+hA5SR"
+  + "jrks9UJ2MQNDYm9ioQOUkY65LPUBA0Nib2IABKEF/ITxijWfJccy8mEDYgAAYENhbm5iAgNg"
+
+const with_past_bytes = "hfYJjUSOuVPAZ/yiBOQ32F18eM6jAURkb2NzoQOUkY65LPVERG9jcwFDYm9ioQOUkY65"
+  + "LPUAAUNib2IDRG1lbW+hA5SRjrks9UJ2MQNDYm9ioQOUkY65LPUABENhbm4FBaEF/ITxijWfJccy8mBi"
+  + "AAChA1MO2iOzbAMDAUNhbm5gZAOhAjAW+psCAwKhAjAW+psBAw=="
+
+test "a workspace is written as bytes, and reads back" {
+  (text, base64) = each((saved, saved_bytes), (with_past, with_past_bytes))
+  expect codec.base64(bytes.encode(json.decode<Office>(text))) == base64
+  loaded = bytes.try_decode<Office>(codec.from_base64(base64) else panic("it's base64"))
+    else panic("it reads back")
+  expect json.encode(loaded) == text
 }
 
 table PastDamage       | good: Str                | bad: Str {
