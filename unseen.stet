@@ -3,7 +3,7 @@
 
 pub module
 
-part forgetting, saving
+part forgetting, saving, rules
 
 import bytes { Bytes }
 import json { Json }
@@ -141,17 +141,24 @@ pub fn Workspace.remove(edit self, author: Reader, item: Id) fails Refusal {
 // Adds a reader, who starts with nothing unseen unless `is_all_new`. If they're a reader already,
 // this leaves their marks alone. An author needn't be a reader.
 pub fn Workspace.add_reader(edit self, reader: Reader, is_all_new: Bool = false) {
+  claim @changes_only(old self, reader)
+
   if not @readers.has(reader) {
     @readers[reader] = Member { marks: Marks.new(if is_all_new { 0 } else { @revision }) }
   }
 }
 
-pub fn Workspace.remove_reader(edit self, reader: Reader) { @readers.swap_remove(reader) }
+pub fn Workspace.remove_reader(edit self, reader: Reader) {
+  claim @changes_only(old self, reader)
+
+  @readers.swap_remove(reader)
+}
 
 // Records that a reader was shown one item, as it stood at the revision `shown`. It doesn't cover
 // what's beneath the item.
 pub fn Workspace.mark_read(edit self, reader: Reader, item: Id, shown: Revision) fails Refusal {
   claim if fails { identical(self, old self) }
+  claim @changes_only(old self, reader)
 
   slot = @known_slot(item)
   @check_shown(shown)
@@ -166,6 +173,7 @@ pub fn Workspace.mark_read(edit self, reader: Reader, item: Id, shown: Revision)
 pub fn Workspace.mark_folder_read(edit self, reader: Reader, folder: Id?, shown: Revision)
     fails Refusal {
   claim if fails { identical(self, old self) }
+  claim @changes_only(old self, reader)
 
   top = @known_folder(folder)
   @check_shown(shown)
@@ -182,7 +190,9 @@ pub fn Workspace.mark_count(self, reader: Reader) -> Int fails Refusal {
 // Hides the badges of an item and of whatever is beneath it. Their changes count again once they're
 // unmuted or moved out, unless a visit has covered them, as one to a folder above them does.
 pub fn Workspace.mute(edit self, reader: Reader, item: Id) fails Refusal {
+  claim fails == not (old self).knows(reader, item)
   claim if fails { identical(self, old self) }
+  claim if succeeds { @sets_only_mute(old self, reader, @slots[item], true) }
 
   slot = @known_slot(item)
   @member(reader).muted.add(slot)
@@ -190,7 +200,9 @@ pub fn Workspace.mute(edit self, reader: Reader, item: Id) fails Refusal {
 
 // Undoes `mute` for this item. It stays muted if a folder above it is.
 pub fn Workspace.unmute(edit self, reader: Reader, item: Id) fails Refusal {
+  claim fails == not (old self).knows(reader, item)
   claim if fails { identical(self, old self) }
+  claim if succeeds { @sets_only_mute(old self, reader, @slots[item], false) }
 
   slot = @known_slot(item)
   @member(reader).muted.swap_remove(slot)
@@ -198,6 +210,11 @@ pub fn Workspace.unmute(edit self, reader: Reader, item: Id) fails Refusal {
 
 // Whether the reader has muted an item or a folder above it.
 pub fn Workspace.is_muted(self, reader: Reader, item: Id) -> Bool fails Refusal {
+  claim succeeds == @knows(reader, item)
+  claim if succeeds {
+    result == @tree.is_in_any(@slots[item], @readers[reader].muted)
+  }
+
   @tree.is_within_any(@known_slot(item), @member(reader).muted)
 }
 

@@ -1,6 +1,6 @@
 // The shape of the hierarchy, indexed so that what changed after a revision can be found without
 // looking at the rest.
-part past
+part past, proofs/ancestry
 
 import ./history { Revision }
 import ./item { Slot }
@@ -18,8 +18,10 @@ type Node {
   older: Slot? = none,
 }
 
+type Nodes = Map<Slot, Node>
+
 pub type Tree {
-  nodes: Map<Slot, Node>,
+  nodes: Nodes,
   past: Map<Slot, List<Stay>> = Map(),  // Each slot's earlier parents, in order.
   next_slot: Slot,
 }
@@ -41,14 +43,32 @@ pub fn Tree.has_children(self, slot: Slot) -> Bool { @nodes[slot].newest_child i
 
 // Whether a slot is `top` or is beneath it.
 pub fn Tree.is_within(self, slot: Slot, top: Slot) -> Bool {
+  claim result == @is_in(slot, top)
+
   var at = slot
-  while at != top { at = @parent(at) else return false }
+  while at != top {
+    invariant @is_in(at, top) == @is_in(slot, top)
+
+    proof in_through_parent(self, at, top)
+    at = @parent(at) else return false
+  }
+
+  proof in_through_parent(self, at, top)
   true
 }
 
 pub fn Tree.is_within_any(self, slot: Slot, tops: Set<Slot>) -> Bool {
+  claim result == @is_in_any(slot, tops)
+
   var at = slot
-  while not tops.has(at) { at = @parent(at) else return false }
+  while not tops.has(at) {
+    invariant @is_in_any(at, tops) == @is_in_any(slot, tops)
+
+    proof in_any_through_parent(self, at, tops)
+    at = @parent(at) else return false
+  }
+
+  proof in_any_through_parent(self, at, tops)
   true
 }
 
