@@ -89,6 +89,7 @@ pub fn Workspace.add(edit self, author: Reader, item: Id, folder: Id?, take valu
   parent = @live_folder(folder)
   stamp = @next_stamp(author)
   if @slots.get(item) is some(slot) {
+    if @tree.is_within(parent, slot) { panic("nothing is left beneath a removed item") }
     @tree.move(slot, parent, @revision)
     @items[slot].restore(stamp, parent, value)
   } else {

@@ -126,6 +126,9 @@ pub fn Tree.load_past(edit self, take past: Map<Slot, List<Stay>>, now: Revision
     if slot != root { node.last_exit = now }
   }
 
+  prove has_same_index(old @nodes, @nodes)
+  proof same_index_is_sound(old @nodes, @nodes)
+
   @touch(root, now)
 
   // A cycle would last until one of its stays ended, so those revisions are enough to check.

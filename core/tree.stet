@@ -1,6 +1,6 @@
 // The shape of the hierarchy, indexed so that what changed after a revision can be found without
 // looking at the rest.
-part past, proofs/ancestry
+part past, proofs/ancestry, proofs/links
 
 import ./history { Revision }
 import ./item { Slot }
@@ -16,6 +16,7 @@ type Node {
   newest_child: Slot? = none,
   newer: Slot? = none,
   older: Slot? = none,
+  rank: ProofOnly<Rank> = proof_only(Rank {}),
 }
 
 type Nodes = Map<Slot, Node>
@@ -25,9 +26,14 @@ pub type Tree {
   past: Map<Slot, List<Stay>> = Map(),  // Each slot's earlier parents, in order.
   next_slot: Slot,
 }
+  claim is_rooted(@nodes), is_linked(@nodes), is_ordered(@nodes, none)
+  claim every slot: Slot { not @nodes.has(slot) or slot < @next_slot }
 
 pub fn Tree.new() -> Tree {
-  Tree { nodes: Map.of_pairs([(root, Node {})]), next_slot: root + 1 }
+  var nodes = Nodes()
+  nodes[root] = Node {}
+  proof leads_through_parent(nodes, root, root)
+  Tree { nodes, next_slot: root + 1 }
 }
 
 pub fn Tree.has(self, slot: Slot) -> Bool { @nodes.has(slot) }
@@ -74,8 +80,23 @@ pub fn Tree.is_within_any(self, slot: Slot, tops: Set<Slot>) -> Bool {
 
 // Returns the children of a folder whose branches changed after a revision, newest first.
 pub fn Tree.children_since(self, folder: Slot, revision: Revision) -> List<Slot> {
+  claim every slot: Slot {
+    result.has(slot) == (@above(slot) == folder and @changed_at(slot) > revision)
+  }
+
+  claim result.all_distinct(slot => slot)
+
   var children = List<Slot>(), next = @nodes[folder].newest_child
   while next is some(child) and @latest(child) > revision {
+    invariant next is none or @above(next else root) == folder
+    invariant children.all_distinct(slot => slot)
+    invariant every slot in children { @changed_at(slot) > revision }
+    invariant every slot: Slot {
+      children.has(slot)
+        == (@above(slot) == folder
+          and (next is none or rank_in(@nodes, slot) > rank_in(@nodes, next else root)))
+    }
+
     children.push(child)
     next = @nodes[child].older
   }
@@ -107,46 +128,63 @@ pub fn Tree.descendants_since(self, folder: Slot, revision: Revision) -> List<Sl
 }
 
 pub fn Tree.add(edit self, parent: Slot, revision: Revision) -> Slot {
+  require @has(parent), revision > @latest(root)
+
   slot = @next_slot
   @next_slot += 1
-  @nodes[slot] = Node {}
-  @link(slot, parent)
-  @touch(slot, revision)
+  proof root_is_latest(@nodes)
+  add_node(edit @nodes, slot, parent)
+  touch_branch(edit @nodes, slot, revision)
   slot
 }
 
 // Puts a saved slot at the top level, with no changes yet. Returns false if it can't be used.
 pub fn Tree.insert(edit self, slot: Slot) -> Bool {
+  require @latest(root) == 0
+
   if @nodes.has(slot) { return false }
   @next_slot = max(@next_slot, Slot.of(slot + 1) else return false)
-  @nodes[slot] = Node {}
-  @link(slot, root)
+  proof root_is_latest(@nodes)
+  add_node(edit @nodes, slot, root)
   true
 }
 
-// The caller has checked that the new parent isn't within the branch that moves.
+// Gives a saved slot its parent, before any change is recorded.
+pub fn Tree.place(edit self, slot: Slot, parent: Slot) {
+  require @latest(root) == 0
+  proved require not @is_in(parent, slot)
+
+  proof root_is_latest(@nodes)
+  move_node(edit @nodes, slot, parent)
+}
+
 pub fn Tree.move(edit self, slot: Slot, parent: Slot, revision: Revision) {
   require revision > @latest(root)
+  proved require not @is_in(parent, slot)
 
-  var left = @parent(slot) else panic("the root never moves")
+  left = @parent(slot) else panic("the root never moves")
   if left != parent {
     @past.get_or_insert(slot, []).push(Stay { parent: left, until: revision - 1 })
   }
 
-  @place(slot, parent)
-  @touch(slot, revision)
-
-  // The folders that still hold the branch have just been touched.
-  while @latest(left) < revision {
-    @nodes[left].last_exit = revision
-    left = @parent(left) else root
-  }
+  proof root_is_latest(@nodes)
+  move_node(edit @nodes, slot, parent)
+  touch_branch(edit @nodes, slot, revision)
+  @record_exit(left, revision)
 }
 
-// Gives a slot another parent, without recording a change.
-pub fn Tree.place(edit self, slot: Slot, parent: Slot) {
-  @unlink(slot)
-  @link(slot, parent)
+// The folders that still hold the branch have just been touched.
+fn Tree.record_exit(edit self, folder: Slot, revision: Revision) {
+  var left = folder
+  while @nodes[left].latest < revision {
+    invariant has_same_index(old @nodes, @nodes)
+
+    parent = @nodes[left].parent else root
+    @nodes[left].last_exit = revision
+    left = parent
+  }
+
+  proof same_index_is_sound(old @nodes, @nodes)
 }
 
 // The slot stays in the past, since other slots may once have been beneath it.
@@ -159,8 +197,7 @@ pub fn Tree.remove_leaf(edit self, slot: Slot) {
   }
 
   @past.get_or_insert(slot, []).push(stay)
-  @unlink(slot)
-  @nodes.swap_remove(slot)
+  remove_node(edit @nodes, slot)
 }
 
 // Records that an item changed. The revision has to be the newest so far, or the children would be
@@ -168,34 +205,130 @@ pub fn Tree.remove_leaf(edit self, slot: Slot) {
 pub fn Tree.touch(edit self, slot: Slot, revision: Revision) {
   require revision >= @latest(root)
 
+  proof root_is_latest(@nodes)
+  touch_branch(edit @nodes, slot, revision)
+}
+
+// These take just the nodes, since the tree's claims may not hold between one and the next.
+fn add_node(edit nodes: Nodes, slot: Slot, parent: Slot) {
+  proved require is_rooted(nodes), is_linked(nodes), is_ordered(nodes, none)
+  proved require nodes.has(parent), not nodes.has(slot)
+  claim is_rooted(nodes), is_linked(nodes), is_ordered(nodes, slot)
+  claim differ_only_at(old nodes, nodes, slot), parent_in(nodes, slot) == parent
+  claim every other: Slot { latest_in(nodes, other) == latest_in(old nodes, other) }
+
+  proof nothing_leads_to_leaf(nodes, parent, slot)
+  nodes[slot] = Node {}
+  link(edit nodes, slot, parent)
+  proof move_stays_rooted(old nodes, nodes, slot, parent)
+}
+
+fn move_node(edit nodes: Nodes, slot: Slot, parent: Slot) {
+  proved require is_rooted(nodes), is_linked(nodes), is_ordered(nodes, none)
+  proved require not leads_to(nodes, parent, slot)
+  claim is_rooted(nodes), is_linked(nodes), is_ordered(nodes, slot)
+  claim is_relinked(old nodes, nodes, slot), parent_in(nodes, slot) == parent
+
+  unlink(edit nodes, slot)
+  link(edit nodes, slot, parent)
+  proof move_stays_rooted(old nodes, nodes, slot, parent)
+}
+
+fn remove_node(edit nodes: Nodes, slot: Slot) {
+  proved require is_rooted(nodes), is_linked(nodes), is_ordered(nodes, none)
+  proved require nodes.get(slot)?.newest_child is none
+  claim is_rooted(nodes), is_linked(nodes), is_ordered(nodes, none)
+  claim differ_only_at(old nodes, nodes, slot), not nodes.has(slot)
+  claim every other: Slot {
+    other == slot or latest_in(nodes, other) == latest_in(old nodes, other)
+  }
+
+  prove is_childless(nodes, slot)
+  unlink(edit nodes, slot)
+  prove is_childless(nodes, slot)
+  nodes.swap_remove(slot)
+  proof removal_stays_rooted(old nodes, nodes, slot)
+}
+
+fn touch_branch(edit nodes: Nodes, slot: Slot, revision: Revision) {
+  proved require is_rooted(nodes), is_linked(nodes), is_all_by(nodes, revision)
+  proved require is_ordered(nodes, if latest_in(nodes, slot) < revision { slot } else { none })
+  claim is_rooted(nodes), is_linked(nodes), is_ordered(nodes, none)
+  claim differ_only_at(old nodes, nodes, none)
+  claim latest_in(nodes, slot) == revision, latest_in(nodes, root) == revision
+  claim every other: Slot { latest_in(old nodes, other) <= latest_in(nodes, other) }
+
   var at = slot
-  while @latest(at) < revision {
-    @nodes[at].latest = revision
-    parent = @parent(at) else return
-    if @nodes[at].newer is not none {
-      @unlink(at)
-      @link(at, parent)
-    }
+  while nodes[at].latest < revision {
+    invariant is_linked(nodes), is_all_by(nodes, revision), differ_only_at(old nodes, nodes, none)
+    invariant is_ordered(nodes, if latest_in(nodes, at) < revision { at } else { none })
+    invariant at == slot or latest_in(nodes, slot) == revision
+    invariant every other: Slot { latest_in(old nodes, other) <= latest_in(nodes, other) }
 
-    at = parent
+    at = touch_node(edit nodes, at, revision) else break
   }
+
+  proof same_parents_stay_rooted(old nodes, nodes)
+  proof root_is_latest(nodes)
 }
 
-fn Tree.link(edit self, slot: Slot, parent: Slot) {
-  older = replace(edit @nodes[parent].newest_child, slot)
-  if older is some(sibling) { @nodes[sibling].newer = slot }
-  edit node = @nodes[slot]
+// Returns the node's parent.
+inline fn touch_node(edit nodes: Nodes, slot: Slot, revision: Revision) -> Slot? {
+  proved require is_linked(nodes), is_all_by(nodes, revision), is_ordered(nodes, slot)
+  claim is_linked(nodes), differ_only_at(old nodes, nodes, none), result == parent_in(nodes, slot)
+  claim every other: Slot {
+    latest_in(nodes, other) == if other == slot { revision } else { latest_in(old nodes, other) }
+  }
+
+  claim is_ordered(
+    nodes,
+    if result is some(parent) and latest_in(nodes, parent) < revision { parent } else { none },
+  )
+
+  nodes[slot].latest = revision
+  prove is_linked(nodes)
+  parent = try nodes[slot].parent
+  if nodes[slot].newer is not none {
+    unlink(edit nodes, slot)
+    link(edit nodes, slot, parent)
+  }
+
+  parent
+}
+
+fn link(edit nodes: Nodes, slot: Slot, parent: Slot) {
+  proved require is_linked(nodes), parent_in(nodes, slot) is none
+  claim is_linked(nodes), is_relinked(old nodes, nodes, slot), parent_in(nodes, slot) == parent
+  claim nodes.has(parent)
+  claim every other: Slot {
+    if are_siblings(nodes, slot, other) { rank_in(nodes, other) < rank_in(nodes, slot) }
+  }
+
+  older = replace(edit nodes[parent].newest_child, slot)
+  if older is some(sibling) { nodes[sibling].newer = slot }
+  spec rank = Rank { value: rank_in(old nodes, older else root) + 1 }
+  edit node = nodes[slot]
   node.parent = parent
-  node.newer = none
   node.older = older
+  node.rank = proof_only(rank)
+  proof link_stays_linked(old nodes, nodes, slot, parent)
 }
 
-fn Tree.unlink(edit self, slot: Slot) {
-  Node { parent, newer, older, .. } = @nodes[slot]
-  if older is some(sibling) { @nodes[sibling].newer = newer }
+fn unlink(edit nodes: Nodes, slot: Slot) {
+  proved require is_linked(nodes)
+  claim is_linked(nodes), is_relinked(old nodes, nodes, slot), parent_in(nodes, slot) is none
+  claim parent_in(old nodes, slot) is not none
+
+  edit node = nodes[slot]
+  parent = node.parent.take() else panic("the root is never unlinked")
+  newer = node.newer.take()
+  older = node.older.take()
+  if older is some(sibling) { nodes[sibling].newer = newer }
   if newer is some(sibling) {
-    @nodes[sibling].older = older
+    nodes[sibling].older = older
   } else {
-    @nodes[parent else panic("the root is never unlinked")].newest_child = older
+    nodes[parent].newest_child = older
   }
+
+  proof unlink_stays_linked(old nodes, nodes, slot)
 }

@@ -73,3 +73,124 @@ pub proof fn in_any_through_parent(tree: Tree, slot: Slot, tops: Set<Slot>) {
     in_through_parent(tree, slot, top)
   }
 }
+
+// Every slot leads to the root, so there's no cycle.
+spec fn is_rooted(nodes: Nodes) -> Bool {
+  opaque
+  nodes.has(root)
+    and parent_in(nodes, root) is none
+    and every slot: Slot { not nodes.has(slot) or leads_to(nodes, slot, root) }
+}
+
+spec fn differ_only_at(before: Nodes, after: Nodes, moved: Slot?) -> Bool {
+  every slot: Slot {
+    slot == moved
+      or (after.has(slot) == before.has(slot) and parent_in(after, slot) == parent_in(before, slot))
+  }
+}
+
+proof fn climb_avoids(
+  before: Nodes,
+  after: Nodes,
+  moved: Slot?,
+  slot: Slot,
+  top: Slot,
+  steps: Int,
+) {
+  require differ_only_at(before, after, moved), climbs_to(before, slot, top, steps)
+  require moved is none or not leads_to(before, slot, moved else root)
+  claim leads_to(after, slot, top)
+  decreases max(steps, 0)
+
+  leads_through_parent(after, slot, top)
+  leads_through_parent(before, slot, moved else root)
+  if slot != top and parent_in(before, slot) is some(parent) {
+    climb_avoids(before, after, moved, parent, top, steps - 1)
+  }
+}
+
+proof fn path_avoids(before: Nodes, after: Nodes, moved: Slot?, slot: Slot, top: Slot) {
+  require differ_only_at(before, after, moved), leads_to(before, slot, top)
+  require moved is none or not leads_to(before, slot, moved else root)
+  claim leads_to(after, slot, top)
+
+  prove every steps: Steps {
+    if climbs_to(before, slot, top, steps.count) { leads_to(after, slot, top) }
+  } by {
+    climb_avoids(before, after, moved, slot, top, steps.count)
+  }
+}
+
+proof fn climb_joins(before: Nodes, after: Nodes, moved: Slot, slot: Slot, steps: Int) {
+  require differ_only_at(before, after, moved), leads_to(after, moved, root)
+  require climbs_to(before, slot, root, steps)
+  claim leads_to(after, slot, root)
+  decreases max(steps, 0)
+
+  leads_through_parent(after, slot, root)
+  if slot != root and parent_in(before, slot) is some(parent) {
+    climb_joins(before, after, moved, parent, steps - 1)
+  }
+}
+
+proof fn same_parents_stay_rooted(before: Nodes, after: Nodes) {
+  require is_rooted(before), differ_only_at(before, after, none)
+  claim is_rooted(after)
+
+  prove every slot: Slot {
+    if after.has(slot) { leads_to(after, slot, root) }
+  } by {
+    path_avoids(before, after, none, slot, root)
+  }
+}
+
+// This covers a new slot too.
+proof fn move_stays_rooted(before: Nodes, after: Nodes, moved: Slot, parent: Slot) {
+  require is_rooted(before), differ_only_at(before, after, moved), parent_in(after, moved) == parent
+  require before.has(parent), not leads_to(before, parent, moved)
+  claim is_rooted(after)
+
+  path_avoids(before, after, moved, parent, root)
+  leads_through_parent(after, moved, root)
+  prove every slot: Slot, steps: Steps {
+    if climbs_to(before, slot, root, steps.count) { leads_to(after, slot, root) }
+  } by {
+    climb_joins(before, after, moved, slot, steps.count)
+  }
+}
+
+spec fn is_childless(nodes: Nodes, leaf: Slot) -> Bool {
+  every slot: Slot { parent_in(nodes, slot) != leaf }
+}
+
+proof fn nothing_climbs_to_leaf(nodes: Nodes, slot: Slot, leaf: Slot, steps: Int) {
+  require is_childless(nodes, leaf), slot != leaf
+  claim not climbs_to(nodes, slot, leaf, steps)
+  decreases max(steps, 0)
+
+  if steps > 0 and parent_in(nodes, slot) is some(parent) {
+    nothing_climbs_to_leaf(nodes, parent, leaf, steps - 1)
+  }
+}
+
+proof fn nothing_leads_to_leaf(nodes: Nodes, slot: Slot, leaf: Slot) {
+  require is_childless(nodes, leaf), slot != leaf
+  claim not leads_to(nodes, slot, leaf)
+
+  prove every steps: Steps { not climbs_to(nodes, slot, leaf, steps.count) } by {
+    nothing_climbs_to_leaf(nodes, slot, leaf, steps.count)
+  }
+}
+
+proof fn removal_stays_rooted(before: Nodes, after: Nodes, leaf: Slot) {
+  require is_rooted(before), differ_only_at(before, after, leaf), not after.has(leaf)
+  require leaf != root, is_childless(before, leaf)
+  claim is_rooted(after)
+
+  prove every slot: Slot {
+    if after.has(slot) { leads_to(after, slot, root) }
+  } by {
+    nothing_leads_to_leaf(before, slot, leaf)
+    path_avoids(before, after, leaf, slot, root)
+  }
+}
