@@ -127,7 +127,7 @@ fn Workspace.are_parents_sound(self) -> Bool {
 }
 
 // The histories give the tree's past from the oldest revision on, and `past` has what came before.
-fn Workspace.rebuild_tree(edit self, take past: Map<Slot, List<Stay>>) -> Bool {
+fn Workspace.rebuild_tree(edit self, take past: Past) -> Bool {
   if past.any((_, stays) => stays.any(stay => stay.until >= @oldest_revision)) { return false }
   for slot, item in @items {
     if @tree.is_within(item.parent(), slot) { return false }

@@ -11,7 +11,7 @@ import ./core/audience { Audience, each_item }
 import ./core/history { History }
 import ./core/item { Item, Slot, Stamp, View }
 import ./core/marks { FolderMark, Marks, Visit }
-import ./core/tree { Stay, Tree, root }
+import ./core/tree { Past, Stay, Tree, root }
 
 // Each recorded change has the next number, starting at 1.
 pub type Revision = history.Revision

@@ -8,20 +8,43 @@ part of tree
 // A slot was in this parent from the end of its previous stay, through the revision `until`.
 pub data Stay { parent: Slot, until: Revision }
 
+// Each slot's earlier parents, in order.
+pub type Past = Map<Slot, List<Stay>>
+
 // A folder, and the revisions `from..=until` during which something was beneath it.
 pub data Span { folder: Slot, from: Revision, until: Revision }
 
 // Returns the revision since which a slot has been in its parent, or 0 if it has never moved.
 pub fn Tree.arrival(self, slot: Slot) -> Revision {
+  claim if @has(slot) { result <= @changed_at(slot) }
+  claim every revision: Revision {
+    revision < result or @parent_at(slot, revision) == (@above(slot) else root)
+  }
+
+  prove has_sound_stays(@nodes, slot, stays_in(@past, slot))
   last = @past.get(slot)?.last() else return 0
   last.until + 1
 }
 
 // Returns the parent that a slot had at a revision, and since when.
 pub fn Tree.parent_as_of(self, slot: Slot, revision: Revision) -> Span {
+  claim result.from <= revision, result.until == revision
+  claim every other: Revision {
+    if result.from <= other <= revision { @parent_at(slot, other) == result.folder }
+  }
+
+  prove has_sound_stays(@nodes, slot, stays_in(@past, slot))
   stays = @past.get(slot)
     else return Span { folder: @parent(slot) else root, from: 0, until: revision }
   at = stays.partition_point(stay => stay.until < revision)
+  prove every other: Revision {
+    if at < stays.size and (at == 0 or stays[at - 1].until < other) and other <= revision {
+      parent_during(stays, other) == stays[at].parent
+    }
+  } by {
+    first_stay_decides(stays, at, other)
+  }
+
   Span {
     folder: stays.get(at)?.parent else @nodes.get(slot)?.parent else root,
     from: if at == 0 { 0 } else { stays[at - 1].until + 1 },
@@ -76,33 +99,98 @@ fn Tree.spans(self, first: Span) -> Set<Span> {
 // Whether a slot exists, or is a forgotten folder that the past still runs through.
 pub fn Tree.knows(self, slot: Slot) -> Bool { @nodes.has(slot) or @past.has(slot) }
 
+fn add_stay(edit past: Past, slot: Slot, stay: Stay) {
+  claim has_one_more(old past, past, slot, stay)
+  claim every other: Slot { other == slot or past.has(other) == (old past).has(other) }
+  claim every other: Slot, revision: Revision {
+    parent_during(stays_in(past, other), revision)
+      == (parent_during(stays_in(old past, other), revision)
+        else if other == slot and revision <= stay.until { stay.parent } else { none })
+  }
+
+  past.get_or_insert(slot, []).push(stay)
+}
+
 // Forgets the tree's shape before `oldest`, except at the revisions in `wanted`. Any other revision
 // then looks like the next one that's remembered, so the past never has a cycle.
 pub fn Tree.forget_past(edit self, oldest: Revision, wanted: [Revision]) {
-  early = wanted.filter(revision => revision < oldest).sorted()
-  for slot, edit stays in @past {
-    exists = @nodes.has(slot)
-    stays = stays.filter_map(stay => {
-      if exists and stay.until >= oldest { return stay }
-      at = early.partition_point(revision => revision <= stay.until)
-      Stay { ..stay, until: try early.get(at - 1) }
-    })
-
-    stays.dedup_by(stay => stay.until)
+  claim identical(@nodes, old @nodes)
+  claim every revision: Revision {
+    if revision >= oldest or wanted.has(revision) { (old self).agrees_at(self, revision) }
   }
 
-  var pending = @past.keys().filter(slot => @nodes.has(slot)), reached = Set<Slot>()
+  early = wanted.filter(revision => revision < oldest).sorted()
+  for slot, edit stays in @past {
+    stays = trimmed(stays, early, if @nodes.has(slot) { oldest } else { none })
+  }
+
+  spec after_trim = @past
+  prove every slot: Slot {
+    is_trimmed(
+      stays_in(@past, slot),
+      stays_in(old @past, slot),
+      early,
+      if @nodes.has(slot) { oldest } else { none },
+    )
+  }
+
+  reached = reached_slots(@nodes, @past)
+  @past.retain((slot, _) => reached.has(slot))
+  prove every slot: Slot {
+    stays_in(@past, slot) == stays_in(after_trim, slot)
+      or (stays_in(@past, slot).is_empty() and not @nodes.has(slot))
+  }
+
+  prove has_sound_past(@nodes, @past)
+  if not are_parents_known(@nodes, @past) { panic("a folder is kept while its stays are") }
+}
+
+// Returns the stays that say the same of the `early` revisions, and of those from `oldest` on.
+fn trimmed(stays: [Stay], early: [Revision], oldest: Revision?) -> List<Stay> {
+  claim if is_in_order(stays) and early.is_sorted() { is_trimmed(result, stays, early, oldest) }
+
+  var kept = List<Stay>()
+  for done, stay in stays {
+    invariant if is_in_order(stays) and early.is_sorted() {
+      is_trimmed(kept, stays[..done], early, oldest)
+    }
+
+    until = if oldest is some(since) and stay.until >= since {
+      stay.until
+    } else {
+      early.get(early.partition_point(revision => revision <= stay.until) - 1) else continue
+    }
+
+    if kept.last() is not some(last) or last.until < until { kept.push(Stay { ..stay, until }) }
+  }
+
+  kept
+}
+
+// Returns the slots with stays that exist, or that the stays of those lead to.
+fn reached_slots(nodes: Nodes, past: Past) -> Set<Slot> {
+  claim every slot: Slot {
+    result.has(slot) or not nodes.has(slot) or stays_in(past, slot).is_empty()
+  }
+
+  var pending = past.keys().filter(slot => nodes.has(slot)), reached = Set<Slot>()
   while pending.pop() is some(slot) {
-    stays = @past.get(slot) else continue
+    invariant every other: Slot {
+      if nodes.has(other) and not stays_in(past, other).is_empty() {
+        reached.has(other) or pending.has(other)
+      }
+    }
+
+    stays = past.get(slot) else continue
     if not stays.is_empty() and reached.add(slot) { pending.append(stays.map(stay => stay.parent)) }
   }
 
-  @past.retain((slot, _) => reached.has(slot))
+  reached
 }
 
 // Returns the stays that ended before a revision.
-pub fn Tree.past_before(self, revision: Revision) -> Map<Slot, List<Stay>> {
-  var past = Map<Slot, List<Stay>>()
+pub fn Tree.past_before(self, revision: Revision) -> Past {
+  var past = Past()
   for slot, stays in @past {
     ended = stays.filter(stay => stay.until < revision)
     if not ended.is_empty() { past[slot] = ended }
@@ -113,31 +201,48 @@ pub fn Tree.past_before(self, revision: Revision) -> Map<Slot, List<Stay>> {
 
 // Gives a loaded tree its past, and brings it up to the revision `now`. Returns false if the past
 // is damaged.
-pub fn Tree.load_past(edit self, take past: Map<Slot, List<Stay>>, now: Revision) -> Bool {
-  @past = past
-  for slot, stays in @past {
+pub fn Tree.load_past(edit self, take past: Past, now: Revision) -> Bool {
+  claim if result { @now() == now }
+  claim every slot: Slot { (old self).changed_at(slot) <= @changed_at(slot) }
+
+  @touch(root, now)
+  @assume_exits(now)
+  for slot, stays in past {
     if slot == root or stays.is_empty() { return false }
     if any at in 1..stays.size { stays[at - 1].until >= stays[at].until } { return false }
+    end = if @has(slot) { @latest(slot) - 1 } else { now }
+    if stays[stays.size - 1].until > end { return false }
+    prove has_sound_stays(@nodes, slot, stays)
     @next_slot = max(@next_slot, Slot.of(slot + 1) else return false)
   }
 
-  // Exits aren't saved, and it's safe to assume a recent one.
+  if not are_parents_known(@nodes, past) { return false }
+  @past = past
+
+  // A cycle would last until one of its stays ended, so those revisions are enough to check.
+  @past.all((_, stays) => stays.all(stay => @leads_to_root(stay)))
+}
+
+// Exits aren't saved, and it's safe to assume a recent one.
+fn Tree.assume_exits(edit self, now: Revision) {
+  claim every slot: Slot { @changed_at(slot) == (old self).changed_at(slot) }
+
   for slot, edit node in @nodes {
     if slot != root { node.last_exit = now }
   }
 
   prove has_same_index(old @nodes, @nodes)
   proof same_index_is_sound(old @nodes, @nodes)
-
-  @touch(root, now)
-
-  // A cycle would last until one of its stays ended, so those revisions are enough to check.
-  @past.all((_, stays) => stays.all(stay => @has_known_parent(stay)))
-    and @past.all((_, stays) => stays.all(stay => @leads_to_root(stay)))
+  proof past_survives_changes(old @nodes, @nodes, @past)
 }
 
-fn Tree.has_known_parent(self, stay: Stay) -> Bool {
-  @nodes.has(stay.parent) or @arrival(stay.parent) > stay.until
+fn are_parents_known(nodes: Nodes, past: Past) -> Bool {
+  claim if result { has_known_parents(nodes, past) }
+
+  past.all((_, stays) => stays.all(stay => {
+    nodes.has(stay.parent)
+      or (past.get(stay.parent)?.last() is some(last) and last.until >= stay.until)
+  }))
 }
 
 fn Tree.leads_to_root(self, stay: Stay) -> Bool {

@@ -1,6 +1,6 @@
 // The shape of the hierarchy, indexed so that what changed after a revision can be found without
 // looking at the rest.
-part past, proofs/ancestry, proofs/links
+part past, proofs/ancestry, proofs/links, proofs/stays
 
 import ./history { Revision }
 import ./item { Slot }
@@ -21,13 +21,12 @@ type Node {
 
 type Nodes = Map<Slot, Node>
 
-pub type Tree {
-  nodes: Nodes,
-  past: Map<Slot, List<Stay>> = Map(),  // Each slot's earlier parents, in order.
-  next_slot: Slot,
-}
+pub type Tree { nodes: Nodes, past: Past = Map(), next_slot: Slot }
   claim is_rooted(@nodes), is_linked(@nodes), is_ordered(@nodes, none)
-  claim every slot: Slot { not @nodes.has(slot) or slot < @next_slot }
+  claim has_sound_past(@nodes, @past), has_known_parents(@nodes, @past)
+  claim every slot: Slot {
+    slot < @next_slot or not (@nodes.has(slot) or @past.has(slot))
+  }
 
 pub fn Tree.new() -> Tree {
   var nodes = Nodes()
@@ -129,23 +128,27 @@ pub fn Tree.descendants_since(self, folder: Slot, revision: Revision) -> List<Sl
 
 pub fn Tree.add(edit self, parent: Slot, revision: Revision) -> Slot {
   require @has(parent), revision > @latest(root)
+  claim @follows(old self), @now() == revision, @changed_at(result) == revision
+  claim not (old self).has(result)
 
   slot = @next_slot
   @next_slot += 1
   proof root_is_latest(@nodes)
   add_node(edit @nodes, slot, parent)
   touch_branch(edit @nodes, slot, revision)
+  proof past_survives_changes(old @nodes, @nodes, @past)
   slot
 }
 
 // Puts a saved slot at the top level, with no changes yet. Returns false if it can't be used.
 pub fn Tree.insert(edit self, slot: Slot) -> Bool {
-  require @latest(root) == 0
+  require @latest(root) == 0 and @past.is_empty()
 
   if @nodes.has(slot) { return false }
   @next_slot = max(@next_slot, Slot.of(slot + 1) else return false)
   proof root_is_latest(@nodes)
   add_node(edit @nodes, slot, root)
+  proof past_survives_changes(old @nodes, @nodes, @past)
   true
 }
 
@@ -156,57 +159,58 @@ pub fn Tree.place(edit self, slot: Slot, parent: Slot) {
 
   proof root_is_latest(@nodes)
   move_node(edit @nodes, slot, parent)
+  proof past_survives_changes(old @nodes, @nodes, @past)
 }
 
 pub fn Tree.move(edit self, slot: Slot, parent: Slot, revision: Revision) {
   require revision > @latest(root)
   proved require not @is_in(parent, slot)
+  claim @follows(old self), @now() == revision, @changed_at(slot) == revision
 
   left = @parent(slot) else panic("the root never moves")
-  if left != parent {
-    @past.get_or_insert(slot, []).push(Stay { parent: left, until: revision - 1 })
-  }
-
   proof root_is_latest(@nodes)
+  prove newest_in(@nodes, left) is not none
   move_node(edit @nodes, slot, parent)
   touch_branch(edit @nodes, slot, revision)
-  @record_exit(left, revision)
-}
-
-// The folders that still hold the branch have just been touched.
-fn Tree.record_exit(edit self, folder: Slot, revision: Revision) {
-  var left = folder
-  while @nodes[left].latest < revision {
-    invariant has_same_index(old @nodes, @nodes)
-
-    parent = @nodes[left].parent else root
-    @nodes[left].last_exit = revision
-    left = parent
+  record_exit(edit @nodes, left, revision)
+  proof past_survives_changes(old @nodes, @nodes, @past)
+  if left != parent {
+    add_stay(edit @past, slot, Stay { parent: left, until: revision - 1 })
   }
 
-  proof same_index_is_sound(old @nodes, @nodes)
+  prove has_sound_past(@nodes, @past)
+  prove has_known_parents(@nodes, @past)
 }
 
 // The slot stays in the past, since other slots may once have been beneath it.
 pub fn Tree.remove_leaf(edit self, slot: Slot) {
   require not @has_children(slot)
+  claim every other: Slot, revision: Revision {
+    revision > @now() or @parent_at(other, revision) == (old self).parent_at(other, revision)
+  }
 
   stay = Stay {
     parent: @parent(slot) else panic("the root is never removed"),
     until: @latest(root),
   }
 
-  @past.get_or_insert(slot, []).push(stay)
+  proof root_is_latest(@nodes)
+  prove newest_in(@nodes, stay.parent) is not none
+  add_stay(edit @past, slot, stay)
   remove_node(edit @nodes, slot)
+  prove has_sound_past(@nodes, @past)
+  prove has_known_parents(@nodes, @past)
 }
 
 // Records that an item changed. The revision has to be the newest so far, or the children would be
 // out of order.
 pub fn Tree.touch(edit self, slot: Slot, revision: Revision) {
   require revision >= @latest(root)
+  claim @follows(old self), @now() == revision, @changed_at(slot) == revision
 
   proof root_is_latest(@nodes)
   touch_branch(edit @nodes, slot, revision)
+  proof past_survives_changes(old @nodes, @nodes, @past)
 }
 
 // These take just the nodes, since the tree's claims may not hold between one and the next.
@@ -270,6 +274,24 @@ fn touch_branch(edit nodes: Nodes, slot: Slot, revision: Revision) {
 
   proof same_parents_stay_rooted(old nodes, nodes)
   proof root_is_latest(nodes)
+}
+
+// The folders that still hold the branch have just been touched.
+fn record_exit(edit nodes: Nodes, folder: Slot, revision: Revision) {
+  proved require is_rooted(nodes), is_linked(nodes), is_ordered(nodes, none)
+  claim is_rooted(nodes), is_linked(nodes), is_ordered(nodes, none)
+  claim differ_only_at(old nodes, nodes, none)
+  claim every slot: Slot { latest_in(nodes, slot) == latest_in(old nodes, slot) }
+
+  var left = folder
+  while nodes[left].latest < revision {
+    invariant has_same_index(old nodes, nodes)
+
+    nodes[left].last_exit = revision
+    left = nodes[left].parent else root
+  }
+
+  proof same_index_is_sound(old nodes, nodes)
 }
 
 // Returns the node's parent.

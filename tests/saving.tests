@@ -116,6 +116,7 @@ table PastDamage       | good: Str                | bad: Str {
   cycle                | `"parent":1`             | `"parent":3`
   stay_after_oldest    | `"parent":1,"until":3`   | `"parent":1,"until":5`
   stays_out_of_order   | `"parent":2,"until":3}`  | `"parent":2,"until":3},{"parent":1,"until":2}`
+  stay_after_change    | `"parent":2,"until":3`   | `"parent":1,"until":4`
   no_stays             | `{"parent":2,"until":3}` | ""
   root_moved           | `[3,[{`                  | `[0,[{`
 }

@@ -1,0 +1,118 @@
+// What the tree's past says, and what it has to be like.
+part of tree
+
+// Returns the parent in the first stay that hadn't ended by a revision.
+spec fn parent_during(stays: [Stay], revision: Int) -> Slot? {
+  claim (result is none) == every stay in stays { stay.until < revision }
+  claim if result is some(parent) {
+    any stay in stays { stay.parent == parent and stay.until >= revision }
+  }
+
+  last = stays.last() else return none
+  parent_during(stays[..stays.size - 1], revision)
+    else if last.until >= revision { last.parent } else { none }
+}
+
+proof fn first_stay_decides(stays: [Stay], at: Int, revision: Int) {
+  require 0 <= at < stays.size, stays[at].until >= revision
+  require every i in 0..at { stays[i].until < revision }
+  claim parent_during(stays, revision) == stays[at].parent
+
+  if at < stays.size - 1 { first_stay_decides(stays[..stays.size - 1], at, revision) }
+}
+
+spec fn stays_in(past: Past, slot: Slot) -> [Stay] { past.get(slot) else [] }
+
+// Returns the folder that a slot was in at a revision.
+pub spec fn Tree.parent_at(self, slot: Slot, revision: Int) -> Slot {
+  parent_during(stays_in(@past, slot), revision) else parent_in(@nodes, slot) else root
+}
+
+spec fn is_known_in(nodes: Nodes, past: Past, slot: Slot, revision: Int) -> Bool {
+  nodes.has(slot) or parent_during(stays_in(past, slot), revision) is not none
+}
+
+// Whether the tree can say where a slot was at a revision.
+pub spec fn Tree.knows_at(self, slot: Slot, revision: Int) -> Bool {
+  is_known_in(@nodes, @past, slot, revision)
+}
+
+spec fn is_in_order(stays: [Stay]) -> Bool {
+  every j in 0..stays.size {
+    every i in 0..j { stays[i].until <= stays[j].until }
+  }
+}
+
+// A slot that exists arrived in its parent no later than its latest change.
+spec fn has_sound_stays(nodes: Nodes, slot: Slot, stays: [Stay]) -> Bool {
+  end = if nodes.has(slot) { latest_in(nodes, slot) - 1 } else { latest_in(nodes, root) }
+  is_in_order(stays) and every stay in stays { stay.until <= end }
+}
+
+spec fn has_sound_past(nodes: Nodes, past: Past) -> Bool {
+  opaque
+  every slot: Slot { has_sound_stays(nodes, slot, stays_in(past, slot)) }
+}
+
+spec fn has_known_parents(nodes: Nodes, past: Past) -> Bool {
+  opaque
+  every slot: Slot {
+    every stay in stays_in(past, slot) { is_known_in(nodes, past, stay.parent, stay.until) }
+  }
+}
+
+proof fn past_survives_changes(before: Nodes, after: Nodes, past: Past) {
+  require has_sound_past(before, past), has_known_parents(before, past)
+  require every slot: Slot {
+    latest_in(before, slot) <= latest_in(after, slot)
+      and (after.has(slot) == before.has(slot) or (after.has(slot) and not past.has(slot)))
+  }
+
+  claim has_sound_past(after, past), has_known_parents(after, past)
+}
+
+spec fn has_one_more(before: Past, after: Past, slot: Slot, stay: Stay) -> Bool {
+  every other: Slot {
+    stays_in(after, other)
+      == if other == slot { stays_in(before, slot) + [stay] } else { stays_in(before, other) }
+  }
+}
+
+// The stays that are kept say the same of the revisions that matter, and nothing of later ones.
+spec fn is_trimmed(kept: [Stay], stays: [Stay], early: [Revision], oldest: Revision?) -> Bool {
+  is_in_order(kept)
+    and (every stay in kept {
+      stays.size > 0
+        and stay.until <= stays[stays.size - 1].until
+        and (oldest is not none or early.has(stay.until))
+    })
+    and every revision: Revision {
+      if early.has(revision) or (oldest is some(since) and revision >= since) {
+        parent_during(kept, revision) == parent_during(stays, revision)
+      }
+    }
+}
+
+// Wherever `known` can say where a slot was at a revision, the other tree says the same.
+pub spec fn Tree.agrees_at(self, known: Tree, revision: Int) -> Bool {
+  every slot: Slot {
+    if known.knows_at(slot, revision) {
+      @parent_at(slot, revision) == known.parent_at(slot, revision)
+    }
+  }
+}
+
+// A change was recorded, and what came before it is as it was.
+pub spec fn Tree.follows(self, before: Tree) -> Bool {
+  before.now() <= @now()
+    and (every revision: Revision { revision > before.now() or @agrees_at(before, revision) })
+    and every slot: Slot {
+      before.changed_at(slot) <= @changed_at(slot) and (@has(slot) or not before.has(slot))
+    }
+}
+
+pub proof fn parent_is_known(tree: Tree, slot: Slot, revision: Int) {
+  claim tree.knows_at(tree.parent_at(slot, revision), revision)
+
+  if tree.above(slot) is some(parent) { prove newest_in(tree.nodes, parent) is not none }
+}
