@@ -4,25 +4,28 @@
 // since. So a move never changes the marks. An item has the highest of the floor and the folder
 // marks that cover it, unless it has a mark of its own, which can be either ahead of those or
 // behind them.
-part tidy
+part tidy, proofs/cover
 
 import ./history { Revision }
 import ./item { Slot }
-import ./tree { Span, Tree, root }
+import ./tree { Span, Steps, Trace, Tree, root }
 
 // A mark for what was beneath a folder at the revision `as_of`, and not for the folder itself. Of
 // those with the same `as_of`, only the nearest above an item covers it. A visit's mark is its
 // `as_of`, and a lower one leaves a branch out of a mark further up.
 pub data FolderMark { folder: Slot, as_of: Revision, mark: Revision }
 
+pub type Folders = Map<Slot, List<FolderMark>>
+
 pub type Marks {
   pub readonly floor: Revision,  // This is for the whole workspace.
   // Each list is in order of `as_of`, which is always after the floor.
-  pub readonly folders: Map<Slot, List<FolderMark>>,
+  pub readonly folders: Folders,
   pub readonly items: Map<Slot, Revision>,  // Each is for the slot alone.
   visits_until_tidy: Int = min_visits_between_tidies,
   extra_marks_until_tidy: Int = min_visits_between_tidies,
 }
+  claim are_sound(@folders)
 
 // One item that a survey reached.
 pub data Visit {
@@ -32,6 +35,9 @@ pub data Visit {
   inherited: FolderMark,  // The highest that covers the item.
   beneath: FolderMark,    // The highest that covers a child which has always been in it.
 }
+
+// The highest mark so far, and the revisions after it whose nearest mark has been found.
+data Search { best: FolderMark, decided: Set<Revision> = Set() }
 
 pub fn Marks.new(floor: Revision) -> Marks { Marks { floor, folders: Map(), items: Map() } }
 
@@ -61,37 +67,121 @@ pub fn Marks.folder_marks(self) -> List<FolderMark> {
 }
 
 pub fn Marks.mark(self, tree: Tree, slot: Slot) -> Revision {
+  claim result == @mark_of(tree, slot)
+
   @items.get(slot) else @inherited(tree, slot).mark
 }
 
 // Returns the highest folder mark that covers a slot.
 pub fn Marks.inherited(self, tree: Tree, slot: Slot) -> FolderMark {
-  @highest(tree, slot, ignored: slot)
+  claim @is_highest(tree, slot, false, result)
+
+  @highest(tree, slot, with_own: false)
 }
 
 // Returns the highest folder mark that covers a child which has always been in a folder.
 pub fn Marks.beneath(self, tree: Tree, folder: Slot) -> FolderMark {
-  @highest(tree, folder, ignored: none)
+  claim @is_highest(tree, folder, true, result)
+
+  @highest(tree, folder, with_own: true)
 }
 
 // If nothing is higher, this returns the floor as a mark for the root.
-fn Marks.highest(self, tree: Tree, slot: Slot, ignored: Slot?) -> FolderMark {
-  var best = FolderMark { folder: root, as_of: @floor, mark: @floor }, decided = Set<Revision>()
-  if @folders.is_empty() { return best }
-  tree.trace(Span { folder: slot, from: @floor, until: tree.latest(root) }, span => {
-    if span.folder != ignored and @folders.get(span.folder) is some(marks) {
-      for mark in reverse marks[..marks.partition_point(other => other.as_of <= span.until)] {
-        if mark.as_of < span.from or mark.as_of <= best.mark { break }
-        if decided.has(mark.as_of) { continue }
-        if mark.mark > best.mark { best = mark }
-        if mark.as_of > best.mark { decided.add(mark.as_of) }
+fn Marks.highest(self, tree: Tree, slot: Slot, with_own: Bool) -> FolderMark {
+  claim @is_highest(tree, slot, with_own, result)
+
+  var search = Search { best: FolderMark { folder: root, as_of: @floor, mark: @floor } }
+  if @folders.is_empty() {
+    prove every as_of: Revision { @cover(tree, slot, with_own, as_of) == 0 } by {
+      nothing_given(self, tree, if with_own { slot } else { tree.parent_at(slot, as_of) }, as_of)
+    }
+
+    return search.best
+  }
+
+  first = Span { folder: slot, from: @floor, until: tree.latest(root) }
+  if first.until <= @floor { return search.best }
+  var trace = Trace.new(first)
+  if with_own { @search_span(tree, slot, with_own, first, edit search) }
+  loop {
+    invariant @is_reached(tree, slot, with_own, search.best) and trace.span.until <= tree.now()
+    invariant every as_of: Revision {
+      as_of > tree.now()
+        or search.is_at(
+          self,
+          tree,
+          slot,
+          with_own,
+          as_of,
+          @cover(tree, trace.reached(as_of), false, as_of),
+        )
+    }
+
+    span = trace.next(tree) else break
+    if span.until <= search.best.mark { break }
+    @search_span(tree, slot, with_own, span, edit search)
+  }
+
+  search.best
+}
+
+// Looks at the marks that a span's folder has as of its revisions.
+inline fn Marks.search_span(
+  self,
+  tree: Tree,
+  slot: Slot,
+  with_own: Bool,
+  span: Span,
+  edit search: Search,
+) {
+  proved require @is_reached(tree, slot, with_own, search.best), span.until <= tree.now()
+  proved require every as_of: Revision {
+    if span.from <= as_of <= span.until {
+      search.is_at(self, tree, slot, with_own, as_of, @given(tree, span.folder, as_of))
+    }
+  }
+
+  claim @is_reached(tree, slot, with_own, search.best), search.best.mark >= old search.best.mark
+  claim every as_of: Revision {
+    if span.from <= as_of <= span.until {
+      search.is_at(self, tree, slot, with_own, as_of, @cover(tree, span.folder, false, as_of))
+    } else {
+      search.decided.has(as_of) == (old search).decided.has(as_of)
+    }
+  }
+
+  prove every as_of: Revision {
+    @given(tree, span.folder, as_of)
+      == (@own(span.folder, as_of) else @cover(tree, span.folder, false, as_of))
+  } by {
+    given_through_parent(self, tree, span.folder, as_of)
+  }
+
+  prove is_sound_list(marks_in(@folders, span.folder), span.folder)
+  marks = @folders.get(span.folder) else return
+  end = marks.partition_point(other => other.as_of <= span.until)
+  for at in reverse 0..end {
+    invariant @is_reached(tree, slot, with_own, search.best),
+      search.best.mark >= old search.best.mark
+    invariant every as_of: Revision {
+      if span.from <= as_of <= span.until {
+        search.is_at(self, tree, slot, with_own, as_of, @given(tree, span.folder, as_of))
+      } else {
+        search.decided.has(as_of) == (old search).decided.has(as_of)
       }
     }
 
-    span.until > best.mark
-  })
+    invariant every i in at..end {
+      marks[i].as_of <= search.best.mark or search.decided.has(marks[i].as_of)
+    }
 
-  best
+    mark = marks[at]
+    if mark.as_of < span.from or mark.as_of <= search.best.mark { break }
+    if search.decided.has(mark.as_of) { continue }
+    prove @own(span.folder, mark.as_of) == mark.mark
+    if mark.mark > search.best.mark { search.best = mark }
+    if mark.as_of > search.best.mark { search.decided.add(mark.as_of) }
+  }
 }
 
 // Two marks mean the same to a branch if it hasn't changed since either of them.
@@ -149,8 +239,13 @@ pub fn Marks.retain(edit self, tree: Tree) {
 }
 
 fn Marks.insert(edit self, mark: FolderMark) {
+  require mark.mark <= mark.as_of
+
+  prove is_sound_list(marks_in(@folders, mark.folder), mark.folder)
   edit marks = @folders.get_or_insert(mark.folder, [])
-  marks.insert(marks.partition_point(other => other.as_of < mark.as_of), mark)
+  at = marks.partition_point(other => other.as_of < mark.as_of)
+  if marks.get(at)?.as_of == mark.as_of { panic("a folder has one mark as of each revision") }
+  marks.insert(at, mark)
 }
 
 fn Marks.retain_folder_marks(edit self, is_kept: fn(FolderMark) -> Bool) {

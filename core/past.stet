@@ -59,16 +59,41 @@ pub fn Tree.was_within(self, slot: Slot, top: Slot, revision: Revision) -> Bool 
   at == top
 }
 
-// Calls `visit` with a span, and then with each folder that was above its folder during it, until
-// `visit` returns false. The latest come first, and for any one revision, the nearest.
-pub fn Tree.trace(self, first: Span, visit: fn(Span) -> Bool) {
-  var span = first, earlier = List<Span>()
-  while visit(span) {
-    if span.folder == root { span = earlier.pop() else return }
-    above = @parent_as_of(span.folder, span.until)
-    if above.from > span.from { earlier.push(Span { ..span, until: above.from - 1 }) }
-    span = Span { ..above, from: max(above.from, span.from) }
+// A walk from a span through each folder that was above its folder during it. The latest come
+// first, and for any one revision, the nearest.
+pub type Trace { pub readonly span: Span, earlier: List<Span> = [] }
+  claim @span.from <= @span.until and is_stacked(@earlier, @span.from)
+
+pub fn Trace.new(first: Span) -> Trace {
+  require first.from <= first.until
+  claim every revision: Revision {
+    result.reached(revision)
+      == if first.from <= revision <= first.until { first.folder } else { root }
   }
+
+  Trace { span: first }
+}
+
+pub fn Trace.next(edit self, tree: Tree) -> Span? {
+  claim every revision: Revision {
+    was = (old self).reached(revision)
+    if result is some(span) and span.from <= revision <= span.until {
+      was != root
+        and span.folder == tree.parent_at(was, revision)
+        and @reached(revision) == span.folder
+    } else {
+      @reached(revision) == was
+        and (was == root or (result is some(later) and revision < later.from))
+    }
+  }
+
+  claim if result is some(span) { span.from <= span.until <= old @span.until and span == @span }
+
+  if @span.folder == root { @span = try @earlier.pop() }
+  above = tree.parent_as_of(@span.folder, @span.until)
+  if above.from > @span.from { @earlier.push(Span { ..@span, until: above.from - 1 }) }
+  @span = Span { ..above, from: max(above.from, @span.from) }
+  @span
 }
 
 // Returns the spans in which a folder was above a slot but not above its present parent, or the
@@ -87,12 +112,8 @@ pub fn Tree.detours(self, slot: Slot) -> List<Span> {
 }
 
 fn Tree.spans(self, first: Span) -> Set<Span> {
-  var spans = Set<Span>()
-  @trace(first, span => {
-    spans.add(span)
-    true
-  })
-
+  var spans = Set.of([first]), trace = Trace.new(first)
+  while trace.next(self) is some(span) { spans.add(span) }
   spans
 }
 

@@ -80,14 +80,14 @@ fn chain(parents: [Slot], slot: Slot) -> List<Slot> {
 
 fn traced(tree: Tree, slot: Slot, revision: Revision) -> List<Slot> {
   var folders = List<Slot>(), previous = tree.latest(root)
-  tree.trace(Span { folder: slot, from: 0, until: previous }, span => {
+  var trace = Trace.new(Span { folder: slot, from: 0, until: previous })
+  loop {
+    span = trace.span
     expect span.from <= span.until <= previous
     previous = span.until
     if span.from <= revision <= span.until { folders.push(span.folder) }
-    true
-  })
-
-  folders
+    if trace.next(tree) is none { return folders }
+  }
 }
 
 test "the tree knows what each folder held at each revision, and when something last left it" {

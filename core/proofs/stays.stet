@@ -116,3 +116,23 @@ pub proof fn parent_is_known(tree: Tree, slot: Slot, revision: Int) {
 
   if tree.above(slot) is some(parent) { prove newest_in(tree.nodes, parent) is not none }
 }
+
+// Returns the folder that a walk has reached for a revision, or the root if it's done with that.
+spec fn reached_by(spans: [Span], revision: Int) -> Slot {
+  last = spans.last() else return root
+  if revision > last.until { return root }
+  if revision >= last.from { last.folder } else { reached_by(spans[..spans.size - 1], revision) }
+}
+
+spec fn is_stacked(spans: [Span], before: Int) -> Bool {
+  last = spans.last() else return true
+  last.folder != root
+    and last.from <= last.until < before
+    and is_stacked(spans[..spans.size - 1], last.from)
+}
+
+pub spec fn Trace.reached(self, revision: Int) -> Slot {
+  opaque
+  if revision > @span.until { return root }
+  if revision >= @span.from { @span.folder } else { reached_by(@earlier, revision) }
+}
