@@ -4,11 +4,14 @@
 // since. So a move never changes the marks. An item has the highest of the floor and the folder
 // marks that cover it, unless it has a mark of its own, which can be either ahead of those or
 // behind them.
-part tidy, proofs/cover
+part tidy, proofs/cover, proofs/survey
 
 import ./history { Revision }
 import ./item { Slot }
-import ./tree { Span, Steps, Trace, Tree, root }
+import ./tree {
+  Span, Steps, Trace, Tree, root, child_is_settled, has_no_cycle, in_any_through_parent,
+  in_through_parent, is_in_root, passes_down,
+}
 
 // A mark for what was beneath a folder at the revision `as_of`, and not for the folder itself. Of
 // those with the same `as_of`, only the nearest above an item covers it. A visit's mark is its
@@ -16,6 +19,8 @@ import ./tree { Span, Steps, Trace, Tree, root }
 pub data FolderMark { folder: Slot, as_of: Revision, mark: Revision }
 
 pub type Folders = Map<Slot, List<FolderMark>>
+
+type Trails = Map<Slot, List<Slot>>
 
 pub type Marks {
   pub readonly floor: Revision,  // This is for the whole workspace.
@@ -261,32 +266,129 @@ fn Marks.retain_folder_marks(edit self, is_kept: fn(FolderMark) -> Bool) {
 // Lists a folder, and then everything beneath it that has an exception or may have changed since
 // its mark, with parents before their children. It doesn't enter the branches in `skipped`.
 pub fn Marks.survey(self, tree: Tree, top: Slot, skipped: Set<Slot>) -> List<Visit> {
+  spec applies = @is_by(tree.now()) and not tree.is_in_any(top, skipped)
+
+  claim is_outline(result, tree, top)
+  claim if applies { @is_survey(result, tree, top, skipped) }
+
   trails = @trails(tree)
   var visits: List<Visit> = [@visit(tree, top, none, @inherited(tree, top))], at = 0
+  proof in_through_parent(tree, top, top)
   while at < visits.size {
-    folder = visits[at].slot
-    beneath = visits[at].beneath
-    var children = tree.children_since(folder, beneath.mark)
-    if trails.get(folder) is some(marked) {
-      children.append(marked.filter(slot => tree.latest(slot) <= beneath.mark))
+    invariant 0 <= at <= visits.size, is_outline(visits, tree, top)
+    invariant every visit in visits { (visit.parent else -1) < at and tree.is_in(visit.slot, top) }
+    invariant if applies {
+      every visit in visits {
+        @is_exact(tree, visit) and not tree.is_in_any(visit.slot, skipped)
+      }
     }
 
-    for slot in children {
-      if skipped.has(slot) { continue }
-      inherited = if tree.arrival(slot) <= beneath.mark { beneath } else { @inherited(tree, slot) }
-      visits.push(@visit(tree, slot, at, inherited))
-    }
+    invariant every done in 0..at { is_expanded(visits, visits[done], trails, tree, skipped) }
 
+    @expand(edit visits, at, trails, tree, skipped)
     at += 1
+  }
+
+  prove every slot: Slot {
+    if applies and is_surveyed(tree, slot, top, skipped) {
+      has_visit(visits, slot) or tree.changed_at(slot) <= @mark_of(tree, slot)
+    }
+  } by {
+    nothing_is_missed(self, visits, trails, tree, top, skipped, slot)
   }
 
   visits
 }
 
+// Adds a visit for each child of one visit's folder that has to be entered.
+inline fn Marks.expand(
+  self,
+  edit visits: List<Visit>,
+  at: Int,
+  trails: Trails,
+  tree: Tree,
+  skipped: Set<Slot>,
+) {
+  spec top = (old visits)[0].slot
+  spec own = (old visits)[at]
+
+  proved require 0 <= at < visits.size, is_outline(visits, tree, top), lists_children(trails, tree)
+  proved require tree.is_in(own.slot, top), every visit in visits { (visit.parent else -1) < at }
+  claim (old visits).is_prefix_of(visits), is_outline(visits, tree, top)
+  claim is_expanded(visits, own, trails, tree, skipped)
+  claim every visit in visits[old visits.size..] {
+    @is_child_visit(visit, own, at, tree, top, skipped)
+  }
+
+  Visit { slot: folder, beneath, .. } = visits[at]
+  children = due_children(trails, tree, folder, beneath.mark)
+  prove every slot in children { not has_visit(visits, slot) } by {
+    has_no_cycle(tree, slot, folder)
+  }
+
+  for done, slot in children {
+    invariant (old visits).is_prefix_of(visits), is_outline(visits, tree, top)
+    invariant every visit in visits[old visits.size..] {
+      @is_child_visit(visit, own, at, tree, top, skipped)
+    }
+
+    invariant every i, child in children {
+      has_visit(visits, child) == (i < done and not skipped.has(child))
+    }
+
+    if skipped.has(slot) { continue }
+    proof in_through_parent(tree, slot, top)
+    proof in_any_through_parent(tree, slot, skipped)
+    visits.push(@visit(tree, slot, at, @passed_down(tree, folder, beneath, slot)))
+  }
+}
+
+inline fn due_children(trails: Trails, tree: Tree, folder: Slot, beneath: Revision) -> List<Slot> {
+  proved require lists_children(trails, tree)
+  claim result.all_distinct(slot => slot)
+  claim every slot: Slot {
+    result.has(slot) == (tree.above(slot) == folder and is_due(trails, tree, slot, beneath))
+  }
+
+  var children = tree.children_since(folder, beneath)
+  if trails.get(folder) is some(marked) {
+    prove marked == trail_in(trails, folder)
+    children.append(marked.filter(slot => tree.latest(slot) <= beneath))
+  }
+
+  children
+}
+
+// Returns what a child inherits, given its folder's mark.
+inline fn Marks.passed_down(
+  self,
+  tree: Tree,
+  folder: Slot,
+  beneath: FolderMark,
+  slot: Slot,
+) -> FolderMark {
+  proved require tree.above(slot) == folder
+  claim if @is_highest(tree, folder, true, beneath) { @is_highest(tree, slot, false, result) }
+
+  if tree.arrival(slot) > beneath.mark { return @inherited(tree, slot) }
+  proof child_is_settled(tree, slot, folder)
+  proof if @is_highest(tree, folder, true, beneath) { child_inherits(self, tree, slot, folder) }
+  beneath
+}
+
 fn Marks.visit(self, tree: Tree, slot: Slot, parent: Int?, inherited: FolderMark) -> Visit {
+  claim result.slot == slot, result.parent == parent
+  claim if @is_by(tree.now()) and @is_highest(tree, slot, false, inherited) {
+    @is_exact(tree, result)
+  }
+
+  proof own_marks_decide(self, tree, slot)
+  prove is_sound_list(marks_in(@folders, slot), slot)
   var beneath = inherited
   if @folders.get(slot) is some(marks) {
     own = marks.max_by(mark => mark.mark) else panic("no list of marks is empty")
+    prove @own(slot, own.as_of) == own.mark
+    prove every as_of: Revision { (@own(slot, as_of) else 0) <= own.mark }
     if own.mark >= inherited.mark {
       beneath = own
     } else if marks.any(mark => mark.as_of == inherited.as_of) {
@@ -299,15 +401,49 @@ fn Marks.visit(self, tree: Tree, slot: Slot, parent: Int?, inherited: FolderMark
 
 // Returns the children of each folder that lead to an exception. One that's behind can be in a
 // branch that hasn't changed since the mark above it, where a search by revision wouldn't find it.
-fn Marks.trails(self, tree: Tree) -> Map<Slot, List<Slot>> {
-  var trails = Map<Slot, List<Slot>>(), passed = Set<Slot>()
-  for slot in @folders.keys().filter(folder => tree.has(folder)) + @items.keys() {
-    var at = slot
-    while tree.parent(at) is some(parent) and passed.add(at) {
-      trails.get_or_insert(parent, []).push(at)
-      at = parent
-    }
+fn Marks.trails(self, tree: Tree) -> Trails {
+  claim lists_children(result, tree), @are_trails(result, tree)
+
+  var trails = Trails(), passed = Set<Slot>()
+  marked = @folders.keys().filter(folder => tree.has(folder)) + @items.keys()
+  for done, slot in marked {
+    invariant is_laid(trails, passed, tree, none)
+    invariant every i in 0..done { passed.has(marked[i]) or tree.above(marked[i]) is none }
+
+    lay_trail(edit trails, edit passed, tree, slot)
+  }
+
+  prove every slot: Slot {
+    not tree.has(slot) or not @folders.has(slot) or marked.has(slot)
+  }
+
+  prove every slot: Slot { not @items.has(slot) or marked.has(slot) }
+  prove every slot: Slot {
+    (tree.above(slot) is none) == (slot == root or not tree.has(slot))
+  } by {
+    is_in_root(tree, slot)
+  }
+
+  prove every slot: Slot {
+    tree.above(slot) is none or tree.has(tree.above(slot) else root)
+  } by {
+    child_is_settled(tree, slot, tree.above(slot) else root)
   }
 
   trails
+}
+
+inline fn lay_trail(edit trails: Trails, edit passed: Set<Slot>, tree: Tree, slot: Slot) {
+  proved require is_laid(trails, passed, tree, none)
+  claim is_laid(trails, passed, tree, none), passed.has(slot) or tree.above(slot) is none
+  claim every other: Slot { passed.has(other) or not (old passed).has(other) }
+
+  var at = slot
+  while tree.parent(at) is some(parent) and passed.add(at) {
+    invariant is_laid(trails, passed, tree, at), at == slot or passed.has(slot)
+    invariant every other: Slot { passed.has(other) or not (old passed).has(other) }
+
+    trails.get_or_insert(parent, []).push(at)
+    at = parent
+  }
 }

@@ -194,3 +194,83 @@ proof fn removal_stays_rooted(before: Nodes, after: Nodes, leaf: Slot) {
     path_avoids(before, after, leaf, slot, root)
   }
 }
+
+proof fn climb_keeps(nodes: Nodes, slot: Slot, top: Slot, steps: Int, holds: fn(Slot) -> Bool) {
+  require climbs_to(nodes, slot, top, steps), holds(top)
+  require every child: Slot {
+    if parent_in(nodes, child) is some(parent) and holds(parent) { holds(child) }
+  }
+
+  claim holds(slot)
+  decreases max(steps, 0)
+
+  if slot != top and parent_in(nodes, slot) is some(parent) {
+    climb_keeps(nodes, parent, top, steps - 1, holds)
+  }
+}
+
+// What's true of a folder, and passes from each parent to its children, is true of all that's in
+// it.
+pub proof fn passes_down(tree: Tree, slot: Slot, top: Slot, holds: fn(Slot) -> Bool) {
+  require tree.is_in(slot, top), holds(top)
+  require every child: Slot {
+    if tree.above(child) is some(parent) and holds(parent) { holds(child) }
+  }
+
+  claim holds(slot)
+
+  prove every steps: Steps {
+    if climbs_to(tree.nodes, slot, top, steps.count) { holds(slot) }
+  } by {
+    climb_keeps(tree.nodes, slot, top, steps.count, holds)
+  }
+}
+
+pub proof fn in_is_transitive(tree: Tree, slot: Slot, middle: Slot, top: Slot) {
+  require tree.is_in(slot, middle), tree.is_in(middle, top)
+  claim tree.is_in(slot, top)
+
+  prove every child: Slot {
+    if tree.above(child) is some(parent) and tree.is_in(parent, top) { tree.is_in(child, top) }
+  } by {
+    in_through_parent(tree, child, top)
+  }
+
+  passes_down(tree, slot, middle, other => tree.is_in(other, top))
+}
+
+spec fn Tree.is_on_cycle(self, slot: Slot) -> Bool {
+  @above(slot) is some(parent) and @is_in(parent, slot)
+}
+
+proof fn cycle_has_parent(tree: Tree, slot: Slot, parent: Slot) {
+  require tree.above(slot) == parent, tree.is_on_cycle(slot)
+  claim tree.is_on_cycle(parent)
+
+  in_through_parent(tree, parent, slot)
+  in_through_parent(tree, parent, parent)
+  in_through_parent(tree, slot, parent)
+  if parent != slot and tree.above(parent) is some(next) {
+    in_is_transitive(tree, next, slot, parent)
+  }
+}
+
+pub proof fn has_no_cycle(tree: Tree, slot: Slot, parent: Slot) {
+  require tree.above(slot) == parent
+  claim not tree.is_in(parent, slot)
+
+  prove every child: Slot {
+    if tree.above(child) is some(above) and tree.is_on_cycle(child) { tree.is_on_cycle(above) }
+  } by {
+    cycle_has_parent(tree, child, tree.above(child) else root)
+  }
+
+  passes_down(tree, slot, root, other => not tree.is_on_cycle(other))
+}
+
+pub proof fn is_in_root(tree: Tree, slot: Slot) {
+  claim tree.is_in(slot, root) == tree.has(slot)
+  claim (tree.above(slot) is not none) == (tree.has(slot) and slot != root)
+
+  in_through_parent(tree, slot, root)
+}

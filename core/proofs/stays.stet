@@ -136,3 +136,15 @@ pub spec fn Trace.reached(self, revision: Int) -> Slot {
   if revision > @span.until { return root }
   if revision >= @span.from { @span.folder } else { reached_by(@earlier, revision) }
 }
+
+// A slot has been in its parent since its latest change, if not for longer.
+pub proof fn child_is_settled(tree: Tree, slot: Slot, parent: Slot) {
+  require tree.above(slot) == parent
+  claim slot != root, tree.has(parent), tree.changed_at(slot) <= tree.changed_at(parent)
+  claim every revision: Revision {
+    revision < tree.changed_at(slot) or tree.parent_at(slot, revision) == parent
+  }
+
+  prove newest_in(tree.nodes, parent) is not none
+  prove has_sound_stays(tree.nodes, slot, stays_in(tree.past, slot))
+}

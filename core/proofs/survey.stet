@@ -1,0 +1,246 @@
+// A survey gives each item its true mark, and leaves out only items that haven't changed since it.
+part of marks
+
+// No mark is for a revision after `now`.
+pub spec fn Marks.is_by(self, now: Int) -> Bool {
+  @floor <= now and (every slot: Slot { (@items.get(slot) else 0) <= now }) and every folder: Slot {
+    every mark in marks_in(@folders, folder) { mark.as_of <= now }
+  }
+}
+
+spec fn Marks.is_exact(self, tree: Tree, visit: Visit) -> Bool {
+  opaque
+  visit.mark == @mark_of(tree, visit.slot)
+    and @is_highest(tree, visit.slot, false, visit.inherited)
+    and @is_highest(tree, visit.slot, true, visit.beneath)
+}
+
+pub spec fn has_visit(visits: [Visit], slot: Slot) -> Bool {
+  any visit in visits { visit.slot == slot }
+}
+
+// The first visit is to `top`, and each other is to a different slot, after its parent's.
+pub spec fn is_outline(visits: [Visit], tree: Tree, top: Slot) -> Bool {
+  visits.size > 0
+    and visits[0].slot == top
+    and visits[0].parent is none
+    and visits.all_distinct(visit => visit.slot)
+    and every at in 1..visits.size {
+      visits[at].parent is some(parent)
+        and 0 <= parent < at
+        and tree.above(visits[at].slot) == visits[parent].slot
+    }
+}
+
+// Whether a slot is in `top`, and in none of the branches that are skipped.
+pub spec fn is_surveyed(tree: Tree, slot: Slot, top: Slot, skipped: Set<Slot>) -> Bool {
+  tree.is_in(slot, top) and not tree.is_in_any(slot, skipped)
+}
+
+pub spec fn Marks.is_survey(
+  self,
+  visits: [Visit],
+  tree: Tree,
+  top: Slot,
+  skipped: Set<Slot>,
+) -> Bool {
+  (every visit in visits {
+    is_surveyed(tree, visit.slot, top, skipped) and visit.mark == @mark_of(tree, visit.slot)
+  })
+    and every slot: Slot {
+      if is_surveyed(tree, slot, top, skipped) {
+        has_visit(visits, slot) or tree.changed_at(slot) <= @mark_of(tree, slot)
+      }
+    }
+}
+
+spec fn trail_in(trails: Trails, folder: Slot) -> [Slot] { trails.get(folder) else [] }
+
+spec fn is_on_trail(trails: Trails, tree: Tree, slot: Slot) -> Bool {
+  tree.above(slot) is some(parent) and trail_in(trails, parent).has(slot)
+}
+
+// Each list has some of its folder's children, and none twice.
+spec fn lists_children(trails: Trails, tree: Tree) -> Bool {
+  every folder: Slot {
+    trail_in(trails, folder).all_distinct(slot => slot)
+      and every slot in trail_in(trails, folder) { tree.above(slot) == folder }
+  }
+}
+
+// A trail leads to each exception, all the way from the root.
+spec fn Marks.are_trails(self, trails: Trails, tree: Tree) -> Bool {
+  opaque
+  every slot: Slot {
+    if tree.above(slot) is some(parent) {
+      if is_on_trail(trails, tree, slot) {
+        parent == root or is_on_trail(trails, tree, parent)
+      } else {
+        not @items.has(slot) and not @folders.has(slot)
+      }
+    }
+  }
+}
+
+// The slots that were passed are those on trails. Each leads on to the root, or so far just to
+// `end`.
+spec fn is_laid(trails: Trails, passed: Set<Slot>, tree: Tree, end: Slot?) -> Bool {
+  lists_children(trails, tree)
+    and (every slot: Slot { passed.has(slot) == is_on_trail(trails, tree, slot) })
+    and every slot: Slot {
+      if passed.has(slot) and tree.above(slot) is some(parent) {
+        parent == end or passed.has(parent) or tree.above(parent) is none
+      }
+    }
+}
+
+// A visit to a child of the folder whose own visit is at `at`.
+spec fn Marks.is_child_visit(
+  self,
+  visit: Visit,
+  own: Visit,
+  at: Int,
+  tree: Tree,
+  top: Slot,
+  skipped: Set<Slot>,
+) -> Bool {
+  visit.parent == at
+    and tree.is_in(visit.slot, top)
+    and tree.is_in_any(visit.slot, skipped) == tree.is_in_any(own.slot, skipped)
+    and (@is_exact(tree, visit) or not (@is_by(tree.now()) and @is_exact(tree, own)))
+}
+
+// Whether a survey has to enter a child of a folder whose mark is `beneath`.
+spec fn is_due(trails: Trails, tree: Tree, slot: Slot, beneath: Int) -> Bool {
+  tree.changed_at(slot) > beneath or is_on_trail(trails, tree, slot)
+}
+
+// Each child of this visit's folder that has to be entered has been.
+spec fn is_expanded(
+  visits: [Visit],
+  visit: Visit,
+  trails: Trails,
+  tree: Tree,
+  skipped: Set<Slot>,
+) -> Bool {
+  every slot: Slot {
+    if tree.above(slot) == visit.slot and is_due(trails, tree, slot, visit.beneath.mark) {
+      skipped.has(slot) or has_visit(visits, slot)
+    }
+  }
+}
+
+// A child that has been in its folder since the folder's mark inherits that mark.
+proof fn child_inherits(marks: Marks, tree: Tree, slot: Slot, parent: Slot) {
+  require slot != root
+  require every revision: Revision {
+    revision < marks.highest_of(tree, parent, true) or tree.parent_at(slot, revision) == parent
+  }
+
+  claim marks.highest_of(tree, slot, false) == marks.highest_of(tree, parent, true)
+
+  beneath = marks.highest_of(tree, parent, true)
+  prove every as_of in 0..=tree.now() {
+    if as_of >= beneath {
+      marks.cover(tree, slot, false, as_of) == marks.cover(tree, parent, true, as_of)
+    } else {
+      marks.cover(tree, slot, false, as_of) < beneath
+    }
+  }
+}
+
+proof fn own_marks_decide(marks: Marks, tree: Tree, folder: Slot) {
+  claim every as_of: Revision {
+    marks.cover(tree, folder, true, as_of)
+      == (marks.own(folder, as_of) else marks.cover(tree, folder, false, as_of))
+  } by {
+    given_through_parent(marks, tree, folder, as_of)
+  }
+}
+
+proof fn unmarked_folder_passes_on(marks: Marks, tree: Tree, folder: Slot) {
+  require not marks.folders.has(folder)
+  claim marks.highest_of(tree, folder, true) == marks.highest_of(tree, folder, false)
+
+  own_marks_decide(marks, tree, folder)
+  prove every as_of in 0..=tree.now() {
+    marks.cover(tree, folder, true, as_of) == marks.cover(tree, folder, false, as_of)
+  }
+}
+
+// A branch with no exceptions, which hasn't changed since the mark that it inherits.
+spec fn Marks.is_quiet(self, trails: Trails, tree: Tree, slot: Slot) -> Bool {
+  tree.above(slot) is not none and not is_due(trails, tree, slot, @highest_of(tree, slot, false))
+}
+
+spec fn Marks.is_finished(
+  self,
+  visits: [Visit],
+  trails: Trails,
+  tree: Tree,
+  skipped: Set<Slot>,
+) -> Bool {
+  @are_trails(trails, tree) and every visit in visits {
+    @is_exact(tree, visit) and is_expanded(visits, visit, trails, tree, skipped)
+  }
+}
+
+spec fn Marks.is_dealt_with(
+  self,
+  visits: [Visit],
+  trails: Trails,
+  tree: Tree,
+  skipped: Set<Slot>,
+  slot: Slot,
+) -> Bool {
+  tree.is_in_any(slot, skipped) or has_visit(visits, slot) or @is_quiet(trails, tree, slot)
+}
+
+proof fn child_is_dealt_with(
+  marks: Marks,
+  visits: [Visit],
+  trails: Trails,
+  tree: Tree,
+  skipped: Set<Slot>,
+  slot: Slot,
+  parent: Slot,
+) {
+  require marks.is_finished(visits, trails, tree, skipped), tree.above(slot) == parent
+  require marks.is_dealt_with(visits, trails, tree, skipped, parent)
+  claim marks.is_dealt_with(visits, trails, tree, skipped, slot)
+
+  in_any_through_parent(tree, slot, skipped)
+  child_is_settled(tree, slot, parent)
+  is_in_root(tree, parent)
+  if marks.is_quiet(trails, tree, parent) {
+    unmarked_folder_passes_on(marks, tree, parent)
+    child_inherits(marks, tree, slot, parent)
+  } else if not is_due(trails, tree, slot, marks.highest_of(tree, parent, true)) {
+    child_inherits(marks, tree, slot, parent)
+  }
+}
+
+proof fn nothing_is_missed(
+  marks: Marks,
+  visits: [Visit],
+  trails: Trails,
+  tree: Tree,
+  top: Slot,
+  skipped: Set<Slot>,
+  slot: Slot,
+) {
+  require marks.is_finished(visits, trails, tree, skipped), has_visit(visits, top)
+  require is_surveyed(tree, slot, top, skipped)
+  claim has_visit(visits, slot) or tree.changed_at(slot) <= marks.mark_of(tree, slot)
+
+  prove every child: Slot {
+    if tree.above(child) is some(parent)
+        and marks.is_dealt_with(visits, trails, tree, skipped, parent) {
+      marks.is_dealt_with(visits, trails, tree, skipped, child)
+    }
+  } by {
+    child_is_dealt_with(marks, visits, trails, tree, skipped, child, tree.above(child) else root)
+  }
+
+  passes_down(tree, slot, top, other => marks.is_dealt_with(visits, trails, tree, skipped, other))
+}
