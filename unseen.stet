@@ -10,7 +10,7 @@ import json { Json }
 import ./core/audience { Audience, each_item }
 import ./core/history { History }
 import ./core/item { Item, Slot, Stamp, View }
-import ./core/marks { FolderMark, Marks, Visit }
+import ./core/marks { FolderMark, Marks, Visit, change_keeps_mark, mark_is_by }
 import ./core/tree { Past, Stay, Tree, root }
 
 // Each recorded change has the next number, starting at 1.
@@ -62,6 +62,8 @@ pub type Workspace<Id: Key + Copy + Owned, Reader: Key + Copy + Owned, Value: Eq
 }
 
 pub fn Workspace.new() -> Workspace<Id, Reader, Value> {
+  claim result.is_sound()
+
   Workspace {
     revision: 0,
     oldest_revision: 0,
@@ -84,6 +86,7 @@ pub fn Workspace.add(edit self, author: Reader, item: Id, folder: Id?, take valu
     fails Refusal {
   claim if fails { identical(self, old self) }
   claim identical(@readers, old @readers)
+  claim if (old self).is_sound() { @is_sound() and @is_change_by(old self, author) }
 
   if @live_slot(item) is not none { fail Refusal.id_in_use }
   parent = @live_folder(folder)
@@ -98,24 +101,29 @@ pub fn Workspace.add(edit self, author: Reader, item: Id, folder: Id?, take valu
     @ids[slot] = item
     @slots[item] = slot
   }
+
+  proof if (old self).is_sound() { change_keeps_the_rest(old self, self, author) }
 }
 
 // Records an edit, which replaces an item's value.
 pub fn Workspace.update(edit self, author: Reader, item: Id, take value: Value) fails Refusal {
   claim if fails { identical(self, old self) }
   claim identical(@readers, old @readers)
+  claim if (old self).is_sound() { @is_sound() and @is_change_by(old self, author) }
 
   slot = @live_slot(item) else fail Refusal.no_such_item
   author_mark = @readers.get(author)?.marks.mark(@tree, slot) else 0
   stamp = @next_stamp(author)
   @items[slot].update(stamp, author_mark, value)
   @tree.touch(slot, @revision)
+  proof if (old self).is_sound() { change_keeps_the_rest(old self, self, author) }
 }
 
 // Moves an item and all that's beneath it. Only the item itself counts as changed.
 pub fn Workspace.move(edit self, author: Reader, item: Id, folder: Id?) fails Refusal {
   claim if fails { identical(self, old self) }
   claim identical(@readers, old @readers)
+  claim if (old self).is_sound() { @is_sound() and @is_change_by(old self, author) }
 
   slot = @live_slot(item) else fail Refusal.no_such_item
   parent = @live_folder(folder)
@@ -123,20 +131,33 @@ pub fn Workspace.move(edit self, author: Reader, item: Id, folder: Id?) fails Re
   stamp = @next_stamp(author)
   @tree.move(slot, parent, @revision)
   @items[slot].move(stamp, parent)
+  proof if (old self).is_sound() { change_keeps_the_rest(old self, self, author) }
 }
 
 // Removes an item and all that's beneath it.
 pub fn Workspace.remove(edit self, author: Reader, item: Id) fails Refusal {
   claim if fails { identical(self, old self) }
   claim identical(@readers, old @readers)
+  claim if (old self).is_sound() { @is_sound() and @is_change_by(old self, author) }
 
   top = @live_slot(item) else fail Refusal.no_such_item
   stamp = @next_stamp(author)
+  @tree.touch(top, @revision)
   for slot in [top] + @tree.descendants_since(top, 0) {
-    if @items[slot].is_removed() { continue }
-    @items[slot].remove(stamp)
-    @tree.touch(slot, @revision)
+    invariant @tree.follows(old @tree)
+    invariant if (old self).is_sound() { @is_sound() }
+    invariant every other: Slot { is_kept_or_removed(old @items, @items, other, stamp) }
+
+    if not @items[slot].is_removed() { @remove_one(slot, stamp) }
   }
+
+  prove every slot: Slot {
+    if (old self).is_sound() { @is_item_change_by(old self, author, slot) }
+  } by {
+    removal_is_change_by(old self, self, slot, stamp)
+  }
+
+  proof if (old self).is_sound() { change_keeps_the_rest(old self, self, author) }
 }
 
 // Adds a reader, who starts with nothing unseen unless `is_all_new`. If they're a reader already,
@@ -256,6 +277,19 @@ pub fn Workspace.change(self, reader: Reader, item: Id) -> Change<Id, Value>? fa
   mark = @member(reader).marks.mark(@tree, slot)
   if @is_muted(reader, item) or not @items[slot].is_unseen(reader, mark) { return none }
   @describe(reader, slot, mark)
+}
+
+fn Workspace.remove_one(edit self, slot: Slot, stamp: Stamp<Reader>) {
+  proved require stamp.revision == @revision
+  claim @tree.follows(old @tree), if (old self).is_sound() { @is_sound() }
+  claim every other: Slot {
+    other == slot or identical(@items.get(other), (old @items).get(other))
+  }
+
+  claim @items[slot].is_removal_of((old @items)[slot], stamp)
+
+  @items[slot].remove(stamp)
+  @tree.touch(slot, @revision)
 }
 
 fn Workspace.member(self, reader: Reader) -> edit Member fails Refusal {

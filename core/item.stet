@@ -54,6 +54,11 @@ pub fn Item.remove(edit self, stamp: Stamp<Reader>) {
   @values.push(entry<Reader, Value?>(stamp, none))
 }
 
+pub spec fn Item.is_removal_of(self, before: Item<Reader, Value>, stamp: Stamp<Reader>) -> Bool {
+  identical(@parents, before.parents)
+    and identical(@values.entries, before.values.entries + [entry<Reader, Value?>(stamp, none)])
+}
+
 pub fn Item.forget_before(edit self, revision: Revision, is_needed: fn(Revision) -> Bool) {
   @values.forget_before(revision, is_needed)
   @parents.forget_before(revision, is_needed)

@@ -10,7 +10,7 @@ import ./history { Revision }
 import ./item { Slot }
 import ./tree {
   Span, Steps, Trace, Tree, root, child_is_settled, has_no_cycle, in_any_through_parent,
-  in_through_parent, is_in_root, passes_down,
+  in_through_parent, is_in_root, parent_is_known, passes_down,
 }
 
 // A mark for what was beneath a folder at the revision `as_of`, and not for the folder itself. Of

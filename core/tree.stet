@@ -129,7 +129,7 @@ pub fn Tree.descendants_since(self, folder: Slot, revision: Revision) -> List<Sl
 pub fn Tree.add(edit self, parent: Slot, revision: Revision) -> Slot {
   require @has(parent), revision > @latest(root)
   claim @follows(old self), @now() == revision, @changed_at(result) == revision
-  claim not (old self).has(result)
+  claim not (old self).has(result), @has_moved(old self, result, parent)
 
   slot = @next_slot
   @next_slot += 1
@@ -166,6 +166,7 @@ pub fn Tree.move(edit self, slot: Slot, parent: Slot, revision: Revision) {
   require revision > @latest(root)
   proved require not @is_in(parent, slot)
   claim @follows(old self), @now() == revision, @changed_at(slot) == revision
+  claim @has_moved(old self, slot, parent)
 
   left = @parent(slot) else panic("the root never moves")
   proof root_is_latest(@nodes)
@@ -207,6 +208,7 @@ pub fn Tree.remove_leaf(edit self, slot: Slot) {
 pub fn Tree.touch(edit self, slot: Slot, revision: Revision) {
   require revision >= @latest(root)
   claim @follows(old self), @now() == revision, @changed_at(slot) == revision
+  claim every other: Slot { @above(other) == (old self).above(other) }
 
   proof root_is_latest(@nodes)
   touch_branch(edit @nodes, slot, revision)

@@ -54,6 +54,13 @@ pub spec fn Tree.is_in_any(self, slot: Slot, tops: Set<Slot>) -> Bool {
 
 pub spec fn Tree.above(self, slot: Slot) -> Slot? { parent_in(@nodes, slot) }
 
+// One slot has this parent, and every other has the one that it had.
+pub spec fn Tree.has_moved(self, before: Tree, moved: Slot, parent: Slot?) -> Bool {
+  every slot: Slot {
+    @above(slot) == if slot == moved { parent } else { before.above(slot) }
+  }
+}
+
 pub proof fn in_through_parent(tree: Tree, slot: Slot, top: Slot) {
   claim tree.is_in(slot, top)
     == (slot == top or (tree.above(slot) is some(parent) and tree.is_in(parent, top)))

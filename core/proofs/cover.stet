@@ -72,7 +72,7 @@ spec fn Marks.cover(self, tree: Tree, slot: Slot, with_own: Bool, as_of: Int) ->
 }
 
 spec fn Marks.highest_by(self, tree: Tree, slot: Slot, with_own: Bool, until: Int) -> Int {
-  claim result >= @floor
+  claim @floor <= result <= max(@floor, until)
   claim every as_of in 0..=until { @cover(tree, slot, with_own, as_of) <= result }
   claim result == @floor or any as_of in 0..=until { @cover(tree, slot, with_own, as_of) == result }
   decreases max(until + 1, 0)
@@ -86,9 +86,7 @@ spec fn Marks.highest_of(self, tree: Tree, slot: Slot, with_own: Bool) -> Int {
 }
 
 // An item's mark is its own, or else the highest of the floor and what each revision's marks give.
-pub spec fn Marks.mark_of(self, tree: Tree, slot: Slot) -> Int {
-  claim result >= 0
-
+pub spec fn Marks.mark_of(self, tree: Tree, slot: Slot) -> Revision {
   @items.get(slot) else @highest_of(tree, slot, false)
 }
 
@@ -188,4 +186,126 @@ spec fn Search.is_at(
     } else {
       marks.cover(tree, slot, with_own, as_of) == left
     }
+}
+
+// As of one revision, two readers' marks and trees agree on every slot that `guide` knows.
+spec fn agree_at(a: Marks, a_tree: Tree, b: Marks, b_tree: Tree, guide: Tree, as_of: Int) -> Bool {
+  a_tree.agrees_at(guide, as_of) and b_tree.agrees_at(guide, as_of) and every folder: Slot {
+    not guide.knows_at(folder, as_of) or a.own(folder, as_of) == b.own(folder, as_of)
+  }
+}
+
+proof fn nearest_agrees(
+  a: Marks,
+  a_tree: Tree,
+  b: Marks,
+  b_tree: Tree,
+  guide: Tree,
+  folder: Slot,
+  as_of: Int,
+  steps: Int,
+) {
+  require agree_at(a, a_tree, b, b_tree, guide, as_of), guide.knows_at(folder, as_of)
+  claim a.nearest(a_tree, folder, as_of, steps) == b.nearest(b_tree, folder, as_of, steps)
+  decreases max(steps, 0)
+
+  parent_is_known(guide, folder, as_of)
+  if steps > 0 {
+    nearest_agrees(a, a_tree, b, b_tree, guide, guide.parent_at(folder, as_of), as_of, steps - 1)
+  }
+}
+
+proof fn given_agrees(
+  a: Marks,
+  a_tree: Tree,
+  b: Marks,
+  b_tree: Tree,
+  guide: Tree,
+  folder: Slot,
+  as_of: Int,
+) {
+  require agree_at(a, a_tree, b, b_tree, guide, as_of), guide.knows_at(folder, as_of)
+  claim a.given(a_tree, folder, as_of) == b.given(b_tree, folder, as_of)
+
+  prove every steps: Steps {
+    a.nearest(a_tree, folder, as_of, steps.count) == b.nearest(b_tree, folder, as_of, steps.count)
+  } by {
+    nearest_agrees(a, a_tree, b, b_tree, guide, folder, as_of, steps.count)
+  }
+
+  in_a = a.given_up_to(a_tree, folder, as_of, as_of)
+  in_b = b.given_up_to(b_tree, folder, as_of, as_of)
+  prove in_a == 0 or b.gives(b_tree, folder, as_of, in_a)
+  prove in_b == 0 or a.gives(a_tree, folder, as_of, in_b)
+}
+
+spec fn Marks.has_none_at(self, as_of: Int) -> Bool {
+  every folder: Slot { @own(folder, as_of) is none }
+}
+
+spec fn agree_if_used(
+  a: Marks,
+  a_tree: Tree,
+  b: Marks,
+  b_tree: Tree,
+  guide: Tree,
+  as_of: Int,
+) -> Bool {
+  (a.has_none_at(as_of) and b.has_none_at(as_of))
+    or (as_of <= min(a_tree.now(), b_tree.now()) and agree_at(a, a_tree, b, b_tree, guide, as_of))
+}
+
+proof fn cover_agrees(
+  a: Marks,
+  a_tree: Tree,
+  b: Marks,
+  b_tree: Tree,
+  guide: Tree,
+  slot: Slot,
+  as_of: Int,
+) {
+  require agree_if_used(a, a_tree, b, b_tree, guide, as_of), guide.has(slot)
+  claim a.cover(a_tree, slot, false, as_of) == b.cover(b_tree, slot, false, as_of)
+  claim a.cover(a_tree, slot, false, as_of) == 0 or as_of <= min(a_tree.now(), b_tree.now())
+
+  if a.has_none_at(as_of) and b.has_none_at(as_of) {
+    nothing_given(a, a_tree, a_tree.parent_at(slot, as_of), as_of)
+    nothing_given(b, b_tree, b_tree.parent_at(slot, as_of), as_of)
+  } else {
+    parent_is_known(guide, slot, as_of)
+    given_agrees(a, a_tree, b, b_tree, guide, guide.parent_at(slot, as_of), as_of)
+  }
+}
+
+proof fn inherited_agrees(a: Marks, a_tree: Tree, b: Marks, b_tree: Tree, guide: Tree, slot: Slot) {
+  require a.floor == b.floor, guide.has(slot)
+  require every as_of: Revision { agree_if_used(a, a_tree, b, b_tree, guide, as_of) }
+  claim a.highest_of(a_tree, slot, false) == b.highest_of(b_tree, slot, false)
+
+  prove every as_of: Revision {
+    a.cover(a_tree, slot, false, as_of) == b.cover(b_tree, slot, false, as_of)
+      and (a.cover(a_tree, slot, false, as_of) == 0 or as_of <= min(a_tree.now(), b_tree.now()))
+  } by {
+    cover_agrees(a, a_tree, b, b_tree, guide, slot, as_of)
+  }
+}
+
+// Whatever is added, moved or touched, each item that was there keeps its mark.
+pub proof fn change_keeps_mark(marks: Marks, before: Tree, after: Tree, slot: Slot) {
+  require marks.is_by(before.now()), after.follows(before), before.has(slot)
+  claim marks.mark_of(after, slot) == marks.mark_of(before, slot)
+
+  inherited_agrees(marks, before, marks, after, before, slot)
+}
+
+// A mark never covers a change that's made after it.
+pub proof fn mark_is_by(marks: Marks, tree: Tree, slot: Slot, now: Int) {
+  require marks.is_by(now)
+  claim marks.mark_of(tree, slot) <= now, marks.highest_of(tree, slot, false) <= now
+
+  prove every as_of: Revision { marks.cover(tree, slot, false, as_of) <= now } by {
+    if as_of > now {
+      nothing_given(marks, tree, tree.parent_at(slot, as_of), as_of)
+    }
+  }
 }
