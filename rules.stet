@@ -163,3 +163,92 @@ proof fn change_keeps_the_rest<Id: Key + Copy + Owned, Reader: Key + Copy + Owne
     }
   }
 }
+
+spec fn Workspace.slot_of(self, folder: Id?) -> Slot {
+  id = folder else return root
+  @slots.get(id) else root
+}
+
+spec fn Workspace.knows_folder(self, reader: Reader, folder: Id?) -> Bool {
+  @readers.has(reader) and (folder is not some(id) or @slots.has(id))
+}
+
+spec fn Workspace.has_badge(self, reader: Reader, slot: Slot) -> Bool {
+  @readers.get(reader) is some(member)
+    and not @tree.is_in_any(slot, member.muted)
+    and @is_unseen(reader, slot)
+}
+
+spec fn Workspace.is_counted(self, reader: Reader, slot: Slot, folder: Slot) -> Bool {
+  opaque
+  slot != folder and @tree.is_in(slot, folder) and @has_badge(reader, slot)
+}
+
+// The number of unmuted items beneath a folder that have changes which the reader hasn't seen.
+spec fn Workspace.count_of(self, reader: Reader, folder: Slot) -> Int {
+  @items.keys().count(slot => @is_counted(reader, slot, folder))
+}
+
+// The change is this item's, from what the reader last saw to what it is now.
+spec fn Workspace.describes(self, change: Change<Id, Value>, reader: Reader, slot: Slot) -> Bool {
+  @ids.get(slot) == change.item
+    and @shows(change.seen, @last_seen(reader, slot))
+    and @shows(change.current, @items.get(slot)?.current())
+}
+
+spec fn Workspace.shows(self, state: State<Id, Value>?, view: View<Value>?) -> Bool {
+  View { parent, value } = view else return state is none
+  state is some(shown)
+    and identical(shown.value, value)
+    and shown.parent == if parent == root { none } else { @ids.get(parent) }
+}
+
+// Each counted item is listed once, with the latest change first, and nothing else is.
+spec fn Workspace.lists(self, changes: [Change<Id, Value>], reader: Reader, folder: Slot) -> Bool {
+  changes.size == @count_of(reader, folder)
+    and changes.all_distinct(change => change.item)
+    and (every change in changes {
+      slot = @slot_of(change.item)
+      @is_counted(reader, slot, folder) and @describes(change, reader, slot)
+    })
+    and every at in 1..changes.size {
+      @changed_at(@slot_of(changes[at - 1].item)) >= @changed_at(@slot_of(changes[at].item))
+    }
+}
+
+spec fn Workspace.changed_at(self, slot: Slot) -> Int { @items.get(slot)?.changed_at() else 0 }
+
+// The visits have the reader's marks, and include each item in `top` that has a badge.
+spec fn Workspace.finds_badges(self, visits: [Visit], reader: Reader, top: Slot) -> Bool {
+  (every visit in visits {
+    @tree.is_in(visit.slot, top)
+      and visit.mark == @mark_of(reader, visit.slot)
+      and @has_badge(reader, visit.slot) == @is_unseen(reader, visit.slot)
+  })
+    and every slot: Slot {
+      if @tree.is_in(slot, top) and @has_badge(reader, slot) { has_visit(visits, slot) }
+    }
+}
+
+proof fn visits_give_count<Id: Key + Copy + Owned, Reader: Key + Copy + Owned, Value: Equal + Copy + Owned>(
+  workspace: Workspace<Id, Reader, Value>,
+  visits: [Visit],
+  reader: Reader,
+  folder: Slot,
+) {
+  require visits.all_distinct(visit => visit.slot)
+  require every slot: Slot {
+    has_visit(visits, slot) == workspace.is_counted(reader, slot, folder)
+  }
+
+  claim visits.size == workspace.count_of(reader, folder)
+
+  prove every visit in visits { workspace.is_counted(reader, visit.slot, folder) }
+  prove every visit in visits { workspace.items.has(visit.slot) }
+
+  visits_are_counted(
+    visits,
+    workspace.items.keys(),
+    slot => workspace.is_counted(reader, slot, folder),
+  )
+}

@@ -10,8 +10,11 @@ import json { Json }
 import ./core/audience { Audience, each_item }
 import ./core/history { History }
 import ./core/item { Item, Slot, Stamp, View }
-import ./core/marks { FolderMark, Marks, Visit, change_keeps_mark, mark_is_by }
-import ./core/tree { Past, Stay, Tree, root }
+import ./core/marks {
+  FolderMark, Marks, Visit, change_keeps_mark, has_visit, is_outline, mark_is_by,
+  visits_are_counted,
+}
+import ./core/tree { Past, Stay, Tree, in_any_passes_down, root }
 
 // Each recorded change has the next number, starting at 1.
 pub type Revision = history.Revision
@@ -243,6 +246,9 @@ pub fn Workspace.is_muted(self, reader: Reader, item: Id) -> Bool fails Refusal 
 // Returns the number of unmuted items with unseen changes beneath a folder, or in the whole
 // workspace.
 pub fn Workspace.count(self, reader: Reader, folder: Id? = none) -> Int fails Refusal {
+  claim succeeds == @knows_folder(reader, folder)
+  claim if succeeds and @is_sound() { result == @count_of(reader, @slot_of(folder)) }
+
   @unseen_beneath(reader, folder).size
 }
 
@@ -263,16 +269,28 @@ pub fn Workspace.counts(self, reader: Reader) -> Map<Id, Int> fails Refusal {
 // Returns the changes that `count` counts.
 pub fn Workspace.changes(self, reader: Reader, folder: Id? = none) -> Digest<Id, Value>
     fails Refusal {
+  claim succeeds == @knows_folder(reader, folder)
+  claim if succeeds { result.revision == @revision }
+  claim if succeeds and @is_sound() { @lists(result.changes, reader, @slot_of(folder)) }
+
   var visits = @unseen_beneath(reader, folder)
   visits.sort_by_int(visit => -@items[visit.slot].changed_at())
-  Digest {
-    revision: @revision,
-    changes: visits.map(visit => @describe(reader, visit.slot, visit.mark)),
+  changes = visits.map(visit => @describe(reader, visit.slot, visit.mark))
+  proof if @is_sound() {
+    prove visits.all_distinct(visit => visit.slot)
+    prove every at, change in changes { @describes(change, reader, visits[at].slot) }
+    prove every at, change in changes { @slot_of(change.item) == visits[at].slot }
   }
+
+  Digest { revision: @revision, changes }
 }
 
 // Returns what a reader missed of one item, or none if the item itself has no badge.
 pub fn Workspace.change(self, reader: Reader, item: Id) -> Change<Id, Value>? fails Refusal {
+  claim succeeds == @knows(reader, item)
+  claim if succeeds { (result is not none) == @has_badge(reader, @slots[item]) }
+  claim if succeeds and result is some(change) { @describes(change, reader, @slots[item]) }
+
   slot = @known_slot(item)
   mark = @member(reader).marks.mark(@tree, slot)
   if @is_muted(reader, item) or not @items[slot].is_unseen(reader, mark) { return none }
@@ -298,8 +316,20 @@ fn Workspace.member(self, reader: Reader) -> edit Member fails Refusal {
 
 // Surveys the unmuted part of a folder. The list is empty if all of it is muted.
 fn Workspace.survey(self, reader: Reader, top: Slot) -> List<Visit> {
+  claim succeeds == @readers.has(reader)
+  claim if succeeds { result.is_empty() or is_outline(result, @tree, top) }
+  claim if succeeds and @is_sound() { @finds_badges(result, reader, top) }
+
   Member { marks, muted } = @member(reader)
-  if @tree.is_within_any(top, muted) { [] } else { marks.survey(@tree, top, muted) }
+  if @tree.is_within_any(top, muted) {
+    prove every slot: Slot { not @tree.is_in(slot, top) or @tree.is_in_any(slot, muted) } by {
+      in_any_passes_down(@tree, slot, top, muted)
+    }
+
+    return []
+  }
+
+  marks.survey(@tree, top, muted)
 }
 
 fn Workspace.tidy_if_due(edit self, reader: Reader) {
@@ -310,13 +340,37 @@ fn Workspace.tidy_if_due(edit self, reader: Reader) {
 }
 
 fn Workspace.unseen_beneath(self, reader: Reader, folder: Id?) -> List<Visit> {
+  spec top = @slot_of(folder)
+
+  claim succeeds == @knows_folder(reader, folder)
+  claim if succeeds and @is_sound() {
+    result.size == @count_of(reader, top)
+      and result.all_distinct(visit => visit.slot)
+      and every visit in result {
+        @is_counted(reader, visit.slot, top) and visit.mark == @mark_of(reader, visit.slot)
+      }
+  }
+
   visits = @survey(reader, @known_folder(folder))
-  visits.filter(
+  unseen = visits.filter(
     visit => visit.parent is not none and @items[visit.slot].is_unseen(reader, visit.mark)
   )
+
+  proof if @is_sound() {
+    prove every visit in visits {
+      (visit.parent is not none and @is_unseen(reader, visit.slot))
+        == @is_counted(reader, visit.slot, top)
+    }
+
+    visits_give_count(self, unseen, reader, top)
+  }
+
+  unseen
 }
 
 fn Workspace.describe(self, reader: Reader, slot: Slot, mark: Revision) -> Change<Id, Value> {
+  claim if mark == @mark_of(reader, slot) { @describes(result, reader, slot) }
+
   Change {
     item: @ids[slot],
     seen: @state(@items[slot].seen(reader, mark)),

@@ -281,3 +281,12 @@ pub proof fn is_in_root(tree: Tree, slot: Slot) {
 
   in_through_parent(tree, slot, root)
 }
+
+pub proof fn in_any_passes_down(tree: Tree, slot: Slot, top: Slot, tops: Set<Slot>) {
+  require tree.is_in(slot, top), tree.is_in_any(top, tops)
+  claim tree.is_in_any(slot, tops)
+
+  prove every other in tops { not tree.is_in(top, other) or tree.is_in(slot, other) } by {
+    in_is_transitive(tree, slot, top, other)
+  }
+}

@@ -244,3 +244,17 @@ proof fn nothing_is_missed(
 
   passes_down(tree, slot, top, other => marks.is_dealt_with(visits, trails, tree, skipped, other))
 }
+
+pub proof fn visits_are_counted(visits: [Visit], slots: [Slot], is_wanted: fn(Slot) -> Bool) {
+  require visits.all_distinct(visit => visit.slot), slots.all_distinct(slot => slot)
+  require every visit in visits { slots.has(visit.slot) and is_wanted(visit.slot) }
+  require every slot in slots { has_visit(visits, slot) or not is_wanted(slot) }
+  claim visits.size == slots.count(is_wanted)
+
+  wanted = slots.filter(is_wanted)
+  visited = visits.map(visit => visit.slot)
+  prove every visit in visits { wanted.has(visit.slot) }
+  prove every slot in wanted { visited.has(slot) }
+  pigeonhole(visits, visit => visit.slot, wanted)
+  pigeonhole(wanted, slot => slot, visited)
+}
