@@ -14,7 +14,11 @@ import ./core/marks {
   FolderMark, Marks, Visit, change_keeps_mark, has_visit, is_outline, mark_is_by,
   visits_are_counted,
 }
-import ./core/tree { Past, Stay, Tree, in_any_passes_down, root }
+import ./core/roll_up { is_beneath, roll_up }
+import ./core/tree {
+  Past, Stay, Tree, in_any_passes_down, in_is_transitive, in_through_parent, is_in_root,
+  passes_down, root,
+}
 
 // Each recorded change has the next number, starting at 1.
 pub type Revision = history.Revision
@@ -254,13 +258,48 @@ pub fn Workspace.count(self, reader: Reader, folder: Id? = none) -> Int fails Re
 
 // Returns the count of every folder whose count isn't 0, in one pass.
 pub fn Workspace.counts(self, reader: Reader) -> Map<Id, Int> fails Refusal {
+  claim succeeds == @readers.has(reader)
+  claim if succeeds and @is_sound() {
+    every id: Id {
+      count = if @slots.get(id) is some(slot) { @count_of(reader, slot) } else { 0 }
+      if count > 0 { result.get(id) == count } else { not result.has(id) }
+    }
+  }
+
   visits = @survey(reader, root)
-  var beneath = List.filled(visits.size, 0), counts = Map<Id, Int>()
+  is_unseen = visits.map(visit => {
+    visit.parent is not none and @items[visit.slot].is_unseen(reader, visit.mark)
+  })
+
+  beneath = roll_up(@tree, visits, is_unseen)
+  prove every at, visit in visits {
+    not @is_sound() or beneath[at] == @count_of(reader, visit.slot)
+  } by {
+    rolled_up_is_count(self, visits, is_unseen, reader, at)
+  }
+
+  prove every slot: Slot {
+    if @is_sound() and @items.has(slot) and not has_visit(visits, slot) {
+      @count_of(reader, slot) == 0
+    }
+  } by {
+    unvisited_folder_counts_nothing(self, visits, reader, slot)
+  }
+
+  proof is_in_root(@tree, root)
+  var counts = Map<Id, Int>()
   for at, visit in reverse visits {
-    parent = visit.parent else continue
-    if beneath[at] > 0 { counts[@ids[visit.slot]] = beneath[at] }
-    beneath[parent] += beneath[at]
-    if @items[visit.slot].is_unseen(reader, visit.mark) { beneath[parent] += 1 }
+    invariant if @is_sound() {
+      every id, count in counts {
+        count > 0 and @slots.get(id) is some(slot) and count == @count_of(reader, slot)
+      }
+    }
+
+    invariant every done in max(at, 1)..visits.size {
+      beneath[done] <= 0 or (@ids.get(visits[done].slot) is some(id) and counts.has(id))
+    }
+
+    if at > 0 and beneath[at] > 0 { counts[@ids[visit.slot]] = beneath[at] }
   }
 
   counts
