@@ -33,9 +33,21 @@ pub fn Tree.parent_as_of(self, slot: Slot, revision: Revision) -> Span {
     if result.from <= other <= revision { @parent_at(slot, other) == result.folder }
   }
 
-  prove has_sound_stays(@nodes, slot, stays_in(@past, slot))
-  stays = @past.get(slot)
-    else return Span { folder: @parent(slot) else root, from: 0, until: revision }
+  find_parent(@nodes, @past, slot, revision)
+}
+
+inline fn find_parent(nodes: Nodes, past: Past, slot: Slot, revision: Revision) -> Span {
+  proved require has_sound_past(nodes, past)
+  claim result.from <= revision, result.until == revision
+  claim every other: Revision {
+    if result.from <= other <= revision {
+      shape_of(nodes, past).parent_at(slot, other) == result.folder
+    }
+  }
+
+  prove has_sound_stays(nodes, slot, stays_in(past, slot))
+  stays = past.get(slot)
+    else return Span { folder: nodes[slot].parent else root, from: 0, until: revision }
   at = stays.partition_point(stay => stay.until < revision)
   prove every other: Revision {
     if at < stays.size and (at == 0 or stays[at - 1].until < other) and other <= revision {
@@ -46,7 +58,7 @@ pub fn Tree.parent_as_of(self, slot: Slot, revision: Revision) -> Span {
   }
 
   Span {
-    folder: stays.get(at)?.parent else @nodes.get(slot)?.parent else root,
+    folder: stays.get(at)?.parent else nodes.get(slot)?.parent else root,
     from: if at == 0 { 0 } else { stays[at - 1].until + 1 },
     until: revision,
   }
@@ -54,8 +66,17 @@ pub fn Tree.parent_as_of(self, slot: Slot, revision: Revision) -> Span {
 
 // Whether a slot was `top` or was beneath it at a revision.
 pub fn Tree.was_within(self, slot: Slot, top: Slot, revision: Revision) -> Bool {
+  claim result == @was_in(slot, top, revision)
+
   var at = slot
-  while at != top and at != root { at = @parent_as_of(at, revision).folder }
+  while at != top and at != root {
+    invariant @was_in(at, top, revision) == @was_in(slot, top, revision)
+
+    proof one_step_up(shape_of(@nodes, @past), at, top, revision)
+    at = @parent_as_of(at, revision).folder
+  }
+
+  proof one_step_up(shape_of(@nodes, @past), at, top, revision)
   at == top
 }
 
@@ -164,6 +185,7 @@ pub fn Tree.forget_past(edit self, oldest: Revision, wanted: [Revision]) {
 
   prove has_sound_past(@nodes, @past)
   if not are_parents_known(@nodes, @past) { panic("a folder is kept while its stays are") }
+  proof trim_is_sound(shape_of(old @nodes, old @past), shape_of(@nodes, @past), early, oldest)
 }
 
 // Returns the stays that say the same of the `early` revisions, and of those from `oldest` on.
@@ -229,6 +251,12 @@ pub fn Tree.load_past(edit self, take past: Past, now: Revision) -> Bool {
   @touch(root, now)
   @assume_exits(now)
   for slot, stays in past {
+    invariant every done: Slot {
+      _rest.has(done)
+        or not past.has(done)
+        or (done < @next_slot and has_sound_stays(@nodes, done, stays_in(past, done)))
+    }
+
     if slot == root or stays.is_empty() { return false }
     if any at in 1..stays.size { stays[at - 1].until >= stays[at].until } { return false }
     end = if @has(slot) { @latest(slot) - 1 } else { now }
@@ -238,14 +266,28 @@ pub fn Tree.load_past(edit self, take past: Past, now: Revision) -> Bool {
   }
 
   if not are_parents_known(@nodes, past) { return false }
-  @past = past
 
   // A cycle would last until one of its stays ended, so those revisions are enough to check.
-  @past.all((_, stays) => stays.all(stay => @leads_to_root(stay)))
+  if not past.all((_, stays) => stays.all(stay => leads_to_root(@nodes, past, stay))) {
+    return false
+  }
+
+  @past = past
+  proof no_exit_to_miss(shape_of(@nodes, @past))
+  prove every revision: Revision { shape_of(@nodes, @past).is_rooted_at(revision) } by {
+    rooted_between_ends(shape_of(@nodes, @past), revision)
+  }
+
+  true
 }
 
 // Exits aren't saved, and it's safe to assume a recent one.
 fn Tree.assume_exits(edit self, now: Revision) {
+  proved require now == @now()
+  claim every slot: Slot {
+    slot == root or not @nodes.has(slot) or exit_in(@nodes, slot) == now
+  }
+
   claim every slot: Slot { @changed_at(slot) == (old self).changed_at(slot) }
 
   for slot, edit node in @nodes {
@@ -255,6 +297,10 @@ fn Tree.assume_exits(edit self, now: Revision) {
   prove has_same_index(old @nodes, @nodes)
   proof same_index_is_sound(old @nodes, @nodes)
   proof past_survives_changes(old @nodes, @nodes, @past)
+  proof no_exit_to_miss(shape_of(@nodes, @past))
+  prove every revision: Revision { shape_of(@nodes, @past).is_rooted_at(revision) } by {
+    repeat_is_rooted(shape_of(old @nodes, old @past), revision, shape_of(@nodes, @past), revision)
+  }
 }
 
 fn are_parents_known(nodes: Nodes, past: Past) -> Bool {
@@ -266,11 +312,19 @@ fn are_parents_known(nodes: Nodes, past: Past) -> Bool {
   }))
 }
 
-fn Tree.leads_to_root(self, stay: Stay) -> Bool {
+fn leads_to_root(nodes: Nodes, past: Past, stay: Stay) -> Bool {
+  spec shape = shape_of(nodes, past)
+
+  proved require has_sound_past(nodes, past)
+  claim if result { shape.was_in(stay.parent, root, stay.until) }
+
   var at = stay.parent
-  for _ in 0..@nodes.size + @past.size {
+  for _ in 0..nodes.size + past.size {
+    invariant shape.was_in(at, root, stay.until) == shape.was_in(stay.parent, root, stay.until)
+
+    proof one_step_up(shape, at, root, stay.until)
     if at == root { return true }
-    at = @parent_as_of(at, stay.until).folder
+    at = find_parent(nodes, past, at, stay.until).folder
   }
 
   false

@@ -1,6 +1,6 @@
 // The shape of the hierarchy, indexed so that what changed after a revision can be found without
 // looking at the rest.
-part past, proofs/ancestry, proofs/links, proofs/stays
+part past, proofs/ancestry, proofs/links, proofs/stays, proofs/shapes, proofs/reshaping
 
 import ./history { Revision }
 import ./item { Slot }
@@ -24,6 +24,7 @@ type Nodes = Map<Slot, Node>
 pub type Tree { nodes: Nodes, past: Past = Map(), next_slot: Slot }
   claim is_rooted(@nodes), is_linked(@nodes), is_ordered(@nodes, none)
   claim has_sound_past(@nodes, @past), has_known_parents(@nodes, @past)
+  claim shape_of(@nodes, @past).is_sound()
   claim every slot: Slot {
     slot < @next_slot or not (@nodes.has(slot) or @past.has(slot))
   }
@@ -32,6 +33,7 @@ pub fn Tree.new() -> Tree {
   var nodes = Nodes()
   nodes[root] = Node {}
   proof leads_through_parent(nodes, root, root)
+  proof no_past_is_sound(shape_of(nodes, Past()))
   Tree { nodes, next_slot: root + 1 }
 }
 
@@ -137,6 +139,7 @@ pub fn Tree.add(edit self, parent: Slot, revision: Revision) -> Slot {
   add_node(edit @nodes, slot, parent)
   touch_branch(edit @nodes, slot, revision)
   proof past_survives_changes(old @nodes, @nodes, @past)
+  proof addition_is_sound(shape_of(old @nodes, old @past), shape_of(@nodes, @past), slot, parent)
   slot
 }
 
@@ -149,17 +152,19 @@ pub fn Tree.insert(edit self, slot: Slot) -> Bool {
   proof root_is_latest(@nodes)
   add_node(edit @nodes, slot, root)
   proof past_survives_changes(old @nodes, @nodes, @past)
+  proof no_past_is_sound(shape_of(@nodes, @past))
   true
 }
 
 // Gives a saved slot its parent, before any change is recorded.
 pub fn Tree.place(edit self, slot: Slot, parent: Slot) {
-  require @latest(root) == 0
+  require @latest(root) == 0 and @past.is_empty()
   proved require not @is_in(parent, slot)
 
   proof root_is_latest(@nodes)
   move_node(edit @nodes, slot, parent)
   proof past_survives_changes(old @nodes, @nodes, @past)
+  proof no_past_is_sound(shape_of(@nodes, @past))
 }
 
 pub fn Tree.move(edit self, slot: Slot, parent: Slot, revision: Revision) {
@@ -170,10 +175,9 @@ pub fn Tree.move(edit self, slot: Slot, parent: Slot, revision: Revision) {
 
   left = @parent(slot) else panic("the root never moves")
   proof root_is_latest(@nodes)
+  proof has_no_cycle(self, slot, left)
   prove newest_in(@nodes, left) is not none
-  move_node(edit @nodes, slot, parent)
-  touch_branch(edit @nodes, slot, revision)
-  record_exit(edit @nodes, left, revision)
+  move_branch(edit @nodes, slot, parent, revision)
   proof past_survives_changes(old @nodes, @nodes, @past)
   if left != parent {
     add_stay(edit @past, slot, Stay { parent: left, until: revision - 1 })
@@ -181,6 +185,13 @@ pub fn Tree.move(edit self, slot: Slot, parent: Slot, revision: Revision) {
 
   prove has_sound_past(@nodes, @past)
   prove has_known_parents(@nodes, @past)
+  prove every other: Slot {
+    not is_known_in(@nodes, @past, other, revision) or @nodes.has(other)
+  } by {
+    prove has_sound_stays(old @nodes, other, stays_in(old @past, other))
+  }
+
+  proof move_is_sound(shape_of(old @nodes, old @past), shape_of(@nodes, @past), slot, revision)
 }
 
 // The slot stays in the past, since other slots may once have been beneath it.
@@ -201,6 +212,7 @@ pub fn Tree.remove_leaf(edit self, slot: Slot) {
   remove_node(edit @nodes, slot)
   prove has_sound_past(@nodes, @past)
   prove has_known_parents(@nodes, @past)
+  proof same_past_is_sound(shape_of(old @nodes, old @past), shape_of(@nodes, @past))
 }
 
 // Records that an item changed. The revision has to be the newest so far, or the children would be
@@ -213,12 +225,14 @@ pub fn Tree.touch(edit self, slot: Slot, revision: Revision) {
   proof root_is_latest(@nodes)
   touch_branch(edit @nodes, slot, revision)
   proof past_survives_changes(old @nodes, @nodes, @past)
+  proof same_past_is_sound(shape_of(old @nodes, old @past), shape_of(@nodes, @past))
 }
 
 // These take just the nodes, since the tree's claims may not hold between one and the next.
 fn add_node(edit nodes: Nodes, slot: Slot, parent: Slot) {
   proved require is_rooted(nodes), is_linked(nodes), is_ordered(nodes, none)
   proved require nodes.has(parent), not nodes.has(slot)
+  claim every other: Slot { exit_in(nodes, other) == exit_in(old nodes, other) }
   claim is_rooted(nodes), is_linked(nodes), is_ordered(nodes, slot)
   claim differ_only_at(old nodes, nodes, slot), parent_in(nodes, slot) == parent
   claim every other: Slot { latest_in(nodes, other) == latest_in(old nodes, other) }
@@ -240,9 +254,43 @@ fn move_node(edit nodes: Nodes, slot: Slot, parent: Slot) {
   proof move_stays_rooted(old nodes, nodes, slot, parent)
 }
 
+fn move_branch(edit nodes: Nodes, slot: Slot, parent: Slot, revision: Revision) {
+  proved require is_rooted(nodes),
+    is_linked(nodes),
+    is_ordered(nodes, none),
+    is_all_by(nodes, revision - 1)
+  proved require not leads_to(nodes, parent, slot)
+  proved require parent_in(nodes, slot) is some(folder) and not leads_to(nodes, folder, slot)
+  claim is_rooted(nodes), is_linked(nodes), is_ordered(nodes, none)
+  claim parent_in(nodes, slot) == parent, records_exit(old nodes, nodes, slot, revision)
+  claim latest_in(nodes, slot) == revision, latest_in(nodes, root) == revision
+  claim every other: Slot {
+    latest_in(old nodes, other) <= latest_in(nodes, other)
+      and (exit_in(nodes, other) == exit_in(old nodes, other) or exit_in(nodes, other) == revision)
+  }
+
+  left = nodes[slot].parent else root
+  move_node(edit nodes, slot, parent)
+  spec moved = nodes
+  touch_branch(edit nodes, slot, revision)
+  spec touched = nodes
+  record_exit(edit nodes, left, revision)
+  prove every top: Slot {
+    if leads_to(old nodes, slot, top) {
+      exit_in(nodes, top) >= revision or leads_to(nodes, slot, top)
+    }
+  } by {
+    leads_through_parent(old nodes, slot, top)
+    leads_through_parent(nodes, slot, top)
+    path_avoids(old nodes, touched, slot, left, top)
+    path_avoids(moved, nodes, none, slot, top)
+  }
+}
+
 fn remove_node(edit nodes: Nodes, slot: Slot) {
   proved require is_rooted(nodes), is_linked(nodes), is_ordered(nodes, none)
   proved require nodes.get(slot)?.newest_child is none
+  claim keeps_exits(old nodes, nodes)
   claim is_rooted(nodes), is_linked(nodes), is_ordered(nodes, none)
   claim differ_only_at(old nodes, nodes, slot), not nodes.has(slot)
   claim every other: Slot {
@@ -259,19 +307,35 @@ fn remove_node(edit nodes: Nodes, slot: Slot) {
 fn touch_branch(edit nodes: Nodes, slot: Slot, revision: Revision) {
   proved require is_rooted(nodes), is_linked(nodes), is_all_by(nodes, revision)
   proved require is_ordered(nodes, if latest_in(nodes, slot) < revision { slot } else { none })
+  claim every top: Slot {
+    latest_in(nodes, top) == latest_in(old nodes, top) or leads_to(old nodes, slot, top)
+  }
+
+  claim every other: Slot { exit_in(nodes, other) == exit_in(old nodes, other) }
   claim is_rooted(nodes), is_linked(nodes), is_ordered(nodes, none)
   claim differ_only_at(old nodes, nodes, none)
   claim latest_in(nodes, slot) == revision, latest_in(nodes, root) == revision
   claim every other: Slot { latest_in(old nodes, other) <= latest_in(nodes, other) }
 
   var at = slot
+  proof leads_through_parent(nodes, slot, slot)
   while nodes[at].latest < revision {
+    invariant leads_to(old nodes, slot, at)
+    invariant every top: Slot {
+      latest_in(nodes, top) == latest_in(old nodes, top) or leads_to(old nodes, slot, top)
+    }
+
+    invariant every other: Slot { exit_in(nodes, other) == exit_in(old nodes, other) }
     invariant is_linked(nodes), is_all_by(nodes, revision), differ_only_at(old nodes, nodes, none)
     invariant is_ordered(nodes, if latest_in(nodes, at) < revision { at } else { none })
     invariant at == slot or latest_in(nodes, slot) == revision
     invariant every other: Slot { latest_in(old nodes, other) <= latest_in(nodes, other) }
 
-    at = touch_node(edit nodes, at, revision) else break
+    parent = touch_node(edit nodes, at, revision) else break
+    proof leads_through_parent(old nodes, parent, parent)
+    proof leads_through_parent(old nodes, at, parent)
+    proof leads_on(old nodes, slot, at, parent)
+    at = parent
   }
 
   proof same_parents_stay_rooted(old nodes, nodes)
@@ -281,6 +345,16 @@ fn touch_branch(edit nodes: Nodes, slot: Slot, revision: Revision) {
 // The folders that still hold the branch have just been touched.
 fn record_exit(edit nodes: Nodes, folder: Slot, revision: Revision) {
   proved require is_rooted(nodes), is_linked(nodes), is_ordered(nodes, none)
+  claim every slot: Slot {
+    exit_in(nodes, slot) == exit_in(old nodes, slot) or exit_in(nodes, slot) == revision
+  }
+
+  claim every top: Slot {
+    if leads_to(old nodes, folder, top) {
+      exit_in(nodes, top) == revision or latest_in(nodes, top) >= revision
+    }
+  }
+
   claim is_rooted(nodes), is_linked(nodes), is_ordered(nodes, none)
   claim differ_only_at(old nodes, nodes, none)
   claim every slot: Slot { latest_in(nodes, slot) == latest_in(old nodes, slot) }
@@ -288,17 +362,40 @@ fn record_exit(edit nodes: Nodes, folder: Slot, revision: Revision) {
   var left = folder
   while nodes[left].latest < revision {
     invariant has_same_index(old nodes, nodes)
+    invariant every slot: Slot {
+      exit_in(nodes, slot) == exit_in(old nodes, slot) or exit_in(nodes, slot) == revision
+    }
+
+    invariant every top: Slot {
+      if leads_to(old nodes, folder, top) {
+        exit_in(nodes, top) == revision or leads_to(old nodes, left, top)
+      }
+    }
+
+    prove every top: Slot {
+      if leads_to(old nodes, left, top) {
+        top == left or leads_to(old nodes, parent_in(old nodes, left) else root, top)
+      }
+    } by {
+      leads_through_parent(old nodes, left, top)
+    }
 
     nodes[left].last_exit = revision
     left = nodes[left].parent else root
   }
 
   proof same_index_is_sound(old nodes, nodes)
+  prove every top: Slot {
+    latest_in(nodes, top) >= revision or not leads_to(old nodes, left, top)
+  } by {
+    folder_is_later(old nodes, left, top)
+  }
 }
 
 // Returns the node's parent.
 inline fn touch_node(edit nodes: Nodes, slot: Slot, revision: Revision) -> Slot? {
   proved require is_linked(nodes), is_all_by(nodes, revision), is_ordered(nodes, slot)
+  claim every other: Slot { exit_in(nodes, other) == exit_in(old nodes, other) }
   claim is_linked(nodes), differ_only_at(old nodes, nodes, none), result == parent_in(nodes, slot)
   claim every other: Slot {
     latest_in(nodes, other) == if other == slot { revision } else { latest_in(old nodes, other) }

@@ -216,6 +216,21 @@ proof fn climb_keeps(nodes: Nodes, slot: Slot, top: Slot, steps: Int, holds: fn(
   }
 }
 
+proof fn holds_beneath(nodes: Nodes, slot: Slot, top: Slot, holds: fn(Slot) -> Bool) {
+  require leads_to(nodes, slot, top), holds(top)
+  require every child: Slot {
+    if parent_in(nodes, child) is some(parent) and holds(parent) { holds(child) }
+  }
+
+  claim holds(slot)
+
+  prove every steps: Steps {
+    if climbs_to(nodes, slot, top, steps.count) { holds(slot) }
+  } by {
+    climb_keeps(nodes, slot, top, steps.count, holds)
+  }
+}
+
 // What's true of a folder, and passes from each parent to its children, is true of all that's in
 // it.
 pub proof fn passes_down(tree: Tree, slot: Slot, top: Slot, holds: fn(Slot) -> Bool) {
@@ -226,24 +241,29 @@ pub proof fn passes_down(tree: Tree, slot: Slot, top: Slot, holds: fn(Slot) -> B
 
   claim holds(slot)
 
-  prove every steps: Steps {
-    if climbs_to(tree.nodes, slot, top, steps.count) { holds(slot) }
+  holds_beneath(tree.nodes, slot, top, holds)
+}
+
+proof fn leads_on(nodes: Nodes, slot: Slot, middle: Slot, top: Slot) {
+  require leads_to(nodes, slot, middle), leads_to(nodes, middle, top)
+  claim leads_to(nodes, slot, top)
+
+  prove every child: Slot {
+    if parent_in(nodes, child) is some(parent) and leads_to(nodes, parent, top) {
+      leads_to(nodes, child, top)
+    }
   } by {
-    climb_keeps(tree.nodes, slot, top, steps.count, holds)
+    leads_through_parent(nodes, child, top)
   }
+
+  holds_beneath(nodes, slot, middle, other => leads_to(nodes, other, top))
 }
 
 pub proof fn in_is_transitive(tree: Tree, slot: Slot, middle: Slot, top: Slot) {
   require tree.is_in(slot, middle), tree.is_in(middle, top)
   claim tree.is_in(slot, top)
 
-  prove every child: Slot {
-    if tree.above(child) is some(parent) and tree.is_in(parent, top) { tree.is_in(child, top) }
-  } by {
-    in_through_parent(tree, child, top)
-  }
-
-  passes_down(tree, slot, middle, other => tree.is_in(other, top))
+  leads_on(tree.nodes, slot, middle, top)
 }
 
 spec fn Tree.is_on_cycle(self, slot: Slot) -> Bool {

@@ -8,6 +8,8 @@ spec fn rank_in(nodes: Nodes, slot: Slot) -> Int { nodes.get(slot)?.rank.value e
 
 spec fn latest_in(nodes: Nodes, slot: Slot) -> Int { nodes.get(slot)?.latest else 0 }
 
+spec fn exit_in(nodes: Nodes, slot: Slot) -> Int { nodes.get(slot)?.last_exit else 0 }
+
 spec fn newest_in(nodes: Nodes, slot: Slot) -> Slot? { nodes.get(slot)?.newest_child }
 
 spec fn newer_in(nodes: Nodes, slot: Slot) -> Slot? { nodes.get(slot)?.newer }
@@ -80,6 +82,7 @@ spec fn is_relinked(before: Nodes, after: Nodes, moved: Slot) -> Bool {
     and after.has(moved)
     and every slot: Slot {
       latest_in(after, slot) == latest_in(before, slot)
+        and exit_in(after, slot) == exit_in(before, slot)
         and (slot == moved or rank_in(after, slot) == rank_in(before, slot))
     }
 }
@@ -167,26 +170,19 @@ proof fn same_index_is_sound(before: Nodes, after: Nodes) {
   same_parents_stay_rooted(before, after)
 }
 
-proof fn climb_finds_later(nodes: Nodes, slot: Slot, top: Slot, steps: Int) {
-  require is_ordered(nodes, none), climbs_to(nodes, slot, top, steps)
+proof fn folder_is_later(nodes: Nodes, slot: Slot, top: Slot) {
+  require is_ordered(nodes, none), leads_to(nodes, slot, top)
   claim latest_in(nodes, slot) <= latest_in(nodes, top)
-  decreases max(steps, 0)
 
-  if slot != top and parent_in(nodes, slot) is some(parent) {
-    climb_finds_later(nodes, parent, top, steps - 1)
-  }
+  holds_beneath(nodes, slot, top, other => latest_in(nodes, other) <= latest_in(nodes, top))
 }
 
 proof fn root_is_latest(nodes: Nodes) {
   require is_ordered(nodes, none), is_rooted(nodes)
   claim is_all_by(nodes, latest_in(nodes, root))
 
-  prove every slot: Slot, steps: Steps {
-    if climbs_to(nodes, slot, root, steps.count) {
-      latest_in(nodes, slot) <= latest_in(nodes, root)
-    }
-  } by {
-    climb_finds_later(nodes, slot, root, steps.count)
+  prove every slot: Slot { latest_in(nodes, slot) <= latest_in(nodes, root) } by {
+    folder_is_later(nodes, slot, root)
   }
 }
 

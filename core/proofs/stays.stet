@@ -25,7 +25,7 @@ spec fn stays_in(past: Past, slot: Slot) -> [Stay] { past.get(slot) else [] }
 
 // Returns the folder that a slot was in at a revision.
 pub spec fn Tree.parent_at(self, slot: Slot, revision: Int) -> Slot {
-  parent_during(stays_in(@past, slot), revision) else parent_in(@nodes, slot) else root
+  shape_of(@nodes, @past).parent_at(slot, revision)
 }
 
 spec fn is_known_in(nodes: Nodes, past: Past, slot: Slot, revision: Int) -> Bool {
@@ -84,7 +84,7 @@ spec fn is_trimmed(kept: [Stay], stays: [Stay], early: [Revision], oldest: Revis
     and (every stay in kept {
       stays.size > 0
         and stay.until <= stays[stays.size - 1].until
-        and (oldest is not none or early.has(stay.until))
+        and (early.has(stay.until) or (oldest is some(since) and stay.until >= since))
     })
     and every revision: Revision {
       if early.has(revision) or (oldest is some(since) and revision >= since) {

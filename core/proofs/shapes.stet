@@ -1,0 +1,266 @@
+// What a folder held at a revision. The past has no cycle, and a folder only gains slots after its
+// last exit.
+part of tree
+
+// A tree's fields, which needn't satisfy its claims yet.
+spec data Shape { nodes: Nodes, past: Past }
+
+spec fn shape_of(nodes: Nodes, past: Past) -> Shape { Shape { nodes, past } }
+
+spec fn Shape.parent_at(self, slot: Slot, revision: Int) -> Slot {
+  parent_during(stays_in(@past, slot), revision) else parent_in(@nodes, slot) else root
+}
+
+spec fn Shape.knows_at(self, slot: Slot, revision: Int) -> Bool {
+  is_known_in(@nodes, @past, slot, revision)
+}
+
+spec fn Shape.climbed(self, slot: Slot, top: Slot, revision: Int, steps: Int) -> Bool {
+  decreases max(steps, 0)
+
+  slot == top
+    or (slot != root
+      and steps > 0
+      and @climbed(@parent_at(slot, revision), top, revision, steps - 1))
+}
+
+spec fn Shape.was_in(self, slot: Slot, top: Slot, revision: Int) -> Bool {
+  opaque
+  any steps: Steps { @climbed(slot, top, revision, steps.count) }
+}
+
+spec fn Shape.is_rooted_at(self, revision: Int) -> Bool {
+  every slot: Slot { @was_in(slot, root, revision) }
+}
+
+spec fn Shape.was_always_rooted(self) -> Bool {
+  opaque
+  every revision: Revision { @is_rooted_at(revision) }
+}
+
+spec fn Shape.stays_in(self, slot: Slot, top: Slot, early: Int, late: Int) -> Bool {
+  if @nodes.has(slot)
+      and @nodes.has(top)
+      and top != root
+      and exit_in(@nodes, top) <= early <= late {
+    @was_in(slot, top, late) or not @was_in(slot, top, early)
+  } else {
+    true
+  }
+}
+
+spec fn Shape.has_sound_exits(self) -> Bool {
+  opaque
+  every slot: Slot, top: Slot, early: Revision, late: Revision { @stays_in(slot, top, early, late) }
+}
+
+spec fn Shape.is_well_formed(self) -> Bool {
+  is_rooted(@nodes)
+    and is_linked(@nodes)
+    and is_ordered(@nodes, none)
+    and has_sound_past(@nodes, @past)
+    and has_known_parents(@nodes, @past)
+}
+
+spec fn Shape.is_sound(self) -> Bool { @was_always_rooted() and @has_sound_exits() }
+
+proof fn was_in_by_climb(shape: Shape, slot: Slot, top: Slot, revision: Int, steps: Steps) {
+  claim if shape.climbed(slot, top, revision, steps.count) { shape.was_in(slot, top, revision) }
+}
+
+proof fn one_step_up(shape: Shape, slot: Slot, top: Slot, revision: Int) {
+  claim shape.was_in(slot, top, revision)
+    == (slot == top
+      or (slot != root and shape.was_in(shape.parent_at(slot, revision), top, revision)))
+
+  parent = shape.parent_at(slot, revision)
+  was_in_by_climb(shape, slot, top, revision, Steps { count: 0 })
+  prove every steps: Steps {
+    if slot != root and shape.climbed(parent, top, revision, steps.count) {
+      shape.was_in(slot, top, revision)
+    }
+  } by {
+    was_in_by_climb(shape, slot, top, revision, Steps { count: max(steps.count, 0) + 1 })
+  }
+
+  prove every steps: Steps {
+    if slot != top and shape.climbed(slot, top, revision, steps.count) {
+      shape.was_in(parent, top, revision)
+    }
+  } by {
+    was_in_by_climb(shape, parent, top, revision, Steps { count: steps.count - 1 })
+  }
+}
+
+proof fn climbed_keeps(
+  shape: Shape,
+  slot: Slot,
+  revision: Int,
+  steps: Int,
+  holds: fn(Slot) -> Bool,
+) {
+  require shape.climbed(slot, root, revision, steps), holds(root)
+  require every child: Slot {
+    child == root or holds(child) or not holds(shape.parent_at(child, revision))
+  }
+
+  claim holds(slot)
+  decreases max(steps, 0)
+
+  if slot != root {
+    climbed_keeps(shape, shape.parent_at(slot, revision), revision, steps - 1, holds)
+  }
+}
+
+proof fn spreads(shape: Shape, slot: Slot, revision: Int, holds: fn(Slot) -> Bool) {
+  require shape.was_in(slot, root, revision), holds(root)
+  require every child: Slot {
+    child == root or holds(child) or not holds(shape.parent_at(child, revision))
+  }
+
+  claim holds(slot)
+
+  prove every steps: Steps {
+    holds(slot) or not shape.climbed(slot, root, revision, steps.count)
+  } by {
+    climbed_keeps(shape, slot, revision, steps.count, holds)
+  }
+}
+
+proof fn steps_up(shape: Shape, top: Slot, revision: Int) {
+  claim shape.was_in(root, top, revision) == (top == root) by {
+    one_step_up(shape, root, top, revision)
+  }
+
+  claim every slot: Slot {
+    slot == root
+      or shape.was_in(slot, top, revision)
+        == (slot == top or shape.was_in(shape.parent_at(slot, revision), top, revision))
+  } by {
+    one_step_up(shape, slot, top, revision)
+  }
+}
+
+proof fn parents_are_known(shape: Shape, revision: Int) {
+  require shape.is_well_formed()
+  claim shape.nodes.has(root)
+  claim every slot: Slot { shape.knows_at(shape.parent_at(slot, revision), revision) } by {
+    if parent_in(shape.nodes, slot) is some(parent) {
+      prove newest_in(shape.nodes, parent) is not none
+    }
+  }
+}
+
+// If the slots that `guide` knows had the same parents, they were in the same folders.
+proof fn same_parents_same_folders(
+  a: Shape,
+  at_a: Int,
+  b: Shape,
+  at_b: Int,
+  guide: Shape,
+  slot: Slot,
+  top: Slot,
+) {
+  require a.is_rooted_at(at_a), guide.is_well_formed(), guide.knows_at(slot, at_b)
+  require every other: Slot {
+    if guide.knows_at(other, at_b) {
+      a.parent_at(other, at_a) == guide.parent_at(other, at_b)
+        and b.parent_at(other, at_b) == guide.parent_at(other, at_b)
+    }
+  }
+
+  claim b.was_in(slot, top, at_b) == a.was_in(slot, top, at_a)
+
+  steps_up(a, top, at_a)
+  steps_up(b, top, at_b)
+  parents_are_known(guide, at_b)
+  spreads(a, slot, at_a, other => {
+    not guide.knows_at(other, at_b) or b.was_in(other, top, at_b) == a.was_in(other, top, at_a)
+  })
+}
+
+proof fn rooted_if_known_are(shape: Shape, revision: Int) {
+  require every slot: Slot {
+    shape.was_in(slot, root, revision) or not shape.knows_at(slot, revision)
+  }
+
+  claim shape.is_rooted_at(revision)
+
+  steps_up(shape, root, revision)
+}
+
+// From its latest change on, a tree's shape is the present one.
+proof fn present_is_kept(shape: Shape, slot: Slot, top: Slot, revision: Int) {
+  require shape.is_well_formed(), shape.nodes.has(slot)
+  require shape.past.is_empty() or revision >= latest_in(shape.nodes, root)
+  claim shape.was_in(slot, top, revision) == leads_to(shape.nodes, slot, top)
+
+  root_is_latest(shape.nodes)
+  one_step_up(shape, root, top, revision)
+  leads_through_parent(shape.nodes, root, top)
+  prove every child: Slot {
+    if parent_in(shape.nodes, child) is some(parent)
+        and shape.was_in(parent, top, revision) == leads_to(shape.nodes, parent, top) {
+      shape.was_in(child, top, revision) == leads_to(shape.nodes, child, top)
+    }
+  } by {
+    prove has_sound_stays(shape.nodes, child, stays_in(shape.past, child))
+    one_step_up(shape, child, top, revision)
+    leads_through_parent(shape.nodes, child, top)
+  }
+
+  holds_beneath(
+    shape.nodes,
+    slot,
+    root,
+    other => shape.was_in(other, top, revision) == leads_to(shape.nodes, other, top),
+  )
+}
+
+proof fn present_is_rooted(shape: Shape, revision: Int) {
+  require shape.is_well_formed(), shape.past.is_empty() or revision > latest_in(shape.nodes, root)
+  claim shape.is_rooted_at(revision)
+
+  prove every slot: Slot {
+    shape.was_in(slot, root, revision) or not shape.knows_at(slot, revision)
+  } by {
+    prove has_sound_stays(shape.nodes, slot, stays_in(shape.past, slot))
+    present_is_kept(shape, slot, root, revision)
+  }
+
+  rooted_if_known_are(shape, revision)
+}
+
+// A tree is sound if it has no past, or if no exit is said to be before the present.
+proof fn no_exit_to_miss(shape: Shape) {
+  require shape.is_well_formed()
+  require shape.past.is_empty() or every top: Slot {
+    top == root
+      or not shape.nodes.has(top)
+      or exit_in(shape.nodes, top) >= latest_in(shape.nodes, root)
+  }
+
+  claim shape.has_sound_exits()
+
+  prove every slot: Slot, top: Slot, early: Revision, late: Revision {
+    shape.stays_in(slot, top, early, late)
+  } by {
+    present_is_kept(shape, slot, top, early)
+    present_is_kept(shape, slot, top, late)
+  }
+}
+
+proof fn no_past_is_sound(shape: Shape) {
+  require shape.is_well_formed(), shape.past.is_empty()
+  claim shape.is_sound()
+
+  no_exit_to_miss(shape)
+  prove every revision: Revision { shape.is_rooted_at(revision) } by {
+    present_is_rooted(shape, revision)
+  }
+}
+
+// Whether a slot was `top`, or following its parents at a revision leads there.
+pub spec fn Tree.was_in(self, slot: Slot, top: Slot, revision: Int) -> Bool {
+  shape_of(@nodes, @past).was_in(slot, top, revision)
+}
