@@ -4,13 +4,15 @@
 // since. So a move never changes the marks. An item has the highest of the floor and the folder
 // marks that cover it, unless it has a mark of its own, which can be either ahead of those or
 // behind them.
-part tidy, proofs/cover, proofs/survey
+part tidy, proofs/cover, proofs/survey, proofs/visits
 
 import ./history { Revision }
 import ./item { Slot }
 import ./tree {
-  Span, Steps, Trace, Tree, root, child_is_settled, has_no_cycle, in_any_through_parent,
-  in_through_parent, is_in_root, parent_is_known, passes_down,
+  Span, Steps, Trace, Tree, root, child_is_settled, had_no_cycle, has_no_cycle,
+  in_any_through_parent, in_through_parent, is_in_root, parent_is_known, nothing_is_later,
+  passes_down, settled_beneath, spreads_at, stays_after_exit, was_in_at_present, was_in_root,
+  was_in_through_parents,
 }
 
 // A mark for what was beneath a folder at the revision `as_of`, and not for the folder itself. Of
@@ -66,6 +68,10 @@ pub fn Marks.count(self) -> Int {
 }
 
 pub fn Marks.folder_marks(self) -> List<FolderMark> {
+  claim every folder: Slot {
+    every mark in marks_in(@folders, folder) { result.has(mark) }
+  }
+
   var all = List<FolderMark>()
   for _, marks in @folders { all.extend(marks) }
   all
@@ -96,14 +102,7 @@ fn Marks.highest(self, tree: Tree, slot: Slot, with_own: Bool) -> FolderMark {
   claim @is_highest(tree, slot, with_own, result)
 
   var search = Search { best: FolderMark { folder: root, as_of: @floor, mark: @floor } }
-  if @folders.is_empty() {
-    prove every as_of: Revision { @cover(tree, slot, with_own, as_of) == 0 } by {
-      nothing_given(self, tree, if with_own { slot } else { tree.parent_at(slot, as_of) }, as_of)
-    }
-
-    return search.best
-  }
-
+  if @folders.is_empty() { return search.best }
   first = Span { folder: slot, from: @floor, until: tree.latest(root) }
   if first.until <= @floor { return search.best }
   var trace = Trace.new(first)
@@ -118,7 +117,7 @@ fn Marks.highest(self, tree: Tree, slot: Slot, with_own: Bool) -> FolderMark {
           slot,
           with_own,
           as_of,
-          @cover(tree, trace.reached(as_of), false, as_of),
+          @source(tree, trace.reached(as_of), false, as_of),
         )
     }
 
@@ -142,26 +141,20 @@ inline fn Marks.search_span(
   proved require @is_reached(tree, slot, with_own, search.best), span.until <= tree.now()
   proved require every as_of: Revision {
     if span.from <= as_of <= span.until {
-      search.is_at(self, tree, slot, with_own, as_of, @given(tree, span.folder, as_of))
+      search.is_at(self, tree, slot, with_own, as_of, @holder(tree, span.folder, as_of))
     }
   }
 
   claim @is_reached(tree, slot, with_own, search.best), search.best.mark >= old search.best.mark
   claim every as_of: Revision {
     if span.from <= as_of <= span.until {
-      search.is_at(self, tree, slot, with_own, as_of, @cover(tree, span.folder, false, as_of))
+      search.is_at(self, tree, slot, with_own, as_of, @source(tree, span.folder, false, as_of))
     } else {
       search.decided.has(as_of) == (old search).decided.has(as_of)
     }
   }
 
-  prove every as_of: Revision {
-    @given(tree, span.folder, as_of)
-      == (@own(span.folder, as_of) else @cover(tree, span.folder, false, as_of))
-  } by {
-    given_through_parent(self, tree, span.folder, as_of)
-  }
-
+  proof own_marks_decide(self, tree, span.folder)
   prove is_sound_list(marks_in(@folders, span.folder), span.folder)
   marks = @folders.get(span.folder) else return
   end = marks.partition_point(other => other.as_of <= span.until)
@@ -170,7 +163,7 @@ inline fn Marks.search_span(
       search.best.mark >= old search.best.mark
     invariant every as_of: Revision {
       if span.from <= as_of <= span.until {
-        search.is_at(self, tree, slot, with_own, as_of, @given(tree, span.folder, as_of))
+        search.is_at(self, tree, slot, with_own, as_of, @holder(tree, span.folder, as_of))
       } else {
         search.decided.has(as_of) == (old search).decided.has(as_of)
       }
@@ -194,6 +187,15 @@ fn are_alike(a: Revision, b: Revision, latest: Revision) -> Bool { a == b or min
 
 // A mark never goes back, so a visit that's reported late does no harm.
 pub fn Marks.read_item(edit self, tree: Tree, slot: Slot, shown: Revision) {
+  claim @has_folders_of(old self), @marks_as(tree, slot, max((old self).mark_of(tree, slot), shown))
+  claim every other: Slot {
+    other == slot
+      or (@items.get(other) == (old @items).get(other)
+        and @mark_of(tree, other) == (old self).mark_of(tree, other))
+  }
+
+  claim if (old self).is_by(tree.now()) and shown <= tree.now() { @is_by(tree.now()) }
+
   inherited = @inherited(tree, slot).mark
   mark = max(shown, @items.get(slot) else inherited)
   if are_alike(mark, inherited, tree.latest(slot)) {
@@ -201,10 +203,59 @@ pub fn Marks.read_item(edit self, tree: Tree, slot: Slot, shown: Revision) {
   } else {
     @items[slot] = mark
   }
+
+  proof same_folders_inherit_the_same(old self, self, tree)
 }
 
 // Covers what was beneath a folder at the revision `shown`.
 pub fn Marks.read_folder(edit self, tree: Tree, folder: Slot, shown: Revision) {
+  spec applies = (old self).is_by(tree.now()) and shown <= tree.now()
+
+  claim if applies { @is_by(tree.now()) }
+  claim if applies {
+    every slot: Slot {
+      was = (old self).mark_of(tree, slot)
+      tree.above(slot) is none
+        or @marks_as(
+          tree,
+          slot,
+          if was_beneath(tree, slot, folder, shown) { max(was, shown) } else { was },
+        )
+    }
+  }
+
+  @mark_folder(tree, folder, shown)
+  spec marked = self
+  items = @items.keys().filter(slot => slot != folder and tree.was_within(slot, folder, shown))
+  prove every slot: Slot {
+    items.has(slot) == (@items.has(slot) and was_beneath(tree, slot, folder, shown))
+  }
+
+  for done, slot in items {
+    invariant not applies or @is_by(tree.now())
+    invariant every other: Slot {
+      if items[..done].has(other) {
+        @marks_as(tree, other, max(marked.mark_of(tree, other), shown))
+      } else {
+        @mark_of(tree, other) == marked.mark_of(tree, other)
+      }
+    }
+
+    @read_item(tree, slot, shown)
+  }
+}
+
+// The part of a folder's visit that deals with folder marks.
+fn Marks.mark_folder(edit self, tree: Tree, folder: Slot, shown: Revision) {
+  spec applies = (old self).is_by(tree.now()) and shown <= tree.now()
+
+  claim identical(@items, old @items), if applies { @is_by(tree.now()) }
+  claim if applies {
+    every slot: Slot {
+      tree.above(slot) is none or @inherits_visit(old self, tree, folder, shown, slot)
+    }
+  }
+
   had = @folders.get(folder)?.size else 0
 
   // An earlier mark has to stay if something that it covers may have left the folder.
@@ -213,28 +264,79 @@ pub fn Marks.read_folder(edit self, tree: Tree, folder: Slot, shown: Revision) {
     not (since <= mark.as_of <= shown and tree.was_within(mark.folder, folder, mark.as_of))
   })
 
+  prove every marked: Slot, as_of: Revision {
+    @own(marked, as_of)
+      == if is_replaced(tree, marked, as_of, folder, shown) {
+        none
+      } else {
+        (old self).own(marked, as_of)
+      }
+  }
+
+  proof was_in_through_parents(tree, folder, shown)
   if folder == root {
     @floor = max(@floor, shown)
   } else if not @has_read(tree, folder, shown) {
     @insert(FolderMark { folder, as_of: shown, mark: shown })
     if @folders[folder].size > max(had, 1) { @extra_marks_until_tidy -= 1 }
+    proof holder_through_parent(self, tree, folder, shown)
+    prove @is_whole(tree, folder, shown, shown)
+    prove not applies or @covers_folder(tree, folder, shown) by {
+      prove every slot: Slot {
+        not applies
+          or not was_beneath(tree, slot, folder, shown)
+          or @highest_of(tree, slot, false) >= shown
+      } by {
+        whole_mark_covers(self, tree, folder, shown, shown, slot)
+      }
+    }
   }
 
-  items = @items.keys().filter(slot => slot != folder and tree.was_within(slot, folder, shown))
-  for slot in items { @read_item(tree, slot, shown) }
+  prove every slot: Slot {
+    if applies and tree.above(slot) is not none {
+      @inherits_visit(old self, tree, folder, shown, slot)
+    }
+  } by {
+    is_in_root(tree, slot)
+    visit_is_inherited(old self, self, tree, folder, shown, slot)
+  }
 }
 
 // Whether one mark is sure to cover all that a visit to a folder would.
 fn Marks.has_read(self, tree: Tree, folder: Slot, shown: Revision) -> Bool {
+  claim if result and folder != root and shown <= tree.now() { @covers_folder(tree, folder, shown) }
+
   if shown <= @floor { return true }
   if tree.last_exit(folder) > shown { return false }
   best = @beneath(tree, folder)
-  if best.mark < min(shown, tree.latest_child_by(folder, tree.latest(root))) { return false }
-  not @folder_marks().any(other => {
+  latest = tree.latest_child_by(folder, tree.latest(root))
+  if best.mark < min(shown, latest) { return false }
+  is_whole = not @folder_marks().any(other => {
     other.as_of == best.as_of
       and other.mark < best.mark
       and tree.was_within(other.folder, folder, other.as_of)
   })
+
+  proof if is_whole and folder != root and shown <= tree.now() {
+    nothing_is_later(tree)
+    prove every other: Slot {
+      @own(other, best.as_of) is not some(mark)
+        or mark >= best.mark
+        or not tree.was_in(other, folder, best.as_of)
+    } by {
+      prove is_sound_list(marks_in(@folders, other), other)
+    }
+
+    prove every slot: Slot {
+      if tree.has(slot) and was_beneath(tree, slot, folder, shown) {
+        @highest_of(tree, slot, false) >= min(shown, tree.changed_at(slot))
+      }
+    } by {
+      earlier_visit_covers(self, tree, folder, shown, best, latest, slot)
+    }
+  }
+
+  is_whole
 }
 
 // Drops the marks of the items that no longer exist, and of the folders that have left no trace.
@@ -245,22 +347,61 @@ pub fn Marks.retain(edit self, tree: Tree) {
 
 fn Marks.insert(edit self, mark: FolderMark) {
   require mark.mark <= mark.as_of
+  claim @floor == old @floor, identical(@items, old @items)
+  claim every folder: Slot, as_of: Revision {
+    @own(folder, as_of)
+      == if folder == mark.folder and as_of == mark.as_of {
+        some(mark.mark)
+      } else {
+        (old self).own(folder, as_of)
+      }
+  }
 
   prove is_sound_list(marks_in(@folders, mark.folder), mark.folder)
   edit marks = @folders.get_or_insert(mark.folder, [])
   at = marks.partition_point(other => other.as_of < mark.as_of)
   if marks.get(at)?.as_of == mark.as_of { panic("a folder has one mark as of each revision") }
   marks.insert(at, mark)
+  prove every folder: Slot, other: FolderMark {
+    marks_in(@folders, folder).has(other)
+      == (marks_in(old @folders, folder).has(other) or (folder == mark.folder and other == mark))
+  }
 }
 
 fn Marks.retain_folder_marks(edit self, is_kept: fn(FolderMark) -> Bool) {
-  var emptied = List<Slot>()
-  for slot, edit marks in @folders {
-    marks.retain(is_kept)
-    if marks.is_empty() { emptied.push(slot) }
+  claim @floor == old @floor, identical(@items, old @items)
+  claim every folder: Slot, as_of: Revision {
+    if (old self).own(folder, as_of) is some(mark) {
+      answer(is_kept, FolderMark { folder, as_of, mark }) is some(kept)
+        and @own(folder, as_of) == if kept { some(mark) } else { none }
+    } else {
+      @own(folder, as_of) is none
+    }
   }
 
-  for slot in emptied { @folders.swap_remove(slot) }
+  prove every folder: Slot { is_sound_list(marks_in(@folders, folder), folder) }
+  for _, edit marks in @folders { marks.retain(is_kept) }
+  spec filtered = @folders
+  prove every folder: Slot {
+    marks_in(@folders, folder) == marks_in(old @folders, folder).filter(is_kept)
+  }
+
+  prove every folder: Slot {
+    every mark in marks_in(old @folders, folder) { answer(is_kept, mark) is not none }
+  }
+
+  drop_empty(edit @folders)
+}
+
+// To a proof, this is none if the test doesn't return.
+fn answer(is_kept: fn(FolderMark) -> Bool, mark: FolderMark) -> Bool? { is_kept(mark) }
+
+inline fn drop_empty(edit folders: Folders) {
+  claim every folder: Slot { marks_in(folders, folder) == marks_in(old folders, folder) }
+
+  for slot in folders.filter_map((slot, marks) => if marks.is_empty() { slot } else { none }) {
+    folders.swap_remove(slot)
+  }
 }
 
 // Lists a folder, and then everything beneath it that has an exception or may have changed since

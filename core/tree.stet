@@ -108,8 +108,21 @@ pub fn Tree.children_since(self, folder: Slot, revision: Revision) -> List<Slot>
 // Returns the latest change among the children's branches that haven't changed after a revision,
 // or 0 if there are none.
 pub fn Tree.latest_child_by(self, folder: Slot, revision: Revision) -> Revision {
+  claim every child: Slot {
+    if @above(child) == folder and @changed_at(child) <= revision { @changed_at(child) <= result }
+  }
+
+  claim result <= revision
+
   var next = @nodes[folder].newest_child
   while next is some(child) {
+    invariant next is none or @above(next else root) == folder
+    invariant every slot: Slot {
+      if @above(slot) == folder and @changed_at(slot) <= revision {
+        next is some(later) and rank_in(@nodes, slot) <= rank_in(@nodes, later)
+      }
+    }
+
     if @latest(child) <= revision { return @latest(child) }
     next = @nodes[child].older
   }

@@ -16,7 +16,7 @@ spec fn are_sound(folders: Folders) -> Bool {
 }
 
 // Returns the mark that a folder itself has as of a revision.
-spec fn Marks.own(self, folder: Slot, as_of: Int) -> Int? {
+spec fn Marks.own(self, folder: Slot, as_of: Int) -> Revision? {
   opaque
 
   claim (result is none) == every mark in marks_in(@folders, folder) { mark.as_of != as_of }
@@ -28,47 +28,59 @@ spec fn Marks.own(self, folder: Slot, as_of: Int) -> Int? {
   marks_in(@folders, folder).first_where(mark => mark.as_of == as_of)?.mark
 }
 
-// Returns the nearest mark as of a revision, at or within some steps above a folder, or else 0.
-spec fn Marks.nearest(self, tree: Tree, folder: Slot, as_of: Int, steps: Int) -> Int {
+// Returns the nearest folder with a mark as of a revision, at or within some steps above a folder.
+spec fn Marks.nearest(self, tree: Tree, folder: Slot, as_of: Int, steps: Int) -> Slot? {
   decreases max(steps, 0)
 
-  if @own(folder, as_of) is some(mark) { return mark }
-  if folder == root or steps <= 0 { return 0 }
+  if @own(folder, as_of) is not none { return folder }
+  if folder == root or steps <= 0 { return none }
   @nearest(tree, tree.parent_at(folder, as_of), as_of, steps - 1)
 }
 
-spec fn Marks.gives(self, tree: Tree, folder: Slot, as_of: Int, mark: Int) -> Bool {
+spec fn Marks.finds(self, tree: Tree, folder: Slot, as_of: Int, holder: Slot) -> Bool {
   opaque
-  any steps: Steps { @nearest(tree, folder, as_of, steps.count) == mark }
+  any steps: Steps { @nearest(tree, folder, as_of, steps.count) == holder }
 }
 
-spec fn Marks.given_up_to(self, tree: Tree, folder: Slot, as_of: Int, limit: Int) -> Int {
-  claim 0 <= result <= max(limit, 0)
-  claim result == 0 or @gives(tree, folder, as_of, result)
-  claim every mark in result + 1..=limit { not @gives(tree, folder, as_of, mark) }
-  decreases max(limit, 0)
-
-  if limit <= 0 { return 0 }
-  if @gives(tree, folder, as_of, limit) {
-    limit
-  } else {
-    @given_up_to(tree, folder, as_of, limit - 1)
+spec fn Marks.holder_up_to(self, tree: Tree, folder: Slot, as_of: Int, limit: Slot) -> Slot? {
+  claim if result is some(holder) { @finds(tree, folder, as_of, holder) }
+  claim if result is none {
+    every holder: Slot { holder > limit or not @finds(tree, folder, as_of, holder) }
   }
+
+  decreases limit
+
+  if @finds(tree, folder, as_of, limit) { return limit }
+  if limit == 0 { none } else { @holder_up_to(tree, folder, as_of, limit - 1) }
 }
 
-// Returns the nearest mark as of a revision, however far above a folder it is, or else 0.
-spec fn Marks.given(self, tree: Tree, folder: Slot, as_of: Int) -> Int {
+// The same as `nearest`, however many steps it takes. A spec function has to end, so this tries
+// every slot.
+spec fn Marks.holder(self, tree: Tree, folder: Slot, as_of: Int) -> Slot? {
   opaque
+  @holder_up_to(tree, folder, as_of, 1 << 56)
+}
 
+// Returns the folder whose mark covers a slot as of a revision. That can be the slot itself only
+// if `with_own`.
+spec fn Marks.source(self, tree: Tree, slot: Slot, with_own: Bool, as_of: Int) -> Slot? {
+  if with_own { return @holder(tree, slot, as_of) }
+  if slot == root { none } else { @holder(tree, tree.parent_at(slot, as_of), as_of) }
+}
+
+spec fn Marks.mark_at(self, source: Slot?, as_of: Int) -> Int {
   claim 0 <= result <= max(as_of, 0)
 
-  @given_up_to(tree, folder, as_of, as_of)
+  if source is some(folder) { @own(folder, as_of) else 0 } else { 0 }
 }
 
-// The same, but a mark on the slot itself counts only if `with_own`.
+// Returns that folder's mark, or 0 if there's none.
 spec fn Marks.cover(self, tree: Tree, slot: Slot, with_own: Bool, as_of: Int) -> Int {
-  if with_own { return @given(tree, slot, as_of) }
-  if slot == root { 0 } else { @given(tree, tree.parent_at(slot, as_of), as_of) }
+  @mark_at(@source(tree, slot, with_own, as_of), as_of)
+}
+
+spec fn Marks.given(self, tree: Tree, folder: Slot, as_of: Int) -> Int {
+  @cover(tree, folder, true, as_of)
 }
 
 spec fn Marks.highest_by(self, tree: Tree, slot: Slot, with_own: Bool, until: Int) -> Int {
@@ -99,78 +111,86 @@ spec fn Marks.is_reached(self, tree: Tree, slot: Slot, with_own: Bool, best: Fol
   best.mark == @floor
     or (best.mark > @floor
       and best.as_of <= tree.now()
-      and @cover(tree, slot, with_own, best.as_of) == best.mark)
+      and @source(tree, slot, with_own, best.as_of) == best.folder
+      and @has(best))
 }
 
-proof fn gives_by_steps(marks: Marks, tree: Tree, folder: Slot, as_of: Int, steps: Steps) {
-  claim marks.gives(tree, folder, as_of, marks.nearest(tree, folder, as_of, steps.count))
+spec fn Marks.has(self, mark: FolderMark) -> Bool { @own(mark.folder, mark.as_of) == mark.mark }
+
+proof fn finds_by_steps(marks: Marks, tree: Tree, folder: Slot, as_of: Int, steps: Steps) {
+  claim if marks.nearest(tree, folder, as_of, steps.count) is some(holder) {
+    marks.finds(tree, folder, as_of, holder)
+  }
 }
 
-proof fn gives_through_parent(marks: Marks, tree: Tree, folder: Slot, as_of: Int, mark: Int) {
-  require mark > 0
-  claim marks.gives(tree, folder, as_of, mark)
-    == if marks.own(folder, as_of) is some(own) {
-      own == mark
+proof fn finds_through_parent(marks: Marks, tree: Tree, folder: Slot, as_of: Int, holder: Slot) {
+  claim marks.finds(tree, folder, as_of, holder)
+    == if marks.own(folder, as_of) is not none {
+      holder == folder
     } else {
-      folder != root and marks.gives(tree, tree.parent_at(folder, as_of), as_of, mark)
+      folder != root and marks.finds(tree, tree.parent_at(folder, as_of), as_of, holder)
     }
 
-  gives_by_steps(marks, tree, folder, as_of, Steps { count: 0 })
+  finds_by_steps(marks, tree, folder, as_of, Steps { count: 0 })
   if marks.own(folder, as_of) is none and folder != root {
     parent = tree.parent_at(folder, as_of)
     prove every steps: Steps {
-      if marks.nearest(tree, parent, as_of, steps.count) == mark {
-        marks.gives(tree, folder, as_of, mark)
+      if marks.nearest(tree, parent, as_of, steps.count) == holder {
+        marks.finds(tree, folder, as_of, holder)
       }
     } by {
-      gives_by_steps(marks, tree, folder, as_of, Steps { count: max(steps.count, 0) + 1 })
+      finds_by_steps(marks, tree, folder, as_of, Steps { count: max(steps.count, 0) + 1 })
     }
 
     prove every steps: Steps {
-      if marks.nearest(tree, folder, as_of, steps.count) == mark {
-        marks.gives(tree, parent, as_of, mark)
+      if marks.nearest(tree, folder, as_of, steps.count) == holder {
+        marks.finds(tree, parent, as_of, holder)
       }
     } by {
-      gives_by_steps(marks, tree, parent, as_of, Steps { count: steps.count - 1 })
+      finds_by_steps(marks, tree, parent, as_of, Steps { count: steps.count - 1 })
     }
   }
 }
 
-// This is all that other proofs need to know of `given`.
-proof fn given_through_parent(marks: Marks, tree: Tree, folder: Slot, as_of: Int) {
-  claim marks.given(tree, folder, as_of)
-    == (marks.own(folder, as_of) else marks.cover(tree, folder, false, as_of))
+proof fn search_through_parent(marks: Marks, tree: Tree, folder: Slot, as_of: Int, limit: Slot) {
+  claim marks.holder_up_to(tree, folder, as_of, limit)
+    == if marks.own(folder, as_of) is not none {
+      if folder <= limit { some(folder) } else { none }
+    } else if folder == root {
+      none
+    } else {
+      marks.holder_up_to(tree, tree.parent_at(folder, as_of), as_of, limit)
+    }
 
-  here = marks.given_up_to(tree, folder, as_of, as_of)
-  above = marks.given_up_to(tree, tree.parent_at(folder, as_of), as_of, as_of)
-  if here > 0 { gives_through_parent(marks, tree, folder, as_of, here) }
-  if above > 0 { gives_through_parent(marks, tree, folder, as_of, above) }
-  if marks.own(folder, as_of) is some(own) and own > 0 {
-    gives_through_parent(marks, tree, folder, as_of, own)
+  decreases limit
+
+  finds_through_parent(marks, tree, folder, as_of, limit)
+  if limit > 0 { search_through_parent(marks, tree, folder, as_of, limit - 1) }
+}
+
+// This is all that other proofs need to know of `holder`.
+proof fn holder_through_parent(marks: Marks, tree: Tree, folder: Slot, as_of: Int) {
+  claim marks.holder(tree, folder, as_of)
+    == if marks.own(folder, as_of) is not none {
+      some(folder)
+    } else {
+      marks.source(tree, folder, false, as_of)
+    }
+
+  search_through_parent(marks, tree, folder, as_of, 1 << 56)
+}
+
+proof fn given_through_parents(marks: Marks, tree: Tree, as_of: Int) {
+  claim every folder: Slot {
+    marks.given(tree, folder, as_of)
+      == (marks.own(folder, as_of) else marks.cover(tree, folder, false, as_of))
+  } by {
+    holder_through_parent(marks, tree, folder, as_of)
   }
 }
 
-proof fn nothing_near(marks: Marks, tree: Tree, folder: Slot, as_of: Int, steps: Int) {
-  require every other: Slot { marks.own(other, as_of) is none }
-  claim marks.nearest(tree, folder, as_of, steps) == 0
-  decreases max(steps, 0)
-
-  if steps > 0 {
-    nothing_near(marks, tree, tree.parent_at(folder, as_of), as_of, steps - 1)
-  }
-}
-
-proof fn nothing_given(marks: Marks, tree: Tree, folder: Slot, as_of: Int) {
-  require every other: Slot { marks.own(other, as_of) is none }
-  claim marks.given(tree, folder, as_of) == 0
-
-  prove every steps: Steps { marks.nearest(tree, folder, as_of, steps.count) == 0 } by {
-    nothing_near(marks, tree, folder, as_of, steps.count)
-  }
-}
-
-// The search for a slot's highest mark has dealt with one revision, or else `left` is what it
-// will find for that further up.
+// The search for a slot's highest mark has dealt with one revision, or else `left` is the
+// folder that it will find for that further up.
 spec fn Search.is_at(
   self,
   marks: Marks,
@@ -178,13 +198,13 @@ spec fn Search.is_at(
   slot: Slot,
   with_own: Bool,
   as_of: Int,
-  left: Int,
+  left: Slot?,
 ) -> Bool {
   as_of <= @best.mark
     or if @decided.has(as_of) {
       marks.cover(tree, slot, with_own, as_of) <= @best.mark
     } else {
-      marks.cover(tree, slot, with_own, as_of) == left
+      marks.source(tree, slot, with_own, as_of) == left
     }
 }
 
@@ -195,26 +215,6 @@ spec fn agree_at(a: Marks, a_tree: Tree, b: Marks, b_tree: Tree, guide: Tree, as
   }
 }
 
-proof fn nearest_agrees(
-  a: Marks,
-  a_tree: Tree,
-  b: Marks,
-  b_tree: Tree,
-  guide: Tree,
-  folder: Slot,
-  as_of: Int,
-  steps: Int,
-) {
-  require agree_at(a, a_tree, b, b_tree, guide, as_of), guide.knows_at(folder, as_of)
-  claim a.nearest(a_tree, folder, as_of, steps) == b.nearest(b_tree, folder, as_of, steps)
-  decreases max(steps, 0)
-
-  parent_is_known(guide, folder, as_of)
-  if steps > 0 {
-    nearest_agrees(a, a_tree, b, b_tree, guide, guide.parent_at(folder, as_of), as_of, steps - 1)
-  }
-}
-
 proof fn given_agrees(
   a: Marks,
   a_tree: Tree,
@@ -222,24 +222,24 @@ proof fn given_agrees(
   b_tree: Tree,
   guide: Tree,
   folder: Slot,
-  as_of: Int,
+  as_of: Revision,
 ) {
   require agree_at(a, a_tree, b, b_tree, guide, as_of), guide.knows_at(folder, as_of)
   claim a.given(a_tree, folder, as_of) == b.given(b_tree, folder, as_of)
 
-  prove every steps: Steps {
-    a.nearest(a_tree, folder, as_of, steps.count) == b.nearest(b_tree, folder, as_of, steps.count)
-  } by {
-    nearest_agrees(a, a_tree, b, b_tree, guide, folder, as_of, steps.count)
+  given_through_parents(a, a_tree, as_of)
+  given_through_parents(b, b_tree, as_of)
+  prove every other: Slot { guide.knows_at(guide.parent_at(other, as_of), as_of) } by {
+    parent_is_known(guide, other, as_of)
   }
 
-  in_a = a.given_up_to(a_tree, folder, as_of, as_of)
-  in_b = b.given_up_to(b_tree, folder, as_of, as_of)
-  prove in_a == 0 or b.gives(b_tree, folder, as_of, in_a)
-  prove in_b == 0 or a.gives(a_tree, folder, as_of, in_b)
+  spreads_at(guide, folder, as_of, other => {
+    not guide.knows_at(other, as_of)
+      or a.given(a_tree, other, as_of) == b.given(b_tree, other, as_of)
+  })
 }
 
-spec fn Marks.has_none_at(self, as_of: Int) -> Bool {
+spec fn Marks.has_none_at(self, as_of: Revision) -> Bool {
   every folder: Slot { @own(folder, as_of) is none }
 }
 
@@ -249,7 +249,7 @@ spec fn agree_if_used(
   b: Marks,
   b_tree: Tree,
   guide: Tree,
-  as_of: Int,
+  as_of: Revision,
 ) -> Bool {
   (a.has_none_at(as_of) and b.has_none_at(as_of))
     or (as_of <= min(a_tree.now(), b_tree.now()) and agree_at(a, a_tree, b, b_tree, guide, as_of))
@@ -262,16 +262,13 @@ proof fn cover_agrees(
   b_tree: Tree,
   guide: Tree,
   slot: Slot,
-  as_of: Int,
+  as_of: Revision,
 ) {
   require agree_if_used(a, a_tree, b, b_tree, guide, as_of), guide.has(slot)
   claim a.cover(a_tree, slot, false, as_of) == b.cover(b_tree, slot, false, as_of)
   claim a.cover(a_tree, slot, false, as_of) == 0 or as_of <= min(a_tree.now(), b_tree.now())
 
-  if a.has_none_at(as_of) and b.has_none_at(as_of) {
-    nothing_given(a, a_tree, a_tree.parent_at(slot, as_of), as_of)
-    nothing_given(b, b_tree, b_tree.parent_at(slot, as_of), as_of)
-  } else {
+  if not (a.has_none_at(as_of) and b.has_none_at(as_of)) {
     parent_is_known(guide, slot, as_of)
     given_agrees(a, a_tree, b, b_tree, guide, guide.parent_at(slot, as_of), as_of)
   }
@@ -303,9 +300,5 @@ pub proof fn mark_is_by(marks: Marks, tree: Tree, slot: Slot, now: Int) {
   require marks.is_by(now)
   claim marks.mark_of(tree, slot) <= now, marks.highest_of(tree, slot, false) <= now
 
-  prove every as_of: Revision { marks.cover(tree, slot, false, as_of) <= now } by {
-    if as_of > now {
-      nothing_given(marks, tree, tree.parent_at(slot, as_of), as_of)
-    }
-  }
+  prove every as_of: Revision { marks.cover(tree, slot, false, as_of) <= now }
 }

@@ -264,3 +264,126 @@ proof fn no_past_is_sound(shape: Shape) {
 pub spec fn Tree.was_in(self, slot: Slot, top: Slot, revision: Int) -> Bool {
   shape_of(@nodes, @past).was_in(slot, top, revision)
 }
+
+// What's true of the root, and passes to each slot from its parent at a revision, is true of all.
+pub proof fn spreads_at(tree: Tree, slot: Slot, revision: Revision, holds: fn(Slot) -> Bool) {
+  require holds(root)
+  require every child: Slot {
+    child == root or holds(child) or not holds(tree.parent_at(child, revision))
+  }
+
+  claim holds(slot)
+
+  prove shape_of(tree.nodes, tree.past).is_rooted_at(revision)
+
+  spreads(shape_of(tree.nodes, tree.past), slot, revision, holds)
+}
+
+pub proof fn was_in_through_parents(tree: Tree, top: Slot, revision: Revision) {
+  claim tree.was_in(root, top, revision) == (top == root)
+  claim every slot: Slot {
+    slot == root
+      or tree.was_in(slot, top, revision)
+        == (slot == top or tree.was_in(tree.parent_at(slot, revision), top, revision))
+  }
+
+  steps_up(shape_of(tree.nodes, tree.past), top, revision)
+}
+
+proof fn was_in_is_transitive(tree: Tree, slot: Slot, middle: Slot, top: Slot, revision: Revision) {
+  require tree.was_in(slot, middle, revision), tree.was_in(middle, top, revision)
+  claim tree.was_in(slot, top, revision)
+
+  was_in_through_parents(tree, middle, revision)
+  was_in_through_parents(tree, top, revision)
+  spreads_at(
+    tree,
+    slot,
+    revision,
+    other => tree.was_in(other, top, revision) or not tree.was_in(other, middle, revision),
+  )
+}
+
+spec fn Tree.was_on_cycle(self, slot: Slot, revision: Revision) -> Bool {
+  slot != root and @was_in(@parent_at(slot, revision), slot, revision)
+}
+
+proof fn past_cycle_has_parent(tree: Tree, slot: Slot, revision: Revision) {
+  require tree.was_on_cycle(slot, revision)
+  claim tree.was_on_cycle(tree.parent_at(slot, revision), revision)
+
+  shape = shape_of(tree.nodes, tree.past)
+  parent = tree.parent_at(slot, revision)
+  one_step_up(shape, parent, slot, revision)
+  one_step_up(shape, parent, parent, revision)
+  one_step_up(shape, slot, parent, revision)
+  if parent != slot {
+    was_in_is_transitive(tree, tree.parent_at(parent, revision), slot, parent, revision)
+  }
+}
+
+pub proof fn had_no_cycle(tree: Tree, slot: Slot, revision: Revision) {
+  require slot != root
+  claim not tree.was_in(tree.parent_at(slot, revision), slot, revision)
+
+  prove every child: Slot {
+    if tree.was_on_cycle(child, revision) {
+      tree.was_on_cycle(tree.parent_at(child, revision), revision)
+    }
+  } by {
+    past_cycle_has_parent(tree, child, revision)
+  }
+
+  spreads_at(tree, slot, revision, other => not tree.was_on_cycle(other, revision))
+}
+
+pub spec fn Tree.exit_of(self, slot: Slot) -> Int { exit_in(@nodes, slot) }
+
+pub proof fn stays_after_exit(tree: Tree, slot: Slot, top: Slot, early: Revision, late: Revision) {
+  require tree.has(slot), tree.has(top), top != root, tree.exit_of(top) <= early <= late
+  require tree.was_in(slot, top, early)
+  claim tree.was_in(slot, top, late)
+
+  prove shape_of(tree.nodes, tree.past).stays_in(slot, top, early, late)
+}
+
+pub proof fn was_in_at_present(tree: Tree, slot: Slot, top: Slot) {
+  require tree.has(slot)
+  claim tree.was_in(slot, top, tree.now()) == tree.is_in(slot, top)
+
+  present_is_kept(shape_of(tree.nodes, tree.past), slot, top, tree.now())
+}
+
+// If no child's branch has changed after a revision, the folder held then all that it holds now.
+pub proof fn settled_beneath(tree: Tree, slot: Slot, top: Slot, latest: Int, revision: Revision) {
+  require tree.is_in(slot, top), slot != top, latest <= revision
+  require every child: Slot { tree.above(child) != top or tree.changed_at(child) <= latest }
+  claim tree.changed_at(slot) <= latest, tree.was_in(slot, top, revision)
+
+  was_in_through_parents(tree, top, revision)
+  prove every child: Slot {
+    if tree.above(child) is some(parent) {
+      child != root
+        and tree.changed_at(child) <= tree.changed_at(parent)
+        and (revision < tree.changed_at(child) or tree.parent_at(child, revision) == parent)
+    }
+  } by {
+    child_is_settled(tree, child, tree.above(child) else root)
+  }
+
+  passes_down(tree, slot, top, other => {
+    other == top or (tree.changed_at(other) <= latest and tree.was_in(other, top, revision))
+  })
+}
+
+pub proof fn nothing_is_later(tree: Tree) {
+  claim every slot: Slot { 0 <= tree.changed_at(slot) <= tree.now() }
+
+  root_is_latest(tree.nodes)
+}
+
+pub proof fn was_in_root(tree: Tree, slot: Slot, revision: Revision) {
+  claim tree.was_in(slot, root, revision)
+
+  prove shape_of(tree.nodes, tree.past).is_rooted_at(revision)
+}

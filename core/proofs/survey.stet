@@ -3,9 +3,9 @@ part of marks
 
 // No mark is for a revision after `now`.
 pub spec fn Marks.is_by(self, now: Int) -> Bool {
-  @floor <= now and (every slot: Slot { (@items.get(slot) else 0) <= now }) and every folder: Slot {
-    every mark in marks_in(@folders, folder) { mark.as_of <= now }
-  }
+  @floor <= now
+    and (every slot: Slot { (@items.get(slot) else 0) <= now })
+    and every folder: Slot, as_of: Revision { as_of <= now or @own(folder, as_of) is none }
 }
 
 spec fn Marks.is_exact(self, tree: Tree, visit: Visit) -> Bool {
@@ -151,10 +151,14 @@ proof fn child_inherits(marks: Marks, tree: Tree, slot: Slot, parent: Slot) {
 
 proof fn own_marks_decide(marks: Marks, tree: Tree, folder: Slot) {
   claim every as_of: Revision {
-    marks.cover(tree, folder, true, as_of)
-      == (marks.own(folder, as_of) else marks.cover(tree, folder, false, as_of))
+    marks.holder(tree, folder, as_of)
+      == if marks.own(folder, as_of) is not none {
+        some(folder)
+      } else {
+        marks.source(tree, folder, false, as_of)
+      }
   } by {
-    given_through_parent(marks, tree, folder, as_of)
+    holder_through_parent(marks, tree, folder, as_of)
   }
 }
 
