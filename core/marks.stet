@@ -4,7 +4,7 @@
 // since. So a move never changes the marks. An item has the highest of the floor and the folder
 // marks that cover it, unless it has a mark of its own, which can be either ahead of those or
 // behind them.
-part tidy, proofs/cover, proofs/survey, proofs/visits
+part tidy, proofs/cover, proofs/survey, proofs/visits, proofs/tidying
 
 import ./history { Revision }
 import ./item { Slot }
@@ -432,7 +432,7 @@ pub fn Marks.survey(self, tree: Tree, top: Slot, skipped: Set<Slot>) -> List<Vis
 
   prove every slot: Slot {
     if applies and is_surveyed(tree, slot, top, skipped) {
-      has_visit(visits, slot) or tree.changed_at(slot) <= @mark_of(tree, slot)
+      has_visit(visits, slot) or @is_passed_over(tree, slot)
     }
   } by {
     nothing_is_missed(self, visits, trails, tree, top, skipped, slot)

@@ -43,7 +43,7 @@ pub fn Marks.tidy_if_due(
 
 // `show_the_same` says whether the reader would know the same of an item with either of two marks.
 fn Marks.tidy(edit self, tree: Tree, show_the_same: fn(Slot, Revision, Revision) -> Bool) {
-  visits = @survey(tree, root, Set())
+  visits = @survey_all(tree)
   var tidied = @folded(tree, visits, show_the_same)
   tidied.drop_unused(tree, show_the_same)
 
@@ -54,6 +54,16 @@ fn Marks.tidy(edit self, tree: Tree, show_the_same: fn(Slot, Revision, Revision)
     min_visits_between_tidies + @count() + visits.size / items_per_extra_mark
 }
 
+fn Marks.survey_all(self, tree: Tree) -> List<Visit> {
+  claim is_outline(result, tree, root), if @is_by(tree.now()) { @is_full_survey(result, tree) }
+
+  prove every slot: Slot { tree.above(slot) is none or tree.is_in(slot, root) } by {
+    is_in_root(tree, slot)
+  }
+
+  @survey(tree, root, Set())
+}
+
 // Returns these marks, with those of items and those as of the present chosen afresh.
 fn Marks.folded(
   self,
@@ -61,8 +71,72 @@ fn Marks.folded(
   visits: [Visit],
   show_the_same: fn(Slot, Revision, Revision) -> Bool,
 ) -> Marks {
+  spec applies = @is_full_survey(visits, tree) and is_likeness(tree, show_the_same)
+
+  proved require is_outline(visits, tree, root)
+  claim if applies { result.shows_as(self, tree, show_the_same) }
+
   now = tree.latest(root)
-  kept = @present_marks(visits, now)
+  kept = @present_marks(tree, visits)
+  chosen = choose_all(tree, visits, kept, @costs(tree, visits, kept, show_the_same))
+  items = exceptions(visits, kept, chosen, show_the_same)
+  proof if applies { exceptions_are_by(self, tree, visits) }
+  if chosen.all(mark => mark == now) {
+    raised = Marks { floor: now, folders: Map(), items }
+    prove every slot: Slot {
+      if applies and tree.above(slot) is not none {
+        show_the_same(slot, @mark_of(tree, slot), raised.mark_of(tree, slot))
+      }
+    } by {
+      raising_shows_the_same(
+        self,
+        raised,
+        tree,
+        visits,
+        kept,
+        chosen,
+        show_the_same,
+        slot,
+        tree.above(slot) else root,
+      )
+    }
+
+    return raised
+  }
+
+  var folded = Marks { floor: @floor, folders: @folders, items }
+  folded.write_present(visits, chosen, now)
+  prove if applies { folded.is_folded(self, tree, visits, kept, chosen) }
+  prove every slot: Slot {
+    if applies and tree.above(slot) is not none {
+      show_the_same(slot, @mark_of(tree, slot), folded.mark_of(tree, slot))
+    }
+  } by {
+    folding_shows_the_same(
+      self,
+      folded,
+      tree,
+      visits,
+      kept,
+      chosen,
+      show_the_same,
+      slot,
+      tree.above(slot) else root,
+    )
+  }
+
+  folded
+}
+
+// These only decide how many marks there will be.
+fn Marks.costs(
+  self,
+  tree: Tree,
+  visits: [Visit],
+  kept: [Revision],
+  show_the_same: fn(Slot, Revision, Revision) -> Bool,
+) -> List<Costs> {
+  now = tree.latest(root)
   var costs = List.filled(visits.size, Costs {}), use_counts = Map<FolderMark, Int>()
   older_uses = @uses(tree, visits, show_the_same).filter(use => use.mark.as_of < now)
   for use in older_uses { use_counts.increment(use.mark) }
@@ -81,37 +155,105 @@ fn Marks.folded(
     if not show_the_same(visit.slot, visit.mark, now) { costs[parent].raised += one_mark }
   }
 
-  var folded = Marks { floor: @floor, folders: @folders, items: Map() }
-  folded.retain_folder_marks(mark => mark.as_of < now)
+  costs
+}
+
+// Returns the mark as of the present that each surveyed folder is to have.
+fn choose_all(tree: Tree, visits: [Visit], kept: [Revision], costs: [Costs]) -> List<Revision> {
+  spec applies = kept.size == visits.size and kept.all(mark => mark <= tree.now())
+
+  proved require is_outline(visits, tree, root)
+  claim result.size == visits.size, if applies { all_suit(tree, visits, kept, result) }
+
+  proof nothing_is_later(tree)
   var chosen = List.filled(visits.size, own_mark(tree, kept[0], costs[0]).mark)
   for at, visit in visits {
+    invariant chosen.size == visits.size, if applies { chosen.all(mark => mark <= tree.now()) }
+    invariant if applies {
+      every done in 0..max(at, 1) { suits(tree, visits[done].slot, kept[done], chosen[done]) }
+    }
+
     parent = visit.parent else continue
     chosen[at] = choose(tree, visit.slot, kept[at], costs[at], chosen[parent]).mark
-    if chosen[at] != chosen[parent] {
-      folded.insert(FolderMark { folder: visit.slot, as_of: now, mark: chosen[at] })
-    }
+  }
 
+  chosen
+}
+
+// Returns the marks of the items for which what they'll inherit won't do.
+fn exceptions(
+  visits: [Visit],
+  kept: [Revision],
+  chosen: [Revision],
+  show_the_same: fn(Slot, Revision, Revision) -> Bool,
+) -> Map<Slot, Revision> {
+  proved require visits.all_distinct(visit => visit.slot)
+  claim are_exceptions(result, visits, kept, chosen, show_the_same)
+
+  var items = Map<Slot, Revision>()
+  for at, visit in visits {
+    invariant are_exceptions(items, visits[..at], kept, chosen, show_the_same)
+
+    parent = visit.parent else continue
     inherited = if chosen[parent] == kept[parent] { visit.inherited.mark } else { chosen[parent] }
-    if not show_the_same(visit.slot, visit.mark, inherited) {
-      folded.items[visit.slot] = visit.mark
+    if not show_the_same(visit.slot, visit.mark, inherited) { items[visit.slot] = visit.mark }
+  }
+
+  items
+}
+
+// Replaces the marks as of the present with the chosen ones.
+fn Marks.write_present(edit self, visits: [Visit], chosen: [Revision], now: Revision) {
+  proved require visits.all_distinct(visit => visit.slot), chosen.size == visits.size
+  claim identical(@items, old @items), @writes(old self, visits, chosen, now)
+
+  @retain_folder_marks(mark => mark.as_of < now)
+  for at, visit in visits {
+    invariant identical(@items, old @items), @floor == old @floor
+    invariant every folder: Slot, as_of: Revision {
+      if as_of < now {
+        @own(folder, as_of) == (old self).own(folder, as_of)
+      } else {
+        @own(folder, as_of) is none or (as_of == now and has_visit(visits[..at], folder))
+      }
+    }
+
+    invariant every done in 0..at {
+      @own(visits[done].slot, now) == written(visits, chosen, @floor, done)
+    }
+
+    is_needed = if visit.parent is some(parent) {
+      chosen[at] != chosen[parent]
+    } else {
+      chosen[at] > @floor
+    }
+
+    if is_needed {
+      @insert(FolderMark { folder: visit.slot, as_of: now, mark: chosen[at] })
     }
   }
-
-  if chosen.all(mark => mark == now) { return Marks { ..Marks.new(now), items: folded.items } }
-  if chosen[0] > @floor {
-    folded.insert(FolderMark { folder: root, as_of: now, mark: chosen[0] })
-  }
-
-  folded
 }
 
 // Returns what the marks as of the present give each surveyed folder, or the floor if they don't
 // reach it. A folder that keeps this value keeps whatever the older marks give it, too.
-fn Marks.present_marks(self, visits: [Visit], now: Revision) -> List<Revision> {
+fn Marks.present_marks(self, tree: Tree, visits: [Visit]) -> List<Revision> {
+  proved require is_outline(visits, tree, root)
+  claim if @is_by(tree.now()) { @are_present(result, visits, tree) }
+
+  now = tree.latest(root)
   var marks = List.filled(visits.size, @floor)
   for at, visit in visits {
-    if @folders.get(visit.slot)?.last() is some(own) and own.as_of == now {
-      marks[at] = own.mark
+    invariant marks.size == visits.size, every later in at..visits.size { marks[later] == @floor }
+    invariant if @is_by(now) {
+      every done in 0..at {
+        max(@floor, marks[done]) == @present(tree, visits[done].slot) and marks[done] <= now
+      }
+    }
+
+    proof visited_exists(visits, tree, at)
+    proof present_through_parent(self, tree, visit.slot)
+    if @last_mark(visit.slot, now) is some(mark) {
+      marks[at] = mark
     } else if visit.parent is some(parent) {
       marks[at] = marks[parent]
     }
@@ -120,9 +262,22 @@ fn Marks.present_marks(self, visits: [Visit], now: Revision) -> List<Revision> {
   marks
 }
 
+// Returns a folder's latest mark, if that's as of the present.
+inline fn Marks.last_mark(self, folder: Slot, now: Revision) -> Revision? {
+  claim if @is_by(now) { result == @own(folder, now) }
+
+  prove is_sound_list(marks_in(@folders, folder), folder)
+  last = try @folders.get(folder)?.last()
+  prove @own(folder, last.as_of) == last.mark
+  if last.as_of == now { last.mark } else { none }
+}
+
 // Chooses between the mark that a folder inherits and one of its own. The children that the survey
 // left out haven't changed since they were read, so keeping and raising both suit them.
 fn choose(tree: Tree, slot: Slot, kept: Revision, costs: Costs, inherited: Revision) -> Choice {
+  claim suits(tree, slot, kept, result.mark), result.mark <= max(max(kept, inherited), tree.now())
+
+  proof nothing_is_later(tree)
   own = own_mark(tree, kept, costs)
   cost = if inherited == kept or not tree.has_children(slot) {
     costs.kept

@@ -46,7 +46,11 @@ pub fn Tree.latest(self, slot: Slot) -> Revision { @nodes[slot].latest }
 
 pub fn Tree.last_exit(self, slot: Slot) -> Revision { @nodes[slot].last_exit }
 
-pub fn Tree.has_children(self, slot: Slot) -> Bool { @nodes[slot].newest_child is not none }
+pub fn Tree.has_children(self, slot: Slot) -> Bool {
+  claim result or every child: Slot { @above(child) != slot }
+
+  @nodes[slot].newest_child is not none
+}
 
 // Whether a slot is `top` or is beneath it.
 pub fn Tree.is_within(self, slot: Slot, top: Slot) -> Bool {

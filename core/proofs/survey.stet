@@ -37,6 +37,11 @@ pub spec fn is_surveyed(tree: Tree, slot: Slot, top: Slot, skipped: Set<Slot>) -
   tree.is_in(slot, top) and not tree.is_in_any(slot, skipped)
 }
 
+// The slot has no exceptions, and its branch hasn't changed since its mark.
+spec fn Marks.is_passed_over(self, tree: Tree, slot: Slot) -> Bool {
+  not @items.has(slot) and not @folders.has(slot) and tree.changed_at(slot) <= @mark_of(tree, slot)
+}
+
 pub spec fn Marks.is_survey(
   self,
   visits: [Visit],
@@ -45,11 +50,11 @@ pub spec fn Marks.is_survey(
   skipped: Set<Slot>,
 ) -> Bool {
   (every visit in visits {
-    is_surveyed(tree, visit.slot, top, skipped) and visit.mark == @mark_of(tree, visit.slot)
+    is_surveyed(tree, visit.slot, top, skipped) and @is_exact(tree, visit)
   })
     and every slot: Slot {
       if is_surveyed(tree, slot, top, skipped) {
-        has_visit(visits, slot) or tree.changed_at(slot) <= @mark_of(tree, slot)
+        has_visit(visits, slot) or @is_passed_over(tree, slot)
       }
     }
 }
@@ -235,7 +240,7 @@ proof fn nothing_is_missed(
 ) {
   require marks.is_finished(visits, trails, tree, skipped), has_visit(visits, top)
   require is_surveyed(tree, slot, top, skipped)
-  claim has_visit(visits, slot) or tree.changed_at(slot) <= marks.mark_of(tree, slot)
+  claim has_visit(visits, slot) or marks.is_passed_over(tree, slot)
 
   prove every child: Slot {
     if tree.above(child) is some(parent)

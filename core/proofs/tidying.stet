@@ -1,0 +1,326 @@
+// Tidying leaves each item with a mark that shows the same as the one that it had.
+part of marks
+
+// Showing the same is an equivalence, whose classes are ranges of marks. All the marks from an
+// item's latest change on are in one.
+pub spec fn is_likeness(tree: Tree, same: fn(Slot, Revision, Revision) -> Bool) -> Bool {
+  opaque
+  every slot: Slot, a: Revision, b: Revision, c: Revision {
+    tree.above(slot) is none or is_likeness_at(tree, same, slot, a, b, c)
+  }
+}
+
+pub spec fn is_likeness_at(
+  tree: Tree,
+  same: fn(Slot, Revision, Revision) -> Bool,
+  slot: Slot,
+  a: Revision,
+  b: Revision,
+  c: Revision,
+) -> Bool {
+  same(slot, a, a)
+    and (same(slot, a, b) or min(a, b) < tree.changed_at(slot))
+    and (same(slot, a, c) or not (same(slot, a, b) and same(slot, b, c)))
+    and (same(slot, a, b) or not (same(slot, a, c) and min(a, c) <= b <= max(a, c)))
+}
+
+proof fn likeness(
+  tree: Tree,
+  same: fn(Slot, Revision, Revision) -> Bool,
+  slot: Slot,
+  a: Revision,
+  b: Revision,
+  c: Revision,
+) {
+  require is_likeness(tree, same), tree.above(slot) is not none
+  claim is_likeness_at(tree, same, slot, a, b, c)
+}
+
+pub spec fn Marks.shows_as(
+  self,
+  before: Marks,
+  tree: Tree,
+  same: fn(Slot, Revision, Revision) -> Bool,
+) -> Bool {
+  @is_by(tree.now()) and every slot: Slot {
+    tree.above(slot) is none or same(slot, before.mark_of(tree, slot), @mark_of(tree, slot))
+  }
+}
+
+// A survey of the whole tree. What it leaves out has no exceptions, and hasn't changed since its
+// mark.
+spec fn Marks.is_full_survey(self, visits: [Visit], tree: Tree) -> Bool {
+  @is_by(tree.now())
+    and is_outline(visits, tree, root)
+    and (every visit in visits { @is_exact(tree, visit) })
+    and every slot: Slot {
+      tree.above(slot) is none or has_visit(visits, slot) or @is_passed_over(tree, slot)
+    }
+}
+
+// Returns what the marks as of the present give a folder's children.
+spec fn Marks.present(self, tree: Tree, folder: Slot) -> Int {
+  max(@floor, @given(tree, folder, tree.now()))
+}
+
+proof fn present_through_parent(marks: Marks, tree: Tree, slot: Slot) {
+  require tree.has(slot)
+  claim marks.present(tree, slot)
+    == if marks.own(slot, tree.now()) is some(mark) {
+      max(marks.floor, mark)
+    } else if tree.above(slot) is some(parent) {
+      marks.present(tree, parent)
+    } else {
+      marks.floor
+    }
+
+  holder_through_parent(marks, tree, slot, tree.now())
+  nothing_is_later(tree)
+  is_in_root(tree, slot)
+  if tree.above(slot) is some(parent) { child_is_settled(tree, slot, parent) }
+}
+
+spec fn Marks.are_present(self, marks: [Revision], visits: [Visit], tree: Tree) -> Bool {
+  marks.size == visits.size and every at, visit in visits {
+    max(@floor, marks[at]) == @present(tree, visit.slot) and marks[at] <= tree.now()
+  }
+}
+
+// A folder is kept, or is raised past its latest change, or has nothing in it to be marked.
+spec fn suits(tree: Tree, folder: Slot, kept: Int, chosen: Int) -> Bool {
+  chosen == kept
+    or chosen >= tree.changed_at(folder)
+    or every child: Slot { tree.above(child) != folder }
+}
+
+spec fn all_suit(tree: Tree, visits: [Visit], kept: [Revision], chosen: [Revision]) -> Bool {
+  chosen.size == visits.size and kept.size == visits.size and every at, visit in visits {
+    suits(tree, visit.slot, kept[at], chosen[at]) and chosen[at] <= tree.now()
+  }
+}
+
+// The visit's item has its mark as an exception, or else what it will inherit shows the same.
+spec fn is_excepted(
+  items: Map<Slot, Revision>,
+  visit: Visit,
+  kept: [Revision],
+  chosen: [Revision],
+  same: fn(Slot, Revision, Revision) -> Bool,
+) -> Bool {
+  parent = visit.parent else return true
+  raised = chosen.get(parent) else return false
+  if items.get(visit.slot) is some(mark) { return mark == visit.mark }
+  same(
+    visit.slot,
+    visit.mark,
+    if kept.get(parent) == raised { visit.inherited.mark } else { raised },
+  )
+}
+
+spec fn are_exceptions(
+  items: Map<Slot, Revision>,
+  visits: [Visit],
+  kept: [Revision],
+  chosen: [Revision],
+  same: fn(Slot, Revision, Revision) -> Bool,
+) -> Bool {
+  (every visit in visits { is_excepted(items, visit, kept, chosen, same) })
+    and every slot, mark in items {
+      any visit in visits { visit.slot == slot and visit.mark == mark }
+    }
+}
+
+// Returns the mark as of the present that's written for a visit's folder.
+spec fn written(visits: [Visit], chosen: [Revision], floor: Int, at: Int) -> Revision? {
+  mark = try chosen.get(at)
+  parent = visits.get(at)?.parent else return if mark > floor { mark } else { none }
+  if chosen.get(parent) == mark { none } else { mark }
+}
+
+// These have the same older marks, and just the chosen ones as of the present.
+spec fn Marks.writes(
+  self,
+  before: Marks,
+  visits: [Visit],
+  chosen: [Revision],
+  now: Revision,
+) -> Bool {
+  @floor == before.floor
+    and (every folder: Slot, as_of: Revision {
+      if as_of < now {
+        @own(folder, as_of) == before.own(folder, as_of)
+      } else {
+        @own(folder, as_of) is none or (as_of == now and has_visit(visits, folder))
+      }
+    })
+    and every at, visit in visits { @own(visit.slot, now) == written(visits, chosen, @floor, at) }
+}
+
+proof fn visited_exists(visits: [Visit], tree: Tree, at: Int) {
+  require is_outline(visits, tree, root), 0 <= at < visits.size
+  claim tree.has(visits[at].slot), tree.above(root) is none
+
+  is_in_root(tree, root)
+  in_through_parent(tree, root, root)
+}
+
+proof fn chosen_is_present(
+  before: Marks,
+  after: Marks,
+  tree: Tree,
+  visits: [Visit],
+  chosen: [Revision],
+  at: Int,
+) {
+  require is_outline(visits, tree, root), chosen.size == visits.size, 0 <= at < visits.size
+  require after.writes(before, visits, chosen, tree.now())
+  claim after.present(tree, visits[at].slot) == max(after.floor, chosen[at])
+  decreases at
+
+  visited_exists(visits, tree, at)
+  present_through_parent(after, tree, visits[at].slot)
+  if visits[at].parent is some(parent) {
+    chosen_is_present(before, after, tree, visits, chosen, parent)
+  }
+}
+
+proof fn older_marks_are_kept(before: Marks, after: Marks, tree: Tree, slot: Slot, parent: Slot) {
+  require tree.above(slot) == parent, after.floor == before.floor
+  require every folder: Slot, as_of: Revision {
+    as_of >= tree.now() or after.own(folder, as_of) == before.own(folder, as_of)
+  }
+
+  claim after.highest_of(tree, slot, false) >= after.present(tree, parent)
+  claim if after.present(tree, parent) == before.present(tree, parent) {
+    after.highest_of(tree, slot, false) == before.highest_of(tree, slot, false)
+  }
+
+  nothing_is_later(tree)
+  child_is_settled(tree, slot, parent)
+  prove every as_of in 0..tree.now() {
+    after.cover(tree, slot, false, as_of) == before.cover(tree, slot, false, as_of)
+  } by {
+    parent_is_known(tree, slot, as_of)
+    given_agrees(before, tree, after, tree, tree, tree.parent_at(slot, as_of), as_of)
+  }
+
+  prove after.cover(tree, slot, false, tree.now()) == after.given(tree, parent, tree.now())
+  prove before.cover(tree, slot, false, tree.now()) == before.given(tree, parent, tree.now())
+}
+
+spec fn Marks.is_folded(
+  self,
+  before: Marks,
+  tree: Tree,
+  visits: [Visit],
+  kept: [Revision],
+  chosen: [Revision],
+) -> Bool {
+  before.is_full_survey(visits, tree)
+    and before.are_present(kept, visits, tree)
+    and all_suit(tree, visits, kept, chosen)
+    and @writes(before, visits, chosen, tree.now())
+}
+
+spec fn Marks.suits_folder(self, before: Marks, tree: Tree, folder: Slot) -> Bool {
+  suits(tree, folder, before.present(tree, folder), @present(tree, folder))
+}
+
+proof fn every_folder_suits(
+  before: Marks,
+  after: Marks,
+  tree: Tree,
+  visits: [Visit],
+  kept: [Revision],
+  chosen: [Revision],
+  folder: Slot,
+) {
+  require after.is_folded(before, tree, visits, kept, chosen), tree.has(folder)
+  claim after.suits_folder(before, tree, folder)
+
+  prove every at, visit in visits { after.suits_folder(before, tree, visit.slot) } by {
+    chosen_is_present(before, after, tree, visits, chosen, at)
+  }
+
+  prove every child: Slot {
+    if tree.above(child) is some(parent) and after.suits_folder(before, tree, parent) {
+      after.suits_folder(before, tree, child)
+    }
+  } by {
+    child_is_settled(tree, child, tree.above(child) else root)
+    present_through_parent(before, tree, child)
+    present_through_parent(after, tree, child)
+  }
+
+  is_in_root(tree, folder)
+  passes_down(tree, folder, root, other => after.suits_folder(before, tree, other))
+}
+
+proof fn folding_shows_the_same(
+  before: Marks,
+  after: Marks,
+  tree: Tree,
+  visits: [Visit],
+  kept: [Revision],
+  chosen: [Revision],
+  same: fn(Slot, Revision, Revision) -> Bool,
+  slot: Slot,
+  parent: Slot,
+) {
+  require is_likeness(tree, same), tree.above(slot) == parent
+  require after.is_folded(before, tree, visits, kept, chosen),
+    are_exceptions(after.items, visits, kept, chosen, same)
+  claim same(slot, before.mark_of(tree, slot), after.mark_of(tree, slot))
+
+  (was, now) = (before.mark_of(tree, slot), after.mark_of(tree, slot))
+  child_is_settled(tree, slot, parent)
+  older_marks_are_kept(before, after, tree, slot, parent)
+  likeness(tree, same, slot, was, now, now)
+  if visits.first_where(visit => visit.slot == slot) is some(visit) {
+    visited_exists(visits, tree, 0)
+    if visit.parent is some(at) {
+      prove is_excepted(after.items, visit, kept, chosen, same)
+      chosen_is_present(before, after, tree, visits, chosen, at)
+      likeness(tree, same, slot, chosen[at], now, now)
+      likeness(tree, same, slot, was, chosen[at], now)
+    }
+  } else {
+    every_folder_suits(before, after, tree, visits, kept, chosen, parent)
+  }
+}
+
+// If every folder is raised to the present, so can the floor be.
+proof fn raising_shows_the_same(
+  before: Marks,
+  after: Marks,
+  tree: Tree,
+  visits: [Visit],
+  kept: [Revision],
+  chosen: [Revision],
+  same: fn(Slot, Revision, Revision) -> Bool,
+  slot: Slot,
+  parent: Slot,
+) {
+  require is_likeness(tree, same), tree.above(slot) == parent
+  require before.is_full_survey(visits, tree), before.are_present(kept, visits, tree)
+  require after.floor == tree.now(),
+    chosen.all(mark => mark == tree.now()),
+    are_exceptions(after.items, visits, kept, chosen, same)
+  claim same(slot, before.mark_of(tree, slot), after.mark_of(tree, slot))
+
+  (was, now) = (before.mark_of(tree, slot), after.mark_of(tree, slot))
+  nothing_is_later(tree)
+  older_marks_are_kept(before, before, tree, slot, parent)
+  likeness(tree, same, slot, was, now, now)
+  if visits.first_where(visit => visit.slot == slot) is some(visit) {
+    visited_exists(visits, tree, 0)
+    prove is_excepted(after.items, visit, kept, chosen, same)
+  }
+}
+
+proof fn exceptions_are_by(before: Marks, tree: Tree, visits: [Visit]) {
+  require before.is_full_survey(visits, tree)
+  claim every visit in visits { visit.mark <= tree.now() } by {
+    mark_is_by(before, tree, visit.slot, tree.now())
+  }
+}
