@@ -310,3 +310,27 @@ proof fn unvisited_folder_counts_nothing<Id: Key + Copy + Owned, Reader: Key + C
     passes_down(workspace.tree, slot, top, other => not has_visit(visits, other))
   }
 }
+
+// Whether the reader knows the same entries of an item as they would have with this mark.
+spec fn Workspace.knows_as_at(self, reader: Reader, slot: Slot, mark: Revision) -> Bool {
+  @items.get(slot) is not some(item) or item.shows_the_same(reader, mark, @mark_of(reader, slot))
+}
+
+// The reader knows each item that was shown as it was at `shown`, unless they knew something newer.
+// They know the others as they did.
+spec fn Workspace.is_visit(
+  self,
+  before: Workspace<Id, Reader, Value>,
+  reader: Reader,
+  shown: Revision,
+  was_shown: fn(Slot) -> Bool,
+) -> Bool {
+  every slot: Slot {
+    mark = before.mark_of(reader, slot)
+    @knows_as_at(reader, slot, if was_shown(slot) { max(mark, shown) } else { mark })
+  }
+}
+
+spec fn Workspace.keeps_mutes(self, before: Workspace<Id, Reader, Value>, reader: Reader) -> Bool {
+  identical(@readers.get(reader)?.muted, before.readers.get(reader)?.muted)
+}

@@ -11,8 +11,8 @@ import ./core/audience { Audience, each_item }
 import ./core/history { History }
 import ./core/item { Item, Slot, Stamp, View }
 import ./core/marks {
-  FolderMark, Marks, Visit, change_keeps_mark, has_visit, is_outline, mark_is_by,
-  visits_are_counted,
+  FolderMark, Marks, Visit, change_keeps_mark, has_visit, is_likeness, is_likeness_at, is_outline,
+  mark_is_by, was_beneath, visits_are_counted,
 }
 import ./core/roll_up { is_beneath, roll_up }
 import ./core/tree {
@@ -187,12 +187,19 @@ pub fn Workspace.remove_reader(edit self, reader: Reader) {
 // what's beneath the item.
 pub fn Workspace.mark_read(edit self, reader: Reader, item: Id, shown: Revision) fails Refusal {
   claim if fails { identical(self, old self) }
-  claim @changes_only(old self, reader)
+  claim @changes_only(old self, reader), @keeps_mutes(old self, reader)
+  claim if succeeds and (old self).is_sound() {
+    @is_sound() and @is_visit(old self, reader, shown, slot => slot == @slot_of(item))
+  }
 
   slot = @known_slot(item)
   @check_shown(shown)
   edit member = @readers.get(reader) else fail Refusal.no_such_reader
   member.marks.read_item(@tree, slot, shown)
+  prove if (old self).is_sound() {
+    @is_sound() and @is_visit(old self, reader, shown, other => other == slot)
+  }
+
   @tidy_if_due(reader)
 }
 
@@ -202,12 +209,25 @@ pub fn Workspace.mark_read(edit self, reader: Reader, item: Id, shown: Revision)
 pub fn Workspace.mark_folder_read(edit self, reader: Reader, folder: Id?, shown: Revision)
     fails Refusal {
   claim if fails { identical(self, old self) }
-  claim @changes_only(old self, reader)
+  claim @changes_only(old self, reader), @keeps_mutes(old self, reader)
+  claim if succeeds and (old self).is_sound() {
+    @is_sound()
+      and @is_visit(
+        old self,
+        reader,
+        shown,
+        slot => was_beneath(@tree, slot, @slot_of(folder), shown),
+      )
+  }
 
   top = @known_folder(folder)
   @check_shown(shown)
   edit member = @readers.get(reader) else fail Refusal.no_such_reader
   member.marks.read_folder(@tree, top, shown)
+  prove if (old self).is_sound() {
+    @is_sound() and @is_visit(old self, reader, shown, slot => was_beneath(@tree, slot, top, shown))
+  }
+
   @tidy_if_due(reader)
 }
 
@@ -372,6 +392,16 @@ fn Workspace.survey(self, reader: Reader, top: Slot) -> List<Visit> {
 }
 
 fn Workspace.tidy_if_due(edit self, reader: Reader) {
+  claim @changes_only(old self, reader), @keeps_mutes(old self, reader)
+  claim if (old self).is_sound() {
+    @is_sound()
+      and every slot: Slot { @knows_as_at(reader, slot, (old self).mark_of(reader, slot)) }
+  }
+
+  prove if @is_sound() {
+    is_likeness(@tree, (slot, a, b) => @items[slot].shows_the_same(reader, a, b))
+  }
+
   @readers[reader].marks.tidy_if_due(
     @tree,
     (slot, a, b) => @items[slot].shows_the_same(reader, a, b),

@@ -34,8 +34,14 @@ pub fn Marks.tidy_if_due(
   tree: Tree,
   show_the_same: fn(Slot, Revision, Revision) -> Bool,
 ) {
+  spec applies = (old self).is_by(tree.now()) and is_likeness(tree, show_the_same)
+
+  claim if applies { @shows_as(old self, tree, show_the_same) }
+
   if @visits_until_tidy > 0 and @extra_marks_until_tidy > 0 {
     @visits_until_tidy -= 1
+    proof same_folders_inherit_the_same(old self, self, tree)
+    proof if applies { shows_as_itself(self, tree, show_the_same) }
   } else {
     @tidy(tree, show_the_same)
   }
@@ -43,15 +49,26 @@ pub fn Marks.tidy_if_due(
 
 // `show_the_same` says whether the reader would know the same of an item with either of two marks.
 fn Marks.tidy(edit self, tree: Tree, show_the_same: fn(Slot, Revision, Revision) -> Bool) {
+  spec applies = (old self).is_by(tree.now()) and is_likeness(tree, show_the_same)
+
+  claim if applies { @shows_as(old self, tree, show_the_same) }
+
   visits = @survey_all(tree)
   var tidied = @folded(tree, visits, show_the_same)
+  spec folded = tidied
   tidied.drop_unused(tree, show_the_same)
+  proof if applies {
+    shows_as_itself(self, tree, show_the_same)
+    shows_as_in_turn(self, folded, tidied, tree, show_the_same)
+  }
 
   // A share of an older mark is only saved if its other uses end too, so the costs can mislead.
   if tidied.count() <= @count() { self = tidied }
+  spec chosen = self
   @visits_until_tidy = min_visits_between_tidies + visits.size / items_per_visit
   @extra_marks_until_tidy =
     min_visits_between_tidies + @count() + visits.size / items_per_extra_mark
+  proof same_folders_inherit_the_same(chosen, self, tree)
 }
 
 fn Marks.survey_all(self, tree: Tree) -> List<Visit> {
@@ -299,62 +316,212 @@ fn own_mark(tree: Tree, kept: Revision, costs: Costs) -> Choice {
   }
 }
 
-// Finds what the floor wouldn't do for, and a mark for each.
-fn Marks.uses(
+// Finds what the floor wouldn't do for, each with the highest mark that covers it.
+fn Marks.needs(
   self,
   tree: Tree,
   visits: [Visit],
   show_the_same: fn(Slot, Revision, Revision) -> Bool,
 ) -> List<Use> {
+  spec applies = @is_full_survey(visits, tree) and is_likeness(tree, show_the_same)
+
+  claim if applies {
+    @are_uses(result, tree, visits, show_the_same) and result.all(use => @has(use.mark))
+  }
+
   var uses = List<Use>()
   for at, visit in visits {
-    Visit { slot, mark, inherited, beneath, .. } = visit
-    if beneath.mark > @floor and tree.latest_child_by(slot, beneath.mark) > @floor {
-      uses.push(Use { folder: at, item: none, mark: beneath })
+    invariant if applies {
+      uses.all(use => @is_sound_use(use, tree, visits, show_the_same) and @has(use.mark))
+    }
+
+    invariant if applies {
+      every done in 0..at { @is_served(uses, done, visits[done], tree, show_the_same) }
+    }
+
+    if @is_needed_beneath(tree, visit, show_the_same) {
+      uses.push(Use { folder: at, item: none, mark: visit.beneath })
     }
 
     parent = visit.parent else continue
-    if inherited.mark > @floor
-        and show_the_same(slot, mark, inherited.mark)
-        and not show_the_same(slot, mark, @floor) {
-      uses.push(Use { folder: parent, item: at, mark: inherited })
-    }
-  }
-
-  // Items that left a folder between different visits may all have been read by the first. So take
-  // the earliest marks first, and add a later one only where those won't do. The marks that leave
-  // branches out have to be there from the start.
-  var taken = Marks { floor: @floor, folders: @folders, items: Map() }
-  taken.retain_folder_marks(mark => mark.mark < mark.as_of)
-  var is_taken = Set.of(taken.folder_marks())
-  uses.sort_by_int(use => use.mark.mark)
-  for edit use in uses {
-    if is_taken.has(use.mark) { continue }
-    Visit { slot, mark, .. } = visits[use.item else use.folder]
-    earlier = if use.item is none { taken.beneath(tree, slot) } else { taken.inherited(tree, slot) }
-    will_do = if use.item is none {
-      earlier.mark >= tree.latest_child_by(slot, use.mark.mark)
-    } else {
-      show_the_same(slot, mark, earlier.mark)
-    }
-
-    if will_do {
-      use.mark = earlier
-    } else {
-      taken.insert(use.mark)
-      is_taken.add(use.mark)
+    if @is_needed_by_item(tree, visit, show_the_same) {
+      uses.push(Use { folder: parent, item: at, mark: visit.inherited })
     }
   }
 
   uses
 }
 
-// A mark also stays if it may be leaving a branch out of a higher one that's in use.
+inline fn Marks.is_needed_beneath(
+  self,
+  tree: Tree,
+  visit: Visit,
+  _show_the_same: fn(Slot, Revision, Revision) -> Bool,
+) -> Bool {
+  claim if @is_exact(tree, visit) {
+    will_do(tree, visit, false, if result { visit.beneath.mark } else { @floor }, _show_the_same)
+      and (not result or (@has(visit.beneath) and @backs(tree, visit.slot, true, visit.beneath)))
+  }
+
+  proof if @is_exact(tree, visit) {
+    found_mark_backs(self, self, tree, visit.slot, true, visit.beneath)
+  }
+
+  visit.beneath.mark > @floor and tree.latest_child_by(visit.slot, visit.beneath.mark) > @floor
+}
+
+inline fn Marks.is_needed_by_item(
+  self,
+  tree: Tree,
+  visit: Visit,
+  show_the_same: fn(Slot, Revision, Revision) -> Bool,
+) -> Bool {
+  spec applies = @is_exact(tree, visit)
+    and is_likeness(tree, show_the_same)
+    and tree.above(visit.slot) is not none
+
+  claim if applies and result {
+    will_do(tree, visit, true, visit.inherited.mark, show_the_same)
+      and @has(visit.inherited)
+      and @backs(tree, visit.slot, false, visit.inherited)
+  }
+
+  claim if applies and not result {
+    @items.has(visit.slot) or will_do(tree, visit, true, @floor, show_the_same)
+  }
+
+  Visit { slot, mark, inherited, .. } = visit
+  proof if applies {
+    found_mark_backs(self, self, tree, slot, false, inherited)
+    likeness(tree, show_the_same, slot, mark, mark, mark)
+  }
+
+  inherited.mark > @floor
+    and show_the_same(slot, mark, inherited.mark)
+    and not show_the_same(slot, mark, @floor)
+}
+
+// Items that left a folder between different visits may all have been read by the first. So this
+// takes the earliest marks first, and adds a later one only where those won't do.
+fn Marks.uses(
+  self,
+  tree: Tree,
+  visits: [Visit],
+  show_the_same: fn(Slot, Revision, Revision) -> Bool,
+) -> List<Use> {
+  spec applies = @is_full_survey(visits, tree) and is_likeness(tree, show_the_same)
+
+  claim if applies { @are_uses(result, tree, visits, show_the_same) }
+
+  // The marks that leave branches out have to be there from the start.
+  var taken = Marks { floor: @floor, folders: @folders, items: Map() }
+  taken.retain_folder_marks(mark => mark.mark < mark.as_of)
+  var is_taken = Set.of(taken.folder_marks())
+  var uses = @needs(tree, visits, show_the_same)
+  spec needs = uses
+  uses.sort_by_int(use => use.mark.mark)
+  spec sorted = uses
+  for at in 0..uses.size {
+    invariant uses.size == sorted.size,
+      every later in at..uses.size { uses[later] == sorted[later] }
+    invariant every i, use in uses {
+      use.item == sorted[i].item and use.folder == sorted[i].folder
+    }
+
+    invariant if applies {
+      taken.is_base_of(self) and uses.all(use => @is_sound_use(use, tree, visits, show_the_same))
+    }
+
+    use = uses[at]
+    if is_taken.has(use.mark) { continue }
+    if taken.substitute(use, tree, visits, show_the_same) is some(earlier) {
+      proof if applies {
+        found_mark_backs(
+          self,
+          taken,
+          tree,
+          visits[use.item else use.folder].slot,
+          use.item is none,
+          earlier,
+        )
+      }
+
+      uses[at].mark = earlier
+    } else {
+      prove if applies { @has(use.mark) }
+      taken.insert(use.mark)
+      is_taken.add(use.mark)
+    }
+  }
+
+  prove every at: Int, is_item: Bool {
+    has_use(sorted, at, is_item) or not has_use(needs, at, is_item)
+  }
+
+  prove every at: Int, is_item: Bool {
+    has_use(uses, at, is_item) or not has_use(sorted, at, is_item)
+  }
+
+  uses
+}
+
+// Returns the one of these marks that covers a use, if it will do.
+inline fn Marks.substitute(
+  self,
+  use: Use,
+  tree: Tree,
+  visits: [Visit],
+  show_the_same: fn(Slot, Revision, Revision) -> Bool,
+) -> FolderMark? {
+  spec visit = visits[use.item else use.folder]
+  spec is_item = use.item is not none
+
+  claim if result is some(earlier) {
+    @is_reached(tree, visit.slot, not is_item, earlier)
+      and (will_do(tree, visit, is_item, earlier.mark, show_the_same)
+        or not will_do(tree, visit, is_item, use.mark.mark, show_the_same))
+  }
+
+  Visit { slot, mark, .. } = visits[use.item else use.folder]
+  if use.item is none {
+    earlier = @beneath(tree, slot)
+    if earlier.mark >= tree.latest_child_by(slot, use.mark.mark) { earlier } else { none }
+  } else {
+    earlier = @inherited(tree, slot)
+    if show_the_same(slot, mark, earlier.mark) { earlier } else { none }
+  }
+}
+
 fn Marks.drop_unused(edit self, tree: Tree, show_the_same: fn(Slot, Revision, Revision) -> Bool) {
+  spec applies = (old self).is_by(tree.now()) and is_likeness(tree, show_the_same)
+
+  claim if applies { @shows_as(old self, tree, show_the_same) }
+
+  proof if applies { shows_as_itself(self, tree, show_the_same) }
   if @folders.is_empty() { return }
-  used = Set.of(@uses(tree, @survey(tree, root, Set()), show_the_same).map(use => use.mark))
+  visits = @survey_all(tree)
+  uses = @uses(tree, visits, show_the_same)
+  @keep_used(Set.of(uses.map(use => use.mark)))
+  prove if applies { @keeps_uses(old self, uses, tree, visits, show_the_same) }
+  prove every slot: Slot {
+    if applies and tree.above(slot) is not none {
+      show_the_same(slot, (old self).mark_of(tree, slot), @mark_of(tree, slot))
+    }
+  } by {
+    thinning_shows_the_same(old self, self, uses, tree, visits, show_the_same, slot)
+  }
+}
+
+// A mark also stays if it may be leaving a branch out of a higher one that's in use.
+fn Marks.keep_used(edit self, used: Set<FolderMark>) {
+  claim @is_thinned(old self), every mark in used { @has(mark) or not (old self).has(mark) }
+
   var highest = Map<Revision, Revision>()
   for mark in used {
+    invariant every done in used {
+      _rest.has(done) or done.mark <= (highest.get(done.as_of) else 0)
+    }
+
     highest[mark.as_of] = max(mark.mark, highest.get(mark.as_of) else 0)
   }
 

@@ -168,7 +168,7 @@ proof fn own_marks_decide(marks: Marks, tree: Tree, folder: Slot) {
 }
 
 proof fn unmarked_folder_passes_on(marks: Marks, tree: Tree, folder: Slot) {
-  require not marks.folders.has(folder)
+  require every as_of: Revision { marks.own(folder, as_of) is none }
   claim marks.highest_of(tree, folder, true) == marks.highest_of(tree, folder, false)
 
   own_marks_decide(marks, tree, folder)

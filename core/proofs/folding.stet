@@ -1,4 +1,4 @@
-// Tidying leaves each item with a mark that shows the same as the one that it had.
+// Folding leaves each item with a mark that shows the same as the one that it had.
 part of marks
 
 // Showing the same is an equivalence, whose classes are ranges of marks. All the marks from an
@@ -44,6 +44,30 @@ pub spec fn Marks.shows_as(
 ) -> Bool {
   @is_by(tree.now()) and every slot: Slot {
     tree.above(slot) is none or same(slot, before.mark_of(tree, slot), @mark_of(tree, slot))
+  }
+}
+
+proof fn shows_as_itself(marks: Marks, tree: Tree, same: fn(Slot, Revision, Revision) -> Bool) {
+  require is_likeness(tree, same)
+  claim every slot: Slot, mark: Revision { tree.above(slot) is none or same(slot, mark, mark) } by {
+    likeness(tree, same, slot, mark, mark, mark)
+  }
+}
+
+proof fn shows_as_in_turn(
+  a: Marks,
+  b: Marks,
+  c: Marks,
+  tree: Tree,
+  same: fn(Slot, Revision, Revision) -> Bool,
+) {
+  require is_likeness(tree, same), b.shows_as(a, tree, same), c.shows_as(b, tree, same)
+  claim c.shows_as(a, tree, same)
+
+  prove every slot: Slot {
+    tree.above(slot) is none or same(slot, a.mark_of(tree, slot), c.mark_of(tree, slot))
+  } by {
+    likeness(tree, same, slot, a.mark_of(tree, slot), b.mark_of(tree, slot), c.mark_of(tree, slot))
   }
 }
 

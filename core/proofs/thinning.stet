@@ -1,0 +1,316 @@
+// Dropping the marks that nothing relies on leaves each item with one that shows the same.
+part of marks
+
+spec fn Marks.is_part_of(self, whole: Marks) -> Bool {
+  @floor == whole.floor and every folder: Slot, as_of: Revision {
+    @own(folder, as_of) is none or @own(folder, as_of) == whole.own(folder, as_of)
+  }
+}
+
+// It has all the marks that leave branches out.
+spec fn Marks.is_base_of(self, whole: Marks) -> Bool {
+  @is_part_of(whole) and every folder: Slot, as_of: Revision {
+    @own(folder, as_of) is not none or (whole.own(folder, as_of) else as_of) == as_of
+  }
+}
+
+// As long as this mark is kept, the slot's mark is at least as high, whatever else is dropped.
+spec fn Marks.backs(self, tree: Tree, slot: Slot, with_own: Bool, mark: FolderMark) -> Bool {
+  opaque
+  mark.mark == @floor
+    or (@has(mark) and every part: Marks {
+      if part.is_part_of(self) and part.has(mark) {
+        part.highest_of(tree, slot, with_own) >= mark.mark
+      }
+    })
+}
+
+proof fn held_mark_is_kept(
+  whole: Marks,
+  base: Marks,
+  part: Marks,
+  tree: Tree,
+  start: Slot,
+  mark: FolderMark,
+) {
+  require base.is_base_of(whole), part.is_part_of(whole), part.has(mark)
+  require base.holder(tree, start, mark.as_of) == mark.folder
+  claim part.given(tree, start, mark.as_of) >= mark.mark
+
+  given_through_parents(part, tree, mark.as_of)
+  prove every folder: Slot {
+    base.holder(tree, folder, mark.as_of)
+      == if base.own(folder, mark.as_of) is not none {
+        some(folder)
+      } else {
+        base.source(tree, folder, false, mark.as_of)
+      }
+  } by {
+    holder_through_parent(base, tree, folder, mark.as_of)
+  }
+
+  spreads_at(tree, start, mark.as_of, folder => {
+    base.holder(tree, folder, mark.as_of) != mark.folder
+      or part.given(tree, folder, mark.as_of) >= mark.mark
+  })
+}
+
+proof fn found_mark_backs(
+  whole: Marks,
+  base: Marks,
+  tree: Tree,
+  slot: Slot,
+  with_own: Bool,
+  mark: FolderMark,
+) {
+  require base.is_base_of(whole), base.is_reached(tree, slot, with_own, mark)
+  claim whole.backs(tree, slot, with_own, mark)
+
+  prove every part: Marks {
+    if mark.mark != whole.floor and part.is_part_of(whole) and part.has(mark) {
+      part.highest_of(tree, slot, with_own) >= mark.mark
+    }
+  } by {
+    held_mark_is_kept(
+      whole,
+      base,
+      part,
+      tree,
+      if with_own { slot } else { tree.parent_at(slot, mark.as_of) },
+      mark,
+    )
+    prove part.cover(tree, slot, with_own, mark.as_of) >= mark.mark
+  }
+}
+
+// Whether a mark would do for a visit's item, or else for the children that the survey left out.
+spec fn will_do(
+  tree: Tree,
+  visit: Visit,
+  is_item: Bool,
+  mark: Revision,
+  same: fn(Slot, Revision, Revision) -> Bool,
+) -> Bool {
+  opaque
+  if is_item { return same(visit.slot, visit.mark, mark) }
+  every child: Slot {
+    if tree.above(child) == visit.slot and tree.changed_at(child) <= visit.beneath.mark {
+      tree.changed_at(child) <= mark
+    }
+  }
+}
+
+spec fn Marks.is_sound_use(
+  self,
+  use: Use,
+  tree: Tree,
+  visits: [Visit],
+  same: fn(Slot, Revision, Revision) -> Bool,
+) -> Bool {
+  visits.get(use.item else use.folder) is some(visit)
+    and will_do(tree, visit, use.item is not none, use.mark.mark, same)
+    and @backs(tree, visit.slot, use.item is none, use.mark)
+}
+
+spec fn has_use(uses: [Use], at: Int, is_item: Bool) -> Bool {
+  any use in uses {
+    (use.item else use.folder) == at and (use.item is not none) == is_item
+  }
+}
+
+// For the visit's item and for its children, there's a use, or else none is needed.
+spec fn Marks.is_served(
+  self,
+  uses: [Use],
+  at: Int,
+  visit: Visit,
+  tree: Tree,
+  same: fn(Slot, Revision, Revision) -> Bool,
+) -> Bool {
+  (has_use(uses, at, false) or will_do(tree, visit, false, @floor, same))
+    and (has_use(uses, at, true)
+      or visit.parent is none
+      or @items.has(visit.slot)
+      or will_do(tree, visit, true, @floor, same))
+}
+
+spec fn Marks.are_uses(
+  self,
+  uses: [Use],
+  tree: Tree,
+  visits: [Visit],
+  same: fn(Slot, Revision, Revision) -> Bool,
+) -> Bool {
+  (every use in uses { @is_sound_use(use, tree, visits, same) })
+    and every at, visit in visits { @is_served(uses, at, visit, tree, same) }
+}
+
+// No mark that was dropped is lower than one as of the same revision that was kept.
+spec fn Marks.is_thinned(self, before: Marks) -> Bool {
+  @is_part_of(before)
+    and identical(@items, before.items)
+    and every kept: Slot, dropped: Slot, as_of: Revision {
+      if @own(dropped, as_of) is none and before.own(dropped, as_of) is some(mark) {
+        (@own(kept, as_of) else 0) <= mark
+      }
+    }
+}
+
+proof fn thinning_raises_no_cover(
+  before: Marks,
+  after: Marks,
+  tree: Tree,
+  start: Slot,
+  as_of: Revision,
+) {
+  require after.is_thinned(before)
+  claim after.given(tree, start, as_of) <= before.given(tree, start, as_of)
+
+  given_through_parents(before, tree, as_of)
+  given_through_parents(after, tree, as_of)
+  spreads_at(
+    tree,
+    start,
+    as_of,
+    folder => after.given(tree, folder, as_of) <= before.given(tree, folder, as_of),
+  )
+}
+
+proof fn thinning_raises_nothing(before: Marks, after: Marks, tree: Tree, slot: Slot) {
+  require after.is_thinned(before)
+  claim after.highest_of(tree, slot, false) <= before.highest_of(tree, slot, false)
+
+  prove every as_of: Revision {
+    after.cover(tree, slot, false, as_of) <= before.cover(tree, slot, false, as_of)
+  } by {
+    thinning_raises_no_cover(before, after, tree, tree.parent_at(slot, as_of), as_of)
+  }
+}
+
+// A child that hasn't changed since its mark, or since its folder's, has its folder's mark.
+proof fn settled_child_inherits(marks: Marks, tree: Tree, slot: Slot, parent: Slot) {
+  require tree.above(slot) == parent
+  require tree.changed_at(slot)
+    <= max(marks.highest_of(tree, slot, false), marks.highest_of(tree, parent, true))
+  claim marks.highest_of(tree, slot, false) == marks.highest_of(tree, parent, true)
+
+  child_is_settled(tree, slot, parent)
+  prove every as_of in 0..=tree.now() {
+    as_of < tree.changed_at(slot)
+      or marks.cover(tree, slot, false, as_of) == marks.cover(tree, parent, true, as_of)
+  }
+}
+
+spec fn Marks.keeps_uses(
+  self,
+  before: Marks,
+  uses: [Use],
+  tree: Tree,
+  visits: [Visit],
+  same: fn(Slot, Revision, Revision) -> Bool,
+) -> Bool {
+  before.is_full_survey(visits, tree)
+    and before.are_uses(uses, tree, visits, same)
+    and @is_thinned(before)
+    and every use in uses { @has(use.mark) or not before.has(use.mark) }
+}
+
+proof fn used_mark_is_reached(
+  before: Marks,
+  after: Marks,
+  uses: [Use],
+  tree: Tree,
+  visits: [Visit],
+  same: fn(Slot, Revision, Revision) -> Bool,
+  at: Int,
+  is_item: Bool,
+) {
+  require after.keeps_uses(before, uses, tree, visits, same), 0 <= at < visits.size
+  require not is_item or (visits[at].parent is not none and not before.items.has(visits[at].slot))
+  claim any mark: Revision {
+    will_do(tree, visits[at], is_item, mark, same)
+      and mark <= after.highest_of(tree, visits[at].slot, not is_item)
+  }
+
+  prove before.is_served(uses, at, visits[at], tree, same)
+
+  if uses.first_where(use => (use.item else use.folder) == at and (use.item is not none) == is_item)
+      is some(use) {
+    prove will_do(tree, visits[at], is_item, use.mark.mark, same)
+    prove use.mark.mark <= after.highest_of(tree, visits[at].slot, not is_item)
+  } else {
+    prove will_do(tree, visits[at], is_item, before.floor, same)
+  }
+}
+
+spec fn Marks.is_visited_or_read(self, tree: Tree, visits: [Visit], slot: Slot) -> Bool {
+  has_visit(visits, slot) or tree.changed_at(slot) <= @highest_of(tree, slot, false)
+}
+
+proof fn child_stays_read(
+  before: Marks,
+  after: Marks,
+  uses: [Use],
+  tree: Tree,
+  visits: [Visit],
+  same: fn(Slot, Revision, Revision) -> Bool,
+  slot: Slot,
+  parent: Slot,
+) {
+  require after.keeps_uses(before, uses, tree, visits, same), tree.above(slot) == parent
+  require after.is_visited_or_read(tree, visits, parent), not has_visit(visits, slot)
+  claim after.is_visited_or_read(tree, visits, slot)
+
+  child_is_settled(tree, slot, parent)
+  is_in_root(tree, parent)
+  if visits.find_where(visit => visit.slot == parent) is some(at) {
+    settled_child_inherits(before, tree, slot, parent)
+    prove tree.changed_at(slot) <= visits[at].beneath.mark
+    used_mark_is_reached(before, after, uses, tree, visits, same, at, false)
+  } else {
+    prove before.is_passed_over(tree, parent)
+    unmarked_folder_passes_on(after, tree, parent)
+  }
+
+  settled_child_inherits(after, tree, slot, parent)
+}
+
+proof fn thinning_shows_the_same(
+  before: Marks,
+  after: Marks,
+  uses: [Use],
+  tree: Tree,
+  visits: [Visit],
+  same: fn(Slot, Revision, Revision) -> Bool,
+  slot: Slot,
+) {
+  require after.keeps_uses(before, uses, tree, visits, same),
+    is_likeness(tree, same),
+    tree.above(slot) is not none
+  claim same(slot, before.mark_of(tree, slot), after.mark_of(tree, slot))
+
+  (was, now) = (before.mark_of(tree, slot), after.mark_of(tree, slot))
+  likeness(tree, same, slot, was, now, now)
+  is_in_root(tree, slot)
+  if visits.find_where(visit => visit.slot == slot) is some(at) {
+    if not before.items.has(slot) {
+      thinning_raises_nothing(before, after, tree, slot)
+      used_mark_is_reached(before, after, uses, tree, visits, same, at, true)
+      prove every mark: Revision {
+        if will_do(tree, visits[at], true, mark, same) and mark <= now { same(slot, was, now) }
+      } by {
+        likeness(tree, same, slot, was, now, mark)
+      }
+    }
+  } else {
+    prove every child: Slot {
+      if tree.above(child) is some(parent) and after.is_visited_or_read(tree, visits, parent) {
+        after.is_visited_or_read(tree, visits, child)
+      }
+    } by {
+      child_stays_read(before, after, uses, tree, visits, same, child, tree.above(child) else root)
+    }
+
+    passes_down(tree, slot, root, other => after.is_visited_or_read(tree, visits, other))
+  }
+}
