@@ -6,20 +6,64 @@ part of unseen
 // refused from now on. So pass a revision that's older than any screen that may still be open.
 pub fn Workspace.forget_before(edit self, revision: Revision) fails Refusal {
   claim if fails { identical(self, old self) }
+  claim if succeeds and (old self).is_sound() { @is_sound() and @keeps_marks(old self) }
 
   if revision > @revision { fail Refusal.future_revision }
   @oldest_revision = max(@oldest_revision, revision)
-
   needed = @entries_last_seen()
+  @forget_entries(needed)
+  @forget_removed_items()
+  @forget_past()
+  prove every reader: Reader, slot: Slot {
+    if (old self).is_sound() and @items.has(slot) {
+      @mark_of(reader, slot) == (old self).mark_of(reader, slot)
+    }
+  } by {
+    if (old @readers).get(reader) is some(was) and @readers.get(reader) is some(member) {
+      forgetting_keeps_mark(was.marks, old @tree, member.marks, @tree, slot)
+    }
+  }
+}
+
+fn Workspace.forget_entries(edit self, needed: Set<(Slot, Revision)>) {
+  claim identical(self, Workspace { ..old self, items: @items }),
+    if (old self).is_sound() { @is_sound() }
+  claim every slot: Slot {
+    if (old @items).get(slot) is some(was) {
+      @items.get(slot) is some(item)
+        and item.is_trim_of(was, @oldest_revision, written_at => needed.has((slot, written_at)))
+    } else {
+      not @items.has(slot)
+    }
+  }
+
   for slot, edit item in @items {
     item.forget_before(@oldest_revision, written_at => needed.has((slot, written_at)))
   }
+}
 
-  @forget_removed_items()
+// Forgets the tree's shape, except where a reader's marks depend on it.
+fn Workspace.forget_past(edit self) {
+  claim identical(self, Workspace { ..old self, tree: @tree, readers: @readers })
+  claim if (old self).is_sound() { @is_sound() }
+  claim every reader: Reader {
+    @keeps_mutes(old self, reader)
+      and ((old @readers).get(reader) is not some(was)
+        or (@readers.get(reader) is some(member)
+          and member.marks.is_retained(was.marks, @tree)
+          and every as_of: Revision {
+            (old @tree).agrees_at(@tree, as_of) or not was.marks.uses_revision(as_of)
+          }))
+  }
 
   var wanted = List<Revision>()
   for _, member in @readers {
-    wanted.append(member.marks.folder_marks().map(mark => mark.as_of))
+    invariant every reader, done in @readers {
+      _rest.has(reader)
+        or every as_of: Revision { wanted.has(as_of) or not done.marks.uses_revision(as_of) }
+    }
+
+    wanted.append(member.marks.revisions())
   }
 
   @tree.forget_past(@oldest_revision, wanted)
@@ -68,8 +112,14 @@ fn Workspace.last_seen_of<Id, Reader, Value, T: Owned>(
 }
 
 fn Workspace.forget_removed_items(edit self) {
+  claim @keeps_the_rest(old self), @keeps_items(old self), @tree.has_past_of(old @tree)
+  claim if (old self).is_sound() { @is_sound() }
+
   kept = @slots_to_keep()
   for slot in reverse @tree.descendants_since(root, 0) {
+    invariant @keeps_the_rest(old self), @keeps_items(old self), @tree.has_past_of(old @tree)
+    invariant if (old self).is_sound() { @is_sound() }
+
     if kept.has(slot) { continue }
     @tree.remove_leaf(slot)
     @slots.swap_remove(@ids[slot])
@@ -81,11 +131,17 @@ fn Workspace.forget_removed_items(edit self) {
 // An item is kept if it still has a value in its history, is muted, or was the parent of one that's
 // kept.
 fn Workspace.slots_to_keep(self) -> Set<Slot> {
+  claim every slot, item in @items { result.has(slot) or not item.has_any_value() }
+
   var pending = @items.filter_map((slot, item) => if item.has_any_value() { slot } else { none })
   for _, member in @readers { pending.append(member.muted.keys()) }
 
   var kept = Set.of([root])
   while pending.pop() is some(slot) {
+    invariant every other, item in @items {
+      kept.has(other) or pending.has(other) or not item.has_any_value()
+    }
+
     if kept.add(slot) {
       pending.append(@items[slot].parents.entries.map(entry => entry.value))
     }

@@ -334,3 +334,29 @@ spec fn Workspace.is_visit(
 spec fn Workspace.keeps_mutes(self, before: Workspace<Id, Reader, Value>, reader: Reader) -> Bool {
   identical(@readers.get(reader)?.muted, before.readers.get(reader)?.muted)
 }
+
+// Each item that's left has the marks that it had, and each reader has the same mutes.
+spec fn Workspace.keeps_marks(self, before: Workspace<Id, Reader, Value>) -> Bool {
+  every reader: Reader {
+    @keeps_mutes(before, reader) and every slot: Slot {
+      not @items.has(slot) or @mark_of(reader, slot) == before.mark_of(reader, slot)
+    }
+  }
+}
+
+// Each item is where it was and has its id, unless it had no value left and is gone.
+spec fn Workspace.keeps_items(self, before: Workspace<Id, Reader, Value>) -> Bool {
+  every slot: Slot {
+    if @items.has(slot) {
+      identical(@items.get(slot), before.items.get(slot)) and @ids.get(slot) == before.ids.get(slot)
+    } else {
+      before.items.get(slot) is not some(item) or not item.has_any_value()
+    }
+  }
+}
+
+spec fn Workspace.keeps_the_rest(self, before: Workspace<Id, Reader, Value>) -> Bool {
+  @revision == before.revision
+    and @oldest_revision == before.oldest_revision
+    and identical(@readers, before.readers)
+}

@@ -12,7 +12,7 @@ import ./core/history { History }
 import ./core/item { Item, Slot, Stamp, View }
 import ./core/marks {
   FolderMark, Marks, Visit, change_keeps_mark, has_visit, is_likeness, is_likeness_at, is_outline,
-  mark_is_by, was_beneath, visits_are_counted,
+  forgetting_keeps_mark, mark_is_by, was_beneath, visits_are_counted,
 }
 import ./core/roll_up { is_beneath, roll_up }
 import ./core/tree {

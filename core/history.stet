@@ -9,6 +9,9 @@ pub data Entry<Reader: Owned, T: Owned> { revision: Revision, author: Reader, va
 pub type History<Reader: Key + Copy + Owned, T: Owned> {
   pub readonly entries: List<Entry<Reader, T>>,
 } where entries.size > 0
+  claim every j in 0..@entries.size {
+    every i in 0..j { @entries[i].revision < @entries[j].revision }
+  }
 
 pub fn History.new(take first: Entry<Reader, T>) -> History<Reader, T> {
   History { entries: [first] }
@@ -25,7 +28,11 @@ pub fn History.of(take entries: List<Entry<Reader, T>>, now: Revision) -> Histor
   if entries.is_empty() { none } else { History { entries } }
 }
 
-pub fn History.push(edit self, take entry: Entry<Reader, T>) { @entries.push(entry) }
+pub fn History.push(edit self, take entry: Entry<Reader, T>) {
+  require entry.revision > @current().revision
+
+  @entries.push(entry)
+}
 
 pub fn History.current(self) -> read Entry<Reader, T> { @entries[@entries.size - 1] }
 
@@ -52,20 +59,126 @@ pub fn History.known(self, reader: Reader, mark: Revision) -> Int? {
 // needed. If any of an author's entries is left, so is their last. Otherwise they could join as a
 // reader, and be taken to know an earlier one.
 pub fn History.forget_before(edit self, revision: Revision, is_needed: fn(Revision) -> Bool) {
+  claim @is_trim_of(old self, revision, is_needed)
+  claim every at, entry in old @entries {
+    if (old self).is_last_by_author(at) and @entries.any(other => other.author == entry.author) {
+      @holds(entry)
+    }
+  }
+
   first_kept = @as_of(revision) else return
   if first_kept == 0 { return }
 
   var kept = Set<Revision>(), authors = Set<Reader>()
-  for entry in @entries[..first_kept] {
+  for at, entry in @entries[..first_kept] {
+    invariant every done in 0..at {
+      kept.has(@entries[done].revision) or not is_needed(@entries[done].revision)
+    }
+
+    invariant every other in @entries { authors.has(other.author) or not kept.has(other.revision) }
+    invariant every later in at..@entries.size { not kept.has(@entries[later].revision) }
+
     if not is_needed(entry.revision) { continue }
     kept.add(entry.revision)
     authors.add(entry.author)
   }
 
-  for entry in reverse @entries {
+  spec needed = kept
+  spec needed_authors = authors
+  for at, entry in reverse @entries {
+    invariant every other in @entries {
+      (kept.has(other.revision) or not needed.has(other.revision))
+        and (needed_authors.has(other.author) or not kept.has(other.revision))
+    }
+
+    invariant every author: Reader {
+      authors.has(author)
+        == (needed_authors.has(author)
+          and every done in at..@entries.size { @entries[done].author != author })
+    }
+
+    invariant every done in at..@entries.size {
+      if needed_authors.has(@entries[done].author) and @is_last_by_author(done) {
+        kept.has(@entries[done].revision)
+      }
+    }
+
     if authors.swap_remove(entry.author) { kept.add(entry.revision) }
   }
 
   since = @entries[first_kept].revision
   @entries.retain(entry => entry.revision >= since or kept.has(entry.revision))
+  prove every at, entry in old @entries {
+    @holds(entry) or (at < first_kept and not is_needed(entry.revision))
+  }
+}
+
+// Some entries have been dropped, each of which had been replaced by `revision` and isn't needed.
+pub spec fn History.is_trim_of(
+  self,
+  before: History<Reader, T>,
+  revision: Int,
+  is_needed: fn(Revision) -> Bool,
+) -> Bool {
+  (every entry in @entries { before.holds(entry) }) and every at, entry in before.entries {
+    @holds(entry)
+      or (not is_needed(entry.revision)
+        and before.entries.get(at + 1) is some(next)
+        and next.revision <= revision)
+  }
+}
+
+spec fn History.is_last_by_author(self, at: Int) -> Bool {
+  @entries.get(at) is some(entry)
+    and every later in at + 1..@entries.size { @entries[later].author != entry.author }
+}
+
+spec fn History.holds(self, entry: Entry<Reader, T>) -> Bool {
+  any other in @entries { identical(other, entry) }
+}
+
+// Returns the entry that `known` finds.
+pub spec fn History.known_entry(self, reader: Reader, mark: Revision) -> Entry<Reader, T>? {
+  @entries.get(try @known(reader, mark))
+}
+
+// Whether the entry that a reader knows is sure to be kept.
+pub spec fn History.keeps_known(
+  self,
+  reader: Reader,
+  mark: Revision,
+  is_needed: fn(Revision) -> Bool,
+) -> Bool {
+  @known(reader, mark) is not some(at)
+    or at == @entries.size - 1
+    or is_needed(@entries[at].revision)
+}
+
+pub proof fn trim_keeps_current<Reader: Key + Copy + Owned, T: Owned>(
+  before: History<Reader, T>,
+  after: History<Reader, T>,
+  revision: Int,
+  is_needed: fn(Revision) -> Bool,
+) {
+  require after.is_trim_of(before, revision, is_needed)
+  claim identical(after.current(), before.current())
+
+  prove after.holds(before.current()), before.holds(after.current())
+}
+
+// A reader knows the same entry if it was needed, or if their mark is recent.
+pub proof fn trim_keeps_known<Reader: Key + Copy + Owned, T: Owned>(
+  before: History<Reader, T>,
+  after: History<Reader, T>,
+  revision: Int,
+  is_needed: fn(Revision) -> Bool,
+  reader: Reader,
+  mark: Revision,
+) {
+  require after.is_trim_of(before, revision, is_needed),
+    mark >= revision or before.keeps_known(reader, mark, is_needed)
+  claim identical(after.known_entry(reader, mark), before.known_entry(reader, mark))
+
+  if before.known(reader, mark) is some(at) { prove after.holds(before.entries[at]) }
+  if after.known(reader, mark) is some(at) { prove before.holds(after.entries[at]) }
 }

@@ -2,7 +2,7 @@
 //
 // The value and the parent have separate histories, so that a reader who changes one of them still
 // hears about someone else's change to the other.
-import ./history { Entry, History, Revision }
+import ./history { Entry, History, Revision, trim_keeps_current }
 
 // The number that stands for an item inside the package.
 pub type Slot = Size
@@ -60,8 +60,24 @@ pub spec fn Item.is_removal_of(self, before: Item<Reader, Value>, stamp: Stamp<R
 }
 
 pub fn Item.forget_before(edit self, revision: Revision, is_needed: fn(Revision) -> Bool) {
+  claim @is_trim_of(old self, revision, is_needed)
+
   @values.forget_before(revision, is_needed)
   @parents.forget_before(revision, is_needed)
+  proof trim_keeps_current(old @values, @values, revision, is_needed)
+  proof trim_keeps_current(old @parents, @parents, revision, is_needed)
+}
+
+pub spec fn Item.is_trim_of(
+  self,
+  before: Item<Reader, Value>,
+  revision: Int,
+  is_needed: fn(Revision) -> Bool,
+) -> Bool {
+  @values.is_trim_of(before.values, revision, is_needed)
+    and @parents.is_trim_of(before.parents, revision, is_needed)
+    and identical(@values.current(), before.values.current())
+    and identical(@parents.current(), before.parents.current())
 }
 
 pub fn Item.has_any_value(self) -> Bool { @values.entries.any(entry => entry.value is not none) }

@@ -68,13 +68,32 @@ pub fn Marks.count(self) -> Int {
 }
 
 pub fn Marks.folder_marks(self) -> List<FolderMark> {
-  claim every folder: Slot {
-    every mark in marks_in(@folders, folder) { result.has(mark) }
+  claim every mark: FolderMark { result.has(mark) == @has(mark) }
+
+  prove every folder: Slot { is_sound_list(marks_in(@folders, folder), folder) }
+  var all = List<FolderMark>()
+  for _, marks in @folders {
+    invariant every mark: FolderMark {
+      all.has(mark) == (not _rest.has(mark.folder) and marks_in(@folders, mark.folder).has(mark))
+    }
+
+    all.extend(marks)
   }
 
-  var all = List<FolderMark>()
-  for _, marks in @folders { all.extend(marks) }
+  prove every mark: FolderMark { all.has(mark) == marks_in(@folders, mark.folder).has(mark) }
   all
+}
+
+// Returns the revisions that the folder marks are as of.
+pub fn Marks.revisions(self) -> List<Revision> {
+  claim every as_of: Revision { result.has(as_of) or not @uses_revision(as_of) }
+
+  marks = @folder_marks()
+  prove every folder: Slot, as_of: Revision {
+    if @own(folder, as_of) is some(mark) { marks.has(FolderMark { folder, as_of, mark }) }
+  }
+
+  marks.map(mark => mark.as_of)
 }
 
 pub fn Marks.mark(self, tree: Tree, slot: Slot) -> Revision {
@@ -324,7 +343,9 @@ fn Marks.has_read(self, tree: Tree, folder: Slot, shown: Revision) -> Bool {
         or mark >= best.mark
         or not tree.was_in(other, folder, best.as_of)
     } by {
-      prove is_sound_list(marks_in(@folders, other), other)
+      if @own(other, best.as_of) is some(mark) {
+        prove @has(FolderMark { folder: other, as_of: best.as_of, mark })
+      }
     }
 
     prove every slot: Slot {
@@ -341,6 +362,8 @@ fn Marks.has_read(self, tree: Tree, folder: Slot, shown: Revision) -> Bool {
 
 // Drops the marks of the items that no longer exist, and of the folders that have left no trace.
 pub fn Marks.retain(edit self, tree: Tree) {
+  claim @is_retained(old self, tree)
+
   @folders.retain((slot, _) => tree.knows(slot))
   @items.retain((slot, _) => tree.has(slot))
 }

@@ -214,9 +214,12 @@ pub fn Tree.move(edit self, slot: Slot, parent: Slot, revision: Revision) {
 // The slot stays in the past, since other slots may once have been beneath it.
 pub fn Tree.remove_leaf(edit self, slot: Slot) {
   require not @has_children(slot)
-  claim every other: Slot, revision: Revision {
-    revision > @now() or @parent_at(other, revision) == (old self).parent_at(other, revision)
+  claim @has_moved(old self, slot, none)
+  claim every other: Slot {
+    other == slot or @changed_at(other) == (old self).changed_at(other)
   }
+
+  claim @has_past_of(old self)
 
   stay = Stay {
     parent: @parent(slot) else panic("the root is never removed"),

@@ -115,7 +115,7 @@ spec fn Marks.is_reached(self, tree: Tree, slot: Slot, with_own: Bool, best: Fol
       and @has(best))
 }
 
-spec fn Marks.has(self, mark: FolderMark) -> Bool { @own(mark.folder, mark.as_of) == mark.mark }
+pub spec fn Marks.has(self, mark: FolderMark) -> Bool { @own(mark.folder, mark.as_of) == mark.mark }
 
 proof fn finds_by_steps(marks: Marks, tree: Tree, folder: Slot, as_of: Int, steps: Steps) {
   claim if marks.nearest(tree, folder, as_of, steps.count) is some(holder) {
@@ -301,4 +301,41 @@ pub proof fn mark_is_by(marks: Marks, tree: Tree, slot: Slot, now: Int) {
   claim marks.mark_of(tree, slot) <= now, marks.highest_of(tree, slot, false) <= now
 
   prove every as_of: Revision { marks.cover(tree, slot, false, as_of) <= now }
+}
+
+// Whether there's a folder mark as of a revision.
+pub spec fn Marks.uses_revision(self, as_of: Int) -> Bool { not @has_none_at(as_of) }
+
+// These are the marks that were left once the tree had forgotten some slots.
+pub spec fn Marks.is_retained(self, before: Marks, tree: Tree) -> Bool {
+  @floor == before.floor
+    and (every slot: Slot {
+      @items.get(slot) == if tree.has(slot) { before.items.get(slot) } else { none }
+    })
+    and every folder: Slot, as_of: Revision {
+      @own(folder, as_of) == before.own(folder, as_of)
+        or (@own(folder, as_of) is none and not tree.knows_at(folder, as_of))
+    }
+}
+
+// If a tree keeps its shape at the revisions of a reader's marks, each item that's left keeps its
+// mark.
+pub proof fn forgetting_keeps_mark(
+  before: Marks,
+  full: Tree,
+  after: Marks,
+  tree: Tree,
+  slot: Slot,
+) {
+  require before.is_by(full.now()),
+    tree.now() == full.now(),
+    after.is_retained(before, tree),
+    tree.has(slot)
+  require every as_of: Revision {
+    full.agrees_at(tree, as_of) or not before.uses_revision(as_of)
+  }
+
+  claim after.mark_of(tree, slot) == before.mark_of(full, slot)
+
+  inherited_agrees(before, full, after, tree, tree, slot)
 }

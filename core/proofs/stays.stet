@@ -102,6 +102,13 @@ pub spec fn Tree.agrees_at(self, known: Tree, revision: Int) -> Bool {
   }
 }
 
+// Every slot had the same parents up to the present, even if it no longer exists.
+pub spec fn Tree.has_past_of(self, before: Tree) -> Bool {
+  @now() == before.now() and every slot: Slot, revision: Revision {
+    revision > @now() or @parent_at(slot, revision) == before.parent_at(slot, revision)
+  }
+}
+
 // A change was recorded, and what came before it is as it was.
 pub spec fn Tree.follows(self, before: Tree) -> Bool {
   before.now() <= @now()
