@@ -74,12 +74,15 @@ fn Workspace.forget_past(edit self) {
 fn Workspace.entries_last_seen(self) -> Set<(Slot, Revision)> {
   var needed = Set<(Slot, Revision)>(), all_marks = List<read Marks>()
   for _, member in @readers { all_marks.push(member.marks) }
-  each_item(@tree, all_marks, (slot, audience) => {
+  var walk = Walk.new(@tree, all_marks)
+  while walk.next(@tree, all_marks) is some(slot) {
+    invariant walk.is_sound(@tree, all_marks)
+
     Item { values, parents } = @items[slot]
-    for revision in @last_seen_of(values, audience) + @last_seen_of(parents, audience) {
+    for revision in @last_seen_of(values, walk.audience) + @last_seen_of(parents, walk.audience) {
       needed.add((slot, revision))
     }
-  })
+  }
 
   needed
 }
@@ -96,14 +99,14 @@ fn Workspace.last_seen_of<Id, Reader, Value, T: Owned>(
 
   authors = Set.of(entries.filter_map(entry => @readers.position(entry.author)))
   for author in authors {
-    at = past.known(@readers.key_at(author), audience.mark(author))
+    at = past.known(@readers.key_at(author), audience.marks[author])
       else panic("an author knows an entry")
     if at < entries.size - 1 { revisions.push(entries[at].revision) }
   }
 
   // Everyone else knows the entry that was current at their mark.
   for at in 0..entries.size - 1 {
-    if audience.one_between(entries[at].revision, entries[at + 1].revision, authors) is not none {
+    if audience.has_between(entries[at].revision, entries[at + 1].revision, authors) {
       revisions.push(entries[at].revision)
     }
   }

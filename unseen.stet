@@ -7,7 +7,7 @@ part forgetting, saving, rules
 
 import bytes { Bytes }
 import json { Json }
-import ./core/audience { Audience, each_item }
+import ./core/audience { Audience, Walk }
 import ./core/history { History }
 import ./core/item { Item, Slot, Stamp, View }
 import ./core/marks {

@@ -1,45 +1,88 @@
 // Every reader's mark for each item, found in one walk of the tree, however many readers there are.
-import sorted { SortedSet }
+part proofs/walk
+
+import sorted { SortedMap }
 import ./history { Revision }
 import ./item { Slot }
-import ./marks { Marks }
-import ./tree { Tree, root }
+import ./marks {
+  FolderMark, Marks, child_inherits, inherits_past_detours, unmarked_folder_passes_on,
+}
+import ./tree { Span, Tree, child_is_settled, covers, is_in_a_child, is_in_root, root }
 
-// The marks for one item. A reader is a position in the list that `each_item` was given.
-pub type Audience { marks: List<Revision>, in_order: SortedSet<(Revision, Int)> }
+// The marks for one item. A reader is a position in the list that the walk was given.
+pub type Audience { pub readonly marks: List<Revision>, in_order: SortedMap<(Revision, Int), ()> }
+  claim @in_order.is_valid(), every reader, mark in @marks { @in_order.has((mark, reader)) }
 
 data Override { reader: Int, mark: Revision }
 
+type Overrides = Map<Slot, List<Override>>
+
 // The folder, `as_of` and reader of each folder mark.
-type FolderIndex = SortedSet<(Slot, Revision, Int)>
+type FolderIndex = SortedMap<(Slot, Revision, Int), ()>
 
-type Step = enter(Slot) | leave(List<Override>)
+// Every reader's exceptions, by the slot that they're for.
+data Exceptions { for_folders: Overrides, for_items: Overrides, index: FolderIndex }
 
-pub fn Audience.mark(self, reader: Int) -> Revision { @marks[reader] }
+type Step = enter(Slot) | descend(Slot) | leave(List<Override>)
 
-// Returns a reader who isn't excluded, and whose mark is at least `from` and is less than `to`.
-pub fn Audience.one_between(self, from: Revision, to: Revision, excluded: Set<Int>) -> Int? {
-  for (mark, reader) in @in_order.iter().at_least((from, 0)) {
-    if mark >= to { break }
-    if not excluded.has(reader) { return reader }
+pub type Walk { pub readonly audience: Audience, exceptions: Exceptions, steps: List<Step> }
+
+fn Audience.new(size: Size) -> Audience {
+  claim result.marks.size == size
+
+  var audience = Audience { marks: [], in_order: SortedMap.new() }
+  for reader in 0..size {
+    invariant audience.marks.size == reader, audience.in_order.is_valid()
+    invariant every done, mark in audience.marks { audience.in_order.has((mark, done)) }
+
+    _ = audience.in_order.put((0, reader), ())
+    audience.marks.push(0)
   }
 
-  none
+  audience
 }
 
-// Applies the overrides for a slot, and returns those that undo them.
-fn Audience.enter(edit self, overrides: Map<Slot, List<Override>>, slot: Slot) -> List<Override> {
-  @apply(overrides.get(slot) else return [])
+// Whether a reader who isn't excluded has a mark that's at least `from` and is less than `to`.
+pub fn Audience.has_between(self, from: Revision, to: Revision, excluded: Set<Int>) -> Bool {
+  claim every reader, mark in @marks { result or excluded.has(reader) or not from <= mark < to }
+
+  between = @in_order.iter().at_least((from, 0)).less_than((to, 0))
+  prove every reader, mark in @marks {
+    if from <= mark < to {
+      any entry in between.entries() { entry.key.1 == reader }
+    }
+  }
+
+  between.any((key, _) => not excluded.has(key.1))
 }
 
+// Returns the overrides that undo these.
 fn Audience.apply(edit self, overrides: [Override]) -> List<Override> {
-  overrides.map(override => {
-    Override { reader, mark } = override
-    previous = replace(edit @marks[reader], mark)
-    _ = @in_order.remove((previous, reader))
-    _ = @in_order.add((mark, reader))
-    Override { reader, mark: previous }
-  })
+  claim @marks.size == old @marks.size
+  claim every reader, mark in old @marks {
+    @marks[reader] == (override_for(overrides, reader) else mark)
+      and (override_for(result, reader) else @marks[reader]) == mark
+  }
+
+  undo = overrides.map(override => Override { ..override, mark: @marks[override.reader] })
+  for done, override in overrides {
+    invariant @marks.size == old @marks.size
+    invariant every reader, mark in old @marks {
+      @marks[reader] == (override_for(overrides[..done], reader) else mark)
+    }
+
+    @set(override.reader, override.mark)
+  }
+
+  undo
+}
+
+inline fn Audience.set(edit self, reader: Int, mark: Revision) {
+  claim @marks == (old @marks).with_item_at(reader, mark)
+
+  previous = replace(edit @marks[reader], mark)
+  _ = @in_order.remove((previous, reader))
+  _ = @in_order.put((mark, reader), ())
 }
 
 // Returns the marks that a slot has in place of its parent's, because it used to be elsewhere.
@@ -50,50 +93,301 @@ fn Audience.after_move(
   index: FolderIndex,
   slot: Slot,
 ) -> List<Override> {
-  if index.is_empty() { return [] }
-  var affected = Set<Int>()
-  arrival = tree.arrival(slot)
-  for span in tree.detours(slot) {
-    for (folder, as_of, reader) in index.iter().at_least((span.folder, span.from, 0)) {
-      if folder != span.folder or as_of > span.until { break }
-      if @marks[reader] < arrival { affected.add(reader) }
-    }
+  spec parent = tree.above(slot) else root
+
+  proved require tree.above(slot) is not none,
+    is_indexed(index, readers),
+    @marks.size == readers.size
+  proved require every reader, marks in readers {
+    @marks[reader] == marks.highest_of(tree, parent, true)
   }
 
+  claim every reader, marks in readers {
+    (override_for(result, reader) else @marks[reader]) == marks.highest_of(tree, slot, false)
+  }
+
+  affected = @affected(tree, readers, index, slot)
   affected.map(reader => Override { reader, mark: readers[reader].inherited(tree, slot).mark })
 }
 
-pub fn each_item(tree: Tree, readers: [read Marks], visit: fn(Slot, Audience)) {
-  var for_folders = Map<Slot, List<Override>>(), for_items = Map<Slot, List<Override>>()
-  var index = FolderIndex.new()
-  for reader, marks in readers {
-    for slot in Set.of([root] + marks.folders.keys()) {
-      mark = marks.beneath(tree, slot).mark
-      for_folders.get_or_insert(slot, []).push(Override { reader, mark })
-    }
+// Returns the readers for whom a slot may not have its parent's mark.
+fn Audience.affected(
+  self,
+  tree: Tree,
+  readers: [read Marks],
+  index: FolderIndex,
+  slot: Slot,
+) -> List<Int> {
+  spec parent = tree.above(slot) else root
 
-    for mark in marks.folder_marks() { _ = index.add((mark.folder, mark.as_of, reader)) }
-
-    for slot, mark in marks.items {
-      for_items.get_or_insert(slot, []).push(Override { reader, mark })
-    }
+  proved require tree.above(slot) is not none,
+    is_indexed(index, readers),
+    @marks.size == readers.size
+  proved require every reader, marks in readers {
+    @marks[reader] == marks.highest_of(tree, parent, true)
   }
 
-  // Entering the root gives every reader their first mark.
-  var audience = Audience { marks: List.filled(readers.size, 0), in_order: SortedSet.new() }
-  var steps: List<Step> = [:enter(root)]
-  while steps.pop() is some(step) {
-    match step {
-      :enter(slot) => {
-        moved = audience.after_move(tree, readers, index, slot)
-        if not moved.is_empty() { steps.push(:leave(audience.apply(moved))) }
-        undo = audience.enter(for_items, slot)
-        if slot != root { visit(slot, audience) }
-        _ = audience.apply(undo)
-        steps.push(:leave(audience.enter(for_folders, slot)))
-        for child in tree.children_since(slot, 0) { steps.push(:enter(child)) }
+  claim every reader, marks in readers {
+    result.has(reader) or @marks[reader] == marks.highest_of(tree, slot, false)
+  }
+
+  var affected = Set<Int>()
+  arrival = tree.arrival(slot)
+  detours: List<Span> = if index.is_empty() { [] } else { tree.detours(slot) }
+  for done, span in detours {
+    invariant every reader, marks in readers {
+      affected.has(reader)
+        or @marks[reader] >= arrival
+        or detours[..done].all(other => not is_marked(marks, other))
+    }
+
+    @add_behind(edit affected, readers, index, span, arrival)
+  }
+
+  prove every reader, marks in readers {
+    affected.has(reader) or @marks[reader] == marks.highest_of(tree, slot, false)
+  } by {
+    child_is_settled(tree, slot, parent)
+    if @marks[reader] >= arrival {
+      child_inherits(marks, tree, slot, parent)
+    } else {
+      prove every mark: FolderMark {
+        not marks.has(mark) or not covers(detours, mark.folder, mark.as_of)
       }
-      :leave(undo) => _ = audience.apply(undo)
+
+      inherits_past_detours(marks, tree, slot, parent)
     }
   }
+
+  affected.keys()
+}
+
+// Adds the readers who have a folder mark in a span, and whose mark is from before `arrival`.
+inline fn Audience.add_behind(
+  self,
+  edit affected: Set<Int>,
+  _readers: [read Marks],
+  index: FolderIndex,
+  span: Span,
+  arrival: Revision,
+) {
+  proved require is_indexed(index, _readers), @marks.size == _readers.size
+  claim every reader, marks in _readers {
+    affected.has(reader)
+      or not ((old affected).has(reader) or (@marks[reader] < arrival and is_marked(marks, span)))
+  }
+
+  found =
+    index.iter().at_least((span.folder, span.from, 0)).less_than((span.folder, span.until + 1, 0))
+  prove every reader, marks in _readers {
+    if is_marked(marks, span) {
+      any entry in found.entries() { entry.key.2 == reader }
+    }
+  }
+
+  for entry in found {
+    invariant every reader in 0.._readers.size {
+      affected.has(reader) or not (old affected).has(reader)
+    }
+
+    invariant every other in found.entries() {
+      _rest.entries().has(other)
+        or affected.has(other.key.2)
+        or (@marks.get(other.key.2) else 0) >= arrival
+    }
+
+    if @marks[entry.key.2] < arrival { affected.add(entry.key.2) }
+  }
+}
+
+fn Exceptions.of(tree: Tree, readers: [read Marks]) -> Exceptions {
+  claim result.are_of(tree, readers)
+
+  var for_folders = Overrides(), for_items = Overrides(), index = FolderIndex.new()
+  for reader, marks in readers {
+    invariant is_indexed(index, readers[..reader])
+    invariant every slot: Slot, other: Int {
+      if 0 <= other < reader {
+        has_overrides(for_folders, for_items, tree, readers[other], other, slot)
+      } else {
+        override_in(for_folders, slot, other) is none
+          and override_in(for_items, slot, other) is none
+      }
+    }
+
+    add_overrides(edit for_folders, reader, marks.beneath_folders(tree))
+    add_overrides(edit for_items, reader, marks.items)
+    add_to_index(edit index, reader, marks.folder_marks())
+  }
+
+  Exceptions { for_folders, for_items, index }
+}
+
+fn add_overrides(edit overrides: Overrides, reader: Int, marks: Map<Slot, Revision>) {
+  claim every slot: Slot, other: Int {
+    override_in(overrides, slot, other)
+      == if other == reader and marks.has(slot) {
+        marks.get(slot)
+      } else {
+        override_in(old overrides, slot, other)
+      }
+  }
+
+  for slot, mark in marks {
+    invariant every done: Slot, other: Int {
+      override_in(overrides, done, other)
+        == if other == reader and marks.has(done) and not _rest.has(done) {
+          marks.get(done)
+        } else {
+          override_in(old overrides, done, other)
+        }
+    }
+
+    overrides.get_or_insert(slot, []).push(Override { reader, mark })
+  }
+}
+
+fn add_to_index(edit index: FolderIndex, reader: Int, marks: [FolderMark]) {
+  proved require index.is_valid()
+  claim index.is_valid(), every mark in marks { index.has((mark.folder, mark.as_of, reader)) }
+  claim every key: (Slot, Revision, Int) { index.has(key) or not (old index).has(key) }
+
+  for at, mark in marks {
+    invariant index.is_valid(),
+      every done in marks[..at] { index.has((done.folder, done.as_of, reader)) }
+    invariant every key: (Slot, Revision, Int) { index.has(key) or not (old index).has(key) }
+
+    _ = index.put((mark.folder, mark.as_of, reader), ())
+  }
+}
+
+// Descending from the root gives every reader their first mark.
+pub fn Walk.new(tree: Tree, readers: [read Marks]) -> Walk {
+  claim result.is_sound(tree, readers)
+  claim every slot: Slot {
+    tree.above(slot) is none or tree.changed_at(slot) == 0 or result.is_ahead(tree, slot)
+  }
+
+  prove every slot: Slot {
+    tree.above(slot) is none or (slot != root and tree.is_in(slot, root))
+  } by {
+    is_in_root(tree, slot)
+  }
+
+  Walk {
+    audience: Audience.new(readers.size),
+    exceptions: Exceptions.of(tree, readers),
+    steps: [:descend(root)],
+  }
+}
+
+// Returns the next item, and leaves its marks in `audience`.
+pub fn Walk.next(edit self, tree: Tree, readers: [read Marks]) -> Slot? {
+  proved require @is_sound(tree, readers)
+  claim @is_sound(tree, readers), @audience.marks.size == readers.size
+  claim if result is some(slot) {
+    every reader, marks in readers { @audience.marks[reader] == marks.mark_of(tree, slot) }
+  }
+
+  claim every slot: Slot {
+    if (old self).is_ahead(tree, slot) {
+      result is some(found) and (found == slot or @is_ahead(tree, slot))
+    }
+  }
+
+  loop {
+    invariant @is_sound(tree, readers)
+    invariant every slot: Slot { @is_ahead(tree, slot) or not (old self).is_ahead(tree, slot) }
+
+    match try @steps.pop() {
+      :enter(slot) => {
+        @enter(tree, readers, slot)
+        return slot
+      }
+      :descend(slot) => @descend(tree, readers, slot)
+      :leave(undo) => _ = @audience.apply(undo)
+    }
+  }
+}
+
+inline fn Walk.enter(edit self, tree: Tree, readers: [read Marks], slot: Slot) {
+  proved require @is_sound(tree, readers), tree.above(slot) is not none
+  proved require every reader, marks in readers {
+    @audience.marks[reader] == marks.highest_of(tree, tree.above(slot) else root, true)
+  }
+
+  claim @is_sound(tree, readers),
+    (old @steps).is_prefix_of(@steps),
+    any step in @steps { step is :descend(folder) and folder == slot }
+  claim every reader, marks in readers { @audience.marks[reader] == marks.mark_of(tree, slot) }
+
+  moved = @audience.after_move(tree, readers, @exceptions.index, slot)
+  override(edit @audience, edit @steps, tree, readers, moved)
+  @steps.push(:descend(slot))
+  prove every reader, marks in readers {
+    has_overrides(@exceptions.for_folders, @exceptions.for_items, tree, marks, reader, slot)
+  }
+
+  if @exceptions.for_items.get(slot) is some(own) {
+    override(edit @audience, edit @steps, tree, readers, own)
+  }
+}
+
+inline fn Walk.descend(edit self, tree: Tree, readers: [read Marks], folder: Slot) {
+  proved require @is_sound(tree, readers)
+  proved require every reader, marks in readers {
+    folder == root or @audience.marks[reader] == marks.highest_of(tree, folder, false)
+  }
+
+  claim @is_sound(tree, readers), (old @steps).is_prefix_of(@steps)
+  claim every slot: Slot {
+    @is_ahead(tree, slot) or not leads_to(:descend(folder), tree, slot)
+  }
+
+  prove every reader, marks in readers {
+    has_overrides(@exceptions.for_folders, @exceptions.for_items, tree, marks, reader, folder)
+  }
+
+  if @exceptions.for_folders.get(folder) is some(own) {
+    override(edit @audience, edit @steps, tree, readers, own)
+  }
+
+  prove every reader, marks in readers {
+    @audience.marks[reader] == marks.highest_of(tree, folder, true)
+  } by {
+    if not marks.folders.has(folder) { unmarked_folder_passes_on(marks, tree, folder) }
+  }
+
+  children = tree.children_since(folder, 0)
+  for at, child in children {
+    invariant (old @steps).is_prefix_of(@steps), are_planned(@steps, tree, readers, @audience.marks)
+    invariant every done in children[..at] {
+      any step in @steps { step is :enter(slot) and slot == done }
+    }
+
+    @steps.push(:enter(child))
+  }
+
+  prove every slot: Slot {
+    @is_ahead(tree, slot) or not leads_to(:descend(folder), tree, slot)
+  } by {
+    is_in_a_child(tree, slot, folder)
+  }
+}
+
+// Applies some overrides until the steps that are pushed after this have been taken.
+inline fn override(
+  edit audience: Audience,
+  edit steps: List<Step>,
+  _tree: Tree,
+  _readers: [read Marks],
+  overrides: [Override],
+) {
+  proved require are_planned(steps, _tree, _readers, audience.marks)
+  claim are_planned(steps, _tree, _readers, audience.marks), (old steps).is_prefix_of(steps)
+  claim every reader, mark in old audience.marks {
+    audience.marks[reader] == (override_for(overrides, reader) else mark)
+  }
+
+  if not overrides.is_empty() { steps.push(:leave(audience.apply(overrides))) }
 }

@@ -11,8 +11,8 @@ import ./item { Slot }
 import ./tree {
   Span, Steps, Trace, Tree, root, child_is_settled, had_no_cycle, has_no_cycle,
   in_any_through_parent, in_through_parent, is_in_root, parent_is_known, nothing_is_later,
-  passes_down, settled_beneath, spreads_at, stays_after_exit, was_in_at_present, was_in_root,
-  was_in_through_parents,
+  passes_down, settled_beneath, spreads_at, stays_after_exit, was_in_at_present, was_in_one_way,
+  was_in_root, was_in_through_parents,
 }
 
 // A mark for what was beneath a folder at the revision `as_of`, and not for the folder itself. Of
@@ -114,6 +114,33 @@ pub fn Marks.beneath(self, tree: Tree, folder: Slot) -> FolderMark {
   claim @is_highest(tree, folder, true, result)
 
   @highest(tree, folder, with_own: true)
+}
+
+// Returns that mark for the root, and for each folder that has marks of its own.
+pub fn Marks.beneath_folders(self, tree: Tree) -> Map<Slot, Revision> {
+  claim every slot: Slot {
+    if result.get(slot) is some(mark) {
+      mark == @highest_of(tree, slot, true)
+    } else {
+      slot != root and not @folders.has(slot)
+    }
+  }
+
+  var marks = Map<Slot, Revision>()
+  marks[root] = @beneath(tree, root).mark
+  for folder, _ in @folders {
+    invariant every slot: Slot {
+      if marks.get(slot) is some(mark) {
+        mark == @highest_of(tree, slot, true)
+      } else {
+        slot != root and (_rest.has(slot) or not @folders.has(slot))
+      }
+    }
+
+    marks[folder] = @beneath(tree, folder).mark
+  }
+
+  marks
 }
 
 // If nothing is higher, this returns the floor as a mark for the root.

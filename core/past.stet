@@ -120,22 +120,81 @@ pub fn Trace.next(edit self, tree: Tree) -> Span? {
 // Returns the spans in which a folder was above a slot but not above its present parent, or the
 // other way around. It may return others too.
 pub fn Tree.detours(self, slot: Slot) -> List<Span> {
+  claim every folder: Slot, revision: Revision {
+    covers(result, folder, revision) or not @is_detour(slot, folder, revision)
+  }
+
+  prove has_sound_stays(@nodes, slot, stays_in(@past, slot))
   stays = @past.get(slot) else return []
   var detours = List<Span>(), from: Revision = 0
-  for stay in stays {
-    taken = @spans(Span { folder: stay.parent, from, until: stay.until })
-    direct = @spans(Span { folder: @parent(slot) else root, from, until: stay.until })
-    detours.append(taken.difference(direct).keys() + direct.difference(taken).keys())
+  for at, stay in stays {
+    invariant from == if at == 0 { 0 } else { stays[at - 1].until + 1 }
+    invariant every folder: Slot, revision: Revision {
+      revision >= from
+        or covers(detours, folder, revision)
+        or not @is_detour(slot, folder, revision)
+    }
+
+    prove every revision: Revision {
+      not from <= revision <= stay.until or @parent_at(slot, revision) == stay.parent
+    } by {
+      first_stay_decides(stays, at, revision)
+    }
+
+    detours.append(@differences(stay.parent, @parent(slot) else root, from, stay.until))
     from = stay.until + 1
   }
 
   detours
 }
 
+// Returns spans that cover each time that a folder held just one of two slots.
+inline fn Tree.differences(self, a: Slot, b: Slot, from: Revision, until: Revision) -> List<Span> {
+  claim every folder: Slot, revision: Revision {
+    if from <= revision <= until and @was_in(a, folder, revision) != @was_in(b, folder, revision) {
+      covers(result, folder, revision)
+    }
+  }
+
+  taken = @spans(Span { folder: a, from, until })
+  direct = @spans(Span { folder: b, from, until })
+  differences = taken.difference(direct).keys() + direct.difference(taken).keys()
+  prove every span in taken.keys() { direct.keys().has(span) or differences.has(span) }
+  prove every span in direct.keys() { taken.keys().has(span) or differences.has(span) }
+  differences
+}
+
 fn Tree.spans(self, first: Span) -> Set<Span> {
-  var spans = Set.of([first]), trace = Trace.new(first)
-  while trace.next(self) is some(span) { spans.add(span) }
-  spans
+  claim every folder: Slot, revision: Revision {
+    if first.from <= revision <= first.until {
+      covers(result.keys(), folder, revision) == @was_in(first.folder, folder, revision)
+    }
+  }
+
+  prove every slot: Slot, folder: Slot, revision: Revision {
+    @was_in(slot, folder, revision) == (slot == folder or @was_beneath(slot, folder, revision))
+  } by {
+    one_step_up(shape_of(@nodes, @past), slot, folder, revision)
+  }
+
+  var spans = Set<Span>(), trace = Trace.new(first)
+  spans.add(first)
+  loop {
+    invariant every folder: Slot, revision: Revision {
+      if first.from <= revision <= first.until {
+        @was_in(first.folder, folder, revision)
+          == (covers(spans.keys(), folder, revision)
+            or @was_beneath(trace.reached(revision), folder, revision))
+      }
+    }
+
+    span = trace.next(self) else return spans
+    spec before = spans
+    spans.add(span)
+    prove every other: Span {
+      spans.keys().has(other) == (other == span or before.keys().has(other))
+    }
+  }
 }
 
 // Whether a slot exists, or is a forgotten folder that the past still runs through.

@@ -93,7 +93,8 @@ spec fn Marks.highest_by(self, tree: Tree, slot: Slot, with_own: Bool, until: In
   max(@cover(tree, slot, with_own, until), @highest_by(tree, slot, with_own, until - 1))
 }
 
-spec fn Marks.highest_of(self, tree: Tree, slot: Slot, with_own: Bool) -> Int {
+// Returns the highest of the floor and the folder marks that cover a slot.
+pub spec fn Marks.highest_of(self, tree: Tree, slot: Slot, with_own: Bool) -> Int {
   @highest_by(tree, slot, with_own, tree.now())
 }
 
@@ -338,4 +339,84 @@ pub proof fn forgetting_keeps_mark(
   claim after.mark_of(tree, slot) == before.mark_of(full, slot)
 
   inherited_agrees(before, full, after, tree, tree, slot)
+}
+
+// The holder is the nearest folder that has a mark.
+spec fn Marks.holds_nearest(self, tree: Tree, start: Slot, marked: Slot, as_of: Revision) -> Bool {
+  if @holder(tree, start, as_of) is some(holder) {
+    @own(holder, as_of) is not none
+      and tree.was_in(start, holder, as_of)
+      and (tree.was_in(holder, marked, as_of) or not tree.was_in(start, marked, as_of))
+  } else {
+    not tree.was_in(start, marked, as_of)
+  }
+}
+
+proof fn holder_is_nearest(marks: Marks, tree: Tree, start: Slot, marked: Slot, as_of: Revision) {
+  require marks.own(marked, as_of) is not none
+  claim marks.holds_nearest(tree, start, marked, as_of)
+
+  was_in_through_parents(tree, marked, as_of)
+  prove every child: Slot {
+    if child == root or marks.holds_nearest(tree, tree.parent_at(child, as_of), marked, as_of) {
+      marks.holds_nearest(tree, child, marked, as_of)
+    }
+  } by {
+    holder_through_parent(marks, tree, child, as_of)
+    was_in_through_parents(tree, marks.holder(tree, child, as_of) else root, as_of)
+  }
+
+  spreads_at(tree, start, as_of, other => marks.holds_nearest(tree, other, marked, as_of))
+}
+
+proof fn same_marked_folders_give_the_same(
+  marks: Marks,
+  tree: Tree,
+  a: Slot,
+  b: Slot,
+  as_of: Revision,
+) {
+  require every folder: Slot {
+    marks.own(folder, as_of) is none
+      or tree.was_in(a, folder, as_of) == tree.was_in(b, folder, as_of)
+  }
+
+  claim marks.given(tree, a, as_of) == marks.given(tree, b, as_of)
+
+  (for_a, for_b) = (marks.holder(tree, a, as_of) else root, marks.holder(tree, b, as_of) else root)
+  if marks.own(for_a, as_of) is not none {
+    holder_is_nearest(marks, tree, a, for_a, as_of)
+    holder_is_nearest(marks, tree, b, for_a, as_of)
+  }
+
+  if marks.own(for_b, as_of) is not none {
+    holder_is_nearest(marks, tree, a, for_b, as_of)
+    holder_is_nearest(marks, tree, b, for_b, as_of)
+  }
+
+  if tree.was_in(for_a, for_b, as_of) and tree.was_in(for_b, for_a, as_of) {
+    was_in_one_way(tree, for_a, for_b, as_of)
+  }
+}
+
+// A slot has its parent's mark if no mark is on a folder that held just one of them.
+pub proof fn inherits_past_detours(marks: Marks, tree: Tree, slot: Slot, parent: Slot) {
+  require slot != root
+  require every mark: FolderMark {
+    not marks.has(mark)
+      or tree.was_in(tree.parent_at(slot, mark.as_of), mark.folder, mark.as_of)
+        == tree.was_in(parent, mark.folder, mark.as_of)
+  }
+
+  claim marks.highest_of(tree, slot, false) == marks.highest_of(tree, parent, true)
+
+  prove every as_of in 0..=tree.now() {
+    marks.cover(tree, slot, false, as_of) == marks.cover(tree, parent, true, as_of)
+  } by {
+    prove every folder: Slot {
+      if marks.own(folder, as_of) is some(mark) { marks.has(FolderMark { folder, as_of, mark }) }
+    }
+
+    same_marked_folders_give_the_same(marks, tree, tree.parent_at(slot, as_of), parent, as_of)
+  }
 }

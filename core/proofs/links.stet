@@ -190,3 +190,42 @@ proof fn root_is_latest(nodes: Nodes) {
 pub spec fn Tree.changed_at(self, slot: Slot) -> Int { latest_in(@nodes, slot) }
 
 pub spec fn Tree.now(self) -> Int { latest_in(@nodes, root) }
+
+pub proof fn is_in_a_child(tree: Tree, slot: Slot, top: Slot) {
+  require tree.is_in(slot, top), slot != top
+  claim any child: Slot {
+    tree.above(child) == top
+      and tree.is_in(slot, child)
+      and tree.changed_at(slot) <= tree.changed_at(child)
+  }
+
+  prove every other: Slot {
+    tree.is_in(other, other) and every child: Slot {
+      if tree.above(other) is some(parent) and tree.is_in(parent, child) {
+        tree.is_in(other, child)
+      }
+    }
+  } by {
+    in_through_parent(tree, other, other)
+    prove every child: Slot {
+      if tree.above(other) is some(parent) and tree.is_in(parent, child) {
+        tree.is_in(other, child)
+      }
+    } by {
+      in_through_parent(tree, other, child)
+    }
+  }
+
+  passes_down(
+    tree,
+    slot,
+    top,
+    other => other == top
+      or any child: Slot { tree.above(child) == top and tree.is_in(other, child) },
+  )
+  prove every child: Slot {
+    not tree.is_in(slot, child) or tree.changed_at(slot) <= tree.changed_at(child)
+  } by {
+    folder_is_later(tree.nodes, slot, child)
+  }
+}

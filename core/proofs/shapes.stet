@@ -387,3 +387,31 @@ pub proof fn was_in_root(tree: Tree, slot: Slot, revision: Revision) {
 
   prove shape_of(tree.nodes, tree.past).is_rooted_at(revision)
 }
+
+pub proof fn was_in_one_way(tree: Tree, a: Slot, b: Slot, revision: Revision) {
+  require tree.was_in(a, b, revision), tree.was_in(b, a, revision)
+  claim a == b
+
+  was_in_through_parents(tree, b, revision)
+  if a != b {
+    was_in_is_transitive(tree, tree.parent_at(a, revision), b, a, revision)
+    had_no_cycle(tree, a, revision)
+  }
+}
+
+// Whether one of the spans is for this folder and revision.
+pub spec fn covers(spans: [Span], folder: Slot, revision: Int) -> Bool {
+  any span in spans {
+    span.folder == folder and span.from <= revision <= span.until
+  }
+}
+
+spec fn Tree.was_beneath(self, slot: Slot, folder: Slot, revision: Int) -> Bool {
+  slot != root and @was_in(@parent_at(slot, revision), folder, revision)
+}
+
+// Whether a folder was above just one of a slot and the slot's present parent, or was that parent.
+pub spec fn Tree.is_detour(self, slot: Slot, folder: Slot, revision: Int) -> Bool {
+  @was_in(@parent_at(slot, revision), folder, revision)
+    != @was_in(@above(slot) else root, folder, revision)
+}

@@ -136,7 +136,7 @@ spec fn is_expanded(
 }
 
 // A child that has been in its folder since the folder's mark inherits that mark.
-proof fn child_inherits(marks: Marks, tree: Tree, slot: Slot, parent: Slot) {
+pub proof fn child_inherits(marks: Marks, tree: Tree, slot: Slot, parent: Slot) {
   require slot != root
   require every revision: Revision {
     revision < marks.highest_of(tree, parent, true) or tree.parent_at(slot, revision) == parent
@@ -167,7 +167,7 @@ proof fn own_marks_decide(marks: Marks, tree: Tree, folder: Slot) {
   }
 }
 
-proof fn unmarked_folder_passes_on(marks: Marks, tree: Tree, folder: Slot) {
+pub proof fn unmarked_folder_passes_on(marks: Marks, tree: Tree, folder: Slot) {
   require every as_of: Revision { marks.own(folder, as_of) is none }
   claim marks.highest_of(tree, folder, true) == marks.highest_of(tree, folder, false)
 
