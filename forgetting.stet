@@ -6,12 +6,13 @@ part of unseen
 // refused from now on. So pass a revision that's older than any screen that may still be open.
 pub fn Workspace.forget_before(edit self, revision: Revision) fails Refusal {
   claim if fails { identical(self, old self) }
-  claim if succeeds and (old self).is_sound() { @is_sound() and @keeps_marks(old self) }
+  claim if succeeds and (old self).is_sound() { @is_sound() and @answers_as(old self) }
 
   if revision > @revision { fail Refusal.future_revision }
   @oldest_revision = max(@oldest_revision, revision)
   needed = @entries_last_seen()
   @forget_entries(needed)
+  spec trimmed = self
   @forget_removed_items()
   @forget_past()
   prove every reader: Reader, slot: Slot {
@@ -21,6 +22,21 @@ pub fn Workspace.forget_before(edit self, revision: Revision) fails Refusal {
   } by {
     if (old @readers).get(reader) is some(was) and @readers.get(reader) is some(member) {
       forgetting_keeps_mark(was.marks, old @tree, member.marks, @tree, slot)
+    }
+  }
+
+  proof if (old self).is_sound() {
+    prove @is_forgetting(old self, trimmed, needed)
+    prove every reader: Reader, slot: Slot {
+      not (old @readers).has(reader) or @shows_as(old self, reader, slot)
+    } by {
+      forgetting_shows_the_same(old self, trimmed, self, needed, reader, slot)
+    }
+
+    prove every reader: Reader {
+      not @readers.has(reader) or @answers_reader_as(old self, reader)
+    } by {
+      same_items_are_counted(old self, self, reader)
     }
   }
 }
@@ -72,19 +88,58 @@ fn Workspace.forget_past(edit self) {
 
 // Returns the slot and revision of each entry that's the last one that some reader knows.
 fn Workspace.entries_last_seen(self) -> Set<(Slot, Revision)> {
-  var needed = Set<(Slot, Revision)>(), all_marks = List<read Marks>()
-  for _, member in @readers { all_marks.push(member.marks) }
-  var walk = Walk.new(@tree, all_marks)
-  while walk.next(@tree, all_marks) is some(slot) {
-    invariant walk.is_sound(@tree, all_marks)
-
-    Item { values, parents } = @items[slot]
-    for revision in @last_seen_of(values, walk.audience) + @last_seen_of(parents, walk.audience) {
-      needed.add((slot, revision))
+  claim if @is_sound() {
+    every reader: Reader, slot: Slot {
+      not @readers.has(reader) or @needs_last_seen(result, reader, slot)
     }
   }
 
-  needed
+  var needed = Set<(Slot, Revision)>(), all_marks = List<read Marks>()
+  for at in 0..@readers.size {
+    invariant all_marks.size == at,
+      every done, marks in all_marks { identical(marks, @readers.entry_list()[done].value.marks) }
+
+    all_marks.push(@readers.value_at(at).marks)
+  }
+
+  var walk = Walk.new(@tree, all_marks)
+  loop {
+    invariant walk.is_sound(@tree, all_marks)
+    invariant every reader: Reader, slot: Slot {
+      if @is_sound() and @readers.has(reader) {
+        walk.is_ahead(@tree, slot) or @needs_last_seen(needed, reader, slot)
+      }
+    }
+
+    slot = walk.next(@tree, all_marks) else return needed
+    @add_last_seen(edit needed, slot, walk.audience)
+  }
+}
+
+inline fn Workspace.add_last_seen(
+  self,
+  edit needed: Set<(Slot, Revision)>,
+  slot: Slot,
+  audience: Audience,
+) {
+  proved require audience.marks.size == @readers.size
+  proved require every at, entry in @readers.entry_list() {
+    audience.marks[at] == entry.value.marks.mark_of(@tree, slot)
+  }
+
+  claim every key: (Slot, Revision) { needed.has(key) or not (old needed).has(key) }
+  claim every reader: Reader {
+    not @readers.has(reader) or @needs_last_seen(needed, reader, slot)
+  }
+
+  Item { values, parents } = @items[slot]
+  revisions = @last_seen_of(values, audience) + @last_seen_of(parents, audience)
+  for at, revision in revisions {
+    invariant every key: (Slot, Revision) { needed.has(key) or not (old needed).has(key) }
+    invariant every done in revisions[..at] { needed.has((slot, done)) }
+
+    needed.add((slot, revision))
+  }
 }
 
 // Leaves out the current entry, which is always kept.
@@ -93,12 +148,27 @@ fn Workspace.last_seen_of<Id, Reader, Value, T: Owned>(
   past: History<Reader, T>,
   audience: Audience,
 ) -> List<Revision> {
+  proved require audience.marks.size == @readers.size
+  claim every at, entry in @readers.entry_list() {
+    past.keeps_known(entry.key, audience.marks[at], revision => result.has(revision))
+  }
+
   entries = past.entries
   var revisions = List<Revision>()
   if entries.size == 1 { return revisions }
 
   authors = Set.of(entries.filter_map(entry => @readers.position(entry.author)))
+  prove every at, reader in @readers.entry_list() {
+    authors.has(at) or every entry in entries { entry.author != reader.key }
+  }
+
   for author in authors {
+    invariant every at, reader in @readers.entry_list() {
+      _rest.has(at)
+        or not authors.has(at)
+        or past.keeps_known(reader.key, audience.marks[at], revision => revisions.has(revision))
+    }
+
     at = past.known(@readers.key_at(author), audience.marks[author])
       else panic("an author knows an entry")
     if at < entries.size - 1 { revisions.push(entries[at].revision) }
@@ -106,6 +176,11 @@ fn Workspace.last_seen_of<Id, Reader, Value, T: Owned>(
 
   // Everyone else knows the entry that was current at their mark.
   for at in 0..entries.size - 1 {
+    invariant every i, reader in @readers.entry_list() {
+      past.keeps_known(reader.key, audience.marks[i], revision => revisions.has(revision))
+        or (not authors.has(i) and (past.known(reader.key, audience.marks[i]) else 0) >= at)
+    }
+
     if audience.has_between(entries[at].revision, entries[at + 1].revision, authors) {
       revisions.push(entries[at].revision)
     }

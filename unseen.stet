@@ -9,7 +9,7 @@ import bytes { Bytes }
 import json { Json }
 import ./core/audience { Audience, Walk }
 import ./core/history { History }
-import ./core/item { Item, Slot, Stamp, View }
+import ./core/item { Item, Slot, Stamp, View, trim_keeps_seen }
 import ./core/marks {
   FolderMark, Marks, Visit, change_keeps_mark, has_visit, is_likeness, is_likeness_at, is_outline,
   forgetting_keeps_mark, mark_is_by, was_beneath, visits_are_counted,
@@ -17,7 +17,7 @@ import ./core/marks {
 import ./core/roll_up { is_beneath, roll_up }
 import ./core/tree {
   Past, Stay, Tree, in_any_passes_down, in_is_transitive, in_through_parent, is_in_root,
-  passes_down, root,
+  passes_down, root, same_parents_same_branches,
 }
 
 // Each recorded change has the next number, starting at 1.

@@ -2,7 +2,7 @@
 //
 // The value and the parent have separate histories, so that a reader who changes one of them still
 // hears about someone else's change to the other.
-import ./history { Entry, History, Revision, trim_keeps_current }
+import ./history { Entry, History, Revision, trim_keeps_current, trim_keeps_known }
 
 // The number that stands for an item inside the package.
 pub type Slot = Size
@@ -78,6 +78,26 @@ pub spec fn Item.is_trim_of(
     and @parents.is_trim_of(before.parents, revision, is_needed)
     and identical(@values.current(), before.values.current())
     and identical(@parents.current(), before.parents.current())
+}
+
+// A reader has the same old value if the entries for it were needed, or if their mark is recent.
+pub proof fn trim_keeps_seen<Reader: Key + Copy + Owned, Value: Equal + Copy + Owned>(
+  before: Item<Reader, Value>,
+  after: Item<Reader, Value>,
+  revision: Int,
+  is_needed: fn(Revision) -> Bool,
+  reader: Reader,
+  mark: Revision,
+) {
+  require after.is_trim_of(before, revision, is_needed)
+  require mark >= revision
+    or (before.values.keeps_known(reader, mark, is_needed)
+      and before.parents.keeps_known(reader, mark, is_needed))
+  claim identical(after.seen(reader, mark), before.seen(reader, mark))
+  claim after.is_unseen(reader, mark) == before.is_unseen(reader, mark)
+
+  trim_keeps_known(before.values, after.values, revision, is_needed, reader, mark)
+  trim_keeps_known(before.parents, after.parents, revision, is_needed, reader, mark)
 }
 
 pub fn Item.has_any_value(self) -> Bool { @values.entries.any(entry => entry.value is not none) }

@@ -310,3 +310,26 @@ pub proof fn in_any_passes_down(tree: Tree, slot: Slot, top: Slot, tops: Set<Slo
     in_is_transitive(tree, slot, top, other)
   }
 }
+
+// If each slot that's left has the parent that it had, it's in the same folders.
+pub proof fn same_parents_same_branches(before: Tree, after: Tree, slot: Slot, top: Slot) {
+  require after.has(slot),
+    every other: Slot {
+      after.above(other) is none or after.above(other) == before.above(other)
+    }
+
+  claim after.is_in(slot, top) == before.is_in(slot, top)
+
+  prove every other: Slot {
+    if other == root
+        or (after.above(other) is some(parent)
+          and after.is_in(parent, top) == before.is_in(parent, top)) {
+      after.is_in(other, top) == before.is_in(other, top)
+    }
+  } by {
+    in_through_parent(before, other, top)
+    in_through_parent(after, other, top)
+  }
+
+  passes_down(after, slot, root, other => after.is_in(other, top) == before.is_in(other, top))
+}
