@@ -67,7 +67,7 @@ pub fn History.forget_before(edit self, revision: Revision, is_needed: fn(Revisi
   }
 
   first_kept = @as_of(revision) else return
-  if first_kept == 0 { return }
+  if @entries[..first_kept].all(entry => is_needed(entry.revision)) { return }
 
   var kept = Set<Revision>(), authors = Set<Reader>()
   for at, entry in @entries[..first_kept] {
