@@ -472,3 +472,10 @@ proof fn forgetting_shows_the_same<Id: Key + Copy + Owned, Reader: Key + Copy + 
     )
   }
 }
+
+// A workspace that's being loaded has each of its items somewhere in the tree, and no readers yet.
+spec fn Workspace.has_loose_items(self) -> Bool {
+  @readers.is_empty()
+    and are_named(@items, @ids, @slots)
+    and every slot: Slot { (@tree.above(slot) is not none) == @items.has(slot) }
+}

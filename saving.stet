@@ -62,16 +62,22 @@ pub Workspace<Id, Reader, Value> is StandIn {
   }
 
   fn from_stand_in(take saved: Saved<Id, Reader, Value>) -> Workspace<Id, Reader, Value>? {
+    claim if result is some(workspace) { workspace.is_sound() }
+
     if saved.oldest_revision > saved.revision { return none }
     var workspace = Workspace<Id, Reader, Value>.new()
     workspace.revision = saved.revision
     workspace.oldest_revision = saved.oldest_revision
     for item in take saved.items {
+      invariant workspace.has_loose_items()
+
       if not workspace.load_item(item) { return none }
     }
 
     if not (workspace.are_parents_sound() and workspace.rebuild_tree(saved.past)) { return none }
     for reader in take saved.readers {
+      invariant workspace.is_sound()
+
       if not workspace.load_reader(reader) { return none }
     }
 
@@ -81,6 +87,9 @@ pub Workspace<Id, Reader, Value> is StandIn {
 
 // Each of these returns false if the data is damaged.
 fn Workspace.load_item(edit self, take saved: SavedItem<Id, Reader, Value>) -> Bool {
+  proved require @has_loose_items()
+  claim if result { @has_loose_items() }
+
   SavedItem { id, slot, values, parents } = take saved
   if @slots.has(id) or not @tree.insert(slot) { return false }
   @items[slot] = Item {
@@ -94,6 +103,9 @@ fn Workspace.load_item(edit self, take saved: SavedItem<Id, Reader, Value>) -> B
 }
 
 fn Workspace.load_reader(edit self, take saved: SavedReader<Reader>) -> Bool {
+  proved require @is_sound()
+  claim @is_sound()
+
   SavedReader { reader, folder_marks, item_marks, muted, dated_marks } = take saved
   is_sound = folder_marks.has(root)
     and folder_marks.all((slot, mark) => @tree.has(slot) and mark <= @revision)
@@ -109,6 +121,7 @@ fn Workspace.load_reader(edit self, take saved: SavedReader<Reader>) -> Bool {
   })
 
   marks = Marks.of(floor, dated_marks + present_marks, item_marks) else return false
+  proof is_by_if_each_is(marks, @revision)
   @readers[reader] = Member { marks, muted }
   true
 }
@@ -128,11 +141,12 @@ fn Workspace.are_parents_sound(self) -> Bool {
 
 // The histories give the tree's past from the oldest revision on, and `past` has what came before.
 fn Workspace.rebuild_tree(edit self, take past: Past) -> Bool {
-  if past.any((_, stays) => stays.any(stay => stay.until >= @oldest_revision)) { return false }
-  for slot, item in @items {
-    if @tree.is_within(item.parent(), slot) { return false }
-    @tree.place(slot, item.parent())
+  proved require @has_loose_items()
+  claim if result { @is_sound() }
 
+  if past.any((_, stays) => stays.any(stay => stay.until >= @oldest_revision)) { return false }
+  if not @place_items() { return false }
+  for slot, item in @items {
     entries = item.parents.entries[(item.parents.as_of(@oldest_revision) else 0)..]
     for at in 1..entries.size {
       stay = Stay { parent: entries[at - 1].value, until: entries[at].revision - 1 }
@@ -140,9 +154,44 @@ fn Workspace.rebuild_tree(edit self, take past: Past) -> Bool {
     }
   }
 
-  for (revision, slot) in @items.map((slot, item) => (item.changed_at(), slot)).sorted() {
-    @tree.touch(slot, revision)
+  @touch_items()
+  @tree.load_past(past, @revision)
+}
+
+fn Workspace.place_items(edit self) -> Bool {
+  proved require @has_loose_items()
+  claim identical(self, Workspace { ..old self, tree: @tree })
+  claim if result {
+    every slot: Slot { @tree.above(slot) == @items.get(slot)?.parent() }
   }
 
-  @tree.load_past(past, @revision)
+  for slot, item in @items {
+    invariant every other: Slot {
+      if _rest.has(other) {
+        @tree.above(other) is not none
+      } else {
+        @tree.above(other) == @items.get(other)?.parent()
+      }
+    }
+
+    if @tree.is_within(item.parent(), slot) { return false }
+    @tree.place(slot, item.parent())
+  }
+
+  true
+}
+
+fn Workspace.touch_items(edit self) {
+  claim identical(self, Workspace { ..old self, tree: @tree })
+  claim every slot: Slot { @tree.above(slot) == (old @tree).above(slot) }
+  claim every slot, item in @items { item.changed_at() <= @tree.changed_at(slot) }
+
+  changes = @items.map((slot, item) => (item.changed_at(), slot)).sorted()
+  prove every slot, item in @items { changes.has((item.changed_at(), slot)) }
+  for at, (revision, slot) in changes {
+    invariant every other: Slot { @tree.above(other) == (old @tree).above(other) }
+    invariant every done in changes[..at] { done.0 <= @tree.changed_at(done.1) }
+
+    @tree.touch(slot, revision)
+  }
 }

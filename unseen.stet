@@ -11,8 +11,8 @@ import ./core/audience { Audience, Walk }
 import ./core/history { History }
 import ./core/item { Item, Slot, Stamp, View, trim_keeps_seen }
 import ./core/marks {
-  FolderMark, Marks, Visit, change_keeps_mark, has_visit, is_likeness, is_likeness_at, is_outline,
-  forgetting_keeps_mark, mark_is_by, was_beneath, visits_are_counted,
+  FolderMark, Marks, Visit, change_keeps_mark, has_visit, is_by_if_each_is, is_likeness,
+  is_likeness_at, is_outline, forgetting_keeps_mark, mark_is_by, was_beneath, visits_are_counted,
 }
 import ./core/roll_up { is_beneath, roll_up }
 import ./core/tree {
@@ -67,6 +67,10 @@ pub type Workspace<Id: Key + Copy + Owned, Reader: Key + Copy + Owned, Value: Eq
   slots: Map<Id, Slot>,
   readers: Map<Reader, Member>,
 }
+  // A new or loaded workspace is sound too, so a claim that starts with `is_sound` always applies.
+  claim every pub method {
+    if (old self).is_sound() { @is_sound() }
+  }
 
 pub fn Workspace.new() -> Workspace<Id, Reader, Value> {
   claim result.is_sound()

@@ -51,8 +51,17 @@ pub fn Marks.new(floor: Revision) -> Marks { Marks { floor, folders: Map(), item
 // Returns none if the folder marks couldn't have been made. The first visit tidies, or a program
 // that loads its workspace for each visit never would.
 pub fn Marks.of(floor: Revision, folders: [FolderMark], take items: Map<Slot, Revision>) -> Marks? {
+  claim if result is some(marks) {
+    marks.floor == floor
+      and identical(marks.items, items)
+      and every mark: FolderMark { marks.has(mark) == folders.has(mark) }
+  }
+
   var marks = Marks { floor, folders: Map(), items, visits_until_tidy: 0 }
-  for mark in folders {
+  for at, mark in folders {
+    invariant marks.floor == floor, identical(marks.items, old items)
+    invariant every other: FolderMark { marks.has(other) == folders[..at].has(other) }
+
     previous = marks.folders.get(mark.folder)?.last()?.as_of else floor
     if mark.as_of <= previous or mark.as_of < mark.mark { return none }
     marks.insert(mark)
@@ -397,6 +406,7 @@ pub fn Marks.retain(edit self, tree: Tree) {
 
 fn Marks.insert(edit self, mark: FolderMark) {
   require mark.mark <= mark.as_of
+  claim (old self).own(mark.folder, mark.as_of) is none
   claim @floor == old @floor, identical(@items, old @items)
   claim every folder: Slot, as_of: Revision {
     @own(folder, as_of)

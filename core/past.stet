@@ -305,6 +305,7 @@ pub fn Tree.past_before(self, revision: Revision) -> Past {
 // is damaged.
 pub fn Tree.load_past(edit self, take past: Past, now: Revision) -> Bool {
   claim if result { @now() == now }
+  claim every slot: Slot { @above(slot) == (old self).above(slot) }
   claim every slot: Slot { (old self).changed_at(slot) <= @changed_at(slot) }
 
   @touch(root, now)
@@ -347,7 +348,9 @@ fn Tree.assume_exits(edit self, now: Revision) {
     slot == root or not @nodes.has(slot) or exit_in(@nodes, slot) == now
   }
 
-  claim every slot: Slot { @changed_at(slot) == (old self).changed_at(slot) }
+  claim every slot: Slot {
+    @changed_at(slot) == (old self).changed_at(slot) and @above(slot) == (old self).above(slot)
+  }
 
   for slot, edit node in @nodes {
     if slot != root { node.last_exit = now }

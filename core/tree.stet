@@ -163,6 +163,9 @@ pub fn Tree.add(edit self, parent: Slot, revision: Revision) -> Slot {
 // Puts a saved slot at the top level, with no changes yet. Returns false if it can't be used.
 pub fn Tree.insert(edit self, slot: Slot) -> Bool {
   require @latest(root) == 0 and @past.is_empty()
+  claim if result {
+    not (old self).has(slot) and @has_moved(old self, slot, root)
+  }
 
   if @nodes.has(slot) { return false }
   @next_slot = max(@next_slot, Slot.of(slot + 1) else return false)
@@ -177,6 +180,7 @@ pub fn Tree.insert(edit self, slot: Slot) -> Bool {
 pub fn Tree.place(edit self, slot: Slot, parent: Slot) {
   require @latest(root) == 0 and @past.is_empty()
   proved require not @is_in(parent, slot)
+  claim @has_moved(old self, slot, parent), (old self).above(slot) is not none
 
   proof root_is_latest(@nodes)
   move_node(edit @nodes, slot, parent)

@@ -267,3 +267,13 @@ pub proof fn visits_are_counted(visits: [Visit], slots: [Slot], is_wanted: fn(Sl
   pigeonhole(visits, visit => visit.slot, wanted)
   pigeonhole(wanted, slot => slot, visited)
 }
+
+pub proof fn is_by_if_each_is(marks: Marks, now: Int) {
+  require marks.floor <= now, every _, mark in marks.items { mark <= now }
+  require every mark: FolderMark { not marks.has(mark) or mark.as_of <= now }
+  claim marks.is_by(now)
+
+  prove every folder: Slot, as_of: Revision {
+    if marks.own(folder, as_of) is some(mark) { marks.has(FolderMark { folder, as_of, mark }) }
+  }
+}
