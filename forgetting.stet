@@ -56,6 +56,20 @@ fn Workspace.forget_entries(edit self, needed: Set<(Slot, Revision)>) {
   for slot, edit item in @items {
     item.forget_before(@oldest_revision, written_at => needed.has((slot, written_at)))
   }
+
+  prove every slot: Slot, revision: Revision {
+    if revision >= @oldest_revision and @items.has(slot) {
+      @items[slot].parent_by(revision) == (old @items)[slot].parent_by(revision)
+    }
+  } by {
+    trim_keeps_parent(
+      (old @items)[slot],
+      @items[slot],
+      @oldest_revision,
+      written_at => needed.has((slot, written_at)),
+      revision,
+    )
+  }
 }
 
 // Forgets the tree's shape, except where a reader's marks depend on it.

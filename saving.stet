@@ -41,6 +41,8 @@ pub Workspace<Id, Reader, Value> is StandIn {
   rejection = "isn't a consistent workspace"
 
   fn stand_in(self) -> Saved<Id, Reader, Value> {
+    claim @is_saved_as(result)
+
     Saved {
       revision: @revision,
       oldest_revision: @oldest_revision,
@@ -63,22 +65,27 @@ pub Workspace<Id, Reader, Value> is StandIn {
 
   fn from_stand_in(take saved: Saved<Id, Reader, Value>) -> Workspace<Id, Reader, Value>? {
     claim if result is some(workspace) { workspace.is_sound() }
+    claim every original: Workspace<Id, Reader, Value> {
+      if original.is_sound() and original.is_saved_as(saved) and result is some(workspace) {
+        workspace.answers_as(original)
+      }
+    }
 
     if saved.oldest_revision > saved.revision { return none }
+    spec whole = saved
     var workspace = Workspace<Id, Reader, Value>.new()
     workspace.revision = saved.revision
     workspace.oldest_revision = saved.oldest_revision
-    for item in take saved.items {
-      invariant workspace.has_loose_items()
+    is_loaded = workspace.load_items(take saved.items)
+      and workspace.are_parents_sound()
+      and workspace.rebuild_tree(take saved.past)
+      and workspace.load_readers(take saved.readers)
 
-      if not workspace.load_item(item) { return none }
-    }
-
-    if not (workspace.are_parents_sound() and workspace.rebuild_tree(saved.past)) { return none }
-    for reader in take saved.readers {
-      invariant workspace.is_sound()
-
-      if not workspace.load_reader(reader) { return none }
+    if not is_loaded { return none }
+    prove every original: Workspace<Id, Reader, Value> {
+      if original.is_sound() and original.is_saved_as(whole) { workspace.answers_as(original) }
+    } by {
+      loading_keeps_answers(original, whole, workspace)
     }
 
     workspace
@@ -86,9 +93,49 @@ pub Workspace<Id, Reader, Value> is StandIn {
 }
 
 // Each of these returns false if the data is damaged.
+fn Workspace.load_items(edit self, take items: List<SavedItem<Id, Reader, Value>>) -> Bool {
+  proved require @has_loose_items(), @items.is_empty()
+  claim @revision == old @revision, @oldest_revision == old @oldest_revision
+  claim if result { @has_loose_items() and @has_saved_items(items) }
+
+  for at, item in take items {
+    invariant @revision == old @revision, @oldest_revision == old @oldest_revision
+    invariant @has_loose_items(), @has_saved_items((old items)[..at])
+
+    if not @load_item(item) { return false }
+  }
+
+  true
+}
+
+fn Workspace.load_readers(edit self, take readers: List<SavedReader<Reader>>) -> Bool {
+  proved require @is_sound(), @readers.is_empty()
+  claim identical(self, Workspace { ..old self, readers: @readers })
+  claim if result { @is_sound() and @has_saved_readers(readers) }
+
+  for at, reader in take readers {
+    invariant identical(self, Workspace { ..old self, readers: @readers })
+    invariant @is_sound(), @has_saved_readers((old readers)[..at])
+    invariant every done in (old readers)[..at] { @readers.has(done.reader) }
+
+    if not @load_reader(reader) { return false }
+  }
+
+  true
+}
+
 fn Workspace.load_item(edit self, take saved: SavedItem<Id, Reader, Value>) -> Bool {
   proved require @has_loose_items()
-  claim if result { @has_loose_items() }
+  claim @revision == old @revision, @oldest_revision == old @oldest_revision
+  claim if result {
+    @has_loose_items() and @has_saved_item(saved) and not (old @items).has(saved.slot)
+  }
+
+  claim every slot: Slot {
+    slot == saved.slot
+      or (identical(@items.get(slot), (old @items).get(slot))
+        and @ids.get(slot) == (old @ids).get(slot))
+  }
 
   SavedItem { id, slot, values, parents } = take saved
   if @slots.has(id) or not @tree.insert(slot) { return false }
@@ -104,7 +151,12 @@ fn Workspace.load_item(edit self, take saved: SavedItem<Id, Reader, Value>) -> B
 
 fn Workspace.load_reader(edit self, take saved: SavedReader<Reader>) -> Bool {
   proved require @is_sound()
-  claim @is_sound()
+  claim @is_sound(), @changes_only(old self, saved.reader)
+  claim if result {
+    @readers.has(saved.reader) and not (old @readers).has(saved.reader)
+  }
+
+  claim if result and has_only_floor(saved) { @has_saved_reader(saved) }
 
   SavedReader { reader, folder_marks, item_marks, muted, dated_marks } = take saved
   is_sound = folder_marks.has(root)
@@ -141,21 +193,72 @@ fn Workspace.are_parents_sound(self) -> Bool {
 
 // The histories give the tree's past from the oldest revision on, and `past` has what came before.
 fn Workspace.rebuild_tree(edit self, take past: Past) -> Bool {
-  proved require @has_loose_items()
-  claim if result { @is_sound() }
+  proved require @has_loose_items(), @oldest_revision <= @revision
+  claim identical(self, Workspace { ..old self, tree: @tree })
+  claim if result { @is_sound() and @is_rebuilt_from(past) }
 
   if past.any((_, stays) => stays.any(stay => stay.until >= @oldest_revision)) { return false }
+  prove ends_before(past, @oldest_revision)
   if not @place_items() { return false }
+  spec early = past
   for slot, item in @items {
-    entries = item.parents.entries[(item.parents.as_of(@oldest_revision) else 0)..]
-    for at in 1..entries.size {
-      stay = Stay { parent: entries[at - 1].value, until: entries[at].revision - 1 }
-      if stay.parent != entries[at].value { past.get_or_insert(slot, []).push(stay) }
+    invariant every other: Slot, revision: Revision {
+      if @items.get(other) is some(done) and not _rest.has(other) {
+        (past_parent(past, other, revision) else done.parent())
+          == (past_parent(early, other, revision)
+            else done.parent_by(max(revision, @oldest_revision)))
+      } else {
+        past_parent(past, other, revision) == past_parent(early, other, revision)
+      }
     }
+
+    add_recent_stays(edit past, slot, item, @oldest_revision)
   }
 
   @touch_items()
-  @tree.load_past(past, @revision)
+  if not @tree.load_past(past, @revision) { return false }
+  prove every slot: Slot { slot == root or @items.has(slot) or not @tree.has(slot) } by {
+    is_in_root(@tree, slot)
+  }
+
+  true
+}
+
+// Adds the stays that an item's history gives, from the revision `oldest` on.
+inline fn add_recent_stays<Reader: Key + Copy + Owned, Value: Equal + Copy + Owned>(
+  edit past: Past,
+  slot: Slot,
+  item: Item<Reader, Value>,
+  oldest: Revision,
+) {
+  claim every other: Slot, revision: Revision {
+    other == slot or past_parent(past, other, revision) == past_parent(old past, other, revision)
+  }
+
+  claim every revision: Revision {
+    (past_parent(past, slot, revision) else item.parent())
+      == (past_parent(old past, slot, revision) else item.parent_by(max(revision, oldest)))
+  }
+
+  entries = item.parents.entries
+  for at in (item.parents.as_of(oldest) else 0) + 1..entries.size {
+    invariant every other: Slot, revision: Revision {
+      other == slot or past_parent(past, other, revision) == past_parent(old past, other, revision)
+    }
+
+    invariant every revision: Revision {
+      if past_parent(old past, slot, revision) is none
+          and max(revision, oldest) < entries[at - 1].revision {
+        (past_parent(past, slot, revision) else entries[at - 1].value)
+          == item.parent_by(max(revision, oldest))
+      } else {
+        past_parent(past, slot, revision) == past_parent(old past, slot, revision)
+      }
+    }
+
+    stay = Stay { parent: entries[at - 1].value, until: entries[at].revision - 1 }
+    if stay.parent != entries[at].value { add_stay(edit past, slot, stay) }
+  }
 }
 
 fn Workspace.place_items(edit self) -> Bool {

@@ -9,15 +9,17 @@ import bytes { Bytes }
 import json { Json }
 import ./core/audience { Audience, Walk }
 import ./core/history { History }
-import ./core/item { Item, Slot, Stamp, View, trim_keeps_seen }
+import ./core/item { Item, Slot, Stamp, View, trim_keeps_parent, trim_keeps_seen }
 import ./core/marks {
   FolderMark, Marks, Visit, change_keeps_mark, has_visit, is_by_if_each_is, is_likeness,
-  is_likeness_at, is_outline, forgetting_keeps_mark, mark_is_by, was_beneath, visits_are_counted,
+  is_likeness_at, is_outline, forgetting_keeps_mark, loading_keeps_mark, mark_is_by, was_beneath,
+  visits_are_counted,
 }
 import ./core/roll_up { is_beneath, roll_up }
 import ./core/tree {
-  Past, Stay, Tree, in_any_passes_down, in_is_transitive, in_through_parent, is_in_root,
-  passes_down, root, same_parents_same_branches,
+  Past, Stay, Tree, in_any_passes_down, in_is_transitive, in_through_parent, is_in_root, add_stay,
+  ends_before, nothing_is_later, passes_down, past_parent, present_parents, root,
+  root_has_no_parent, same_parents_same_branches,
 }
 
 // Each recorded change has the next number, starting at 1.
@@ -113,7 +115,11 @@ pub fn Workspace.add(edit self, author: Reader, item: Id, folder: Id?, take valu
     @slots[item] = slot
   }
 
-  proof if (old self).is_sound() { change_keeps_the_rest(old self, self, author) }
+  proof if (old self).is_sound() {
+    prove is_indexed(@tree, @items), are_named(@items, @ids, @slots)
+    change_matches_histories(old self, self)
+    change_keeps_the_rest(old self, self, author)
+  }
 }
 
 // Records an edit, which replaces an item's value.
@@ -127,7 +133,11 @@ pub fn Workspace.update(edit self, author: Reader, item: Id, take value: Value) 
   stamp = @next_stamp(author)
   @items[slot].update(stamp, author_mark, value)
   @tree.touch(slot, @revision)
-  proof if (old self).is_sound() { change_keeps_the_rest(old self, self, author) }
+  proof if (old self).is_sound() {
+    prove is_indexed(@tree, @items), are_named(@items, @ids, @slots)
+    change_matches_histories(old self, self)
+    change_keeps_the_rest(old self, self, author)
+  }
 }
 
 // Moves an item and all that's beneath it. Only the item itself counts as changed.
@@ -142,7 +152,11 @@ pub fn Workspace.move(edit self, author: Reader, item: Id, folder: Id?) fails Re
   stamp = @next_stamp(author)
   @tree.move(slot, parent, @revision)
   @items[slot].move(stamp, parent)
-  proof if (old self).is_sound() { change_keeps_the_rest(old self, self, author) }
+  proof if (old self).is_sound() {
+    prove is_indexed(@tree, @items), are_named(@items, @ids, @slots)
+    change_matches_histories(old self, self)
+    change_keeps_the_rest(old self, self, author)
+  }
 }
 
 // Removes an item and all that's beneath it.
@@ -154,6 +168,7 @@ pub fn Workspace.remove(edit self, author: Reader, item: Id) fails Refusal {
   top = @live_slot(item) else fail Refusal.no_such_item
   stamp = @next_stamp(author)
   @tree.touch(top, @revision)
+  proof if (old self).is_sound() { change_matches_histories(old self, self) }
   for slot in [top] + @tree.descendants_since(top, 0) {
     invariant @tree.follows(old @tree)
     invariant if (old self).is_sound() { @is_sound() }

@@ -19,6 +19,8 @@ pub fn History.new(take first: Entry<Reader, T>) -> History<Reader, T> {
 
 // Returns none unless the entries could have been written by the revision `now`.
 pub fn History.of(take entries: List<Entry<Reader, T>>, now: Revision) -> History<Reader, T>? {
+  claim if result is some(history) { identical(history.entries, entries) }
+
   var previous = 0
   for entry in entries {
     if not previous < entry.revision <= now { return none }
@@ -133,7 +135,7 @@ spec fn History.is_last_by_author(self, at: Int) -> Bool {
     and every later in at + 1..@entries.size { @entries[later].author != entry.author }
 }
 
-spec fn History.holds(self, entry: Entry<Reader, T>) -> Bool {
+pub spec fn History.holds(self, entry: Entry<Reader, T>) -> Bool {
   any other in @entries { identical(other, entry) }
 }
 

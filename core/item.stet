@@ -109,6 +109,25 @@ pub fn Item.parent_as_of(self, revision: Revision) -> Slot? {
   @parents.entries[try @parents.as_of(revision)].value
 }
 
+// The same, but it takes the item to have been in its first parent from the start.
+pub spec fn Item.parent_by(self, revision: Revision) -> Slot {
+  @parents.entries[@parents.as_of(revision) else 0].value
+}
+
+pub proof fn trim_keeps_parent<Reader: Key + Copy + Owned, Value: Equal + Copy + Owned>(
+  before: Item<Reader, Value>,
+  after: Item<Reader, Value>,
+  oldest: Int,
+  is_needed: fn(Revision) -> Bool,
+  revision: Revision,
+) {
+  require after.is_trim_of(before, oldest, is_needed), revision >= oldest
+  claim after.parent_by(revision) == before.parent_by(revision)
+
+  prove after.parents.holds(before.parents.entries[before.parents.as_of(revision) else 0])
+  prove before.parents.holds(after.parents.entries[after.parents.as_of(revision) else 0])
+}
+
 pub fn Item.changed_at(self) -> Revision {
   max(@values.current().revision, @parents.current().revision)
 }

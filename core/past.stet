@@ -200,12 +200,12 @@ fn Tree.spans(self, first: Span) -> Set<Span> {
 // Whether a slot exists, or is a forgotten folder that the past still runs through.
 pub fn Tree.knows(self, slot: Slot) -> Bool { @nodes.has(slot) or @past.has(slot) }
 
-fn add_stay(edit past: Past, slot: Slot, stay: Stay) {
+pub fn add_stay(edit past: Past, slot: Slot, stay: Stay) {
   claim has_one_more(old past, past, slot, stay)
   claim every other: Slot { other == slot or past.has(other) == (old past).has(other) }
   claim every other: Slot, revision: Revision {
-    parent_during(stays_in(past, other), revision)
-      == (parent_during(stays_in(old past, other), revision)
+    past_parent(past, other, revision)
+      == (past_parent(old past, other, revision)
         else if other == slot and revision <= stay.until { stay.parent } else { none })
   }
 
@@ -292,10 +292,30 @@ fn reached_slots(nodes: Nodes, past: Past) -> Set<Slot> {
 
 // Returns the stays that ended before a revision.
 pub fn Tree.past_before(self, revision: Revision) -> Past {
+  claim @has_early_past(result, revision)
+
   var past = Past()
   for slot, stays in @past {
+    invariant every done: Slot {
+      stays_in(past, done)
+        == if _rest.has(done) {
+          []
+        } else {
+          stays_in(@past, done).filter(stay => stay.until < revision)
+        }
+    }
+
     ended = stays.filter(stay => stay.until < revision)
     if not ended.is_empty() { past[slot] = ended }
+  }
+
+  prove every slot: Slot, earlier: Revision {
+    earlier >= revision
+      or past_parent(@past, slot, earlier)
+        == (past_parent(past, slot, earlier) else past_parent(@past, slot, revision))
+  } by {
+    prove has_sound_stays(@nodes, slot, stays_in(@past, slot))
+    early_stays_come_first(stays_in(@past, slot), revision, earlier)
   }
 
   past
@@ -305,6 +325,14 @@ pub fn Tree.past_before(self, revision: Revision) -> Past {
 // is damaged.
 pub fn Tree.load_past(edit self, take past: Past, now: Revision) -> Bool {
   claim if result { @now() == now }
+  claim if result {
+    every slot: Slot, revision: Revision {
+      @parent_at(slot, revision) == (past_parent(past, slot, revision) else @above(slot) else root)
+        and @knows_at(slot, revision)
+          == (@has(slot) or past_parent(past, slot, revision) is not none)
+    }
+  }
+
   claim every slot: Slot { @above(slot) == (old self).above(slot) }
   claim every slot: Slot { (old self).changed_at(slot) <= @changed_at(slot) }
 
@@ -314,7 +342,7 @@ pub fn Tree.load_past(edit self, take past: Past, now: Revision) -> Bool {
     invariant every done: Slot {
       _rest.has(done)
         or not past.has(done)
-        or (done < @next_slot and has_sound_stays(@nodes, done, stays_in(past, done)))
+        or (root < done < @next_slot and has_sound_stays(@nodes, done, stays_in(past, done)))
     }
 
     if slot == root or stays.is_empty() { return false }

@@ -25,6 +25,7 @@ pub type Tree { nodes: Nodes, past: Past = Map(), next_slot: Slot }
   claim is_rooted(@nodes), is_linked(@nodes), is_ordered(@nodes, none)
   claim has_sound_past(@nodes, @past), has_known_parents(@nodes, @past)
   claim shape_of(@nodes, @past).is_sound()
+  claim not @past.has(root)
   claim every slot: Slot {
     slot < @next_slot or not (@nodes.has(slot) or @past.has(slot))
   }
@@ -148,6 +149,7 @@ pub fn Tree.descendants_since(self, folder: Slot, revision: Revision) -> List<Sl
 pub fn Tree.add(edit self, parent: Slot, revision: Revision) -> Slot {
   require @has(parent), revision > @latest(root)
   claim @follows(old self), @now() == revision, @changed_at(result) == revision
+  claim every earlier: Revision { @parent_at(result, earlier) == parent }
   claim not (old self).has(result), @has_moved(old self, result, parent)
 
   slot = @next_slot

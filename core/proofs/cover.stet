@@ -420,3 +420,27 @@ pub proof fn inherits_past_detours(marks: Marks, tree: Tree, slot: Slot, parent:
     same_marked_folders_give_the_same(marks, tree, tree.parent_at(slot, as_of), parent, as_of)
   }
 }
+
+// Two readers' marks that are stored alike, in trees with the same past.
+pub proof fn loading_keeps_mark(before: Marks, full: Tree, after: Marks, tree: Tree, slot: Slot) {
+  require before.is_by(full.now()), tree.now() == full.now(), tree.has(slot)
+  require after.floor == before.floor,
+    identical(after.items, before.items),
+    every mark: FolderMark { after.has(mark) == before.has(mark) }
+  require every as_of: Revision { as_of > tree.now() or full.agrees_at(tree, as_of) }
+  claim after.mark_of(tree, slot) == before.mark_of(full, slot)
+
+  prove every folder: Slot, as_of: Revision {
+    after.own(folder, as_of) == before.own(folder, as_of)
+  } by {
+    if after.own(folder, as_of) is some(mark) {
+      prove before.has(FolderMark { folder, as_of, mark })
+    }
+
+    if before.own(folder, as_of) is some(mark) {
+      prove after.has(FolderMark { folder, as_of, mark })
+    }
+  }
+
+  inherited_agrees(before, full, after, tree, tree, slot)
+}

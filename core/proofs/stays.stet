@@ -71,7 +71,7 @@ proof fn past_survives_changes(before: Nodes, after: Nodes, past: Past) {
   claim has_sound_past(after, past), has_known_parents(after, past)
 }
 
-spec fn has_one_more(before: Past, after: Past, slot: Slot, stay: Stay) -> Bool {
+pub spec fn has_one_more(before: Past, after: Past, slot: Slot, stay: Stay) -> Bool {
   every other: Slot {
     stays_in(after, other)
       == if other == slot { stays_in(before, slot) + [stay] } else { stays_in(before, other) }
@@ -154,4 +154,50 @@ pub proof fn child_is_settled(tree: Tree, slot: Slot, parent: Slot) {
 
   prove newest_in(tree.nodes, parent) is not none
   prove has_sound_stays(tree.nodes, slot, stays_in(tree.past, slot))
+}
+
+// Returns the parent that these stays give a slot at a revision, or none if they had all ended.
+pub spec fn past_parent(past: Past, slot: Slot, revision: Int) -> Slot? {
+  parent_during(stays_in(past, slot), revision)
+}
+
+// The stays say all that the tree does of the revisions before `oldest`, and nothing of later ones.
+pub spec fn Tree.has_early_past(self, past: Past, oldest: Int) -> Bool {
+  every slot: Slot, revision: Revision {
+    if past_parent(past, slot, revision) is some(parent) {
+      revision < oldest and @parent_at(slot, revision) == parent
+    } else {
+      revision >= oldest or not @has(slot) or @parent_at(slot, revision) == @parent_at(slot, oldest)
+    }
+  }
+}
+
+proof fn early_stays_come_first(stays: [Stay], oldest: Int, revision: Int) {
+  require is_in_order(stays), revision < oldest
+  claim parent_during(stays, revision)
+    == (parent_during(stays.filter(stay => stay.until < oldest), revision)
+      else parent_during(stays, oldest))
+
+  if stays.size > 0 {
+    early_stays_come_first(stays[..stays.size - 1], oldest, revision)
+  }
+}
+
+pub proof fn present_parents(tree: Tree) {
+  claim every slot: Slot {
+    tree.above(slot) is not some(parent) or tree.parent_at(slot, tree.now()) == parent
+  } by {
+    nothing_is_later(tree)
+    child_is_settled(tree, slot, tree.above(slot) else root)
+  }
+}
+
+pub proof fn root_has_no_parent(tree: Tree, revision: Int) {
+  claim tree.parent_at(root, revision) == root
+}
+
+pub spec fn ends_before(past: Past, oldest: Int) -> Bool {
+  every slot: Slot, revision: Revision {
+    revision < oldest or past_parent(past, slot, revision) is none
+  }
 }
