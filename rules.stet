@@ -606,3 +606,16 @@ proof fn change_matches_histories<Id: Key + Copy + Owned, Reader: Key + Copy + O
   present_parents(after.tree)
   nothing_is_later(after.tree)
 }
+
+spec fn Workspace.current_of(self, item: Id) -> View<Value>? { @current(try @slots.get(item)) }
+
+spec fn Workspace.holds(self, item: Id, parent: Slot, value: Value) -> Bool {
+  @current_of(item) is some(view) and view.parent == parent and identical(view.value, value)
+}
+
+// Every other item is as it was.
+spec fn Workspace.writes_only(self, before: Workspace<Id, Reader, Value>, item: Id) -> Bool {
+  every slot: Slot {
+    @slots.get(item) == slot or identical(@items.get(slot), before.items.get(slot))
+  }
+}

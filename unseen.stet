@@ -19,7 +19,7 @@ import ./core/roll_up { is_beneath, roll_up }
 import ./core/tree {
   Past, Stay, Tree, in_any_passes_down, in_is_transitive, in_through_parent, is_in_root, add_stay,
   ends_before, nothing_is_later, passes_down, past_parent, present_parents, root,
-  root_has_no_parent, same_parents_same_branches,
+  root_has_no_parent, same_parents_same_branches, was_in_at_present,
 }
 
 // Each recorded change has the next number, starting at 1.
@@ -90,6 +90,8 @@ pub fn Workspace.new() -> Workspace<Id, Reader, Value> {
 
 // Returns an item as it stands, or none if it doesn't exist.
 pub fn Workspace.get(self, item: Id) -> State<Id, Value>? {
+  claim @shows(result, @current_of(item))
+
   @state(@items[try @slots.get(item)].current())
 }
 
@@ -100,6 +102,9 @@ pub fn Workspace.add(edit self, author: Reader, item: Id, folder: Id?, take valu
   claim if fails { identical(self, old self) }
   claim identical(@readers, old @readers)
   claim if (old self).is_sound() { @is_sound() and @is_change_by(old self, author) }
+  claim if succeeds and (old self).is_sound() {
+    @holds(item, (old self).slot_of(folder), value) and @writes_only(old self, item)
+  }
 
   if @live_slot(item) is not none { fail Refusal.id_in_use }
   parent = @live_folder(folder)
@@ -127,6 +132,11 @@ pub fn Workspace.update(edit self, author: Reader, item: Id, take value: Value) 
   claim if fails { identical(self, old self) }
   claim identical(@readers, old @readers)
   claim if (old self).is_sound() { @is_sound() and @is_change_by(old self, author) }
+  claim if succeeds {
+    (old self).current_of(item) is some(was)
+      and @holds(item, was.parent, value)
+      and @writes_only(old self, item)
+  }
 
   slot = @live_slot(item) else fail Refusal.no_such_item
   author_mark = @readers.get(author)?.marks.mark(@tree, slot) else 0
@@ -145,6 +155,11 @@ pub fn Workspace.move(edit self, author: Reader, item: Id, folder: Id?) fails Re
   claim if fails { identical(self, old self) }
   claim identical(@readers, old @readers)
   claim if (old self).is_sound() { @is_sound() and @is_change_by(old self, author) }
+  claim if succeeds and (old self).is_sound() {
+    (old self).current_of(item) is some(was)
+      and @holds(item, (old self).slot_of(folder), was.value)
+      and @writes_only(old self, item)
+  }
 
   slot = @live_slot(item) else fail Refusal.no_such_item
   parent = @live_folder(folder)
@@ -189,8 +204,13 @@ pub fn Workspace.remove(edit self, author: Reader, item: Id) fails Refusal {
 // Adds a reader, who starts with nothing unseen unless `is_all_new`. If they're a reader already,
 // this leaves their marks alone. An author needn't be a reader.
 pub fn Workspace.add_reader(edit self, reader: Reader, is_all_new: Bool = false) {
-  claim @changes_only(old self, reader)
+  claim @changes_only(old self, reader), @readers.has(reader)
+  claim if (old @readers).has(reader) { identical(self, old self) }
+  claim if (old self).is_sound() and not (is_all_new or (old @readers).has(reader)) {
+    every slot: Slot { not @is_unseen(reader, slot) }
+  }
 
+  proof nothing_is_later(@tree)
   if not @readers.has(reader) {
     @readers[reader] = Member { marks: Marks.new(if is_all_new { 0 } else { @revision }) }
   }
@@ -211,6 +231,11 @@ pub fn Workspace.mark_read(edit self, reader: Reader, item: Id, shown: Revision)
     @is_sound() and @is_visit(old self, reader, shown, slot => slot == @slot_of(item))
   }
 
+  // A badge can always be cleared.
+  claim if (old self).is_sound() and (old self).knows(reader, item) and shown == @revision {
+    succeeds and not @is_unseen(reader, @slot_of(item))
+  }
+
   slot = @known_slot(item)
   @check_shown(shown)
   edit member = @readers.get(reader) else fail Refusal.no_such_reader
@@ -219,6 +244,7 @@ pub fn Workspace.mark_read(edit self, reader: Reader, item: Id, shown: Revision)
     @is_sound() and @is_visit(old self, reader, shown, other => other == slot)
   }
 
+  proof nothing_is_later(@tree)
   @tidy_if_due(reader)
 }
 
@@ -239,6 +265,13 @@ pub fn Workspace.mark_folder_read(edit self, reader: Reader, folder: Id?, shown:
       )
   }
 
+  // A count can always be cleared.
+  claim if (old self).is_sound()
+      and (old self).knows_folder(reader, folder)
+      and shown == @revision {
+    succeeds and every slot: Slot { not @is_counted(reader, slot, @slot_of(folder)) }
+  }
+
   top = @known_folder(folder)
   @check_shown(shown)
   edit member = @readers.get(reader) else fail Refusal.no_such_reader
@@ -248,6 +281,12 @@ pub fn Workspace.mark_folder_read(edit self, reader: Reader, folder: Id?, shown:
   }
 
   @tidy_if_due(reader)
+  proof nothing_is_later(@tree)
+  prove every slot: Slot {
+    not @tree.has(slot) or @tree.was_in(slot, top, @tree.now()) == @tree.is_in(slot, top)
+  } by {
+    was_in_at_present(@tree, slot, top)
+  }
 }
 
 // Returns the number of read marks that are stored for a reader, including the exceptions.
