@@ -3,7 +3,7 @@
 
 pub module
 
-part forgetting, saving, rules
+part forgetting, saving, rules, proofs/changing, proofs/counting, proofs/trimming, proofs/loading
 
 import bytes { Bytes }
 import json { Json }

@@ -1,0 +1,92 @@
+// What adding, editing, moving and removing leave as it was.
+part of unseen
+
+// An item's change is its author's alone, and is at a revision that no mark has reached.
+spec fn Workspace.is_item_change_by(
+  self,
+  before: Workspace<Id, Reader, Value>,
+  author: Reader,
+  slot: Slot,
+) -> Bool {
+  item = @items.get(slot) else return not before.items.has(slot)
+  was = before.items.get(slot)
+  (every reader: Reader, mark: Revision {
+    if reader != author and mark <= before.revision {
+      identical(item.seen(reader, mark), was?.seen(reader, mark))
+    }
+  })
+    and if was is some(earlier) {
+      mark = before.mark_of(author, slot)
+      earlier.is_unseen(author, mark) or not item.is_unseen(author, mark)
+    } else {
+      every mark: Revision { not item.is_unseen(author, mark) }
+    }
+}
+
+spec fn is_kept_or_removed<Reader: Key + Copy + Owned, Value: Equal + Copy + Owned>(
+  before: Map<Slot, Item<Reader, Value>>,
+  after: Map<Slot, Item<Reader, Value>>,
+  slot: Slot,
+  stamp: Stamp<Reader>,
+) -> Bool {
+  identical(after.get(slot), before.get(slot))
+    or (after.get(slot) is some(item)
+      and before.get(slot) is some(was)
+      and item.is_removal_of(was, stamp))
+}
+
+proof fn removal_is_change_by<Id: Key + Copy + Owned, Reader: Key + Copy + Owned, Value: Equal + Copy + Owned>(
+  before: Workspace<Id, Reader, Value>,
+  after: Workspace<Id, Reader, Value>,
+  slot: Slot,
+  stamp: Stamp<Reader>,
+) {
+  require is_kept_or_removed(before.items, after.items, slot, stamp),
+    stamp.revision > before.revision
+  claim after.is_item_change_by(before, stamp.author, slot)
+}
+
+proof fn change_keeps_the_rest<Id: Key + Copy + Owned, Reader: Key + Copy + Owned, Value: Equal + Copy + Owned>(
+  before: Workspace<Id, Reader, Value>,
+  after: Workspace<Id, Reader, Value>,
+  author: Reader,
+) {
+  require before.is_sound(),
+    identical(after.readers, before.readers),
+    after.tree.follows(before.tree)
+  require every slot: Slot { after.is_item_change_by(before, author, slot) }
+  claim after.is_change_by(before, author)
+
+  prove every reader: Reader, slot: Slot {
+    after.mark_of(reader, slot) <= before.revision
+      and (not before.items.has(slot)
+        or after.mark_of(reader, slot) == before.mark_of(reader, slot))
+  } by {
+    if before.readers.get(reader) is some(member) {
+      mark_is_by(member.marks, after.tree, slot, before.revision)
+      if before.items.has(slot) {
+        change_keeps_mark(member.marks, before.tree, after.tree, slot)
+      }
+    }
+  }
+}
+
+proof fn change_matches_histories<Id: Key + Copy + Owned, Reader: Key + Copy + Owned, Value: Equal + Copy + Owned>(
+  before: Workspace<Id, Reader, Value>,
+  after: Workspace<Id, Reader, Value>,
+) {
+  require before.is_sound(), after.tree.follows(before.tree), is_indexed(after.tree, after.items)
+  require after.tree.now() == after.revision == before.revision + 1,
+    after.oldest_revision == before.oldest_revision
+  require every slot: Slot, revision: Revision {
+    if after.items.get(slot) is some(item) and revision <= before.revision {
+      item.parent_by(revision)
+        == (before.items.get(slot)?.parent_by(revision) else after.tree.parent_at(slot, revision))
+    }
+  }
+
+  claim after.matches_histories()
+
+  present_parents(after.tree)
+  nothing_is_later(after.tree)
+}

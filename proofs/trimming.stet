@@ -1,0 +1,105 @@
+// Forgetting changes no answer.
+part of unseen
+
+// Each item that's left has the marks that it had, and each reader has the same mutes.
+spec fn Workspace.keeps_marks(self, before: Workspace<Id, Reader, Value>) -> Bool {
+  every reader: Reader {
+    @keeps_mutes(before, reader) and every slot: Slot {
+      not @items.has(slot) or @mark_of(reader, slot) == before.mark_of(reader, slot)
+    }
+  }
+}
+
+// Each item is where it was and has its id, unless it had no value left and is gone.
+spec fn Workspace.keeps_items(self, before: Workspace<Id, Reader, Value>) -> Bool {
+  every slot: Slot {
+    if @items.has(slot) {
+      identical(@items.get(slot), before.items.get(slot)) and @ids.get(slot) == before.ids.get(slot)
+    } else {
+      before.items.get(slot) is not some(item) or not item.has_any_value()
+    }
+  }
+}
+
+spec fn Workspace.keeps_the_rest(self, before: Workspace<Id, Reader, Value>) -> Bool {
+  @revision == before.revision
+    and @oldest_revision == before.oldest_revision
+    and identical(@readers, before.readers)
+}
+
+// The entries that a reader knows of an item are its current ones, or are needed.
+spec fn Workspace.needs_last_seen(
+  self,
+  needed: Set<(Slot, Revision)>,
+  reader: Reader,
+  slot: Slot,
+) -> Bool {
+  item = @items.get(slot) else return true
+  mark = @mark_of(reader, slot)
+  item.values.keeps_known(reader, mark, written_at => needed.has((slot, written_at)))
+    and item.parents.keeps_known(reader, mark, written_at => needed.has((slot, written_at)))
+}
+
+// The item was trimmed, and is gone if that left it with no value.
+spec fn Workspace.is_forgetting(
+  self,
+  before: Workspace<Id, Reader, Value>,
+  trimmed: Workspace<Id, Reader, Value>,
+  needed: Set<(Slot, Revision)>,
+) -> Bool {
+  @keeps_items(trimmed) and @keeps_marks(before) and every slot: Slot {
+    if before.items.get(slot) is some(was) {
+      trimmed.items.get(slot) is some(item)
+        and item.is_trim_of(was, @oldest_revision, written_at => needed.has((slot, written_at)))
+    } else {
+      not trimmed.items.has(slot)
+    }
+  }
+}
+
+proof fn forgetting_shows_the_same<Id: Key + Copy + Owned, Reader: Key + Copy + Owned, Value: Equal + Copy + Owned>(
+  before: Workspace<Id, Reader, Value>,
+  trimmed: Workspace<Id, Reader, Value>,
+  after: Workspace<Id, Reader, Value>,
+  needed: Set<(Slot, Revision)>,
+  reader: Reader,
+  slot: Slot,
+) {
+  require after.is_forgetting(before, trimmed, needed), before.needs_last_seen(needed, reader, slot)
+  claim after.shows_as(before, reader, slot)
+
+  if before.items.get(slot) is some(was) and trimmed.items.get(slot) is some(item) {
+    trim_keeps_seen(
+      was,
+      item,
+      after.oldest_revision,
+      written_at => needed.has((slot, written_at)),
+      reader,
+      before.mark_of(reader, slot),
+    )
+  }
+}
+
+proof fn same_items_are_counted<Id: Key + Copy + Owned, Reader: Key + Copy + Owned, Value: Equal + Copy + Owned>(
+  before: Workspace<Id, Reader, Value>,
+  after: Workspace<Id, Reader, Value>,
+  reader: Reader,
+) {
+  require before.is_sound(), after.is_sound(), after.keeps_mutes(before, reader)
+  require every slot: Slot {
+    after.shows_as(before, reader, slot)
+      and (after.tree.above(slot) is none or after.tree.above(slot) == before.tree.above(slot))
+  }
+
+  claim after.answers_reader_as(before, reader)
+
+  prove every slot: Slot, top: Slot {
+    not after.items.has(slot) or after.tree.is_in(slot, top) == before.tree.is_in(slot, top)
+  } by {
+    same_parents_same_branches(before.tree, after.tree, slot, top)
+  }
+
+  prove every slot: Slot {
+    after.has_badge(reader, slot) == before.has_badge(reader, slot)
+  }
+}
