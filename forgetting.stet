@@ -118,7 +118,6 @@ fn Workspace.entries_last_seen(self) -> Set<(Slot, Revision)> {
 
   var walk = Walk.new(@tree, all_marks)
   loop {
-    invariant walk.is_sound(@tree, all_marks)
     invariant every reader: Reader, slot: Slot {
       if @is_sound() and @readers.has(reader) {
         walk.is_ahead(@tree, slot) or @needs_last_seen(needed, reader, slot)

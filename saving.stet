@@ -99,7 +99,6 @@ fn Workspace.load_items(edit self, take items: List<SavedItem<Id, Reader, Value>
   claim if result { @has_loose_items() and @has_saved_items(items) }
 
   for at, item in take items {
-    invariant @revision == old @revision, @oldest_revision == old @oldest_revision
     invariant @has_loose_items(), @has_saved_items((old items)[..at])
 
     if not @load_item(item) { return false }
@@ -113,11 +112,7 @@ fn Workspace.load_readers(edit self, take readers: List<SavedReader<Reader>>) ->
   claim identical(self, Workspace { ..old self, readers: @readers })
   claim if result { @is_sound() and @has_saved_readers(readers) }
 
-  for at, reader in take readers {
-    invariant identical(self, Workspace { ..old self, readers: @readers })
-    invariant @is_sound(), @has_saved_readers((old readers)[..at])
-    invariant every done in (old readers)[..at] { @readers.has(done.reader) }
-
+  for reader in take readers {
     if not @load_reader(reader) { return false }
   }
 
@@ -242,10 +237,6 @@ inline fn add_recent_stays<Reader: Key + Copy + Owned, Value: Equal + Copy + Own
 
   entries = item.parents.entries
   for at in (item.parents.as_of(oldest) else 0) + 1..entries.size {
-    invariant every other: Slot, revision: Revision {
-      other == slot or past_parent(past, other, revision) == past_parent(old past, other, revision)
-    }
-
     invariant every revision: Revision {
       if past_parent(old past, slot, revision) is none
           and max(revision, oldest) < entries[at - 1].revision {
@@ -292,7 +283,6 @@ fn Workspace.touch_items(edit self) {
   changes = @items.map((slot, item) => (item.changed_at(), slot)).sorted()
   prove every slot, item in @items { changes.has((item.changed_at(), slot)) }
   for at, (revision, slot) in changes {
-    invariant every other: Slot { @tree.above(other) == (old @tree).above(other) }
     invariant every done in changes[..at] { done.0 <= @tree.changed_at(done.1) }
 
     @tree.touch(slot, revision)

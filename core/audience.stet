@@ -7,7 +7,7 @@ import ./item { Slot }
 import ./marks {
   FolderMark, Marks, child_inherits, inherits_past_detours, unmarked_folder_passes_on,
 }
-import ./tree { Span, Tree, child_is_settled, covers, is_in_a_child, is_in_root, root }
+import ./tree { Span, Tree, child_is_settled, covers, is_in_a_child, root }
 
 // The marks for one item. A reader is a position in the list that the walk was given.
 pub type Audience { pub readonly marks: List<Revision>, in_order: SortedMap<(Revision, Int), ()> }
@@ -33,7 +33,6 @@ fn Audience.new(size: Size) -> Audience {
   var audience = Audience { marks: [], in_order: SortedMap.new() }
   for reader in 0..size {
     invariant audience.marks.size == reader, audience.in_order.is_valid()
-    invariant every done, mark in audience.marks { audience.in_order.has((mark, done)) }
 
     _ = audience.in_order.put((0, reader), ())
     audience.marks.push(0)
@@ -47,11 +46,6 @@ pub fn Audience.has_between(self, from: Revision, to: Revision, excluded: Set<In
   claim every reader, mark in @marks { result or excluded.has(reader) or not from <= mark < to }
 
   between = @in_order.iter().at_least((from, 0)).less_than((to, 0))
-  prove every reader, mark in @marks {
-    if from <= mark < to {
-      any entry in between.entries() { entry.key.1 == reader }
-    }
-  }
 
   between.any((key, _) => not excluded.has(key.1))
 }
@@ -65,14 +59,7 @@ fn Audience.apply(edit self, overrides: [Override]) -> List<Override> {
   }
 
   undo = overrides.map(override => Override { ..override, mark: @marks[override.reader] })
-  for done, override in overrides {
-    invariant @marks.size == old @marks.size
-    invariant every reader, mark in old @marks {
-      @marks[reader] == (override_for(overrides[..done], reader) else mark)
-    }
-
-    @set(override.reader, override.mark)
-  }
+  for override in overrides { @set(override.reader, override.mark) }
 
   undo
 }
@@ -186,10 +173,6 @@ inline fn Audience.add_behind(
   }
 
   for entry in found {
-    invariant every reader in 0.._readers.size {
-      affected.has(reader) or not (old affected).has(reader)
-    }
-
     invariant every other in found.entries() {
       _rest.entries().has(other)
         or affected.has(other.key.2)
@@ -252,13 +235,7 @@ fn add_to_index(edit index: FolderIndex, reader: Int, marks: [FolderMark]) {
   claim index.is_valid(), every mark in marks { index.has((mark.folder, mark.as_of, reader)) }
   claim every key: (Slot, Revision, Int) { index.has(key) or not (old index).has(key) }
 
-  for at, mark in marks {
-    invariant index.is_valid(),
-      every done in marks[..at] { index.has((done.folder, done.as_of, reader)) }
-    invariant every key: (Slot, Revision, Int) { index.has(key) or not (old index).has(key) }
-
-    _ = index.put((mark.folder, mark.as_of, reader), ())
-  }
+  for mark in marks { _ = index.put((mark.folder, mark.as_of, reader), ()) }
 }
 
 // Descending from the root gives every reader their first mark.
@@ -266,12 +243,6 @@ pub fn Walk.new(tree: Tree, readers: [read Marks]) -> Walk {
   claim result.is_sound(tree, readers)
   claim every slot: Slot {
     tree.above(slot) is none or tree.changed_at(slot) == 0 or result.is_ahead(tree, slot)
-  }
-
-  prove every slot: Slot {
-    tree.above(slot) is none or (slot != root and tree.is_in(slot, root))
-  } by {
-    is_in_root(tree, slot)
   }
 
   Walk {
@@ -344,10 +315,6 @@ inline fn Walk.descend(edit self, tree: Tree, readers: [read Marks], folder: Slo
     @is_ahead(tree, slot) or not leads_to(:descend(folder), tree, slot)
   }
 
-  prove every reader, marks in readers {
-    has_overrides(@exceptions.for_folders, @exceptions.for_items, tree, marks, reader, folder)
-  }
-
   if @exceptions.for_folders.get(folder) is some(own) {
     override(edit @audience, edit @steps, tree, readers, own)
   }
@@ -360,7 +327,6 @@ inline fn Walk.descend(edit self, tree: Tree, readers: [read Marks], folder: Slo
 
   children = tree.children_since(folder, 0)
   for at, child in children {
-    invariant (old @steps).is_prefix_of(@steps), are_planned(@steps, tree, readers, @audience.marks)
     invariant every done in children[..at] {
       any step in @steps { step is :enter(slot) and slot == done }
     }

@@ -139,11 +139,6 @@ pub spec fn History.holds(self, entry: Entry<Reader, T>) -> Bool {
   any other in @entries { identical(other, entry) }
 }
 
-// Returns the entry that `known` finds.
-pub spec fn History.known_entry(self, reader: Reader, mark: Revision) -> Entry<Reader, T>? {
-  @entries.get(try @known(reader, mark))
-}
-
 // Whether the entry that a reader knows is sure to be kept.
 pub spec fn History.keeps_known(
   self,
@@ -154,33 +149,4 @@ pub spec fn History.keeps_known(
   @known(reader, mark) is not some(at)
     or at == @entries.size - 1
     or is_needed(@entries[at].revision)
-}
-
-pub proof fn trim_keeps_current<Reader: Key + Copy + Owned, T: Owned>(
-  before: History<Reader, T>,
-  after: History<Reader, T>,
-  revision: Int,
-  is_needed: fn(Revision) -> Bool,
-) {
-  require after.is_trim_of(before, revision, is_needed)
-  claim identical(after.current(), before.current())
-
-  prove after.holds(before.current()), before.holds(after.current())
-}
-
-// A reader knows the same entry if it was needed, or if their mark is recent.
-pub proof fn trim_keeps_known<Reader: Key + Copy + Owned, T: Owned>(
-  before: History<Reader, T>,
-  after: History<Reader, T>,
-  revision: Int,
-  is_needed: fn(Revision) -> Bool,
-  reader: Reader,
-  mark: Revision,
-) {
-  require after.is_trim_of(before, revision, is_needed),
-    mark >= revision or before.keeps_known(reader, mark, is_needed)
-  claim identical(after.known_entry(reader, mark), before.known_entry(reader, mark))
-
-  if before.known(reader, mark) is some(at) { prove after.holds(before.entries[at]) }
-  if after.known(reader, mark) is some(at) { prove before.holds(after.entries[at]) }
 }

@@ -2,7 +2,7 @@
 //
 // The value and the parent have separate histories, so that a reader who changes one of them still
 // hears about someone else's change to the other.
-import ./history { Entry, History, Revision, trim_keeps_current, trim_keeps_known }
+import ./history { Entry, History, Revision }
 
 // The number that stands for an item inside the package.
 pub type Slot = Size
@@ -64,8 +64,6 @@ pub fn Item.forget_before(edit self, revision: Revision, is_needed: fn(Revision)
 
   @values.forget_before(revision, is_needed)
   @parents.forget_before(revision, is_needed)
-  proof trim_keeps_current(old @values, @values, revision, is_needed)
-  proof trim_keeps_current(old @parents, @parents, revision, is_needed)
 }
 
 pub spec fn Item.is_trim_of(
@@ -95,9 +93,6 @@ pub proof fn trim_keeps_seen<Reader: Key + Copy + Owned, Value: Equal + Copy + O
       and before.parents.keeps_known(reader, mark, is_needed))
   claim identical(after.seen(reader, mark), before.seen(reader, mark))
   claim after.is_unseen(reader, mark) == before.is_unseen(reader, mark)
-
-  trim_keeps_known(before.values, after.values, revision, is_needed, reader, mark)
-  trim_keeps_known(before.parents, after.parents, revision, is_needed, reader, mark)
 }
 
 pub fn Item.has_any_value(self) -> Bool { @values.entries.any(entry => entry.value is not none) }
@@ -123,9 +118,6 @@ pub proof fn trim_keeps_parent<Reader: Key + Copy + Owned, Value: Equal + Copy +
 ) {
   require after.is_trim_of(before, oldest, is_needed), revision >= oldest
   claim after.parent_by(revision) == before.parent_by(revision)
-
-  prove after.parents.holds(before.parents.entries[before.parents.as_of(revision) else 0])
-  prove before.parents.holds(after.parents.entries[after.parents.as_of(revision) else 0])
 }
 
 pub fn Item.changed_at(self) -> Revision {

@@ -9,10 +9,10 @@ part tidy, proofs/cover, proofs/survey, proofs/visits, proofs/folding, proofs/th
 import ./history { Revision }
 import ./item { Slot }
 import ./tree {
-  Span, Steps, Trace, Tree, root, child_is_settled, had_no_cycle, has_no_cycle,
-  in_any_through_parent, in_through_parent, is_in_root, parent_is_known, nothing_is_later,
-  passes_down, settled_beneath, spreads_at, stays_after_exit, was_in_at_present, was_in_one_way,
-  was_in_root, was_in_through_parents,
+  Span, Steps, Trace, Tree, child_is_settled, had_no_cycle, has_no_cycle, in_any_through_parent,
+  in_through_parent, is_in_root, nothing_is_later, parent_is_known, passes_down, root,
+  settled_beneath, spreads_at, stays_after_exit, was_in_at_present, was_in_one_way,
+  was_in_through_parents,
 }
 
 // A mark for what was beneath a folder at the revision `as_of`, and not for the folder itself. Of
@@ -58,10 +58,7 @@ pub fn Marks.of(floor: Revision, folders: [FolderMark], take items: Map<Slot, Re
   }
 
   var marks = Marks { floor, folders: Map(), items, visits_until_tidy: 0 }
-  for at, mark in folders {
-    invariant marks.floor == floor, identical(marks.items, old items)
-    invariant every other: FolderMark { marks.has(other) == folders[..at].has(other) }
-
+  for mark in folders {
     previous = marks.folders.get(mark.folder)?.last()?.as_of else floor
     if mark.as_of <= previous or mark.as_of < mark.mark { return none }
     marks.insert(mark)
@@ -79,7 +76,6 @@ pub fn Marks.count(self) -> Int {
 pub fn Marks.folder_marks(self) -> List<FolderMark> {
   claim every mark: FolderMark { result.has(mark) == @has(mark) }
 
-  prove every folder: Slot { is_sound_list(marks_in(@folders, folder), folder) }
   var all = List<FolderMark>()
   for _, marks in @folders {
     invariant every mark: FolderMark {
@@ -89,7 +85,6 @@ pub fn Marks.folder_marks(self) -> List<FolderMark> {
     all.extend(marks)
   }
 
-  prove every mark: FolderMark { all.has(mark) == marks_in(@folders, mark.folder).has(mark) }
   all
 }
 
@@ -98,9 +93,6 @@ pub fn Marks.revisions(self) -> List<Revision> {
   claim every as_of: Revision { result.has(as_of) or not @uses_revision(as_of) }
 
   marks = @folder_marks()
-  prove every folder: Slot, as_of: Revision {
-    if @own(folder, as_of) is some(mark) { marks.has(FolderMark { folder, as_of, mark }) }
-  }
 
   marks.map(mark => mark.as_of)
 }
@@ -287,7 +279,6 @@ pub fn Marks.read_folder(edit self, tree: Tree, folder: Slot, shown: Revision) {
   }
 
   for done, slot in items {
-    invariant not applies or @is_by(tree.now())
     invariant every other: Slot {
       if items[..done].has(other) {
         @marks_as(tree, other, max(marked.mark_of(tree, other), shown))
@@ -378,10 +369,6 @@ fn Marks.has_read(self, tree: Tree, folder: Slot, shown: Revision) -> Bool {
       @own(other, best.as_of) is not some(mark)
         or mark >= best.mark
         or not tree.was_in(other, folder, best.as_of)
-    } by {
-      if @own(other, best.as_of) is some(mark) {
-        prove @has(FolderMark { folder: other, as_of: best.as_of, mark })
-      }
     }
 
     prove every slot: Slot {
@@ -422,10 +409,6 @@ fn Marks.insert(edit self, mark: FolderMark) {
   at = marks.partition_point(other => other.as_of < mark.as_of)
   if marks.get(at)?.as_of == mark.as_of { panic("a folder has one mark as of each revision") }
   marks.insert(at, mark)
-  prove every folder: Slot, other: FolderMark {
-    marks_in(@folders, folder).has(other)
-      == (marks_in(old @folders, folder).has(other) or (folder == mark.folder and other == mark))
-  }
 }
 
 fn Marks.retain_folder_marks(edit self, is_kept: fn(FolderMark) -> Bool) {
@@ -474,9 +457,7 @@ pub fn Marks.survey(self, tree: Tree, top: Slot, skipped: Set<Slot>) -> List<Vis
 
   trails = @trails(tree)
   var visits: List<Visit> = [@visit(tree, top, none, @inherited(tree, top))], at = 0
-  proof in_through_parent(tree, top, top)
   while at < visits.size {
-    invariant 0 <= at <= visits.size, is_outline(visits, tree, top)
     invariant every visit in visits { (visit.parent else -1) < at and tree.is_in(visit.slot, top) }
     invariant if applies {
       every visit in visits {
@@ -572,7 +553,6 @@ inline fn Marks.passed_down(
   claim if @is_highest(tree, folder, true, beneath) { @is_highest(tree, slot, false, result) }
 
   if tree.arrival(slot) > beneath.mark { return @inherited(tree, slot) }
-  proof child_is_settled(tree, slot, folder)
   proof if @is_highest(tree, folder, true, beneath) { child_inherits(self, tree, slot, folder) }
   beneath
 }

@@ -21,7 +21,6 @@ pub fn Tree.arrival(self, slot: Slot) -> Revision {
     revision < result or @parent_at(slot, revision) == (@above(slot) else root)
   }
 
-  prove has_sound_stays(@nodes, slot, stays_in(@past, slot))
   last = @past.get(slot)?.last() else return 0
   last.until + 1
 }
@@ -45,7 +44,6 @@ inline fn find_parent(nodes: Nodes, past: Past, slot: Slot, revision: Revision) 
     }
   }
 
-  prove has_sound_stays(nodes, slot, stays_in(past, slot))
   stays = past.get(slot)
     else return Span { folder: nodes[slot].parent else root, from: 0, until: revision }
   at = stays.partition_point(stay => stay.until < revision)
@@ -76,7 +74,6 @@ pub fn Tree.was_within(self, slot: Slot, top: Slot, revision: Revision) -> Bool 
     at = @parent_as_of(at, revision).folder
   }
 
-  proof one_step_up(shape_of(@nodes, @past), at, top, revision)
   at == top
 }
 
@@ -189,11 +186,7 @@ fn Tree.spans(self, first: Span) -> Set<Span> {
     }
 
     span = trace.next(self) else return spans
-    spec before = spans
     spans.add(span)
-    prove every other: Span {
-      spans.keys().has(other) == (other == span or before.keys().has(other))
-    }
   }
 }
 

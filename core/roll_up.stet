@@ -13,9 +13,7 @@ pub fn roll_up(tree: Tree, visits: [Visit], is_unseen: [Bool]) -> List<Int> {
   }
 
   var beneath = List.filled(visits.size, 0)
-  prove every folder in 0..visits.size { rolled(visits, is_unseen, folder, visits.size) == 0 }
   for at, visit in reverse visits {
-    invariant beneath.size == visits.size
     invariant every folder, count in beneath { count == rolled(visits, is_unseen, folder, at) }
 
     prove every folder in 0..visits.size {
@@ -100,23 +98,6 @@ proof fn child_is_rolled(visits: [Visit], is_unseen: [Bool], folder: Int, child:
   }
 }
 
-proof fn other_is_not_rolled(
-  visits: [Visit],
-  is_unseen: [Bool],
-  folder: Int,
-  other: Int,
-  end: Int,
-) {
-  require 0 <= other < visits.size, other == 0 or visits[other].parent != folder
-  claim rolled_by(visits, is_unseen, folder, other, end)
-    == rolled_by(visits, is_unseen, folder, other + 1, end)
-  decreases max(end, 0)
-
-  if end > 0 {
-    other_is_not_rolled(visits, is_unseen, folder, other, end - 1)
-  }
-}
-
 proof fn one_more_is_rolled(visits: [Visit], tree: Tree, is_unseen: [Bool], folder: Int, at: Int) {
   require 0 <= at < visits.size,
     is_unseen.size == visits.size,
@@ -131,8 +112,6 @@ proof fn one_more_is_rolled(visits: [Visit], tree: Tree, is_unseen: [Bool], fold
 
   if at > 0 and visits[at].parent == folder {
     child_is_rolled(visits, is_unseen, folder, at, visits.size)
-  } else {
-    other_is_not_rolled(visits, is_unseen, folder, at, visits.size)
   }
 }
 
@@ -151,9 +130,7 @@ proof fn branch_is_beneath(visits: [Visit], tree: Tree, at: Int, folder: Int) {
   decreases at
 
   (slot, top) = (visits[at].slot, visits[folder].slot)
-  in_through_parent(tree, slot, top)
   if visits[at].parent is some(parent) {
-    in_through_parent(tree, visits[parent].slot, top)
     branch_is_beneath(visits, tree, parent, folder)
   } else if tree.above(slot) is some(above) and tree.is_in(above, top) {
     visit_is_in_top(visits, tree, folder)

@@ -226,17 +226,12 @@ fn Marks.write_present(edit self, visits: [Visit], chosen: [Revision], now: Revi
 
   @retain_folder_marks(mark => mark.as_of < now)
   for at, visit in visits {
-    invariant identical(@items, old @items), @floor == old @floor
     invariant every folder: Slot, as_of: Revision {
       if as_of < now {
         @own(folder, as_of) == (old self).own(folder, as_of)
       } else {
         @own(folder, as_of) is none or (as_of == now and has_visit(visits[..at], folder))
       }
-    }
-
-    invariant every done in 0..at {
-      @own(visits[done].slot, now) == written(visits, chosen, @floor, done)
     }
 
     is_needed = if visit.parent is some(parent) {
@@ -283,9 +278,7 @@ fn Marks.present_marks(self, tree: Tree, visits: [Visit]) -> List<Revision> {
 inline fn Marks.last_mark(self, folder: Slot, now: Revision) -> Revision? {
   claim if @is_by(now) { result == @own(folder, now) }
 
-  prove is_sound_list(marks_in(@folders, folder), folder)
   last = try @folders.get(folder)?.last()
-  prove @own(folder, last.as_of) == last.mark
   if last.as_of == now { last.mark } else { none }
 }
 
@@ -391,10 +384,7 @@ inline fn Marks.is_needed_by_item(
   }
 
   Visit { slot, mark, inherited, .. } = visit
-  proof if applies {
-    found_mark_backs(self, self, tree, slot, false, inherited)
-    likeness(tree, show_the_same, slot, mark, mark, mark)
-  }
+  proof if applies { found_mark_backs(self, self, tree, slot, false, inherited) }
 
   inherited.mark > @floor
     and show_the_same(slot, mark, inherited.mark)

@@ -33,7 +33,6 @@ pub type Tree { nodes: Nodes, past: Past = Map(), next_slot: Slot }
 pub fn Tree.new() -> Tree {
   var nodes = Nodes()
   nodes[root] = Node {}
-  proof leads_through_parent(nodes, root, root)
   proof no_past_is_sound(shape_of(nodes, Past()))
   Tree { nodes, next_slot: root + 1 }
 }
@@ -171,9 +170,7 @@ pub fn Tree.insert(edit self, slot: Slot) -> Bool {
 
   if @nodes.has(slot) { return false }
   @next_slot = max(@next_slot, Slot.of(slot + 1) else return false)
-  proof root_is_latest(@nodes)
   add_node(edit @nodes, slot, root)
-  proof past_survives_changes(old @nodes, @nodes, @past)
   proof no_past_is_sound(shape_of(@nodes, @past))
   true
 }
@@ -186,7 +183,6 @@ pub fn Tree.place(edit self, slot: Slot, parent: Slot) {
 
   proof root_is_latest(@nodes)
   move_node(edit @nodes, slot, parent)
-  proof past_survives_changes(old @nodes, @nodes, @past)
   proof no_past_is_sound(shape_of(@nodes, @past))
 }
 
@@ -297,7 +293,6 @@ fn move_branch(edit nodes: Nodes, slot: Slot, parent: Slot, revision: Revision) 
 
   left = nodes[slot].parent else root
   move_node(edit nodes, slot, parent)
-  spec moved = nodes
   touch_branch(edit nodes, slot, revision)
   spec touched = nodes
   record_exit(edit nodes, left, revision)
@@ -307,9 +302,7 @@ fn move_branch(edit nodes: Nodes, slot: Slot, parent: Slot, revision: Revision) 
     }
   } by {
     leads_through_parent(old nodes, slot, top)
-    leads_through_parent(nodes, slot, top)
     path_avoids(old nodes, touched, slot, left, top)
-    path_avoids(moved, nodes, none, slot, top)
   }
 }
 
@@ -323,9 +316,7 @@ fn remove_node(edit nodes: Nodes, slot: Slot) {
     other == slot or latest_in(nodes, other) == latest_in(old nodes, other)
   }
 
-  prove is_childless(nodes, slot)
   unlink(edit nodes, slot)
-  prove is_childless(nodes, slot)
   nodes.swap_remove(slot)
   proof removal_stays_rooted(old nodes, nodes, slot)
 }
@@ -344,14 +335,7 @@ fn touch_branch(edit nodes: Nodes, slot: Slot, revision: Revision) {
   claim every other: Slot { latest_in(old nodes, other) <= latest_in(nodes, other) }
 
   var at = slot
-  proof leads_through_parent(nodes, slot, slot)
   while nodes[at].latest < revision {
-    invariant leads_to(old nodes, slot, at)
-    invariant every top: Slot {
-      latest_in(nodes, top) == latest_in(old nodes, top) or leads_to(old nodes, slot, top)
-    }
-
-    invariant every other: Slot { exit_in(nodes, other) == exit_in(old nodes, other) }
     invariant is_linked(nodes), is_all_by(nodes, revision), differ_only_at(old nodes, nodes, none)
     invariant is_ordered(nodes, if latest_in(nodes, at) < revision { at } else { none })
     invariant at == slot or latest_in(nodes, slot) == revision
@@ -359,7 +343,6 @@ fn touch_branch(edit nodes: Nodes, slot: Slot, revision: Revision) {
 
     parent = touch_node(edit nodes, at, revision) else break
     proof leads_through_parent(old nodes, parent, parent)
-    proof leads_through_parent(old nodes, at, parent)
     proof leads_on(old nodes, slot, at, parent)
     at = parent
   }
@@ -387,11 +370,6 @@ fn record_exit(edit nodes: Nodes, folder: Slot, revision: Revision) {
 
   var left = folder
   while nodes[left].latest < revision {
-    invariant has_same_index(old nodes, nodes)
-    invariant every slot: Slot {
-      exit_in(nodes, slot) == exit_in(old nodes, slot) or exit_in(nodes, slot) == revision
-    }
-
     invariant every top: Slot {
       if leads_to(old nodes, folder, top) {
         exit_in(nodes, top) == revision or leads_to(old nodes, left, top)
@@ -402,8 +380,6 @@ fn record_exit(edit nodes: Nodes, folder: Slot, revision: Revision) {
       if leads_to(old nodes, left, top) {
         top == left or leads_to(old nodes, parent_in(old nodes, left) else root, top)
       }
-    } by {
-      leads_through_parent(old nodes, left, top)
     }
 
     nodes[left].last_exit = revision

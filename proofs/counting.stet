@@ -26,9 +26,6 @@ proof fn visits_give_count<Id: Key + Copy + Owned, Reader: Key + Copy + Owned, V
 
   claim visits.size == workspace.count_of(reader, folder)
 
-  prove every visit in visits { workspace.is_counted(reader, visit.slot, folder) }
-  prove every visit in visits { workspace.items.has(visit.slot) }
-
   visits_are_counted(
     visits,
     workspace.items.keys(),
@@ -55,7 +52,6 @@ proof fn rolled_up_is_count<Id: Key + Copy + Owned, Reader: Key + Copy + Owned, 
 
   top = visits[folder].slot
   in_through_parent(workspace.tree, root, top)
-  is_in_root(workspace.tree, root)
   prove every at, visit in visits {
     (is_unseen[at] and is_beneath(workspace.tree, visits, at, folder))
       == workspace.is_counted(reader, visit.slot, top)
@@ -69,9 +65,6 @@ proof fn rolled_up_is_count<Id: Key + Copy + Owned, Reader: Key + Copy + Owned, 
 
   counted = visits.filter(visit => workspace.is_counted(reader, visit.slot, top))
   visits_give_count(workspace, counted, reader, top)
-  prove range_list(0, visits.size)
-      .count(at => is_unseen[at] and is_beneath(workspace.tree, visits, at, folder))
-    == visits.count(visit => workspace.is_counted(reader, visit.slot, top))
 }
 
 proof fn unvisited_folder_counts_nothing<Id: Key + Copy + Owned, Reader: Key + Copy + Owned, Value: Equal + Copy + Owned>(
@@ -86,10 +79,7 @@ proof fn unvisited_folder_counts_nothing<Id: Key + Copy + Owned, Reader: Key + C
   require visits.is_empty() or is_outline(visits, workspace.tree, root)
   claim workspace.count_of(reader, top) == 0
 
-  is_in_root(workspace.tree, root)
-  is_in_root(workspace.tree, top)
   prove every slot: Slot { not workspace.is_counted(reader, slot, top) } by {
-    in_is_transitive(workspace.tree, slot, top, root)
     passes_down(workspace.tree, slot, top, other => not has_visit(visits, other))
   }
 }

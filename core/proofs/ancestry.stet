@@ -73,12 +73,6 @@ pub proof fn in_any_through_parent(tree: Tree, slot: Slot, tops: Set<Slot>) {
     == (tops.has(slot) or (tree.above(slot) is some(parent) and tree.is_in_any(parent, tops)))
 
   in_through_parent(tree, slot, slot)
-  prove every top in tops {
-    tree.is_in(slot, top)
-      == (slot == top or (tree.above(slot) is some(parent) and tree.is_in(parent, top)))
-  } by {
-    in_through_parent(tree, slot, top)
-  }
 }
 
 // Every slot leads to the root, so there's no cycle.
@@ -110,7 +104,6 @@ proof fn climb_avoids(
   decreases max(steps, 0)
 
   leads_through_parent(after, slot, top)
-  leads_through_parent(before, slot, moved else root)
   if slot != top and parent_in(before, slot) is some(parent) {
     climb_avoids(before, after, moved, parent, top, steps - 1)
   }
@@ -143,12 +136,6 @@ proof fn climb_joins(before: Nodes, after: Nodes, moved: Slot, slot: Slot, steps
 proof fn same_parents_stay_rooted(before: Nodes, after: Nodes) {
   require is_rooted(before), differ_only_at(before, after, none)
   claim is_rooted(after)
-
-  prove every slot: Slot {
-    if after.has(slot) { leads_to(after, slot, root) }
-  } by {
-    path_avoids(before, after, none, slot, root)
-  }
 }
 
 // This covers a new slot too.
@@ -274,9 +261,7 @@ proof fn cycle_has_parent(tree: Tree, slot: Slot, parent: Slot) {
   require tree.above(slot) == parent, tree.is_on_cycle(slot)
   claim tree.is_on_cycle(parent)
 
-  in_through_parent(tree, parent, slot)
   in_through_parent(tree, parent, parent)
-  in_through_parent(tree, slot, parent)
   if parent != slot and tree.above(parent) is some(next) {
     in_is_transitive(tree, next, slot, parent)
   }
@@ -298,8 +283,6 @@ pub proof fn has_no_cycle(tree: Tree, slot: Slot, parent: Slot) {
 pub proof fn is_in_root(tree: Tree, slot: Slot) {
   claim tree.is_in(slot, root) == tree.has(slot)
   claim (tree.above(slot) is not none) == (tree.has(slot) and slot != root)
-
-  in_through_parent(tree, slot, root)
 }
 
 pub proof fn in_any_passes_down(tree: Tree, slot: Slot, top: Slot, tops: Set<Slot>) {
@@ -328,7 +311,6 @@ pub proof fn same_parents_same_branches(before: Tree, after: Tree, slot: Slot, t
     }
   } by {
     in_through_parent(before, other, top)
-    in_through_parent(after, other, top)
   }
 
   passes_down(after, slot, root, other => after.is_in(other, top) == before.is_in(other, top))

@@ -300,8 +300,6 @@ pub proof fn change_keeps_mark(marks: Marks, before: Tree, after: Tree, slot: Sl
 pub proof fn mark_is_by(marks: Marks, tree: Tree, slot: Slot, now: Int) {
   require marks.is_by(now)
   claim marks.mark_of(tree, slot) <= now, marks.highest_of(tree, slot, false) <= now
-
-  prove every as_of: Revision { marks.cover(tree, slot, false, as_of) <= now }
 }
 
 // Whether there's a folder mark as of a revision.
@@ -363,7 +361,6 @@ proof fn holder_is_nearest(marks: Marks, tree: Tree, start: Slot, marked: Slot, 
     }
   } by {
     holder_through_parent(marks, tree, child, as_of)
-    was_in_through_parents(tree, marks.holder(tree, child, as_of) else root, as_of)
   }
 
   spreads_at(tree, start, as_of, other => marks.holds_nearest(tree, other, marked, as_of))
@@ -413,10 +410,6 @@ pub proof fn inherits_past_detours(marks: Marks, tree: Tree, slot: Slot, parent:
   prove every as_of in 0..=tree.now() {
     marks.cover(tree, slot, false, as_of) == marks.cover(tree, parent, true, as_of)
   } by {
-    prove every folder: Slot {
-      if marks.own(folder, as_of) is some(mark) { marks.has(FolderMark { folder, as_of, mark }) }
-    }
-
     same_marked_folders_give_the_same(marks, tree, tree.parent_at(slot, as_of), parent, as_of)
   }
 }
@@ -432,14 +425,6 @@ pub proof fn loading_keeps_mark(before: Marks, full: Tree, after: Marks, tree: T
 
   prove every folder: Slot, as_of: Revision {
     after.own(folder, as_of) == before.own(folder, as_of)
-  } by {
-    if after.own(folder, as_of) is some(mark) {
-      prove before.has(FolderMark { folder, as_of, mark })
-    }
-
-    if before.own(folder, as_of) is some(mark) {
-      prove after.has(FolderMark { folder, as_of, mark })
-    }
   }
 
   inherited_agrees(before, full, after, tree, tree, slot)

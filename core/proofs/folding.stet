@@ -49,9 +49,7 @@ pub spec fn Marks.shows_as(
 
 proof fn shows_as_itself(marks: Marks, tree: Tree, same: fn(Slot, Revision, Revision) -> Bool) {
   require is_likeness(tree, same)
-  claim every slot: Slot, mark: Revision { tree.above(slot) is none or same(slot, mark, mark) } by {
-    likeness(tree, same, slot, mark, mark, mark)
-  }
+  claim every slot: Slot, mark: Revision { tree.above(slot) is none or same(slot, mark, mark) }
 }
 
 proof fn shows_as_in_turn(
@@ -63,12 +61,6 @@ proof fn shows_as_in_turn(
 ) {
   require is_likeness(tree, same), b.shows_as(a, tree, same), c.shows_as(b, tree, same)
   claim c.shows_as(a, tree, same)
-
-  prove every slot: Slot {
-    tree.above(slot) is none or same(slot, a.mark_of(tree, slot), c.mark_of(tree, slot))
-  } by {
-    likeness(tree, same, slot, a.mark_of(tree, slot), b.mark_of(tree, slot), c.mark_of(tree, slot))
-  }
 }
 
 // A survey of the whole tree. What it leaves out has no exceptions, and hasn't changed since its
@@ -101,7 +93,6 @@ proof fn present_through_parent(marks: Marks, tree: Tree, slot: Slot) {
   holder_through_parent(marks, tree, slot, tree.now())
   nothing_is_later(tree)
   is_in_root(tree, slot)
-  if tree.above(slot) is some(parent) { child_is_settled(tree, slot, parent) }
 }
 
 spec fn Marks.are_present(self, marks: [Revision], visits: [Visit], tree: Tree) -> Bool {
@@ -183,9 +174,6 @@ spec fn Marks.writes(
 proof fn visited_exists(visits: [Visit], tree: Tree, at: Int) {
   require is_outline(visits, tree, root), 0 <= at < visits.size
   claim tree.has(visits[at].slot), tree.above(root) is none
-
-  is_in_root(tree, root)
-  in_through_parent(tree, root, root)
 }
 
 proof fn chosen_is_present(
@@ -201,7 +189,6 @@ proof fn chosen_is_present(
   claim after.present(tree, visits[at].slot) == max(after.floor, chosen[at])
   decreases at
 
-  visited_exists(visits, tree, at)
   present_through_parent(after, tree, visits[at].slot)
   if visits[at].parent is some(parent) {
     chosen_is_present(before, after, tree, visits, chosen, parent)
@@ -224,12 +211,8 @@ proof fn older_marks_are_kept(before: Marks, after: Marks, tree: Tree, slot: Slo
   prove every as_of in 0..tree.now() {
     after.cover(tree, slot, false, as_of) == before.cover(tree, slot, false, as_of)
   } by {
-    parent_is_known(tree, slot, as_of)
     given_agrees(before, tree, after, tree, tree, tree.parent_at(slot, as_of), as_of)
   }
-
-  prove after.cover(tree, slot, false, tree.now()) == after.given(tree, parent, tree.now())
-  prove before.cover(tree, slot, false, tree.now()) == before.given(tree, parent, tree.now())
 }
 
 spec fn Marks.is_folded(
@@ -271,12 +254,10 @@ proof fn every_folder_suits(
       after.suits_folder(before, tree, child)
     }
   } by {
-    child_is_settled(tree, child, tree.above(child) else root)
     present_through_parent(before, tree, child)
     present_through_parent(after, tree, child)
   }
 
-  is_in_root(tree, folder)
   passes_down(tree, folder, root, other => after.suits_folder(before, tree, other))
 }
 
@@ -344,7 +325,5 @@ proof fn raising_shows_the_same(
 
 proof fn exceptions_are_by(before: Marks, tree: Tree, visits: [Visit]) {
   require before.is_full_survey(visits, tree)
-  claim every visit in visits { visit.mark <= tree.now() } by {
-    mark_is_by(before, tree, visit.slot, tree.now())
-  }
+  claim every visit in visits { visit.mark <= tree.now() }
 }

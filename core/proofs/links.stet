@@ -111,7 +111,6 @@ proof fn link_stays_linked(before: Nodes, after: Nodes, slot: Slot, parent: Slot
   prove newer_in(before, slot) is none and older_in(before, slot) is none
   prove has_sound_heads(after)
   prove has_sound_neighbors(after)
-  prove skips_nothing(after)
 }
 
 // A slot is taken out of its folder's list.
@@ -148,7 +147,6 @@ proof fn unlink_stays_linked(before: Nodes, after: Nodes, slot: Slot) {
 
   prove has_sound_heads(after)
   prove has_sound_neighbors(after)
-  prove skips_nothing(after)
 }
 
 // The nodes differ at most in their last exits.
@@ -207,13 +205,6 @@ pub proof fn is_in_a_child(tree: Tree, slot: Slot, top: Slot) {
     }
   } by {
     in_through_parent(tree, other, other)
-    prove every child: Slot {
-      if tree.above(other) is some(parent) and tree.is_in(parent, child) {
-        tree.is_in(other, child)
-      }
-    } by {
-      in_through_parent(tree, other, child)
-    }
   }
 
   passes_down(

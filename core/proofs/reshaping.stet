@@ -30,8 +30,6 @@ proof fn repeat_is_rooted(before: Shape, earlier: Revision, after: Shape, revisi
   } by {
     same_parents_same_folders(before, earlier, after, revision, after, slot, top)
   }
-
-  rooted_if_known_are(after, revision)
 }
 
 spec fn keeps_exits(before: Nodes, after: Nodes) -> Bool {
@@ -52,10 +50,6 @@ proof fn same_past_is_sound(before: Shape, after: Shape) {
 
   prove every slot: Slot, top: Slot, early: Revision, late: Revision {
     after.stays_in(slot, top, early, late)
-  } by {
-    repeat_is_rooted(before, early, after, early)
-    repeat_is_rooted(before, late, after, late)
-    prove before.stays_in(slot, top, early, late)
   }
 }
 
@@ -84,7 +78,6 @@ proof fn new_slot_shares_folders(
   parents_are_known(before, revision)
   same_parents_same_folders(before, revision, after, revision, before, known, top)
   if top == added {
-    steps_up(before, top, revision)
     spreads(
       before,
       known,
@@ -109,14 +102,11 @@ proof fn addition_is_sound(before: Shape, after: Shape, added: Slot, parent: Slo
   claim after.is_sound()
 
   prove every revision: Revision { after.is_rooted_at(revision) } by {
-    prove before.is_rooted_at(revision)
     prove every slot: Slot {
       after.was_in(slot, root, revision) or not after.knows_at(slot, revision)
     } by {
       new_slot_shares_folders(before, after, added, parent, slot, root, revision)
     }
-
-    rooted_if_known_are(after, revision)
   }
 
   prove every slot: Slot, top: Slot, early: Revision, late: Revision {
@@ -124,7 +114,6 @@ proof fn addition_is_sound(before: Shape, after: Shape, added: Slot, parent: Slo
   } by {
     new_slot_shares_folders(before, after, added, parent, slot, top, early)
     new_slot_shares_folders(before, after, added, parent, slot, top, late)
-    prove before.stays_in(if slot == added { parent } else { slot }, top, early, late)
   }
 }
 
@@ -151,17 +140,6 @@ proof fn no_exit_no_loss(
   claim leads_to(after, slot, top)
 
   leads_through_parent(after, top, top)
-  leads_through_parent(before, top, top)
-  prove every child: Slot {
-    if parent_in(before, child) is some(parent)
-        and leads_to(before, parent, top)
-        and leads_to(after, parent, top) {
-      leads_to(before, child, top) and leads_to(after, child, top)
-    }
-  } by {
-    leads_through_parent(before, child, top)
-    leads_through_parent(after, child, top)
-  }
 
   holds_beneath(
     before,
@@ -195,17 +173,15 @@ proof fn move_is_sound(before: Shape, after: Shape, moved: Slot, revision: Revis
       prove every slot: Slot {
         after.was_in(slot, root, other) or not after.knows_at(slot, other)
       } by {
-        prove not after.knows_at(slot, revision) or after.nodes.has(slot)
         present_is_kept(after, slot, root, other)
       }
-
-      rooted_if_known_are(after, other)
     }
   }
 
   prove every slot: Slot, top: Slot, early: Revision, late: Revision {
     after.stays_in(slot, top, early, late)
   } by {
+    // Both revisions are after the move, or both are before it, or it's between them.
     if early >= revision {
       present_is_kept(after, slot, top, early)
       present_is_kept(after, slot, top, late)
@@ -215,9 +191,7 @@ proof fn move_is_sound(before: Shape, after: Shape, moved: Slot, revision: Revis
       if late < revision {
         repeat_is_rooted(before, late, after, late)
       } else {
-        present_is_kept(before, slot, top, late)
         no_exit_no_loss(before.nodes, after.nodes, moved, revision, slot, top)
-        present_is_kept(after, slot, top, late)
       }
     }
   }
@@ -272,7 +246,6 @@ proof fn trim_repeats_next(
     no_stay_ends_between(stays_in(after.past, slot), revision, next)
   }
 
-  prove after.repeats(next, before, next, after)
   repeat_is_rooted(before, next, after, revision)
 }
 
@@ -287,10 +260,7 @@ proof fn trim_is_sound(before: Shape, after: Shape, kept: [Revision], oldest: Re
   prove every slot: Slot, top: Slot, early: Revision, late: Revision {
     after.stays_in(slot, top, early, late)
   } by {
-    trim_repeats_next(before, after, kept, oldest, early)
-    trim_repeats_next(before, after, kept, oldest, late)
     prove next_kept(early, kept, oldest) <= next_kept(late, kept, oldest)
-    prove before.stays_in(slot, top, next_kept(early, kept, oldest), next_kept(late, kept, oldest))
   }
 }
 
@@ -324,7 +294,6 @@ proof fn rooted_between_ends(shape: Shape, revision: Int) {
         or not shape.was_in(shape.parent_at(child, revision + 1), root, revision)
     } by {
       stay_ends_or_goes_on(stays_in(shape.past, child), revision)
-      one_step_up(shape, child, root, revision)
     }
 
     prove every slot: Slot { shape.was_in(slot, root, revision) } by {

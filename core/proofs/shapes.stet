@@ -136,19 +136,13 @@ proof fn steps_up(shape: Shape, top: Slot, revision: Int) {
     slot == root
       or shape.was_in(slot, top, revision)
         == (slot == top or shape.was_in(shape.parent_at(slot, revision), top, revision))
-  } by {
-    one_step_up(shape, slot, top, revision)
   }
 }
 
 proof fn parents_are_known(shape: Shape, revision: Int) {
   require shape.is_well_formed()
   claim shape.nodes.has(root)
-  claim every slot: Slot { shape.knows_at(shape.parent_at(slot, revision), revision) } by {
-    if parent_in(shape.nodes, slot) is some(parent) {
-      prove newest_in(shape.nodes, parent) is not none
-    }
-  }
+  claim every slot: Slot { shape.knows_at(shape.parent_at(slot, revision), revision) }
 }
 
 // If the slots that `guide` knows had the same parents, they were in the same folders.
@@ -172,21 +166,10 @@ proof fn same_parents_same_folders(
   claim b.was_in(slot, top, at_b) == a.was_in(slot, top, at_a)
 
   steps_up(a, top, at_a)
-  steps_up(b, top, at_b)
   parents_are_known(guide, at_b)
   spreads(a, slot, at_a, other => {
     not guide.knows_at(other, at_b) or b.was_in(other, top, at_b) == a.was_in(other, top, at_a)
   })
-}
-
-proof fn rooted_if_known_are(shape: Shape, revision: Int) {
-  require every slot: Slot {
-    shape.was_in(slot, root, revision) or not shape.knows_at(slot, revision)
-  }
-
-  claim shape.is_rooted_at(revision)
-
-  steps_up(shape, root, revision)
 }
 
 // From its latest change on, a tree's shape is the present one.
@@ -198,16 +181,6 @@ proof fn present_is_kept(shape: Shape, slot: Slot, top: Slot, revision: Int) {
   root_is_latest(shape.nodes)
   one_step_up(shape, root, top, revision)
   leads_through_parent(shape.nodes, root, top)
-  prove every child: Slot {
-    if parent_in(shape.nodes, child) is some(parent)
-        and shape.was_in(parent, top, revision) == leads_to(shape.nodes, parent, top) {
-      shape.was_in(child, top, revision) == leads_to(shape.nodes, child, top)
-    }
-  } by {
-    prove has_sound_stays(shape.nodes, child, stays_in(shape.past, child))
-    one_step_up(shape, child, top, revision)
-    leads_through_parent(shape.nodes, child, top)
-  }
 
   holds_beneath(
     shape.nodes,
@@ -224,11 +197,8 @@ proof fn present_is_rooted(shape: Shape, revision: Int) {
   prove every slot: Slot {
     shape.was_in(slot, root, revision) or not shape.knows_at(slot, revision)
   } by {
-    prove has_sound_stays(shape.nodes, slot, stays_in(shape.past, slot))
     present_is_kept(shape, slot, root, revision)
   }
-
-  rooted_if_known_are(shape, revision)
 }
 
 // A tree is sound if it has no past, or if no exit is said to be before the present.
@@ -246,7 +216,6 @@ proof fn no_exit_to_miss(shape: Shape) {
     shape.stays_in(slot, top, early, late)
   } by {
     present_is_kept(shape, slot, top, early)
-    present_is_kept(shape, slot, top, late)
   }
 }
 
@@ -255,9 +224,6 @@ proof fn no_past_is_sound(shape: Shape) {
   claim shape.is_sound()
 
   no_exit_to_miss(shape)
-  prove every revision: Revision { shape.is_rooted_at(revision) } by {
-    present_is_rooted(shape, revision)
-  }
 }
 
 // Whether a slot was `top`, or following its parents at a revision leads there.
@@ -273,8 +239,6 @@ pub proof fn spreads_at(tree: Tree, slot: Slot, revision: Revision, holds: fn(Sl
   }
 
   claim holds(slot)
-
-  prove shape_of(tree.nodes, tree.past).is_rooted_at(revision)
 
   spreads(shape_of(tree.nodes, tree.past), slot, revision, holds)
 }
@@ -295,7 +259,6 @@ proof fn was_in_is_transitive(tree: Tree, slot: Slot, middle: Slot, top: Slot, r
   claim tree.was_in(slot, top, revision)
 
   was_in_through_parents(tree, middle, revision)
-  was_in_through_parents(tree, top, revision)
   spreads_at(
     tree,
     slot,
@@ -314,9 +277,7 @@ proof fn past_cycle_has_parent(tree: Tree, slot: Slot, revision: Revision) {
 
   shape = shape_of(tree.nodes, tree.past)
   parent = tree.parent_at(slot, revision)
-  one_step_up(shape, parent, slot, revision)
   one_step_up(shape, parent, parent, revision)
-  one_step_up(shape, slot, parent, revision)
   if parent != slot {
     was_in_is_transitive(tree, tree.parent_at(parent, revision), slot, parent, revision)
   }
@@ -343,8 +304,6 @@ pub proof fn stays_after_exit(tree: Tree, slot: Slot, top: Slot, early: Revision
   require tree.has(slot), tree.has(top), top != root, tree.exit_of(top) <= early <= late
   require tree.was_in(slot, top, early)
   claim tree.was_in(slot, top, late)
-
-  prove shape_of(tree.nodes, tree.past).stays_in(slot, top, early, late)
 }
 
 pub proof fn was_in_at_present(tree: Tree, slot: Slot, top: Slot) {
@@ -361,15 +320,6 @@ pub proof fn settled_beneath(tree: Tree, slot: Slot, top: Slot, latest: Int, rev
   claim tree.changed_at(slot) <= latest, tree.was_in(slot, top, revision)
 
   was_in_through_parents(tree, top, revision)
-  prove every child: Slot {
-    if tree.above(child) is some(parent) {
-      child != root
-        and tree.changed_at(child) <= tree.changed_at(parent)
-        and (revision < tree.changed_at(child) or tree.parent_at(child, revision) == parent)
-    }
-  } by {
-    child_is_settled(tree, child, tree.above(child) else root)
-  }
 
   passes_down(tree, slot, top, other => {
     other == top or (tree.changed_at(other) <= latest and tree.was_in(other, top, revision))
@@ -382,17 +332,10 @@ pub proof fn nothing_is_later(tree: Tree) {
   root_is_latest(tree.nodes)
 }
 
-pub proof fn was_in_root(tree: Tree, slot: Slot, revision: Revision) {
-  claim tree.was_in(slot, root, revision)
-
-  prove shape_of(tree.nodes, tree.past).is_rooted_at(revision)
-}
-
 pub proof fn was_in_one_way(tree: Tree, a: Slot, b: Slot, revision: Revision) {
   require tree.was_in(a, b, revision), tree.was_in(b, a, revision)
   claim a == b
 
-  was_in_through_parents(tree, b, revision)
   if a != b {
     was_in_is_transitive(tree, tree.parent_at(a, revision), b, a, revision)
     had_no_cycle(tree, a, revision)

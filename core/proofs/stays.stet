@@ -120,8 +120,6 @@ pub spec fn Tree.follows(self, before: Tree) -> Bool {
 
 pub proof fn parent_is_known(tree: Tree, slot: Slot, revision: Int) {
   claim tree.knows_at(tree.parent_at(slot, revision), revision)
-
-  if tree.above(slot) is some(parent) { prove newest_in(tree.nodes, parent) is not none }
 }
 
 // Returns the folder that a walk has reached for a revision, or the root if it's done with that.
@@ -151,9 +149,6 @@ pub proof fn child_is_settled(tree: Tree, slot: Slot, parent: Slot) {
   claim every revision: Revision {
     revision < tree.changed_at(slot) or tree.parent_at(slot, revision) == parent
   }
-
-  prove newest_in(tree.nodes, parent) is not none
-  prove has_sound_stays(tree.nodes, slot, stays_in(tree.past, slot))
 }
 
 // Returns the parent that these stays give a slot at a revision, or none if they had all ended.
@@ -188,7 +183,6 @@ pub proof fn present_parents(tree: Tree) {
     tree.above(slot) is not some(parent) or tree.parent_at(slot, tree.now()) == parent
   } by {
     nothing_is_later(tree)
-    child_is_settled(tree, slot, tree.above(slot) else root)
   }
 }
 

@@ -143,15 +143,6 @@ pub proof fn child_inherits(marks: Marks, tree: Tree, slot: Slot, parent: Slot) 
   }
 
   claim marks.highest_of(tree, slot, false) == marks.highest_of(tree, parent, true)
-
-  beneath = marks.highest_of(tree, parent, true)
-  prove every as_of in 0..=tree.now() {
-    if as_of >= beneath {
-      marks.cover(tree, slot, false, as_of) == marks.cover(tree, parent, true, as_of)
-    } else {
-      marks.cover(tree, slot, false, as_of) < beneath
-    }
-  }
 }
 
 proof fn own_marks_decide(marks: Marks, tree: Tree, folder: Slot) {
@@ -219,8 +210,6 @@ proof fn child_is_dealt_with(
   claim marks.is_dealt_with(visits, trails, tree, skipped, slot)
 
   in_any_through_parent(tree, slot, skipped)
-  child_is_settled(tree, slot, parent)
-  is_in_root(tree, parent)
   if marks.is_quiet(trails, tree, parent) {
     unmarked_folder_passes_on(marks, tree, parent)
     child_inherits(marks, tree, slot, parent)
@@ -262,8 +251,6 @@ pub proof fn visits_are_counted(visits: [Visit], slots: [Slot], is_wanted: fn(Sl
 
   wanted = slots.filter(is_wanted)
   visited = visits.map(visit => visit.slot)
-  prove every visit in visits { wanted.has(visit.slot) }
-  prove every slot in wanted { visited.has(slot) }
   pigeonhole(visits, visit => visit.slot, wanted)
   pigeonhole(wanted, slot => slot, visited)
 }
@@ -272,8 +259,4 @@ pub proof fn is_by_if_each_is(marks: Marks, now: Int) {
   require marks.floor <= now, every _, mark in marks.items { mark <= now }
   require every mark: FolderMark { not marks.has(mark) or mark.as_of <= now }
   claim marks.is_by(now)
-
-  prove every folder: Slot, as_of: Revision {
-    if marks.own(folder, as_of) is some(mark) { marks.has(FolderMark { folder, as_of, mark }) }
-  }
 }

@@ -79,7 +79,6 @@ proof fn found_mark_backs(
       if with_own { slot } else { tree.parent_at(slot, mark.as_of) },
       mark,
     )
-    prove part.cover(tree, slot, with_own, mark.as_of) >= mark.mark
   }
 }
 
@@ -167,7 +166,6 @@ proof fn thinning_raises_no_cover(
   claim after.given(tree, start, as_of) <= before.given(tree, start, as_of)
 
   given_through_parents(before, tree, as_of)
-  given_through_parents(after, tree, as_of)
   spreads_at(
     tree,
     start,
@@ -194,7 +192,6 @@ proof fn settled_child_inherits(marks: Marks, tree: Tree, slot: Slot, parent: Sl
     <= max(marks.highest_of(tree, slot, false), marks.highest_of(tree, parent, true))
   claim marks.highest_of(tree, slot, false) == marks.highest_of(tree, parent, true)
 
-  child_is_settled(tree, slot, parent)
   prove every as_of in 0..=tree.now() {
     as_of < tree.changed_at(slot)
       or marks.cover(tree, slot, false, as_of) == marks.cover(tree, parent, true, as_of)
@@ -291,7 +288,6 @@ proof fn thinning_shows_the_same(
 
   (was, now) = (before.mark_of(tree, slot), after.mark_of(tree, slot))
   likeness(tree, same, slot, was, now, now)
-  is_in_root(tree, slot)
   if visits.find_where(visit => visit.slot == slot) is some(at) {
     if not before.items.has(slot) {
       thinning_raises_nothing(before, after, tree, slot)

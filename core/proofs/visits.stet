@@ -82,7 +82,6 @@ proof fn cover_changes_only_beneath(
   if is_replaced(tree, parent, as_of, folder, shown) {
     had_no_cycle(tree, slot, as_of)
     was_in_through_parents(tree, folder, as_of)
-    was_in_root(tree, slot, shown)
     if as_of < shown and folder != root { stays_after_exit(tree, slot, folder, as_of, shown) }
   } else {
     other_marks_give_the_same(before, after, tree, folder, shown, parent, as_of)
@@ -128,7 +127,6 @@ proof fn visit_is_inherited(
   require tree.has(slot), tree.has(folder), slot != root
   claim after.inherits_visit(before, tree, folder, shown, slot)
 
-  was_in_root(tree, slot, shown)
   prove every as_of: Revision {
     if as_of > shown or not was_beneath(tree, slot, folder, shown) {
       after.cover(tree, slot, false, as_of) == before.cover(tree, slot, false, as_of)
@@ -136,9 +134,6 @@ proof fn visit_is_inherited(
   } by {
     cover_changes_only_beneath(before, after, tree, folder, shown, slot, as_of)
   }
-
-  prove max(after.highest_of(tree, slot, false), shown)
-    == max(before.highest_of(tree, slot, false), shown)
 }
 
 // No branch is left out of a folder's mark.
@@ -166,8 +161,6 @@ proof fn whole_mark_covers(
   spreads_at(tree, tree.parent_at(slot, as_of), as_of, other => {
     marks.given(tree, other, as_of) >= mark or not tree.was_in(other, folder, as_of)
   })
-
-  prove marks.cover(tree, slot, false, as_of) >= mark
 }
 
 proof fn earlier_visit_covers(
@@ -194,7 +187,6 @@ proof fn earlier_visit_covers(
   if best.mark >= shown {
     if best.mark != marks.floor { stays_after_exit(tree, slot, folder, shown, best.as_of) }
   } else {
-    stays_after_exit(tree, slot, folder, shown, tree.now())
     was_in_at_present(tree, slot, folder)
     settled_beneath(tree, slot, folder, latest, max(best.as_of, best.mark))
   }
