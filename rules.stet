@@ -137,15 +137,16 @@ spec fn Workspace.writes_only(self, before: Workspace<Id, Reader, Value>, item: 
   }
 }
 
-// A change leaves every other reader with the old values that they had, and raises no badge for its
-// author.
+// A change leaves every mark as it was, and every other reader with the old values that they had.
+// It raises no badge for its author.
 spec fn Workspace.is_change_by(self, before: Workspace<Id, Reader, Value>, author: Reader) -> Bool {
   every reader: Reader, slot: Slot {
-    if reader == author {
-      before.is_unseen(reader, slot) or not @is_unseen(reader, slot)
-    } else {
-      identical(@last_seen(reader, slot), before.last_seen(reader, slot))
-    }
+    (@mark_of(reader, slot) == before.mark_of(reader, slot) or not before.items.has(slot))
+      and if reader == author {
+        before.is_unseen(reader, slot) or not @is_unseen(reader, slot)
+      } else {
+        identical(@last_seen(reader, slot), before.last_seen(reader, slot))
+      }
   }
 }
 
@@ -215,9 +216,11 @@ spec fn Workspace.answers_reader_as(
   before: Workspace<Id, Reader, Value>,
   reader: Reader,
 ) -> Bool {
-  (every slot: Slot { @shows_as(before, reader, slot) }) and every slot: Slot, folder: Slot {
-    @is_counted(reader, slot, folder) == before.is_counted(reader, slot, folder)
-  }
+  @keeps_mutes(before, reader)
+    and (every slot: Slot { @shows_as(before, reader, slot) })
+    and every slot: Slot, folder: Slot {
+      @is_counted(reader, slot, folder) == before.is_counted(reader, slot, folder)
+    }
 }
 
 spec fn Workspace.shows_as(
