@@ -83,12 +83,30 @@ An edit or a move costs the item's depth, however many readers there are. A coun
 
 ## What's proved, and what's tested
 
-These are proved for one item, given the reader's mark for it, with numbers as readers and values ([proved.stet](proved.stet)):
-- It's unseen exactly when it differs from what the reader last saw or wrote.
+These are proved for any workspace, whether it's new or was loaded, after any calls. The claims are on the calls themselves, in the words that [rules.stet](rules.stet) defines.
+- **Counts.** `count` and `counts` give the number of unmuted items beneath a folder that have unseen changes. `changes` lists just those items, once each and with the latest first. It and `change` give the reader's old value and the current one. None of them is refused if the reader and the item or folder exist.
+- **Muting.** An item is muted exactly when it or a folder that it's now in is. `mute` and `unmute` change nothing else.
+- **Visits.** A visit covers the item, or what was beneath the folder at the revision that was shown, and covers it only up to that revision. It never undoes a newer visit, and leaves every other item and reader alone. That includes any tidying that it sets off. A visit at the present revision clears the item's badge or the folder's count.
+- **Changes.** Adding, editing, moving or removing gives its author no badge, and leaves every other reader with the old values that they had. It leaves each reader's mark for each item as it was, wherever the item goes, and stores no marks. An add, an edit or a move takes effect, and writes to no other item.
+- **Joining.** A reader starts with nothing unseen, unless you pass `is_all_new`.
+- **Forgetting** changes no item, and no reader's old values, badges, counts or mutes.
+- **Saving.** If what today's version saved is loaded, it has the same items, old values, badges, counts and mutes.
+- A call that's refused changes nothing.
+
+"Unseen" and "old value" there mean what one item's own code makes of the reader's mark. That code has its own laws, with numbers as readers and values ([proved.stet](proved.stet)):
+- An item is unseen exactly when it differs from what the reader last saw or wrote.
 - A reader's own change never makes it unseen, and their edit or move doesn't hide someone else's change of the other kind to an item that they knew.
 - What others do after the revision that was shown leaves the reader's old value alone. An item that they had read becomes unseen if it ends up different, and not if it's put back.
 - Two marks that tidying treats as the same give the same answer, and still do after a later change or visit.
 
-It's also proved that a call that's refused changes nothing, and that adding, editing, moving or removing an item leaves every reader's stored marks as they were.
+The proofs are for the types that the demo and the large test use, which are all `Text` or all `Int`. They cover the calls that return, and don't rule out a panic or an endless loop. These are checked at run time, and panic if they're false: lookups by the package's own indexes, that an item isn't brought back into its own branch, that entries are written in order, that a folder has one mark as of each revision, and that forgetting leaves no gap in the past that it keeps.
 
-Finding each item's mark is only tested: through folders, moves, tidying, forgetting and saving. So are the counts, muting, and how many marks a reader's visits leave. The main test compares every answer, after every step of random runs, with a model that keeps a copy of each item for each reader, and checks that nobody gained more marks than they made visits. Lookups by the package's own indexes are checked at run time.
+These are only tested:
+- How many marks a reader's visits leave, and how much forgetting frees.
+- That `remove` takes an item's whole branch and nothing else.
+- Which changes and visits are refused, and the reason that's given for any refusal.
+- That a visit which is reported after forgetting or loading covers the same as it would have before.
+- What someone is told if they join with everything new, having written or been a reader before.
+- The JSON and the bytes themselves, that a sound save is accepted and a damaged one refused, and that the first version's saves give the answers that they did. Fixed samples pin both versions in both formats.
+
+The main test compares every answer, its order and the reason for every refusal, after every step of random runs, with a model that keeps a copy of each item for each reader. In those runs people write before they join, leave, and join again. It also checks that nobody gained more marks than they made visits.
