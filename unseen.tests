@@ -300,6 +300,34 @@ test "a removed item is forgotten once every reader knows" {
   expect workspace.slots.keys() == ["photos"] and workspace.items.size == 1
 }
 
+test "an old value is forgotten, even if a reader last saw the item where it was then" {
+  var workspace = office()
+  workspace.update("bob", "plan", "v2")
+  workspace.mark_read("ann", "plan", workspace.revision)
+  workspace.move("bob", "plan", "photos")
+  workspace.forget_before(workspace.revision)
+  expect values_kept(workspace, "plan") == ["v2"]
+  expect missed(workspace) == ["plan: v2 in docs -> v2 in photos"]
+}
+
+test "an item that a reader removed is forgotten, even if they never saw its last move" {
+  var workspace = office()
+  workspace.move("bob", "plan", "photos")
+  workspace.remove("ann", "plan")
+  workspace.forget_before(workspace.revision)
+  expect workspace.change("ann", "plan") fails :no_such_item
+}
+
+test "a removed folder is forgotten, even if a reader last saw a value that was added to it" {
+  var workspace = office()
+  workspace.update("bob", "memo", "v2")
+  workspace.move("ann", "memo", "docs")
+  workspace.remove("ann", "drafts")
+  workspace.forget_before(workspace.revision)
+  expect workspace.count("ann", "drafts") fails :no_such_folder
+  expect missed(workspace) == ["memo: v1 in docs -> v2 in docs"]
+}
+
 test "a removed item that's muted is still muted when it comes back" {
   var workspace = office()
   workspace.mute("ann", "photos")
