@@ -2,8 +2,8 @@
 import bytes
 import json
 import random
-import unseen { Digest, Refusal, State, Workspace }
-import ./model { Model, Reason, Thing }
+import unseen { Digest, Refusal, SavedEntry, State, Workspace }
+import ./model { Half, Model, Reason, Thing, Write }
 
 type Small = Int where 0 <= it < 16
 
@@ -119,6 +119,7 @@ fn Both.apply(edit self, step: Step) {
     :forget => {
       expect_alike(() => @real.forget_before(shown), () => @model.forget_before(shown))
       @note_what_was_forgotten()
+      if shown <= @model.revision() { @check_what_was_kept() }
     }
     :reload => {
       loaded = if value == 0 {
@@ -146,6 +147,25 @@ fn Both.note_what_was_forgotten(edit self) {
 
     if not is_author_kept { @model.forget_write(write) }
   }
+}
+
+// Each version that's kept has a use. So does each item: it has such a version of its value, it's
+// muted, or it's the folder in a version of another.
+fn Both.check_what_was_kept(self) {
+  saved = @real.stand_in()
+  for item in saved.items {
+    for entry in item.values { expect @model.may_keep(as_write(item.id, :value, entry)) }
+
+    for entry in item.parents { expect @model.may_keep(as_write(item.id, :parent, entry)) }
+
+    expect item.values.any(entry => entry.value is not none)
+      or saved.readers.any(reader => reader.muted.has(item.slot))
+      or saved.items.any(other => other.parents.any(entry => entry.value == item.slot))
+  }
+}
+
+fn as_write<T: Owned>(item: Int, half: Half, entry: SavedEntry<Int, T>) -> Write {
+  Write { author: entry.author, item, half, revision: entry.revision }
 }
 
 fn as_thing(state: State<Int, Int>?) -> Thing? {

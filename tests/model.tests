@@ -256,9 +256,28 @@ pub fn Model.forget_item(edit self, item: Int) {
 // In the same way, it's told when nothing is left of what an author wrote to one half of an item.
 pub fn Model.forget_write(edit self, write: Write) {
   if not @forgotten_writes.add(write) or @forgotten.has(write.item) { return }
-  expect @writes.any(later => {
-    later.item == write.item
-      and later.half == write.half
-      and write.revision < later.revision <= @oldest_revision
+  expect @is_replaced_by(write, @oldest_revision)
+}
+
+// Forgetting may only keep what a visit can still show, what a reader last saw, and the last
+// version by an author of one that a reader last saw.
+pub fn Model.may_keep(self, write: Write) -> Bool {
+  own = @writes.filter(other => is_same_half(other, write) and other.author == write.author)
+  not @is_replaced_by(write, @oldest_revision)
+    or @is_last_seen(write)
+    or (own.last() == write and own.any(other => @is_last_seen(other)))
+}
+
+fn Model.is_last_seen(self, write: Write) -> Bool {
+  @people.any((_, person) => {
+    memory = person.memories.get(write.item) else return false
+    at = if write.half is :value { memory.value_at } else { memory.parent_at }
+    write.revision <= at and not @is_replaced_by(write, at)
   })
 }
+
+fn Model.is_replaced_by(self, write: Write, revision: Int) -> Bool {
+  @writes.any(later => is_same_half(later, write) and write.revision < later.revision <= revision)
+}
+
+fn is_same_half(a: Write, b: Write) -> Bool { a.item == b.item and a.half == b.half }
