@@ -1,6 +1,9 @@
 // Frees the history that no reader can need any more.
 part of unseen
 
+// Names one entry in one of an item's histories.
+type EntryKey = (Slot, Half, Revision)
+
 // Drops the old values that no reader last saw, and the removed items that no reader has to be told
 // about. Nobody's counts or changes are affected, but a visit that was shown before `revision` is
 // refused from now on. So pass a revision that's older than any screen that may still be open.
@@ -41,20 +44,20 @@ pub fn Workspace.forget_before(edit self, revision: Revision) fails Refusal {
   }
 }
 
-fn Workspace.forget_entries(edit self, needed: Set<(Slot, Revision)>) {
+fn Workspace.forget_entries(edit self, needed: Set<EntryKey>) {
   claim identical(self, Workspace { ..old self, items: @items }),
     if (old self).is_sound() { @is_sound() }
   claim every slot: Slot {
     if (old @items).get(slot) is some(was) {
       @items.get(slot) is some(item)
-        and item.is_trim_of(was, @oldest_revision, written_at => needed.has((slot, written_at)))
+        and item.is_trim_of(was, @oldest_revision, (half, at) => needed.has((slot, half, at)))
     } else {
       not @items.has(slot)
     }
   }
 
   for slot, edit item in @items {
-    item.forget_before(@oldest_revision, written_at => needed.has((slot, written_at)))
+    item.forget_before(@oldest_revision, (half, at) => needed.has((slot, half, at)))
   }
 
   prove every slot: Slot, revision: Revision {
@@ -66,7 +69,7 @@ fn Workspace.forget_entries(edit self, needed: Set<(Slot, Revision)>) {
       (old @items)[slot],
       @items[slot],
       @oldest_revision,
-      written_at => needed.has((slot, written_at)),
+      (half, at) => needed.has((slot, half, at)),
       revision,
     )
   }
@@ -100,15 +103,15 @@ fn Workspace.forget_past(edit self) {
   for _, edit member in @readers { member.marks.retain(@tree) }
 }
 
-// Returns the slot and revision of each entry that's the last one that some reader knows.
-fn Workspace.entries_last_seen(self) -> Set<(Slot, Revision)> {
+// Returns each entry that's the last one that some reader knows.
+fn Workspace.entries_last_seen(self) -> Set<EntryKey> {
   claim if @is_sound() {
     every reader: Reader, slot: Slot {
       not @readers.has(reader) or @needs_last_seen(result, reader, slot)
     }
   }
 
-  var needed = Set<(Slot, Revision)>(), all_marks = List<read Marks>()
+  var needed = Set<EntryKey>(), all_marks = List<read Marks>()
   for at in 0..@readers.size {
     invariant all_marks.size == at,
       every done, marks in all_marks { identical(marks, @readers.entry_list()[done].value.marks) }
@@ -131,7 +134,7 @@ fn Workspace.entries_last_seen(self) -> Set<(Slot, Revision)> {
 
 inline fn Workspace.add_last_seen(
   self,
-  edit needed: Set<(Slot, Revision)>,
+  edit needed: Set<EntryKey>,
   slot: Slot,
   audience: Audience,
 ) {
@@ -140,19 +143,21 @@ inline fn Workspace.add_last_seen(
     audience.marks[at] == entry.value.marks.mark_of(@tree, slot)
   }
 
-  claim every key: (Slot, Revision) { needed.has(key) or not (old needed).has(key) }
+  claim every key: EntryKey { needed.has(key) or not (old needed).has(key) }
   claim every reader: Reader {
     not @readers.has(reader) or @needs_last_seen(needed, reader, slot)
   }
 
   Item { values, parents } = @items[slot]
-  revisions = @last_seen_of(values, audience) + @last_seen_of(parents, audience)
-  for at, revision in revisions {
-    invariant every key: (Slot, Revision) { needed.has(key) or not (old needed).has(key) }
-    invariant every done in revisions[..at] { needed.has((slot, done)) }
+  add_entries(edit needed, slot, :value, @last_seen_of(values, audience))
+  add_entries(edit needed, slot, :parent, @last_seen_of(parents, audience))
+}
 
-    needed.add((slot, revision))
-  }
+fn add_entries(edit keys: Set<EntryKey>, slot: Slot, half: Half, revisions: [Revision]) {
+  claim every key: EntryKey { keys.has(key) or not (old keys).has(key) }
+  claim every revision in revisions { keys.has((slot, half, revision)) }
+
+  for revision in revisions { keys.add((slot, half, revision)) }
 }
 
 // Leaves out the current entry, which is always kept.

@@ -9,7 +9,7 @@ import bytes { Bytes }
 import json { Json }
 import ./core/audience { Audience, Walk }
 import ./core/history { History }
-import ./core/item { Item, Slot, Stamp, View, trim_keeps_parent, trim_keeps_seen }
+import ./core/item { Half, Item, Slot, Stamp, View, trim_keeps_parent, trim_keeps_seen }
 import ./core/marks {
   FolderMark, Marks, Visit, change_keeps_mark, forgetting_keeps_mark, has_visit, is_by_if_each_is,
   is_likeness, is_outline, loading_keeps_mark, mark_is_by, visits_are_counted, was_beneath,

@@ -13,6 +13,9 @@ pub data Stamp<Reader: Owned> { revision: Revision, author: Reader }
 // An item as it stood at some time.
 pub data View<Value: Owned> { parent: Slot, value: read Value }
 
+// Which of an item's two histories an entry is in. One change can write to both.
+pub type Half = value | parent
+
 // A removal is a value of none. A removed item keeps its parent, which is where it's counted.
 pub data Item<Reader: Key + Copy + Owned, Value: Equal + Copy + Owned> {
   values: History<Reader, Value?>,
@@ -59,21 +62,21 @@ pub spec fn Item.is_removal_of(self, before: Item<Reader, Value>, stamp: Stamp<R
     and identical(@values.entries, before.values.entries + [entry<Reader, Value?>(stamp, none)])
 }
 
-pub fn Item.forget_before(edit self, revision: Revision, is_needed: fn(Revision) -> Bool) {
+pub fn Item.forget_before(edit self, revision: Revision, is_needed: fn(Half, Revision) -> Bool) {
   claim @is_trim_of(old self, revision, is_needed)
 
-  @values.forget_before(revision, is_needed)
-  @parents.forget_before(revision, is_needed)
+  @values.forget_before(revision, at => is_needed(:value, at))
+  @parents.forget_before(revision, at => is_needed(:parent, at))
 }
 
 pub spec fn Item.is_trim_of(
   self,
   before: Item<Reader, Value>,
   revision: Int,
-  is_needed: fn(Revision) -> Bool,
+  is_needed: fn(Half, Revision) -> Bool,
 ) -> Bool {
-  @values.is_trim_of(before.values, revision, is_needed)
-    and @parents.is_trim_of(before.parents, revision, is_needed)
+  @values.is_trim_of(before.values, revision, at => is_needed(:value, at))
+    and @parents.is_trim_of(before.parents, revision, at => is_needed(:parent, at))
     and identical(@values.current(), before.values.current())
     and identical(@parents.current(), before.parents.current())
 }
@@ -83,14 +86,14 @@ pub proof fn trim_keeps_seen<Reader: Key + Copy + Owned, Value: Equal + Copy + O
   before: Item<Reader, Value>,
   after: Item<Reader, Value>,
   revision: Int,
-  is_needed: fn(Revision) -> Bool,
+  is_needed: fn(Half, Revision) -> Bool,
   reader: Reader,
   mark: Revision,
 ) {
   require after.is_trim_of(before, revision, is_needed)
   require mark >= revision
-    or (before.values.keeps_known(reader, mark, is_needed)
-      and before.parents.keeps_known(reader, mark, is_needed))
+    or (before.values.keeps_known(reader, mark, at => is_needed(:value, at))
+      and before.parents.keeps_known(reader, mark, at => is_needed(:parent, at)))
   claim identical(after.seen(reader, mark), before.seen(reader, mark))
   claim after.is_unseen(reader, mark) == before.is_unseen(reader, mark)
 }
@@ -113,7 +116,7 @@ pub proof fn trim_keeps_parent<Reader: Key + Copy + Owned, Value: Equal + Copy +
   before: Item<Reader, Value>,
   after: Item<Reader, Value>,
   oldest: Int,
-  is_needed: fn(Revision) -> Bool,
+  is_needed: fn(Half, Revision) -> Bool,
   revision: Revision,
 ) {
   require after.is_trim_of(before, oldest, is_needed), revision >= oldest

@@ -28,16 +28,11 @@ spec fn Workspace.keeps_the_rest(self, before: Workspace<Id, Reader, Value>) -> 
 }
 
 // The entries that a reader knows of an item are its current ones, or are needed.
-spec fn Workspace.needs_last_seen(
-  self,
-  needed: Set<(Slot, Revision)>,
-  reader: Reader,
-  slot: Slot,
-) -> Bool {
+spec fn Workspace.needs_last_seen(self, needed: Set<EntryKey>, reader: Reader, slot: Slot) -> Bool {
   item = @items.get(slot) else return true
   mark = @mark_of(reader, slot)
-  item.values.keeps_known(reader, mark, written_at => needed.has((slot, written_at)))
-    and item.parents.keeps_known(reader, mark, written_at => needed.has((slot, written_at)))
+  item.values.keeps_known(reader, mark, at => needed.has((slot, :value, at)))
+    and item.parents.keeps_known(reader, mark, at => needed.has((slot, :parent, at)))
 }
 
 // The item was trimmed, and is gone if that left it with no value.
@@ -45,12 +40,12 @@ spec fn Workspace.is_forgetting(
   self,
   before: Workspace<Id, Reader, Value>,
   trimmed: Workspace<Id, Reader, Value>,
-  needed: Set<(Slot, Revision)>,
+  needed: Set<EntryKey>,
 ) -> Bool {
   @keeps_items(trimmed) and @keeps_marks(before) and every slot: Slot {
     if before.items.get(slot) is some(was) {
       trimmed.items.get(slot) is some(item)
-        and item.is_trim_of(was, @oldest_revision, written_at => needed.has((slot, written_at)))
+        and item.is_trim_of(was, @oldest_revision, (half, at) => needed.has((slot, half, at)))
     } else {
       not trimmed.items.has(slot)
     }
@@ -61,7 +56,7 @@ proof fn forgetting_shows_the_same<Id: Key + Copy + Owned, Reader: Key + Copy + 
   before: Workspace<Id, Reader, Value>,
   trimmed: Workspace<Id, Reader, Value>,
   after: Workspace<Id, Reader, Value>,
-  needed: Set<(Slot, Revision)>,
+  needed: Set<EntryKey>,
   reader: Reader,
   slot: Slot,
 ) {
@@ -73,7 +68,7 @@ proof fn forgetting_shows_the_same<Id: Key + Copy + Owned, Reader: Key + Copy + 
       was,
       item,
       after.oldest_revision,
-      written_at => needed.has((slot, written_at)),
+      (half, at) => needed.has((slot, half, at)),
       reader,
       before.mark_of(reader, slot),
     )
