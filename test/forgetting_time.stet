@@ -1,0 +1,60 @@
+// Checks that the time that forgetting takes depends on the moves and readers, and not on how many
+// marks those readers have.
+import unseen { Workspace }
+
+type Office = Workspace<Int, Int, Int>
+
+const item_count = 20_000
+const many_rounds = 2000
+const reader_count = 10
+const author = -1
+const mail = -1
+const inbox = -2
+const done = -3
+
+fn check(actual: Int, expected: Int) {
+  if actual != expected { panic("expected {expected}, but got {actual}") }
+}
+
+// In each round a batch arrives in inbox, every reader reads inbox, and the batch is filed in done.
+// Nobody reads done, so a reader is left with a mark for each round.
+fn filed_in_rounds(rounds: Int) -> Office {
+  var workspace = Office.new()
+  for folder in [mail, done] { workspace.add(author, folder, none, 0) }
+  workspace.add(author, inbox, mail, 0)
+  for reader in 0..reader_count { workspace.add_reader(reader) }
+  batch = item_count / rounds
+  for first in 0..item_count by batch {
+    for item in first..first + batch { workspace.add(author, item, inbox, 0) }
+    for reader in 0..reader_count {
+      workspace.mark_folder_read(reader, inbox, workspace.revision)
+    }
+
+    for item in first..first + batch { workspace.move(author, item, done) }
+  }
+
+  check(workspace.mark_count(0), 1 + rounds)
+  workspace
+}
+
+// Takes the best of three, so that a busy machine doesn't decide it.
+fn time_to_forget(workspace: Office) -> Duration {
+  times = List.filled_by(3, _ => {
+    var trial = copy workspace
+    start = Clock.monotonic()
+    trial.forget_before(trial.revision)
+    time = Clock.monotonic() - start
+    check(trial.count(0), workspace.count(0))
+    time
+  })
+
+  times.min() else panic("there are three")
+}
+
+// The same moves and readers should take about as long to forget, however many visits they took.
+fn main() {
+  at_once = time_to_forget(filed_in_rounds(1))
+  in_rounds = time_to_forget(filed_in_rounds(many_rounds))
+  Console.print("forget: {at_once.ms()} ms after one visit, {in_rounds.ms()} ms after many")
+  if in_rounds > at_once * 6 { panic("forgetting slows down with each visit") }
+}
