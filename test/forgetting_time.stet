@@ -5,6 +5,7 @@ import unseen { Workspace }
 type Office = Workspace<Int, Int, Int>
 
 const item_count = 20_000
+const few_rounds = 10  // After just one, some routes cross no mark, and so have less to do.
 const many_rounds = 2000
 const reader_count = 10
 const author = -1
@@ -16,9 +17,17 @@ fn check(actual: Int, expected: Int) {
   if actual != expected { panic("expected {expected}, but got {actual}") }
 }
 
-// In each round a batch arrives in inbox, every reader reads inbox, and the batch is filed in done.
-// Nobody reads done, so a reader is left with a mark for each round.
-fn filed_in_rounds(rounds: Int) -> Office {
+// Each way that a move can take an item across a folder that has marks: out of that folder, out of
+// one beneath it, or into it.
+table Route    | visited: Int | last_folder: Int {
+  out          | inbox        | done
+  out_of_above | mail         | done
+  out_and_back | inbox        | inbox
+}
+
+// In each round a batch arrives in inbox, every reader makes a visit, and the batch is filed in
+// done. Nobody reads done, so a reader is left with a mark for each round.
+fn filed_in_rounds(route: Route, rounds: Int) -> Office {
   var workspace = Office.new()
   for folder in [mail, done] { workspace.add(author, folder, none, 0) }
   workspace.add(author, inbox, mail, 0)
@@ -27,12 +36,13 @@ fn filed_in_rounds(rounds: Int) -> Office {
   for first in 0..item_count by batch {
     for item in first..first + batch { workspace.add(author, item, inbox, 0) }
     for reader in 0..reader_count {
-      workspace.mark_folder_read(reader, inbox, workspace.revision)
+      workspace.mark_folder_read(reader, route.visited, workspace.revision)
     }
 
     for item in first..first + batch { workspace.move(author, item, done) }
   }
 
+  for item in 0..item_count { workspace.move(author, item, route.last_folder) }
   check(workspace.mark_count(0), 1 + rounds)
   workspace
 }
@@ -53,8 +63,13 @@ fn time_to_forget(workspace: Office) -> Duration {
 
 // The same moves and readers should take about as long to forget, however many visits they took.
 fn main() {
-  at_once = time_to_forget(filed_in_rounds(1))
-  in_rounds = time_to_forget(filed_in_rounds(many_rounds))
-  Console.print("forget: {at_once.ms()} ms after one visit, {in_rounds.ms()} ms after many")
-  if in_rounds > at_once * 6 { panic("forgetting slows down with each visit") }
+  var slow = List<Str>()
+  for route in Route.all {
+    few = time_to_forget(filed_in_rounds(route, few_rounds))
+    many = time_to_forget(filed_in_rounds(route, many_rounds))
+    Console.print("{route.name}: {few.ms()} ms after a few visits, {many.ms()} ms after many")
+    if many > few * 6 { slow.push(route.name) }
+  }
+
+  if not slow.is_empty() { panic("forgetting slows down with each visit: {slow}") }
 }
