@@ -17,8 +17,8 @@ data Override { reader: Int, mark: Revision }
 
 type Overrides = Map<Slot, List<Override>>
 
-// The folder, `as_of` and reader of each folder mark.
-type FolderIndex = SortedMap<(Slot, Revision, Int), ()>
+// The readers who have marks on each folder. Each is listed once, however many they have.
+type FolderIndex = Map<Slot, List<Int>>
 
 // Every reader's exceptions, by the slot that they're for.
 data Exceptions { for_folders: Overrides, for_items: Overrides, index: FolderIndex }
@@ -125,7 +125,7 @@ fn Audience.affected(
     invariant every reader, marks in readers {
       affected.has(reader)
         or @marks[reader] >= arrival
-        or detours[..done].all(other => not is_marked(marks, other))
+        or detours[..done].all(other => not marks.is_marked(other))
     }
 
     @add_behind(edit affected, readers, index, span, arrival)
@@ -153,40 +153,33 @@ fn Audience.affected(
 inline fn Audience.add_behind(
   self,
   edit affected: Set<Int>,
-  _readers: [read Marks],
+  readers: [read Marks],
   index: FolderIndex,
   span: Span,
   arrival: Revision,
 ) {
-  proved require is_indexed(index, _readers), @marks.size == _readers.size
-  claim every reader, marks in _readers {
+  proved require is_indexed(index, readers), @marks.size == readers.size
+  claim every reader, marks in readers {
     affected.has(reader)
-      or not ((old affected).has(reader) or (@marks[reader] < arrival and is_marked(marks, span)))
+      or not ((old affected).has(reader) or (@marks[reader] < arrival and marks.is_marked(span)))
   }
 
-  found =
-    index.iter().at_least((span.folder, span.from, 0)).less_than((span.folder, span.until + 1, 0))
-  prove every reader, marks in _readers {
-    if is_marked(marks, span) {
-      any entry in found.entries() { entry.key.2 == reader }
-    }
-  }
-
-  for entry in found {
-    invariant every other in found.entries() {
-      _rest.entries().has(other)
-        or affected.has(other.key.2)
-        or (@marks.get(other.key.2) else 0) >= arrival
+  candidates = index.get(span.folder) else return
+  for at, reader in candidates {
+    invariant every other: Int { affected.has(other) or not (old affected).has(other) }
+    invariant every done in candidates[..at] {
+      affected.has(done)
+        or not (@marks.get(done) is some(mark) and mark < arrival and readers[done].is_marked(span))
     }
 
-    if @marks[entry.key.2] < arrival { affected.add(entry.key.2) }
+    if @marks[reader] < arrival and readers[reader].has_mark_in(span) { affected.add(reader) }
   }
 }
 
 fn Exceptions.of(tree: Tree, readers: [read Marks]) -> Exceptions {
   claim result.are_of(tree, readers)
 
-  var for_folders = Overrides(), for_items = Overrides(), index = FolderIndex.new()
+  var for_folders = Overrides(), for_items = Overrides(), index = FolderIndex()
   for reader, marks in readers {
     invariant is_indexed(index, readers[..reader])
     invariant every slot: Slot, other: Int {
@@ -200,7 +193,7 @@ fn Exceptions.of(tree: Tree, readers: [read Marks]) -> Exceptions {
 
     add_overrides(edit for_folders, reader, marks.beneath_folders(tree))
     add_overrides(edit for_items, reader, marks.items)
-    add_to_index(edit index, reader, marks.folder_marks())
+    add_to_index(edit index, reader, marks.folders.keys())
   }
 
   Exceptions { for_folders, for_items, index }
@@ -230,12 +223,13 @@ fn add_overrides(edit overrides: Overrides, reader: Int, marks: Map<Slot, Revisi
   }
 }
 
-fn add_to_index(edit index: FolderIndex, reader: Int, marks: [FolderMark]) {
-  proved require index.is_valid()
-  claim index.is_valid(), every mark in marks { index.has((mark.folder, mark.as_of, reader)) }
-  claim every key: (Slot, Revision, Int) { index.has(key) or not (old index).has(key) }
+fn add_to_index(edit index: FolderIndex, reader: Int, folders: [Slot]) {
+  claim every folder in folders { is_listed(index, folder, reader) }
+  claim every folder: Slot, other: Int {
+    is_listed(index, folder, other) or not is_listed(old index, folder, other)
+  }
 
-  for mark in marks { _ = index.put((mark.folder, mark.as_of, reader), ()) }
+  for folder in folders { index.get_or_insert(folder, []).push(reader) }
 }
 
 // Descending from the root gives every reader their first mark.

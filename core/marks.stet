@@ -97,6 +97,16 @@ pub fn Marks.revisions(self) -> List<Revision> {
   marks.map(mark => mark.as_of)
 }
 
+// Whether a span's folder has a mark as of one of its revisions.
+pub fn Marks.has_mark_in(self, span: Span) -> Bool {
+  claim result == @is_marked(span)
+
+  marks = @folders.get(span.folder) else return false
+  prove is_sound_list(marks_in(@folders, span.folder), span.folder)
+  at = marks.partition_point(mark => mark.as_of < span.from)
+  marks.get(at) is some(first) and first.as_of <= span.until
+}
+
 pub fn Marks.mark(self, tree: Tree, slot: Slot) -> Revision {
   claim result == @mark_of(tree, slot)
 

@@ -15,6 +15,12 @@ spec fn are_sound(folders: Folders) -> Bool {
   every folder: Slot { is_sound_list(marks_in(folders, folder), folder) }
 }
 
+pub spec fn Marks.is_marked(self, span: Span) -> Bool {
+  any mark: FolderMark {
+    @has(mark) and mark.folder == span.folder and span.from <= mark.as_of <= span.until
+  }
+}
+
 // Returns the mark that a folder itself has as of a revision.
 spec fn Marks.own(self, folder: Slot, as_of: Int) -> Revision? {
   opaque

@@ -36,18 +36,15 @@ spec fn has_overrides(
     }
 }
 
-spec fn is_indexed(index: FolderIndex, readers: [read Marks]) -> Bool {
-  index.is_valid() and every reader, marks in readers {
-    every mark: FolderMark {
-      not marks.has(mark) or index.has((mark.folder, mark.as_of, reader))
-    }
-  }
+spec fn is_listed(index: FolderIndex, folder: Slot, reader: Int) -> Bool {
+  index.get(folder) is some(listed) and listed.has(reader)
 }
 
-// Whether a span's folder has a mark as of one of its revisions.
-spec fn is_marked(marks: Marks, span: Span) -> Bool {
-  any mark: FolderMark {
-    marks.has(mark) and mark.folder == span.folder and span.from <= mark.as_of <= span.until
+spec fn is_indexed(index: FolderIndex, readers: [read Marks]) -> Bool {
+  every reader, marks in readers {
+    every folder: Slot {
+      is_listed(index, folder, reader) or not marks.folders.has(folder)
+    }
   }
 }
 
