@@ -88,10 +88,10 @@ These are proved for any workspace, whether it's new or was loaded, after any ca
 - **Muting.** An item is muted exactly when it or a folder that it's now in is. `mute` and `unmute` change nothing else.
 - **Visits.** A visit covers the item, or what was beneath the folder at the revision that was shown, and covers it only up to that revision. It never undoes a newer visit, and leaves every other item and reader alone. That includes any tidying that it sets off. A visit at the present revision clears the item's badge or the folder's count.
 - **Changes.** Adding, editing, moving or removing gives its author no badge, and leaves every other reader with the old values that they had. It leaves each reader's mark for each item as it was, wherever the item goes, and stores no marks. An add, an edit or a move takes effect, and writes to no other item.
-- **Joining.** A reader starts with nothing unseen, unless you pass `is_all_new`.
+- **Joining and leaving.** A reader starts with nothing unseen, unless you pass `is_all_new`. One who's removed is no longer a reader. Neither call affects anyone else.
 - **Forgetting** changes no item, and no reader's old values, badges, counts or mutes.
 - **Saving.** If what today's version saved is loaded, it has the same items, old values, badges, counts and mutes.
-- A call that's refused changes nothing.
+- **Refusals.** A change is refused exactly when its item or folder isn't there, its id is in use or it would put an item in its own branch. A visit is refused exactly when its reader, item or folder is unknown, or its revision is in the future or has been forgotten. Only `forget_before` forgets revisions, and only those that it's asked to. A call that's refused changes nothing.
 
 "Unseen" and "old value" there mean what one item's own code makes of the reader's mark. That code has its own laws, with numbers as readers and values ([proved.stet](proved.stet)):
 - An item is unseen exactly when it differs from what the reader last saw or wrote.
@@ -104,7 +104,7 @@ The proofs are for the types that the demo and the large test use, which are all
 These are only tested:
 - How many marks a reader's visits leave, and how much forgetting frees.
 - That `remove` takes an item's whole branch and nothing else.
-- Which changes and visits are refused, and the reason that's given for any refusal.
+- The reason that's given for a refusal.
 - That a visit which is reported after forgetting or loading covers the same as it would have before.
 - What someone is told if they join with everything new, having written or been a reader before.
 - The JSON and the bytes themselves, that a sound save is accepted and a damaged one refused, and that the first version's saves give the answers that they did. Fixed samples pin both versions in both formats.

@@ -8,6 +8,8 @@ type EntryKey = (Slot, Half, Revision)
 // about. Nobody's counts or changes are affected, but a visit that was shown before `revision` is
 // refused from now on. So pass a revision that's older than any screen that may still be open.
 pub fn Workspace.forget_before(edit self, revision: Revision) fails Refusal {
+  claim succeeds == (revision <= old @revision)
+  claim if succeeds { @oldest_revision == max(old @oldest_revision, revision) }
   claim if fails { identical(self, old self) }
   claim if succeeds and (old self).is_sound() { @is_sound() and @answers_as(old self) }
 

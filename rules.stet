@@ -59,6 +59,18 @@ spec fn Workspace.knows_folder(self, reader: Reader, folder: Id?) -> Bool {
   @readers.has(reader) and (folder is not some(id) or @slots.has(id))
 }
 
+spec fn Workspace.is_live(self, item: Id) -> Bool { @current_of(item) is not none }
+
+spec fn Workspace.can_hold(self, folder: Id?) -> Bool { folder is not some(id) or @is_live(id) }
+
+spec fn Workspace.can_move(self, item: Id, folder: Id?) -> Bool {
+  @is_live(item) and @can_hold(folder) and not @tree.is_in(@slot_of(folder), @slot_of(item))
+}
+
+spec fn Workspace.remembers(self, shown: Revision) -> Bool {
+  @oldest_revision <= shown <= @revision
+}
+
 spec fn Workspace.slot_of(self, folder: Id?) -> Slot {
   id = folder else return root
   @slots.get(id) else root

@@ -67,7 +67,7 @@ pub Workspace<Id, Reader, Value> is StandIn {
     claim if result is some(workspace) { workspace.is_sound() }
     claim every original: Workspace<Id, Reader, Value> {
       if original.is_sound() and original.is_saved_as(saved) and result is some(workspace) {
-        workspace.answers_as(original)
+        workspace.answers_as(original) and workspace.oldest_revision == original.oldest_revision
       }
     }
 

@@ -72,6 +72,7 @@ pub type Workspace<Id: Key + Copy + Owned, Reader: Key + Copy + Owned, Value: Eq
   claim every pub method {
     if (old self).is_sound() { @is_sound() }
   }
+  claim every pub method except [forget_before] { @oldest_revision == old @oldest_revision }
 
 pub fn Workspace.new() -> Workspace<Id, Reader, Value> {
   claim result.is_sound()
@@ -98,6 +99,7 @@ pub fn Workspace.get(self, item: Id) -> State<Id, Value>? {
 // brings it back, without what was beneath it.
 pub fn Workspace.add(edit self, author: Reader, item: Id, folder: Id?, take value: Value)
     fails Refusal {
+  claim succeeds == (not (old self).is_live(item) and (old self).can_hold(folder))
   claim if fails { identical(self, old self) }
   claim identical(@readers, old @readers)
   claim if (old self).is_sound() { @is_sound() and @is_change_by(old self, author) }
@@ -128,6 +130,7 @@ pub fn Workspace.add(edit self, author: Reader, item: Id, folder: Id?, take valu
 
 // Records an edit, which replaces an item's value.
 pub fn Workspace.update(edit self, author: Reader, item: Id, take value: Value) fails Refusal {
+  claim succeeds == (old self).is_live(item)
   claim if fails { identical(self, old self) }
   claim identical(@readers, old @readers)
   claim if (old self).is_sound() { @is_sound() and @is_change_by(old self, author) }
@@ -151,6 +154,7 @@ pub fn Workspace.update(edit self, author: Reader, item: Id, take value: Value) 
 
 // Moves an item and all that's beneath it. Only the item itself counts as changed.
 pub fn Workspace.move(edit self, author: Reader, item: Id, folder: Id?) fails Refusal {
+  claim succeeds == (old self).can_move(item, folder)
   claim if fails { identical(self, old self) }
   claim identical(@readers, old @readers)
   claim if (old self).is_sound() { @is_sound() and @is_change_by(old self, author) }
@@ -175,6 +179,7 @@ pub fn Workspace.move(edit self, author: Reader, item: Id, folder: Id?) fails Re
 
 // Removes an item and all that's beneath it.
 pub fn Workspace.remove(edit self, author: Reader, item: Id) fails Refusal {
+  claim succeeds == (old self).is_live(item)
   claim if fails { identical(self, old self) }
   claim identical(@readers, old @readers)
   claim if (old self).is_sound() { @is_sound() and @is_change_by(old self, author) }
@@ -216,7 +221,7 @@ pub fn Workspace.add_reader(edit self, reader: Reader, is_all_new: Bool = false)
 }
 
 pub fn Workspace.remove_reader(edit self, reader: Reader) {
-  claim @changes_only(old self, reader)
+  claim @changes_only(old self, reader), not @readers.has(reader)
 
   @readers.swap_remove(reader)
 }
@@ -224,6 +229,7 @@ pub fn Workspace.remove_reader(edit self, reader: Reader) {
 // Records that a reader was shown one item, as it stood at the revision `shown`. It doesn't cover
 // what's beneath the item.
 pub fn Workspace.mark_read(edit self, reader: Reader, item: Id, shown: Revision) fails Refusal {
+  claim succeeds == ((old self).knows(reader, item) and (old self).remembers(shown))
   claim if fails { identical(self, old self) }
   claim @changes_only(old self, reader), @keeps_mutes(old self, reader)
   claim if succeeds and (old self).is_sound() {
@@ -252,6 +258,7 @@ pub fn Workspace.mark_read(edit self, reader: Reader, item: Id, shown: Revision)
 // covers muted branches too.
 pub fn Workspace.mark_folder_read(edit self, reader: Reader, folder: Id?, shown: Revision)
     fails Refusal {
+  claim succeeds == ((old self).knows_folder(reader, folder) and (old self).remembers(shown))
   claim if fails { identical(self, old self) }
   claim @changes_only(old self, reader), @keeps_mutes(old self, reader)
   claim if succeeds and (old self).is_sound() {
