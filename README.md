@@ -87,7 +87,7 @@ These are proved for any workspace, whether it's new or was loaded, after any ca
 - **Counts.** `count` and `counts` give the number of unmuted items beneath a folder that have unseen changes. `changes` lists just those items, once each and with the latest first. It and `change` give the reader's old value and the current one. None of them is refused if the reader and the item or folder exist.
 - **Muting.** An item is muted exactly when it or a folder that it's now in is. `mute` and `unmute` change nothing else.
 - **Visits.** A visit covers the item, or what was beneath the folder at the revision that was shown, and covers it only up to that revision. It never undoes a newer visit, and leaves every other item and reader alone. That includes any tidying that it sets off. A visit at the present revision clears the item's badge or the folder's count.
-- **Changes.** Adding, editing, moving or removing gives its author no badge, and leaves every other reader with the old values that they had. It leaves each reader's mark for each item as it was, wherever the item goes, and stores no marks. An add, an edit or a move takes effect, and writes to no other item.
+- **Changes.** Adding, editing, moving or removing gives its author no badge, and leaves every other reader with the old values that they had. It leaves each reader's mark for each item as it was, wherever the item goes, and stores no marks. An add, an edit or a move takes effect, and writes to no other item. A removal takes the item's whole branch, and nothing else.
 - **Joining and leaving.** A reader starts with nothing unseen, unless you pass `is_all_new`. One who's removed is no longer a reader. Neither call affects anyone else.
 - **Forgetting** changes no item, and no reader's old values, badges, counts or mutes.
 - **Saving.** If what today's version saved is loaded, it has the same items, old values, badges, counts and mutes.
@@ -103,7 +103,6 @@ The proofs are for the types that the demo and the large test use, which are all
 
 These are only tested:
 - How many marks a reader's visits leave, and how much forgetting frees.
-- That `remove` takes an item's whole branch and nothing else.
 - The reason that's given for a refusal.
 - That a visit which is reported after forgetting or loading covers the same as it would have before.
 - What someone is told if they join with everything new, having written or been a reader before.

@@ -149,6 +149,17 @@ spec fn Workspace.writes_only(self, before: Workspace<Id, Reader, Value>, item: 
   }
 }
 
+// An item and all that was beneath it are removed, and every other item is as it was.
+spec fn Workspace.removes_branch(self, before: Workspace<Id, Reader, Value>, top: Slot) -> Bool {
+  every slot: Slot {
+    if before.tree.is_in(slot, top) {
+      @current(slot) is none
+    } else {
+      identical(@items.get(slot), before.items.get(slot))
+    }
+  }
+}
+
 // A change leaves every mark as it was, and every other reader with the old values that they had.
 // It raises no badge for its author.
 spec fn Workspace.is_change_by(self, before: Workspace<Id, Reader, Value>, author: Reader) -> Bool {

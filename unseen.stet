@@ -183,19 +183,17 @@ pub fn Workspace.remove(edit self, author: Reader, item: Id) fails Refusal {
   claim if fails { identical(self, old self) }
   claim identical(@readers, old @readers)
   claim if (old self).is_sound() { @is_sound() and @is_change_by(old self, author) }
+  claim if succeeds and (old self).is_sound() {
+    @removes_branch(old self, (old self).slot_of(item))
+  }
 
   top = @live_slot(item) else fail Refusal.no_such_item
+  branch = [top] + @tree.descendants_since(top, 0)
+  proof if @is_sound() { is_whole_branch(self, top, branch) }
   stamp = @next_stamp(author)
   @tree.touch(top, @revision)
   proof if (old self).is_sound() { change_matches_histories(old self, self) }
-  for slot in [top] + @tree.descendants_since(top, 0) {
-    invariant @tree.follows(old @tree)
-    invariant if (old self).is_sound() { @is_sound() }
-    invariant every other: Slot { is_kept_or_removed(old @items, @items, other, stamp) }
-
-    if not @items[slot].is_removed() { @remove_one(slot, stamp) }
-  }
-
+  @remove_all(branch, stamp)
   prove every slot: Slot {
     if (old self).is_sound() { @is_item_change_by(old self, author, slot) }
   } by {
@@ -418,6 +416,29 @@ pub fn Workspace.change(self, reader: Reader, item: Id) -> Change<Id, Value>? fa
   mark = @member(reader).marks.mark(@tree, slot)
   if @is_muted(reader, item) or not @items[slot].is_unseen(reader, mark) { return none }
   @describe(reader, slot, mark)
+}
+
+fn Workspace.remove_all(edit self, slots: [Slot], stamp: Stamp<Reader>) {
+  proved require stamp.revision == @revision
+  claim identical(self, Workspace { ..old self, tree: @tree, items: @items })
+  claim @tree.follows(old @tree), if (old self).is_sound() { @is_sound() }
+  claim every slot: Slot { is_kept_or_removed(old @items, @items, slot, stamp) }
+  claim every slot in slots { @current(slot) is none }
+  claim every slot: Slot {
+    slots.has(slot) or identical(@items.get(slot), (old @items).get(slot))
+  }
+
+  for at, slot in slots {
+    invariant @tree.follows(old @tree)
+    invariant if (old self).is_sound() { @is_sound() }
+    invariant every other: Slot { is_kept_or_removed(old @items, @items, other, stamp) }
+    invariant every done in slots[..at] { @current(done) is none }
+    invariant every other: Slot {
+      slots.has(other) or identical(@items.get(other), (old @items).get(other))
+    }
+
+    if not @items[slot].is_removed() { @remove_one(slot, stamp) }
+  }
 }
 
 fn Workspace.remove_one(edit self, slot: Slot, stamp: Stamp<Reader>) {

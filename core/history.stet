@@ -9,11 +9,14 @@ pub data Entry<Reader: Owned, T: Owned> { revision: Revision, author: Reader, va
 pub type History<Reader: Key + Copy + Owned, T: Owned> {
   pub readonly entries: List<Entry<Reader, T>>,
 } where entries.size > 0
+  claim every entry in @entries { entry.revision > 0 }
   claim every j in 0..@entries.size {
     every i in 0..j { @entries[i].revision < @entries[j].revision }
   }
 
 pub fn History.new(take first: Entry<Reader, T>) -> History<Reader, T> {
+  require first.revision > 0
+
   History { entries: [first] }
 }
 

@@ -136,10 +136,46 @@ pub fn Tree.latest_child_by(self, folder: Slot, revision: Revision) -> Revision 
 
 // Returns the slots beneath a folder whose branches changed after a revision, parents first.
 pub fn Tree.descendants_since(self, folder: Slot, revision: Revision) -> List<Slot> {
+  claim every slot: Slot {
+    result.has(slot) == (slot != folder and @is_in(slot, folder) and @changed_at(slot) > revision)
+  }
+
   var found = @children_since(folder, revision), at = 0
   while at < found.size {
+    invariant every slot in found {
+      @changed_at(slot) > revision
+        and @above(slot) is some(parent)
+        and (parent == folder or found.has(parent))
+        and @is_in(parent, folder)
+    }
+
+    invariant every child: Slot {
+      if @changed_at(child) > revision and @above(child) is some(parent) {
+        found.has(child) or not (parent == folder or found[..at].has(parent))
+      }
+    }
+
+    proof in_through_parent(self, found[at], folder)
     found.append(@children_since(found[at], revision))
     at += 1
+  }
+
+  prove every slot in found { slot != folder and @is_in(slot, folder) } by {
+    in_through_parent(self, slot, folder)
+    has_no_cycle(self, slot, @above(slot) else root)
+  }
+
+  prove every slot: Slot {
+    if @is_in(slot, folder) {
+      slot == folder or found.has(slot) or @changed_at(slot) <= revision
+    }
+  } by {
+    passes_down(
+      self,
+      slot,
+      folder,
+      other => other == folder or found.has(other) or @changed_at(other) <= revision,
+    )
   }
 
   found

@@ -35,6 +35,26 @@ spec fn is_kept_or_removed<Reader: Key + Copy + Owned, Value: Equal + Copy + Own
       and item.is_removal_of(was, stamp))
 }
 
+// Every item has changed since revision 0, so a search from then finds all of a branch.
+proof fn is_whole_branch<Id: Key + Copy + Owned, Reader: Key + Copy + Owned, Value: Equal + Copy + Owned>(
+  workspace: Workspace<Id, Reader, Value>,
+  top: Slot,
+  branch: [Slot],
+) {
+  spec tree = workspace.tree
+
+  require workspace.is_sound()
+  require every slot: Slot {
+    branch.has(slot) == (slot == top or (tree.is_in(slot, top) and tree.changed_at(slot) > 0))
+  }
+
+  claim every slot: Slot { branch.has(slot) == tree.is_in(slot, top) }
+
+  prove every slot: Slot { branch.has(slot) == tree.is_in(slot, top) } by {
+    in_through_parent(tree, slot, top)
+  }
+}
+
 proof fn removal_is_change_by<Id: Key + Copy + Owned, Reader: Key + Copy + Owned, Value: Equal + Copy + Owned>(
   before: Workspace<Id, Reader, Value>,
   after: Workspace<Id, Reader, Value>,
