@@ -87,7 +87,7 @@ These are proved for any workspace, whether it's new or was loaded, after any ca
 - **Counts.** `count` and `counts` give the number of unmuted items beneath a folder that have unseen changes. `changes` lists just those items, once each and with the latest first. It and `change` give the reader's old value and the current one. None of them is refused if the reader and the item or folder exist.
 - **Muting.** An item is muted exactly when it or a folder that it's now in is. `mute` and `unmute` change nothing else.
 - **Visits.** A visit covers the item, or what was beneath the folder at the revision that was shown, and covers it only up to that revision. It never undoes a newer visit, and leaves every other item and reader alone. That includes any tidying that it sets off. A visit at the present revision clears the item's badge or the folder's count.
-- **Changes.** Adding, editing, moving or removing gives its author no badge, and leaves every other reader with the old values that they had. It leaves each reader's mark for each item as it was, wherever the item goes, and stores no marks. An add, an edit or a move takes effect, and writes to no other item. A removal takes the item's whole branch, and nothing else.
+- **Changes.** Adding, editing, moving or removing makes no item unseen for its author, and leaves every other reader with the old values that they had. (Moving a branch out of a muted folder can still show its author the badges that were hidden.) An edit doesn't hide someone else's move of an item that the author knew, nor a move their edit. A change leaves each reader's mark for each item as it was, wherever the item goes, and stores no marks. It leaves each earlier revision as it was too, for another reader's visit that's reported later. An add, an edit or a move takes effect, and writes to no other item. A removal takes the item's whole branch, and nothing else.
 - **Joining and leaving.** A reader starts with nothing unseen, unless you pass `is_all_new`. One who's removed is no longer a reader. Neither call affects anyone else.
 - **Forgetting** changes no item, and no reader's old values, badges, counts or mutes.
 - **Saving.** If what today's version saved is loaded, it has the same items, old values, badges, counts and mutes.

@@ -161,15 +161,25 @@ spec fn Workspace.removes_branch(self, before: Workspace<Id, Reader, Value>, top
 }
 
 // A change leaves every mark as it was, and every other reader with the old values that they had.
-// It raises no badge for its author.
+// It makes nothing unseen for its author.
 spec fn Workspace.is_change_by(self, before: Workspace<Id, Reader, Value>, author: Reader) -> Bool {
-  every reader: Reader, slot: Slot {
+  @keeps_past(before, author) and every reader: Reader, slot: Slot {
     (@mark_of(reader, slot) == before.mark_of(reader, slot) or not before.items.has(slot))
       and if reader == author {
         before.is_unseen(reader, slot) or not @is_unseen(reader, slot)
       } else {
         identical(@last_seen(reader, slot), before.last_seen(reader, slot))
       }
+  }
+}
+
+// Someone else's visit can still be reported, so each earlier revision has the shape and the values
+// that it had, whether or not anyone's mark is there yet.
+spec fn Workspace.keeps_past(self, before: Workspace<Id, Reader, Value>, author: Reader) -> Bool {
+  @tree.follows(before.tree) and every reader: Reader, slot: Slot, shown: Revision {
+    if reader != author and shown <= before.revision {
+      identical(@items.get(slot)?.seen(reader, shown), before.items.get(slot)?.seen(reader, shown))
+    }
   }
 }
 

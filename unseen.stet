@@ -140,6 +140,11 @@ pub fn Workspace.update(edit self, author: Reader, item: Id, take value: Value) 
       and @writes_only(old self, item)
   }
 
+  // It doesn't hide someone else's move from its author.
+  claim if (old self).is_sound() and (old self).last_seen(author, @slot_of(item)) is some(was) {
+    @last_seen(author, @slot_of(item))?.parent == was.parent
+  }
+
   slot = @live_slot(item) else fail Refusal.no_such_item
   author_mark = @readers.get(author)?.marks.mark(@tree, slot) else 0
   stamp = @next_stamp(author)
@@ -162,6 +167,11 @@ pub fn Workspace.move(edit self, author: Reader, item: Id, folder: Id?) fails Re
     (old self).current_of(item) is some(was)
       and @holds(item, (old self).slot_of(folder), was.value)
       and @writes_only(old self, item)
+  }
+
+  // It doesn't hide someone else's edit from its author.
+  claim if (old self).is_sound() and (old self).last_seen(author, @slot_of(item)) is some(was) {
+    @last_seen(author, @slot_of(item)) is some(now) and identical(now.value, was.value)
   }
 
   slot = @live_slot(item) else fail Refusal.no_such_item
