@@ -1,7 +1,9 @@
 # Notes
 
 ## Open questions about the spec
-- Should someone who leaves, and joins again with everything new, be told of an item whose latest change is their own edit? Today it's new to them if someone else added it, since they've lost what they saw of where it is. The edit isn't what raises the badge, but rules 3 and 5 could be read as forbidding it.
+- Should someone who leaves, and joins again with everything new, be told of an item whose latest change is their own edit? Today it's new to them if someone else added it, since they've lost what they saw of where it is. The edit isn't what raises the badge, but rules 3 and 5 could be read as forbidding it, and someone who made the same edit before they ever joined gets no badge. The alternative is to take them to know where the item was when they edited it. Forgetting would then have to keep that place for each author.
+- Should items that were opened one by one, and have changed since, take a mark each? Today they do, as README.md says, even if one digest showed them all. The alternative is for tidying to try a folder mark as of the revision that was shown, and not only as of the present. That would help with one digest, but not with items that were each opened at a different time.
+- Should my moving a branch out of a muted folder show me the badges that were hidden? Today it does, though SPEC.md says that my own edits never raise one. The alternative is for the mute to go with the branch.
 
 ## Rules that must always hold
 1. A folder's count is the number of unmuted items beneath it that have changes I haven't seen.

@@ -51,7 +51,7 @@ Any item can be a folder, and a folder of `none` is the top level. Values are co
 | `mark_read(reader, item, shown)` | Records a visit to one item. |
 | `mark_folder_read(reader, folder, shown)` | Records a visit to all that was beneath a folder at the revision `shown`, including its muted branches. |
 | `mute(reader, item)`, `unmute`, `is_muted` | Hides a branch's badges. Once it's unmuted, the changes that are still unseen count again. Marking a folder above it read covers them, so those don't come back. |
-| `forget_before(revision)` | Frees the old values and removed items that no reader needs. |
+| `forget_before(revision)` | Frees the old values and removed items that no reader needs. If a reader needs one of an author's versions, that author's last is kept too, in case they join. |
 | `mark_count(reader)` | Says how many read marks are stored for a reader. |
 
 - **`shown` is the revision from when you drew the screen:** a digest's `revision`, or the workspace's at that time. Send it to the client, and have it sent back. If you pass the workspace's revision from when the click arrives, you'll hide what changed in between.
@@ -65,10 +65,15 @@ A read mark is a revision. A reader has one for the whole workspace, and excepti
 
 These can still take a mark for each item. Those marks are folded together some time after the reader reads the folder that the items are now in.
 - **Items that were opened one by one, among others that weren't.** A reader who has opened a random half needs a mark for each of those.
+- **Items that were opened one by one, and have changed since.** If each is edited soon after the reader opens it, or before their visit is reported, each keeps its mark, even if they opened them all. `mark_folder_read` covers the same items with one.
 - **Items that were each read in a different visit, and then moved away.** A visit keeps its mark while it's the only one to cover something. So if one item arrives, the reader reads the inbox and the item is filed, over and over, there's a mark for each round. A batch of any size takes one.
 - **Items that were filed under the package's first version.** A workspace that it saved opens with the marks that it had.
 
-An edit or a move costs the item's depth, however many readers there are. A count looks only at what changed since the reader's marks, and at their exceptions, which a folder visit looks at too. `forget_before` keeps the moves that a reader's marks depend on, and checks each of those for each reader who hasn't seen it. With 200,000 items and 1,000 readers ([test/large.stet](test/large.stet)), these were typical:
+An edit or a move costs the item's depth, however many readers there are. A count looks only at what changed since the reader's marks, including their own changes, and at their exceptions, which a folder visit looks at too. `forget_before` keeps the moves that a reader's marks depend on, and checks each of those for each reader who hasn't seen it.
+
+History that hasn't been forgotten costs time as well as memory. Finding an item's mark, as an edit, a visit, a count or forgetting may have to, can go through each earlier move of the item and of the folders above it. So if one folder is moved 10,000 times and 10,000 items are then filed out of it, a count takes 6 s and the next `forget_before` 23 s, after which both take milliseconds. Call it often.
+
+With 200,000 items and 1,000 readers ([test/large.stet](test/large.stet)), these were typical:
 
 | Job | Time |
 |-|-|
@@ -77,7 +82,7 @@ An edit or a move costs the item's depth, however many readers there are. A coun
 | Move an item | under 1 µs |
 | Count every folder, with everything unseen | 20 ms |
 | Count a folder that they were all filed in | 55 ms |
-| Forget after that, with 10 readers who haven't seen it | 0.9 s |
+| Forget after that, with 10 readers who haven't seen it | 1 s |
 | Edit, count and mark read, for a reader who's caught up | about 1 µs |
 | Mark a folder read, for a reader with thousands of exceptions | 0.3 ms |
 
@@ -102,10 +107,10 @@ These are proved for any workspace, whether it's new or was loaded, after any ca
 The proofs are for the types that the demo and the large test use, which are all `Text` or all `Int`. They cover the calls that return, and don't rule out a panic or an endless loop. These are checked at run time, and panic if they're false: lookups by the package's own indexes, that an item isn't brought back into its own branch, that entries are written in order, that a folder has one mark as of each revision, and that forgetting leaves no gap in the past that it keeps.
 
 These are only tested:
-- How many marks a reader's visits leave, and how much forgetting frees.
+- How many marks a reader's visits leave, that forgetting keeps no version or item without a use, and that its time doesn't grow with the number of visits.
 - The reason that's given for a refusal.
 - That a visit which is reported after forgetting or loading covers the same as it would have before.
 - What someone is told if they join with everything new, having written or been a reader before.
 - The JSON and the bytes themselves, that a sound save is accepted and a damaged one refused, and that the first version's saves give the answers that they did. Fixed samples pin both versions in both formats.
 
-The main test compares every answer, its order and the reason for every refusal, after every step of random runs, with a model that keeps a copy of each item for each reader. In those runs people write before they join, leave, and join again. It also checks that nobody gained more marks than they made visits.
+The main test compares every answer, its order and the reason for every refusal, after every step of random runs, with a model that keeps a copy of each item for each reader. In those runs people write before they join, leave, and join again. It also checks that nobody gained more marks than they made visits, and what each `forget_before` kept.

@@ -220,6 +220,14 @@ test "an item is muted by where it is now" {
   expect missed(workspace) == ["memo: v1 in drafts -> v1 in docs"]
 }
 
+test "moving a branch out of a muted folder shows the mover the badges that were hidden" {
+  var workspace = office()
+  workspace.mute("ann", "docs")
+  workspace.update("bob", "memo", "v2")
+  workspace.move("ann", "drafts", "photos")
+  expect missed(workspace) == ["memo: v1 in drafts -> v2 in drafts"]
+}
+
 test "reading a folder covers its muted branches" {
   var workspace = office()
   workspace.mute("ann", "drafts")
@@ -250,6 +258,20 @@ test "one item that's never read doesn't make the marks grow" {
   }
 
   expect missed(workspace) == ["plan: v1 in docs -> v2 in docs"]
+}
+
+// This is a limit that README.md gives.
+test "items that were opened singly and have changed since keep a mark each, until they're read" {
+  var workspace = office()
+  for n in 0..200 { workspace.add("bob", "item {n}", "photos", "v1") }
+  shown = workspace.revision
+  for n in 0..200 { workspace.update("bob", "item {n}", "v2") }
+  for n in 0..200 { workspace.mark_read("ann", "item {n}", shown) }
+  expect missed(workspace)
+    == List.filled_by(200, n => "item {199 - n}: v1 in photos -> v2 in photos")
+  expect workspace.mark_count("ann") <= 201
+  workspace.mark_folder_read("ann", "photos", workspace.revision)
+  expect workspace.count("ann") == 0 and workspace.mark_count("ann") <= 2
 }
 
 test "a late visit to a value that was since reversed raises a badge, even after tidying" {
