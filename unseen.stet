@@ -206,8 +206,6 @@ pub fn Workspace.remove(edit self, author: Reader, item: Id) fails Refusal {
   @remove_all(branch, stamp)
   prove every slot: Slot {
     if (old self).is_sound() { @is_item_change_by(old self, author, slot) }
-  } by {
-    removal_is_change_by(old self, self, slot, stamp)
   }
 
   proof if (old self).is_sound() { change_keeps_the_rest(old self, self, author) }

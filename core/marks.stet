@@ -102,7 +102,6 @@ pub fn Marks.has_mark_in(self, span: Span) -> Bool {
   claim result == @is_marked(span)
 
   marks = @folders.get(span.folder) else return false
-  prove is_sound_list(marks_in(@folders, span.folder), span.folder)
   at = marks.partition_point(mark => mark.as_of < span.from)
   marks.get(at) is some(first) and first.as_of <= span.until
 }

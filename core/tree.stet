@@ -155,13 +155,11 @@ pub fn Tree.descendants_since(self, folder: Slot, revision: Revision) -> List<Sl
       }
     }
 
-    proof in_through_parent(self, found[at], folder)
     found.append(@children_since(found[at], revision))
     at += 1
   }
 
   prove every slot in found { slot != folder and @is_in(slot, folder) } by {
-    in_through_parent(self, slot, folder)
     has_no_cycle(self, slot, @above(slot) else root)
   }
 

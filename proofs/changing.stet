@@ -49,21 +49,6 @@ proof fn is_whole_branch<Id: Key + Copy + Owned, Reader: Key + Copy + Owned, Val
   }
 
   claim every slot: Slot { branch.has(slot) == tree.is_in(slot, top) }
-
-  prove every slot: Slot { branch.has(slot) == tree.is_in(slot, top) } by {
-    in_through_parent(tree, slot, top)
-  }
-}
-
-proof fn removal_is_change_by<Id: Key + Copy + Owned, Reader: Key + Copy + Owned, Value: Equal + Copy + Owned>(
-  before: Workspace<Id, Reader, Value>,
-  after: Workspace<Id, Reader, Value>,
-  slot: Slot,
-  stamp: Stamp<Reader>,
-) {
-  require is_kept_or_removed(before.items, after.items, slot, stamp),
-    stamp.revision > before.revision
-  claim after.is_item_change_by(before, stamp.author, slot)
 }
 
 proof fn change_keeps_the_rest<Id: Key + Copy + Owned, Reader: Key + Copy + Owned, Value: Equal + Copy + Owned>(
