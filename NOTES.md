@@ -1,9 +1,8 @@
 # Notes
 
 ## Open questions about the spec
-- Should someone who leaves, and joins again with everything new, be told of an item whose latest change is their own edit? Today it's new to them if someone else added it, since they've lost what they saw of where it is. The edit isn't what raises the badge, but rules 3 and 5 could be read as forbidding it, and someone who made the same edit before they ever joined gets no badge. The alternative is to take them to know where the item was when they edited it. Forgetting would then have to keep that place for each author.
-- Should items that were opened one by one, and have changed since, take a mark each? Today they do, as README.md says, even if one digest showed them all. The alternative is for tidying to try a folder mark as of the revision that was shown, and not only as of the present. That would help with one digest, but not with items that were each opened at a different time.
-- Should my moving a branch out of a muted folder show me the badges that were hidden? Today it does, though SPEC.md says that my own edits never raise one. The alternative is for the mute to go with the branch.
+- A folder is removed, and one of its subfolders is then brought back elsewhere, with what it held still removed. Should marking the folder's line cover those items? They "went from beneath it in the same removal", but they now count where the subfolder is, in lines of their own, so today it doesn't (rule 10). The alternative is to fold them into the folder's line, though its count leaves them out.
+- Is it enough that a removed folder's line leaves few marks only if few of the earlier removals from that folder are unread? If 5,000 items were removed from it one by one and 5,000 more went with it, marking just its line takes 5,000 marks, until the other lines are read. README.md gives the limit. The alternative is a new kind of mark, for a removal, which every count, edit and forgetting would have to look up.
 
 ## Rules that must always hold
 1. A folder's count is the number of unmuted items beneath it that have changes I haven't seen.
@@ -13,7 +12,10 @@
 5. The old value that I'm given is the last one that I saw or wrote, and the current one is what the item holds now.
 6. Wherever an item is moved, and whatever other readers do, what I've read stays read, and what I haven't stays unseen.
 7. My read marks stay small: reading a folder doesn't store a flag for each item in it.
-8. My read marks stay small when items are filed away, even if I never come back. Only a visit of mine adds a mark, and it adds at most one.
+8. My read marks stay small when items are filed away, even if I never come back. Only a visit of mine adds a mark, and it adds at most one. Marking a page counts as a visit to each item that it covers, but a removed folder's line doesn't leave a mark for each, within the limit that README.md gives.
+9. If nothing changes but my marking its pages read, a feed's pages stand for each item in the folder's count exactly once.
+10. Marking a page read never hides a later change, or one that belongs to another line.
+11. A line never names the wrong person.
 
 ## Other rules
 - My edit clears the badge from someone else's earlier edit, but not from their move. My move doesn't hide their edit.
@@ -21,10 +23,16 @@
 - Editing an item that's new to me clears its badge. Moving it doesn't, since I haven't seen what it holds.
 - Removing an item clears my badge for it, even if I never saw someone else's edit.
 - An item counts only in the folders that it's in now, and not in one that it was moved out of.
-- Muting goes by where an item is now. If I move a branch out of a muted folder, other people's changes in it count again.
+- Muting goes by where an item is now. If I move a branch out of a muted folder, other people's changes in it count again. The move only uncovers those badges, so rule 3 allows it.
 - A mute outlasts its item's removal, and applies if the item comes back.
 - A visit that's reported late never undoes a newer one. But if it showed a value that has since been reversed, I'm told of the reversal.
 - Changes are listed with the latest first. Items that were removed together come in no set order.
 - A removed item's id can be visited, muted and asked about until it's forgotten, and is then refused like one that never existed.
 - A reader who leaves loses what they saw and what they muted, but not what they wrote.
 - A reader who joins with everything new may be told that an item they once wrote is new, if someone else has changed it and their version has been forgotten. They're never given an earlier version of theirs in place of their last.
+- If I leave and join again with everything new, an item that someone else added is new to me even if its latest change is my edit, since I've lost what I saw of where it is. If I made that edit before I ever joined, it has no badge.
+- Items that I opened one by one, and that have changed since, may take a mark each, even if one digest showed them all.
+- Any change takes an item to the front of the feed, as it does in the list of changes, even one of my own or one that left the item as it was.
+- A folder that has been brought back folds nothing. What went with it and is still removed has lines of its own.
+- Marking a removed folder's line leaves alone an item that had been brought back by the page's revision.
+- A bookmark is only a place in the order. It isn't tied to a reader or a folder, and never expires.
