@@ -150,7 +150,7 @@ inline fn Workspace.add_last_seen(
     not @readers.has(reader) or @needs_last_seen(needed, reader, slot)
   }
 
-  Item { values, parents } = @items[slot]
+  Item { values, parents, .. } = @items[slot]
   add_entries(edit needed, slot, :value, @last_seen_of(values, audience))
   add_entries(edit needed, slot, :parent, @last_seen_of(parents, audience))
 }

@@ -23,6 +23,7 @@ pub data SavedItem<Id: Owned, Reader: Owned, Value: Owned> {
   slot: Slot,
   values: List<SavedEntry<Reader, Value?>>,
   parents: List<SavedEntry<Reader, Slot>>,
+  names: Names<Reader> = Names {},  // Earlier versions recorded no names.
 }
 
 pub data SavedReader<Reader: Owned> {
@@ -51,6 +52,7 @@ pub Workspace<Id, Reader, Value> is StandIn {
         slot,
         values: item.values.entries,
         parents: item.parents.entries,
+        names: item.names,
       }),
       readers: @readers.map((reader, member) => SavedReader {
         reader,
@@ -132,11 +134,12 @@ fn Workspace.load_item(edit self, take saved: SavedItem<Id, Reader, Value>) -> B
         and @ids.get(slot) == (old @ids).get(slot))
   }
 
-  SavedItem { id, slot, values, parents } = take saved
+  SavedItem { id, slot, values, parents, names } = take saved
   if @slots.has(id) or not @tree.insert(slot) { return false }
   @items[slot] = Item {
     values: History.of(values, @revision) else return false,
     parents: History.of(parents, @revision) else return false,
+    names,
   }
 
   @ids[slot] = id

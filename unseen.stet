@@ -35,6 +35,9 @@ pub data Change<Id: Owned, Value: Owned> {
   current: State<Id, Value>?,
 }
 
+// Who made a change, as the optional fields `added_by`, `edited_by`, `moved_by` and `removed_by`.
+pub type Names<Reader> = item.Names<Reader>
+
 // What a reader missed, with the latest change first, and the revision that marks it as read.
 pub data Digest<Id: Owned, Value: Owned> { revision: Revision, changes: List<Change<Id, Value>> }
 

@@ -16,10 +16,20 @@ pub data View<Value: Owned> { parent: Slot, value: read Value }
 // Which of an item's two histories an entry is in. One change can write to both.
 pub type Half = value | parent
 
+// Who last did each thing to an item. A name is none if nobody did, or if that wasn't recorded.
+pub data Names<Reader: Owned> {
+  added_by: Reader? = none,
+  edited_by: Reader? = none,
+  moved_by: Reader? = none,
+  removed_by: Reader? = none,
+}
+
 // A removal is a value of none. A removed item keeps its parent, which is where it's counted.
 pub data Item<Reader: Key + Copy + Owned, Value: Equal + Copy + Owned> {
   values: History<Reader, Value?>,
   parents: History<Reader, Slot>,
+  // The histories can't give these, since they forget entries, and have some that changed nothing.
+  names: Names<Reader>,
 }
 
 fn entry<Reader: Copy + Owned, T: Owned>(stamp: Stamp<Reader>, take value: T) -> Entry<Reader, T> {
@@ -30,13 +40,15 @@ pub fn Item.new(stamp: Stamp<Reader>, parent: Slot, take value: Value) -> Item<R
   Item {
     values: History.new(entry(stamp, some(value))),
     parents: History.new(entry(stamp, parent)),
+    names: Names { added_by: stamp.author },
   }
 }
 
-// Brings back an item that was removed.
+// Brings back an item that was removed. To those who knew it, that's both an edit and a move.
 pub fn Item.restore(edit self, stamp: Stamp<Reader>, parent: Slot, take value: Value) {
   @values.push(entry(stamp, some(value)))
   @parents.push(entry(stamp, parent))
+  @names = Names { added_by: stamp.author, edited_by: stamp.author, moved_by: stamp.author }
 }
 
 pub fn Item.update(edit self, stamp: Stamp<Reader>, author_mark: Revision, take value: Value) {
@@ -44,17 +56,20 @@ pub fn Item.update(edit self, stamp: Stamp<Reader>, author_mark: Revision, take 
 
   // Someone who edits an item that's new to them has found it, so they know where it is too.
   if @seen(stamp.author, author_mark) is none { @move(stamp, @parent()) }
+  if @values.current().value is some(was) and was != value { @names.edited_by = stamp.author }
   @values.push(entry(stamp, some(value)))
 }
 
 pub fn Item.move(edit self, stamp: Stamp<Reader>, parent: Slot) {
   require not @is_removed()
 
+  if parent != @parent() { @names.moved_by = stamp.author }
   @parents.push(entry(stamp, parent))
 }
 
 pub fn Item.remove(edit self, stamp: Stamp<Reader>) {
   @values.push(entry<Reader, Value?>(stamp, none))
+  @names = Names { removed_by: stamp.author }
 }
 
 pub spec fn Item.is_removal_of(self, before: Item<Reader, Value>, stamp: Stamp<Reader>) -> Bool {
@@ -153,8 +168,23 @@ pub fn Item.shows_the_same(self, reader: Reader, a: Revision, b: Revision) -> Bo
 pub fn Item.is_unseen(self, reader: Reader, mark: Revision) -> Bool {
   seen = @seen(reader, mark) else return not @is_removed()
   current = @current() else return true
+  seen.parent != current.parent or @is_edited(reader, mark)
+}
+
+// Whether the item's value differs from the one that the reader knows.
+fn Item.is_edited(self, reader: Reader, mark: Revision) -> Bool {
+  at = @values.known(reader, mark) else return true
 
   // An entry isn't compared with itself, since it may be large, or hold a NaN.
-  is_value_known = @values.known(reader, mark) == @values.entries.size - 1
-  seen.parent != current.parent or (not is_value_known and seen.value != current.value)
+  at < @values.entries.size - 1 and @values.entries[at].value != @values.current().value
+}
+
+// Returns the names of those who made the differences from what a reader knows.
+pub fn Item.names_for(self, reader: Reader, mark: Revision) -> Names<Reader> {
+  current = @current() else return Names { removed_by: @names.removed_by }
+  seen = @seen(reader, mark) else return Names { added_by: @names.added_by }
+  Names {
+    edited_by: if @is_edited(reader, mark) { @names.edited_by } else { none },
+    moved_by: if seen.parent != current.parent { @names.moved_by } else { none },
+  }
 }

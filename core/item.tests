@@ -54,3 +54,41 @@ test "a value that isn't equal to itself can still be read" {
   item = Item<Text, F64>.new(bob(1), 1, 0.0 / 0.0)
   expect not item.is_unseen("bob", 0) and not item.is_unseen("ann", 1)
 }
+
+fn cy(revision: Revision) -> Stamp<Text> { Stamp { revision, author: "cy" } }
+
+test "an item that's new to a reader names who added it, or last brought it back" {
+  var item = draft()
+  item.update(cy(2), 0, "final")
+  expect item.names_for("ann", 0) == Names<Text> { added_by: "bob" }
+  item.remove(bob(3))
+  expect item.names_for("ann", 1) == Names<Text> { removed_by: "bob" }
+  item.restore(cy(4), 1, "draft")
+  expect item.names_for("ann", each(0, 3)) == Names<Text> { added_by: "cy" }
+}
+
+test "an edit or a move that leaves an item as it was names nobody" {
+  var item = draft()
+  item.update(bob(2), 0, "final")
+  item.move(bob(3), 2)
+  item.update(cy(4), 0, "final")
+  item.move(cy(5), 2)
+  expect item.names_for("ann", 1) == Names<Text> { edited_by: "bob", moved_by: "bob" }
+  expect item.names_for("ann", 2) == Names<Text> { moved_by: "bob" }
+}
+
+test "bringing an item back counts as an edit and a move, even if it comes back as it went" {
+  var item = draft()
+  item.update(bob(2), 0, "final")
+  item.move(bob(3), 2)
+  item.remove(bob(4))
+  item.restore(cy(5), 2, "final")
+  expect item.names_for("ann", 1) == Names<Text> { edited_by: "cy", moved_by: "cy" }
+}
+
+test "a value that isn't equal to itself names no editor once it's been read" {
+  var item = Item<Text, F64>.new(bob(1), 1, 0.0)
+  item.update(bob(2), 0, 0.0 / 0.0)
+  item.move(cy(3), 2)
+  expect item.names_for("ann", 2) == Names<Text> { moved_by: "cy" }
+}

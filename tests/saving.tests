@@ -5,7 +5,7 @@ import unseen { Workspace }
 
 type Office = Workspace<Text, Text, Text>
 
-// Users have workspaces saved in this form, so it has to stay readable.
+// Users have workspaces saved in this form, which has no names, so it has to stay readable.
 const saved = `{"revision":4,"oldest_revision":0,"items":[`
   + `{"id":"docs","slot":1,"values":[{"revision":1,"author":"bob","value":"Docs"}],`
   + `"parents":[{"revision":1,"author":"bob","value":0}]},`
@@ -14,6 +14,17 @@ const saved = `{"revision":4,"oldest_revision":0,"items":[`
   + `{"id":"memo","slot":3,"values":[{"revision":3,"author":"bob","value":"v1"}],`
   + `"parents":[{"revision":3,"author":"bob","value":1}]}],`
   + `"readers":[{"reader":"ann","folder_marks":[[0,0]],"item_marks":[[2,3]],"muted":[3]}]}`
+
+// Returns what's written today for one of those samples, given the names of each of its items.
+fn with_names(sample: Str, names: [Str]) -> Text {
+  (items, rest) = sample.cut_text(`}],"readers":`)
+  named = items.split_text(`},{"id":`).list()
+  expect named.size == names.size
+  parts = List.filled_by(names.size, at => "{named[at]},\"names\":\{{names[at]}\}")
+  parts.join(`},{"id":`) + `}],"readers":` + (rest else panic("a sample has readers"))
+}
+
+const by_bob = `"added_by":"bob"`
 
 test "a workspace is written as JSON, and reads back" {
   var workspace = Office.new()
@@ -24,7 +35,7 @@ test "a workspace is written as JSON, and reads back" {
   workspace.mark_read("ann", "plan", 3)
   workspace.mute("ann", "memo")
   workspace.remove("bob", "plan")
-  expect json.encode(workspace) == saved
+  expect json.encode(workspace) == with_names(saved, [by_bob, `"removed_by":"bob"`, by_bob])
   expect json.decode<Office>(saved).changes("ann") == workspace.changes("ann")
 }
 
@@ -83,12 +94,12 @@ test "a folder's mark is written with the past that it needs" {
   workspace.move("ann", "memo", none)
   workspace.remove("ann", "old")
   workspace.forget_before(5)
-  expect json.encode(workspace) == with_past
+  expect json.encode(workspace) == with_names(with_past, [by_bob, by_bob + `,"moved_by":"ann"`])
   expect json.decode<Office>(with_past).changes("ann").changes.map(change => change.item)
     == ["docs"]
 }
 
-// The same two workspaces as bytes. Between them, they use every field that's saved.
+// The same two workspaces as bytes, from before there were names.
 const saved_bytes = "hfYJjUSOuVPAZ/yjBOQ32F18eM6jAURkb2NzoQOUkY65LPVERG9jcwFDYm9ioQOUkY65"
   + "LPUAAUNib2ICRHBsYW6iA5SRjrks9UJ2MQJDYm9i4ARDYm9ioQOUkY65LPUBAkNib2IDRG1lbW+hA5SR"
   + "jrks9UJ2MQNDYm9ioQOUkY65LPUBA0Nib2IABKEF/ITxijWfJccy8mEDYgAAYENhbm5iAgNg"
@@ -97,12 +108,36 @@ const with_past_bytes = "hfYJjUSOuVPAZ/yiBOQ32F18eM6jAURkb2NzoQOUkY65LPVERG9jcwF
   + "LPUAAUNib2IDRG1lbW+hA5SRjrks9UJ2MQNDYm9ioQOUkY65LPUABENhbm4FBaEF/ITxijWfJccy8mBi"
   + "AAChA1MO2iOzbAMDAUNhbm5gZAOhAjAW+psCAwKhAjAW+psBAw=="
 
-test "a workspace is written as bytes, and reads back" {
-  (text, base64) = each((saved, saved_bytes), (with_past, with_past_bytes))
-  expect codec.base64(bytes.encode(json.decode<Office>(text))) == base64
-  loaded = bytes.try_decode<Office>(codec.from_base64(base64) else panic("it's base64"))
+test "bytes from before there were names read back, and name nobody" {
+  (text, base64, item_count) = each((saved, saved_bytes, 3), (with_past, with_past_bytes, 2))
+  expect json.encode(from_bytes(base64)) == with_names(text, List.filled<Str>(item_count, ""))
+  expect json.encode(json.decode<Office>(text)) == json.encode(from_bytes(base64))
+}
+
+fn from_bytes(base64: Str) -> Office {
+  bytes.try_decode<Office>(codec.from_base64(base64) else panic("it's base64"))
     else panic("it reads back")
-  expect json.encode(loaded) == text
+}
+
+// And as they're written today. Between them, they use every field that's saved.
+const named_bytes = "hfYJjUSOuVPAZ/yjBeQ32F18eGqXzqMBRGRvY3OhA5SRjrks9UREb2NzAUNi"
+  + "b2KEyQGPWPekIN/g4OBDYm9ioQOUkY65LPUAAUNib2ICRHBsYW6iA5SRjrks9UJ2MQJDYm9i4ARDYm9i"
+  + "hMkBj1j3pCDf4OBDYm9i4KEDlJGOuSz1AQJDYm9iA0RtZW1voQOUkY65LPVCdjEDQ2JvYoTJAY9Y96Qg"
+  + "3+Dg4ENib2KhA5SRjrks9QEDQ2JvYgAEoQX8hPGKNZ8lxzLyYQNiAABgQ2FubmICA2A="
+
+const named_with_past_bytes = "hfYJjUSOuVPAZ/yiBeQ32F18eGqXzqMBRGRvY3OhA5SRjrks9UREb2NzAUNi"
+  + "b2KEyQGPWPekIN/g4OBDYm9ioQOUkY65LPUAAUNib2IDRG1lbW+hA5SRjrks9UJ2MQNDYm9ihMkBj1j3"
+  + "pCDfQ2FubkJjeeDgoQOUkY65LPUABENhbm4FBaEF/ITxijWfJccy8mBiAAChA1MO2iOzbAMDAUNhbm5g"
+  + "ZAOhAjAW+psCAwKhAjAW+psBAw=="
+
+test "a workspace is written as bytes, and reads back" {
+  (text, base64) = each(
+    (with_names(saved, [by_bob, `"removed_by":"bob"`, by_bob]), named_bytes),
+    (with_names(with_past, [by_bob, `"edited_by":"cy","moved_by":"ann"`]), named_with_past_bytes),
+  )
+
+  expect codec.base64(bytes.encode(json.decode<Office>(text))) == base64
+  expect json.encode(from_bytes(base64)) == text
 }
 
 table PastDamage       | good: Str                | bad: Str {
