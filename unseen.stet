@@ -3,7 +3,14 @@
 
 pub module
 
-part forgetting, saving, rules, proofs/changing, proofs/counting, proofs/trimming, proofs/loading
+part feed
+part forgetting
+part saving
+part rules
+part proofs/changing
+part proofs/counting
+part proofs/trimming
+part proofs/loading
 
 import bytes { Bytes }
 import json { Json }

@@ -2,8 +2,8 @@
 import bytes
 import json
 import random
-import unseen { Digest, Refusal, SavedEntry, State, Workspace }
-import ./model { Half, Model, Reason, Thing, Write }
+import unseen { Bookmark, Digest, Line, Names, Refusal, SavedEntry, State, Workspace }
+import ./model { FeedLine, Half, Model, Reason, Thing, Write }
 
 type Small = Int where 0 <= it < 16
 
@@ -16,6 +16,8 @@ type Kind =
   | leave
   | read_item
   | read_folder
+  | first_page
+  | next_page
   | tidy
   | mute
   | unmute
@@ -35,7 +37,16 @@ data Step {
 
 type Real = Workspace<Int, Int, Int>
 
-data Both { real: Real, model: Model }
+// The page that someone has on their screen.
+data Screen {
+  folder: Int?,
+  bookmark: Bookmark?,
+  last_change: Int,   // When the item on its last line had last changed.
+  before: List<Int>,  // The items of the lines that came up to its end.
+  after: List<Int>,   // And of those that followed.
+}
+
+data Both { real: Real, model: Model, screens: Map<Int, Screen> = Map() }
 
 // Any of them can make changes, and can join, leave and join again. Two are readers at first.
 const person_count = 4
@@ -114,6 +125,10 @@ fn Both.apply(edit self, step: Step) {
       () => @real.mark_folder_read(person, folder, shown),
       () => @model.mark_folder_read(person, folder, shown),
     )
+    :first_page => @ask_for_page(person, folder, 1 + value, none)
+    :next_page => if copy @screens.get(person) is some(screen) and screen.bookmark is not none {
+      @ask_for_page(person, screen.folder, 1 + value, screen)
+    }
     :mute => expect_alike(() => @real.mute(person, item), () => @model.mute(person, item))
     :unmute => expect_alike(() => @real.unmute(person, item), () => @model.unmute(person, item))
     :forget => {
@@ -131,6 +146,44 @@ fn Both.apply(edit self, step: Step) {
       @real = loaded else panic("a saved workspace reads back")
     }
   }
+}
+
+fn Both.ask_for_page(edit self, reader: Int, folder: Int?, size: Int, previous: Screen?) {
+  model = copy @model
+  expect_alike(
+    () => @show_page(reader, folder, size, previous),
+    () => model.ask_of_folder(reader, folder),
+  )
+}
+
+// A page is the start of what's left of the whole feed, which `compare_feed` checks.
+fn Both.show_page(edit self, reader: Int, folder: Int?, size: Int, previous: Screen?)
+    fails Refusal {
+  all = @real.feed(reader, folder, whole).lines
+  page = @real.feed(reader, folder, size, previous?.bookmark)
+  start = all.size - page.remaining - page.lines.size
+  end = start + page.lines.size
+  expect page.lines == all[start..].first_items(size)
+  expect (page.bookmark is none) == (page.remaining == 0)
+  items = all.map(line => line.change.item)
+  for at, item in items { expect @may_follow(item, previous, at >= start) }
+  @screens[reader] = Screen {
+    folder,
+    bookmark: page.bookmark.map(bookmark => {
+      json.try_decode<Bookmark>(json.encode(bookmark)) else panic("a bookmark reads back")
+    }),
+    last_change: if end > 0 { @model.changed_at(items[end - 1]) } else { 0 },
+    before: items[..end],
+    after: items[end..],
+  }
+}
+
+// Lines from one removal come in no set order, but those that were there before keep their sides.
+fn Both.may_follow(self, item: Int, previous: Screen?, follows: Bool) -> Bool {
+  screen = previous else return follows
+  changed_at = @model.changed_at(item)
+  if changed_at != screen.last_change { return follows == (changed_at < screen.last_change) }
+  not if follows { screen.before.has(item) } else { screen.after.has(item) }
 }
 
 fn Both.note_what_was_forgotten(edit self) {
@@ -207,6 +260,10 @@ fn Both.compare_refusals(self, reader: Int, item: Int, folder: Int?) {
     () => { _ = @real.changes(reader, folder) },
     () => @model.ask_of_folder(reader, folder),
   )
+  expect_alike(
+    () => { _ = @real.feed(reader, folder, 1) },
+    () => @model.ask_of_folder(reader, folder),
+  )
   expect_alike(() => { _ = @real.counts(reader) }, () => @model.ask_of_folder(reader, none))
   expect_alike(() => { _ = @real.mark_count(reader) }, () => @model.ask_of_folder(reader, none))
 }
@@ -225,7 +282,24 @@ fn Both.compare_folder(self, reader: Int, folder: Int?) -> List<Int> {
     expect @real.change(reader, change.item) == change
   }
 
+  @compare_feed(reader, folder)
   unseen
+}
+
+const whole = Int.max_value()
+
+fn Both.compare_feed(self, reader: Int, folder: Int?) {
+  page = @real.feed(reader, folder, whole)
+  expect page.revision == @model.revision() and page.remaining == 0 and page.bookmark is none
+  expect page.lines.map(as_feed_line).sorted_by(line => line.item)
+    == @model.feed(reader, folder).sorted_by(line => line.item)
+  expect page.lines.map(line => -@model.changed_at(line.change.item)).is_sorted()
+  for line in page.lines { expect @real.change(reader, line.change.item) == line.change }
+}
+
+fn as_feed_line(line: Line<Int, Int, Int>) -> FeedLine {
+  Names { added_by, edited_by, moved_by, removed_by } = line.names
+  FeedLine { item: line.change.item, added_by, edited_by, moved_by, removed_by }
 }
 
 test "generated steps agree with the model" (steps: List<Step>) {
@@ -241,6 +315,7 @@ table weight(kind: Kind) -> F64 {
   :add or :update or :move               => 12.0
   :read_item                             => 8.0
   :read_folder                           => 6.0
+  :first_page or :next_page              => 5.0
   :unmute or :tidy                       => 5.0
   :mute or :remove or :forget or :reload => 1.5
   :join                                  => 1.5

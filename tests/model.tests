@@ -13,6 +13,15 @@ pub type Half = value | parent
 
 pub data Write { author: Int, item: Int, half: Half, revision: Int }
 
+// One line of a feed, and who it names.
+pub data FeedLine {
+  item: Int,
+  added_by: Int? = none,
+  edited_by: Int? = none,
+  moved_by: Int? = none,
+  removed_by: Int? = none,
+}
+
 data Person { memories: Map<Int, Memory> = Map(), muted: Set<Int> = Set() }
 
 // Why a call is refused. The cases have the names of the package's own.
@@ -88,6 +97,34 @@ pub fn Model.unseen(self, reader: Int, folder: Int?) -> List<Int> {
       and not @is_muted(reader, item)
       and @seen(reader, item) != @current(item)
   })
+}
+
+// The lines are in no order.
+pub fn Model.feed(self, reader: Int, folder: Int?) -> List<FeedLine> {
+  @unseen(reader, folder).map(item => @named(reader, FeedLine { item }))
+}
+
+fn Model.named(self, reader: Int, line: FeedLine) -> FeedLine {
+  item = line.item
+  current = @current(item)
+    else return FeedLine { ..line, removed_by: @last_to(item, (was, now) => was != now) }
+  seen = @seen(reader, item)
+    else return FeedLine { ..line, added_by: @last_to(item, (was, _) => was?.value is none) }
+  editor = @last_to(item, (was, now) => was?.value != now.value)
+  mover = @last_to(item, (was, now) => was?.value is none or was?.parent != now.parent)
+  FeedLine {
+    ..line,
+    edited_by: if seen.value != current.value { editor } else { none },
+    moved_by: if seen.parent != current.parent { mover } else { none },
+  }
+}
+
+// Returns the author of the last revision that changed an item in some way.
+fn Model.last_to(self, item: Int, is_change: fn(Thing?, Thing) -> Bool) -> Int? {
+  @writes.last_where(write => {
+    write.item == item
+      and is_change(@worlds[write.revision - 1].get(item), @worlds[write.revision][item])
+  })?.author
 }
 
 fn is_beneath(world: World, item: Int, folder: Int?) -> Bool {

@@ -1,0 +1,69 @@
+// Shows a reader what they missed a page at a time, and who did it.
+part of unseen
+
+// The most lines that a page may have. For a number from outside, use `PageSize.of`.
+pub type PageSize = Int where it >= 1
+
+pub data Line<Id: Owned, Reader: Owned, Value: Owned> {
+  change: Change<Id, Value>,
+  names: Names<Reader>,
+}
+
+// A place in a feed. It names no item, so it still works once its line has been read or forgotten.
+pub data Bookmark { changed_at: Revision, position: Size }
+
+pub Bookmark is Json
+
+pub data Page<Id: Owned, Reader: Owned, Value: Owned> {
+  revision: Revision,
+  lines: List<Line<Id, Reader, Value>>,
+  remaining: Int,       // How many lines follow these.
+  bookmark: Bookmark?,  // This is none if no lines do.
+}
+
+// A line, before it's known to be on the page.
+data Row { slot: Slot, mark: Revision, changed_at: Revision }
+
+// Returns the first page of the changes that `count` counts, with the latest first, or the page
+// that follows a bookmark.
+pub fn Workspace.feed(
+  self,
+  reader: Reader,
+  folder: Id?,
+  size: PageSize,
+  after: Bookmark? = none,
+) -> Page<Id, Reader, Value> fails Refusal {
+  var rows = @rows(reader, folder)
+  if after is some(bookmark) { rows.retain(row => row.place().is_after(bookmark)) }
+  sort_by_place(edit rows)
+  shown = rows.first_items(size)
+  Page {
+    revision: @revision,
+    lines: shown.map(row => @line(reader, row)),
+    remaining: rows.size - shown.size,
+    bookmark: if rows.size > size { rows[size - 1].place() } else { none },
+  }
+}
+
+// Returns a row for each line of a folder's feed, in no set order.
+fn Workspace.rows(self, reader: Reader, folder: Id?) -> List<Row> {
+  @unseen_beneath(reader, folder).map(visit => {
+    Row { slot: visit.slot, mark: visit.mark, changed_at: @items[visit.slot].changed_at() }
+  })
+}
+
+fn Workspace.line(self, reader: Reader, row: Row) -> Line<Id, Reader, Value> {
+  Line {
+    change: @describe(reader, row.slot, row.mark),
+    names: @items[row.slot].names_for(reader, row.mark),
+  }
+}
+
+// The lines from one removal go by their slots, which forgetting and saving leave as they are.
+fn Row.place(self) -> Bookmark { Bookmark { changed_at: @changed_at, position: @slot } }
+
+fn Bookmark.is_after(self, other: Bookmark) -> Bool {
+  @changed_at < other.changed_at or (@changed_at == other.changed_at and @position < other.position)
+}
+
+fn sort_by_place(edit rows: List<Row>) { rows.sort_by(row => (-row.changed_at, -row.slot)) }
