@@ -7,6 +7,7 @@ pub type PageSize = Int where it >= 1
 pub data Line<Id: Owned, Reader: Owned, Value: Owned> {
   change: Change<Id, Value>,
   names: Names<Reader>,
+  item_count: Int,  // Its own item, and those that were removed with it and are folded into it.
 }
 
 // A place in a feed. It names no item, so it still works once its line has been read or forgotten.
@@ -22,7 +23,10 @@ pub data Page<Id: Owned, Reader: Owned, Value: Owned> {
 }
 
 // A line, before it's known to be on the page.
-data Row { slot: Slot, mark: Revision, changed_at: Revision }
+data Row { slot: Slot, mark: Revision, changed_at: Revision, item_count: Int = 1 }
+
+// The position of a removed folder's row, which takes what went with it.
+data Fold { row: Int, removed_at: Revision }
 
 // Returns the first page of the changes that `count` counts, with the latest first, or the page
 // that follows a bookmark.
@@ -47,15 +51,31 @@ pub fn Workspace.feed(
 
 // Returns a row for each line of a folder's feed, in no set order.
 fn Workspace.rows(self, reader: Reader, folder: Id?) -> List<Row> {
-  @unseen_beneath(reader, folder).map(visit => {
-    Row { slot: visit.slot, mark: visit.mark, changed_at: @items[visit.slot].changed_at() }
-  })
+  visits = @survey(reader, @known_folder(folder))
+  var rows = List<Row>(), folds = List.filled<Fold?>(visits.size, none)
+  for at, visit in visits {
+    parent = visit.parent else continue
+    item = @items[visit.slot]
+    is_unseen = item.is_unseen(reader, visit.mark)
+
+    // A fold passes through a folder that isn't in the feed, since what it held may be.
+    if folds[parent] is some(fold) and item.removed_at() == fold.removed_at {
+      folds[at] = fold
+      if is_unseen { rows[fold.row].item_count += 1 }
+    } else if is_unseen {
+      if item.removed_at() is some(removed_at) { folds[at] = Fold { row: rows.size, removed_at } }
+      rows.push(Row { slot: visit.slot, mark: visit.mark, changed_at: item.changed_at() })
+    }
+  }
+
+  rows
 }
 
 fn Workspace.line(self, reader: Reader, row: Row) -> Line<Id, Reader, Value> {
   Line {
     change: @describe(reader, row.slot, row.mark),
     names: @items[row.slot].names_for(reader, row.mark),
+    item_count: row.item_count,
   }
 }
 

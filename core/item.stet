@@ -144,6 +144,11 @@ pub fn Item.changed_at(self) -> Revision {
 
 pub fn Item.is_removed(self) -> Bool { @values.current().value is none }
 
+// Items went in the same removal if this is the same for them.
+pub fn Item.removed_at(self) -> Revision? {
+  if @is_removed() { @values.current().revision } else { none }
+}
+
 // Returns none if the item has been removed.
 pub fn Item.current(self) -> View<Value>? {
   View { parent: @parent(), value: try @values.current().value }

@@ -293,13 +293,21 @@ fn Both.compare_feed(self, reader: Int, folder: Int?) {
   expect page.revision == @model.revision() and page.remaining == 0 and page.bookmark is none
   expect page.lines.map(as_feed_line).sorted_by(line => line.item)
     == @model.feed(reader, folder).sorted_by(line => line.item)
+  expect page.lines.sum(line => line.item_count) == @real.count(reader, folder)
   expect page.lines.map(line => -@model.changed_at(line.change.item)).is_sorted()
   for line in page.lines { expect @real.change(reader, line.change.item) == line.change }
 }
 
 fn as_feed_line(line: Line<Int, Int, Int>) -> FeedLine {
   Names { added_by, edited_by, moved_by, removed_by } = line.names
-  FeedLine { item: line.change.item, added_by, edited_by, moved_by, removed_by }
+  FeedLine {
+    item: line.change.item,
+    item_count: line.item_count,
+    added_by,
+    edited_by,
+    moved_by,
+    removed_by,
+  }
 }
 
 test "generated steps agree with the model" (steps: List<Step>) {

@@ -39,12 +39,13 @@ fn told(workspace: Office, folder: Text? = none) -> List<Text> {
 }
 
 fn in_words(line: Line<Text, Text, Text>) -> Text {
-  Line { change, names, .. } = line
+  Line { change, names, item_count } = line
   var text = "{change.item}: {shown(change.seen)} -> {shown(change.current)}"
   if names.added_by is some(name) { text += ", added by {name}" }
   if names.edited_by is some(name) { text += ", edited by {name}" }
   if names.moved_by is some(name) { text += ", moved by {name}" }
   if names.removed_by is some(name) { text += ", removed by {name}" }
+  if item_count != 1 { text += ", for {item_count} items" }
   text
 }
 
@@ -128,4 +129,69 @@ test "any bookmark that can be read is a place in the feed" {
   bookmark = json.try_decode<Bookmark>(text) else return
   page = workspace.feed("ann", "docs", 5, bookmark)
   expect items(page) == items(workspace.feed("ann", "docs", 5)).last_items(page.lines.size)
+}
+
+// docs also held old, with 10,000 items. Cy edited a and removed one of those, and Bob removed old.
+fn office_without_old() -> Office {
+  var workspace = unread_office()
+  workspace.add("bob", "old", "docs", "v")
+  for n in 0..10_000 { workspace.add("bob", "old {n}", "old", "v") }
+  workspace.add_reader("ann")
+  workspace.update("cy", "a", "w")
+  workspace.remove("cy", "old 77")
+  workspace.remove("bob", "old")
+  workspace
+}
+
+test "a removed folder takes one line, with what went in the same removal" {
+  workspace = office_without_old()
+  expect workspace.count("ann", "docs") == 10_002
+  expect told(workspace, "docs") == [
+    "old: v in docs -> nothing, removed by bob, for 10000 items",
+    "old 77: v in old -> nothing, removed by cy",
+    "a: v in docs -> w in docs, edited by cy",
+  ]
+}
+
+test "a removed folder's own feed shows what went with it" {
+  var workspace = office()
+  workspace.move("ann", "b", "a")
+  workspace.remove("bob", "docs")
+  expect told(workspace, "docs").sorted() == [
+    "a: v in docs -> nothing, removed by bob, for 2 items",
+    "c: v in docs -> nothing, removed by bob",
+    "d: v in docs -> nothing, removed by bob",
+    "e: v in docs -> nothing, removed by bob",
+  ]
+}
+
+test "a line leaves out what's muted, and a folder that the reader never knew has none" {
+  var workspace = office()
+  workspace.mute("ann", "c")
+  workspace.add("bob", "box", "archive", "v")
+  for item in ["a", "b"] { workspace.move("bob", item, "box") }
+  workspace.remove("bob", "box")
+  workspace.remove("bob", "docs")
+  expect workspace.count("ann") == 5
+  lines = told(workspace)
+  expect lines[0] == "docs: v in top -> nothing, removed by bob, for 3 items"
+  expect lines[1..].sorted()
+    == ["a: v in docs -> nothing, removed by bob", "b: v in docs -> nothing, removed by bob"]
+}
+
+test "an item is folded past a folder that the reader never knew" {
+  var workspace = office()
+  workspace.add("bob", "box", "docs", "v")
+  workspace.move("bob", "a", "box")
+  workspace.remove("bob", "docs")
+  expect told(workspace) == ["docs: v in top -> nothing, removed by bob, for 6 items"]
+}
+
+test "a folder that has been brought back folds nothing" {
+  var workspace = office()
+  workspace.remove("bob", "docs")
+  workspace.add("cy", "docs", none, "w")
+  lines = told(workspace)
+  expect lines[0] == "docs: v in top -> w in top, edited by cy"
+  expect lines[1..].sorted() == letters.map(item => "{item}: v in docs -> nothing, removed by bob")
 }

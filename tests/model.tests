@@ -16,6 +16,7 @@ pub data Write { author: Int, item: Int, half: Half, revision: Int }
 // One line of a feed, and who it names.
 pub data FeedLine {
   item: Int,
+  item_count: Int,
   added_by: Int? = none,
   edited_by: Int? = none,
   moved_by: Int? = none,
@@ -101,7 +102,25 @@ pub fn Model.unseen(self, reader: Int, folder: Int?) -> List<Int> {
 
 // The lines are in no order.
 pub fn Model.feed(self, reader: Int, folder: Int?) -> List<FeedLine> {
-  @unseen(reader, folder).map(item => @named(reader, FeedLine { item }))
+  unseen = @unseen(reader, folder)
+  now = @revision()
+  highest = unseen.filter(item => not unseen.any(top => @went_with(item, top, now)))
+  highest.map(top => {
+    item_count = 1 + unseen.count(item => @went_with(item, top, now))
+    @named(reader, FeedLine { item: top, item_count })
+  })
+}
+
+// Whether, at a revision, an item was beneath a folder and both were gone by the same removal.
+fn Model.went_with(self, item: Int, folder: Int, revision: Int) -> Bool {
+  @removal(item, revision) is some(removal)
+    and @removal(folder, revision) == removal
+    and is_beneath(@worlds[revision], item, folder)
+}
+
+fn Model.removal(self, item: Int, revision: Int) -> Int? {
+  if (try @worlds[revision].get(item)).value is not none { return none }
+  1 + try @worlds[..revision].find_last_where(world => world.get(item)?.value is not none)
 }
 
 fn Model.named(self, reader: Int, line: FeedLine) -> FeedLine {
