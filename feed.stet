@@ -15,11 +15,17 @@ pub data Bookmark { changed_at: Revision, position: Size }
 
 pub Bookmark is Json
 
+// What it takes to mark a page read: its revision, and the item of each line.
+pub data Receipt<Id: Owned> { revision: Revision, items: List<Id> }
+
+pub Receipt<Id: Json> is Json
+
 pub data Page<Id: Owned, Reader: Owned, Value: Owned> {
   revision: Revision,
   lines: List<Line<Id, Reader, Value>>,
   remaining: Int,       // How many lines follow these.
   bookmark: Bookmark?,  // This is none if no lines do.
+  receipt: Receipt<Id>,
 }
 
 // A line, before it's known to be on the page.
@@ -46,7 +52,49 @@ pub fn Workspace.feed(
     lines: shown.map(row => @line(reader, row)),
     remaining: rows.size - shown.size,
     bookmark: if rows.size > size { rows[size - 1].place() } else { none },
+    receipt: Receipt { revision: @revision, items: shown.map(row => @ids[row.slot]) },
   }
+}
+
+// Records that a reader was shown a page. It covers each line's item as of the page's revision, and
+// all that went with a removed folder, muted or not.
+pub fn Workspace.mark_page_read(edit self, reader: Reader, receipt: Receipt<Id>) fails Refusal {
+  shown = receipt.revision
+  @check_shown(shown)
+  if not @readers.has(reader) { fail Refusal.no_such_reader }
+
+  // An item is only forgotten once nobody has to be told about it.
+  slots = receipt.items.filter_map(item => @slots.get(item))
+  @read_removals(reader, slots.filter(slot => @items[slot].removal_as_of(shown) is not none), shown)
+  for slot in slots {
+    @readers[reader].marks.read_item(@tree, slot, shown)
+    @tidy_if_due(reader)
+  }
+}
+
+// Covers all that had gone with some removed items. That leaves out what was removed from beneath
+// them earlier, and what had been brought back by `shown`, since those have lines of their own.
+fn Workspace.read_removals(edit self, reader: Reader, removed: [Slot], shown: Revision) {
+  if removed.is_empty() { return }
+  tops = Set.of(removed)
+  branches = @tree.branches_as_of(removed, shown)
+  covered = Set.of(branches.filter(slot => @went_with_any(slot, tops, shown)))
+  @readers[reader].marks.read_some(
+    @tree,
+    branches,
+    shown,
+    slot => covered.has(slot),
+    (slot, a, b) => @items[slot].shows_the_same(reader, a, b),
+  )
+}
+
+fn Workspace.went_with_any(self, slot: Slot, tops: Set<Slot>, shown: Revision) -> Bool {
+  removal = @items[slot].removal_as_of(shown) else return false
+  @tree.was_within_any(
+    slot,
+    shown,
+    top => tops.has(top) and @items[top].removal_as_of(shown) == removal,
+  )
 }
 
 // Returns a row for each line of a folder's feed, in no set order.

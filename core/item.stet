@@ -149,6 +149,12 @@ pub fn Item.removed_at(self) -> Revision? {
   if @is_removed() { @values.current().revision } else { none }
 }
 
+// The same, for the item as it stood at a revision.
+pub fn Item.removal_as_of(self, revision: Revision) -> Revision? {
+  last = @values.entries[try @values.as_of(revision)]
+  if last.value is none { last.revision } else { none }
+}
+
 // Returns none if the item has been removed.
 pub fn Item.current(self) -> View<Value>? {
   View { parent: @parent(), value: try @values.current().value }

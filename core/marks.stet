@@ -4,7 +4,7 @@
 // since. So a move never changes the marks. An item has the highest of the floor and the folder
 // marks that cover it, unless it has a mark of its own, which can be either ahead of those or
 // behind them.
-part tidy, proofs/cover, proofs/survey, proofs/visits, proofs/folding, proofs/thinning
+part branches, tidy, proofs/cover, proofs/survey, proofs/visits, proofs/folding, proofs/thinning
 
 import ./history { Revision }
 import ./item { Slot }

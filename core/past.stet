@@ -77,6 +77,45 @@ pub fn Tree.was_within(self, slot: Slot, top: Slot, revision: Revision) -> Bool 
   at == top
 }
 
+// Whether a slot, or a folder that it was beneath at a revision, passes a test.
+pub fn Tree.was_within_any(self, slot: Slot, revision: Revision, is_top: fn(Slot) -> Bool) -> Bool {
+  var at = slot
+  while at != root {
+    if is_top(at) { return true }
+    at = @parent_as_of(at, revision).folder
+  }
+
+  false
+}
+
+// Returns some slots and all that was beneath them at a revision, wherever that is now. Parents
+// come before their children, if they do in `tops`.
+pub fn Tree.branches_as_of(self, tops: [Slot], revision: Revision) -> List<Slot> {
+  changed = @changed_children(revision)
+  var found = Set<Slot>(), at = 0
+  for top in tops {
+    found.add(top)
+    while at < found.size {
+      folder = found.key_at(at)
+      found.extend(@children_since(folder, 0).filter(child => @latest(child) <= revision))
+      found.extend(changed.get(folder) else [])
+      at += 1
+    }
+  }
+
+  found.keys()
+}
+
+// Returns the slots whose branches have changed after a revision, by the folder that they were in.
+fn Tree.changed_children(self, revision: Revision) -> Map<Slot, List<Slot>> {
+  var children = Map<Slot, List<Slot>>()
+  for slot in @descendants_since(root, revision) {
+    children.get_or_insert(@parent_as_of(slot, revision).folder, []).push(slot)
+  }
+
+  children
+}
+
 // A walk from a span through each folder that was above its folder during it. The latest come
 // first, and for any one revision, the nearest.
 pub type Trace { pub readonly span: Span, earlier: List<Span> = [] }

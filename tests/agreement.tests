@@ -2,7 +2,7 @@
 import bytes
 import json
 import random
-import unseen { Bookmark, Digest, Line, Names, Refusal, SavedEntry, State, Workspace }
+import unseen { Bookmark, Digest, Line, Names, Receipt, Refusal, SavedEntry, State, Workspace }
 import ./model { FeedLine, Half, Model, Reason, Thing, Write }
 
 type Small = Int where 0 <= it < 16
@@ -18,6 +18,8 @@ type Kind =
   | read_folder
   | first_page
   | next_page
+  | read_page
+  | read_damaged_page
   | tidy
   | mute
   | unmute
@@ -41,6 +43,7 @@ type Real = Workspace<Int, Int, Int>
 data Screen {
   folder: Int?,
   bookmark: Bookmark?,
+  receipt: Receipt<Int>,
   last_change: Int,   // When the item on its last line had last changed.
   before: List<Int>,  // The items of the lines that came up to its end.
   after: List<Int>,   // And of those that followed.
@@ -73,16 +76,34 @@ fn expect_alike(real: fn() fails Refusal, model: fn() fails Reason) {
 // Enough visits make a tidy due, and repeating one changes nothing else.
 const visits_for_tidy = 24
 
-table visits_made(kind: Kind) -> Int {
-  :read_item or :read_folder => 1
-  :tidy                      => visits_for_tidy
-  else                       => 0
+// Marking a page counts as a visit to each item that it covers.
+fn Both.visits_made(self, step: Step) -> Int {
+  match step.kind {
+    :read_item | :read_folder => 1
+    :tidy => visits_for_tidy
+    :read_page | :read_damaged_page => {
+      Receipt { revision, items } = @receipt(step) else return 0
+      if revision > @model.revision() { 0 } else { @model.covered_by(items, revision).size }
+    }
+    else => 0
+  }
+}
+
+// A damaged receipt may have any revision, and any items in any order.
+fn Both.receipt(self, step: Step) -> Receipt<Int>? {
+  if step.kind is :read_page { return @screens.get(step.person % person_count)?.receipt }
+  Receipt { revision: @shown(step), items: [step.item, step.folder else step.item, step.value] }
+}
+
+fn Both.shown(self, step: Step) -> Int {
+  if step.is_careless { return max(@model.revision() + 1 - step.delay, 0) }
+  max(@model.revision() - step.delay, @model.oldest_revision)
 }
 
 // A reader gains at most one mark for each visit of their own, and none from anything else.
 fn Both.take_step(edit self, step: Step) {
   var limits = Map.of(@model.readers(), reader => (reader, @real.mark_count(reader)))
-  if edit limits.get(step.person % person_count) is some(limit) { limit += visits_made(step.kind) }
+  if edit limits.get(step.person % person_count) is some(limit) { limit += @visits_made(step) }
   @apply(step)
   @compare_refusals(step.person, step.item, step.folder)
   for reader in @model.readers() {
@@ -94,12 +115,8 @@ fn Both.apply(edit self, step: Step) {
   Step { item, folder, .. } = step
   person = step.person % person_count
   value = step.value % 3
-  shown = if step.is_careless {
-    max(@model.revision() + 1 - step.delay, 0)
-  } else {
-    max(@model.revision() - step.delay, @model.oldest_revision)
-  }
-
+  shown = @shown(step)
+  visits = @visits_made(step)
   match step.kind {
     :add => expect_alike(
       () => @real.add(person, item, folder, value),
@@ -118,7 +135,7 @@ fn Both.apply(edit self, step: Step) {
       @model.remove_reader(person)
     }
     :read_item | :tidy => expect_alike(
-      () => for _ in 0..visits_made(step.kind) { @real.mark_read(person, item, shown) },
+      () => for _ in 0..visits { @real.mark_read(person, item, shown) },
       () => @model.mark_read(person, item, shown),
     )
     :read_folder => expect_alike(
@@ -128,6 +145,12 @@ fn Both.apply(edit self, step: Step) {
     :first_page => @ask_for_page(person, folder, 1 + value, none)
     :next_page => if copy @screens.get(person) is some(screen) and screen.bookmark is not none {
       @ask_for_page(person, screen.folder, 1 + value, screen)
+    }
+    :read_page | :read_damaged_page => if @receipt(step) is some(receipt) {
+      expect_alike(
+        () => @real.mark_page_read(person, receipt),
+        () => @model.mark_page_read(person, receipt.items, receipt.revision),
+      )
     }
     :mute => expect_alike(() => @real.mute(person, item), () => @model.mute(person, item))
     :unmute => expect_alike(() => @real.unmute(person, item), () => @model.unmute(person, item))
@@ -166,12 +189,15 @@ fn Both.show_page(edit self, reader: Int, folder: Int?, size: Int, previous: Scr
   expect page.lines == all[start..].first_items(size)
   expect (page.bookmark is none) == (page.remaining == 0)
   items = all.map(line => line.change.item)
+  expect page.receipt == Receipt<Int> { revision: @model.revision(), items: items[start..end] }
   for at, item in items { expect @may_follow(item, previous, at >= start) }
   @screens[reader] = Screen {
     folder,
     bookmark: page.bookmark.map(bookmark => {
       json.try_decode<Bookmark>(json.encode(bookmark)) else panic("a bookmark reads back")
     }),
+    receipt: json.try_decode<Receipt<Int>>(json.encode(page.receipt))
+      else panic("a receipt reads back"),
     last_change: if end > 0 { @model.changed_at(items[end - 1]) } else { 0 },
     before: items[..end],
     after: items[end..],
@@ -324,15 +350,21 @@ table weight(kind: Kind) -> F64 {
   :read_item                             => 8.0
   :read_folder                           => 6.0
   :first_page or :next_page              => 5.0
+  :read_page                             => 6.0
+  :read_damaged_page                     => 1.5
   :unmute or :tidy                       => 5.0
   :mute or :remove or :forget or :reload => 1.5
   :join                                  => 1.5
   :leave                                 => 0.8
 }
 
+fn random_kind(edit rng: random.Rng, weight_of: fn(Kind) -> F64) -> Kind {
+  Kind.all[rng.weighted(Kind.all.map(weight_of)) else panic("the weights are positive")]
+}
+
 fn random_step(edit rng: random.Rng, item_count: Int) -> Step {
   Step {
-    kind: Kind.all[rng.weighted(Kind.all.map(weight)) else panic("the weights are positive")],
+    kind: random_kind(edit rng, weight),
     person: rng.below(person_count),
     item: rng.below(item_count),
     folder: if rng.chance(0.15) { none } else { rng.below(item_count) },
@@ -362,4 +394,46 @@ test "runs in which people keep leaving and joining agree with the model" {
     both.take_step(step)
     both.compare()
   }
+}
+
+// Removals are rare in those runs. In these, deep branches keep going and coming back, in parts.
+table removal_weight(kind: Kind) -> F64 {
+  :add                                    => 30.0
+  :remove                                 => 6.0
+  :first_page or :next_page or :read_page => 4.0
+  :leave                                  => 0.2
+  else                                    => 1.0
+}
+
+test "runs with many removals agree with the model" {
+  set_time_limit(120s)
+  var rng = random.new(each(0..40)), both = Both.new()
+  for _ in 0..300 {
+    var step = random_step(edit rng, 10)
+    step.kind = random_kind(edit rng, removal_weight)
+    both.take_step(step)
+    both.compare()
+    both.catch_up(rng.below(2), step.folder, 1 + step.value, edit rng)
+  }
+}
+
+// Pages through a feed in a copy of the workspace, and marks some of the pages. Each line has to
+// come once, and marking a page has to take away its own lines and leave the others as they were.
+fn Both.catch_up(self, reader: Int, folder: Int?, size: Int, edit rng: random.Rng) {
+  var real = copy @real, bookmark: Bookmark? = none
+  all = real.feed(reader, folder, whole).lines catch _ { return }
+  var paged = List<Line<Int, Int, Int>>(), unread = copy all
+  loop {
+    page = real.feed(reader, folder, size, bookmark)
+    paged.extend(page.lines)
+    if rng.chance(0.7) {
+      real.mark_page_read(reader, page.receipt)
+      unread.retain(line => not page.lines.has(line))
+    }
+
+    expect real.feed(reader, folder, whole).lines == unread
+    bookmark = page.bookmark else break
+  }
+
+  expect paged == all
 }

@@ -1,6 +1,6 @@
 import bytes
 import json
-import unseen { Bookmark, Line, Page, State, Workspace }
+import unseen { Bookmark, Line, Page, Receipt, State, Workspace }
 
 type Office = Workspace<Text, Text, Text>
 
@@ -60,10 +60,13 @@ test "a feed comes a page at a time, with the latest change first" {
   expect first.lines.map(in_words)
     == ["e: v in docs -> w in docs, edited by bob", "d: v in docs -> w in docs, edited by bob"]
   expect first.remaining == 3 and first.revision == workspace.revision
+  workspace.mark_page_read("ann", first.receipt)
+  expect workspace.count("ann", "docs") == 3
   second = workspace.feed("ann", "docs", 2, first.bookmark)
   expect items(second) == ["c", "b"] and second.remaining == 1
   third = workspace.feed("ann", "docs", 2, second.bookmark)
   expect items(third) == ["a"] and third.remaining == 0 and third.bookmark is none
+  expect workspace.count("ann", "docs") == 3
   empty = workspace.feed("ann", "archive", 2)
   expect empty.lines.is_empty() and empty.remaining == 0 and empty.bookmark is none
 }
@@ -144,13 +147,19 @@ fn office_without_old() -> Office {
 }
 
 test "a removed folder takes one line, with what went in the same removal" {
-  workspace = office_without_old()
+  var workspace = office_without_old()
   expect workspace.count("ann", "docs") == 10_002
   expect told(workspace, "docs") == [
     "old: v in docs -> nothing, removed by bob, for 10000 items",
     "old 77: v in old -> nothing, removed by cy",
     "a: v in docs -> w in docs, edited by cy",
   ]
+
+  page = workspace.feed("ann", "docs", 1)
+  expect json.encode(page.receipt) == `{"revision":10011,"items":["old"]}`
+  workspace.mark_page_read("ann", page.receipt)
+  expect workspace.count("ann", "docs") == 2
+  expect items(workspace.feed("ann", "docs", 5)) == ["old 77", "a"]
 }
 
 test "a removed folder's own feed shows what went with it" {
@@ -177,6 +186,9 @@ test "a line leaves out what's muted, and a folder that the reader never knew ha
   expect lines[0] == "docs: v in top -> nothing, removed by bob, for 3 items"
   expect lines[1..].sorted()
     == ["a: v in docs -> nothing, removed by bob", "b: v in docs -> nothing, removed by bob"]
+  workspace.mark_page_read("ann", workspace.feed("ann", none, 1).receipt)
+  workspace.unmute("ann", "c")
+  expect workspace.count("ann") == 2
 }
 
 test "an item is folded past a folder that the reader never knew" {
@@ -194,4 +206,88 @@ test "a folder that has been brought back folds nothing" {
   lines = told(workspace)
   expect lines[0] == "docs: v in top -> w in top, edited by cy"
   expect lines[1..].sorted() == letters.map(item => "{item}: v in docs -> nothing, removed by bob")
+}
+
+test "an item that changes while its reader pages waits for the next first page" {
+  var workspace = edited_office()
+  first = workspace.feed("ann", "docs", 2)
+  for item in ["e", "b"] { workspace.update("cy", item, "x") }
+  workspace.mark_page_read("ann", first.receipt)
+  second = workspace.feed("ann", "docs", 2, first.bookmark)
+  expect items(second) == ["c", "a"] and second.remaining == 0
+  workspace.mark_page_read("ann", second.receipt)
+  expect workspace.count("ann", "docs") == 2
+  expect told(workspace, "docs")
+    == ["b: v in docs -> x in docs, edited by cy", "e: w in docs -> x in docs, edited by cy"]
+}
+
+test "one removal can be paged through, with forgetting and saving between the pages" {
+  set_time_limit(120s)
+  var workspace = office_without_old(), bookmark: Bookmark? = none
+  var sizes = List<Int>(), paged = List<Text>()
+  loop {
+    page = workspace.feed("ann", "old", 3000, bookmark)
+    expect page.lines.all(line => line.item_count == 1)
+    sizes.push(page.lines.size)
+    paged.append(items(page))
+    workspace.mark_page_read("ann", page.receipt)
+    workspace.forget_before(workspace.revision)
+    workspace = json.decode<Office>(json.encode(workspace))
+    bookmark = json.decode<Bookmark>(json.encode(page.bookmark else break))
+  }
+
+  expect sizes == [3000, 3000, 3000, 1000]
+  expect Set.of(paged).size == 10_000 and paged.last() == "old 77"
+  expect workspace.count("ann", "docs") == 2
+  expect items(workspace.feed("ann", "docs", 5)) == ["old", "a"]
+}
+
+test "an item that's brought back before its page is marked is new" {
+  var workspace = office()
+  workspace.remove("bob", "docs")
+  expect told(workspace) == ["docs: v in top -> nothing, removed by bob, for 6 items"]
+  page = workspace.feed("ann", none, 10)
+  workspace.add("cy", "a", "archive", "v")
+  workspace.mark_page_read("ann", page.receipt)
+  expect told(workspace) == ["a: nothing -> v in archive, added by cy"]
+}
+
+test "a removed folder's line doesn't cover a branch that had been brought back" {
+  var workspace = office()
+  workspace.move("ann", "b", "a")
+  workspace.remove("bob", "docs")
+  workspace.add("cy", "a", "archive", "v")
+  if each(false, true) { workspace.remove("dee", "a") }
+  page = workspace.feed("ann", none, 10)
+  expect items(page).sorted() == ["a", "b", "docs"]
+  workspace.mark_page_read("ann", Receipt { ..page.receipt, items: ["docs"] })
+  expect workspace.feed("ann", none, 10).lines
+    == page.lines.filter(line => line.change.item != "docs")
+}
+
+test "a page is refused whole for an unknown reader, or a future or forgotten revision" {
+  var workspace = office()
+  workspace.update("bob", "a", "w")
+  receipt = workspace.feed("ann", none, 10).receipt
+  expect workspace.mark_page_read("eve", receipt) fails :no_such_reader
+  expect workspace.mark_page_read("ann", Receipt { ..receipt, revision: 9 }) fails :future_revision
+  workspace.update("bob", "b", "w")
+  workspace.forget_before(workspace.revision)
+  expect workspace.mark_page_read("ann", receipt) fails :forgotten_revision
+  expect workspace.count("ann") == 2
+}
+
+test "marking a page passes over an item that has been forgotten, even if its id is in use again" {
+  var workspace = office()
+  workspace.update("bob", "a", "w")
+  workspace.remove("bob", "e")
+  page = workspace.feed("ann", none, 10)
+  workspace.mark_read("ann", "e", page.revision)
+  workspace.forget_before(page.revision)
+  expect workspace.change("ann", "e") fails :no_such_item
+  workspace = reloaded(workspace)
+  is_added = each(false, true)
+  if is_added { workspace.add("cy", "e", "docs", "v") }
+  workspace.mark_page_read("ann", page.receipt)
+  expect told(workspace) == if is_added { ["e: nothing -> v in docs, added by cy"] } else { [] }
 }

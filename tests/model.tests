@@ -278,6 +278,19 @@ pub fn Model.mark_folder_read(edit self, reader: Int, folder: Int?, shown: Int) 
   }
 }
 
+// Returns the items that a page's lines cover.
+pub fn Model.covered_by(self, lines: [Int], shown: Int) -> List<Int> {
+  @items().filter(item => {
+    lines.any(top => @is_known(top) and (item == top or @went_with(item, top, shown)))
+  })
+}
+
+pub fn Model.mark_page_read(edit self, reader: Int, lines: [Int], shown: Int) fails Reason {
+  @check_shown(shown)
+  @check_reader(reader)
+  for item in @covered_by(lines, shown) { @show(reader, item, shown) }
+}
+
 pub fn Model.mute(edit self, reader: Int, item: Int) fails Reason {
   @ask_of_item(reader, item)
   @people[reader].muted.add(item)
