@@ -1,4 +1,8 @@
 // Records a visit that showed some of the items in a few branches, and not the rest.
+//
+// As in tidying, each folder can keep the marks that it has or be raised, here to the revision that
+// was shown. Each item for which that won't do then gets a mark of its own, so the choice only
+// decides how many marks there are. Keeping every folder takes one for each item that was shown.
 part of marks
 
 // `branches` has all that was beneath each of its slots at the revision `shown`.
@@ -10,7 +14,16 @@ pub fn Marks.read_some(
   was_shown: fn(Slot) -> Bool,
   show_the_same: fn(Slot, Revision, Revision) -> Bool,
 ) {
-  wanted = branches.map(slot => max(@mark(tree, slot), if was_shown(slot) { shown } else { 0 }))
+  wanted: List<Revision> = branches.map(slot => {
+    if was_shown(slot) { max(@mark(tree, slot), shown) } else { @mark(tree, slot) }
+  })
+
+  for at, choice in @choose_marks(tree, branches, wanted, shown, show_the_same) {
+    if choice is some(mark) {
+      @replace(FolderMark { folder: branches[at], as_of: shown, mark })
+    }
+  }
+
   for at, slot in branches {
     if show_the_same(slot, wanted[at], @inherited(tree, slot).mark) {
       @items.swap_remove(slot)
@@ -18,4 +31,69 @@ pub fn Marks.read_some(
       @items[slot] = wanted[at]
     }
   }
+}
+
+// Returns the mark as of `shown` that each slot should be given as a folder, if any.
+fn Marks.choose_marks(
+  self,
+  tree: Tree,
+  branches: [Slot],
+  wanted: [Revision],
+  shown: Revision,
+  show_the_same: fn(Slot, Revision, Revision) -> Bool,
+) -> List<Revision?> {
+  var chosen = List.filled<Revision?>(branches.size, none)
+  if shown <= @floor { return chosen }
+
+  positions = Set.of(branches)
+  parents = branches.map(slot => positions.position(tree.parent_as_of(slot, shown).folder))
+  var costs = List.filled(branches.size, Costs {})
+  for at, slot in reverse branches {
+    parent = parents[at] else continue
+    Costs { kept, raised } = costs[at]
+    inherited = @inherited(tree, slot).mark
+    costs[parent].kept += min(kept, raised + 1)
+    costs[parent].raised += min(raised, kept + 1)
+    if not show_the_same(slot, wanted[at], inherited) { costs[parent].kept += 1 }
+    if not show_the_same(slot, wanted[at], max(inherited, shown)) { costs[parent].raised += 1 }
+  }
+
+  var is_raised = List.filled(branches.size, false)
+  for at, slot in branches {
+    Costs { kept, raised } = costs[at]
+    is_in_raised = parents[at] is some(parent) and is_raised[parent]
+    is_raised[at] = if is_in_raised { raised <= kept + 1 } else { raised + 1 < kept }
+    if is_raised[at] and (not is_in_raised or @mark_as_of(slot, shown) is not none) {
+      chosen[at] = shown
+    } else if is_in_raised and not is_raised[at] {
+      chosen[at] = @nearest_mark(tree, slot, shown)
+    }
+  }
+
+  chosen
+}
+
+// Returns what the marks as of one revision give a folder, or the floor if they don't reach it.
+fn Marks.nearest_mark(self, tree: Tree, folder: Slot, as_of: Revision) -> Revision {
+  var at = folder
+  loop {
+    if @mark_as_of(at, as_of) is some(mark) { return mark }
+    if at == root { return @floor }
+    at = tree.parent_as_of(at, as_of).folder
+  }
+}
+
+fn Marks.mark_as_of(self, folder: Slot, as_of: Revision) -> Revision? {
+  marks = try @folders.get(folder)
+  first = try marks.get(marks.partition_point(mark => mark.as_of < as_of))
+  if first.as_of == as_of { first.mark } else { none }
+}
+
+// Unlike `insert`, this takes the place of a mark that the folder has as of the same revision.
+fn Marks.replace(edit self, mark: FolderMark) {
+  if edit @folders.get(mark.folder) is some(marks) {
+    marks.retain(other => other.as_of != mark.as_of)
+  }
+
+  @insert(mark)
 }

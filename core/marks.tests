@@ -66,6 +66,35 @@ test "a folder's visit covers what was beneath it and nothing else, with at most
   }
 }
 
+test "a visit to some of a branch covers just those items, with at most one more mark for each" {
+  var rng = random.new(each(0..500))
+  Drawn { tree, changes, marks: before } = draw(edit rng)
+  for top in 1..=changes.size {
+    shown = tree.latest(root) - if rng.chance(0.5) { 0 } else { rng.below(tree.latest(root)) }
+    branch = tree.branches_as_of([top], shown)
+    expect branch.sorted() == changes.keys().filter(slot => tree.was_within(slot, top, shown))
+    var picked = Set<Slot>(), after = copy before
+    for slot in branch {
+      if rng.chance(0.8) { picked.add(slot) }
+    }
+
+    after.read_some(
+      tree,
+      branch,
+      shown,
+      slot => picked.has(slot),
+      (slot, a, b) => { covered(changes[slot], a) == covered(changes[slot], b) },
+    )
+
+    expect after.count() <= before.count() + picked.size
+    expect Marks.of(after.floor, after.folder_marks(), after.items) is not none
+    for slot, revisions in changes {
+      expected = max(before.mark(tree, slot), if picked.has(slot) { shown } else { 0 })
+      expect covered(revisions, after.mark(tree, slot)) == covered(revisions, expected)
+    }
+  }
+}
+
 fn covered(revisions: [Revision], mark: Revision) -> Int {
   revisions.count(revision => revision <= mark)
 }

@@ -160,6 +160,7 @@ test "a removed folder takes one line, with what went in the same removal" {
   workspace.mark_page_read("ann", page.receipt)
   expect workspace.count("ann", "docs") == 2
   expect items(workspace.feed("ann", "docs", 5)) == ["old 77", "a"]
+  expect workspace.mark_count("ann") == 4  // The floor, what old held, old itself and old 77.
 }
 
 test "a removed folder's own feed shows what went with it" {
@@ -290,4 +291,50 @@ test "marking a page passes over an item that has been forgotten, even if its id
   if is_added { workspace.add("cy", "e", "docs", "v") }
   workspace.mark_page_read("ann", page.receipt)
   expect told(workspace) == if is_added { ["e: nothing -> v in docs, added by cy"] } else { [] }
+}
+
+// Ann has seen the folder old, which holds these, each with as many items as it says.
+fn with_old(folders: [(Str, Int)]) -> Office {
+  var workspace = unread_office()
+  workspace.add("bob", "old", none, "v")
+  for (folder, size) in folders {
+    workspace.add("bob", folder, "old", "v")
+    for n in 0..size { workspace.add("bob", "{folder} {n}", folder, "v") }
+  }
+
+  workspace.add_reader("ann")
+  workspace
+}
+
+test "a branch that was removed earlier is left out of a folder's line with two marks" {
+  var workspace = with_old([("first", 1000), ("last", 1000)])
+  workspace.remove("cy", "first")
+  workspace.remove("bob", "old")
+  workspace.mark_page_read("ann", workspace.feed("ann", none, 1).receipt)
+  expect workspace.mark_count("ann") <= 5
+  workspace.forget_before(workspace.revision)
+  expect told(reloaded(workspace)) == ["first: v in old -> nothing, removed by cy, for 1001 items"]
+}
+
+test "a removed folder's line takes few marks, even if the removal is undone before it's marked" {
+  var workspace = with_old([("box", 1000)])
+  workspace.remove("bob", "old")
+  page = workspace.feed("ann", none, 1)
+  for n in 0..1000 { workspace.add("cy", "box {n}", "archive", "v") }
+  workspace.mark_page_read("ann", page.receipt)
+  expect workspace.mark_count("ann") <= 3
+  expect workspace.changes("ann").changes.count(change => change.seen is none) == 1000
+}
+
+test "items that were removed singly from a folder take marks, but only while they're unread" {
+  var workspace = with_old([("box", 1000)])
+  singly = each(10, 500, 990)
+  for n in 0..singly { workspace.remove("cy", "box {n}") }
+  is_read = each(false, true)
+  if is_read { workspace.mark_folder_read("ann", "box", workspace.revision) }
+  workspace.remove("bob", "old")
+  workspace.mark_page_read("ann", workspace.feed("ann", none, 1).receipt)
+  unread = if is_read { 0 } else { singly }
+  expect workspace.count("ann") == unread
+  expect workspace.mark_count("ann") <= 4 + min(unread, 1000 - singly)
 }
