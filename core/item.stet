@@ -69,7 +69,7 @@ pub fn Item.move(edit self, stamp: Stamp<Reader>, parent: Slot) {
 
 pub fn Item.remove(edit self, stamp: Stamp<Reader>) {
   @values.push(entry<Reader, Value?>(stamp, none))
-  @names = Names { removed_by: stamp.author }
+  @names.removed_by = stamp.author
 }
 
 pub spec fn Item.is_removal_of(self, before: Item<Reader, Value>, stamp: Stamp<Reader>) -> Bool {

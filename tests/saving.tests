@@ -35,7 +35,8 @@ test "a workspace is written as JSON, and reads back" {
   workspace.mark_read("ann", "plan", 3)
   workspace.mute("ann", "memo")
   workspace.remove("bob", "plan")
-  expect json.encode(workspace) == with_names(saved, [by_bob, `"removed_by":"bob"`, by_bob])
+  expect json.encode(workspace)
+    == with_names(saved, [by_bob, by_bob + `,"removed_by":"bob"`, by_bob])
   expect json.decode<Office>(saved).changes("ann") == workspace.changes("ann")
 }
 
