@@ -35,6 +35,8 @@ fn build(size: Int, per_folder: Int, readers: Int) -> Large {
 fn exercise(edit workspace: Large, size: Int) {
   timed("count them, all unseen", () => check(workspace.counts(0)[0], size - 1))
   timed("list them", () => check(workspace.changes(0).changes.size, size))
+  timed("show a page of them", () => check(workspace.feed(0, none, 50).remaining, size - 50))
+  timed("show them in one page", () => check(workspace.feed(0, none, size).lines.size, size))
   timed("read all but one, singly and out of order", () => {
     for n in 1..size { workspace.mark_read(0, n * 7919 % size, workspace.revision) }
   })
@@ -61,6 +63,35 @@ fn exercise(edit workspace: Large, size: Int) {
   timed("forget", () => workspace.forget_before(workspace.revision))
   check(workspace.count(1), size)
   check(workspace.count(2), 1000)
+  catch_up_on_removal(edit workspace, size)
+}
+
+// Reader 1 has missed a removal, and before it 1000 moves.
+fn catch_up_on_removal(edit workspace: Large, size: Int) {
+  timed("list the removal", () => check(workspace.changes(1).changes.size, size))
+  timed(
+    "show it in one line",
+    () => check(workspace.feed(1, none, 1).lines[0].item_count, size - 1000),
+  )
+  timed("show what went with it", () => {
+    check(workspace.feed(1, 0, size).lines.sum(line => line.item_count), size - 1001)
+  })
+
+  receipt = workspace.feed(1, none, 1).receipt
+  timed("mark its line read", () => workspace.mark_page_read(1, receipt))
+  check(workspace.count(1), 1000)
+  check(workspace.mark_count(1), 3)
+}
+
+// Each item is removed by itself, from the bottom up, so each has a line.
+fn catch_up_singly(size: Int, per_folder: Int) {
+  var workspace = build(size, per_folder, 1)
+  workspace.mark_folder_read(0, none, workspace.revision)
+  for item in reverse 0..size { workspace.remove(author, item) }
+  page = workspace.feed(0, none, size - 1)
+  timed("mark all but one of their removals", () => workspace.mark_page_read(0, page.receipt))
+  check(workspace.count(0), 1)
+  check(workspace.mark_count(0), 2)
 }
 
 // Every reader has read item 0, which holds the rest. Those are then moved to another folder.
@@ -101,4 +132,8 @@ fn main() {
 
   var deep = build(5000, 1, 3)
   exercise(edit deep, 5000)
+
+  catch_up_singly(item_count, 10)
+  catch_up_singly(item_count, item_count)
+  catch_up_singly(5000, 1)
 }
