@@ -1,6 +1,6 @@
 // A team's wiki, as Ann's sidebar shows it while her colleagues change things.
 import json
-import unseen { Change, Workspace }
+import unseen { Bookmark, Change, Names, Workspace }
 
 // Pages and people are named by Text, and a page's value is its text.
 type Wiki = Workspace<Text, Text, Text>
@@ -28,6 +28,24 @@ fn show_sidebar(wiki: Wiki, reader: Str, heading: Str) -> unseen.Revision {
   digest = wiki.changes(reader)
   for change in digest.changes { Console.print("  - {change.item} {describe(change)}") }
   digest.revision
+}
+
+// Shows the feed two lines at a time, and marks each page read once it's been shown.
+fn catch_up(edit wiki: Wiki, reader: Str) {
+  var bookmark: Bookmark? = none
+  loop {
+    page = wiki.feed(reader, none, 2, bookmark)
+    for line in page.lines {
+      Names { added_by, edited_by, moved_by, removed_by } = line.names
+      who = [added_by, edited_by, moved_by, removed_by].filter_map(name => name).join(" and ")
+      others = if line.item_count > 1 { ", with {line.item_count - 1} more" } else { "" }
+      Console.print("  - {line.change.item} {describe(line.change)}{others} ({who})")
+    }
+
+    wiki.mark_page_read(reader, page.receipt)
+    Console.print("  {page.remaining} to follow")
+    bookmark = page.bookmark else return
+  }
 }
 
 fn main() {
@@ -58,4 +76,8 @@ fn main() {
   wiki.unmute("ann", "chatter")
   wiki.update("cy", "lunch", "Tacos?")
   _ = show_sidebar(wiki, "ann", "After a restart, she catches up and unmutes chatter. Later:")
+
+  wiki.remove("cy", "plans")
+  Console.print("Cy removes plans, and Ann reads her feed.")
+  catch_up(edit wiki, "ann")
 }

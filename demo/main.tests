@@ -17,6 +17,12 @@ test "Ann is shown what she missed, and nothing else" {
       plans (1) | archive | chatter (1)
       - lunch changed: Noodles? -> Tacos?
       - venue was removed
+    Cy removes plans, and Ann reads her feed.
+      - plans was removed, with 2 more (cy)
+      - lunch changed: Noodles? -> Tacos? (cy)
+      1 to follow
+      - venue was removed (bob)
+      0 to follow
 
     """
 }
