@@ -142,6 +142,27 @@ spec fn Workspace.holds(self, item: Id, parent: Slot, value: Value) -> Bool {
   @current_of(item) is some(view) and view.parent == parent and identical(view.value, value)
 }
 
+spec fn Workspace.names_of(self, slot: Slot) -> Names<Reader>? { @items.get(slot)?.names }
+
+spec fn Workspace.has_names(self, item: Id, names: Names<Reader>) -> Bool {
+  @slots.get(item) is some(slot) and @names_of(slot) == names
+}
+
+// The author is named for each item that has just gone, and for none that had gone already.
+spec fn Workspace.names_remover(
+  self,
+  before: Workspace<Id, Reader, Value>,
+  author: Reader,
+) -> Bool {
+  every slot: Slot {
+    if before.current(slot) is not none and @current(slot) is none {
+      @names_of(slot)?.removed_by == author
+    } else {
+      identical(@items.get(slot), before.items.get(slot))
+    }
+  }
+}
+
 // Every other item is as it was.
 spec fn Workspace.writes_only(self, before: Workspace<Id, Reader, Value>, item: Id) -> Bool {
   every slot: Slot {
@@ -231,12 +252,14 @@ spec fn Workspace.is_visit(
   }
 }
 
-// Every item is as it was, and every reader has the same old values, badges and mutes.
+// Every item is as it was, with its names, and every reader has the same old values, badges and
+// mutes.
 spec fn Workspace.answers_as(self, before: Workspace<Id, Reader, Value>) -> Bool {
   @revision == before.revision
     and (every slot: Slot {
       identical(@current(slot), before.current(slot))
         and (not @items.has(slot) or @ids.get(slot) == before.ids.get(slot))
+        and (not @items.has(slot) or identical(@names_of(slot), before.names_of(slot)))
     })
     and every reader: Reader {
       @readers.has(reader) == before.readers.has(reader)
@@ -264,4 +287,98 @@ spec fn Workspace.shows_as(
 ) -> Bool {
   identical(@last_seen(reader, slot), before.last_seen(reader, slot))
     and @is_unseen(reader, slot) == before.is_unseen(reader, slot)
+}
+
+// A line names whoever made each difference that it shows, and nobody else.
+spec fn Workspace.credits(self, names: Names<Reader>, reader: Reader, slot: Slot) -> Bool {
+  last = @names_of(slot) else return false
+  now = @current(slot) else return names == Names<Reader> { removed_by: last.removed_by }
+  seen = @last_seen(reader, slot) else return names == Names<Reader> { added_by: last.added_by }
+  names == Names<Reader> {
+    edited_by: if seen.value != now.value { last.edited_by } else { none },
+    moved_by: if seen.parent != now.parent { last.moved_by } else { none },
+  }
+}
+
+spec fn Workspace.removed_at(self, slot: Slot) -> Revision? { @items.get(slot)?.removed_at() }
+
+// The item is `top`, or is beneath it and went in the same removal.
+spec fn Workspace.goes_with(self, slot: Slot, top: Slot) -> Bool {
+  slot == top
+    or (@tree.is_in(slot, top)
+      and @removed_at(top) is some(removal)
+      and @removed_at(slot) == removal)
+}
+
+// The item is counted, and there's no folder in the feed for it to be folded into.
+spec fn Workspace.needs_line(self, reader: Reader, slot: Slot, folder: Slot) -> Bool {
+  @is_counted(reader, slot, folder) and every top: Slot {
+    top == slot or not (@is_counted(reader, top, folder) and @goes_with(slot, top))
+  }
+}
+
+spec fn Workspace.place_of(self, slot: Slot) -> Bookmark {
+  Bookmark { changed_at: @items.get(slot)?.changed_at() else 0, position: slot }
+}
+
+// Whether an item's line comes after a bookmark. They all come after none.
+spec fn Workspace.follows(self, slot: Slot, bookmark: Bookmark?) -> Bool {
+  bookmark is not some(place)
+    or @changed_at(slot) < place.changed_at
+    or (@changed_at(slot) == place.changed_at and slot < place.position)
+}
+
+// Each line is for a counted item that follows the bookmark and the lines before it.
+spec fn Workspace.are_lines(
+  self,
+  lines: [Line<Id, Reader, Value>],
+  reader: Reader,
+  folder: Slot,
+  after: Bookmark?,
+) -> Bool {
+  every at, line in lines {
+    slot = @slot_of(line.change.item)
+    @is_counted(reader, slot, folder)
+      and @describes(line.change, reader, slot)
+      and @credits(line.names, reader, slot)
+      and @follows(slot, after)
+      and (at == 0 or @follows(slot, @place_of(@slot_of(lines[at - 1].change.item))))
+  }
+}
+
+// Each item that needs a line after the bookmark is on the page, or follows the page's own
+// bookmark, which is at its last line.
+spec fn Workspace.skips_nothing(
+  self,
+  page: Page<Id, Reader, Value>,
+  reader: Reader,
+  folder: Slot,
+  after: Bookmark?,
+) -> Bool {
+  (page.bookmark is none
+      or (page.lines.last() is some(last)
+        and page.bookmark == @place_of(@slot_of(last.change.item))))
+    and every slot: Slot {
+      if @needs_line(reader, slot, folder) and @follows(slot, after) {
+        (any line in page.lines { @slot_of(line.change.item) == slot })
+          or (page.bookmark is not none and @follows(slot, page.bookmark))
+      }
+    }
+}
+
+spec fn Workspace.removal_as_of(self, slot: Slot, shown: Revision) -> Revision? {
+  @items.get(slot)?.removal_as_of(shown)
+}
+
+// As things stood at `shown`, the item was in `top`, and both had gone in the same removal.
+spec fn Workspace.had_gone_with(self, slot: Slot, top: Slot, shown: Revision) -> Bool {
+  @tree.was_in(slot, top, shown)
+    and @removal_as_of(top, shown) is some(removal)
+    and @removal_as_of(slot, shown) == removal
+}
+
+spec fn Workspace.is_covered_by(self, slot: Slot, receipt: Receipt<Id>) -> Bool {
+  any item in receipt.items {
+    @slots.get(item) is some(top) and (slot == top or @had_gone_with(slot, top, receipt.revision))
+  }
 }

@@ -3,14 +3,8 @@
 
 pub module
 
-part feed
-part forgetting
-part saving
-part rules
-part proofs/changing
-part proofs/counting
-part proofs/trimming
-part proofs/loading
+part feed, forgetting, saving, rules
+part proofs/changing, proofs/counting, proofs/paging, proofs/trimming, proofs/loading
 
 import bytes { Bytes }
 import json { Json }
@@ -23,9 +17,9 @@ import ./core/marks {
 }
 import ./core/roll_up { is_beneath, roll_up }
 import ./core/tree {
-  Past, Stay, Tree, add_stay, ends_before, in_any_passes_down, in_is_transitive, in_through_parent,
-  is_in_root, nothing_is_later, passes_down, past_parent, present_parents, root, root_has_no_parent,
-  same_parents_same_branches, was_in_at_present,
+  Past, Stay, Tree, add_stay, ends_before, holds_branch, in_any_passes_down, in_is_transitive,
+  in_through_parent, is_in_root, nothing_is_later, passes_down, past_parent, present_parents, root,
+  root_has_no_parent, same_parents_same_branches, was_in_at_present,
 }
 
 // Each recorded change has the next number, starting at 1.
@@ -117,6 +111,11 @@ pub fn Workspace.add(edit self, author: Reader, item: Id, folder: Id?, take valu
     @holds(item, (old self).slot_of(folder), value) and @writes_only(old self, item)
   }
 
+  claim if succeeds and (old self).is_sound() {
+    again = if (old @slots).has(item) { some(author) } else { none }
+    @has_names(item, Names { added_by: author, edited_by: again, moved_by: again })
+  }
+
   if @live_slot(item) is not none { fail Refusal.id_in_use }
   parent = @live_folder(folder)
   stamp = @next_stamp(author)
@@ -150,6 +149,12 @@ pub fn Workspace.update(edit self, author: Reader, item: Id, take value: Value) 
       and @writes_only(old self, item)
   }
 
+  claim if succeeds {
+    was = (old @items)[@slot_of(item)]
+    is_edit = was.current()?.value != value
+    @has_names(item, if is_edit { Names { ..was.names, edited_by: author } } else { was.names })
+  }
+
   // It doesn't hide someone else's move from its author.
   claim if (old self).is_sound() and (old self).last_seen(author, @slot_of(item)) is some(was) {
     @last_seen(author, @slot_of(item))?.parent == was.parent
@@ -179,6 +184,12 @@ pub fn Workspace.move(edit self, author: Reader, item: Id, folder: Id?) fails Re
       and @writes_only(old self, item)
   }
 
+  claim if succeeds {
+    was = (old @items)[@slot_of(item)]
+    is_move = was.parent() != @slot_of(folder)
+    @has_names(item, if is_move { Names { ..was.names, moved_by: author } } else { was.names })
+  }
+
   // It doesn't hide someone else's edit from its author.
   claim if (old self).is_sound() and (old self).last_seen(author, @slot_of(item)) is some(was) {
     @last_seen(author, @slot_of(item)) is some(now) and identical(now.value, was.value)
@@ -204,7 +215,7 @@ pub fn Workspace.remove(edit self, author: Reader, item: Id) fails Refusal {
   claim identical(@readers, old @readers)
   claim if (old self).is_sound() { @is_sound() and @is_change_by(old self, author) }
   claim if succeeds and (old self).is_sound() {
-    @removes_branch(old self, (old self).slot_of(item))
+    @removes_branch(old self, (old self).slot_of(item)) and @names_remover(old self, author)
   }
 
   top = @live_slot(item) else fail Refusal.no_such_item
@@ -442,6 +453,7 @@ fn Workspace.remove_all(edit self, slots: [Slot], stamp: Stamp<Reader>) {
   claim @tree.follows(old @tree), if (old self).is_sound() { @is_sound() }
   claim every slot: Slot { is_kept_or_removed(old @items, @items, slot, stamp) }
   claim every slot in slots { @current(slot) is none }
+  claim @names_remover(old self, stamp.author)
   claim every slot: Slot {
     slots.has(slot) or identical(@items.get(slot), (old @items).get(slot))
   }
@@ -451,6 +463,7 @@ fn Workspace.remove_all(edit self, slots: [Slot], stamp: Stamp<Reader>) {
     invariant if (old self).is_sound() { @is_sound() }
     invariant every other: Slot { is_kept_or_removed(old @items, @items, other, stamp) }
     invariant every done in slots[..at] { @current(done) is none }
+    invariant @names_remover(old self, stamp.author)
     invariant every other: Slot {
       slots.has(other) or identical(@items.get(other), (old @items).get(other))
     }

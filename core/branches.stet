@@ -14,17 +14,89 @@ pub fn Marks.read_some(
   was_shown: fn(Slot) -> Bool,
   show_the_same: fn(Slot, Revision, Revision) -> Bool,
 ) {
+  spec applies = (old self).is_by(tree.now())
+    and shown <= tree.now()
+    and is_likeness(tree, show_the_same)
+    and tree.holds_children(branches, shown)
+
+  proved require branches.all_distinct(slot => slot)
+  claim if applies { @is_by(tree.now()) }
+  claim if applies {
+    every slot: Slot {
+      was = (old self).mark_of(tree, slot)
+      is_raised = branches.has(slot) and was_shown(slot)
+      tree.above(slot) is none
+        or show_the_same(slot, if is_raised { max(was, shown) } else { was }, @mark_of(tree, slot))
+    }
+  }
+
   wanted: List<Revision> = branches.map(slot => {
     if was_shown(slot) { max(@mark(tree, slot), shown) } else { @mark(tree, slot) }
   })
 
-  for at, choice in @choose_marks(tree, branches, wanted, shown, show_the_same) {
-    if choice is some(mark) {
-      @replace(FolderMark { folder: branches[at], as_of: shown, mark })
+  proof if applies { every_mark_is_by(self, tree) }
+  @mark_folders(branches, @choose_marks(tree, branches, wanted, shown, show_the_same), shown)
+  prove every slot: Slot {
+    if applies and tree.above(slot) is not none and not branches.has(slot) {
+      @mark_of(tree, slot) == (old self).mark_of(tree, slot)
+    }
+  } by {
+    other_slots_keep_their_marks(old self, self, tree, branches, shown, slot)
+  }
+
+  spec marked = self
+  @mark_items(tree, branches, wanted, show_the_same)
+  proof same_folders_inherit_the_same(marked, self, tree)
+  proof if applies { shows_as_itself(self, tree, show_the_same) }
+}
+
+fn Marks.mark_folders(edit self, folders: [Slot], chosen: [Revision?], as_of: Revision) {
+  claim @differs_only_at(old self, folders, as_of)
+
+  for at, choice in chosen {
+    invariant @differs_only_at(old self, folders, as_of)
+
+    if choice is some(mark) { @replace(FolderMark { folder: folders[at], as_of, mark }) }
+  }
+}
+
+// Gives each slot the mark that it should have, unless the one that it inherits will do.
+fn Marks.mark_items(
+  edit self,
+  tree: Tree,
+  slots: [Slot],
+  wanted: [Revision],
+  show_the_same: fn(Slot, Revision, Revision) -> Bool,
+) {
+  proved require slots.all_distinct(slot => slot), wanted.size == slots.size
+  claim @has_folders_of(old self)
+  claim every slot: Slot {
+    slots.has(slot) or @items.get(slot) == (old @items).get(slot)
+  }
+
+  claim every at, slot in slots {
+    if @items.get(slot) is some(mark) {
+      mark == wanted[at]
+    } else {
+      show_the_same(slot, wanted[at], (old self).highest_of(tree, slot, false))
     }
   }
 
-  for at, slot in branches {
+  for at, slot in slots {
+    invariant @has_folders_of(old self)
+    invariant every other: Slot {
+      slots.has(other) or @items.get(other) == (old @items).get(other)
+    }
+
+    invariant every i, done in slots[..at] {
+      if @items.get(done) is some(mark) {
+        mark == wanted[i]
+      } else {
+        show_the_same(done, wanted[i], (old self).highest_of(tree, done, false))
+      }
+    }
+
+    proof same_folders_inherit_the_same(old self, self, tree)
     if show_the_same(slot, wanted[at], @inherited(tree, slot).mark) {
       @items.swap_remove(slot)
     } else {
@@ -91,6 +163,12 @@ fn Marks.mark_as_of(self, folder: Slot, as_of: Revision) -> Revision? {
 
 // Unlike `insert`, this takes the place of a mark that the folder has as of the same revision.
 fn Marks.replace(edit self, mark: FolderMark) {
+  claim @floor == old @floor, identical(@items, old @items)
+  claim every folder: Slot, as_of: Revision {
+    (folder == mark.folder and as_of == mark.as_of)
+      or @own(folder, as_of) == (old self).own(folder, as_of)
+  }
+
   if edit @folders.get(mark.folder) is some(marks) {
     marks.retain(other => other.as_of != mark.as_of)
   }

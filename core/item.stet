@@ -74,6 +74,7 @@ pub fn Item.remove(edit self, stamp: Stamp<Reader>) {
 
 pub spec fn Item.is_removal_of(self, before: Item<Reader, Value>, stamp: Stamp<Reader>) -> Bool {
   identical(@parents, before.parents)
+    and identical(@names, Names { ..before.names, removed_by: stamp.author })
     and identical(@values.entries, before.values.entries + [entry<Reader, Value?>(stamp, none)])
 }
 
@@ -94,6 +95,7 @@ pub spec fn Item.is_trim_of(
     and @parents.is_trim_of(before.parents, revision, at => is_needed(:parent, at))
     and identical(@values.current(), before.values.current())
     and identical(@parents.current(), before.parents.current())
+    and identical(@names, before.names)
 }
 
 // A reader has the same old value if the entries for it were needed, or if their mark is recent.

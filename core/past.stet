@@ -11,6 +11,8 @@ pub data Stay { parent: Slot, until: Revision }
 // Each slot's earlier parents, in order.
 pub type Past = Map<Slot, List<Stay>>
 
+type Children = Map<Slot, List<Slot>>
+
 // A folder, and the revisions `from..=until` during which something was beneath it.
 pub data Span { folder: Slot, from: Revision, until: Revision }
 
@@ -79,10 +81,26 @@ pub fn Tree.was_within(self, slot: Slot, top: Slot, revision: Revision) -> Bool 
 
 // Whether a slot, or a folder that it was beneath at a revision, passes a test.
 pub fn Tree.was_within_any(self, slot: Slot, revision: Revision, is_top: fn(Slot) -> Bool) -> Bool {
+  claim result == any top: Slot { top != root and @was_in(slot, top, revision) and is_top(top) }
+
   var at = slot
   while at != root {
+    invariant every top: Slot {
+      not is_top(top) or @was_in(at, top, revision) == @was_in(slot, top, revision)
+    }
+
+    prove every top: Slot {
+      @was_in(at, top, revision) == (at == top or @was_beneath(at, top, revision))
+    } by {
+      one_step_up(shape_of(@nodes, @past), at, top, revision)
+    }
+
     if is_top(at) { return true }
     at = @parent_as_of(at, revision).folder
+  }
+
+  prove every top: Slot { top == root or not @was_in(root, top, revision) } by {
+    one_step_up(shape_of(@nodes, @past), root, top, revision)
   }
 
   false
@@ -91,14 +109,22 @@ pub fn Tree.was_within_any(self, slot: Slot, revision: Revision, is_top: fn(Slot
 // Returns some slots and all that was beneath them at a revision, wherever that is now. Parents
 // come before their children, if they do in `tops`.
 pub fn Tree.branches_as_of(self, tops: [Slot], revision: Revision) -> List<Slot> {
+  claim every top in tops { result.has(top) }
+  claim result.all_distinct(slot => slot),
+    if @has_recorded_all() { @holds_children(result, revision) }
+
   changed = @changed_children(revision)
   var found = Set<Slot>(), at = 0
-  for top in tops {
+  for done, top in tops {
+    invariant at == found.size, every other in tops[..done] { found.has(other) }
+    invariant every folder in found { @has_children_in(found, folder, revision) }
+
     found.add(top)
     while at < found.size {
-      folder = found.key_at(at)
-      found.extend(@children_since(folder, 0).filter(child => @latest(child) <= revision))
-      found.extend(changed.get(folder) else [])
+      invariant 0 <= at <= found.size, every other in tops[..=done] { found.has(other) }
+      invariant every i in 0..at { @has_children_in(found, found.key_at(i), revision) }
+
+      found.extend(@children_as_of(found.key_at(at), revision, changed))
       at += 1
     }
   }
@@ -106,11 +132,43 @@ pub fn Tree.branches_as_of(self, tops: [Slot], revision: Revision) -> List<Slot>
   found.keys()
 }
 
+fn Tree.children_as_of(self, folder: Slot, revision: Revision, changed: Children) -> List<Slot> {
+  proved require every slot: Slot { @is_listed_if_changed(changed, slot, revision) }
+  claim every slot: Slot { result.has(slot) or not @was_child(slot, folder, revision) }
+
+  settled = @children_since(folder, 0).filter(child => @latest(child) <= revision)
+  prove every slot: Slot {
+    if @above(slot) is some(parent) and @changed_at(slot) <= revision {
+      @parent_at(slot, revision) == parent
+    }
+  } by {
+    child_is_settled(self, slot, @above(slot) else root)
+  }
+
+  settled + (changed.get(folder) else [])
+}
+
 // Returns the slots whose branches have changed after a revision, by the folder that they were in.
-fn Tree.changed_children(self, revision: Revision) -> Map<Slot, List<Slot>> {
-  var children = Map<Slot, List<Slot>>()
-  for slot in @descendants_since(root, revision) {
-    children.get_or_insert(@parent_as_of(slot, revision).folder, []).push(slot)
+fn Tree.changed_children(self, revision: Revision) -> Children {
+  claim every slot: Slot { @is_listed_if_changed(result, slot, revision) }
+
+  var children = Children()
+  slots = @descendants_since(root, revision)
+  for at, slot in slots {
+    invariant every done in slots[..at] { @is_listed_if_changed(children, done, revision) }
+
+    folder = @parent_as_of(slot, revision).folder
+    if not @has(folder) {
+      panic("a folder is kept while a visit can still show what it held")
+    }
+
+    children.get_or_insert(folder, []).push(slot)
+  }
+
+  prove every slot: Slot {
+    @above(slot) is none or (slot != root and @is_in(slot, root))
+  } by {
+    is_in_root(self, slot)
   }
 
   children

@@ -13,6 +13,7 @@ spec fn Workspace.has_saved_item(self, saved: SavedItem<Id, Reader, Value>) -> B
     and @ids.get(saved.slot) == saved.id
     and identical(item.values.entries, saved.values)
     and identical(item.parents.entries, saved.parents)
+    and identical(item.names, saved.names)
 }
 
 spec fn Workspace.has_saved_items(self, items: [SavedItem<Id, Reader, Value>]) -> Bool {

@@ -358,3 +358,20 @@ pub spec fn Tree.is_detour(self, slot: Slot, folder: Slot, revision: Int) -> Boo
   @was_in(@parent_at(slot, revision), folder, revision)
     != @was_in(@above(slot) else root, folder, revision)
 }
+
+pub proof fn holds_branch(tree: Tree, slots: [Slot], revision: Revision, slot: Slot, top: Slot) {
+  require tree.holds_children(slots, revision), slots.has(top)
+  require tree.has(slot), tree.was_in(slot, top, revision)
+  claim slots.has(slot)
+
+  was_in_through_parents(tree, top, revision)
+  prove every other: Slot {
+    (tree.above(other) is not none) == (tree.has(other) and other != root)
+  } by {
+    is_in_root(tree, other)
+  }
+
+  spreads_at(tree, slot, revision, other => {
+    slots.has(other) or not (tree.has(other) and tree.was_in(other, top, revision))
+  })
+}

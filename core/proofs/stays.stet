@@ -195,3 +195,35 @@ pub spec fn ends_before(past: Past, oldest: Int) -> Bool {
     revision < oldest or past_parent(past, slot, revision) is none
   }
 }
+
+// Every slot has had a change, so a search from revision 0 finds it.
+pub spec fn Tree.has_recorded_all(self) -> Bool {
+  every slot: Slot { @above(slot) is none or @changed_at(slot) > 0 }
+}
+
+// Each slot's parent at a revision still exists, and if that's in the list, so is the slot.
+pub spec fn Tree.holds_children(self, slots: [Slot], revision: Int) -> Bool {
+  every slot: Slot {
+    if @above(slot) is not none {
+      @has(@parent_at(slot, revision))
+        and (slots.has(slot) or not slots.has(@parent_at(slot, revision)))
+    }
+  }
+}
+
+spec fn Tree.was_child(self, slot: Slot, folder: Slot, revision: Int) -> Bool {
+  @above(slot) is not none and @changed_at(slot) > 0 and @parent_at(slot, revision) == folder
+}
+
+spec fn Tree.has_children_in(self, found: Set<Slot>, folder: Slot, revision: Int) -> Bool {
+  every slot: Slot { found.has(slot) or not @was_child(slot, folder, revision) }
+}
+
+spec fn children_in(children: Children, folder: Slot) -> [Slot] { children.get(folder) else [] }
+
+spec fn Tree.is_listed_if_changed(self, children: Children, slot: Slot, revision: Int) -> Bool {
+  folder = @parent_at(slot, revision)
+  @above(slot) is none
+    or @changed_at(slot) <= revision
+    or (@has(folder) and children_in(children, folder).has(slot))
+}

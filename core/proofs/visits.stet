@@ -195,3 +195,47 @@ proof fn earlier_visit_covers(
     whole_mark_covers(marks, tree, folder, best.as_of, best.mark, slot)
   }
 }
+
+proof fn every_mark_is_by(marks: Marks, tree: Tree) {
+  require marks.is_by(tree.now())
+  claim every slot: Slot { marks.mark_of(tree, slot) <= tree.now() }
+}
+
+// All that differs is the marks that some folders have as of one revision.
+spec fn Marks.differs_only_at(self, before: Marks, folders: [Slot], shown: Int) -> Bool {
+  @floor == before.floor
+    and identical(@items, before.items)
+    and every folder: Slot, as_of: Revision {
+      (folders.has(folder) and as_of == shown) or @own(folder, as_of) == before.own(folder, as_of)
+    }
+}
+
+proof fn other_slots_keep_their_marks(
+  before: Marks,
+  after: Marks,
+  tree: Tree,
+  branches: [Slot],
+  shown: Revision,
+  slot: Slot,
+) {
+  require after.differs_only_at(before, branches, shown), tree.holds_children(branches, shown)
+  require tree.above(slot) is not none, not branches.has(slot)
+  claim after.mark_of(tree, slot) == before.mark_of(tree, slot)
+
+  prove every other: Slot {
+    (tree.above(other) is not none) == (tree.has(other) and other != root)
+  } by {
+    is_in_root(tree, other)
+  }
+
+  prove every as_of: Revision {
+    after.cover(tree, slot, false, as_of) == before.cover(tree, slot, false, as_of)
+  } by {
+    given_through_parents(before, tree, as_of)
+    given_through_parents(after, tree, as_of)
+    spreads_at(tree, tree.parent_at(slot, as_of), as_of, other => {
+      (as_of == shown and (branches.has(other) or not tree.has(other)))
+        or after.given(tree, other, as_of) == before.given(tree, other, as_of)
+    })
+  }
+}
