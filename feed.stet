@@ -104,6 +104,21 @@ pub fn Workspace.mark_page_read(edit self, reader: Reader, receipt: Receipt<Id>)
       and @is_visit(old self, reader, receipt.revision, slot => @is_covered_by(slot, receipt))
   }
 
+  // It hides no later change, and no badge of an item that was there and isn't on the page.
+  claim if (old self).is_sound() {
+    every slot: Slot {
+      @learns_nothing_after(old self, reader, slot, receipt.revision)
+    }
+  }
+
+  claim if (old self).is_sound() {
+    every item: Id, slot: Slot {
+      if @slots.get(item) == slot and not receipt.items.has(item) {
+        @removal_as_of(slot, receipt.revision) is not none or @shows_as(old self, reader, slot)
+      }
+    }
+  }
+
   shown = receipt.revision
   @check_shown(shown)
   if not @readers.has(reader) { fail Refusal.no_such_reader }
@@ -191,7 +206,7 @@ fn Workspace.read_removals(edit self, reader: Reader, removed: [Slot], shown: Re
     @tree,
     branches,
     shown,
-    slot => covered.has(slot),
+    covered,
     (slot, a, b) => @items[slot].shows_the_same(reader, a, b),
   )
 }

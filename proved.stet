@@ -123,3 +123,16 @@ pub fn tidied_mark_is_as_good(
 
   apply(edit item, event)
 }
+
+// Marking a page goes by the removal that the page showed, whatever has happened since.
+pub fn removal_is_as_it_was_shown(edit item: Sample, shown: Revision, events: [Event]) {
+  require item.changed_at() <= shown, events.all(event => event.stamp.revision > shown)
+
+  claim item.removal_as_of(shown) == (old item).removed_at()
+
+  for event in events {
+    invariant item.removal_as_of(shown) == (old item).removed_at()
+
+    apply(edit item, event)
+  }
+}

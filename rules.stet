@@ -148,7 +148,7 @@ spec fn Workspace.has_names(self, item: Id, names: Names<Reader>) -> Bool {
   @slots.get(item) is some(slot) and @names_of(slot) == names
 }
 
-// The author is named for each item that has just gone, and for none that had gone already.
+// Each item that has just gone has this removal and its author, and no other item does.
 spec fn Workspace.names_remover(
   self,
   before: Workspace<Id, Reader, Value>,
@@ -156,7 +156,7 @@ spec fn Workspace.names_remover(
 ) -> Bool {
   every slot: Slot {
     if before.current(slot) is not none and @current(slot) is none {
-      @names_of(slot)?.removed_by == author
+      @names_of(slot)?.removed_by == author and @removed_at(slot) == @revision
     } else {
       identical(@items.get(slot), before.items.get(slot))
     }
@@ -381,4 +381,18 @@ spec fn Workspace.is_covered_by(self, slot: Slot, receipt: Receipt<Id>) -> Bool 
   any item in receipt.items {
     @slots.get(item) is some(top) and (slot == top or @had_gone_with(slot, top, receipt.revision))
   }
+}
+
+// Any entry that the reader has come to know of an item was written by the revision `shown`.
+spec fn Workspace.learns_nothing_after(
+  self,
+  before: Workspace<Id, Reader, Value>,
+  reader: Reader,
+  slot: Slot,
+  shown: Revision,
+) -> Bool {
+  item = @items.get(slot) else return true
+  (was, now) = (before.mark_of(reader, slot), @mark_of(reader, slot))
+  item.values.tells_nothing_after(reader, was, now, shown)
+    and item.parents.tells_nothing_after(reader, was, now, shown)
 }

@@ -5,13 +5,14 @@
 // decides how many marks there are. Keeping every folder takes one for each item that was shown.
 part of marks
 
-// `branches` has all that was beneath each of its slots at the revision `shown`.
+// `branches` has all that was beneath each of its slots at the revision `shown`, and `covered` has
+// those that the visit showed.
 pub fn Marks.read_some(
   edit self,
   tree: Tree,
   branches: [Slot],
   shown: Revision,
-  was_shown: fn(Slot) -> Bool,
+  covered: Set<Slot>,
   show_the_same: fn(Slot, Revision, Revision) -> Bool,
 ) {
   spec applies = (old self).is_by(tree.now())
@@ -24,14 +25,14 @@ pub fn Marks.read_some(
   claim if applies {
     every slot: Slot {
       was = (old self).mark_of(tree, slot)
-      is_raised = branches.has(slot) and was_shown(slot)
+      is_raised = branches.has(slot) and covered.has(slot)
       tree.above(slot) is none
         or show_the_same(slot, if is_raised { max(was, shown) } else { was }, @mark_of(tree, slot))
     }
   }
 
   wanted: List<Revision> = branches.map(slot => {
-    if was_shown(slot) { max(@mark(tree, slot), shown) } else { @mark(tree, slot) }
+    if covered.has(slot) { max(@mark(tree, slot), shown) } else { @mark(tree, slot) }
   })
 
   proof if applies { every_mark_is_by(self, tree) }

@@ -153,3 +153,15 @@ pub spec fn History.keeps_known(
     or at == @entries.size - 1
     or is_needed(@entries[at].revision)
 }
+
+// With the mark `now` in place of `was`, a reader knows the same entry, or one written by `shown`.
+pub spec fn History.tells_nothing_after(
+  self,
+  reader: Reader,
+  was: Revision,
+  now: Revision,
+  shown: Revision,
+) -> Bool {
+  @known(reader, now) == @known(reader, was)
+    or (@known(reader, now) is some(at) and @entries[at].revision <= shown)
+}

@@ -78,13 +78,9 @@ test "a visit to some of a branch covers just those items, with at most one more
       if rng.chance(0.8) { picked.add(slot) }
     }
 
-    after.read_some(
-      tree,
-      branch,
-      shown,
-      slot => picked.has(slot),
-      (slot, a, b) => { covered(changes[slot], a) == covered(changes[slot], b) },
-    )
+    after.read_some(tree, branch, shown, picked, (slot, a, b) => {
+      covered(changes[slot], a) == covered(changes[slot], b)
+    })
 
     expect after.count() <= before.count() + picked.size
     expect Marks.of(after.floor, after.folder_marks(), after.items) is not none
