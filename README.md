@@ -30,7 +30,7 @@ fn main() {
 }
 ```
 
-[demo/main.stet](demo/main.stet) is a longer example, with moves, removals, muting and saving.
+[demo/main.stet](demo/main.stet) is a longer example, with moves, removals, muting, saving and the feed.
 
 ## Calls
 
@@ -50,14 +50,34 @@ Any item can be a folder, and a folder of `none` is the top level. Values are co
 | `change(reader, item)` | Returns the change to one item, or none if it has no badge of its own. |
 | `mark_read(reader, item, shown)` | Records a visit to one item. |
 | `mark_folder_read(reader, folder, shown)` | Records a visit to all that was beneath a folder at the revision `shown`, including its muted branches. |
+| `feed(reader, folder, size, after)` | Returns a page of at most `size` lines: the first, or the one after a bookmark. |
+| `mark_page_read(reader, receipt)` | Records a visit to what a page showed. |
 | `mute(reader, item)`, `unmute`, `is_muted` | Hides a branch's badges. Once it's unmuted, the changes that are still unseen count again. Marking a folder above it read covers them, so those don't come back. |
 | `forget_before(revision)` | Frees the old values and removed items that no reader needs. If a reader needs one of an author's versions, that author's last is kept too, in case they join. |
 | `mark_count(reader)` | Says how many read marks are stored for a reader. |
 
 - **`shown` is the revision from when you drew the screen:** a digest's `revision`, or the workspace's at that time. Send it to the client, and have it sent back. If you pass the workspace's revision from when the click arrives, you'll hide what changed in between.
 - **History grows until you call `forget_before`.** Call it now and then, with a revision that's older than any screen that may still be open. No badge changes, but an older visit then fails with `:forgotten_revision`, and you should show the reader a fresh screen.
-- **To save a workspace,** use `json.encode` and `json.decode`, or `bytes.encode` and `bytes.try_decode`. One that doesn't hold together is refused. What an earlier version saved still opens, but don't open a newer save with an earlier version, which would lose folder marks.
+- **To save a workspace,** use `json.encode` and `json.decode`, or `bytes.encode` and `bytes.try_decode`. One that doesn't hold together is refused. What an earlier version saved still opens, but don't open a newer save with an earlier version, which would refuse it, or lose its names and folder marks.
 - **A call that makes no sense fails with a `Refusal`,** such as `:no_such_item` or `:move_into_itself`.
+
+## The feed
+
+`feed` stands for the items that `count` counts, with the latest change first, in a form that an app can show as it is. Asking for a page stores nothing.
+
+```stet
+page = wiki.feed("ann", "plans", 20)
+for line in page.lines { Console.print("{line.change.item} ({line.item_count})") }
+wiki.mark_page_read("ann", page.receipt)
+if page.bookmark is some(bookmark) { next = wiki.feed("ann", "plans", 20, bookmark) }
+```
+
+- **A page** has its `lines`, the `revision` that it shows, how many lines are `remaining`, a `bookmark` if any are, and a `receipt`. The size has to be at least 1, or the call panics, so check one from a client with `PageSize.of`.
+- **A line** has a `change` like those that `changes` lists, its `names` and an `item_count`. A removed item is folded into the line of the highest folder above it that went in the same removal and is in this feed. To see what went with a folder, ask for that folder's feed. Lines from one removal come in no set order.
+- **`names`** has `added_by` if the item is new to the reader, and `removed_by` if it's gone. Otherwise it has `edited_by` if the value differs, and `moved_by` if the folder does. Each is the last person to do that. An edit or a move that left the item as it was doesn't count, and bringing it back counts as adding, editing and moving it. Names outlast forgetting, saving and the person's leaving. What an earlier version saved names nobody.
+- **A bookmark** gives the lines after its place as they stand now, whether or not earlier pages were marked read. An item that has changed since is at the front, and waits for the next first page.
+- **A receipt** covers each line's item as of the page's revision. For a removed folder it also covers all that went with it, muted or not, but not what was removed from it earlier. It's refused whole for an unknown reader, or a future or forgotten revision, and passes over an item that has been forgotten.
+- **To send a `Bookmark` or a `Receipt` to a client,** use `json.encode` and `json.decode`. A bookmark is two numbers, and a receipt is the revision and one id for each line. They aren't signed, so a client that alters one gets another place in its feed, or marks other items read for its reader.
 
 ## How it works, and what it costs
 
@@ -67,9 +87,10 @@ These can still take a mark for each item. Those marks are folded together some 
 - **Items that were opened one by one, among others that weren't.** A reader who has opened a random half needs a mark for each of those.
 - **Items that were opened one by one, and have changed since.** If each is edited soon after the reader opens it, or before their visit is reported, each keeps its mark, even if they opened them all. `mark_folder_read` covers the same items with one.
 - **Items that were each read in a different visit, and then moved away.** A visit keeps its mark while it's the only one to cover something. So if one item arrives, the reader reads the inbox and the item is filed, over and over, there's a mark for each round. A batch of any size takes one.
+- **Items that were removed one by one, from a folder that was then removed.** A removed folder's line usually takes two marks, however many items went with it. Each earlier removal from beneath it that the reader hasn't been shown can take one more, or two if that took a branch, even if they never knew the item. It never takes more than one for each item that it covers. So if 5,000 items were removed singly and 5,000 went with the folder, marking just its line takes 5,000. Any other line counts as opening its item.
 - **Items that were filed under the package's first version.** A workspace that it saved opens with the marks that it had.
 
-An edit or a move costs the item's depth, however many readers there are. A count looks only at what changed since the reader's marks, including their own changes, and at their exceptions, which a folder visit looks at too. `forget_before` keeps the moves that a reader's marks depend on, and checks each of those for each reader who hasn't seen it.
+An edit or a move costs the item's depth, however many readers there are. A count looks only at what changed since the reader's marks, including their own changes, and at their exceptions, which a folder visit looks at too. A page looks at all that its folder's count does, however few lines it has. Marking a removed folder's line costs the depth of each item beneath it, and looks at what has changed since the page. `forget_before` keeps the moves that a reader's marks depend on, and checks each of those for each reader who hasn't seen it.
 
 History that hasn't been forgotten costs time as well as memory. Finding an item's mark, as an edit, a visit, a count or forgetting may have to, can go through each earlier move of the item and of the folders above it. So if one folder is moved 10,000 times and 10,000 items are then filed out of it, a count takes 6 s and the next `forget_before` 23 s, after which both take milliseconds. Call it often.
 
@@ -83,6 +104,8 @@ With 200,000 items and 1,000 readers ([test/large.stet](test/large.stet)), these
 | Count every folder, with everything unseen | 20 ms |
 | Count a folder that they were all filed in | 55 ms |
 | Forget after that, with 10 readers who haven't seen it | 1 s |
+| Show a page of 50 lines, with everything unseen | 45 ms, where `changes` takes 85 ms |
+| Mark the line of a removed folder that held them all | 0.2 s |
 | Edit, count and mark read, for a reader who's caught up | about 1 µs |
 | Mark a folder read, for a reader with thousands of exceptions | 0.3 ms |
 
@@ -92,25 +115,31 @@ These are proved for any workspace, whether it's new or was loaded, after any ca
 - **Counts.** `count` and `counts` give the number of unmuted items beneath a folder that have unseen changes. `changes` lists just those items, once each and with the latest first. It and `change` give the reader's old value and the current one. None of them is refused if the reader and the item or folder exist.
 - **Muting.** An item is muted exactly when it or a folder that it's now in is. `mute` and `unmute` change nothing else.
 - **Visits.** A visit covers the item, or what was beneath the folder at the revision that was shown, and covers it only up to that revision. It never undoes a newer visit, and leaves every other item and reader alone. That includes any tidying that it sets off. A visit at the present revision clears the item's badge or the folder's count.
+- **Pages.** A page is refused exactly when a count would be. Its lines are for counted items, with the reader's old value and the current one, in order, with none twice and none from before the bookmark that was passed. Each counted item after that bookmark is on the page or after the page's own bookmark, unless it went with a folder in the feed. If the whole feed fits on one page, its lines' `item_count`s add up to the count.
+- **Names.** An add, an edit or a move records its author, unless it left the item as it was, and changes no other name. A removal records its author for just the items that it took. A line gives the recorded name for each difference that it shows, and no other.
+- **Marking a page** covers, up to the page's revision, each line's item and what had then gone with a removed folder and was still beneath it. It hides no later change, and leaves every other item and reader alone. It's refused exactly when its reader is unknown, or its revision is in the future or has been forgotten.
 - **Changes.** Adding, editing, moving or removing makes no item unseen for its author, and leaves every other reader with the old values that they had. (Moving a branch out of a muted folder can still show its author the badges that were hidden.) An edit doesn't hide someone else's move of an item that the author knew, nor a move their edit. A change leaves each reader's mark for each item as it was, wherever the item goes, and stores no marks. It leaves each earlier revision as it was too, for another reader's visit that's reported later. An add, an edit or a move takes effect, and writes to no other item. A removal takes the item's whole branch, and nothing else.
 - **Joining and leaving.** A reader starts with nothing unseen, unless you pass `is_all_new`. One who's removed is no longer a reader. Neither call affects anyone else.
-- **Forgetting** changes no item, and no reader's old values, badges, counts or mutes.
-- **Saving.** If what today's version saved is loaded, it has the same items, old values, badges, counts and mutes.
+- **Forgetting** changes no item, no name of an item that it keeps, and no reader's old values, badges, counts or mutes.
+- **Saving.** If what today's version saved is loaded, it has the same items, names, old values, badges, counts and mutes.
 - **Refusals.** A change is refused exactly when its item or folder isn't there, its id is in use or it would put an item in its own branch. A visit is refused exactly when its reader, item or folder is unknown, or its revision is in the future or has been forgotten. Only `forget_before` forgets revisions, and only those that it's asked to. A call that's refused changes nothing.
 
 "Unseen" and "old value" there mean what one item's own code makes of the reader's mark. That code has its own laws, with numbers as readers and values ([proved.stet](proved.stet)):
 - An item is unseen exactly when it differs from what the reader last saw or wrote.
 - A reader's own change never makes it unseen, and their edit or move doesn't hide someone else's change of the other kind to an item that they knew.
 - What others do after the revision that was shown leaves the reader's old value alone. An item that they had read becomes unseen if it ends up different, and not if it's put back.
+- Later changes don't alter which removal an item had gone in at the revision that was shown.
 - Two marks that tidying treats as the same give the same answer, and still do after a later change or visit.
 
-The proofs are for the types that the demo and the large test use, which are all `Text` or all `Int`. They cover the calls that return, and don't rule out a panic or an endless loop. These are checked at run time, and panic if they're false: lookups by the package's own indexes, that an item isn't brought back into its own branch, that entries are written in order, that a folder has one mark as of each revision, and that forgetting leaves no gap in the past that it keeps.
+The proofs are for the types that the demo and the large test use, which are all `Text` or all `Int`. They cover the calls that return, and don't rule out a panic or an endless loop. These are checked at run time, and panic if they're false: lookups by the package's own indexes, that an item isn't brought back into its own branch, that entries are written in order, that a folder has one mark as of each revision, and that forgetting leaves no gap in the past that it keeps, and drops no folder that a page could have shown an item in.
 
 These are only tested:
 - How many marks a reader's visits leave, that forgetting keeps no version or item without a use, and that its time doesn't grow with the number of visits.
+- That an item which went with a folder in the feed has no line of its own, which line it's folded into, and the exact number of lines `remaining`. So it's only tested that a feed's pages stand for each item exactly once, and that what a removed folder's line covers is in no other line.
+- That a bookmark or a receipt means the same after JSON, forgetting and loading, and that a damaged one doesn't panic.
 - The reason that's given for a refusal.
 - That a visit which is reported after forgetting or loading covers the same as it would have before.
 - What someone is told if they join with everything new, having written or been a reader before.
-- The JSON and the bytes themselves, that a sound save is accepted and a damaged one refused, and that the first version's saves give the answers that they did. Fixed samples pin both versions in both formats.
+- The JSON and the bytes themselves, that a sound save is accepted and a damaged one refused, and that earlier versions' saves give the answers that they did, and name nobody. Fixed samples pin all three versions in both formats.
 
-The main test compares every answer, its order and the reason for every refusal, after every step of random runs, with a model that keeps a copy of each item for each reader. In those runs people write before they join, leave, and join again. It also checks that nobody gained more marks than they made visits, and what each `forget_before` kept.
+The main test compares every answer, its order and the reason for every refusal, after every step of random runs, with a model that keeps a copy of each item for each reader. In those runs people write before they join, leave, and join again, and they keep pages to go on from or mark later. It also checks that nobody gained more marks than they made visits, and what each `forget_before` kept.
