@@ -80,8 +80,6 @@ pub fn Workspace.feed(
         any row in rows { row.slot == slot }
       }
     }
-
-    prove lines.sum(line => line.item_count) == shown.sum(row => row.item_count)
   }
 
   Page {

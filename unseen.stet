@@ -225,6 +225,8 @@ pub fn Workspace.remove(edit self, author: Reader, item: Id) fails Refusal {
   @tree.touch(top, @revision)
   proof if (old self).is_sound() { change_matches_histories(old self, self) }
   @remove_all(branch, stamp)
+
+  // A removal changes many items, each in the way that any other change does one.
   prove every slot: Slot {
     if (old self).is_sound() { @is_item_change_by(old self, author, slot) }
   }

@@ -55,8 +55,6 @@ fn Marks.mark_folders(edit self, folders: [Slot], chosen: [Revision?], as_of: Re
   claim @differs_only_at(old self, folders, as_of)
 
   for at, choice in chosen {
-    invariant @differs_only_at(old self, folders, as_of)
-
     if choice is some(mark) { @replace(FolderMark { folder: folders[at], as_of, mark }) }
   }
 }

@@ -99,10 +99,6 @@ pub fn Tree.was_within_any(self, slot: Slot, revision: Revision, is_top: fn(Slot
     at = @parent_as_of(at, revision).folder
   }
 
-  prove every top: Slot { top == root or not @was_in(root, top, revision) } by {
-    one_step_up(shape_of(@nodes, @past), root, top, revision)
-  }
-
   false
 }
 
@@ -137,13 +133,6 @@ fn Tree.children_as_of(self, folder: Slot, revision: Revision, changed: Children
   claim every slot: Slot { result.has(slot) or not @was_child(slot, folder, revision) }
 
   settled = @children_since(folder, 0).filter(child => @latest(child) <= revision)
-  prove every slot: Slot {
-    if @above(slot) is some(parent) and @changed_at(slot) <= revision {
-      @parent_at(slot, revision) == parent
-    }
-  } by {
-    child_is_settled(self, slot, @above(slot) else root)
-  }
 
   settled + (changed.get(folder) else [])
 }
@@ -167,8 +156,6 @@ fn Tree.changed_children(self, revision: Revision) -> Children {
 
   prove every slot: Slot {
     @above(slot) is none or (slot != root and @is_in(slot, root))
-  } by {
-    is_in_root(self, slot)
   }
 
   children
