@@ -116,7 +116,7 @@ These are proved for any workspace, whether it's new or was loaded, after any ca
 - **Muting.** An item is muted exactly when it or a folder that it's now in is. `mute` and `unmute` change nothing else.
 - **Visits.** A visit covers the item, or what was beneath the folder at the revision that was shown, and covers it only up to that revision. It never undoes a newer visit, and leaves every other item and reader alone. That includes any tidying that it sets off. A visit at the present revision clears the item's badge or the folder's count.
 - **Pages.** A page is refused exactly when a count would be. Its lines are for counted items, with the reader's old value and the current one, in order, with none twice and none from before the bookmark that was passed. Each counted item after that bookmark is on the page or after the page's own bookmark, unless it went with a folder in the feed. If the whole feed fits on one page, its lines' `item_count`s add up to the count.
-- **Names.** An add, an edit or a move records its author, unless it left the item as it was, and changes no other name. A removal records its author for just the items that it took. A line gives the recorded name for each difference that it shows, and no other.
+- **Names.** An add records its author, and bringing an item back records them as its editor and mover too. An edit or a move records its author, unless it left the item as it was. None of them changes another item's names. A removal records its author for just the items that it took. A line gives the recorded name for each difference that it shows, and no other.
 - **Marking a page** covers, up to the page's revision, each line's item and what had then gone with a removed folder and was still beneath it. It hides no later change, and leaves every other item and reader alone. It's refused exactly when its reader is unknown, or its revision is in the future or has been forgotten.
 - **Changes.** Adding, editing, moving or removing makes no item unseen for its author, and leaves every other reader with the old values that they had. (Moving a branch out of a muted folder can still show its author the badges that were hidden.) An edit doesn't hide someone else's move of an item that the author knew, nor a move their edit. A change leaves each reader's mark for each item as it was, wherever the item goes, and stores no marks. It leaves each earlier revision as it was too, for another reader's visit that's reported later. An add, an edit or a move takes effect, and writes to no other item. A removal takes the item's whole branch, and nothing else.
 - **Joining and leaving.** A reader starts with nothing unseen, unless you pass `is_all_new`. One who's removed is no longer a reader. Neither call affects anyone else.

@@ -1,6 +1,6 @@
 import bytes
 import json
-import unseen { Bookmark, Line, Page, Receipt, State, Workspace }
+import unseen { Bookmark, Line, Page, PageSize, Receipt, State, Workspace }
 
 type Office = Workspace<Text, Text, Text>
 
@@ -70,6 +70,8 @@ test "a feed comes a page at a time, with the latest change first" {
   empty = workspace.feed("ann", "archive", 2)
   expect empty.lines.is_empty() and empty.remaining == 0 and empty.bookmark is none
 }
+
+expect PageSize.of(0) is none and PageSize.of(1) == 1
 
 test "a line names who made the difference, even after forgetting, saving and their leaving" {
   var workspace = office()

@@ -1,7 +1,7 @@
 import bytes
 import codec
 import json
-import unseen { Workspace }
+import unseen { Receipt, Workspace }
 
 type Office = Workspace<Text, Text, Text>
 
@@ -45,6 +45,17 @@ test "a value of none isn't mistaken for a removal" {
   workspace.add(0, 1, none, none)
   expect json.decode<Workspace<Int, Int, Int?>>(json.encode(workspace)).get(1) is not none
   expect bytes.try_decode<Workspace<Int, Int, Int?>>(bytes.encode(workspace))?.get(1) is not none
+}
+
+test "an author of none isn't mistaken for nobody" {
+  var workspace = Workspace<Int, Int?, Int>.new()
+  workspace.add_reader(7)
+  workspace.add(none, 1, none, 0)
+  page = workspace.feed(7, none, 1)
+  expect page.lines[0].names.added_by is not none
+  expect json.decode<Workspace<Int, Int?, Int>>(json.encode(workspace)).feed(7, none, 1) == page
+  expect bytes.try_decode<Workspace<Int, Int?, Int>>(bytes.encode(workspace))?.feed(7, none, 1)
+    == page
 }
 
 const docs_at_top = `{"revision":1,"author":"bob","value":0}`
@@ -170,7 +181,14 @@ test "whatever is read after a digit is changed can be used" {
     for digit in 0..=5 {
       var workspace = json.try_decode<Office>("{text[..at]}{digit}{text[at + 1..]}") else continue
       expect workspace.count("ann") == workspace.changes("ann").changes.size
+      page = workspace.feed("ann", none, 9)
+      expect page.lines.sum(line => line.item_count) == workspace.count("ann")
       for shown in workspace.oldest_revision..=workspace.revision {
+        workspace.mark_page_read("ann", Receipt {
+          revision: shown,
+          items: ["memo", "plan", "docs"],
+        })
+
         workspace.mark_folder_read("ann", "docs", shown)
       }
 
