@@ -1,8 +1,7 @@
 # Notes
 
 ## Open questions about the spec
-- A folder is removed, and one of its subfolders is then brought back elsewhere, with what it held still removed. Should marking the folder's line cover those items? They "went from beneath it in the same removal", but they now count where the subfolder is, in lines of their own, so today it doesn't (rule 10). The alternative is to fold them into the folder's line, though its count leaves them out.
-- Is it enough that a removed folder's line leaves few marks only if few of the earlier removals from that folder are unread? If 5,000 items were removed from it one by one and 5,000 more went with it, marking just its line takes 5,000 marks, until the other lines are read. README.md gives the limit. The alternative is a new kind of mark, for a removal, which every count, edit and forgetting would have to look up.
+- Which item should `mark_read` and `mark_folder_read` mark, if the id has passed from one item to another since the revision that was shown? Today it's the item that has the id now, as in every other call, so an app that hands an id on has to translate a late visit from an older screen. If it doesn't, the wrong item is marked. The alternative is to read the id as of that revision, as a receipt's are, but then an app that does translate would mark the wrong one.
 
 ## Rules that must always hold
 1. A folder's count is the number of unmuted items beneath it that have changes I haven't seen.
@@ -16,6 +15,8 @@
 9. If nothing changes but my marking its pages read, a feed's pages stand for each item in the folder's count exactly once.
 10. Marking a page read never hides a later change, or one that belongs to another line.
 11. A line never names the wrong person.
+12. Giving an item a new id changes nobody's badges, counts, old values or mutes.
+13. No two items ever have the same id at once.
 
 ## Other rules
 - My edit clears the badge from someone else's earlier edit, but not from their move. My move doesn't hide their edit.
@@ -34,5 +35,7 @@
 - Items that I opened one by one, and that have changed since, may take a mark each, even if one digest showed them all.
 - Any change takes an item to the front of the feed, as it does in the list of changes, even one of my own or one that left the item as it was.
 - A folder that has been brought back folds nothing. What went with it and is still removed has lines of its own.
-- Marking a removed folder's line leaves alone an item that had been brought back by the page's revision.
+- Marking a removed folder's line leaves alone an item that had been brought back by the page's revision. It also leaves alone what's beneath a subfolder that had been brought back elsewhere, which has lines of its own.
 - A bookmark is only a place in the order. It isn't tied to a reader or a folder, and never expires.
+- A new id takes a revision, but isn't a change to the item, so it keeps its place in the feed.
+- A receipt covers the items that its page showed, whatever ids they've been given since, and never another item that has taken one of their ids (rule 10).
