@@ -1,8 +1,6 @@
-import bytes
 import json
-import unseen { Bookmark, Line, Page, PageSize, Receipt, State, Workspace }
-
-type Office = Workspace<Text, Text, Text>
+import unseen { Bookmark, PageSize, Receipt }
+import ./helpers { Office, in_words, items, reloaded, told }
 
 const letters: List<Text> = ["a", "b", "c", "d", "e"]
 
@@ -24,34 +22,6 @@ fn edited_office() -> Office {
   var workspace = office()
   for item in letters { workspace.update("bob", item, "w") }
   workspace
-}
-
-fn reloaded(workspace: Office) -> Office {
-  if each(true, false) { return json.decode<Office>(json.encode(workspace)) }
-  bytes.try_decode<Office>(bytes.encode(workspace)) else panic("it reads back")
-}
-
-fn items(page: Page<Text, Text, Text>) -> List<Text> { page.lines.map(line => line.change.item) }
-
-// Ann's first page, in words.
-fn told(workspace: Office, folder: Text? = none) -> List<Text> {
-  workspace.feed("ann", folder, 100).lines.map(in_words)
-}
-
-fn in_words(line: Line<Text, Text, Text>) -> Text {
-  Line { change, names, item_count } = line
-  var text = "{change.item}: {shown(change.seen)} -> {shown(change.current)}"
-  if names.added_by is some(name) { text += ", added by {name}" }
-  if names.edited_by is some(name) { text += ", edited by {name}" }
-  if names.moved_by is some(name) { text += ", moved by {name}" }
-  if names.removed_by is some(name) { text += ", removed by {name}" }
-  if item_count != 1 { text += ", for {item_count} items" }
-  text
-}
-
-fn shown(state: State<Text, Text>?) -> Text {
-  State { parent, value } = state else return "nothing"
-  "{value} in {parent else "top"}"
 }
 
 test "a feed comes a page at a time, with the latest change first" {
