@@ -15,7 +15,7 @@ pub data Bookmark { changed_at: Revision, position: Size }
 
 pub Bookmark is Json
 
-// What it takes to mark a page read: its revision, and the item of each line.
+// What it takes to mark a page read: its revision, and the id that each line's item had then.
 pub data Receipt<Id: Owned> { revision: Revision, items: List<Id> }
 
 pub Receipt<Id: Json> is Json
@@ -122,7 +122,7 @@ pub fn Workspace.mark_page_read(edit self, reader: Reader, receipt: Receipt<Id>)
   if not @readers.has(reader) { fail Refusal.no_such_reader }
 
   // An item is only forgotten once nobody has to be told about it.
-  slots = receipt.items.filter_map(item => @slots.get(item))
+  slots = receipt.items.filter_map(item => @slot_as_of(item, shown))
   removed = slots.filter(slot => @items[slot].removal_as_of(shown) is not none)
   @read_removals(reader, removed, shown)
   spec halfway = self

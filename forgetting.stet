@@ -20,6 +20,7 @@ pub fn Workspace.forget_before(edit self, revision: Revision) fails Refusal {
   spec trimmed = self
   @forget_removed_items()
   @forget_past()
+  @forget_holders()
   prove every reader: Reader, slot: Slot {
     if (old self).is_sound() and @items.has(slot) {
       @mark_of(reader, slot) == (old self).mark_of(reader, slot)

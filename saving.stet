@@ -2,13 +2,14 @@
 part of unseen
 
 // What's written. The tree's index is left out, and is rebuilt from the histories.
-pub data Saved<Id: Owned, Reader: Owned, Value: Owned> {
+pub data Saved<Id: Key + Owned, Reader: Owned, Value: Owned> {
   revision: Revision,
   oldest_revision: Revision,
   items: List<SavedItem<Id, Reader, Value>>,
   readers: List<SavedReader<Reader>>,
   // Where things were before the oldest revision, which the histories no longer say for sure.
   past: Map<Slot, List<SavedStay>> = Map(),
+  past_holders: Map<Id, List<Holder>> = Map(),
 }
 
 pub Saved<Id: Json, Reader: Json, Value: Json> is Json { omits_defaults = true }
@@ -62,6 +63,7 @@ pub Workspace<Id, Reader, Value> is StandIn {
         dated_marks: member.marks.folder_marks(),
       }),
       past: @tree.past_before(@oldest_revision),
+      past_holders: @past_holders,
     }
   }
 
@@ -82,6 +84,7 @@ pub Workspace<Id, Reader, Value> is StandIn {
       and workspace.are_parents_sound()
       and workspace.rebuild_tree(take saved.past)
       and workspace.load_readers(take saved.readers)
+      and workspace.load_holders(take saved.past_holders)
 
     if not is_loaded { return none }
     prove every original: Workspace<Id, Reader, Value> {
@@ -118,6 +121,21 @@ fn Workspace.load_readers(edit self, take readers: List<SavedReader<Reader>>) ->
     if not @load_reader(reader) { return false }
   }
 
+  true
+}
+
+// Each id changed hands in order, at revisions that are remembered, and only a live item gave one
+// up. That's why forgetting never drops an item that's still listed as a holder.
+fn Workspace.load_holders(edit self, take past_holders: Map<Id, List<Holder>>) -> Bool {
+  for _, holders in past_holders {
+    for at, Holder { slot, until } in holders {
+      if not @oldest_revision <= until < @revision { return false }
+      if at > 0 and until <= holders[at - 1].until { return false }
+      if slot is some(holder) and @items.get(holder)?.was_live_at(until) != true { return false }
+    }
+  }
+
+  @past_holders = past_holders
   true
 }
 

@@ -70,6 +70,7 @@ pub type Workspace<Id: Key + Copy + Owned, Reader: Key + Copy + Owned, Value: Eq
   items: Map<Slot, Item<Reader, Value>>,
   ids: Map<Slot, Id>,
   slots: Map<Id, Slot>,
+  past_holders: Map<Id, List<Holder>>,  // For each id that has changed hands, earliest first.
   readers: Map<Reader, Member>,
 }
   // A new or loaded workspace is sound too, so a claim that starts with `is_sound` always applies.
@@ -88,6 +89,7 @@ pub fn Workspace.new() -> Workspace<Id, Reader, Value> {
     items: Map(),
     ids: Map(),
     slots: Map(),
+    past_holders: Map(),
     readers: Map(),
   }
 }

@@ -157,6 +157,11 @@ pub fn Item.removal_as_of(self, revision: Revision) -> Revision? {
   if last.value is none { last.revision } else { none }
 }
 
+// Whether the item had been added by a revision, and wasn't removed then.
+pub fn Item.was_live_at(self, revision: Revision) -> Bool {
+  @values.as_of(revision) is some(at) and @values.entries[at].value is not none
+}
+
 // Returns none if the item has been removed.
 pub fn Item.current(self) -> View<Value>? {
   View { parent: @parent(), value: try @values.current().value }

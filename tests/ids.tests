@@ -1,7 +1,7 @@
-import bytes
+import bytes { Bytes }
 import codec
-import json
-import unseen { State }
+import json { Json }
+import unseen { Receipt, State, Workspace }
 import ./helpers { Office, items, reloaded, told }
 
 // docs holds a, b and c, and archive is empty. Ann has seen it all.
@@ -139,4 +139,103 @@ test "the items of an earlier save can be given new ids" {
   workspace.change_id("a", "z")
   workspace.change_id("docs", "manuals")
   expect told(workspace, "manuals") == [edit_of_z]
+}
+
+// Ann's page has a, and not b, which Cy edited too.
+fn with_page_of_a(edit workspace: Office) -> Receipt<Text> {
+  for item in ["b", "a"] { workspace.update("cy", item, "w") }
+  workspace.feed("ann", none, 1).receipt
+}
+
+test "a receipt covers the item that its page showed, and not one that has taken its id" {
+  var workspace = office()
+  receipt = with_page_of_a(edit workspace)
+  workspace.change_id("a", "z")
+  workspace.change_id("b", "a")
+  is_swap = each(false, true)
+  if is_swap { workspace.change_id("z", "b") } else { workspace.add("ann", "b", none, "v") }
+  if each(false, true) {
+    workspace.forget_before(receipt.revision)
+    workspace = reloaded(workspace)
+  }
+
+  workspace.mark_page_read("ann", receipt)
+  expect told(workspace) == ["a: v in docs -> w in docs, edited by cy"]
+}
+
+test "receipts from before and after a swap have the same id, and cover different items" {
+  var workspace = office()
+  first = with_page_of_a(edit workspace)
+  for (item, new_id) in [("a", "z"), ("b", "a"), ("z", "b")] { workspace.change_id(item, new_id) }
+  second = workspace.feed("ann", none, 1, workspace.feed("ann", none, 1).bookmark).receipt
+  expect first.items == ["a"] and second.items == ["a"]
+  workspace.change_id("a", "y")
+  is_first = each(false, true)
+  workspace.mark_page_read("ann", if is_first { first } else { second })
+  expect items(workspace.feed("ann", none, 10)) == if is_first { ["y"] } else { ["b"] }
+}
+
+test "a receipt passes over a forgotten item, and the item that has taken its id" {
+  var workspace = office()
+  workspace.update("cy", "a", "w")
+  workspace.remove("bob", "c")
+  receipt = workspace.feed("ann", none, 1).receipt
+  workspace.mark_read("ann", "c", receipt.revision)
+  workspace.forget_before(receipt.revision)
+  workspace.change_id("a", "c")
+  workspace = reloaded(workspace)
+  workspace.mark_page_read("ann", receipt)
+  expect told(workspace) == ["c: v in docs -> w in docs, edited by cy"]
+}
+
+test "a removed folder's line covers what went with it, once the folder is back with a new id" {
+  var workspace = office()
+  workspace.remove("bob", "docs")
+  receipt = workspace.feed("ann", none, 1).receipt
+  workspace.add("cy", "docs", none, "v")
+  workspace.change_id("docs", "manuals")
+  workspace.mark_page_read("ann", receipt)
+  expect told(workspace) == ["manuals: nothing -> v in top, added by cy"]
+}
+
+test "a receipt that an earlier version gave out follows its item" {
+  var workspace = earlier_office()
+  workspace.change_id("a", "z")
+  workspace.mark_page_read("ann", json.decode<Receipt<Text>>(`{"revision":6,"items":["a"]}`))
+  expect workspace.count("ann") == 0
+}
+
+test "a bookmark keeps its place when the items around it get new ids" {
+  var workspace = office()
+  for item in ["a", "b", "c"] { workspace.update("bob", item, "w") }
+  bookmark = workspace.feed("ann", none, 2).bookmark
+  for (item, new_id) in [("b", "y"), ("a", "b"), ("c", "a")] { workspace.change_id(item, new_id) }
+  expect items(workspace.feed("ann", none, 2, bookmark)) == ["b"]
+}
+
+test "an old id is saved until no page can have shown it" {
+  var workspace = office()
+  workspace.change_id("a", "draft")
+  workspace.change_id("draft", "z")
+  workspace.forget_before(workspace.revision - 1)
+  expect json.encode(workspace).contains("draft") and not json.encode(workspace).contains(`"a"`)
+  workspace.forget_before(workspace.revision)
+  expect not json.encode(workspace).contains("past_holders")
+}
+
+data Key is Json, Bytes { project: Text, number: Int? }
+
+test "the old ids are saved whatever their type" {
+  (draft, final) = (Key { project: "web", number: none }, Key { project: "web", number: 7 })
+  var workspace = Workspace<Key, Int, Int>.new()
+  workspace.add_reader(1)
+  workspace.add(0, draft, none, 0)
+  receipt = workspace.feed(1, none, 1).receipt
+  workspace.change_id(draft, final)
+  workspace = json.decode<Workspace<Key, Int, Int>>(json.encode(workspace))
+  workspace =
+    bytes.try_decode<Workspace<Key, Int, Int>>(bytes.encode(workspace)) else panic("it reads back")
+  expect workspace.change(1, final) is not none
+  workspace.mark_page_read(1, receipt)
+  expect workspace.count(1) == 0
 }

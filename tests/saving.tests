@@ -131,7 +131,7 @@ fn from_bytes(base64: Str) -> Office {
     else panic("it reads back")
 }
 
-// And as they're written today. Between them, they use every field that's saved.
+// And with names, from before an item could be given a new id.
 const named_bytes = "hfYJjUSOuVPAZ/yjBeQ32F18eGqXzqMBRGRvY3OhA5SRjrks9UREb2NzAUNi"
   + "b2KEyQGPWPekIN/g4OBDYm9ioQOUkY65LPUAAUNib2ICRHBsYW6iA5SRjrks9UJ2MQJDYm9i4ARDYm9i"
   + "hMkBj1j3pCDf4OBDYm9i4KEDlJGOuSz1AQJDYm9iA0RtZW1voQOUkY65LPVCdjEDQ2JvYoTJAY9Y96Qg"
@@ -142,10 +142,73 @@ const named_with_past_bytes = "hfYJjUSOuVPAZ/yiBeQ32F18eGqXzqMBRGRvY3OhA5SRjrks9
   + "pCDfQ2FubkJjeeDgoQOUkY65LPUABENhbm4FBaEF/ITxijWfJccy8mBiAAChA1MO2iOzbAMDAUNhbm5g"
   + "ZAOhAjAW+psCAwKhAjAW+psBAw=="
 
+fn named() -> Text { with_names(saved, [by_bob, `"removed_by":"bob"`, by_bob]) }
+
+fn named_with_past() -> Text {
+  with_names(with_past, [by_bob, `"edited_by":"cy","moved_by":"ann"`])
+}
+
+test "bytes from before there were new ids read back" {
+  (text, base64) = each((named(), named_bytes), (named_with_past(), named_with_past_bytes))
+  expect json.encode(from_bytes(base64)) == text
+}
+
+// The item that's now called plan was added as draft, and then was memo.
+const with_holders = `{"revision":4,"oldest_revision":1,"items":[`
+  + `{"id":"plan","slot":1,"values":[{"revision":1,"author":"bob","value":"v1"}],`
+  + `"parents":[{"revision":1,"author":"bob","value":0}],"names":{"added_by":"bob"}},`
+  + `{"id":"draft","slot":2,"values":[{"revision":4,"author":"bob","value":"v1"}],`
+  + `"parents":[{"revision":4,"author":"bob","value":0}],"names":{"added_by":"bob"}}],`
+  + `"readers":[],"past_holders":{"draft":[{"slot":1,"until":1}],`
+  + `"memo":[{"until":1},{"slot":1,"until":2}],"plan":[{"until":2}]}}`
+
+test "a workspace is written with the items that had each id" {
+  var workspace = Office.new()
+  workspace.add("bob", "draft", none, "v1")
+  workspace.change_id("draft", "memo")
+  workspace.change_id("memo", "plan")
+  workspace.add("bob", "draft", none, "v1")
+  workspace.forget_before(1)
+  expect json.encode(workspace) == with_holders
+}
+
+table HolderDamage | good: Str                       | bad: Str {
+  not_yet_given_up | `[{"until":2}]`                 | `[{"until":4}]`
+  forgotten        | `[{"until":2}]`                 | `[{"until":0}]`
+  out_of_order     | `[{"until":1},`                 | `[{"until":2},`
+  missing_item     | `"slot":1,"until":1`            | `"slot":9,"until":1`
+  root_as_item     | `"slot":1,"until":1`            | `"slot":0,"until":1`
+  item_added_later | `"slot":1,"until":1`            | `"slot":2,"until":1`
+  removed_item     | `1,"author":"bob","value":"v1"` | `1,"author":"bob"`
+}
+
+test "a workspace whose old ids don't hold together isn't read" {
+  damage = each(HolderDamage.all)
+  expect with_holders.count(damage.good) == 1
+  expect json.try_decode<Office>(with_holders.replace(damage.good, damage.bad)) is none
+}
+
+// The three workspaces as they're written today. Between them, they use every field that's saved.
+const todays_bytes = "hvYJjURpjY65U8Bn/KMF5DfYXXx4apfOowFEZG9jc6EDlJGOuSz1RERvY3MB"
+  + "Q2JvYoTJAY9Y96Qg3+Dg4ENib2KhA5SRjrks9QABQ2JvYgJEcGxhbqIDlJGOuSz1QnYxAkNib2LgBENi"
+  + "b2KEyQGPWPekIN/g4ENib2LgoQOUkY65LPUBAkNib2IDRG1lbW+hA5SRjrks9UJ2MQNDYm9ihMkBj1j3"
+  + "pCDf4ODgQ2JvYqEDlJGOuSz1AQNDYm9iAGAEoQX8hPGKNZ8lxzLyYQNiAABgQ2FubmICA2A="
+
+const todays_with_past_bytes = "hvYJjURpjY65U8Bn/KIF5DfYXXx4apfOowFEZG9jc6EDlJGOuSz1RERvY3MB"
+  + "Q2JvYoTJAY9Y96Qg3+Dg4ENib2KhA5SRjrks9QABQ2JvYgNEbWVtb6EDlJGOuSz1QnYxA0Nib2KEyQGP"
+  + "WPekIN9DYW5uQmN54OChA5SRjrks9QAEQ2FubgVgBaEF/ITxijWfJccy8mBiAAChA1MO2iOzbAMDAUNh"
+  + "bm5gZAOhAjAW+psCAwKhAjAW+psBAw=="
+
+const with_holders_bytes = "hvYJjURpjY65U8Bn/KIF5DfYXXx4apfOowFEcGxhbqEDlJGOuSz1QnYxAUNi"
+  + "b2KEyQGPWPekIN/g4OBDYm9ioQOUkY65LPUAAUNib2ICRWRyYWZ0oQOUkY65LPVCdjEEQ2JvYoTJAY9Y"
+  + "96Qg3+Dg4ENib2KhA5SRjrks9QAEQ2JvYgFmRWRyYWZ0oQLkN/qbAQFEbWVtb6IC5Df6m+ABAQJEcGxh"
+  + "bqEC5Df6m+ACBGBg"
+
 test "a workspace is written as bytes, and reads back" {
   (text, base64) = each(
-    (with_names(saved, [by_bob, `"removed_by":"bob"`, by_bob]), named_bytes),
-    (with_names(with_past, [by_bob, `"edited_by":"cy","moved_by":"ann"`]), named_with_past_bytes),
+    (named(), todays_bytes),
+    (named_with_past(), todays_with_past_bytes),
+    ("{with_holders}", with_holders_bytes),
   )
 
   expect codec.base64(bytes.encode(json.decode<Office>(text))) == base64
@@ -194,6 +257,25 @@ test "whatever is read after a digit is changed can be used" {
 
       workspace.mark_folder_read("ann", none, workspace.revision)
       workspace.forget_before(workspace.revision)
+      expect workspace.count("ann") == 0
+    }
+  }
+}
+
+test "whatever old ids are read after a digit is changed can be used, and saved again" {
+  for at, byte in with_holders.bytes {
+    if not byte.is_digit() { continue }
+    for digit in 0..=5 {
+      text = "{with_holders[..at]}{digit}{with_holders[at + 1..]}"
+      var workspace = json.try_decode<Office>(text) else continue
+      workspace.add_reader("ann", is_all_new: true)
+      workspace.change_id("draft", "memo")
+      for revision in workspace.oldest_revision..=workspace.revision {
+        workspace.forget_before(revision)
+        workspace = json.decode<Office>(json.encode(workspace))
+        workspace.mark_page_read("ann", Receipt { revision, items: ["draft", "memo", "plan"] })
+      }
+
       expect workspace.count("ann") == 0
     }
   }
