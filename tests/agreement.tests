@@ -5,13 +5,16 @@ import random
 import unseen { Bookmark, Digest, Line, Names, Receipt, Refusal, SavedEntry, State, Workspace }
 import ./model { FeedLine, Half, Model, Reason, Thing, Write }
 
-type Small = Int where 0 <= it < 16
+const id_count = 16
+
+type Small = Int where 0 <= it < id_count
 
 type Kind =
   | add
   | update
   | move
   | remove
+  | change_id
   | join
   | leave
   | read_item
@@ -31,6 +34,7 @@ data Step {
   kind: Kind,
   person: Small,
   item: Small,
+  new_id: Small,
   folder: Small?,
   value: Small,
   delay: Small,       // How many revisions ago the reader was shown what they now mark as read.
@@ -129,6 +133,10 @@ fn Both.apply(edit self, step: Step) {
     :move =>
       expect_alike(() => @real.move(person, item, folder), () => @model.move(person, item, folder))
     :remove => expect_alike(() => @real.remove(person, item), () => @model.remove(person, item))
+    :change_id => expect_alike(
+      () => @real.change_id(item, step.new_id),
+      () => @model.change_id(item, step.new_id),
+    )
     :join => @add_reader(person, value > 0)
     :leave => {
       @real.remove_reader(person)
@@ -144,7 +152,8 @@ fn Both.apply(edit self, step: Step) {
     )
     :first_page => @ask_for_page(person, folder, 1 + value, none)
     :next_page => if copy @screens.get(person) is some(screen) and screen.bookmark is not none {
-      @ask_for_page(person, screen.folder, 1 + value, screen)
+      top = screen.folder.map(id => @model.ids_now([id], screen.receipt.revision)[0])
+      @ask_for_page(person, top, 1 + value, screen)
     }
     :read_page | :read_damaged_page => if @receipt(step) is some(receipt) {
       expect_alike(
@@ -209,7 +218,8 @@ fn Both.may_follow(self, item: Int, previous: Screen?, follows: Bool) -> Bool {
   screen = previous else return follows
   changed_at = @model.changed_at(item)
   if changed_at != screen.last_change { return follows == (changed_at < screen.last_change) }
-  not if follows { screen.before.has(item) } else { screen.after.has(item) }
+  other_side = if follows { screen.before } else { screen.after }
+  not @model.ids_now(other_side, screen.receipt.revision).has(item)
 }
 
 fn Both.note_what_was_forgotten(edit self) {
@@ -232,6 +242,10 @@ fn Both.note_what_was_forgotten(edit self) {
 // muted, or it's the folder in a version of another.
 fn Both.check_what_was_kept(self) {
   saved = @real.stand_in()
+  for id, holders in saved.past_holders {
+    expect not holders.is_empty() and holders.all(holder => @model.may_keep_past(id, holder.until))
+  }
+
   for item in saved.items {
     for entry in item.values { expect @model.may_keep(as_write(item.id, :value, entry)) }
 
@@ -254,7 +268,7 @@ fn as_thing(state: State<Int, Int>?) -> Thing? {
 
 fn Both.compare(self) {
   expect @real.revision == @model.revision() and @real.oldest_revision == @model.oldest_revision
-  for item in @model.items() { expect as_thing(@real.get(item)) == @model.current(item) }
+  for item in 0..id_count { expect as_thing(@real.get(item)) == @model.current(item) }
   for reader in @model.readers() {
     unseen = @compare_folder(reader, none)
     var counts = Map<Int, Int>()
@@ -354,7 +368,7 @@ table weight(kind: Kind) -> F64 {
   :read_damaged_page                     => 1.5
   :unmute or :tidy                       => 5.0
   :mute or :remove or :forget or :reload => 1.5
-  :join                                  => 1.5
+  :join or :change_id                    => 1.5
   :leave                                 => 0.8
 }
 
@@ -367,6 +381,7 @@ fn random_step(edit rng: random.Rng, item_count: Int) -> Step {
     kind: random_kind(edit rng, weight),
     person: rng.below(person_count),
     item: rng.below(item_count),
+    new_id: rng.below(item_count),
     folder: if rng.chance(0.15) { none } else { rng.below(item_count) },
     value: rng.below(3),
     delay: if rng.chance(0.5) { 0 } else { rng.below(8) },
@@ -414,6 +429,36 @@ test "runs with many removals agree with the model" {
     both.take_step(step)
     both.compare()
     both.catch_up(rng.below(2), step.folder, 1 + step.value, edit rng)
+  }
+}
+
+// In these, ids keep passing between a few items, while pages wait to be marked.
+table id_weight(kind: Kind) -> F64 {
+  :change_id                             => 16.0
+  :update                                => 8.0
+  :first_page or :read_page              => 5.0
+  :move or :read_damaged_page or :forget => 3.0
+  :add or :remove or :next_page          => 2.0
+  :leave                                 => 0.2
+  else                                   => 1.0
+}
+
+test "runs with many new ids agree with the model" {
+  set_time_limit(120s)
+  var rng = random.new(each(0..60)), both = Both.new()
+  for item in 0..4 {
+    both.take_step(Step { ..random_step(edit rng, item + 1), kind: :add, item })
+  }
+
+  for _ in 0..200 {
+    var step = random_step(edit rng, 7)
+    step.kind = random_kind(edit rng, id_weight)
+    step.new_id = rng.below(7)
+
+    // An add mustn't use up the last free id.
+    if step.kind is :add and both.real.stand_in().items.size >= 5 { step.kind = :update }
+    both.take_step(step)
+    both.compare()
   }
 }
 

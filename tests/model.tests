@@ -23,6 +23,9 @@ pub data FeedLine {
   removed_by: Int? = none,
 }
 
+// An item's new id. Whatever had that id, which is nothing or a forgotten item, gets the old one.
+data Swap { item: Int, new_id: Int, revision: Int }
+
 data Person { memories: Map<Int, Memory> = Map(), muted: Set<Int> = Set() }
 
 // Why a call is refused. The cases have the names of the package's own.
@@ -43,6 +46,7 @@ pub type Model {
   forgotten: Set<Int> = Set(),
   pub readonly writes: List<Write> = [],
   forgotten_writes: Set<Write> = Set(),
+  swaps: List<Swap> = [],
 }
 
 pub fn Model.new() -> Model { Model { worlds: [Map()], people: Map() } }
@@ -241,6 +245,55 @@ pub fn Model.remove(edit self, author: Int, top: Int) fails Reason {
   }
 }
 
+// The id is replaced everywhere, as though the item had always had its new one.
+pub fn Model.change_id(edit self, item: Int, new_id: Int) fails Reason {
+  if @current(item) is none { fail :no_such_item }
+  if new_id == item { return }
+  if @is_known(new_id) { fail :id_in_use }
+  @begin_revision()
+  swap = Swap { item, new_id, revision: @revision() }
+  @swaps.push(swap)
+  for edit world in @worlds {
+    world = swap.of_keys(world)
+    for _, edit thing in world { thing.parent = thing.parent.map(id => swap.of(id)) }
+  }
+
+  for _, edit person in @people {
+    person.muted = Set.of(person.muted.map(id => swap.of(id)))
+    person.memories = swap.of_keys(person.memories)
+    for _, edit memory in person.memories { memory.parent = memory.parent.map(id => swap.of(id)) }
+  }
+
+  @changed_at = swap.of_keys(@changed_at)
+  @forgotten = Set.of(@forgotten.map(id => swap.of(id)))
+  for edit write in @writes { write.item = swap.of(write.item) }
+  @forgotten_writes =
+    Set.of(@forgotten_writes.map(write => { Write { ..write, item: swap.of(write.item) } }))
+}
+
+fn Swap.of(self, id: Int) -> Int {
+  if id == @item { @new_id } else if id == @new_id { @item } else { id }
+}
+
+fn Swap.of_keys<T: Copy + Owned>(self, map: Map<Int, T>) -> Map<Int, T> {
+  Map.of(map.keys(), id => (@of(id), map[id]))
+}
+
+// Returns today's ids for the items that had these at a revision.
+pub fn Model.ids_now(self, ids: [Int], shown: Int) -> List<Int> {
+  var now = copy ids
+  for swap in @swaps {
+    if swap.revision > shown { now = now.map(id => swap.of(id)) }
+  }
+
+  now
+}
+
+// Forgetting may only keep an id's past if a page can still have shown it.
+pub fn Model.may_keep_past(self, id: Int, until: Int) -> Bool {
+  until >= @oldest_revision and @swaps.any(swap => swap.revision == until + 1 and swap.of(id) != id)
+}
+
 pub fn Model.add_reader(edit self, reader: Int, is_all_new: Bool) {
   if @people.has(reader) { return }
   @people[reader] = Person { memories: Map.of(@items(), item => (item, @written(reader, item))) }
@@ -280,8 +333,9 @@ pub fn Model.mark_folder_read(edit self, reader: Int, folder: Int?, shown: Int) 
 
 // Returns the items that a page's lines cover.
 pub fn Model.covered_by(self, lines: [Int], shown: Int) -> List<Int> {
+  tops = @ids_now(lines, shown)
   @items().filter(item => {
-    lines.any(top => @is_known(top) and (item == top or @went_with(item, top, shown)))
+    tops.any(top => @is_known(top) and (item == top or @went_with(item, top, shown)))
   })
 }
 
