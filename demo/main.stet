@@ -78,6 +78,7 @@ fn main() {
   _ = show_sidebar(wiki, "ann", "After a restart, she catches up and unmutes chatter. Later:")
 
   wiki.remove("cy", "plans")
-  Console.print("Cy removes plans, and Ann reads her feed.")
+  wiki.change_id("lunch", "friday-lunch")  // It keeps its badge, and gets no other.
+  Console.print("Cy removes plans, lunch gets a new id, and Ann reads her feed.")
   catch_up(edit wiki, "ann")
 }

@@ -17,9 +17,9 @@ test "Ann is shown what she missed, and nothing else" {
       plans (1) | archive | chatter (1)
       - lunch changed: Noodles? -> Tacos?
       - venue was removed
-    Cy removes plans, and Ann reads her feed.
+    Cy removes plans, lunch gets a new id, and Ann reads her feed.
       - plans was removed, with 2 more (cy)
-      - lunch changed: Noodles? -> Tacos? (cy)
+      - friday-lunch changed: Noodles? -> Tacos? (cy)
       1 to follow
       - venue was removed (bob)
       0 to follow

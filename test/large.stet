@@ -112,6 +112,36 @@ fn file_away(edit workspace: Large, size: Int) {
   check(workspace.count(10, done), 0)
 }
 
+// Item 0 holds the rest, and a page of them all is marked after each has taken another's id.
+fn change_ids(size: Int, per_folder: Int) {
+  var workspace = build(size, per_folder, reader_count)
+  page = workspace.feed(0, none, size - 1)
+  timed("give the top folder a new id, 100000 times", () => flip_id(edit workspace, 0))
+  timed("give an empty one a new id, 100000 times", () => flip_id(edit workspace, size - 1))
+  timed("give each the next one's id", () => {
+    for item in reverse 0..size { workspace.change_id(item, item + 1) }
+  })
+
+  check(workspace.count(0, 1), size - 1)
+  check(workspace.mark_count(0), 1)
+  timed("save and load", () => {
+    workspace = bytes.try_decode<Large>(bytes.encode(workspace)) else panic("it reads back")
+  })
+
+  timed("mark a page from before that", () => workspace.mark_page_read(0, page.receipt))
+  check(workspace.count(0), 1)
+  check(workspace.count(0, 1), 0)
+  timed("forget", () => workspace.forget_before(workspace.revision))
+  check(workspace.changes(0).changes[0].item, 1)
+}
+
+fn flip_id(edit workspace: Large, item: Int) {
+  for _ in 0..50_000 {
+    workspace.change_id(item, -1)
+    workspace.change_id(-1, item)
+  }
+}
+
 fn main() {
   var bushy = build(item_count, 10, reader_count)
   timed("every reader reads a folder", () => {
@@ -136,4 +166,8 @@ fn main() {
   catch_up_singly(item_count, 10)
   catch_up_singly(item_count, item_count)
   catch_up_singly(5000, 1)
+
+  change_ids(item_count, 10)
+  change_ids(item_count, item_count)
+  change_ids(5000, 1)
 }
