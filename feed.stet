@@ -110,8 +110,8 @@ pub fn Workspace.mark_page_read(edit self, reader: Reader, receipt: Receipt<Id>)
   }
 
   claim if (old self).is_sound() {
-    every item: Id, slot: Slot {
-      if @slots.get(item) == slot and not receipt.items.has(item) {
+    every slot: Slot {
+      if not receipt.items.any(item => @slot_as_of(item, receipt.revision) == slot) {
         @removal_as_of(slot, receipt.revision) is not none or @shows_as(old self, reader, slot)
       }
     }

@@ -19,19 +19,11 @@ pub fn Workspace.forget_before(edit self, revision: Revision) fails Refusal {
   @forget_entries(needed)
   spec trimmed = self
   @forget_removed_items()
+  spec pruned = self
   @forget_past()
   @forget_holders()
-  prove every reader: Reader, slot: Slot {
-    if (old self).is_sound() and @items.has(slot) {
-      @mark_of(reader, slot) == (old self).mark_of(reader, slot)
-    }
-  } by {
-    if (old @readers).get(reader) is some(was) and @readers.get(reader) is some(member) {
-      forgetting_keeps_mark(was.marks, old @tree, member.marks, @tree, slot)
-    }
-  }
-
   proof if (old self).is_sound() {
+    forgetting_keeps_marks(old self, pruned, self)
     prove @is_forgetting(old self, trimmed, needed)
     prove every reader: Reader, slot: Slot {
       not (old @readers).has(reader) or @shows_as(old self, reader, slot)
@@ -82,15 +74,7 @@ fn Workspace.forget_entries(edit self, needed: Set<EntryKey>) {
 fn Workspace.forget_past(edit self) {
   claim identical(self, Workspace { ..old self, tree: @tree, readers: @readers })
   claim if (old self).is_sound() { @is_sound() }
-  claim every reader: Reader {
-    @keeps_mutes(old self, reader)
-      and ((old @readers).get(reader) is not some(was)
-        or (@readers.get(reader) is some(member)
-          and member.marks.is_retained(was.marks, @tree)
-          and every as_of: Revision {
-            (old @tree).agrees_at(@tree, as_of) or not was.marks.uses_revision(as_of)
-          }))
-  }
+  claim @keeps_needed_past(old self)
 
   var wanted = List<Revision>()
   for _, member in @readers {

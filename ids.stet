@@ -8,6 +8,21 @@ pub data Holder { slot: Slot?, until: Revision }
 // Gives an item or a folder a new id, and frees its old one. It's still the same item, and nobody
 // is told. It takes a revision, so that each revision has one set of ids.
 pub fn Workspace.change_id(edit self, item: Id, new_id: Id) fails Refusal {
+  claim succeeds == ((old self).is_live(item) and (new_id == item or not (old @slots).has(new_id)))
+  claim if fails or new_id == item { identical(self, old self) }
+  claim identical(@items, old @items), identical(@readers, old @readers)
+  claim if succeeds and (old self).is_sound() {
+    @is_sound() and @changes_only_id(old self, (old self).slot_of(item), new_id)
+  }
+
+  // Nobody can tell, except by the id, and a visit that's reported later covers what it would have.
+  claim if (old self).is_sound() {
+    @tree.follows(old @tree) and every reader: Reader, folder: Slot {
+      @answers_reader_as(old self, reader)
+        and @count_of(reader, folder) == (old self).count_of(reader, folder)
+    }
+  }
+
   slot = @live_slot(item) else fail Refusal.no_such_item
   if new_id == item { return }
   if @slots.has(new_id) { fail Refusal.id_in_use }
@@ -18,11 +33,19 @@ pub fn Workspace.change_id(edit self, item: Id, new_id: Id) fails Refusal {
   @slots.swap_remove(item)
   @slots[new_id] = slot
   @ids[slot] = new_id
+  proof if (old self).is_sound() {
+    prove is_indexed(@tree, @items), are_named(@items, @ids, @slots)
+    change_matches_histories(old self, self)
+    prove @is_sound()
+    same_items_give_same_answers(old self, self)
+  }
 }
 
 // Returns the item that had an id at a revision, unless it has been forgotten. If none did, this
 // may return one that was added later, of which that revision shows nothing.
 fn Workspace.slot_as_of(self, item: Id, shown: Revision) -> Slot? {
+  claim if @is_sound() and shown == @revision { result == @slots.get(item) }
+
   if @past_holders.get(item)?.first_where(holder => holder.until >= shown) is some(holder) {
     return holder.slot
   }
@@ -31,9 +54,25 @@ fn Workspace.slot_as_of(self, item: Id, shown: Revision) -> Slot? {
 }
 
 fn Workspace.forget_holders(edit self) {
+  claim identical(self, Workspace { ..old self, past_holders: @past_holders })
+  claim if (old self).is_sound() { @is_sound() }
+  claim every id: Id, shown: Revision {
+    shown < @oldest_revision or @slot_as_of(id, shown) == (old self).slot_as_of(id, shown)
+  }
+
   for _, edit holders in @past_holders {
     holders.retain(holder => holder.until >= @oldest_revision)
   }
 
   @past_holders.retain((_, holders) => not holders.is_empty())
+}
+
+// No two items ever have the same id at once, since every call leaves a workspace sound.
+pub proof fn ids_are_distinct<Id: Key + Copy + Owned, Reader: Key + Copy + Owned, Value: Equal + Copy + Owned>(
+  workspace: Workspace<Id, Reader, Value>,
+  a: Slot,
+  b: Slot,
+) {
+  require workspace.is_sound(), workspace.items.has(a), workspace.items.has(b), a != b
+  claim workspace.ids[a] != workspace.ids[b]
 }

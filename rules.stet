@@ -7,6 +7,7 @@ spec fn Workspace.is_sound(self) -> Bool {
   @tree.now() == @revision
     and is_indexed(@tree, @items)
     and are_named(@items, @ids, @slots)
+    and are_all_past(@past_holders, @revision)
     and are_all_by(@readers, @revision)
     and @matches_histories()
 }
@@ -31,6 +32,15 @@ spec fn are_named<Id: Key + Copy + Owned, T: Owned>(
 ) -> Bool {
   (every slot: Slot { items.has(slot) == ids.has(slot) })
     and every slot: Slot, id: Id { (ids.get(slot) == id) == (slots.get(id) == slot) }
+}
+
+spec fn are_all_past<Id: Key + Copy + Owned>(
+  past_holders: Map<Id, List<Holder>>,
+  revision: Int,
+) -> Bool {
+  every id: Id {
+    past_holders.get(id) is not some(holders) or every holder in holders { holder.until < revision }
+  }
 }
 
 spec fn are_all_by<Reader: Key + Copy + Owned>(
@@ -200,6 +210,30 @@ spec fn Workspace.keeps_past(self, before: Workspace<Id, Reader, Value>, author:
   @tree.follows(before.tree) and every reader: Reader, slot: Slot, shown: Revision {
     if reader != author and shown <= before.revision {
       identical(@items.get(slot)?.seen(reader, shown), before.items.get(slot)?.seen(reader, shown))
+    }
+  }
+}
+
+// One item has this id, and is found by no other. The rest have the ids that they had.
+spec fn Workspace.changes_only_id(
+  self,
+  before: Workspace<Id, Reader, Value>,
+  slot: Slot,
+  new_id: Id,
+) -> Bool {
+  (every id: Id { (@slots.get(id) == slot) == (id == new_id) }) and every other: Slot {
+    @ids.get(other) == if other == slot { some(new_id) } else { before.ids.get(other) }
+  }
+}
+
+// A receipt that can still be marked names the same items as it did, of those that were there and
+// still are.
+spec fn Workspace.keeps_past_ids(self, before: Workspace<Id, Reader, Value>) -> Bool {
+  every id: Id, shown: Revision, slot: Slot {
+    if @oldest_revision <= shown <= before.revision
+        and before.items.has(slot)
+        and @items.has(slot) {
+      (@slot_as_of(id, shown) == slot) == (before.slot_as_of(id, shown) == slot)
     }
   }
 }
@@ -379,7 +413,8 @@ spec fn Workspace.had_gone_with(self, slot: Slot, top: Slot, shown: Revision) ->
 
 spec fn Workspace.is_covered_by(self, slot: Slot, receipt: Receipt<Id>) -> Bool {
   any item in receipt.items {
-    @slots.get(item) is some(top) and (slot == top or @had_gone_with(slot, top, receipt.revision))
+    @slot_as_of(item, receipt.revision) is some(top)
+      and (slot == top or @had_gone_with(slot, top, receipt.revision))
   }
 }
 

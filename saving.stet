@@ -71,7 +71,9 @@ pub Workspace<Id, Reader, Value> is StandIn {
     claim if result is some(workspace) { workspace.is_sound() }
     claim every original: Workspace<Id, Reader, Value> {
       if original.is_sound() and original.is_saved_as(saved) and result is some(workspace) {
-        workspace.answers_as(original) and workspace.oldest_revision == original.oldest_revision
+        workspace.answers_as(original)
+          and workspace.oldest_revision == original.oldest_revision
+          and workspace.keeps_past_ids(original)
       }
     }
 
@@ -127,8 +129,18 @@ fn Workspace.load_readers(edit self, take readers: List<SavedReader<Reader>>) ->
 // Each id changed hands in order, at revisions that are remembered, and only a live item gave one
 // up. That's why forgetting never drops an item that's still listed as a holder.
 fn Workspace.load_holders(edit self, take past_holders: Map<Id, List<Holder>>) -> Bool {
+  proved require @is_sound()
+  claim identical(self, Workspace { ..old self, past_holders: @past_holders })
+  claim if result { @is_sound() and identical(@past_holders, past_holders) }
+
   for _, holders in past_holders {
+    invariant every id, done in past_holders {
+      _rest.has(id) or every holder in done { holder.until < @revision }
+    }
+
     for at, Holder { slot, until } in holders {
+      invariant every holder in holders[..at] { holder.until < @revision }
+
       if not @oldest_revision <= until < @revision { return false }
       if at > 0 and until <= holders[at - 1].until { return false }
       if slot is some(holder) and @items.get(holder)?.was_live_at(until) != true { return false }

@@ -77,6 +77,9 @@ pub type Workspace<Id: Key + Copy + Owned, Reader: Key + Copy + Owned, Value: Eq
   claim every pub method {
     if (old self).is_sound() { @is_sound() }
   }
+  claim every pub method {
+    if (old self).is_sound() { @keeps_past_ids(old self) }
+  }
   claim every pub method except [forget_before] { @oldest_revision == old @oldest_revision }
 
 pub fn Workspace.new() -> Workspace<Id, Reader, Value> {

@@ -95,3 +95,28 @@ proof fn change_matches_histories<Id: Key + Copy + Owned, Reader: Key + Copy + O
   present_parents(after.tree)
   nothing_is_later(after.tree)
 }
+
+// A revision that writes to no item and moves nothing, as a new id's doesn't, changes no answer.
+proof fn same_items_give_same_answers<Id: Key + Copy + Owned, Reader: Key + Copy + Owned, Value: Equal + Copy + Owned>(
+  before: Workspace<Id, Reader, Value>,
+  after: Workspace<Id, Reader, Value>,
+) {
+  require before.is_sound(), after.is_sound(), after.tree.follows(before.tree)
+  require identical(after.items, before.items), identical(after.readers, before.readers)
+  claim every reader: Reader, folder: Slot {
+    after.answers_reader_as(before, reader)
+      and after.count_of(reader, folder) == before.count_of(reader, folder)
+  }
+
+  prove every reader: Reader, slot: Slot {
+    not before.items.has(slot) or after.mark_of(reader, slot) == before.mark_of(reader, slot)
+  } by {
+    if before.readers.get(reader) is some(member) and before.items.has(slot) {
+      change_keeps_mark(member.marks, before.tree, after.tree, slot)
+    }
+  }
+
+  prove every reader: Reader { after.answers_reader_as(before, reader) } by {
+    same_items_are_counted(before, after, reader)
+  }
+}

@@ -4,6 +4,7 @@ part of unseen
 // A workspace that's being loaded has each of its items somewhere in the tree, and no readers yet.
 spec fn Workspace.has_loose_items(self) -> Bool {
   @readers.is_empty()
+    and @past_holders.is_empty()
     and are_named(@items, @ids, @slots)
     and every slot: Slot { (@tree.above(slot) is not none) == @items.has(slot) }
 }
@@ -49,6 +50,7 @@ spec fn Workspace.is_saved_as(self, saved: Saved<Id, Reader, Value>) -> Bool {
     and @has_saved_items(saved.items)
     and @has_saved_readers(saved.readers)
     and saved.readers.all(reader => has_only_floor(reader))
+    and identical(@past_holders, saved.past_holders)
     and @tree.has_early_past(saved.past, @oldest_revision)
 }
 

@@ -25,6 +25,7 @@ spec fn Workspace.keeps_the_rest(self, before: Workspace<Id, Reader, Value>) -> 
   @revision == before.revision
     and @oldest_revision == before.oldest_revision
     and identical(@readers, before.readers)
+    and identical(@past_holders, before.past_holders)
 }
 
 // The entries that a reader knows of an item are its current ones, or are needed.
@@ -48,6 +49,40 @@ spec fn Workspace.is_forgetting(
         and item.is_trim_of(was, @oldest_revision, (half, at) => needed.has((slot, half, at)))
     } else {
       not trimmed.items.has(slot)
+    }
+  }
+}
+
+// Each reader has their marks and mutes, and the tree has the past that those marks depend on.
+spec fn Workspace.keeps_needed_past(self, before: Workspace<Id, Reader, Value>) -> Bool {
+  every reader: Reader {
+    @keeps_mutes(before, reader)
+      and (before.readers.get(reader) is not some(was)
+        or (@readers.get(reader) is some(member)
+          and member.marks.is_retained(was.marks, @tree)
+          and every as_of: Revision {
+            before.tree.agrees_at(@tree, as_of) or not was.marks.uses_revision(as_of)
+          }))
+  }
+}
+
+proof fn forgetting_keeps_marks<Id: Key + Copy + Owned, Reader: Key + Copy + Owned, Value: Equal + Copy + Owned>(
+  before: Workspace<Id, Reader, Value>,
+  pruned: Workspace<Id, Reader, Value>,
+  after: Workspace<Id, Reader, Value>,
+) {
+  require are_all_by(before.readers, before.tree.now()), is_indexed(after.tree, after.items)
+  require pruned.tree.has_past_of(before.tree), identical(pruned.readers, before.readers)
+  require after.keeps_needed_past(pruned), after.tree.now() == before.tree.now()
+  claim after.keeps_marks(before)
+
+  prove every reader: Reader, slot: Slot {
+    not after.items.has(slot) or after.mark_of(reader, slot) == before.mark_of(reader, slot)
+  } by {
+    if before.readers.get(reader) is some(was) and after.readers.get(reader) is some(member) {
+      if after.items.has(slot) {
+        forgetting_keeps_mark(was.marks, before.tree, member.marks, after.tree, slot)
+      }
     }
   }
 }
