@@ -30,7 +30,7 @@ fn main() {
 }
 ```
 
-[demo/main.stet](demo/main.stet) is a longer example, with moves, removals, muting, saving and the feed.
+[demo/main.stet](demo/main.stet) is a longer example, with moves, removals, muting, saving, a new id and the feed.
 
 ## Calls
 
@@ -42,6 +42,7 @@ Any item can be a folder, and a folder of `none` is the top level. Values are co
 | `update(author, item, value)` | Records an edit. |
 | `move(author, item, folder)` | Moves an item and its branch. Only the item itself counts as changed. |
 | `remove(author, item)` | Removes an item and its branch. Each item counts as removed. |
+| `change_id(item, new_id)` | Gives an item or a folder a new id. It has no author, and raises no badge. |
 | `get(item)` | Returns an item's parent and value. |
 | `add_reader(reader)`, `remove_reader(reader)` | A reader starts with nothing unseen, unless you pass `is_all_new: true`. An author needn't be a reader. |
 | `count(reader, folder)` | Counts the unmuted items with unseen changes beneath a folder, not including the folder. |
@@ -53,12 +54,12 @@ Any item can be a folder, and a folder of `none` is the top level. Values are co
 | `feed(reader, folder, size, after)` | Returns a page of at most `size` lines: the first, or the one after a bookmark. |
 | `mark_page_read(reader, receipt)` | Records a visit to what a page showed. |
 | `mute(reader, item)`, `unmute`, `is_muted` | Hides a branch's badges. Once it's unmuted, the changes that are still unseen count again. Marking a folder above it read covers them, so those don't come back. |
-| `forget_before(revision)` | Frees the old values and removed items that no reader needs. If a reader needs one of an author's versions, that author's last is kept too, in case they join. |
+| `forget_before(revision)` | Frees the old values, old ids and removed items that no reader needs. If a reader needs one of an author's versions, that author's last is kept too, in case they join. |
 | `mark_count(reader)` | Says how many read marks are stored for a reader. |
 
 - **`shown` is the revision from when you drew the screen:** a digest's `revision`, or the workspace's at that time. Send it to the client, and have it sent back. If you pass the workspace's revision from when the click arrives, you'll hide what changed in between.
 - **History grows until you call `forget_before`.** Call it now and then, with a revision that's older than any screen that may still be open. No badge changes, but an older visit then fails with `:forgotten_revision`, and you should show the reader a fresh screen.
-- **To save a workspace,** use `json.encode` and `json.decode`, or `bytes.encode` and `bytes.try_decode`. One that doesn't hold together is refused. What an earlier version saved still opens, but don't open a newer save with an earlier version, which would refuse it, or lose its names and folder marks.
+- **To save a workspace,** use `json.encode` and `json.decode`, or `bytes.encode` and `bytes.try_decode`. One that doesn't hold together is refused. What an earlier version saved still opens, but don't open a newer save with an earlier version, which would refuse it, or lose its names, folder marks and old ids.
 - **A call that makes no sense fails with a `Refusal`,** such as `:no_such_item` or `:move_into_itself`.
 
 ## The feed
@@ -76,8 +77,24 @@ if page.bookmark is some(bookmark) { next = wiki.feed("ann", "plans", 20, bookma
 - **A line** has a `change` like those that `changes` lists, its `names` and an `item_count`. A removed item is folded into the line of the highest folder above it that went in the same removal and is in this feed. To see what went with a folder, ask for that folder's feed. Lines from one removal come in no set order.
 - **`names`** has `added_by` if the item is new to the reader, and `removed_by` if it's gone. Otherwise it has `edited_by` if the value differs, and `moved_by` if the folder does. Each is the last person to do that. An edit or a move that left the item as it was doesn't count, and bringing it back counts as adding, editing and moving it. Names outlast forgetting, saving and the person's leaving. What an earlier version saved names nobody.
 - **A bookmark** gives the lines after its place as they stand now, whether or not earlier pages were marked read. An item that has changed since is at the front, and waits for the next first page.
-- **A receipt** covers each line's item as of the page's revision. For a removed folder it also covers all that went with it, muted or not, but not what was removed from it earlier. It's refused whole for an unknown reader, or a future or forgotten revision, and passes over an item that has been forgotten.
+- **A receipt** covers each line's item as of the page's revision, whatever id it has by then. For a removed folder it also covers all that went with it, muted or not, but not what was removed from it earlier. It's refused whole for an unknown reader, or a future or forgotten revision, and passes over an item that has been forgotten.
 - **To send a `Bookmark` or a `Receipt` to a client,** use `json.encode` and `json.decode`. A bookmark is two numbers, and a receipt is the revision and one id for each line. They aren't signed, so a client that alters one gets another place in its feed, or marks other items read for its reader.
+
+## Giving an item a new id
+
+When a draft gets its permanent key, or a folder gets a better address, call `change_id`.
+
+```stet
+wiki.change_id("plans", "roadmap")
+Console.print("roadmap ({wiki.count("ann", "roadmap")})")  // The count that plans had.
+```
+
+- **It's still the same item,** with the same value, folder, contents and place in the feed. Its unseen changes, old values, names and mutes stay with it, through forgetting and saving too.
+- **Every answer then uses the new id,** also for another item's old or current folder. The old id is free at once, for another item to take, or for an add, which makes a new item.
+- **It's refused** with `:no_such_item` if the item doesn't exist or has been removed. Otherwise it's refused with `:id_in_use` if another item has the new id, even a removed one that hasn't been forgotten. Giving an item the id that it has does nothing.
+- **It takes a revision,** as a change does. The workspace keeps the old id until that revision is passed to `forget_before`, or a later one is.
+- **Receipts and bookmarks from before it still work.** Pass a receipt back as it was, with its old ids. It covers the items that its page showed, and never one that has since taken one of their ids.
+- **Every other call takes today's ids,** even a visit with an earlier `shown`. So if a visit comes back from a screen that was drawn before the new id, translate its id. If you don't, it's refused, or it marks whichever item has that id now.
 
 ## How it works, and what it costs
 
@@ -90,7 +107,7 @@ These can still take a mark for each item. Those marks are folded together some 
 - **Items that were removed one by one, from a folder that was then removed.** A removed folder's line usually takes two marks, however many items went with it. Each earlier removal from beneath it that the reader hasn't been shown can take one more, or two if that took a branch, even if they never knew the item. It never takes more than one for each item that it covers. So if 5,000 items were removed singly and 5,000 went with the folder, marking just its line takes 5,000. Any other line counts as opening its item.
 - **Items that were filed under the package's first version.** A workspace that it saved opens with the marks that it had.
 
-An edit or a move costs the item's depth, however many readers there are. A count looks only at what changed since the reader's marks, including their own changes, and at their exceptions, which a folder visit looks at too. A page looks at all that its folder's count does, however few lines it has. Marking a removed folder's line costs the depth of each item beneath it, and looks at what has changed since the page. `forget_before` keeps the moves that a reader's marks depend on, and checks each of those for each reader who hasn't seen it.
+An edit or a move costs the item's depth, however many readers there are. A new id costs the same for any item, whatever it holds, and stores no marks. A count looks only at what changed since the reader's marks, including their own changes, and at their exceptions, which a folder visit looks at too. A page looks at all that its folder's count does, however few lines it has. Marking a removed folder's line costs the depth of each item beneath it, and looks at what has changed since the page. `forget_before` keeps the moves that a reader's marks depend on, and checks each of those for each reader who hasn't seen it.
 
 History that hasn't been forgotten costs time as well as memory. Finding an item's mark, as an edit, a visit, a count or forgetting may have to, can go through each earlier move of the item and of the folders above it. So if one folder is moved 10,000 times and 10,000 items are then filed out of it, a count takes 6 s and the next `forget_before` 23 s, after which both take milliseconds. Call it often.
 
@@ -101,6 +118,7 @@ With 200,000 items and 1,000 readers ([test/large.stet](test/large.stet)), these
 | Add an item | under 1 µs |
 | Mark an item read | 2 µs on average |
 | Move an item | under 1 µs |
+| Give the folder that holds them all a new id | under 1 µs |
 | Count every folder, with everything unseen | 20 ms |
 | Count a folder that they were all filed in | 55 ms |
 | Forget after that, with 10 readers who haven't seen it | 1 s |
@@ -119,10 +137,11 @@ These are proved for any workspace, whether it's new or was loaded, after any ca
 - **Names.** An add records its author, and bringing an item back records them as its editor and mover too. An edit or a move records its author, unless it left the item as it was. None of them changes another item's names. A removal records its author for just the items that it took. A line gives the recorded name for each difference that it shows, and no other.
 - **Marking a page** covers, up to the page's revision, each line's item and what had then gone with a removed folder and was still beneath it. It hides no later change, and leaves every other item and reader alone. It's refused exactly when its reader is unknown, or its revision is in the future or has been forgotten.
 - **Changes.** Adding, editing, moving or removing makes no item unseen for its author, and leaves every other reader with the old values that they had. (Moving a branch out of a muted folder can still show its author the badges that were hidden.) An edit doesn't hide someone else's move of an item that the author knew, nor a move their edit. A change leaves each reader's mark for each item as it was, wherever the item goes, and stores no marks. It leaves each earlier revision as it was too, for another reader's visit that's reported later. An add, an edit or a move takes effect, and writes to no other item. A removal takes the item's whole branch, and nothing else.
+- **Ids.** No two items have the same id. `change_id` gives its item the new id and frees the old one. It changes no other id, no item's value, folder, names or place in the feed, and nobody's marks, old values, badges, counts or mutes. After any call, or saving and loading, a receipt that can still be marked names the items that it did, unless they've been forgotten, and no other item that was there.
 - **Joining and leaving.** A reader starts with nothing unseen, unless you pass `is_all_new`. One who's removed is no longer a reader. Neither call affects anyone else.
 - **Forgetting** changes no item, no name of an item that it keeps, and no reader's old values, badges, counts or mutes.
 - **Saving.** If what today's version saved is loaded, it has the same items, names, old values, badges, counts and mutes.
-- **Refusals.** A change is refused exactly when its item or folder isn't there, its id is in use or it would put an item in its own branch. A visit is refused exactly when its reader, item or folder is unknown, or its revision is in the future or has been forgotten. Only `forget_before` forgets revisions, and only those that it's asked to. A call that's refused changes nothing.
+- **Refusals.** A change is refused exactly when its item or folder isn't there, its id is in use or it would put an item in its own branch. A new id is refused exactly when its item isn't there, or another item has that id and hasn't been forgotten. A visit is refused exactly when its reader, item or folder is unknown, or its revision is in the future or has been forgotten. Only `forget_before` forgets revisions, and only those that it's asked to. A call that's refused changes nothing.
 
 "Unseen" and "old value" there mean what one item's own code makes of the reader's mark. That code has its own laws, with numbers as readers and values ([proved.stet](proved.stet)):
 - An item is unseen exactly when it differs from what the reader last saw or wrote.
@@ -134,12 +153,12 @@ These are proved for any workspace, whether it's new or was loaded, after any ca
 The proofs are for the types that the demo and the large test use, which are all `Text` or all `Int`. They cover the calls that return, and don't rule out a panic or an endless loop. These are checked at run time, and panic if they're false: lookups by the package's own indexes, that an item isn't brought back into its own branch, that entries are written in order, that a folder has one mark as of each revision, and that forgetting leaves no gap in the past that it keeps, and drops no folder that a page could have shown an item in.
 
 These are only tested:
-- How many marks a reader's visits leave, that forgetting keeps no version or item without a use, and that its time doesn't grow with the number of visits.
+- How many marks a reader's visits leave, that forgetting keeps no version, item or old id without a use, and that its time doesn't grow with the number of visits. The time that a new id takes is only measured.
 - That an item which went with a folder in the feed has no line of its own, which line it's folded into, and the exact number of lines `remaining`. So it's only tested that a feed's pages stand for each item exactly once, and that what a removed folder's line covers is in no other line.
 - That a bookmark or a receipt means the same after JSON, forgetting and loading, and that a damaged one doesn't panic.
 - The reason that's given for a refusal.
 - That a visit which is reported after forgetting or loading covers the same as it would have before.
 - What someone is told if they join with everything new, having written or been a reader before.
-- The JSON and the bytes themselves, that a sound save is accepted and a damaged one refused, and that earlier versions' saves give the answers that they did, and name nobody. Fixed samples pin all three versions in both formats.
+- The JSON and the bytes themselves, that a sound save is accepted and a damaged one refused, and that earlier versions' saves give the answers that they did, and name nobody if they had no names. Fixed samples pin all four versions in both formats.
 
-The main test compares every answer, its order and the reason for every refusal, after every step of random runs, with a model that keeps a copy of each item for each reader. In those runs people write before they join, leave, and join again, and they keep pages to go on from or mark later. It also checks that nobody gained more marks than they made visits, and what each `forget_before` kept.
+The main test compares every answer, its order and the reason for every refusal, after every step of random runs, with a model that keeps a copy of each item for each reader. In those runs people write before they join, leave, and join again, ids pass from one item to another, and readers keep pages to go on from or mark later. It also checks that nobody gained more marks than they made visits, and what each `forget_before` kept.
