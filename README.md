@@ -132,33 +132,35 @@ With 200,000 items and 1,000 readers ([test/large.stet](test/large.stet)), these
 These are proved for any workspace, whether it's new or was loaded, after any calls. The claims are on the calls themselves, in the words that [rules.stet](rules.stet) defines.
 - **Counts.** `count` and `counts` give the number of unmuted items beneath a folder that have unseen changes. `changes` lists just those items, once each and with the latest first. It and `change` give the reader's old value and the current one. None of them is refused if the reader and the item or folder exist.
 - **Muting.** An item is muted exactly when it or a folder that it's now in is. `mute` and `unmute` change nothing else.
-- **Visits.** A visit covers the item, or what was beneath the folder at the revision that was shown, and covers it only up to that revision. It never undoes a newer visit, and leaves every other item and reader alone. That includes any tidying that it sets off. A visit at the present revision clears the item's badge or the folder's count.
+- **Visits.** A visit covers the item, or what was beneath the folder at the revision that was shown, and covers it only up to that revision. It never undoes a newer visit, and leaves every other item and reader alone. That holds even when the visit folds the reader's marks together. A visit at the present revision clears the item's badge or the folder's count.
 - **Pages.** A page is refused exactly when a count would be. Its lines are for counted items, with the reader's old value and the current one, in order, with none twice and none from before the bookmark that was passed. Each counted item after that bookmark is on the page or after the page's own bookmark, unless it went with a folder in the feed. If the whole feed fits on one page, its lines' `item_count`s add up to the count.
 - **Names.** An add records its author, and bringing an item back records them as its editor and mover too. An edit or a move records its author, unless it left the item as it was. None of them changes another item's names. A removal records its author for just the items that it took. A line gives the recorded name for each difference that it shows, and no other.
-- **Marking a page** covers, up to the page's revision, each line's item and what had then gone with a removed folder and was still beneath it. It hides no later change, and leaves every other item and reader alone. It's refused exactly when its reader is unknown, or its revision is in the future or has been forgotten.
-- **Changes.** Adding, editing, moving or removing makes no item unseen for its author, and leaves every other reader with the old values that they had. (Moving a branch out of a muted folder can still show its author the badges that were hidden.) An edit doesn't hide someone else's move of an item that the author knew, nor a move their edit. A change leaves each reader's mark for each item as it was, wherever the item goes, and stores no marks. It leaves each earlier revision as it was too, for another reader's visit that's reported later. An add, an edit or a move takes effect, and writes to no other item. A removal takes the item's whole branch, and nothing else.
-- **Ids.** No two items have the same id. `change_id` gives its item the new id and frees the old one. It changes no other id, no item's value, folder, names or place in the feed, and nobody's marks, old values, badges, counts or mutes. After any call, or saving and loading, a receipt that can still be marked names the items that it did, unless they've been forgotten, and no other item that was there.
-- **Joining and leaving.** A reader starts with nothing unseen, unless you pass `is_all_new`. One who's removed is no longer a reader. Neither call affects anyone else.
-- **Forgetting** changes no item, no name of an item that it keeps, and no reader's old values, badges, counts or mutes.
-- **Saving.** If what today's version saved is loaded, it has the same items, names, old values, badges, counts and mutes.
+- **Marking a page** covers each line's item, up to the page's revision. For a removed folder, it also covers what went with it and was still beneath it at that revision. It hides no later change, and leaves every other item and reader alone. It's refused exactly when its reader is unknown, or its revision is in the future or has been forgotten.
+- **Changes.** An add, an edit or a move takes effect, and alters no other item. A removal takes the item's whole branch, and nothing else. No change stores a mark, or alters a reader's mark for an item, wherever the item goes. Everyone but its author keeps their old values, and a visit that they report later still covers what they were shown.
+- **Your own changes** make no item unseen for you, though moving a branch out of a muted folder can show you the badges that were hidden. Your edit doesn't hide someone else's move of an item that you knew, nor your move their edit.
+- **Ids.** No two items have the same id. `change_id` gives its item the new id and frees the old one. It changes no other id, no item's value, folder, names or place in the feed, and nobody's marks, old values, badges, counts or mutes. A receipt's ids go on meaning the items that its page showed, until those items or its revision are forgotten. No call, and no saving and loading, makes one mean another item that was there.
+- **Joining and leaving.** A reader who joins without `is_all_new` starts with nothing unseen. One who's removed is no longer a reader. Neither call affects anyone else.
+- **Forgetting** changes no item's value or folder, no id or names of an item that it keeps, and no reader's old values, badges, counts or mutes.
+- **Saving.** If what today's version saved is loaded, its items have the same ids, values, folders and names, and its readers the same old values, badges, counts and mutes.
 - **Refusals.** A change is refused exactly when its item or folder isn't there, its id is in use or it would put an item in its own branch. A new id is refused exactly when its item isn't there, or another item has that id and hasn't been forgotten. A visit is refused exactly when its reader, item or folder is unknown, or its revision is in the future or has been forgotten. Only `forget_before` forgets revisions, and only those that it's asked to. A call that's refused changes nothing.
 
-"Unseen" and "old value" there mean what one item's own code makes of the reader's mark. That code has its own laws, with numbers as readers and values ([proved.stet](proved.stet)):
+Whether an item is unseen, and its old value, are worked out from its history and the reader's mark. These are proved of that step, with numbers as readers and values ([proved.stet](proved.stet)):
 - An item is unseen exactly when it differs from what the reader last saw or wrote.
 - A reader's own change never makes it unseen, and their edit or move doesn't hide someone else's change of the other kind to an item that they knew.
 - What others do after the revision that was shown leaves the reader's old value alone. An item that they had read becomes unseen if it ends up different, and not if it's put back.
 - Later changes don't alter which removal an item had gone in at the revision that was shown.
-- Two marks that tidying treats as the same give the same answer, and still do after a later change or visit.
+- Folding marks together changes no answer, even after a later change or visit.
 
 The proofs are for the types that the demo and the large test use, which are all `Text` or all `Int`. They cover the calls that return, and don't rule out a panic or an endless loop. These are checked at run time, and panic if they're false: lookups by the package's own indexes, that an item isn't brought back into its own branch, that entries are written in order, that a folder has one mark as of each revision, and that forgetting leaves no gap in the past that it keeps, and drops no folder that a page could have shown an item in.
 
 These are only tested:
 - How many marks a reader's visits leave, that forgetting keeps no version, item or old id without a use, and that its time doesn't grow with the number of visits. The time that a new id takes is only measured.
 - That an item which went with a folder in the feed has no line of its own, which line it's folded into, and the exact number of lines `remaining`. So it's only tested that a feed's pages stand for each item exactly once, and that what a removed folder's line covers is in no other line.
-- That a bookmark or a receipt means the same after JSON, forgetting and loading, and that a damaged one doesn't panic.
+- That forgetting and loading leave the changes and the feed in the same order, with the same items folded into each line, so that a bookmark keeps its place.
+- That a bookmark or a receipt means the same after JSON, and that a damaged one doesn't panic.
 - The reason that's given for a refusal.
-- That a visit which is reported after forgetting or loading covers the same as it would have before.
-- What someone is told if they join with everything new, having written or been a reader before.
+- That a visit or a receipt which is reported after forgetting or loading covers the same as it would have before.
+- What a reader who joins with `is_all_new` starts with, whether or not they've written or been a reader before.
 - The JSON and the bytes themselves, that a sound save is accepted and a damaged one refused, and that earlier versions' saves give the answers that they did, and name nobody if they had no names. Fixed samples pin all four versions in both formats.
 
 The main test compares every answer, its order and the reason for every refusal, after every step of random runs, with a model that keeps a copy of each item for each reader. In those runs people write before they join, leave, and join again, ids pass from one item to another, and readers keep pages to go on from or mark later. It also checks that nobody gained more marks than they made visits, and what each `forget_before` kept.
