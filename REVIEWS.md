@@ -37,3 +37,34 @@ Each of these looks deliberate, but could hurt a user. README.md doesn't mention
 ### Not bugs
 - **The model is wrong in one rare case, which could fail a generated test.** An item is added, removed and forgotten, and its id is added again. Ann joins, edits it, leaves, joins with everything new, and marks the workspace read as of the removal. The package says that it's new to her, as NOTES.md does. The model takes it for the forgotten item, and gives no badge.
 - A receipt that's been altered to repeat an id can add a mark for each time that it's listed. The tests' limit counts it once, so that could fail a generated test too.
+
+## 2027-01-07, a second review, at 7cc21b5
+
+One more bug, which also costs time and space. I found no wrong answer, lost data or panic. The code is as it was for the review above, so that one's bug and questions still stand.
+
+### What I tried
+- 40,000 random workspaces, saved in both formats by four earlier commits (3eec7ca, ed176f2, de17b0c and f5691dc). Today's version opened them all, and gave the same changes and counts as the old one through 80 more calls. Reloading after each further call changed no answer and no feed.
+- 300 saves, cut short at every byte in both formats, and with each bit of their bytes flipped. Every cut was refused. The 82,000 flips that opened took 40 more calls with no panic, and could be saved again.
+- Another project that imports the package, through `stet release`. Its ids, readers and values included records, lists, `()`, `Frozen`, floats and i128, and were saved in both formats. Also a JSON save after 200,000 new ids.
+- How many marks a reader has over time: 400 days of catching up by item, page or folder, with and without mutes and forgetting, and opening 200,000 items in four orders and several shapes of tree.
+- The time that a board, an inbox, a forum and a workspace with 100,000 readers take.
+
+### Bug: after a large backlog, a reader who has read everything keeps a mark for each item that they open
+**Input,** in a `Workspace<Int, Int, Int>`, with one author who isn't a reader:
+1. Add reader 0, and then the items 0 to 199,999 at the top level.
+2. The reader opens the items 0 to 19 with `mark_read`, and then marks the whole workspace read. Every visit here is at the present revision. Call `forget_before(revision)`. They now have a count of 0, and 1 mark.
+3. For each i in `200_000..249_000`, add item i at the top level, have the reader open it with `mark_read`, and call `count(0)`.
+4. Call `forget_before(revision)`, and then `mark_count(0)`.
+
+**The right answer** is a handful of marks, and well under a second for step 3. SPEC.md promises not to store a flag per item. README.md says that exceptions "are folded together as they pile up", and gives about 1 µs to "edit, count and mark read, for a reader who's caught up". None of its five cases that take a mark each applies, since nothing is unread, edited, moved or removed.
+
+**What it did:** the reader had 49,001 marks, and step 3 took 170 s. The counts were right. If the reader opens no items in step 2, they have at most 22 marks, and step 3 takes 0.14 s.
+
+It takes 17 or more opened items in step 2, and the marks then grow until there are about 50,000. They grow in the same way if the reader joins with `is_all_new` after the 200,000 are added, or marks pages of the feed in step 3. Forgetting doesn't shrink them. Marking the whole workspace read does, and so does a visit after a load.
+
+**A second input.** README.md says that "a reader who has opened all but one of 200,000 items has two marks". Add reader 0, then item 0 at the top level, and each item i up to 199,999 to the folder `(i - 1) / 4`. The reader opens 0 to 199,998 in order. They have 20,760 marks, where the right answer is two. With `/ 2` they have 74,898, and with `/ 10`, which is the large test's tree, 209.
+
+### For the owner to decide
+README.md gives the marks that each of these takes, and that a folder visit looks at them all, but not what that adds up to.
+- **An inbox that someone else files gets slower with each item.** An item arrives, the reader marks the inbox read, and someone else moves the item to a folder that the reader never opens. 50,000 rounds left 49,990 marks and took 26 s, with regular forgetting. They take 0.1 s if the reader does the filing.
+- **So does a forum that's half read.** A reader who opened a random half of 40,000 threads, with `mark_read` and `mark_folder_read` for each, had 39,806 marks. That took 14 s in all.
