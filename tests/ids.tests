@@ -92,18 +92,72 @@ test "a new id is refused for a missing item, and then for an id that isn't forg
   expect workspace.count("ann") == 0 and workspace.get("c") is not none
 }
 
-test "a visit that's reported late names its item by the id that it has now" {
+test "a late visit is for the item that had its id, and not for one that has taken it" {
   var workspace = office()
-  for item in ["a", "b"] { workspace.update("cy", item, "w") }
-  shown = workspace.revision
-  workspace.change_id("a", "z")
-  workspace.change_id("b", "a")
-  expect workspace.mark_read("ann", "b", shown) fails :no_such_item
-  workspace.mark_read("ann", "a", shown)
-  expect items(workspace.feed("ann", none, 10)) == ["z"]
-  workspace.change_id("docs", "manuals")
-  workspace.mark_folder_read("ann", "manuals", shown)
+  for item in ["a", "b"] { workspace.update("bob", item, "w") }
+  workspace.change_id("b", "z")
+  workspace.change_id("a", "b")
+  if each(false, true) {
+    workspace.forget_before(7)
+    workspace = reloaded(workspace)
+  }
+
+  workspace.mark_read("ann", "b", 7)
+  expect told(workspace) == ["b: v in docs -> w in docs, edited by bob"]
+  workspace.mark_read("ann", "b", 9)
   expect workspace.count("ann") == 0
+}
+
+test "a late visit is for the folder that had its id, and not for one that has taken it" {
+  var workspace = office()
+  workspace.update("bob", "a", "w")
+  workspace.add("bob", "n", "archive", "v")
+  workspace.change_id("archive", "z")
+  workspace.change_id("docs", "archive")
+  workspace.mark_folder_read("ann", "archive", 7)
+  expect told(workspace) == ["a: v in archive -> w in archive, edited by bob"]
+}
+
+test "a late visit covers nothing if its id meant nothing then, and works if the id has gone" {
+  var workspace = office()
+  workspace.update("bob", "a", "w")
+  workspace.change_id("a", "z")
+  expect workspace.mark_read("ann", "y", 6) fails :no_such_item
+  workspace.mark_read("ann", "z", 6)
+  expect workspace.count("ann") == 1
+  workspace.mark_read("ann", "a", 6)
+  expect workspace.count("ann") == 0
+}
+
+test "a late visit to a forgotten item covers nothing of the one that has taken its id" {
+  var workspace = office()
+  workspace.update("bob", "a", "w")
+  workspace.remove("bob", "archive")
+  workspace.mark_read("ann", "archive", 7)
+  workspace.forget_before(7)
+  expect workspace.mark_read("ann", "archive", 7) fails :no_such_item
+  workspace.change_id("a", "archive")
+  workspace.mark_read("ann", "archive", 7)
+  expect workspace.count("ann") == 1
+}
+
+test "a late visit is refused if an item only had its id between then and now" {
+  var workspace = office()
+  workspace.add("bob", "n", "docs", "v")
+  workspace.change_id("n", "z")
+  expect workspace.mark_read("ann", "n", 5) fails :no_such_item
+  expect workspace.mark_folder_read("ann", "n", 5) fails :no_such_folder
+}
+
+test "a visit that's too late is told so, as long as its old id is remembered" {
+  var workspace = office()
+  workspace.change_id("docs", "manuals")
+  workspace.forget_before(5)
+  expect workspace.mark_read("ann", "docs", 4) fails :forgotten_revision
+  expect workspace.mark_folder_read("ann", "docs", 4) fails :forgotten_revision
+  workspace.forget_before(6)
+  expect workspace.mark_read("ann", "docs", 4) fails :no_such_item
+  expect workspace.mark_folder_read("ann", "docs", 4) fails :no_such_folder
 }
 
 // The version before new ids wrote these, just after Cy edited a to w.
