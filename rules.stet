@@ -86,6 +86,24 @@ spec fn Workspace.slot_of(self, folder: Id?) -> Slot {
   @slots.get(id) else root
 }
 
+// The item had been added by the revision `shown`, had this id then, and hasn't been forgotten.
+spec fn Workspace.had_id(self, slot: Slot, id: Id, shown: Revision) -> Bool {
+  @slot_as_of(id, shown) == slot and @items.get(slot)?.parent_as_of(shown) is not none
+}
+
+// A visit can name an item by the id that it had at the revision shown, or by one that's in use.
+spec fn Workspace.can_visit(self, reader: Reader, item: Id?, shown: Revision) -> Bool {
+  @readers.has(reader) and @remembers(shown) and (item is not some(id)
+    or @slots.has(id)
+    or (@slot_as_of(id, shown) is some(slot) and @had_id(slot, id, shown)))
+}
+
+// At the revision `shown`, the item was beneath the folder that had this id then.
+spec fn Workspace.was_shown_in(self, slot: Slot, folder: Id?, shown: Revision) -> Bool {
+  id = folder else return was_beneath(@tree, slot, root, shown)
+  @slot_as_of(id, shown) is some(top) and @had_id(top, id, shown) and was_beneath(@tree, slot, top, shown)
+}
+
 spec fn Workspace.current(self, slot: Slot) -> View<Value>? { @items.get(slot)?.current() }
 
 spec fn Workspace.current_of(self, item: Id) -> View<Value>? { @current(try @slots.get(item)) }

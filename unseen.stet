@@ -263,11 +263,16 @@ pub fn Workspace.remove_reader(edit self, reader: Reader) {
 // Records that a reader was shown one item, as it stood at the revision `shown`. It doesn't cover
 // what's beneath the item.
 pub fn Workspace.mark_read(edit self, reader: Reader, item: Id, shown: Revision) fails Refusal {
-  claim succeeds == ((old self).knows(reader, item) and (old self).remembers(shown))
+  claim succeeds == (old self).can_visit(reader, item, shown)
   claim if fails { identical(self, old self) }
   claim @changes_only(old self, reader), @keeps_mutes(old self, reader)
   claim if succeeds and (old self).is_sound() {
-    @is_sound() and @is_visit(old self, reader, shown, slot => slot == @slot_of(item))
+    @is_sound() and @is_visit(old self, reader, shown, slot => @had_id(slot, item, shown))
+  }
+
+  // It hides no badge of an item that took the id after `shown`, or of any other.
+  claim if (old self).is_sound() {
+    every slot: Slot { @slot_as_of(item, shown) == slot or @shows_as(old self, reader, slot) }
   }
 
   // A badge can always be cleared.
@@ -292,17 +297,11 @@ pub fn Workspace.mark_read(edit self, reader: Reader, item: Id, shown: Revision)
 // covers muted branches too.
 pub fn Workspace.mark_folder_read(edit self, reader: Reader, folder: Id?, shown: Revision)
     fails Refusal {
-  claim succeeds == ((old self).knows_folder(reader, folder) and (old self).remembers(shown))
+  claim succeeds == (old self).can_visit(reader, folder, shown)
   claim if fails { identical(self, old self) }
   claim @changes_only(old self, reader), @keeps_mutes(old self, reader)
   claim if succeeds and (old self).is_sound() {
-    @is_sound()
-      and @is_visit(
-        old self,
-        reader,
-        shown,
-        slot => was_beneath(@tree, slot, @slot_of(folder), shown),
-      )
+    @is_sound() and @is_visit(old self, reader, shown, slot => @was_shown_in(slot, folder, shown))
   }
 
   // A count can always be cleared.

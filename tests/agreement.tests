@@ -432,11 +432,12 @@ test "runs with many removals agree with the model" {
   }
 }
 
-// In these, ids keep passing between a few items, while pages wait to be marked.
+// In these, ids keep passing between a few items, while pages and visits wait to be marked.
 table id_weight(kind: Kind) -> F64 {
   :change_id                             => 16.0
   :update                                => 8.0
   :first_page or :read_page              => 5.0
+  :read_item or :read_folder             => 5.0
   :move or :read_damaged_page or :forget => 3.0
   :add or :remove or :next_page          => 2.0
   :leave                                 => 0.2

@@ -42,6 +42,7 @@ pub type Model {
   worlds: List<World>,
   people: Map<Int, Person>,
   changed_at: Map<Int, Int> = Map(),  // The revision of each item's latest change.
+  added_at: Map<Int, Int> = Map(),  // Bringing an item back leaves this, unless it was forgotten.
   pub readonly oldest_revision: Int = 0,
   forgotten: Set<Int> = Set(),
   pub readonly writes: List<Write> = [],
@@ -213,6 +214,7 @@ pub fn Model.add(edit self, author: Int, item: Int, folder: Int?, value: Int) fa
   if @current(item) is not none { fail :id_in_use }
   @check_destination(folder)
   @begin_revision()
+  if not @is_known(item) { @added_at[item] = @revision() }
   @forgotten.swap_remove(item)
   @set_parent(author, item, folder)
   @set_value(author, item, value)
@@ -265,6 +267,7 @@ pub fn Model.change_id(edit self, item: Int, new_id: Int) fails Reason {
   }
 
   @changed_at = swap.of_keys(@changed_at)
+  @added_at = swap.of_keys(@added_at)
   @forgotten = Set.of(@forgotten.map(id => swap.of(id)))
   for edit write in @writes { write.item = swap.of(write.item) }
   @forgotten_writes =
@@ -304,7 +307,8 @@ pub fn Model.add_reader(edit self, reader: Int, is_all_new: Bool) {
 pub fn Model.remove_reader(edit self, reader: Int) { @people.swap_remove(reader) }
 
 fn Model.show(edit self, reader: Int, item: Int, shown: Int) {
-  thing = @worlds[shown].get(item) else return
+  if shown < @added_at[item] { return }
+  thing = @worlds[shown][item]
   edit memory = @people[reader].memories.get_or_insert(item, Memory {})
   if shown > memory.value_at {
     memory = Memory { ..memory, value: thing.value, value_at: shown }
@@ -315,19 +319,30 @@ fn Model.show(edit self, reader: Int, item: Int, shown: Int) {
   }
 }
 
-pub fn Model.mark_read(edit self, reader: Int, item: Int, shown: Int) fails Reason {
-  @check_item(item)
+// Returns today's id for the item that had one at a revision, unless it has been forgotten. A visit
+// that's too old is refused either way, and the oldest revision decides why.
+fn Model.visited(self, id: Int, shown: Int) -> Int? {
+  revision = max(shown, @oldest_revision)
+  item = @ids_now([id], revision)[0]
+  if @is_known(item) and @added_at[item] <= revision { item } else { none }
+}
+
+pub fn Model.mark_read(edit self, reader: Int, id: Int, shown: Int) fails Reason {
+  visited = @visited(id, shown)
+  if visited is none { @check_item(id) }
   @check_shown(shown)
   @check_reader(reader)
-  @show(reader, item, shown)
+  if visited is some(item) { @show(reader, item, shown) }
 }
 
 pub fn Model.mark_folder_read(edit self, reader: Int, folder: Int?, shown: Int) fails Reason {
-  @check_folder(folder)
+  visited = if folder is some(id) { @visited(id, shown) } else { none }
+  if visited is none { @check_folder(folder) }
   @check_shown(shown)
   @check_reader(reader)
+  if folder is not none and visited is none { return }
   for item in @worlds[shown].keys() {
-    if is_beneath(@worlds[shown], item, folder) { @show(reader, item, shown) }
+    if is_beneath(@worlds[shown], item, visited) { @show(reader, item, shown) }
   }
 }
 
