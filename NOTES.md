@@ -1,7 +1,7 @@
 # Notes
 
 ## Open questions about the spec
-- Which item should `mark_read` and `mark_folder_read` mark, if the id has passed from one item to another since the revision that was shown? Today it's the item that has the id now, as in every other call, so an app that hands an id on has to translate a late visit from an older screen. If it doesn't, the wrong item is marked. The alternative is to read the id as of that revision, as a receipt's are, but then an app that does translate would mark the wrong one.
+None.
 
 ## Rules that must always hold
 1. A folder's count is the number of unmuted items beneath it that have changes I haven't seen.
@@ -17,6 +17,7 @@
 11. A line never names the wrong person.
 12. Giving an item a new id changes nobody's badges, counts, old values or mutes.
 13. No two items ever have the same id at once.
+14. My visit never marks an item that took the id after the revision that I was shown.
 
 ## Other rules
 - My edit clears the badge from someone else's earlier edit, but not from their move. My move doesn't hide their edit.
@@ -39,3 +40,4 @@
 - A bookmark is only a place in the order. It isn't tied to a reader or a folder, and never expires.
 - A new id takes a revision, but isn't a change to the item, so it keeps its place in the feed.
 - A receipt covers the items that its page showed, whatever ids they've been given since, and never another item that has taken one of their ids (rule 10).
+- A visit that's too old is refused as a forgotten revision if an item has its id now, or had it at the oldest revision. Otherwise there's no telling that the id ever meant anything, and it's refused as no such item or folder.

@@ -58,7 +58,7 @@ Any item can be a folder, and a folder of `none` is the top level. Values are co
 | `mark_count(reader)` | Says how many read marks are stored for a reader. |
 
 - **`shown` is the revision from when you drew the screen:** a digest's `revision`, or the workspace's at that time. Send it to the client, and have it sent back. If you pass the workspace's revision from when the click arrives, you'll hide what changed in between.
-- **History grows until you call `forget_before`.** Call it now and then, with a revision that's older than any screen that may still be open. No badge changes, but an older visit then fails with `:forgotten_revision`, and you should show the reader a fresh screen.
+- **History grows until you call `forget_before`.** Call it now and then, with a revision that's older than any screen that may still be open. No badge changes, but an older visit then fails with `:forgotten_revision`, and you should show the reader a fresh screen. If its id has been forgotten too, it's refused as unknown.
 - **To save a workspace,** use `json.encode` and `json.decode`, or `bytes.encode` and `bytes.try_decode`. One that doesn't hold together is refused. What an earlier version saved still opens, but don't open a newer save with an earlier version, which would refuse it, or lose its names, folder marks and old ids.
 - **A call that makes no sense fails with a `Refusal`,** such as `:no_such_item` or `:move_into_itself`.
 
@@ -94,7 +94,8 @@ Console.print("roadmap ({wiki.count("ann", "roadmap")})")  // The count that pla
 - **It's refused** with `:no_such_item` if the item doesn't exist or has been removed. Otherwise it's refused with `:id_in_use` if another item has the new id, even a removed one that hasn't been forgotten. Giving an item the id that it has does nothing.
 - **It takes a revision,** as a change does. The workspace keeps the old id until that revision is passed to `forget_before`, or a later one is.
 - **Receipts and bookmarks from before it still work.** Pass a receipt back as it was, with its old ids. It covers the items that its page showed, and never one that has since taken one of their ids.
-- **Every other call takes today's ids,** even a visit with an earlier `shown`. So if a visit comes back from a screen that was drawn before the new id, translate its id. If you don't, it's refused, or it marks whichever item has that id now.
+- **So do visits.** `mark_read` and `mark_folder_read` are for the item that had the id at the revision `shown`, so pass back the id that was on the screen. If no item had it then, or that item has been forgotten, the visit covers nothing. It then succeeds if an item has the id now, and is otherwise refused with `:no_such_item` or `:no_such_folder`.
+- **Every other call takes today's ids.**
 
 ## How it works, and what it costs
 
@@ -132,17 +133,17 @@ With 200,000 items and 1,000 readers ([test/large.stet](test/large.stet)), these
 These are proved for any workspace, whether it's new or was loaded, after any calls. The claims are on the calls themselves, in the words that [rules.stet](rules.stet) defines.
 - **Counts.** `count` and `counts` give the number of unmuted items beneath a folder that have unseen changes. `changes` lists just those items, once each and with the latest first. It and `change` give the reader's old value and the current one. None of them is refused if the reader and the item or folder exist.
 - **Muting.** An item is muted exactly when it or a folder that it's now in is. `mute` and `unmute` change nothing else.
-- **Visits.** A visit covers the item, or what was beneath the folder at the revision that was shown, and covers it only up to that revision. It never undoes a newer visit, and leaves every other item and reader alone. That holds even when the visit folds the reader's marks together. A visit at the present revision clears the item's badge or the folder's count.
+- **Visits.** A visit covers the item that had its id at the revision that was shown, or what was then beneath the folder that had it, and covers it only up to that revision. If none had it, or that one has been forgotten, it covers nothing. It never undoes a newer visit, and leaves every other item and reader alone. That holds even when the visit folds the reader's marks together. A visit at the present revision clears the item's badge or the folder's count.
 - **Pages.** A page is refused exactly when a count would be. Its lines are for counted items, with the reader's old value and the current one, in order, with none twice and none from before the bookmark that was passed. Each counted item after that bookmark is on the page or after the page's own bookmark, unless it went with a folder in the feed. If the whole feed fits on one page, its lines' `item_count`s add up to the count.
 - **Names.** An add records its author, and bringing an item back records them as its editor and mover too. An edit or a move records its author, unless it left the item as it was. None of them changes another item's names. A removal records its author for just the items that it took. A line gives the recorded name for each difference that it shows, and no other.
 - **Marking a page** covers each line's item, up to the page's revision. For a removed folder, it also covers what went with it and was still beneath it at that revision. It hides no later change, and leaves every other item and reader alone. It's refused exactly when its reader is unknown, or its revision is in the future or has been forgotten.
 - **Changes.** An add, an edit or a move takes effect, and alters no other item. A removal takes the item's whole branch, and nothing else. No change stores a mark, or alters a reader's mark for an item, wherever the item goes. Everyone but its author keeps their old values, and a visit that they report later still covers what they were shown.
 - **Your own changes** make no item unseen for you, though moving a branch out of a muted folder can show you the badges that were hidden. Your edit doesn't hide someone else's move of an item that you knew, nor your move their edit.
-- **Ids.** No two items have the same id. `change_id` gives its item the new id and frees the old one. It changes no other id, no item's value, folder, names or place in the feed, and nobody's marks, old values, badges, counts or mutes. A receipt's ids go on meaning the items that its page showed, until those items or its revision are forgotten. No call, and no saving and loading, makes one mean another item that was there.
+- **Ids.** No two items have the same id. `change_id` gives its item the new id and frees the old one. It changes no other id, no item's value, folder, names or place in the feed, and nobody's marks, old values, badges, counts or mutes. The ids in a visit or a receipt go on meaning the items that were shown, until those items or its revision are forgotten. No call, and no saving and loading, makes one mean another item that was there.
 - **Joining and leaving.** A reader who joins without `is_all_new` starts with nothing unseen. One who's removed is no longer a reader. Neither call affects anyone else.
 - **Forgetting** changes no item's value or folder, no id or names of an item that it keeps, and no reader's old values, badges, counts or mutes.
 - **Saving.** If what today's version saved is loaded, its items have the same ids, values, folders and names, and its readers the same old values, badges, counts and mutes.
-- **Refusals.** A change is refused exactly when its item or folder isn't there, its id is in use or it would put an item in its own branch. A new id is refused exactly when its item isn't there, or another item has that id and hasn't been forgotten. A visit is refused exactly when its reader, item or folder is unknown, or its revision is in the future or has been forgotten. Only `forget_before` forgets revisions, and only those that it's asked to. A call that's refused changes nothing.
+- **Refusals.** A change is refused exactly when its item or folder isn't there, its id is in use or it would put an item in its own branch. A new id is refused exactly when its item isn't there, or another item has that id and hasn't been forgotten. A visit is refused exactly when its reader is unknown, its revision is in the future or has been forgotten, or no item that's remembered had its id then or has it now. Only `forget_before` forgets revisions, and only those that it's asked to. A call that's refused changes nothing.
 
 Whether an item is unseen, and its old value, are worked out from its history and the reader's mark. These are proved of that step, with numbers as readers and values ([proved.stet](proved.stet)):
 - An item is unseen exactly when it differs from what the reader last saw or wrote.

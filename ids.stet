@@ -1,5 +1,5 @@
 // Gives an item a new id. All else in a workspace goes by slot, but a client may still have a
-// receipt with the old id, so what each id named is kept until those revisions are forgotten.
+// screen with the old id, so what each id named is kept until those revisions are forgotten.
 part of unseen
 
 // The item that had an id up to a revision, or none if the id was free.
@@ -51,6 +51,19 @@ fn Workspace.slot_as_of(self, item: Id, shown: Revision) -> Slot? {
   }
 
   @slots.get(item)
+}
+
+// Returns the item that a visit is for, or none if its id only came to mean something later. For a
+// forgotten revision this goes by the oldest one, so that the visit is refused as too old.
+fn Workspace.visited_slot(self, item: Id, shown: Revision, if_unknown: Refusal) -> Slot?
+    fails Refusal {
+  revision = max(shown, @oldest_revision)
+  if @slot_as_of(item, revision) is some(slot) and @items[slot].parent_as_of(revision) is not none {
+    return slot
+  }
+
+  if not @slots.has(item) { fail if_unknown }
+  none
 }
 
 fn Workspace.forget_holders(edit self) {

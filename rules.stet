@@ -93,15 +93,19 @@ spec fn Workspace.had_id(self, slot: Slot, id: Id, shown: Revision) -> Bool {
 
 // A visit can name an item by the id that it had at the revision shown, or by one that's in use.
 spec fn Workspace.can_visit(self, reader: Reader, item: Id?, shown: Revision) -> Bool {
-  @readers.has(reader) and @remembers(shown) and (item is not some(id)
-    or @slots.has(id)
-    or (@slot_as_of(id, shown) is some(slot) and @had_id(slot, id, shown)))
+  @readers.has(reader)
+    and @remembers(shown)
+    and (item is not some(id)
+      or @slots.has(id)
+      or (@slot_as_of(id, shown) is some(slot) and @had_id(slot, id, shown)))
 }
 
 // At the revision `shown`, the item was beneath the folder that had this id then.
 spec fn Workspace.was_shown_in(self, slot: Slot, folder: Id?, shown: Revision) -> Bool {
   id = folder else return was_beneath(@tree, slot, root, shown)
-  @slot_as_of(id, shown) is some(top) and @had_id(top, id, shown) and was_beneath(@tree, slot, top, shown)
+  @slot_as_of(id, shown) is some(top)
+    and @had_id(top, id, shown)
+    and was_beneath(@tree, slot, top, shown)
 }
 
 spec fn Workspace.current(self, slot: Slot) -> View<Value>? { @items.get(slot)?.current() }
@@ -244,8 +248,8 @@ spec fn Workspace.changes_only_id(
   }
 }
 
-// A receipt that can still be marked names the same items as it did, of those that were there and
-// still are.
+// A visit or a receipt that can still be marked names the same items as it did, of those that were
+// there and still are.
 spec fn Workspace.keeps_past_ids(self, before: Workspace<Id, Reader, Value>) -> Bool {
   every id: Id, shown: Revision, slot: Slot {
     if @oldest_revision <= shown <= before.revision

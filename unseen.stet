@@ -260,8 +260,8 @@ pub fn Workspace.remove_reader(edit self, reader: Reader) {
   @readers.swap_remove(reader)
 }
 
-// Records that a reader was shown one item, as it stood at the revision `shown`. It doesn't cover
-// what's beneath the item.
+// Records that a reader was shown one item, as it stood at the revision `shown`, and under the id
+// that it had then. It doesn't cover what's beneath the item.
 pub fn Workspace.mark_read(edit self, reader: Reader, item: Id, shown: Revision) fails Refusal {
   claim succeeds == (old self).can_visit(reader, item, shown)
   claim if fails { identical(self, old self) }
@@ -272,7 +272,9 @@ pub fn Workspace.mark_read(edit self, reader: Reader, item: Id, shown: Revision)
 
   // It hides no badge of an item that took the id after `shown`, or of any other.
   claim if (old self).is_sound() {
-    every slot: Slot { @slot_as_of(item, shown) == slot or @shows_as(old self, reader, slot) }
+    every slot: Slot {
+      @slot_as_of(item, shown) == slot or @shows_as(old self, reader, slot)
+    }
   }
 
   // A badge can always be cleared.
@@ -280,9 +282,10 @@ pub fn Workspace.mark_read(edit self, reader: Reader, item: Id, shown: Revision)
     succeeds and not @is_unseen(reader, @slot_of(item))
   }
 
-  slot = @known_slot(item)
+  visited = @visited_slot(item, shown, :no_such_item)
   @check_shown(shown)
   edit member = @readers.get(reader) else fail Refusal.no_such_reader
+  slot = visited else return
   member.marks.read_item(@tree, slot, shown)
   prove if (old self).is_sound() {
     @is_sound() and @is_visit(old self, reader, shown, other => other == slot)
@@ -293,8 +296,8 @@ pub fn Workspace.mark_read(edit self, reader: Reader, item: Id, shown: Revision)
 }
 
 // Records that a reader was shown everything that was beneath a folder at the revision `shown`, or
-// the whole workspace if that's none. Like `count`, it leaves out the folder itself, but it
-// covers muted branches too.
+// the whole workspace if that's none. The id is the one that the folder had then. Like `count`, it
+// leaves out the folder itself, but it covers muted branches too.
 pub fn Workspace.mark_folder_read(edit self, reader: Reader, folder: Id?, shown: Revision)
     fails Refusal {
   claim succeeds == (old self).can_visit(reader, folder, shown)
@@ -311,9 +314,10 @@ pub fn Workspace.mark_folder_read(edit self, reader: Reader, folder: Id?, shown:
     succeeds and every slot: Slot { not @is_counted(reader, slot, @slot_of(folder)) }
   }
 
-  top = @known_folder(folder)
+  visited = if folder is some(id) { @visited_slot(id, shown, :no_such_folder) } else { some(root) }
   @check_shown(shown)
   edit member = @readers.get(reader) else fail Refusal.no_such_reader
+  top = visited else return
   member.marks.read_folder(@tree, top, shown)
   prove if (old self).is_sound() {
     @is_sound() and @is_visit(old self, reader, shown, slot => was_beneath(@tree, slot, top, shown))

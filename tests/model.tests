@@ -42,7 +42,7 @@ pub type Model {
   worlds: List<World>,
   people: Map<Int, Person>,
   changed_at: Map<Int, Int> = Map(),  // The revision of each item's latest change.
-  added_at: Map<Int, Int> = Map(),  // Bringing an item back leaves this, unless it was forgotten.
+  added_at: Map<Int, Int> = Map(),    // Bringing an item back leaves this, unless it was forgotten.
   pub readonly oldest_revision: Int = 0,
   forgotten: Set<Int> = Set(),
   pub readonly writes: List<Write> = [],
