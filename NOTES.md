@@ -1,7 +1,7 @@
 # Notes
 
 ## Open questions about the spec
-None.
+- Has a reader caught up (rule 15) if they've muted a large backlog, or if it was reversed, or was added and removed before they looked? Today they haven't, though their count is 0, since unmuting or a late visit can still bring its badges back. So their marks can grow to about a quarter of it, until they mark it read or its removed items are forgotten. Keeping them small sooner would take a fold that passes over whole branches.
 
 ## Rules that must always hold
 1. A folder's count is the number of unmuted items beneath it that have changes I haven't seen.
@@ -18,6 +18,8 @@ None.
 12. Giving an item a new id changes nobody's badges, counts, old values or mutes.
 13. No two items ever have the same id at once.
 14. My visit never marks an item that took the id after the revision that I was shown.
+15. If I've caught up and keep up, my marks stay small, whatever backlog I once had.
+16. Forgetting, saving and loading change none of my badges, counts or old values.
 
 ## Other rules
 - My edit clears the badge from someone else's earlier edit, but not from their move. My move doesn't hide their edit.

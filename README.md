@@ -99,7 +99,9 @@ Console.print("roadmap ({wiki.count("ann", "roadmap")})")  // The count that pla
 
 ## How it works, and what it costs
 
-A read mark is a revision. A reader has one for the whole workspace, and exceptions for folders or items that are ahead of it or behind it. A folder's mark is for what the folder held at the visit, wherever that has gone since. So moving items never adds a mark, whoever moves them and whatever the destination holds. Only a reader's own visit adds one. Exceptions are folded together as they pile up, so a reader who has opened all but one of 200,000 items has two marks.
+A read mark is a revision. A reader has one for the whole workspace, and exceptions for folders or items that are ahead of it or behind it. A folder's mark is for what the folder held at the visit, wherever that has gone since. So moving items never adds a mark, whoever moves them and whatever the destination holds. Only a reader's own visit adds one. Exceptions are folded together as they pile up, and by `forget_before`. So a reader who has caught up and keeps up has about 20 marks at most, whatever backlog they once had. So does one who has opened all but one of 200,000 items, in any folders, at the latest once history is next forgotten.
+
+A fold looks at the reader's whole backlog, so while they still have one, a visit's mark can wait until there's about one for each four items in it. That backlog includes changes that have no badge: those that are muted or were reversed, and new items that were removed and haven't been forgotten. Marking a folder above them read clears it.
 
 These can still take a mark for each item. Those marks are folded together some time after the reader reads the folder that the items are now in.
 - **Items that were opened one by one, among others that weren't.** A reader who has opened a random half needs a mark for each of those.
@@ -155,7 +157,7 @@ Whether an item is unseen, and its old value, are worked out from its history an
 The proofs are for the types that the demo and the large test use, which are all `Text` or all `Int`. They cover the calls that return, and don't rule out a panic or an endless loop. These are checked at run time, and panic if they're false: lookups by the package's own indexes, that an item isn't brought back into its own branch, that entries are written in order, that a folder has one mark as of each revision, and that forgetting leaves no gap in the past that it keeps, and drops no folder that a page could have shown an item in.
 
 These are only tested:
-- How many marks a reader's visits leave, that forgetting keeps no version, item or old id without a use, and that its time doesn't grow with the number of visits. The time that a new id takes is only measured.
+- How many marks a reader's visits leave, with or without a backlog, that forgetting keeps no version, item or old id without a use, and that its time doesn't grow with the number of visits. The time that a new id takes is only measured.
 - That an item which went with a folder in the feed has no line of its own, which line it's folded into, and the exact number of lines `remaining`. So it's only tested that a feed's pages stand for each item exactly once, and that what a removed folder's line covers is in no other line.
 - That forgetting and loading leave the changes and the feed in the same order, with the same items folded into each line, so that a bookmark keeps its place.
 - That a bookmark or a receipt means the same after JSON, and that a damaged one doesn't panic.

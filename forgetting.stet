@@ -6,7 +6,8 @@ type EntryKey = (Slot, Half, Revision)
 
 // Drops the old values that no reader last saw, and the removed items that no reader has to be told
 // about. Nobody's counts or changes are affected, but a visit that was shown before `revision` is
-// refused from now on. So pass a revision that's older than any screen that may still be open.
+// refused from now on. So pass a revision that's older than any screen that may still be open. This
+// also folds together the marks that have piled up.
 pub fn Workspace.forget_before(edit self, revision: Revision) fails Refusal {
   claim succeeds == (revision <= old @revision)
   claim if succeeds { @oldest_revision == max(old @oldest_revision, revision) }
@@ -36,6 +37,29 @@ pub fn Workspace.forget_before(edit self, revision: Revision) fails Refusal {
     } by {
       same_items_are_counted(old self, self, reader)
     }
+
+    prove @answers_as(old self)
+  }
+
+  @tidy_readers()
+}
+
+// A reader who has stopped visiting would otherwise keep the marks that were waiting for a tidy.
+fn Workspace.tidy_readers(edit self) {
+  claim identical(self, Workspace { ..old self, readers: @readers })
+  claim if (old self).is_sound() { @is_sound() and @answers_as(old self) }
+
+  for reader in @readers.keys() {
+    invariant identical(self, Workspace { ..old self, readers: @readers })
+    invariant if (old self).is_sound() { @is_sound() and @knows_as(old self) }
+
+    @tidy_if_due(reader, :forgetting)
+  }
+
+  prove every reader: Reader {
+    not (old self).is_sound() or @answers_reader_as(old self, reader)
+  } by {
+    same_items_are_counted(old self, self, reader)
   }
 }
 

@@ -12,8 +12,9 @@ import ./core/audience { Audience, Walk }
 import ./core/history { History }
 import ./core/item { Half, Item, Slot, Stamp, View, trim_keeps_parent, trim_keeps_seen }
 import ./core/marks {
-  FolderMark, Marks, Visit, change_keeps_mark, forgetting_keeps_mark, has_visit, is_by_if_each_is,
-  is_likeness, is_outline, loading_keeps_mark, mark_is_by, visits_are_counted, was_beneath,
+  FolderMark, Marks, Occasion, Visit, change_keeps_mark, forgetting_keeps_mark, has_visit,
+  is_by_if_each_is, is_likeness, is_outline, loading_keeps_mark, mark_is_by, visits_are_counted,
+  was_beneath,
 }
 import ./core/roll_up { is_beneath, roll_up }
 import ./core/tree {
@@ -292,7 +293,7 @@ pub fn Workspace.mark_read(edit self, reader: Reader, item: Id, shown: Revision)
   }
 
   proof nothing_is_later(@tree)
-  @tidy_if_due(reader)
+  @tidy_if_due(reader, :visit)
 }
 
 // Records that a reader was shown everything that was beneath a folder at the revision `shown`, or
@@ -323,7 +324,7 @@ pub fn Workspace.mark_folder_read(edit self, reader: Reader, folder: Id?, shown:
     @is_sound() and @is_visit(old self, reader, shown, slot => was_beneath(@tree, slot, top, shown))
   }
 
-  @tidy_if_due(reader)
+  @tidy_if_due(reader, :visit)
   proof nothing_is_later(@tree)
   prove every slot: Slot {
     not @tree.has(slot) or @tree.was_in(slot, top, @tree.now()) == @tree.is_in(slot, top)
@@ -517,7 +518,7 @@ fn Workspace.survey(self, reader: Reader, top: Slot) -> List<Visit> {
   marks.survey(@tree, top, muted)
 }
 
-fn Workspace.tidy_if_due(edit self, reader: Reader) {
+fn Workspace.tidy_if_due(edit self, reader: Reader, occasion: Occasion) {
   claim @changes_only(old self, reader), @keeps_mutes(old self, reader)
   claim if (old self).is_sound() {
     @is_sound()
@@ -530,6 +531,7 @@ fn Workspace.tidy_if_due(edit self, reader: Reader) {
 
   @readers[reader].marks.tidy_if_due(
     @tree,
+    occasion,
     (slot, a, b) => @items[slot].shows_the_same(reader, a, b),
   )
 }

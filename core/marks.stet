@@ -4,8 +4,10 @@
 // since. So a move never changes the marks. An item has the highest of the floor and the folder
 // marks that cover it, unless it has a mark of its own, which can be either ahead of those or
 // behind them.
-part branches, tidy, proofs/cover, proofs/survey, proofs/visits, proofs/folding, proofs/thinning
+part branches, tidy, schedule
+part proofs/cover, proofs/survey, proofs/visits, proofs/folding, proofs/thinning
 
+import random
 import ./history { Revision }
 import ./item { Slot }
 import ./tree {
@@ -29,8 +31,7 @@ pub type Marks {
   // Each list is in order of `as_of`, which is always after the floor.
   pub readonly folders: Folders,
   pub readonly items: Map<Slot, Revision>,  // Each is for the slot alone.
-  visits_until_tidy: Int = min_visits_between_tidies,
-  extra_marks_until_tidy: Int = min_visits_between_tidies,
+  schedule: Schedule = Schedule {},
 }
   claim are_sound(@folders)
 
@@ -57,7 +58,9 @@ pub fn Marks.of(floor: Revision, folders: [FolderMark], take items: Map<Slot, Re
       and every mark: FolderMark { marks.has(mark) == folders.has(mark) }
   }
 
-  var marks = Marks { floor, folders: Map(), items, visits_until_tidy: 0 }
+  // Each mark may be from a visit since the last tidy.
+  schedule = Schedule { visits_since_tidy: folders.size + items.size, visits_left: 0 }
+  var marks = Marks { floor, folders: Map(), items, schedule }
   for mark in folders {
     previous = marks.folders.get(mark.folder)?.last()?.as_of else floor
     if mark.as_of <= previous or mark.as_of < mark.mark { return none }
@@ -333,7 +336,7 @@ fn Marks.mark_folder(edit self, tree: Tree, folder: Slot, shown: Revision) {
     @floor = max(@floor, shown)
   } else if not @has_read(tree, folder, shown) {
     @insert(FolderMark { folder, as_of: shown, mark: shown })
-    if @folders[folder].size > max(had, 1) { @extra_marks_until_tidy -= 1 }
+    if @folders[folder].size > max(had, 1) { @schedule.extra_marks_left -= 1 }
     proof holder_through_parent(self, tree, folder, shown)
     prove @is_whole(tree, folder, shown, shown)
     prove not applies or @covers_folder(tree, folder, shown) by {

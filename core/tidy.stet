@@ -19,34 +19,6 @@ data Use { folder: Int, item: Int?, mark: FolderMark }
 // What one mark costs. It's large, so that the cost of an older mark can be shared among its uses.
 const one_mark = 1 << 24
 
-// A tidy looks at every item in a survey, so the next waits for a visit for each few of those.
-const items_per_visit = 4
-const min_visits_between_tidies = 16
-
-// A folder gains an extra mark when it's visited again after something has left it. Only a tidy can
-// tell whether the earlier mark is still needed, and few are, so these bring one on much sooner.
-const items_per_extra_mark = 1024
-
-// Call this after each visit. It tidies often enough to keep the marks small, and seldom enough to
-// cost a visit only a few steps on average.
-pub fn Marks.tidy_if_due(
-  edit self,
-  tree: Tree,
-  show_the_same: fn(Slot, Revision, Revision) -> Bool,
-) {
-  spec applies = (old self).is_by(tree.now()) and is_likeness(tree, show_the_same)
-
-  claim if applies { @shows_as(old self, tree, show_the_same) }
-
-  if @visits_until_tidy > 0 and @extra_marks_until_tidy > 0 {
-    @visits_until_tidy -= 1
-    proof same_folders_inherit_the_same(old self, self, tree)
-    proof if applies { shows_as_itself(self, tree, show_the_same) }
-  } else {
-    @tidy(tree, show_the_same)
-  }
-}
-
 // `show_the_same` says whether the reader would know the same of an item with either of two marks.
 fn Marks.tidy(edit self, tree: Tree, show_the_same: fn(Slot, Revision, Revision) -> Bool) {
   spec applies = (old self).is_by(tree.now()) and is_likeness(tree, show_the_same)
@@ -65,9 +37,7 @@ fn Marks.tidy(edit self, tree: Tree, show_the_same: fn(Slot, Revision, Revision)
   // A share of an older mark is only saved if its other uses end too, so the costs can mislead.
   if tidied.count() <= @count() { self = tidied }
   spec chosen = self
-  @visits_until_tidy = min_visits_between_tidies + visits.size / items_per_visit
-  @extra_marks_until_tidy =
-    min_visits_between_tidies + @count() + visits.size / items_per_extra_mark
+  @schedule = @next_schedule(tree, visits, show_the_same)
   proof same_folders_inherit_the_same(chosen, self, tree)
 }
 

@@ -52,6 +52,19 @@ pub fn Tree.has_children(self, slot: Slot) -> Bool {
   @nodes[slot].newest_child is not none
 }
 
+// These two go through a folder's children, starting from the one whose branch changed last.
+pub fn Tree.newest_child(self, folder: Slot) -> Slot? {
+  claim if result is some(child) { @above(child) == folder }
+
+  @nodes[folder].newest_child
+}
+
+pub fn Tree.older_sibling(self, slot: Slot) -> Slot? {
+  claim if result is some(sibling) { @above(sibling) == @above(slot) }
+
+  @nodes[slot].older
+}
+
 // Whether a slot is `top` or is beneath it.
 pub fn Tree.is_within(self, slot: Slot, top: Slot) -> Bool {
   claim result == @is_in(slot, top)

@@ -10,6 +10,14 @@ spec fn Workspace.keeps_marks(self, before: Workspace<Id, Reader, Value>) -> Boo
   }
 }
 
+// The same readers have the same mutes, and know the same entries of each item.
+spec fn Workspace.knows_as(self, before: Workspace<Id, Reader, Value>) -> Bool {
+  every reader: Reader {
+    @keeps_mutes(before, reader)
+      and every slot: Slot { @knows_as_at(reader, slot, before.mark_of(reader, slot)) }
+  }
+}
+
 // Each item is where it was and has its id, unless it had no value left and is gone.
 spec fn Workspace.keeps_items(self, before: Workspace<Id, Reader, Value>) -> Bool {
   every slot: Slot {

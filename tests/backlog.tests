@@ -75,13 +75,18 @@ fn maybe_reload(edit workspace: Office, edit rng: random.Rng) {
 test "a reader who has caught up and keeps up has few marks, whatever backlog they had" {
   set_time_limit(120s)
   var rng = random.new(each(0..200))
-  var workspace = with_backlog(Cause.all[rng.below(Cause.all.size)], edit rng)
+  cause = Cause.all[rng.below(Cause.all.size)]
+  var workspace = with_backlog(cause, edit rng)
   items = in_some_order(edit rng)
   open(edit workspace, items[..[20, 200, rng.below(size)][rng.below(3)]])
   maybe_reload(edit workspace, edit rng)
-  clear(edit workspace, Clearing.all[rng.below(Clearing.all.size)], items)
+  clearing = Clearing.all[rng.below(Clearing.all.size)]
+  clear(edit workspace, clearing, items)
   open(edit workspace, [backlog, news])
-  if rng.chance(0.3) { workspace.forget_before(workspace.revision) }
+
+  // As README.md says, new items that were removed are a backlog until they're forgotten.
+  were_never_seen = clearing is :her_removal and cause is :added | :joined_late
+  if rng.chance(0.3) or were_never_seen { workspace.forget_before(workspace.revision) }
   maybe_reload(edit workspace, edit rng)
   marks_pages = rng.chance(0.3)
   for item in size + 1..size + 100 {
