@@ -1,9 +1,11 @@
 // Checks that a large backlog leaves a reader with few marks, and with quick calls.
+import bytes
 import unseen { Workspace }
 
 type Office = Workspace<Int, Int, Int>
 
 const item_count = 200_000
+const reader_count = 1000
 const handful = 50
 const ann = 0
 const bob = -1
@@ -62,9 +64,43 @@ fn all_but_one(per_folder: Int) {
   check_marks(workspace)
 }
 
+fn reloaded(workspace: Office) -> Office {
+  bytes.try_decode<Office>(bytes.encode(workspace)) else panic("it reads back")
+}
+
+fn all_edited() -> Office {
+  var workspace = Office.new()
+  for item in 0..item_count { workspace.add(bob, item, none, 0) }
+  for reader in 0..reader_count { workspace.add_reader(reader) }
+  for item in 0..item_count { workspace.update(bob, item, 1) }
+  workspace
+}
+
+fn after_a_load() {
+  var workspace = reloaded(all_edited())
+  within_limit("open an item for each reader, after a load", 1s, () => {
+    for reader in 0..reader_count { workspace.mark_read(reader, 0, workspace.revision) }
+  })
+
+  check(workspace.count(ann), item_count - 1)
+}
+
+fn loaded_for_each_visit() {
+  var workspace = Office.new()
+  workspace.add_reader(ann)
+  for item in 0..2000 {
+    workspace.add(bob, item, none, 0)
+    workspace = reloaded(workspace)
+    workspace.mark_read(ann, item, workspace.revision)
+    check_marks(workspace)
+  }
+}
+
 fn main() {
   after_a_backlog(joins_late: false, marks_pages: false)
   after_a_backlog(joins_late: true, marks_pages: false)
   after_a_backlog(joins_late: false, marks_pages: true)
   for per_folder in [2, 4] { all_but_one(per_folder) }
+  loaded_for_each_visit()
+  after_a_load()
 }
