@@ -1,6 +1,6 @@
 // Checks that a large backlog leaves a reader with few marks, and with quick calls.
 import bytes
-import unseen { Workspace }
+import unseen { Receipt, Workspace }
 
 type Office = Workspace<Int, Int, Int>
 
@@ -68,21 +68,52 @@ fn reloaded(workspace: Office) -> Office {
   bytes.try_decode<Office>(bytes.encode(workspace)) else panic("it reads back")
 }
 
-fn all_edited() -> Office {
+fn all_edited(folder_of: fn(Int) -> Int?) -> Office {
   var workspace = Office.new()
-  for item in 0..item_count { workspace.add(bob, item, none, 0) }
+  for item in 0..item_count { workspace.add(bob, item, folder_of(item), 0) }
   for reader in 0..reader_count { workspace.add_reader(reader) }
   for item in 0..item_count { workspace.update(bob, item, 1) }
   workspace
 }
 
 fn after_a_load() {
-  var workspace = reloaded(all_edited())
+  var workspace = reloaded(all_edited(_ => none))
   within_limit("open an item for each reader, after a load", 1s, () => {
     for reader in 0..reader_count { workspace.mark_read(reader, 0, workspace.revision) }
   })
 
   check(workspace.count(ann), item_count - 1)
+}
+
+// What each reader does first after a load.
+table Visits | count: Int {
+  folder     | 1
+  items      | 40
+  page       | 40
+  folders    | 40
+}
+
+// The readers keep their marks from one load to the next, so they have more each time.
+fn after_each_load() {
+  var workspace = all_edited(item => if item < 2000 { none } else { item % 2000 }), first = 0
+  for visits in Visits.all[..] + Visits.all {
+    workspace = reloaded(workspace)
+    ids = List.filled_by(visits.count, n => first + n)
+    first += visits.count
+    revision = workspace.revision
+    receipt = Receipt { revision, items: ids }
+    within_limit("mark each reader's {visits.name}, after a load", 2s, () => {
+      for reader in 0..reader_count {
+        match visits {
+          :items => for id in ids { workspace.mark_read(reader, id, revision) }
+          :page => workspace.mark_page_read(reader, receipt)
+          :folder | :folders => for id in ids { workspace.mark_folder_read(reader, id, revision) }
+        }
+      }
+    })
+  }
+
+  check(workspace.count(ann), item_count - 160 - 82 * 99)
 }
 
 fn loaded_for_each_visit() {
@@ -102,5 +133,6 @@ fn main() {
   after_a_backlog(joins_late: false, marks_pages: true)
   for per_folder in [2, 4] { all_but_one(per_folder) }
   loaded_for_each_visit()
+  after_each_load()
   after_a_load()
 }

@@ -67,9 +67,12 @@ fn clear(edit workspace: Office, clearing: Clearing, items: [Int]) {
   }
 }
 
-fn maybe_reload(edit workspace: Office, edit rng: random.Rng) {
-  if rng.chance(0.7) { return }
+fn reload(edit workspace: Office) {
   workspace = bytes.try_decode<Office>(bytes.encode(workspace)) else panic("it reads back")
+}
+
+fn maybe_reload(edit workspace: Office, edit rng: random.Rng) {
+  if rng.chance(0.3) { reload(edit workspace) }
 }
 
 test "a reader who has caught up and keeps up has few marks, whatever backlog they had" {
@@ -107,4 +110,22 @@ test "once history is forgotten, a reader with a few items left has few marks" {
   workspace.forget_before(workspace.revision - rng.below(2) * size)
   expect workspace.changes(ann) == before
   expect workspace.mark_count(ann) <= handful
+}
+
+// With no backlog, that holds even if someone else always makes the first visit after the load.
+test "marks stay small in an app that loads its workspace for each visit, even with a backlog" {
+  set_time_limit(120s)
+  var rng = random.new(each(0..12))
+  var workspace = with_backlog(Cause.all[rng.below(Cause.all.size)], edit rng)
+  cy = 1
+  workspace.add_reader(cy)
+  is_second = rng.chance(0.3)
+  if is_second { clear(edit workspace, :its_folder, []) }
+  for item in size + 1..size + 60 {
+    workspace.add(bob, item, news, 0)
+    reload(edit workspace)
+    if is_second { workspace.mark_read(cy, item, workspace.revision) }
+    open(edit workspace, [item])
+    expect workspace.mark_count(ann) <= handful
+  }
 }
