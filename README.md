@@ -103,6 +103,8 @@ A read mark is a revision. A reader has one for the whole workspace, and excepti
 
 A fold looks at the reader's whole backlog, so while they still have one, a visit's mark can wait until there's about one for each four items in it. That backlog includes changes that have no badge: those that are muted or were reversed, and new items that were removed and haven't been forgotten. Marking a folder above them read clears it.
 
+After a load, a reader's first visit takes time for their marks, and not for their backlog. It folds them if the backlog is small, or if that will halve them. The first visitor with more than 16 marks has them folded whatever their backlog, which takes less time than the load did, so an app that loads its workspace for each visit keeps few marks. An app that loads it every few visits can leave a mark for each item that's opened beside a backlog, until there are about twice as many as it has items.
+
 These can still take a mark for each item. Those marks are folded together some time after the reader reads the folder that the items are now in.
 - **Items that were opened one by one, among others that weren't.** A reader who has opened a random half needs a mark for each of those.
 - **Items that were opened one by one, and have changed since.** If each is edited soon after the reader opens it, or before their visit is reported, each keeps its mark, even if they opened them all. `mark_folder_read` covers the same items with one.
@@ -120,6 +122,7 @@ With 200,000 items and 1,000 readers ([test/large.stet](test/large.stet)), these
 |-|-|
 | Add an item | under 1 µs |
 | Mark an item read | 2 µs on average |
+| Mark an item read just after a load, with everything unseen | 2 µs |
 | Move an item | under 1 µs |
 | Give the folder that holds them all a new id | under 1 µs |
 | Count every folder, with everything unseen | 20 ms |
@@ -157,7 +160,7 @@ Whether an item is unseen, and its old value, are worked out from its history an
 The proofs are for the types that the demo and the large test use, which are all `Text` or all `Int`. They cover the calls that return, and don't rule out a panic or an endless loop. These are checked at run time, and panic if they're false: lookups by the package's own indexes, that an item isn't brought back into its own branch, that entries are written in order, that a folder has one mark as of each revision, and that forgetting leaves no gap in the past that it keeps, and drops no folder that a page could have shown an item in.
 
 These are only tested:
-- How many marks a reader's visits leave, with or without a backlog, that forgetting keeps no version, item or old id without a use, and that its time doesn't grow with the number of visits. The time that a new id takes is only measured.
+- How many marks a reader's visits leave, with or without a backlog, that visits are quick after a load, that forgetting keeps no version, item or old id without a use, and that its time doesn't grow with the number of visits. The time that a new id takes is only measured.
 - That an item which went with a folder in the feed has no line of its own, which line it's folded into, and the exact number of lines `remaining`. So it's only tested that a feed's pages stand for each item exactly once, and that what a removed folder's line covers is in no other line.
 - That forgetting and loading leave the changes and the feed in the same order, with the same items folded into each line, so that a bookmark keeps its place.
 - That a bookmark or a receipt means the same after JSON, and that a damaged one doesn't panic.

@@ -164,7 +164,7 @@ fn Workspace.read_each(edit self, reader: Reader, slots: [Slot], shown: Revision
       @is_sound() and @is_visit(before, reader, shown, other => other == slot)
     }
 
-    @tidy_if_due(reader, :visit)
+    @end_visit(reader)
   }
 }
 

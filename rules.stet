@@ -262,9 +262,10 @@ spec fn Workspace.keeps_past_ids(self, before: Workspace<Id, Reader, Value>) -> 
 
 // The items and every other reader are as they were.
 spec fn Workspace.changes_only(self, before: Workspace<Id, Reader, Value>, reader: Reader) -> Bool {
-  identical(self, Workspace { ..before, readers: @readers }) and every other: Reader {
-    other == reader or identical(@readers.get(other), before.readers.get(other))
-  }
+  identical(self, Workspace { ..before, readers: @readers, has_spare_tidy: @has_spare_tidy })
+    and every other: Reader {
+      other == reader or identical(@readers.get(other), before.readers.get(other))
+    }
 }
 
 spec fn Workspace.keeps_mutes(self, before: Workspace<Id, Reader, Value>, reader: Reader) -> Bool {

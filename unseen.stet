@@ -73,6 +73,9 @@ pub type Workspace<Id: Key + Copy + Owned, Reader: Key + Copy + Owned, Value: Eq
   slots: Map<Id, Slot>,
   past_holders: Map<Id, List<Holder>>,  // For each id that has changed hands, earliest first.
   readers: Map<Reader, Member>,
+  // A load costs more than tidying one reader's marks, so it pays for that once. A program that
+  // loads its workspace for each visit would otherwise never tidy beside a large backlog.
+  has_spare_tidy: Bool = false,
 }
   // A new or loaded workspace is sound too, so a claim that starts with `is_sound` always applies.
   claim every pub method {
@@ -293,7 +296,7 @@ pub fn Workspace.mark_read(edit self, reader: Reader, item: Id, shown: Revision)
   }
 
   proof nothing_is_later(@tree)
-  @tidy_if_due(reader, :visit)
+  @end_visit(reader)
 }
 
 // Records that a reader was shown everything that was beneath a folder at the revision `shown`, or
@@ -324,7 +327,7 @@ pub fn Workspace.mark_folder_read(edit self, reader: Reader, folder: Id?, shown:
     @is_sound() and @is_visit(old self, reader, shown, slot => was_beneath(@tree, slot, top, shown))
   }
 
-  @tidy_if_due(reader, :visit)
+  @end_visit(reader)
   proof nothing_is_later(@tree)
   prove every slot: Slot {
     not @tree.has(slot) or @tree.was_in(slot, top, @tree.now()) == @tree.is_in(slot, top)
@@ -518,8 +521,15 @@ fn Workspace.survey(self, reader: Reader, top: Slot) -> List<Visit> {
   marks.survey(@tree, top, muted)
 }
 
+inline fn Workspace.end_visit(edit self, reader: Reader) {
+  is_paid_for = @has_spare_tidy and @readers[reader].marks.are_many()
+  if is_paid_for { @has_spare_tidy = false }
+  @tidy_if_due(reader, if is_paid_for { :paid_for } else { :visit })
+}
+
 fn Workspace.tidy_if_due(edit self, reader: Reader, occasion: Occasion) {
   claim @changes_only(old self, reader), @keeps_mutes(old self, reader)
+  claim @has_spare_tidy == old @has_spare_tidy
   claim if (old self).is_sound() {
     @is_sound()
       and every slot: Slot { @knows_as_at(reader, slot, (old self).mark_of(reader, slot)) }

@@ -49,8 +49,7 @@ data Search { best: FolderMark, decided: Set<Revision> = Set() }
 
 pub fn Marks.new(floor: Revision) -> Marks { Marks { floor, folders: Map(), items: Map() } }
 
-// Returns none if the folder marks couldn't have been made. The first visit tidies, or a program
-// that loads its workspace for each visit never would.
+// Returns none if the folder marks couldn't have been made.
 pub fn Marks.of(floor: Revision, folders: [FolderMark], take items: Map<Slot, Revision>) -> Marks? {
   claim if result is some(marks) {
     marks.floor == floor
@@ -58,8 +57,7 @@ pub fn Marks.of(floor: Revision, folders: [FolderMark], take items: Map<Slot, Re
       and every mark: FolderMark { marks.has(mark) == folders.has(mark) }
   }
 
-  // Each mark may be from a visit since the last tidy.
-  schedule = Schedule { visits_since_tidy: folders.size + items.size, visits_left: 0 }
+  schedule = Schedule.after_load(folders.size + items.size)
   var marks = Marks { floor, folders: Map(), items, schedule }
   for mark in folders {
     previous = marks.folders.get(mark.folder)?.last()?.as_of else floor

@@ -94,3 +94,18 @@ test "a visit to some of a branch covers just those items, with at most one more
 fn covered(revisions: [Revision], mark: Revision) -> Int {
   revisions.count(revision => revision <= mark)
 }
+
+test "a look at the backlog finds each item that the reader is behind on, unless it stops early" {
+  var rng = random.new(each(0..500))
+  Drawn { tree, changes, marks } = draw(edit rng)
+  behind = changes.keys()
+    .filter(slot => covered(changes[slot], marks.mark(tree, slot)) < changes[slot].size)
+  limit = rng.below(changes.size + 2)
+  found = marks.backlog(
+    tree,
+    limit,
+    (slot, a, b) => covered(changes[slot], a) == covered(changes[slot], b),
+  )
+  expect Set.of(found).size == found.size and found.all(slot => behind.has(slot))
+  expect found.size >= min(limit, behind.size)
+}

@@ -4,6 +4,9 @@
 // for that. But a backlog can go at a stroke, and by calls that never touch the marks. So a few of
 // its items are watched, and the wait ends once those have been read. They're chosen at random, so
 // that in whatever order the backlog is read, most of it has typically gone by then.
+//
+// None of that is saved. So after a load, a visit first takes a short look at the backlog, and puts
+// the tidy off if it's large.
 part of marks
 
 const items_per_visit = 4
@@ -23,10 +26,19 @@ data Schedule {
   visits_left: Int = min_visits_between_tidies,
   extra_marks_left: Int = min_visits_between_tidies,
   watched: List<Slot> = [],  // Items that the reader was behind on when the wait began.
+  is_guess: Bool = false,    // The marks haven't been tidied since they were loaded.
 }
 
-// What has just happened, which may make a tidy due.
-pub type Occasion = visit | forgetting
+fn Schedule.after_load(mark_count: Int) -> Schedule {
+  Schedule {
+    visits_left: 0,
+    extra_marks_left: min_visits_between_tidies + mark_count,
+    is_guess: true,
+  }
+}
+
+// What has just happened, which may make a tidy due. One that's `paid_for` is made at any cost.
+pub type Occasion = visit | forgetting | paid_for
 
 // Tidies often enough to keep the marks small, and seldom enough to cost a visit only a few steps
 // on average.
@@ -40,28 +52,56 @@ pub fn Marks.tidy_if_due(
 
   claim if applies { @shows_as(old self, tree, show_the_same) }
 
-  if occasion is :visit { @count_visit(tree, show_the_same) }
-  proof same_folders_inherit_the_same(old self, self, tree)
-  proof if applies { shows_as_itself(self, tree, show_the_same) }
   is_due = match occasion {
-    :visit => @schedule.visits_left < 0 or @schedule.extra_marks_left <= 0
+    :visit => @count_visit(tree, show_the_same)
     :forgetting => @is_worth_tidying(tree, show_the_same)
+    :paid_for => true
   }
 
+  proof same_folders_inherit_the_same(old self, self, tree)
+  proof if applies { shows_as_itself(self, tree, show_the_same) }
   if is_due { @tidy(tree, show_the_same) }
 }
 
-fn Marks.count_visit(edit self, tree: Tree, show_the_same: fn(Slot, Revision, Revision) -> Bool) {
+pub fn Marks.are_many(self) -> Bool { @count() > few_marks }
+
+// Returns whether a tidy is due.
+fn Marks.count_visit(
+  edit self,
+  tree: Tree,
+  show_the_same: fn(Slot, Revision, Revision) -> Bool,
+) -> Bool {
   claim identical(self, Marks { ..old self, schedule: @schedule })
 
   @schedule.visits_since_tidy += 1
   @schedule.visits_left -= 1
-  if @items.size + @folders.size <= few_marks { return }
+  if @schedule.extra_marks_left <= 0 { return true }
+  if @schedule.visits_left >= 0 and not @has_read_watched(tree, show_the_same) { return false }
+  if not @schedule.is_guess { return true }
+
+  limit = @backlog_limit()
+  backlog = @backlog(tree, limit, show_the_same)
+  if backlog.size < limit { return true }
+  @schedule.visits_left = limit / items_per_visit
+  @schedule.watched = some_of(tree, backlog, watched_count)
+  false
+}
+
+// Stops watching the items that have been read, and returns true as the last of them goes.
+fn Marks.has_read_watched(
+  edit self,
+  tree: Tree,
+  show_the_same: fn(Slot, Revision, Revision) -> Bool,
+) -> Bool {
+  claim identical(self, Marks { ..old self, schedule: @schedule })
+
+  if @items.size + @folders.size <= few_marks or @schedule.watched.is_empty() { return false }
   while @schedule.watched.last() is some(slot) {
-    if tree.has(slot) and is_behind(tree, slot, @mark(tree, slot), show_the_same) { return }
+    if tree.has(slot) and is_behind(tree, slot, @mark(tree, slot), show_the_same) { return false }
     _ = @schedule.watched.pop()
-    if @schedule.watched.is_empty() { @schedule.visits_left = -1 }
   }
+
+  true
 }
 
 // Whether the reader would know more of an item if they opened it now. It may have no badge.
@@ -79,7 +119,8 @@ fn Marks.is_worth_tidying(
   tree: Tree,
   show_the_same: fn(Slot, Revision, Revision) -> Bool,
 ) -> Bool {
-  if @schedule.visits_since_tidy == 0 or @count() <= few_marks { return false }
+  is_tidy = @schedule.visits_since_tidy == 0 and not @schedule.is_guess
+  if is_tidy or not @are_many() { return false }
   limit = @backlog_limit()
   @backlog(tree, limit, show_the_same).size < limit
 }
@@ -90,24 +131,29 @@ fn Marks.backlog_limit(self) -> Int {
   items_per_visit * (min_visits_between_tidies + @schedule.visits_since_tidy) + @count() / 2
 }
 
-// Returns at most `limit` items that the reader is behind on, without looking at the rest. It may
-// leave out those in a branch that hasn't changed, which have marks of their own.
+// Returns the items that the reader is behind on. Unlike a survey, it stops once it has `limit`.
 fn Marks.backlog(
   self,
   tree: Tree,
   limit: Int,
   show_the_same: fn(Slot, Revision, Revision) -> Bool,
 ) -> List<Slot> {
-  var behind = List<Slot>(), folders: List<(Slot, FolderMark)> = [(root, @beneath(tree, root))]
+  // A mark that's behind can be in a branch that hasn't changed, so the search starts from each.
+  var behind = @items.keys().filter(slot => is_behind(tree, slot, @items[slot], show_the_same))
+  tops = [root] + @folders.keys().filter(folder => folder != root and tree.has(folder))
+  var folders = tops.map(folder => (folder, @beneath(tree, folder)))
   while folders.pop() is some((folder, beneath)) {
     var next = tree.newest_child(folder)
     while next is some(slot) and tree.latest(slot) > beneath.mark {
       invariant next is none or tree.above(next else root) == folder
 
-      if behind.size == limit { return behind }
-      visit = @visit(tree, slot, none, @passed_down(tree, folder, beneath, slot))
-      if is_behind(tree, slot, visit.mark, show_the_same) { behind.push(slot) }
-      if tree.has_children(slot) { folders.push((slot, visit.beneath)) }
+      if behind.size >= limit { return behind }
+      inherited = @passed_down(tree, folder, beneath, slot)
+      if not @items.has(slot) and is_behind(tree, slot, inherited.mark, show_the_same) {
+        behind.push(slot)
+      }
+
+      if tree.has_children(slot) and not @folders.has(slot) { folders.push((slot, inherited)) }
       next = tree.older_sibling(slot)
     }
   }
@@ -142,8 +188,8 @@ fn Marks.next_schedule(
 }
 
 // Draws at random, but always alike for the same workspace.
-fn some_of(tree: Tree, visits: [Visit], count: Size) -> List<Visit> {
-  if visits.is_empty() { return [] }
-  var rng = random.new(tree.latest(root) + visits.size)
-  List.filled_by(count, _ => visits[rng.below(visits.size)])
+fn some_of<T: Copy + Owned>(tree: Tree, all: [T], count: Size) -> List<T> {
+  if all.is_empty() { return [] }
+  var rng = random.new(tree.latest(root) + all.size)
+  List.filled_by(count, _ => all[rng.below(all.size)])
 }

@@ -116,6 +116,26 @@ fn after_each_load() {
   check(workspace.count(ann), item_count - 160 - 82 * 99)
 }
 
+// A tidy has raised these readers' marks, and left out the folder that holds their backlog.
+fn after_a_tidy_and_a_load() {
+  var workspace = Office.new(), readers = 40
+  for reader in 0..readers { workspace.add_reader(reader) }
+  for item in 0..item_count {
+    workspace.add(bob, item, if item <= 20 { none } else { 0 }, 0)
+  }
+
+  for reader in 0..readers {
+    for item in 0..=20 { workspace.mark_read(reader, item, workspace.revision) }
+  }
+
+  workspace = reloaded(workspace)
+  within_limit("open an item for each reader, after a tidy and a load", 300ms, () => {
+    for reader in 0..readers { workspace.mark_read(reader, 21, workspace.revision) }
+  })
+
+  check(workspace.count(ann), item_count - 22)
+}
+
 fn loaded_for_each_visit() {
   var workspace = Office.new()
   workspace.add_reader(ann)
@@ -135,4 +155,5 @@ fn main() {
   loaded_for_each_visit()
   after_each_load()
   after_a_load()
+  after_a_tidy_and_a_load()
 }
