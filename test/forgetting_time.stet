@@ -1,5 +1,5 @@
 // Checks that the time that forgetting takes depends on the moves and readers, and not on how many
-// marks those readers have.
+// marks those readers have, or on their visits to other folders.
 import unseen { Workspace }
 
 type Office = Workspace<Int, Int, Int>
@@ -61,8 +61,41 @@ fn time_to_forget(workspace: Office) -> Duration {
   times.min() else panic("there are three")
 }
 
+// Folder 2 goes back and forth while people read the folders 10 to 19, and is then emptied.
+fn moved_among_other_visits() -> Office {
+  var workspace = Office.new()
+  for folder in 0..4 { workspace.add(author, folder, none, 0) }
+  for folder in 10..20 { workspace.add(author, folder, none, 0) }
+  for item in 100..10_100 { workspace.add(author, item, 2, 0) }
+  for reader in 0..=1000 { workspace.add_reader(reader) }
+  for folder in 10..20 { workspace.add(author, folder + 10, folder, 0) }
+  workspace.mark_folder_read(0, 10, workspace.revision)
+  for n in 0..10_000 {
+    workspace.move(author, 2, n % 2)
+    workspace.mark_folder_read(1 + n % 1000, 10 + n / 1000, workspace.revision)
+    if n % 100 == 99 { workspace.forget_before(workspace.revision) }
+  }
+
+  for item in 100..10_100 { workspace.move(author, item, 3) }
+  workspace
+}
+
+fn check_other_visits() {
+  var workspace = moved_among_other_visits()
+  start = Clock.monotonic()
+  workspace.forget_before(workspace.revision)
+  forgotten = Clock.monotonic()
+  check(workspace.count(0), 10_010)
+  (to_forget, to_count) = (forgotten - start, Clock.monotonic() - forgotten)
+  Console.print("other folders: {to_forget.ms()} ms to forget, {to_count.ms()} ms to count")
+  if max(to_forget, to_count) > 1s {
+    panic("visits to other folders keep moves from being forgotten")
+  }
+}
+
 // The same moves and readers should take about as long to forget, however many visits they took.
 fn main() {
+  check_other_visits()
   var slow = List<Str>()
   for route in Route.all {
     few = time_to_forget(filed_in_rounds(route, few_rounds))
