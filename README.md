@@ -112,7 +112,9 @@ These can still take a mark for each item. Those marks are folded together some 
 - **Items that were removed one by one, from a folder that was then removed.** A removed folder's line usually takes two marks, however many items went with it. Each earlier removal from beneath it that the reader hasn't been shown can take one more, or two if that took a branch, even if they never knew the item. It never takes more than one for each item that it covers. So if 5,000 items were removed singly and 5,000 went with the folder, marking just its line takes 5,000. Any other line counts as opening its item.
 - **Items that were filed under the package's first version.** A workspace that it saved opens with the marks that it had.
 
-An edit or a move costs the item's depth, however many readers there are. A new id costs the same for any item, whatever it holds, and stores no marks. A count looks only at what changed since the reader's marks, including their own changes, and at their exceptions, which a folder visit looks at too. A page looks at all that its folder's count does, however few lines it has. Marking a removed folder's line costs the depth of each item beneath it, and looks at what has changed since the page. `forget_before` keeps the moves that a reader's marks depend on, and checks each of those for each reader who hasn't seen it.
+An edit or a move costs the item's depth, however many readers there are. A new id costs the same for any item, whatever it holds, and stores no marks. A count looks only at what changed since the reader's marks, including their own changes, and at their exceptions, which a folder visit looks at too. A page looks at all that its folder's count does, however few lines it has. Marking a removed folder's line costs the depth of each item beneath it, and looks at what has changed since the page.
+
+`forget_before` keeps the moves that a reader's marks depend on, and checks each of those for each reader who hasn't seen it. A folder's mark depends on them only if something that has been beneath that folder has moved since. The workspace then remembers where every item was at that visit. Visits to other folders keep nothing.
 
 History that hasn't been forgotten costs time as well as memory. Finding an item's mark, as an edit, a visit, a count or forgetting may have to, can go through each earlier move of the item and of the folders above it. So if one folder is moved 10,000 times and 10,000 items are then filed out of it, a count takes 6 s and the next `forget_before` 23 s, after which both take milliseconds. Call it often.
 
@@ -160,7 +162,7 @@ Whether an item is unseen, and its old value, are worked out from its history an
 The proofs are for the types that the demo and the large test use, which are all `Text` or all `Int`. They cover the calls that return, and don't rule out a panic or an endless loop. These are checked at run time, and panic if they're false: lookups by the package's own indexes, that an item isn't brought back into its own branch, that entries are written in order, that a folder has one mark as of each revision, and that forgetting leaves no gap in the past that it keeps, and drops no folder that a page could have shown an item in.
 
 These are only tested:
-- How many marks a reader's visits leave, with or without a backlog, that visits are quick after a load, that forgetting keeps no version, item or old id without a use, and that its time doesn't grow with the number of visits. The time that a new id takes is only measured.
+- How many marks a reader's visits leave, with or without a backlog, that visits are quick after a load, that forgetting keeps no version, item or old id without a use, that it keeps no move for a visit to a folder whose contents never moved, and that its time doesn't grow with the number of visits. The time that a new id takes is only measured.
 - That an item which went with a folder in the feed has no line of its own, which line it's folded into, and the exact number of lines `remaining`. So it's only tested that a feed's pages stand for each item exactly once, and that what a removed folder's line covers is in no other line.
 - That forgetting and loading leave the changes and the feed in the same order, with the same items folded into each line, so that a bookmark keeps its place.
 - That a bookmark or a receipt means the same after JSON, and that a damaged one doesn't panic.

@@ -24,7 +24,7 @@ pub fn Workspace.forget_before(edit self, revision: Revision) fails Refusal {
   @forget_past()
   @forget_holders()
   proof if (old self).is_sound() {
-    forgetting_keeps_marks(old self, pruned, self)
+    pruning_keeps_marks(old self, pruned)
     prove @is_forgetting(old self, trimmed, needed)
     prove every reader: Reader, slot: Slot {
       not (old @readers).has(reader) or @shows_as(old self, reader, slot)
@@ -97,21 +97,24 @@ fn Workspace.forget_entries(edit self, needed: Set<EntryKey>) {
 // Forgets the tree's shape, except where a reader's marks depend on it.
 fn Workspace.forget_past(edit self) {
   claim identical(self, Workspace { ..old self, tree: @tree, readers: @readers })
-  claim if (old self).is_sound() { @is_sound() }
-  claim @keeps_needed_past(old self)
+  claim if (old self).is_sound() { @is_sound() and @keeps_marks(old self) }
 
+  last_moves = @tree.last_moves()
   var wanted = List<Revision>()
   for _, member in @readers {
     invariant every reader, done in @readers {
-      _rest.has(reader)
-        or every as_of: Revision { wanted.has(as_of) or not done.marks.uses_revision(as_of) }
+      _rest.has(reader) or every as_of: Revision {
+        wanted.has(as_of) or not done.marks.uses_revision(last_moves, as_of)
+      }
     }
 
-    wanted.append(member.marks.revisions())
+    wanted.append(member.marks.revisions(last_moves))
   }
 
   @tree.forget_past(@oldest_revision, wanted)
   for _, edit member in @readers { member.marks.retain(@tree) }
+  prove @keeps_needed_past(old self, last_moves)
+  proof if (old self).is_sound() { needed_past_keeps_marks(old self, self, last_moves) }
 }
 
 // Returns each entry that's the last one that some reader knows.

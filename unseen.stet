@@ -13,14 +13,14 @@ import ./core/history { History }
 import ./core/item { Half, Item, Slot, Stamp, View, trim_keeps_parent, trim_keeps_seen }
 import ./core/marks {
   FolderMark, Marks, Occasion, Visit, change_keeps_mark, forgetting_keeps_mark, has_visit,
-  is_by_if_each_is, is_likeness, is_outline, loading_keeps_mark, mark_is_by, visits_are_counted,
-  was_beneath,
+  is_by_if_each_is, is_likeness, is_outline, loading_keeps_mark, mark_is_by, pruning_keeps_mark,
+  visits_are_counted, was_beneath,
 }
 import ./core/roll_up { is_beneath, roll_up }
 import ./core/tree {
-  Past, Stay, Tree, add_stay, ends_before, holds_branch, in_any_passes_down, in_is_transitive,
-  in_through_parent, is_in_root, nothing_is_later, passes_down, past_parent, present_parents, root,
-  root_has_no_parent, same_parents_same_branches, was_in_at_present,
+  LastMoves, Past, Stay, Tree, add_stay, ends_before, holds_branch, in_any_passes_down,
+  in_is_transitive, in_through_parent, is_in_root, nothing_is_later, passes_down, past_parent,
+  present_parents, root, root_has_no_parent, same_parents_same_branches, was_in_at_present,
 }
 
 // Each recorded change has the next number, starting at 1.

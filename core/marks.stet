@@ -11,10 +11,10 @@ import random
 import ./history { Revision }
 import ./item { Slot }
 import ./tree {
-  Span, Steps, Trace, Tree, child_is_settled, had_no_cycle, has_no_cycle, in_any_through_parent,
-  in_through_parent, is_in_root, nothing_is_later, parent_is_known, passes_down, root,
-  settled_beneath, spreads_at, stays_after_exit, was_in_at_present, was_in_one_way,
-  was_in_through_parents,
+  LastMoves, Span, Steps, Trace, Tree, child_is_settled, had_no_cycle, has_no_cycle,
+  in_any_through_parent, in_through_parent, is_in_root, last_move, nothing_is_later,
+  parent_is_known, parents_differ_by_moves, passes_down, root, settled_beneath, spreads_at,
+  stays_after_exit, was_in_at_present, was_in_one_way, was_in_through_parents,
 }
 
 // A mark for what was beneath a folder at the revision `as_of`, and not for the folder itself. Of
@@ -89,11 +89,13 @@ pub fn Marks.folder_marks(self) -> List<FolderMark> {
   all
 }
 
-// Returns the revisions that the folder marks are as of.
-pub fn Marks.revisions(self) -> List<Revision> {
-  claim every as_of: Revision { result.has(as_of) or not @uses_revision(as_of) }
+// Returns the revisions at which the tree's shape decides what a folder mark covers. It doesn't for
+// the root, which holds everything, or for a folder whose contents haven't moved since.
+pub fn Marks.revisions(self, last: LastMoves) -> List<Revision> {
+  claim every as_of: Revision { result.has(as_of) or not @uses_revision(last, as_of) }
 
   marks = @folder_marks()
+    .filter(mark => mark.folder != root and last_move(last, mark.folder) > mark.as_of)
 
   marks.map(mark => mark.as_of)
 }

@@ -11,6 +11,10 @@ pub data Stay { parent: Slot, until: Revision }
 // Each slot's earlier parents, in order.
 pub type Past = Map<Slot, List<Stay>>
 
+// For each folder, the revision of the last move by anything that has ever been beneath it. From
+// then on it has held the same slots, in the same places, however the rest of the tree has changed.
+pub type LastMoves = Map<Slot, Revision>
+
 type Children = Map<Slot, List<Slot>>
 
 // A folder, and the revisions `from..=until` during which something was beneath it.
@@ -289,12 +293,78 @@ pub fn add_stay(edit past: Past, slot: Slot, stay: Stay) {
   past.get_or_insert(slot, []).push(stay)
 }
 
+// Leaves out the folders that have never held a slot that moved.
+pub fn Tree.last_moves(self) -> LastMoves {
+  claim @are_moves_by(result)
+
+  // With the latest first, each folder is only written once.
+  var movers = @past.keys().filter(slot => @has(slot)), last = LastMoves()
+  movers.sort_by_int(slot => -@arrival(slot))
+  for done, mover in movers {
+    invariant every slot: Slot { @are_parents_noted(last, [], slot, last_move(last, slot)) }
+    invariant every slot in movers[..done] { @are_parents_noted(last, [], slot, @arrival(slot)) }
+
+    @note_move(edit last, mover)
+  }
+
+  prove every slot: Slot, revision: Revision {
+    shape_of(@nodes, @past).is_move_by(last, slot, revision)
+  } by {
+    prove @are_parents_noted(last, [], slot, last_move(last, slot))
+    if @has(slot) and @past.has(slot) {
+      prove movers.has(slot)
+      prove @are_parents_noted(last, [], slot, @arrival(slot))
+      prove revision < @arrival(slot) or @parent_at(slot, revision) == (@above(slot) else root)
+    }
+  }
+
+  last
+}
+
+fn Tree.note_move(self, edit last: LastMoves, mover: Slot) {
+  proved require every slot: Slot { @are_parents_noted(last, [], slot, last_move(last, slot)) }
+  claim every slot: Slot { @are_parents_noted(last, [], slot, last_move(last, slot)) }
+  claim every slot: Slot { last_move(last, slot) >= last_move(old last, slot) }
+  claim @are_parents_noted(last, [], mover, @arrival(mover))
+
+  arrival = @arrival(mover)
+  var pending = @all_parents(mover)
+  while pending.pop() is some(folder) {
+    invariant @are_parents_noted(last, pending, mover, arrival)
+    invariant every slot: Slot {
+      last_move(last, slot) == last_move(old last, slot)
+        or (last_move(old last, slot) < last_move(last, slot) == arrival
+          and @are_parents_noted(last, pending, slot, arrival))
+    }
+
+    if last_move(last, folder) >= arrival { continue }
+    last[folder] = arrival
+    pending.append(@all_parents(folder))
+  }
+}
+
+pub fn last_move(last: LastMoves, folder: Slot) -> Revision { last.get(folder) else 0 }
+
+// Returns each folder that a slot has been in.
+fn Tree.all_parents(self, slot: Slot) -> List<Slot> {
+  claim result.has(@above(slot) else root),
+    every revision: Revision { result.has(@parent_at(slot, revision)) }
+
+  var parents: List<Slot> = [@nodes.get(slot)?.parent else root]
+  if @past.get(slot) is some(stays) { parents.append(stays.map(stay => stay.parent)) }
+  parents
+}
+
 // Forgets the tree's shape before `oldest`, except at the revisions in `wanted`. Any other revision
 // then looks like the next one that's remembered, so the past never has a cycle.
 pub fn Tree.forget_past(edit self, oldest: Revision, wanted: [Revision]) {
   claim identical(@nodes, old @nodes)
   claim every revision: Revision {
     if revision >= oldest or wanted.has(revision) { (old self).agrees_at(self, revision) }
+  }
+
+  claim every last: LastMoves {
+    if (old self).are_moves_by(last) { @are_moves_by(last) }
   }
 
   early = wanted.filter(revision => revision < oldest).sorted()
@@ -322,6 +392,9 @@ pub fn Tree.forget_past(edit self, oldest: Revision, wanted: [Revision]) {
   prove has_sound_past(@nodes, @past)
   if not are_parents_known(@nodes, @past) { panic("a folder is kept while its stays are") }
   proof trim_is_sound(shape_of(old @nodes, old @past), shape_of(@nodes, @past), early, oldest)
+  prove every last: LastMoves { @are_moves_by(last) or not (old self).are_moves_by(last) } by {
+    trim_adds_no_move(shape_of(old @nodes, old @past), shape_of(@nodes, @past), early, oldest, last)
+  }
 }
 
 // Returns the stays that say the same of the `early` revisions, and of those from `oldest` on.

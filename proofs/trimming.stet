@@ -62,26 +62,46 @@ spec fn Workspace.is_forgetting(
 }
 
 // Each reader has their marks and mutes, and the tree has the past that those marks depend on.
-spec fn Workspace.keeps_needed_past(self, before: Workspace<Id, Reader, Value>) -> Bool {
-  every reader: Reader {
+spec fn Workspace.keeps_needed_past(
+  self,
+  before: Workspace<Id, Reader, Value>,
+  last: LastMoves,
+) -> Bool {
+  before.tree.is_same_but_for_moves(@tree, last) and every reader: Reader {
     @keeps_mutes(before, reader)
       and (before.readers.get(reader) is not some(was)
         or (@readers.get(reader) is some(member)
           and member.marks.is_retained(was.marks, @tree)
           and every as_of: Revision {
-            before.tree.agrees_at(@tree, as_of) or not was.marks.uses_revision(as_of)
+            before.tree.agrees_at(@tree, as_of) or not was.marks.uses_revision(last, as_of)
           }))
   }
 }
 
-proof fn forgetting_keeps_marks<Id: Key + Copy + Owned, Reader: Key + Copy + Owned, Value: Equal + Copy + Owned>(
+proof fn pruning_keeps_marks<Id: Key + Copy + Owned, Reader: Key + Copy + Owned, Value: Equal + Copy + Owned>(
   before: Workspace<Id, Reader, Value>,
-  pruned: Workspace<Id, Reader, Value>,
   after: Workspace<Id, Reader, Value>,
 ) {
   require are_all_by(before.readers, before.tree.now()), is_indexed(after.tree, after.items)
-  require pruned.tree.has_past_of(before.tree), identical(pruned.readers, before.readers)
-  require after.keeps_needed_past(pruned), after.tree.now() == before.tree.now()
+  require after.tree.has_past_of(before.tree), identical(after.readers, before.readers)
+  claim after.keeps_marks(before)
+
+  prove every reader: Reader, slot: Slot {
+    not after.items.has(slot) or after.mark_of(reader, slot) == before.mark_of(reader, slot)
+  } by {
+    if before.readers.get(reader) is some(member) and after.items.has(slot) {
+      pruning_keeps_mark(member.marks, before.tree, after.tree, slot)
+    }
+  }
+}
+
+proof fn needed_past_keeps_marks<Id: Key + Copy + Owned, Reader: Key + Copy + Owned, Value: Equal + Copy + Owned>(
+  before: Workspace<Id, Reader, Value>,
+  after: Workspace<Id, Reader, Value>,
+  last: LastMoves,
+) {
+  require are_all_by(before.readers, before.tree.now()), is_indexed(after.tree, after.items)
+  require after.keeps_needed_past(before, last)
   claim after.keeps_marks(before)
 
   prove every reader: Reader, slot: Slot {
@@ -89,7 +109,7 @@ proof fn forgetting_keeps_marks<Id: Key + Copy + Owned, Reader: Key + Copy + Own
   } by {
     if before.readers.get(reader) is some(was) and after.readers.get(reader) is some(member) {
       if after.items.has(slot) {
-        forgetting_keeps_mark(was.marks, before.tree, member.marks, after.tree, slot)
+        forgetting_keeps_mark(was.marks, before.tree, member.marks, after.tree, last, slot)
       }
     }
   }

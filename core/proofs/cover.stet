@@ -308,8 +308,12 @@ pub proof fn mark_is_by(marks: Marks, tree: Tree, slot: Slot, now: Int) {
   claim marks.mark_of(tree, slot) <= now, marks.highest_of(tree, slot, false) <= now
 }
 
-// Whether there's a folder mark as of a revision.
-pub spec fn Marks.uses_revision(self, as_of: Int) -> Bool { not @has_none_at(as_of) }
+// Whether there's a mark as of a revision on a folder whose contents may have moved since.
+pub spec fn Marks.uses_revision(self, last: LastMoves, as_of: Revision) -> Bool {
+  any folder: Slot {
+    folder != root and last_move(last, folder) > as_of and @own(folder, as_of) is not none
+  }
+}
 
 // These are the marks that were left once the tree had forgotten some slots.
 pub spec fn Marks.is_retained(self, before: Marks, tree: Tree) -> Bool {
@@ -323,26 +327,91 @@ pub spec fn Marks.is_retained(self, before: Marks, tree: Tree) -> Bool {
     }
 }
 
-// If a tree keeps its shape at the revisions of a reader's marks, each item that's left keeps its
-// mark.
+// If none of the folders whose contents have moved has a mark, they all have the root's.
+proof fn moved_folders_share_a_mark(marks: Marks, tree: Tree, last: LastMoves, as_of: Revision) {
+  require tree.are_moves_by(last), not marks.uses_revision(last, as_of)
+  claim every folder: Slot {
+    last_move(last, folder) <= as_of
+      or marks.given(tree, folder, as_of) == (marks.own(root, as_of) else 0)
+  } by {
+    given_through_parents(marks, tree, as_of)
+    spreads_at(tree, folder, as_of, other => {
+      (other != root and last_move(last, other) <= as_of)
+        or marks.given(tree, other, as_of) == (marks.own(root, as_of) else 0)
+    })
+  }
+}
+
+// So those marks cover the same items, wherever the items that have moved are taken to have been.
+proof fn cover_ignores_moves(
+  before: Marks,
+  full: Tree,
+  after: Marks,
+  tree: Tree,
+  last: LastMoves,
+  slot: Slot,
+  as_of: Revision,
+) {
+  require full.is_same_but_for_moves(tree, last), after.is_retained(before, tree)
+  require not before.uses_revision(last, as_of), tree.has(slot)
+  claim after.cover(tree, slot, false, as_of) == before.cover(full, slot, false, as_of)
+
+  moved_folders_share_a_mark(before, full, last, as_of)
+  moved_folders_share_a_mark(after, tree, last, as_of)
+  given_through_parents(before, full, as_of)
+  given_through_parents(after, tree, as_of)
+  prove every child: Slot {
+    parent = full.parent_at(child, as_of)
+    not tree.has(child)
+      or after.cover(tree, child, false, as_of) == before.cover(full, child, false, as_of)
+      or (tree.has(parent)
+        and after.cover(tree, parent, false, as_of) != before.cover(full, parent, false, as_of))
+  } by {
+    if tree.has(child) { parents_differ_by_moves(full, tree, last, child, as_of) }
+  }
+
+  spreads_at(full, slot, as_of, other => {
+    not tree.has(other)
+      or after.cover(tree, other, false, as_of) == before.cover(full, other, false, as_of)
+  })
+}
+
+// If a tree keeps its shape at the revisions that a reader's marks use, each item keeps its mark.
 pub proof fn forgetting_keeps_mark(
   before: Marks,
   full: Tree,
   after: Marks,
   tree: Tree,
+  last: LastMoves,
   slot: Slot,
 ) {
   require before.is_by(full.now()),
-    tree.now() == full.now(),
+    full.is_same_but_for_moves(tree, last),
     after.is_retained(before, tree),
     tree.has(slot)
   require every as_of: Revision {
-    full.agrees_at(tree, as_of) or not before.uses_revision(as_of)
+    full.agrees_at(tree, as_of) or not before.uses_revision(last, as_of)
   }
 
   claim after.mark_of(tree, slot) == before.mark_of(full, slot)
 
-  inherited_agrees(before, full, after, tree, tree, slot)
+  prove every as_of in 0..=tree.now() {
+    after.cover(tree, slot, false, as_of) == before.cover(full, slot, false, as_of)
+  } by {
+    if before.uses_revision(last, as_of) {
+      cover_agrees(before, full, after, tree, tree, slot, as_of)
+    } else {
+      cover_ignores_moves(before, full, after, tree, last, slot, as_of)
+    }
+  }
+}
+
+// Each item that's left keeps its mark when others are taken out of the tree.
+pub proof fn pruning_keeps_mark(marks: Marks, full: Tree, tree: Tree, slot: Slot) {
+  require marks.is_by(full.now()), tree.has_past_of(full), tree.has(slot)
+  claim marks.mark_of(tree, slot) == marks.mark_of(full, slot)
+
+  inherited_agrees(marks, full, marks, tree, tree, slot)
 }
 
 // The holder is the nearest folder that has a mark.

@@ -264,6 +264,23 @@ proof fn trim_is_sound(before: Shape, after: Shape, kept: [Revision], oldest: Re
   }
 }
 
+proof fn trim_adds_no_move(
+  before: Shape,
+  after: Shape,
+  early: [Revision],
+  oldest: Revision,
+  last: LastMoves,
+) {
+  require after.is_trim(before, early, oldest), before.are_moves_by(last)
+  claim after.are_moves_by(last)
+
+  prove every slot: Slot, revision: Revision { after.is_move_by(last, slot, revision) } by {
+    next = next_kept(revision, early, oldest)
+    no_stay_ends_between(stays_in(after.past, slot), revision, next)
+    prove before.is_move_by(last, slot, next), after.repeats(next, before, next, after)
+  }
+}
+
 spec fn Shape.ends_rooted(self) -> Bool {
   every slot: Slot {
     every stay in stays_in(@past, slot) { @was_in(stay.parent, root, stay.until) }

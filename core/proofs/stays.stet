@@ -93,6 +93,52 @@ spec fn is_trimmed(kept: [Stay], stays: [Stay], early: [Revision], oldest: Revis
     }
 }
 
+// Each folder that a slot has been in has a last move no earlier than `moved`, or is pending.
+spec fn Tree.are_parents_noted(
+  self,
+  last: LastMoves,
+  pending: [Slot],
+  slot: Slot,
+  moved: Int,
+) -> Bool {
+  (pending.has(@above(slot) else root) or last_move(last, @above(slot) else root) >= moved)
+    and every revision: Revision {
+      pending.has(@parent_at(slot, revision))
+        or last_move(last, @parent_at(slot, revision)) >= moved
+    }
+}
+
+// A move is counted in the folders that it left and entered, and in each that they've been beneath.
+spec fn Shape.are_moves_by(self, last: LastMoves) -> Bool {
+  every slot: Slot, revision: Revision { @is_move_by(last, slot, revision) }
+}
+
+spec fn Shape.is_move_by(self, last: LastMoves, slot: Slot, revision: Int) -> Bool {
+  was = @parent_at(slot, revision)
+  (was == root or last_move(last, was) >= last_move(last, slot))
+    and (parent_in(@nodes, slot) is not some(parent)
+      or parent == was
+      or min(last_move(last, was), last_move(last, parent)) > revision)
+}
+
+pub spec fn Tree.are_moves_by(self, last: LastMoves) -> Bool {
+  shape_of(@nodes, @past).are_moves_by(last)
+}
+
+// The trees are the same today, and differ in the past only in where the slots that moved were.
+pub spec fn Tree.is_same_but_for_moves(self, other: Tree, last: LastMoves) -> Bool {
+  identical(@nodes, other.nodes) and @are_moves_by(last) and other.are_moves_by(last)
+}
+
+pub proof fn parents_differ_by_moves(a: Tree, b: Tree, last: LastMoves, slot: Slot, at: Revision) {
+  require a.is_same_but_for_moves(b, last), b.has(slot)
+  claim (a.parent_at(slot, at) == b.parent_at(slot, at) and b.has(b.parent_at(slot, at)))
+    or min(last_move(last, a.parent_at(slot, at)), last_move(last, b.parent_at(slot, at))) > at
+
+  prove shape_of(a.nodes, a.past).is_move_by(last, slot, at)
+  prove shape_of(b.nodes, b.past).is_move_by(last, slot, at)
+}
+
 // Wherever `known` can say where a slot was at a revision, the other tree says the same.
 pub spec fn Tree.agrees_at(self, known: Tree, revision: Int) -> Bool {
   every slot: Slot {
