@@ -61,18 +61,23 @@ fn time_to_forget(workspace: Office) -> Duration {
   times.min() else panic("there are three")
 }
 
-// Folder 2 goes back and forth while people read the folders 10 to 19, and is then emptied.
-fn moved_among_other_visits() -> Office {
+// Folder 2 goes back and forth while people read the folders 10 to 19, and is then emptied. It has
+// `edit_count` edits that nobody has seen. With two visits for each move, their marks get folded.
+fn moved_among_other_visits(edit_count: Int, visits_per_move: Int) -> Office {
   var workspace = Office.new()
   for folder in 0..4 { workspace.add(author, folder, none, 0) }
   for folder in 10..20 { workspace.add(author, folder, none, 0) }
   for item in 100..10_100 { workspace.add(author, item, 2, 0) }
   for reader in 0..=1000 { workspace.add_reader(reader) }
+  for item in 100..100 + edit_count { workspace.update(author, item, 1) }
   for folder in 10..20 { workspace.add(author, folder + 10, folder, 0) }
   workspace.mark_folder_read(0, 10, workspace.revision)
   for n in 0..10_000 {
     workspace.move(author, 2, n % 2)
-    workspace.mark_folder_read(1 + n % 1000, 10 + n / 1000, workspace.revision)
+    for _ in 0..visits_per_move {
+      workspace.mark_folder_read(1 + n % 1000, 10 + n / 1000, workspace.revision)
+    }
+
     if n % 100 == 99 { workspace.forget_before(workspace.revision) }
   }
 
@@ -80,8 +85,8 @@ fn moved_among_other_visits() -> Office {
   workspace
 }
 
-fn check_other_visits() {
-  var workspace = moved_among_other_visits()
+fn check_other_visits(edit_count: Int, visits_per_move: Int) {
+  var workspace = moved_among_other_visits(edit_count, visits_per_move)
   start = Clock.monotonic()
   workspace.forget_before(workspace.revision)
   forgotten = Clock.monotonic()
@@ -95,7 +100,8 @@ fn check_other_visits() {
 
 // The same moves and readers should take about as long to forget, however many visits they took.
 fn main() {
-  check_other_visits()
+  check_other_visits(edit_count: 0, visits_per_move: 1)
+  check_other_visits(edit_count: 5, visits_per_move: 2)
   var slow = List<Str>()
   for route in Route.all {
     few = time_to_forget(filed_in_rounds(route, few_rounds))

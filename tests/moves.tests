@@ -70,3 +70,27 @@ test "visits to folders that hold nothing that moves keep no move from being for
     expect workspace.changes(reader) == remembering.changes(reader)
   }
 }
+
+// A fold can mark the whole workspace read, and leave out the branch that a reader is behind on.
+test "nor does folding those visits' marks, while there are unseen edits in a folder that moves" {
+  folder_count = each([10, 40])
+  edit_count = each([0, 1, 5, 50])
+  var workspace = Office.new()
+  for folder in 0..3 { workspace.add(bob, folder, none, 0) }
+  workspace.add(bob, 3, 1, 0)
+  for item in 1000..1050 { workspace.add(bob, item, 2, 0) }
+  for folder in quiet..quiet + folder_count { workspace.add(bob, folder, none, 0) }
+  for reader in 0..reader_count { workspace.add_reader(reader) }
+  for item in 1000..1000 + edit_count { workspace.update(bob, item, 1) }
+  for n in 0..folder_count { workspace.add(bob, 2000 + n, quiet + n, 0) }
+  for round in 0..40 {
+    for reader in 0..reader_count {
+      workspace.move(bob, 2, if reader % 2 == 0 { 0 } else { 3 })
+      workspace.mark_folder_read(reader, quiet + round % folder_count, workspace.revision)
+    }
+  }
+
+  workspace.forget_before(workspace.revision)
+  expect moves_kept(workspace) == 0
+  for reader in 0..reader_count { expect workspace.count(reader) == 1 + edit_count }
+}
