@@ -114,7 +114,7 @@ These can still take a mark for each item. Those marks are folded together some 
 
 An edit or a move costs the item's depth, however many readers there are. A new id costs the same for any item, whatever it holds, and stores no marks. A count looks only at what changed since the reader's marks, including their own changes, and at their exceptions, which a folder visit looks at too. A page looks at all that its folder's count does, however few lines it has. Marking a removed folder's line costs the depth of each item beneath it, and looks at what has changed since the page.
 
-`forget_before` keeps the moves that a reader's marks depend on, and checks each of those for each reader who hasn't seen it. A folder's mark depends on them only if something that has been beneath that folder has moved since. The workspace then remembers where every item was at that visit. Visits to other folders keep nothing.
+`forget_before` keeps the moves that a reader's marks depend on, and checks each of those for each reader who hasn't seen it. A folder's mark depends on them only if something that has been beneath that folder has moved since. The workspace then remembers where every item was at that visit. Visits to other folders keep nothing. But once a reader has more than 16 marks, a fold may swap them for one on a folder that they're behind on. If 10,000 items are later filed out of that folder, and 1,000 such readers haven't seen it, `forget_before` takes about 5 s until they do. Counts stay quick.
 
 History that hasn't been forgotten costs time as well as memory. Finding an item's mark, as an edit, a visit, a count or forgetting may have to, can go through each earlier move of the item and of the folders above it. So if one folder is moved 10,000 times and 10,000 items are then filed out of it, a count takes 6 s and the next `forget_before` 23 s, after which both take milliseconds. Call it often.
 

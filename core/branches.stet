@@ -121,7 +121,7 @@ fn Marks.choose_marks(
   var costs = List.filled(branches.size, Costs {})
   for at, slot in reverse branches {
     parent = parents[at] else continue
-    Costs { kept, raised } = costs[at]
+    Costs { kept, raised, .. } = costs[at]
     inherited = @inherited(tree, slot).mark
     costs[parent].kept += min(kept, raised + 1)
     costs[parent].raised += min(raised, kept + 1)
@@ -131,7 +131,7 @@ fn Marks.choose_marks(
 
   var is_raised = List.filled(branches.size, false)
   for at, slot in branches {
-    Costs { kept, raised } = costs[at]
+    Costs { kept, raised, .. } = costs[at]
     is_in_raised = parents[at] is some(parent) and is_raised[parent]
     is_raised[at] = if is_in_raised { raised <= kept + 1 } else { raised + 1 < kept }
     if is_raised[at] and (not is_in_raised or @mark_as_of(slot, shown) is not none) {

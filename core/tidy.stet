@@ -6,8 +6,9 @@
 // writes that as folder marks as of the present, and drops the older ones that nothing relies on.
 part of marks
 
-// What the marks beneath a folder cost, if it's kept and if it's raised.
-data Costs { kept: Int = 0, raised: Int = 0 }
+// What the marks beneath a folder cost, if it's kept and if it's raised. `left_out` is the further
+// cost of keeping it by a mark of its own.
+data Costs { kept: Int = 0, raised: Int = 0, left_out: Int = 0 }
 
 // A mark for a folder, and what it costs along with the exceptions that it takes.
 data Choice { mark: Revision, cost: Int }
@@ -18,6 +19,10 @@ data Use { folder: Int, item: Int?, mark: FolderMark }
 
 // What one mark costs. It's large, so that the cost of an older mark can be shared among its uses.
 const one_mark = 1 << 24
+
+// A mark above a folder that has been moving is likely to keep its next moves from being forgotten.
+// That's worth a few marks further down.
+const above_moved_folder = 8 * one_mark
 
 // `show_the_same` says whether the reader would know the same of an item with either of two marks.
 fn Marks.tidy(edit self, tree: Tree, show_the_same: fn(Slot, Revision, Revision) -> Bool) {
@@ -35,11 +40,14 @@ fn Marks.tidy(edit self, tree: Tree, show_the_same: fn(Slot, Revision, Revision)
   }
 
   // A share of an older mark is only saved if its other uses end too, so the costs can mislead.
-  if tidied.count() <= @count() { self = tidied }
+  // Leaving a branch out makes the marks depend on its moves, which isn't worth it if they're few.
+  if tidied.count() <= @count() and (@are_many() or not tidied.leaves_any_out()) { self = tidied }
   spec chosen = self
   @schedule = @next_schedule(tree, visits, show_the_same)
   proof same_folders_inherit_the_same(chosen, self, tree)
 }
+
+fn Marks.leaves_any_out(self) -> Bool { @folder_marks().any(mark => mark.mark < mark.as_of) }
 
 fn Marks.survey_all(self, tree: Tree) -> List<Visit> {
   claim is_outline(result, tree, root), if @is_by(tree.now()) { @is_full_survey(result, tree) }
@@ -140,6 +148,10 @@ fn Marks.costs(
     }
 
     if not show_the_same(visit.slot, visit.mark, now) { costs[parent].raised += one_mark }
+    is_moved_folder = tree.has_children(visit.slot) and tree.arrival(visit.slot) > visit.mark
+    if (is_moved_folder or costs[at].left_out > 0) and visits[parent].slot != root {
+      costs[parent].left_out = above_moved_folder
+    }
   }
 
   costs
@@ -272,10 +284,10 @@ fn choose(tree: Tree, slot: Slot, kept: Revision, costs: Costs, inherited: Revis
 
 // Here and in `choose`, a tie goes to the later mark, which makes later surveys shorter.
 fn own_mark(tree: Tree, kept: Revision, costs: Costs) -> Choice {
-  if costs.raised <= costs.kept {
+  if costs.raised <= costs.kept + costs.left_out {
     Choice { mark: tree.latest(root), cost: costs.raised + one_mark }
   } else {
-    Choice { mark: kept, cost: costs.kept + one_mark }
+    Choice { mark: kept, cost: costs.kept + costs.left_out + one_mark }
   }
 }
 
