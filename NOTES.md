@@ -20,6 +20,7 @@
 14. My visit never marks an item that took the id after the revision that I was shown.
 15. If I've caught up and keep up, my marks stay small, whatever backlog I once had.
 16. Forgetting, saving and loading change none of my badges, counts or old values.
+17. An app that goes back to an earlier save must discard the visits, receipts and bookmarks from screens that were drawn after that save. The package can't tell them from new ones, so rules 2, 10 and 14 depend on this.
 
 ## Other rules
 - My edit clears the badge from someone else's earlier edit, but not from their move. My move doesn't hide their edit.
@@ -28,7 +29,7 @@
 - Removing an item clears my badge for it, even if I never saw someone else's edit.
 - An item counts only in the folders that it's in now, and not in one that it was moved out of.
 - Muting goes by where an item is now. If I move a branch out of a muted folder, other people's changes in it count again. The move only uncovers those badges, so rule 3 allows it.
-- A mute outlasts its item's removal, and applies if the item comes back.
+- A mute outlasts its item's removal, and applies if the item comes back. So the item isn't forgotten, and its id stays in use, until everyone who muted it has unmuted it or left.
 - A visit that's reported late never undoes a newer one. But if it showed a value that has since been reversed, I'm told of the reversal.
 - Changes are listed with the latest first. Items that were removed together come in no set order.
 - A removed item's id can be visited, muted and asked about until it's forgotten, and is then refused like one that never existed.
@@ -39,7 +40,7 @@
 - Any change takes an item to the front of the feed, as it does in the list of changes, even one of my own or one that left the item as it was.
 - A folder that has been brought back folds nothing. What went with it and is still removed has lines of its own.
 - Marking a removed folder's line leaves alone an item that had been brought back by the page's revision. It also leaves alone what's beneath a subfolder that had been brought back elsewhere, which has lines of its own.
-- A bookmark is only a place in the order. It isn't tied to a reader or a folder, and never expires.
+- A bookmark is only a place in the order. It isn't tied to a reader or a folder, and never expires, except under rule 17.
 - A new id takes a revision, but isn't a change to the item, so it keeps its place in the feed.
 - A receipt covers the items that its page showed, whatever ids they've been given since, and never another item that has taken one of their ids (rule 10).
 - A visit that's too old is refused as a forgotten revision if an item has its id now, or had it at the oldest revision. Otherwise there's no telling that the id ever meant anything, and it's refused as no such item or folder.

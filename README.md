@@ -60,6 +60,8 @@ Any item can be a folder, and a folder of `none` is the top level. Values are co
 - **`shown` is the revision from when you drew the screen:** a digest's `revision`, or the workspace's at that time. Send it to the client, and have it sent back. If you pass the workspace's revision from when the click arrives, you'll hide what changed in between.
 - **History grows until you call `forget_before`.** Call it now and then, with a revision that's older than any screen that may still be open. No badge changes, but an older visit then fails with `:forgotten_revision`, and you should show the reader a fresh screen. If its id has been forgotten too, it's refused as unknown.
 - **To save a workspace,** use `json.encode` and `json.decode`, or `bytes.encode` and `bytes.try_decode`. One that doesn't hold together is refused. What an earlier version saved still opens, but don't open a newer save with an earlier version, which would refuse it, or lose its names, folder marks and old ids.
+- **If you go back to an earlier save,** as after a crash, discard the visits, receipts and bookmarks from screens that were drawn after that save. The lost revisions are used again, and the package can't tell them from the new ones. Such a visit or receipt is refused as `:future_revision` at first, but once the workspace has caught up it's accepted, and can hide an edit that the reader never saw. A bookmark can skip or repeat lines.
+  - To keep to this, make a random token whenever your app starts or restores a save, and keep it out of the save. Send it with every screen, and have it sent back with `shown`, a receipt or a bookmark. If it isn't the present token, don't make the call, and draw a fresh screen. That also drops some good visits, which only leaves their badges on.
 - **A call that makes no sense fails with a `Refusal`,** such as `:no_such_item` or `:move_into_itself`.
 
 ## The feed

@@ -292,3 +292,21 @@ test "marks stay small in a program that loads its workspace for each visit" {
 
   expect workspace.mark_count("ann") == 1
 }
+
+// This is the limit that README.md gives, and the reason that an app has to discard such a receipt.
+test "going back to an earlier save uses revisions again, so a lost receipt covers a new edit" {
+  var workspace = Office.new()
+  for folder in ["docs", "archive"] { workspace.add("bob", folder, none, "v") }
+  for item in ["a", "b", "c"] { workspace.add("bob", item, "docs", "v") }
+  workspace.add_reader("ann")
+  earlier = json.encode(workspace)
+  workspace.update("bob", "a", "w")
+  receipt = workspace.feed("ann", none, 20).receipt
+
+  workspace = json.decode<Office>(earlier)
+  expect workspace.mark_page_read("ann", receipt) fails :future_revision
+  workspace.update("cy", "a", "x")
+  expect workspace.count("ann") == 1
+  workspace.mark_page_read("ann", receipt)
+  expect workspace.count("ann") == 0
+}
