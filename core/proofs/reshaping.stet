@@ -277,7 +277,6 @@ proof fn trim_adds_no_move(
   prove every slot: Slot, revision: Revision { after.is_move_by(last, slot, revision) } by {
     next = next_kept(revision, early, oldest)
     no_stay_ends_between(stays_in(after.past, slot), revision, next)
-    prove before.is_move_by(last, slot, next), after.repeats(next, before, next, after)
   }
 }
 

@@ -235,8 +235,6 @@ proof fn used_mark_is_reached(
       is some(use) {
     prove will_do(tree, visits[at], is_item, use.mark.mark, same)
     prove use.mark.mark <= after.highest_of(tree, visits[at].slot, not is_item)
-  } else {
-    prove will_do(tree, visits[at], is_item, before.floor, same)
   }
 }
 
