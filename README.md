@@ -49,12 +49,12 @@ Any item can be a folder, and a folder of `none` is the top level. Values are co
 | `counts(reader)` | Returns every folder's count that isn't 0. Use it to draw a whole tree. |
 | `changes(reader, folder)` | Returns the items that `count` counts, each as it was `seen` and as it's `current`, and the `revision` that this shows. |
 | `change(reader, item)` | Returns the change to one item, or none if it has no badge of its own. |
-| `mark_read(reader, item, shown)` | Records a visit to one item. |
+| `mark_read(reader, item, shown)` | Records a visit to the item that had that id at the revision `shown`. |
 | `mark_folder_read(reader, folder, shown)` | Records a visit to all that was beneath a folder at the revision `shown`, including its muted branches. |
 | `feed(reader, folder, size, after)` | Returns a page of at most `size` lines: the first, or the one after a bookmark. |
 | `mark_page_read(reader, receipt)` | Records a visit to what a page showed. |
 | `mute(reader, item)`, `unmute`, `is_muted` | Hides a branch's badges. Once it's unmuted, the changes that are still unseen count again. Marking a folder above it read covers them, so those don't come back. |
-| `forget_before(revision)` | Frees the old values, old ids and removed items that no reader needs. If a reader needs one of an author's versions, that author's last is kept too, in case they join. |
+| `forget_before(revision)` | Frees the old values, old ids and removed items that no reader needs. If a reader needs one of an author's versions, that author's last is kept too, in case they join. It also folds together read marks that have piled up. |
 | `mark_count(reader)` | Says how many read marks are stored for a reader. |
 
 - **`shown` is the revision from when you drew the screen:** a digest's `revision`, or the workspace's at that time. Send it to the client, and have it sent back. If you pass the workspace's revision from when the click arrives, you'll hide what changed in between.
