@@ -1,8 +1,9 @@
-type Office = Workspace<Text, Text, Text>
+import ./tests/helpers { missed, state_in_words }
+import ./tests/workspaces { TextWorkspace }
 
 // docs/ holds plan and drafts/, which holds memo. photos/ is empty. Ann has seen it all.
-fn office() -> Office {
-  var workspace = Office.new()
+fn office() -> TextWorkspace {
+  var workspace = TextWorkspace.new()
   workspace.add("bob", "docs", none, "Docs")
   workspace.add("bob", "plan", "docs", "v1")
   workspace.add("bob", "drafts", "docs", "Drafts")
@@ -10,18 +11,6 @@ fn office() -> Office {
   workspace.add("bob", "photos", none, "Photos")
   workspace.add_reader("ann")
   workspace
-}
-
-// Ann's changes, each as "item: what she saw -> what's there now".
-fn missed(workspace: Office, folder: Text? = none) -> List<Text> {
-  workspace.changes("ann", folder).changes.map(change => {
-    "{change.item}: {shown(change.seen)} -> {shown(change.current)}"
-  })
-}
-
-fn shown(state: State<Text, Text>?) -> Text {
-  State { parent, value } = state else return "nothing"
-  "{value} in {parent else "top"}"
 }
 
 test "edits and moves are recorded, each with the next revision" {
@@ -288,7 +277,7 @@ test "a late visit to a value that was since reversed raises a badge, even after
   expect missed(workspace) == ["plan: v2 in docs -> v1 in docs"]
 }
 
-fn values_kept(workspace: Office, item: Str) -> List<Text?> {
+fn values_kept(workspace: TextWorkspace, item: Str) -> List<Text?> {
   workspace.items[workspace.slots[item]].values.entries.map(entry => entry.value)
 }
 
@@ -369,7 +358,7 @@ test "an author who joins later is never given an older version of theirs as the
   workspace.forget_before(workspace.revision)
   workspace.add_reader("cy", is_all_new: true)
   change = workspace.change("cy", "cat") else panic("Bob has changed it")
-  expect shown(change.seen) == "v2 in photos" and change.current?.value == value
+  expect state_in_words(change.seen) == "v2 in photos" and change.current?.value == value
 }
 
 test "a reader who leaves loses what they saw and muted, but not what they wrote" {

@@ -1,8 +1,6 @@
 // Checks that the time that forgetting takes depends on the moves and readers, and not on how many
 // marks those readers have, or on their visits to other folders.
-import unseen { Workspace }
-
-type Office = Workspace<Int, Int, Int>
+import /tests/workspaces { IntWorkspace }
 
 const item_count = 20_000
 const few_rounds = 10  // After just one, some routes cross no mark, and so have less to do.
@@ -27,8 +25,8 @@ table Route    | visited: Int | last_folder: Int {
 
 // In each round a batch arrives in inbox, every reader makes a visit, and the batch is filed in
 // done. Nobody reads done, so a reader is left with a mark for each round.
-fn filed_in_rounds(route: Route, rounds: Int) -> Office {
-  var workspace = Office.new()
+fn filed_in_rounds(route: Route, rounds: Int) -> IntWorkspace {
+  var workspace = IntWorkspace.new()
   for folder in [mail, done] { workspace.add(author, folder, none, 0) }
   workspace.add(author, inbox, mail, 0)
   for reader in 0..reader_count { workspace.add_reader(reader) }
@@ -48,7 +46,7 @@ fn filed_in_rounds(route: Route, rounds: Int) -> Office {
 }
 
 // Takes the best of three, so that a busy machine doesn't decide it.
-fn time_to_forget(workspace: Office) -> Duration {
+fn time_to_forget(workspace: IntWorkspace) -> Duration {
   times = List.filled_by(3, _ => {
     var trial = copy workspace
     start = Clock.monotonic()
@@ -63,8 +61,8 @@ fn time_to_forget(workspace: Office) -> Duration {
 
 // Folder 2 goes back and forth while people read the folders 10 to 19, and is then emptied. It has
 // `edit_count` edits that nobody has seen. With two visits for each move, their marks get folded.
-fn moved_among_other_visits(edit_count: Int, visits_per_move: Int) -> Office {
-  var workspace = Office.new()
+fn moved_among_other_visits(edit_count: Int, visits_per_move: Int) -> IntWorkspace {
+  var workspace = IntWorkspace.new()
   for folder in 0..4 { workspace.add(author, folder, none, 0) }
   for folder in 10..20 { workspace.add(author, folder, none, 0) }
   for item in 100..10_100 { workspace.add(author, item, 2, 0) }

@@ -1,8 +1,6 @@
 // Checks that a large backlog leaves a reader with few marks, and with quick calls.
-import bytes
-import unseen { Receipt, Workspace }
-
-type Office = Workspace<Int, Int, Int>
+import unseen { Receipt }
+import /tests/workspaces { IntWorkspace, through_bytes }
 
 const item_count = 200_000
 const reader_count = 1000
@@ -14,7 +12,7 @@ fn check(actual: Int, expected: Int) {
   if actual != expected { panic("expected {expected}, but got {actual}") }
 }
 
-fn check_marks(workspace: Office) {
+fn check_marks(workspace: IntWorkspace) {
   marks = workspace.mark_count(ann)
   if marks > handful { panic("expected a handful of marks, but got {marks}") }
 }
@@ -29,7 +27,7 @@ fn within_limit<E>(label: Str, limit: Duration, work: fn() fails E) fails E {
 
 // Ann dips into a backlog, marks it all read, and then reads each new item as it comes.
 fn after_a_backlog(joins_late: Bool, marks_pages: Bool) {
-  var workspace = Office.new()
+  var workspace = IntWorkspace.new()
   if not joins_late { workspace.add_reader(ann) }
   for item in 0..item_count { workspace.add(bob, item, none, 0) }
   workspace.add_reader(ann, is_all_new: true)
@@ -52,7 +50,7 @@ fn after_a_backlog(joins_late: Bool, marks_pages: Bool) {
 }
 
 fn all_but_one(per_folder: Int) {
-  var workspace = Office.new()
+  var workspace = IntWorkspace.new()
   workspace.add_reader(ann)
   for item in 0..item_count {
     workspace.add(bob, item, if item == 0 { none } else { (item - 1) / per_folder }, 0)
@@ -64,12 +62,8 @@ fn all_but_one(per_folder: Int) {
   check_marks(workspace)
 }
 
-fn reloaded(workspace: Office) -> Office {
-  bytes.try_decode<Office>(bytes.encode(workspace)) else panic("it reads back")
-}
-
-fn all_edited(folder_of: fn(Int) -> Int?) -> Office {
-  var workspace = Office.new()
+fn all_edited(folder_of: fn(Int) -> Int?) -> IntWorkspace {
+  var workspace = IntWorkspace.new()
   for item in 0..item_count { workspace.add(bob, item, folder_of(item), 0) }
   for reader in 0..reader_count { workspace.add_reader(reader) }
   for item in 0..item_count { workspace.update(bob, item, 1) }
@@ -77,7 +71,7 @@ fn all_edited(folder_of: fn(Int) -> Int?) -> Office {
 }
 
 fn after_a_load() {
-  var workspace = reloaded(all_edited(_ => none))
+  var workspace = through_bytes(all_edited(_ => none))
   within_limit("open an item for each reader, after a load", 1s, () => {
     for reader in 0..reader_count { workspace.mark_read(reader, 0, workspace.revision) }
   })
@@ -97,7 +91,7 @@ table Visits | count: Int {
 fn after_each_load() {
   var workspace = all_edited(item => if item < 2000 { none } else { item % 2000 }), first = 0
   for visits in Visits.all[..] + Visits.all {
-    workspace = reloaded(workspace)
+    workspace = through_bytes(workspace)
     ids = List.filled_by(visits.count, n => first + n)
     first += visits.count
     revision = workspace.revision
@@ -118,7 +112,7 @@ fn after_each_load() {
 
 // A tidy has raised these readers' marks, and left out the folder that holds their backlog.
 fn after_a_tidy_and_a_load() {
-  var workspace = Office.new(), readers = 40
+  var workspace = IntWorkspace.new(), readers = 40
   for reader in 0..readers { workspace.add_reader(reader) }
   for item in 0..item_count {
     workspace.add(bob, item, if item <= 20 { none } else { 0 }, 0)
@@ -128,7 +122,7 @@ fn after_a_tidy_and_a_load() {
     for item in 0..=20 { workspace.mark_read(reader, item, workspace.revision) }
   }
 
-  workspace = reloaded(workspace)
+  workspace = through_bytes(workspace)
   within_limit("open an item for each reader, after a tidy and a load", 300ms, () => {
     for reader in 0..readers { workspace.mark_read(reader, 21, workspace.revision) }
   })
@@ -137,11 +131,11 @@ fn after_a_tidy_and_a_load() {
 }
 
 fn loaded_for_each_visit() {
-  var workspace = Office.new()
+  var workspace = IntWorkspace.new()
   workspace.add_reader(ann)
   for item in 0..2000 {
     workspace.add(bob, item, none, 0)
-    workspace = reloaded(workspace)
+    workspace = through_bytes(workspace)
     workspace.mark_read(ann, item, workspace.revision)
     check_marks(workspace)
   }

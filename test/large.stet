@@ -1,8 +1,5 @@
 // Runs each call on a large, a flat and a deep workspace, checks the answers, and prints the times.
-import bytes
-import unseen { Workspace }
-
-type Large = Workspace<Int, Int, Int>
+import /tests/workspaces { IntWorkspace, through_bytes }
 
 const item_count = 200_000
 const reader_count = 1000
@@ -19,8 +16,8 @@ fn check(actual: Int, expected: Int) {
 }
 
 // Item 0 is at the top, and each folder is filled before the next.
-fn build(size: Int, per_folder: Int, readers: Int) -> Large {
-  var workspace = Large.new()
+fn build(size: Int, per_folder: Int, readers: Int) -> IntWorkspace {
+  var workspace = IntWorkspace.new()
   for reader in 0..readers { workspace.add_reader(reader) }
   Console.print("{size} items, {per_folder} to a folder, and {readers} readers")
   timed("add them", () => {
@@ -32,7 +29,7 @@ fn build(size: Int, per_folder: Int, readers: Int) -> Large {
   workspace
 }
 
-fn exercise(edit workspace: Large, size: Int) {
+fn exercise(edit workspace: IntWorkspace, size: Int) {
   timed("count them, all unseen", () => check(workspace.counts(0)[0], size - 1))
   timed("list them", () => check(workspace.changes(0).changes.size, size))
   timed("show a page of them", () => check(workspace.feed(0, none, 50).remaining, size - 50))
@@ -55,9 +52,7 @@ fn exercise(edit workspace: Large, size: Int) {
 
   timed("move 1000", () => for n in 1..=1000 { workspace.move(author, size - n, none) })
   check(workspace.count(1), 1000)
-  timed("save and load", () => {
-    workspace = bytes.try_decode<Large>(bytes.encode(workspace)) else panic("it reads back")
-  })
+  timed("save and load", () => { workspace = through_bytes(workspace) })
 
   timed("remove the rest", () => workspace.remove(author, 0))
   timed("forget", () => workspace.forget_before(workspace.revision))
@@ -67,7 +62,7 @@ fn exercise(edit workspace: Large, size: Int) {
 }
 
 // Reader 1 has missed a removal, and before it 1000 moves.
-fn catch_up_on_removal(edit workspace: Large, size: Int) {
+fn catch_up_on_removal(edit workspace: IntWorkspace, size: Int) {
   timed("list the removal", () => check(workspace.changes(1).changes.size, size))
   timed(
     "show it in one line",
@@ -95,15 +90,13 @@ fn catch_up_singly(size: Int, per_folder: Int) {
 }
 
 // Every reader has read item 0, which holds the rest. Those are then moved to another folder.
-fn file_away(edit workspace: Large, size: Int) {
+fn file_away(edit workspace: IntWorkspace, size: Int) {
   done = size
   workspace.add(author, done, none, 0)
   for reader in 0..reader_count { workspace.mark_folder_read(reader, 0, workspace.revision) }
   timed("file them", () => for item in 1..size { workspace.move(author, item, done) })
   timed("count them, all filed", () => check(workspace.count(0, done), size - 1))
-  timed("save and load", () => {
-    workspace = bytes.try_decode<Large>(bytes.encode(workspace)) else panic("it reads back")
-  })
+  timed("save and load", () => { workspace = through_bytes(workspace) })
 
   for reader in 0..reader_count { check(workspace.mark_count(reader), 2) }
   for reader in 10..reader_count { workspace.mark_folder_read(reader, done, workspace.revision) }
@@ -124,9 +117,7 @@ fn change_ids(size: Int, per_folder: Int) {
 
   check(workspace.count(0, 1), size - 1)
   check(workspace.mark_count(0), 1)
-  timed("save and load", () => {
-    workspace = bytes.try_decode<Large>(bytes.encode(workspace)) else panic("it reads back")
-  })
+  timed("save and load", () => { workspace = through_bytes(workspace) })
 
   timed("mark a page from before that", () => workspace.mark_page_read(0, page.receipt))
   check(workspace.count(0), 1)
@@ -135,7 +126,7 @@ fn change_ids(size: Int, per_folder: Int) {
   check(workspace.changes(0).changes[0].item, 1)
 }
 
-fn flip_id(edit workspace: Large, item: Int) {
+fn flip_id(edit workspace: IntWorkspace, item: Int) {
   for _ in 0..50_000 {
     workspace.change_id(item, -1)
     workspace.change_id(-1, item)

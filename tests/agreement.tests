@@ -1,9 +1,8 @@
 // Takes the same steps in the package and in the model, and compares every answer after each step.
-import bytes
-import json
 import random
-import unseen { Bookmark, Digest, Line, Names, Receipt, Refusal, SavedEntry, State, Workspace }
+import unseen { Bookmark, Digest, Line, Names, Receipt, Refusal, SavedEntry, State }
 import ./model { FeedLine, Half, Model, Reason, Thing, Write }
+import ./workspaces { IntWorkspace, through_bytes, through_json }
 
 const id_count = 16
 
@@ -41,8 +40,6 @@ data Step {
   is_careless: Bool,  // Whether that may be a revision that's forgotten, or hasn't been reached.
 }
 
-type Real = Workspace<Int, Int, Int>
-
 // The page that someone has on their screen.
 data Screen {
   folder: Int?,
@@ -53,13 +50,13 @@ data Screen {
   after: List<Int>,   // And of those that followed.
 }
 
-data Both { real: Real, model: Model, screens: Map<Int, Screen> = Map() }
+data Both { real: IntWorkspace, model: Model, screens: Map<Int, Screen> = Map() }
 
 // Any of them can make changes, and can join, leave and join again. Two are readers at first.
 const person_count = 4
 
 fn Both.new() -> Both {
-  var both = Both { real: Workspace.new(), model: Model.new() }
+  var both = Both { real: IntWorkspace.new(), model: Model.new() }
   for reader in 0..2 { both.add_reader(reader, false) }
   both
 }
@@ -168,15 +165,7 @@ fn Both.apply(edit self, step: Step) {
       @note_what_was_forgotten()
       if shown <= @model.revision() { @check_what_was_kept() }
     }
-    :reload => {
-      loaded = if value == 0 {
-        json.try_decode<Real>(json.encode(@real))
-      } else {
-        bytes.try_decode<Real>(bytes.encode(@real))
-      }
-
-      @real = loaded else panic("a saved workspace reads back")
-    }
+    :reload => @real = if value == 0 { through_json(@real) } else { through_bytes(@real) }
   }
 }
 
@@ -202,11 +191,8 @@ fn Both.show_page(edit self, reader: Int, folder: Int?, size: Int, previous: Scr
   for at, item in items { expect @may_follow(item, previous, at >= start) }
   @screens[reader] = Screen {
     folder,
-    bookmark: page.bookmark.map(bookmark => {
-      json.try_decode<Bookmark>(json.encode(bookmark)) else panic("a bookmark reads back")
-    }),
-    receipt: json.try_decode<Receipt<Int>>(json.encode(page.receipt))
-      else panic("a receipt reads back"),
+    bookmark: page.bookmark.map(bookmark => through_json(bookmark)),
+    receipt: through_json(page.receipt),
     last_change: if end > 0 { @model.changed_at(items[end - 1]) } else { 0 },
     before: items[..end],
     after: items[end..],

@@ -1,9 +1,6 @@
 // Whatever backlog a reader once had, and however it went, their marks end up small.
-import bytes
 import random
-import unseen { Workspace }
-
-type Office = Workspace<Int, Int, Int>
+import ./workspaces { IntWorkspace, through_bytes }
 
 const ann = 0
 const bob = -1
@@ -18,8 +15,8 @@ type Cause = added | edited | joined_late | written_by_her
 type Clearing = whole_workspace | its_folder | singly | by_pages | her_edits | her_removal
 
 // Each folder has from one to all of the items, and some shapes have long chains.
-fn with_backlog(cause: Cause, edit rng: random.Rng) -> Office {
-  var workspace = Office.new()
+fn with_backlog(cause: Cause, edit rng: random.Rng) -> IntWorkspace {
+  var workspace = IntWorkspace.new()
   for folder in [backlog, news] { workspace.add(bob, folder, none, 0) }
   if cause is :added | :written_by_her { workspace.add_reader(ann) }
   per_folder = [2, 3, 4, 10, size][rng.below(5)]
@@ -48,15 +45,15 @@ fn in_some_order(edit rng: random.Rng) -> List<Int> {
   items
 }
 
-fn open(edit workspace: Office, items: [Int]) {
+fn open(edit workspace: IntWorkspace, items: [Int]) {
   for item in items { workspace.mark_read(ann, item, workspace.revision) }
 }
 
-fn mark_first_page(edit workspace: Office) {
+fn mark_first_page(edit workspace: IntWorkspace) {
   workspace.mark_page_read(ann, workspace.feed(ann, none, 300).receipt)
 }
 
-fn clear(edit workspace: Office, clearing: Clearing, items: [Int]) {
+fn clear(edit workspace: IntWorkspace, clearing: Clearing, items: [Int]) {
   match clearing {
     :whole_workspace => workspace.mark_folder_read(ann, none, workspace.revision)
     :its_folder => workspace.mark_folder_read(ann, backlog, workspace.revision)
@@ -67,12 +64,8 @@ fn clear(edit workspace: Office, clearing: Clearing, items: [Int]) {
   }
 }
 
-fn reload(edit workspace: Office) {
-  workspace = bytes.try_decode<Office>(bytes.encode(workspace)) else panic("it reads back")
-}
-
-fn maybe_reload(edit workspace: Office, edit rng: random.Rng) {
-  if rng.chance(0.3) { reload(edit workspace) }
+fn maybe_reload(edit workspace: IntWorkspace, edit rng: random.Rng) {
+  if rng.chance(0.3) { workspace = through_bytes(workspace) }
 }
 
 test "a reader who has caught up and keeps up has few marks, whatever backlog they had" {
@@ -123,7 +116,7 @@ test "marks stay small in an app that loads its workspace for each visit, even w
   if is_second { clear(edit workspace, :its_folder, []) }
   for item in size + 1..size + 60 {
     workspace.add(bob, item, news, 0)
-    reload(edit workspace)
+    workspace = through_bytes(workspace)
     if is_second { workspace.mark_read(cy, item, workspace.revision) }
     open(edit workspace, [item])
     expect workspace.mark_count(ann) <= handful

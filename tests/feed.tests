@@ -1,24 +1,25 @@
 import json
 import unseen { Bookmark, PageSize, Receipt }
-import ./helpers { Office, in_words, items, reloaded, told }
+import ./helpers { items, line_in_words, through_each_format, told }
+import ./workspaces { TextWorkspace, through_json }
 
 const letters: List<Text> = ["a", "b", "c", "d", "e"]
 
 // docs holds a to e, and archive is empty. Nobody has joined.
-fn unread_office() -> Office {
-  var workspace = Office.new()
+fn unread_office() -> TextWorkspace {
+  var workspace = TextWorkspace.new()
   for folder in ["docs", "archive"] { workspace.add("bob", folder, none, "v") }
   for item in letters { workspace.add("bob", item, "docs", "v") }
   workspace
 }
 
-fn office() -> Office {
+fn office() -> TextWorkspace {
   var workspace = unread_office()
   workspace.add_reader("ann")
   workspace
 }
 
-fn edited_office() -> Office {
+fn edited_office() -> TextWorkspace {
   var workspace = office()
   for item in letters { workspace.update("bob", item, "w") }
   workspace
@@ -27,7 +28,7 @@ fn edited_office() -> Office {
 test "a feed comes a page at a time, with the latest change first" {
   var workspace = edited_office()
   first = workspace.feed("ann", "docs", 2)
-  expect first.lines.map(in_words)
+  expect first.lines.map(line_in_words)
     == ["e: v in docs -> w in docs, edited by bob", "d: v in docs -> w in docs, edited by bob"]
   expect first.remaining == 3 and first.revision == workspace.revision
   workspace.mark_page_read("ann", first.receipt)
@@ -65,7 +66,7 @@ test "a line names who made the difference, even after forgetting, saving and th
   workspace.remove_reader("cy")
   workspace.forget_before(workspace.revision)
   expect told(workspace) == expected
-  expect told(reloaded(workspace)) == expected
+  expect told(through_each_format(workspace)) == expected
 }
 
 // The version before the feed wrote this, just after Bob edited a to w.
@@ -88,13 +89,13 @@ const before_names = `{"revision":8,"oldest_revision":0,"items":[`
   + `"readers":[{"reader":"ann","folder_marks":[[0,7]],"item_marks":[],"muted":[]}]}`
 
 test "what an earlier version recorded names nobody" {
-  var workspace = json.decode<Office>(before_names)
+  var workspace = json.decode<TextWorkspace>(before_names)
   workspace.move("cy", "a", "archive")
   expect told(workspace) == ["a: v in docs -> w in archive, moved by cy"]
   workspace.update("dee", "a", "w")
-  expect told(reloaded(workspace)) == ["a: v in docs -> w in archive, moved by cy"]
+  expect told(through_each_format(workspace)) == ["a: v in docs -> w in archive, moved by cy"]
   workspace.add_reader("eve", is_all_new: true)
-  expect workspace.feed("eve", none, 1).lines.map(in_words) == ["a: nothing -> w in archive"]
+  expect workspace.feed("eve", none, 1).lines.map(line_in_words) == ["a: nothing -> w in archive"]
 }
 
 test "any bookmark that can be read is a place in the feed" {
@@ -107,7 +108,7 @@ test "any bookmark that can be read is a place in the feed" {
 }
 
 // docs also held old, with 10,000 items. Cy edited a and removed one of those, and Bob removed old.
-fn office_without_old() -> Office {
+fn office_without_old() -> TextWorkspace {
   var workspace = unread_office()
   workspace.add("bob", "old", "docs", "v")
   for n in 0..10_000 { workspace.add("bob", "old {n}", "old", "v") }
@@ -205,8 +206,8 @@ test "one removal can be paged through, with forgetting and saving between the p
     paged.append(items(page))
     workspace.mark_page_read("ann", page.receipt)
     workspace.forget_before(workspace.revision)
-    workspace = json.decode<Office>(json.encode(workspace))
-    bookmark = json.decode<Bookmark>(json.encode(page.bookmark else break))
+    workspace = through_json(workspace)
+    bookmark = through_json(page.bookmark else break)
   }
 
   expect sizes == [3000, 3000, 3000, 1000]
@@ -258,7 +259,7 @@ test "marking a page passes over an item that has been forgotten, even if its id
   workspace.mark_read("ann", "e", page.revision)
   workspace.forget_before(page.revision)
   expect workspace.change("ann", "e") fails :no_such_item
-  workspace = reloaded(workspace)
+  workspace = through_each_format(workspace)
   is_added = each(false, true)
   if is_added { workspace.add("cy", "e", "docs", "v") }
   workspace.mark_page_read("ann", page.receipt)
@@ -266,7 +267,7 @@ test "marking a page passes over an item that has been forgotten, even if its id
 }
 
 // Ann has seen the folder old, which holds these, each with as many items as it says.
-fn with_old(folders: [(Str, Int)]) -> Office {
+fn with_old(folders: [(Str, Int)]) -> TextWorkspace {
   var workspace = unread_office()
   workspace.add("bob", "old", none, "v")
   for (folder, size) in folders {
@@ -285,7 +286,8 @@ test "a branch that was removed earlier is left out of a folder's line with two 
   workspace.mark_page_read("ann", workspace.feed("ann", none, 1).receipt)
   expect workspace.mark_count("ann") <= 5
   workspace.forget_before(workspace.revision)
-  expect told(reloaded(workspace)) == ["first: v in old -> nothing, removed by cy, for 1001 items"]
+  expect told(through_each_format(workspace))
+    == ["first: v in old -> nothing, removed by cy, for 1001 items"]
 }
 
 test "a removed folder's line takes few marks, even if the removal is undone before it's marked" {

@@ -1,30 +1,29 @@
 // Filing items away mustn't leave a read mark for each.
 import bytes
 import random
-import unseen { Change, State, Workspace }
-
-type Office = Workspace<Text, Text, Text>
+import unseen { Change, State }
+import ./workspaces { TextWorkspace, through_bytes }
 
 const item_count = 10_000
 const handful = 50
 
-fn office(readers: [Text] = ["ann"]) -> Office {
-  var workspace = Office.new()
+fn office(readers: [Text] = ["ann"]) -> TextWorkspace {
+  var workspace = TextWorkspace.new()
   for folder in ["inbox", "done"] { workspace.add("bob", folder, none, "v") }
   for reader in readers { workspace.add_reader(reader) }
   workspace
 }
 
-fn add_items(edit workspace: Office) {
+fn add_items(edit workspace: TextWorkspace) {
   for n in 0..item_count { workspace.add("bob", "item {n}", "inbox", "v") }
 }
 
-fn move_items(edit workspace: Office, author: Text, folder: Text) {
+fn move_items(edit workspace: TextWorkspace, author: Text, folder: Text) {
   for n in 0..item_count { workspace.move(author, "item {n}", folder) }
 }
 
 // Bob adds the items to inbox, each reader reads it, and then the items are moved to done.
-fn read_and_filed(author: Text, readers: [Text] = ["ann"]) -> Office {
+fn read_and_filed(author: Text, readers: [Text] = ["ann"]) -> TextWorkspace {
   var workspace = office(readers)
   add_items(edit workspace)
   for reader in readers {
@@ -35,11 +34,7 @@ fn read_and_filed(author: Text, readers: [Text] = ["ann"]) -> Office {
   workspace
 }
 
-fn reloaded(workspace: Office) -> Office {
-  bytes.try_decode<Office>(bytes.encode(workspace)) else panic("it reads back")
-}
-
-fn expect_counts(workspace: Office, inbox: Int, done: Int) {
+fn expect_counts(workspace: TextWorkspace, inbox: Int, done: Int) {
   expect workspace.count("ann", "inbox") == inbox and workspace.count("ann", "done") == done
   expect workspace.mark_count("ann") <= handful
 }
@@ -58,7 +53,7 @@ fn filed(seen: State<Text, Text>?) -> List<Change<Text, Text>> {
 test "items that were read are filed, and then history is forgotten and the workspace is saved" {
   var workspace = read_and_filed("bob")
   if each(false, true) { workspace.forget_before(workspace.revision) }
-  if each(false, true) { workspace = reloaded(workspace) }
+  if each(false, true) { workspace = through_bytes(workspace) }
 
   expect_counts(workspace, inbox: 0, done: item_count)
   expect workspace.changes("ann", "done").changes == filed(state("inbox", "v"))
@@ -143,7 +138,7 @@ test "items that were all read by one visit don't keep a mark for each later vis
   }
 
   // The first visit after loading tidies.
-  workspace = reloaded(workspace)
+  workspace = through_bytes(workspace)
   workspace.mark_folder_read("ann", "inbox", workspace.revision)
   expect_counts(workspace, inbox: 0, done: 1000)
   expect workspace.changes("ann", "done").changes.all(change => change.seen == state("inbox", "v"))
@@ -205,7 +200,7 @@ test "batches from any folders, in any order, take no more than a mark for each 
     for item in items {
       workspace.move("bob", item, folder)
       if rng.chance(0.01) { workspace.forget_before(workspace.revision - rng.below(2)) }
-      if rng.chance(0.005) { workspace = reloaded(workspace) }
+      if rng.chance(0.005) { workspace = through_bytes(workspace) }
       expect workspace.mark_count("ann") <= 1 + visits
     }
 
@@ -240,7 +235,7 @@ test "a folder that was emptied and removed is forgotten, and what was read in i
   move_items(edit workspace, "ann", "done")
   workspace.remove("ann", "inbox")
   workspace.forget_before(workspace.revision)
-  workspace = reloaded(workspace)
+  workspace = through_bytes(workspace)
   expect workspace.count("ann", "inbox") fails :no_such_folder
   expect workspace.count("ann") == 0 and workspace.mark_count("ann") == 2
 }

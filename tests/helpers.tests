@@ -1,27 +1,29 @@
-// What the tests of the feed and of new ids share.
-import bytes
-import json
-import unseen { Line, Page, State, Workspace }
+// What the tests share. Their reader is Ann.
+import unseen { Change, Line, Page, State }
+import ./workspaces { TextWorkspace, through_bytes, through_json }
 
-pub type Office = Workspace<Text, Text, Text>
-
-pub fn reloaded(workspace: Office) -> Office {
-  if each(true, false) { return json.decode<Office>(json.encode(workspace)) }
-  bytes.try_decode<Office>(bytes.encode(workspace)) else panic("it reads back")
+// The rest of the test runs once for each format.
+pub fn through_each_format(workspace: TextWorkspace) -> TextWorkspace {
+  if each(true, false) { through_json(workspace) } else { through_bytes(workspace) }
 }
 
 pub fn items(page: Page<Text, Text, Text>) -> List<Text> {
   page.lines.map(line => line.change.item)
 }
 
-// Ann's first page, in words.
-pub fn told(workspace: Office, folder: Text? = none) -> List<Text> {
-  workspace.feed("ann", folder, 100).lines.map(in_words)
+// Ann's changes, in words.
+pub fn missed(workspace: TextWorkspace, folder: Text? = none) -> List<Text> {
+  workspace.changes("ann", folder).changes.map(change_in_words)
 }
 
-pub fn in_words(line: Line<Text, Text, Text>) -> Text {
+// Ann's first page, in words.
+pub fn told(workspace: TextWorkspace, folder: Text? = none) -> List<Text> {
+  workspace.feed("ann", folder, 100).lines.map(line_in_words)
+}
+
+pub fn line_in_words(line: Line<Text, Text, Text>) -> Text {
   Line { change, names, item_count } = line
-  var text = "{change.item}: {shown(change.seen)} -> {shown(change.current)}"
+  var text = change_in_words(change)
   if names.added_by is some(name) { text += ", added by {name}" }
   if names.edited_by is some(name) { text += ", edited by {name}" }
   if names.moved_by is some(name) { text += ", moved by {name}" }
@@ -30,7 +32,11 @@ pub fn in_words(line: Line<Text, Text, Text>) -> Text {
   text
 }
 
-fn shown(state: State<Text, Text>?) -> Text {
+fn change_in_words(change: Change<Text, Text>) -> Text {
+  "{change.item}: {state_in_words(change.seen)} -> {state_in_words(change.current)}"
+}
+
+pub fn state_in_words(state: State<Text, Text>?) -> Text {
   State { parent, value } = state else return "nothing"
   "{value} in {parent else "top"}"
 }

@@ -2,11 +2,12 @@ import bytes { Bytes }
 import codec
 import json { Json }
 import unseen { Receipt, State, Workspace }
-import ./helpers { Office, items, reloaded, told }
+import ./helpers { items, through_each_format, told }
+import ./workspaces { TextWorkspace, through_bytes, through_json }
 
 // docs holds a, b and c, and archive is empty. Ann has seen it all.
-fn office() -> Office {
-  var workspace = Office.new()
+fn office() -> TextWorkspace {
+  var workspace = TextWorkspace.new()
   for folder in ["docs", "archive"] { workspace.add("bob", folder, none, "v") }
   for item in ["a", "b", "c"] { workspace.add("bob", item, "docs", "v") }
   workspace.add_reader("ann")
@@ -32,7 +33,7 @@ test "an unseen edit goes with its item, even through forgetting and saving" {
   workspace.change_id("docs", "manuals")
   if each(false, true) {
     workspace.forget_before(workspace.revision)
-    workspace = reloaded(workspace)
+    workspace = through_each_format(workspace)
   }
 
   expect workspace.count("ann", "manuals") == 1
@@ -99,7 +100,7 @@ test "a late visit is for the item that had its id, and not for one that has tak
   workspace.change_id("a", "b")
   if each(false, true) {
     workspace.forget_before(7)
-    workspace = reloaded(workspace)
+    workspace = through_each_format(workspace)
   }
 
   workspace.mark_read("ann", "b", 7)
@@ -182,9 +183,9 @@ const earlier_bytes = "hfYJjUSOuVPAZ/ylBeQ32F18eGqXzqMBRGRvY3OhA5SRjrks9UF2AUNib
   + "Q2JvYgEGQmN5BEFioQOUkY65LPVBdgRDYm9ihMkBj1j3pCDf4ODgQ2JvYqEDlJGOuSz1AQRDYm9iBUFjoQOUkY65"
   + "LPVBdgVDYm9ihMkBj1j3pCDf4ODgQ2JvYqEDlJGOuSz1AQVDYm9iAAahBfyE8Yo1nyXHMvJgYgAFYENhbm5gYA=="
 
-fn earlier_office() -> Office {
-  if each(true, false) { return json.decode<Office>(earlier_json) }
-  bytes.try_decode<Office>(codec.from_base64(earlier_bytes) else panic("it's base64"))
+fn earlier_office() -> TextWorkspace {
+  if each(true, false) { return json.decode<TextWorkspace>(earlier_json) }
+  bytes.try_decode<TextWorkspace>(codec.from_base64(earlier_bytes) else panic("it's base64"))
     else panic("an earlier save reads back")
 }
 
@@ -196,7 +197,7 @@ test "the items of an earlier save can be given new ids" {
 }
 
 // Ann's page has a, and not b, which Cy edited too.
-fn with_page_of_a(edit workspace: Office) -> Receipt<Text> {
+fn with_page_of_a(edit workspace: TextWorkspace) -> Receipt<Text> {
   for item in ["b", "a"] { workspace.update("cy", item, "w") }
   workspace.feed("ann", none, 1).receipt
 }
@@ -210,7 +211,7 @@ test "a receipt covers the item that its page showed, and not one that has taken
   if is_swap { workspace.change_id("z", "b") } else { workspace.add("ann", "b", none, "v") }
   if each(false, true) {
     workspace.forget_before(receipt.revision)
-    workspace = reloaded(workspace)
+    workspace = through_each_format(workspace)
   }
 
   workspace.mark_page_read("ann", receipt)
@@ -237,7 +238,7 @@ test "a receipt passes over a forgotten item, and the item that has taken its id
   workspace.mark_read("ann", "c", receipt.revision)
   workspace.forget_before(receipt.revision)
   workspace.change_id("a", "c")
-  workspace = reloaded(workspace)
+  workspace = through_each_format(workspace)
   workspace.mark_page_read("ann", receipt)
   expect told(workspace) == ["c: v in docs -> w in docs, edited by cy"]
 }
@@ -286,9 +287,8 @@ test "the old ids are saved whatever their type" {
   workspace.add(0, draft, none, 0)
   receipt = workspace.feed(1, none, 1).receipt
   workspace.change_id(draft, final)
-  workspace = json.decode<Workspace<Key, Int, Int>>(json.encode(workspace))
-  workspace =
-    bytes.try_decode<Workspace<Key, Int, Int>>(bytes.encode(workspace)) else panic("it reads back")
+  workspace = through_json(workspace)
+  workspace = through_bytes(workspace)
   expect workspace.change(1, final) is not none
   workspace.mark_page_read(1, receipt)
   expect workspace.count(1) == 0

@@ -1,9 +1,6 @@
 // Forgetting frees the moves that nobody's marks depend on.
-import bytes
 import random
-import unseen { Workspace }
-
-type Office = Workspace<Int, Int, Int>
+import ./workspaces { IntWorkspace, through_bytes }
 
 const bob = -1
 const reader_count = 30
@@ -14,12 +11,12 @@ const busy_count = 6
 const quiet = 100
 const quiet_count = 6
 
-fn moves_kept(workspace: Office) -> Int {
+fn moves_kept(workspace: IntWorkspace) -> Int {
   workspace.stand_in().past.values().sum(stays => stays.size)
 }
 
-fn office(edit rng: random.Rng) -> Office {
-  var workspace = Office.new()
+fn office(edit rng: random.Rng) -> IntWorkspace {
+  var workspace = IntWorkspace.new()
   for item in 0..busy_count { workspace.add(bob, item, none, 0) }
   for n in 0..quiet_count {
     workspace.add(bob, quiet + n, if n < 3 { none } else { quiet + rng.below(n) }, 0)
@@ -31,7 +28,7 @@ fn office(edit rng: random.Rng) -> Office {
 
 // Adds an item to a quiet folder, moves a busy item or one of the first quiet folders, and has a
 // reader visit that folder.
-fn play_round(edit workspace: Office, round: Int, take rng: random.Rng) {
+fn play_round(edit workspace: IntWorkspace, round: Int, take rng: random.Rng) {
   folder = quiet + rng.below(quiet_count)
   workspace.add(bob, 1000 + round, folder, 0)
   if rng.chance(0.2) { workspace.remove(bob, 1000 + round) }
@@ -59,9 +56,7 @@ test "visits to folders that hold nothing that moves keep no move from being for
     play_round(edit workspace, round, random.new(seed))
     play_round(edit remembering, round, random.new(seed))
     if rng.chance(0.2) { workspace.forget_before(workspace.revision - rng.below(2)) }
-    if rng.chance(0.02) {
-      workspace = bytes.try_decode<Office>(bytes.encode(workspace)) else panic("it reads back")
-    }
+    if rng.chance(0.02) { workspace = through_bytes(workspace) }
   }
 
   workspace.forget_before(workspace.revision)
@@ -75,7 +70,7 @@ test "visits to folders that hold nothing that moves keep no move from being for
 test "nor does folding those visits' marks, while there are unseen edits in a folder that moves" {
   folder_count = each([10, 40])
   edit_count = each([0, 1, 5, 50])
-  var workspace = Office.new()
+  var workspace = IntWorkspace.new()
   for folder in 0..3 { workspace.add(bob, folder, none, 0) }
   workspace.add(bob, 3, 1, 0)
   for item in 1000..1050 { workspace.add(bob, item, 2, 0) }

@@ -6,9 +6,8 @@
 import bytes
 import codec
 import json
-import unseen { State, Workspace }
-
-type Office = Workspace<Text, Text, Text>
+import ./helpers { missed }
+import ./workspaces { TextWorkspace, through_json }
 
 const as_json = `{"revision":15,"oldest_revision":13,"items":[`
   + `{"id":"inbox","slot":1,"values":[{"revision":1,"author":"bob","value":"v1"}],`
@@ -46,21 +45,10 @@ const as_bytes = "hPYJjUSOuVPAqgTkN9hdfHjOowFFaW5ib3ihA5SRjrks9UJ2MQFDYm9ioQOUkY
   + "oQOUkY65LPUCCENib2IJQWahA5SRjrks9UJ2MQlDYm9iogOUkY65LPUBCUNib2ICDUNib2IKQWehA5SR"
   + "jrks9UJ2MQtDYm9ioQOUkY65LPUDC0Nib2IND6EE/ITxiiXHMvJgZgAGAQsDBkNhbm5mAwYJCwcG"
 
-fn loaded() -> Office {
-  if each(true, false) { return json.decode<Office>(as_json) }
-  bytes.try_decode<Office>(codec.from_base64(as_bytes) else panic("it's base64"))
+fn loaded() -> TextWorkspace {
+  if each(true, false) { return json.decode<TextWorkspace>(as_json) }
+  bytes.try_decode<TextWorkspace>(codec.from_base64(as_bytes) else panic("it's base64"))
     else panic("an old workspace reads back")
-}
-
-fn missed(workspace: Office) -> List<Text> {
-  workspace.changes("ann").changes.map(change => {
-    "{change.item}: {shown(change.seen)} -> {shown(change.current)}"
-  })
-}
-
-fn shown(state: State<Text, Text>?) -> Text {
-  State { parent, value } = state else return "nothing"
-  "{value} in {parent else "top"}"
 }
 
 test "an old workspace gives the answers that it did, and still does once it's saved again" {
@@ -76,7 +64,7 @@ test "an old workspace gives the answers that it did, and still does once it's s
     expect workspace.counts("ann")
       == Map.of_pairs<Text, Int>([("inbox", 3), ("later", 1), ("done", 2)])
     workspace.forget_before(workspace.revision)
-    workspace = json.decode<Office>(json.encode(workspace))
+    workspace = through_json(workspace)
   }
 }
 

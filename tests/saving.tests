@@ -2,8 +2,7 @@ import bytes
 import codec
 import json
 import unseen { Receipt, Workspace }
-
-type Office = Workspace<Text, Text, Text>
+import ./workspaces { TextWorkspace, through_bytes, through_json }
 
 // Users have workspaces saved in this form, which has no names, so it has to stay readable.
 const saved = `{"revision":4,"oldest_revision":0,"items":[`
@@ -27,7 +26,7 @@ fn with_names(sample: Str, names: [Str]) -> Text {
 const by_bob = `"added_by":"bob"`
 
 test "a workspace is written as JSON, and reads back" {
-  var workspace = Office.new()
+  var workspace = TextWorkspace.new()
   workspace.add_reader("ann")
   workspace.add("bob", "docs", none, "Docs")
   workspace.add("bob", "plan", "docs", "v1")
@@ -37,14 +36,14 @@ test "a workspace is written as JSON, and reads back" {
   workspace.remove("bob", "plan")
   expect json.encode(workspace)
     == with_names(saved, [by_bob, by_bob + `,"removed_by":"bob"`, by_bob])
-  expect json.decode<Office>(saved).changes("ann") == workspace.changes("ann")
+  expect json.decode<TextWorkspace>(saved).changes("ann") == workspace.changes("ann")
 }
 
 test "a value of none isn't mistaken for a removal" {
   var workspace = Workspace<Int, Int, Int?>.new()
   workspace.add(0, 1, none, none)
-  expect json.decode<Workspace<Int, Int, Int?>>(json.encode(workspace)).get(1) is not none
-  expect bytes.try_decode<Workspace<Int, Int, Int?>>(bytes.encode(workspace))?.get(1) is not none
+  expect through_json(workspace).get(1) is not none
+  expect through_bytes(workspace).get(1) is not none
 }
 
 test "an author of none isn't mistaken for nobody" {
@@ -53,9 +52,8 @@ test "an author of none isn't mistaken for nobody" {
   workspace.add(none, 1, none, 0)
   page = workspace.feed(7, none, 1)
   expect page.lines[0].names.added_by is not none
-  expect json.decode<Workspace<Int, Int?, Int>>(json.encode(workspace)).feed(7, none, 1) == page
-  expect bytes.try_decode<Workspace<Int, Int?, Int>>(bytes.encode(workspace))?.feed(7, none, 1)
-    == page
+  expect through_json(workspace).feed(7, none, 1) == page
+  expect through_bytes(workspace).feed(7, none, 1) == page
 }
 
 const docs_at_top = `{"revision":1,"author":"bob","value":0}`
@@ -83,7 +81,7 @@ table Damage           | good: Str                     | bad: Str {
 test "a workspace that doesn't hold together isn't read" {
   damage = each(Damage.all)
   expect saved.count(damage.good) == 1
-  expect json.try_decode<Office>(saved.replace(damage.good, damage.bad)) is none
+  expect json.try_decode<TextWorkspace>(saved.replace(damage.good, damage.bad)) is none
 }
 
 // Ann read memo in the folder "old". She moved it to the top, and "old" has been forgotten.
@@ -97,7 +95,7 @@ const with_past = `{"revision":5,"oldest_revision":5,"items":[`
   + `"past":[[3,[{"parent":2,"until":3}]],[2,[{"parent":1,"until":3}]]]}`
 
 test "a folder's mark is written with the past that it needs" {
-  var workspace = Office.new()
+  var workspace = TextWorkspace.new()
   workspace.add_reader("ann")
   workspace.add("bob", "docs", none, "Docs")
   workspace.add("bob", "old", "docs", "Old")
@@ -107,7 +105,7 @@ test "a folder's mark is written with the past that it needs" {
   workspace.remove("ann", "old")
   workspace.forget_before(5)
   expect json.encode(workspace) == with_names(with_past, [by_bob, by_bob + `,"moved_by":"ann"`])
-  expect json.decode<Office>(with_past).changes("ann").changes.map(change => change.item)
+  expect json.decode<TextWorkspace>(with_past).changes("ann").changes.map(change => change.item)
     == ["docs"]
 }
 
@@ -123,11 +121,11 @@ const with_past_bytes = "hfYJjUSOuVPAZ/yiBOQ32F18eM6jAURkb2NzoQOUkY65LPVERG9jcwF
 test "bytes from before there were names read back, and name nobody" {
   (text, base64, item_count) = each((saved, saved_bytes, 3), (with_past, with_past_bytes, 2))
   expect json.encode(from_bytes(base64)) == with_names(text, List.filled<Str>(item_count, ""))
-  expect json.encode(json.decode<Office>(text)) == json.encode(from_bytes(base64))
+  expect json.encode(json.decode<TextWorkspace>(text)) == json.encode(from_bytes(base64))
 }
 
-fn from_bytes(base64: Str) -> Office {
-  bytes.try_decode<Office>(codec.from_base64(base64) else panic("it's base64"))
+fn from_bytes(base64: Str) -> TextWorkspace {
+  bytes.try_decode<TextWorkspace>(codec.from_base64(base64) else panic("it's base64"))
     else panic("it reads back")
 }
 
@@ -163,7 +161,7 @@ const with_holders = `{"revision":4,"oldest_revision":1,"items":[`
   + `"memo":[{"until":1},{"slot":1,"until":2}],"plan":[{"until":2}]}}`
 
 test "a workspace is written with the items that had each id" {
-  var workspace = Office.new()
+  var workspace = TextWorkspace.new()
   workspace.add("bob", "draft", none, "v1")
   workspace.change_id("draft", "memo")
   workspace.change_id("memo", "plan")
@@ -185,7 +183,7 @@ table HolderDamage | good: Str                       | bad: Str {
 test "a workspace whose old ids don't hold together isn't read" {
   damage = each(HolderDamage.all)
   expect with_holders.count(damage.good) == 1
-  expect json.try_decode<Office>(with_holders.replace(damage.good, damage.bad)) is none
+  expect json.try_decode<TextWorkspace>(with_holders.replace(damage.good, damage.bad)) is none
 }
 
 // The three workspaces as they're written today. Between them, they use every field that's saved.
@@ -211,7 +209,7 @@ test "a workspace is written as bytes, and reads back" {
     ("{with_holders}", with_holders_bytes),
   )
 
-  expect codec.base64(bytes.encode(json.decode<Office>(text))) == base64
+  expect codec.base64(bytes.encode(json.decode<TextWorkspace>(text))) == base64
   expect json.encode(from_bytes(base64)) == text
 }
 
@@ -234,7 +232,7 @@ table PastDamage       | good: Str                | bad: Str {
 test "a workspace whose past doesn't hold together isn't read" {
   damage = each(PastDamage.all)
   expect with_past.count(damage.good) == 1
-  expect json.try_decode<Office>(with_past.replace(damage.good, damage.bad)) is none
+  expect json.try_decode<TextWorkspace>(with_past.replace(damage.good, damage.bad)) is none
 }
 
 test "whatever is read after a digit is changed can be used" {
@@ -242,7 +240,8 @@ test "whatever is read after a digit is changed can be used" {
   for at, byte in text.bytes {
     if not byte.is_digit() { continue }
     for digit in 0..=5 {
-      var workspace = json.try_decode<Office>("{text[..at]}{digit}{text[at + 1..]}") else continue
+      var workspace =
+        json.try_decode<TextWorkspace>("{text[..at]}{digit}{text[at + 1..]}") else continue
       expect workspace.count("ann") == workspace.changes("ann").changes.size
       page = workspace.feed("ann", none, 9)
       expect page.lines.sum(line => line.item_count) == workspace.count("ann")
@@ -267,12 +266,12 @@ test "whatever old ids are read after a digit is changed can be used, and saved 
     if not byte.is_digit() { continue }
     for digit in 0..=5 {
       text = "{with_holders[..at]}{digit}{with_holders[at + 1..]}"
-      var workspace = json.try_decode<Office>(text) else continue
+      var workspace = json.try_decode<TextWorkspace>(text) else continue
       workspace.add_reader("ann", is_all_new: true)
       workspace.change_id("draft", "memo")
       for revision in workspace.oldest_revision..=workspace.revision {
         workspace.forget_before(revision)
-        workspace = json.decode<Office>(json.encode(workspace))
+        workspace = through_json(workspace)
         workspace.mark_page_read("ann", Receipt { revision, items: ["draft", "memo", "plan"] })
       }
 
@@ -282,10 +281,10 @@ test "whatever old ids are read after a digit is changed can be used, and saved 
 }
 
 test "marks stay small in a program that loads its workspace for each visit" {
-  var workspace = Office.new()
+  var workspace = TextWorkspace.new()
   workspace.add_reader("ann")
   for n in 0..100 {
-    workspace = json.decode<Office>(json.encode(workspace))
+    workspace = through_json(workspace)
     workspace.add("bob", "item {n}", none, "v1")
     workspace.mark_read("ann", "item {n}", workspace.revision)
   }
@@ -295,7 +294,7 @@ test "marks stay small in a program that loads its workspace for each visit" {
 
 // This is the limit that README.md gives, and the reason that an app has to discard such a receipt.
 test "going back to an earlier save uses revisions again, so a lost receipt covers a new edit" {
-  var workspace = Office.new()
+  var workspace = TextWorkspace.new()
   for folder in ["docs", "archive"] { workspace.add("bob", folder, none, "v") }
   for item in ["a", "b", "c"] { workspace.add("bob", item, "docs", "v") }
   workspace.add_reader("ann")
@@ -303,7 +302,7 @@ test "going back to an earlier save uses revisions again, so a lost receipt cove
   workspace.update("bob", "a", "w")
   receipt = workspace.feed("ann", none, 20).receipt
 
-  workspace = json.decode<Office>(earlier)
+  workspace = json.decode<TextWorkspace>(earlier)
   expect workspace.mark_page_read("ann", receipt) fails :future_revision
   workspace.update("cy", "a", "x")
   expect workspace.count("ann") == 1
