@@ -1,5 +1,6 @@
 // Checks that the time that forgetting takes depends on the moves and readers, and not on how many
 // marks those readers have, or on their visits to other folders.
+import ./checks { check, time_of }
 import /tests/workspaces { IntWorkspace }
 
 const item_count = 20_000
@@ -10,10 +11,6 @@ const author = -1
 const mail = -1
 const inbox = -2
 const done = -3
-
-fn check(actual: Int, expected: Int) {
-  if actual != expected { panic("expected {expected}, but got {actual}") }
-}
 
 // Each way that a move can take an item across a folder that has marks: out of that folder, out of
 // one beneath it, or into it.
@@ -49,9 +46,7 @@ fn filed_in_rounds(route: Route, rounds: Int) -> IntWorkspace {
 fn time_to_forget(workspace: IntWorkspace) -> Duration {
   times = List.filled_by(3, _ => {
     var trial = copy workspace
-    start = Clock.monotonic()
-    trial.forget_before(trial.revision)
-    time = Clock.monotonic() - start
+    time = time_of(() => trial.forget_before(trial.revision))
     check(trial.count(0), workspace.count(0))
     time
   })
@@ -85,11 +80,8 @@ fn moved_among_other_visits(edit_count: Int, visits_per_move: Int) -> IntWorkspa
 
 fn check_other_visits(edit_count: Int, visits_per_move: Int) {
   var workspace = moved_among_other_visits(edit_count, visits_per_move)
-  start = Clock.monotonic()
-  workspace.forget_before(workspace.revision)
-  forgotten = Clock.monotonic()
-  check(workspace.count(0), 10_010)
-  (to_forget, to_count) = (forgotten - start, Clock.monotonic() - forgotten)
+  to_forget = time_of(() => workspace.forget_before(workspace.revision))
+  to_count = time_of(() => check(workspace.count(0), 10_010))
   Console.print("other folders: {to_forget.ms()} ms to forget, {to_count.ms()} ms to count")
   if max(to_forget, to_count) > 1s {
     panic("visits to other folders keep moves from being forgotten")

@@ -1,5 +1,6 @@
 // Checks that a large backlog leaves a reader with few marks, and with quick calls.
 import unseen { Receipt }
+import ./checks { check, within_limit }
 import /tests/workspaces { IntWorkspace, through_bytes }
 
 const item_count = 200_000
@@ -8,21 +9,9 @@ const handful = 50
 const ann = 0
 const bob = -1
 
-fn check(actual: Int, expected: Int) {
-  if actual != expected { panic("expected {expected}, but got {actual}") }
-}
-
 fn check_marks(workspace: IntWorkspace) {
   marks = workspace.mark_count(ann)
   if marks > handful { panic("expected a handful of marks, but got {marks}") }
-}
-
-fn within_limit<E>(label: Str, limit: Duration, work: fn() fails E) fails E {
-  start = Clock.monotonic()
-  work()
-  time = Clock.monotonic() - start
-  Console.print("{"{time.ms()}".pad_start(6)} ms  {label}")
-  if time > limit { panic("it should take under {limit} to {label}") }
 }
 
 // Ann dips into a backlog, marks it all read, and then reads each new item as it comes.

@@ -1,19 +1,10 @@
 // Runs each call on a large, a flat and a deep workspace, checks the answers, and prints the times.
+import ./checks { check, timed }
 import /tests/workspaces { IntWorkspace, through_bytes }
 
 const item_count = 200_000
 const reader_count = 1000
 const author = -1
-
-fn timed<E>(label: Str, work: fn() fails E) fails E {
-  start = Clock.monotonic()
-  work()
-  Console.print("{"{(Clock.monotonic() - start).ms()}".pad_start(6)} ms  {label}")
-}
-
-fn check(actual: Int, expected: Int) {
-  if actual != expected { panic("expected {expected}, but got {actual}") }
-}
 
 // Item 0 is at the top, and each folder is filled before the next.
 fn build(size: Int, per_folder: Int, readers: Int) -> IntWorkspace {
