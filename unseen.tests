@@ -2,7 +2,7 @@ import ./tests/helpers { missed, state_in_words }
 import ./tests/workspaces { TextWorkspace }
 
 // docs/ holds plan and drafts/, which holds memo. photos/ is empty. Ann has seen it all.
-fn office() -> TextWorkspace {
+fn docs_and_photos() -> TextWorkspace {
   var workspace = TextWorkspace.new()
   workspace.add("bob", "docs", none, "Docs")
   workspace.add("bob", "plan", "docs", "v1")
@@ -14,7 +14,7 @@ fn office() -> TextWorkspace {
 }
 
 test "edits and moves are recorded, each with the next revision" {
-  var workspace = office()
+  var workspace = docs_and_photos()
   workspace.update("bob", "plan", "v2")
   workspace.move("bob", "plan", none)
   expect workspace.get("plan") == State<Text, Text> { parent: none, value: "v2" }
@@ -22,7 +22,7 @@ test "edits and moves are recorded, each with the next revision" {
 }
 
 test "removing a folder removes what's beneath it, and adding it again doesn't bring that back" {
-  var workspace = office()
+  var workspace = docs_and_photos()
   workspace.remove("bob", "docs")
   expect workspace.get(each("docs", "plan", "drafts", "memo")) is none
   workspace.add("bob", "docs", "photos", "Docs")
@@ -30,7 +30,7 @@ test "removing a folder removes what's beneath it, and adding it again doesn't b
 }
 
 test "a change that makes no sense is refused" {
-  var workspace = office()
+  var workspace = docs_and_photos()
   workspace.remove("bob", "photos")
   missing = each("photos", "never added")
   expect workspace.add("bob", "plan", none, "again") fails :id_in_use
@@ -44,7 +44,7 @@ test "a change that makes no sense is refused" {
 }
 
 test "counts roll up through the folders, and leave out the folder itself" {
-  var workspace = office()
+  var workspace = docs_and_photos()
   workspace.update("bob", "memo", "v2")
   workspace.update("bob", "memo", "v3")
   workspace.update("bob", "drafts", "Sketches")
@@ -61,7 +61,7 @@ test "counts roll up through the folders, and leave out the folder itself" {
 }
 
 test "marking an item read doesn't cover an edit made while it was on screen" {
-  var workspace = office()
+  var workspace = docs_and_photos()
   workspace.update("bob", "plan", "v2")
   digest = workspace.changes("ann")
   workspace.update("bob", "plan", "v3")
@@ -70,7 +70,7 @@ test "marking an item read doesn't cover an edit made while it was on screen" {
 }
 
 test "a visit that's reported late doesn't bring a badge back" {
-  var workspace = office()
+  var workspace = docs_and_photos()
   workspace.update("bob", "plan", "v2")
   workspace.mark_read("ann", "plan", 6)
   workspace.mark_read("ann", "plan", 5)
@@ -78,7 +78,7 @@ test "a visit that's reported late doesn't bring a badge back" {
 }
 
 test "a reader's own changes raise no badge" {
-  var workspace = office()
+  var workspace = docs_and_photos()
   workspace.add("ann", "cat", "photos", "Cat")
   workspace.update("ann", "plan", "v2")
   workspace.move("ann", "plan", "photos")
@@ -87,7 +87,7 @@ test "a reader's own changes raise no badge" {
 }
 
 test "a reader's edit clears the badge from someone else's edit, but not from their move" {
-  var workspace = office()
+  var workspace = docs_and_photos()
   workspace.update("bob", "plan", "v2")
   workspace.move("bob", "memo", "photos")
   for item in ["plan", "memo"] { workspace.update("ann", item, "v3") }
@@ -95,7 +95,7 @@ test "a reader's edit clears the badge from someone else's edit, but not from th
 }
 
 test "a removed item counts in the folder that it was removed from" {
-  var workspace = office()
+  var workspace = docs_and_photos()
   workspace.move("bob", "plan", "photos")
   workspace.remove("bob", "plan")
   expect missed(workspace, "photos") == ["plan: v1 in docs -> nothing"]
@@ -103,7 +103,7 @@ test "a removed item counts in the folder that it was removed from" {
 }
 
 test "changes that were reversed raise no badge" {
-  var workspace = office()
+  var workspace = docs_and_photos()
   for value in ["v2", "v1"] { workspace.update("bob", "plan", value) }
   for folder in ["photos", "docs"] { workspace.move("bob", "drafts", folder) }
   workspace.add("bob", "cat", "photos", "Cat")
@@ -113,14 +113,14 @@ test "changes that were reversed raise no badge" {
 }
 
 test "a reader hears when their own edit is reversed" {
-  var workspace = office()
+  var workspace = docs_and_photos()
   workspace.update("ann", "plan", "v2")
   workspace.update("bob", "plan", "v1")
   expect missed(workspace) == ["plan: v2 in docs -> v1 in docs"]
 }
 
 test "a moved folder is one change, and a removed one is a change for each item" {
-  var workspace = office()
+  var workspace = docs_and_photos()
   workspace.move("bob", "drafts", "photos")
   expect missed(workspace, "photos") == ["drafts: Drafts in docs -> Drafts in photos"]
   expect workspace.count("ann", "docs") == 0
@@ -130,7 +130,7 @@ test "a moved folder is one change, and a removed one is a change for each item"
 }
 
 test "a new reader starts with nothing unseen, or with all that others wrote" {
-  var workspace = office()
+  var workspace = docs_and_photos()
   workspace.add("cy", "cat", "photos", "Cat")
   workspace.add_reader("cy", is_all_new: true)
   workspace.add_reader("di")
@@ -141,7 +141,7 @@ test "a new reader starts with nothing unseen, or with all that others wrote" {
 }
 
 test "a visit or a question that makes no sense is refused" {
-  var workspace = office()
+  var workspace = docs_and_photos()
   expect workspace.mark_read("ann", "plan", 6) fails :future_revision
   expect workspace.mark_read("ann", "cat", 5) fails :no_such_item
   expect workspace.mark_read("cy", "plan", 5) fails :no_such_reader
@@ -156,7 +156,7 @@ test "a visit or a question that makes no sense is refused" {
 }
 
 test "reading a folder takes one mark, however much is in it" {
-  var workspace = office()
+  var workspace = docs_and_photos()
   for n in 0..1000 {
     workspace.add("bob", "item {n}", ["photos", "drafts"][n % 2], "v1")
   }
@@ -168,7 +168,7 @@ test "reading a folder takes one mark, however much is in it" {
 }
 
 test "reading a folder covers what it held when it was shown, and not what it holds now" {
-  var workspace = office()
+  var workspace = docs_and_photos()
   workspace.add("bob", "cat", "photos", "v1")
   workspace.update("bob", "memo", "v2")
   digest = workspace.changes("ann", "docs")
@@ -180,7 +180,7 @@ test "reading a folder covers what it held when it was shown, and not what it ho
 }
 
 test "a branch stays read or unread when it moves" {
-  var workspace = office()
+  var workspace = docs_and_photos()
   workspace.update("bob", "memo", "v2")
   workspace.add("bob", "cat", "photos", "v1")
   workspace.mark_folder_read("ann", "photos", workspace.revision)
@@ -190,7 +190,7 @@ test "a branch stays read or unread when it moves" {
 }
 
 test "a muted branch has no badges, until it's unmuted" {
-  var workspace = office()
+  var workspace = docs_and_photos()
   workspace.mute("ann", "drafts")
   for item in ["plan", "drafts", "memo"] { workspace.update("bob", item, "v2") }
   expect missed(workspace) == ["plan: v1 in docs -> v2 in docs"]
@@ -202,7 +202,7 @@ test "a muted branch has no badges, until it's unmuted" {
 }
 
 test "an item is muted by where it is now" {
-  var workspace = office()
+  var workspace = docs_and_photos()
   workspace.mute("ann", "drafts")
   workspace.move("bob", "plan", "drafts")
   workspace.move("bob", "memo", "docs")
@@ -210,7 +210,7 @@ test "an item is muted by where it is now" {
 }
 
 test "moving a branch out of a muted folder shows the mover the badges that were hidden" {
-  var workspace = office()
+  var workspace = docs_and_photos()
   workspace.mute("ann", "docs")
   workspace.update("bob", "memo", "v2")
   workspace.move("ann", "drafts", "photos")
@@ -218,7 +218,7 @@ test "moving a branch out of a muted folder shows the mover the badges that were
 }
 
 test "reading a folder covers its muted branches" {
-  var workspace = office()
+  var workspace = docs_and_photos()
   workspace.mute("ann", "drafts")
   workspace.update("bob", "memo", "v2")
   workspace.mark_folder_read("ann", "docs", workspace.revision)
@@ -227,7 +227,7 @@ test "reading a folder covers its muted branches" {
 }
 
 test "reading items one at a time doesn't leave a mark for each" {
-  var workspace = office()
+  var workspace = docs_and_photos()
   for n in 0..2000 { workspace.add("bob", "item {n}", "photos", "v1") }
   for n in 1..2000 {
     workspace.mark_read("ann", "item {n * 7 % 2000}", workspace.revision)
@@ -238,7 +238,7 @@ test "reading items one at a time doesn't leave a mark for each" {
 }
 
 test "one item that's never read doesn't make the marks grow" {
-  var workspace = office()
+  var workspace = docs_and_photos()
   workspace.update("bob", "plan", "v2")
   for n in 0..2000 {
     workspace.add("bob", "item {n}", "docs", "v1")
@@ -251,7 +251,7 @@ test "one item that's never read doesn't make the marks grow" {
 
 // This is a limit that README.md gives.
 test "items that were opened singly and have changed since keep a mark each, until they're read" {
-  var workspace = office()
+  var workspace = docs_and_photos()
   for n in 0..200 { workspace.add("bob", "item {n}", "photos", "v1") }
   shown = workspace.revision
   for n in 0..200 { workspace.update("bob", "item {n}", "v2") }
@@ -264,7 +264,7 @@ test "items that were opened singly and have changed since keep a mark each, unt
 }
 
 test "a late visit to a value that was since reversed raises a badge, even after tidying" {
-  var workspace = office()
+  var workspace = docs_and_photos()
   workspace.update("bob", "plan", "v2")
   shown_at = workspace.revision
   workspace.update("bob", "plan", "v1")
@@ -282,7 +282,7 @@ fn values_kept(workspace: TextWorkspace, item: Str) -> List<Text?> {
 }
 
 test "forgetting keeps what a reader last saw, and what a recent screen may show" {
-  var workspace = office()
+  var workspace = docs_and_photos()
   for n in 2..=9 { workspace.update("bob", "plan", "v{n}") }
   workspace.forget_before(workspace.revision - 1)
   expect values_kept(workspace, "plan") == ["v1", "v8", "v9"]
@@ -294,7 +294,7 @@ test "forgetting keeps what a reader last saw, and what a recent screen may show
 }
 
 test "what's forgotten stays forgotten, and the future can't be" {
-  var workspace = office()
+  var workspace = docs_and_photos()
   workspace.forget_before(4)
   workspace.forget_before(2)
   expect workspace.forget_before(6) fails :future_revision
@@ -302,7 +302,7 @@ test "what's forgotten stays forgotten, and the future can't be" {
 }
 
 test "a removed item is forgotten once every reader knows" {
-  var workspace = office()
+  var workspace = docs_and_photos()
   workspace.remove("bob", "docs")
   workspace.forget_before(workspace.revision)
   expect workspace.count("ann") == 4
@@ -312,7 +312,7 @@ test "a removed item is forgotten once every reader knows" {
 }
 
 test "an old value is forgotten, even if a reader last saw the item where it was then" {
-  var workspace = office()
+  var workspace = docs_and_photos()
   workspace.update("bob", "plan", "v2")
   workspace.mark_read("ann", "plan", workspace.revision)
   workspace.move("bob", "plan", "photos")
@@ -322,7 +322,7 @@ test "an old value is forgotten, even if a reader last saw the item where it was
 }
 
 test "an item that a reader removed is forgotten, even if they never saw its last move" {
-  var workspace = office()
+  var workspace = docs_and_photos()
   workspace.move("bob", "plan", "photos")
   workspace.remove("ann", "plan")
   workspace.forget_before(workspace.revision)
@@ -330,7 +330,7 @@ test "an item that a reader removed is forgotten, even if they never saw its las
 }
 
 test "a removed folder is forgotten, even if a reader last saw a value that was added to it" {
-  var workspace = office()
+  var workspace = docs_and_photos()
   workspace.update("bob", "memo", "v2")
   workspace.move("ann", "memo", "docs")
   workspace.remove("ann", "drafts")
@@ -340,7 +340,7 @@ test "a removed folder is forgotten, even if a reader last saw a value that was 
 }
 
 test "a removed item that's muted is still muted when it comes back" {
-  var workspace = office()
+  var workspace = docs_and_photos()
   workspace.mute("ann", "photos")
   workspace.remove("ann", "photos")
   workspace.forget_before(workspace.revision)
@@ -349,7 +349,7 @@ test "a removed item that's muted is still muted when it comes back" {
 }
 
 test "an author who joins later is never given an older version of theirs as the last" {
-  var workspace = office()
+  var workspace = docs_and_photos()
   workspace.add("cy", "cat", "photos", "v1")
   workspace.mark_read("ann", "cat", workspace.revision)  // So v1 has to be kept.
   workspace.update("cy", "cat", "v2")
@@ -362,7 +362,7 @@ test "an author who joins later is never given an older version of theirs as the
 }
 
 test "a reader who leaves loses what they saw and muted, but not what they wrote" {
-  var workspace = office()
+  var workspace = docs_and_photos()
   workspace.add("ann", "cat", "photos", "Cat")
   workspace.update("ann", "plan", "v2")
   workspace.mute("ann", "drafts")

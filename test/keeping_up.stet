@@ -5,13 +5,13 @@ import /tests/workspaces { IntWorkspace, through_bytes }
 
 const item_count = 200_000
 const reader_count = 1000
-const handful = 50
+const max_marks_after_large_backlog = 50
 const ann = 0
 const bob = -1
 
 fn check_marks(workspace: IntWorkspace) {
   marks = workspace.mark_count(ann)
-  if marks > handful { panic("expected a handful of marks, but got {marks}") }
+  if marks > max_marks_after_large_backlog { panic("expected few marks, but got {marks}") }
 }
 
 // Ann dips into a backlog, marks it all read, and then reads each new item as it comes.

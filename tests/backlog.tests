@@ -7,7 +7,7 @@ const bob = -1
 const backlog = 0  // The folder that holds it.
 const news = -1
 const size = 2000
-const handful = 25
+const max_marks_after_backlog = 25
 
 // How the backlog came to be unseen, or in the last case, to look as though it might be.
 type Cause = added | edited | joined_late | written_by_her
@@ -89,7 +89,7 @@ test "a reader who has caught up and keeps up has few marks, whatever backlog th
     workspace.add(bob, item, news, 0)
     if marks_pages { mark_first_page(edit workspace) } else { open(edit workspace, [item]) }
     expect workspace.count(ann) == 0
-    expect workspace.mark_count(ann) <= handful
+    expect workspace.mark_count(ann) <= max_marks_after_backlog
   }
 }
 
@@ -102,7 +102,7 @@ test "once history is forgotten, a reader with a few items left has few marks" {
   before = workspace.changes(ann)
   workspace.forget_before(workspace.revision - rng.below(2) * size)
   expect workspace.changes(ann) == before
-  expect workspace.mark_count(ann) <= handful
+  expect workspace.mark_count(ann) <= max_marks_after_backlog
 }
 
 // With no backlog, that holds even if someone else always makes the first visit after the load.
@@ -119,6 +119,6 @@ test "marks stay small in an app that loads its workspace for each visit, even w
     workspace = through_bytes(workspace)
     if is_second { workspace.mark_read(cy, item, workspace.revision) }
     open(edit workspace, [item])
-    expect workspace.mark_count(ann) <= handful
+    expect workspace.mark_count(ann) <= max_marks_after_backlog
   }
 }

@@ -6,27 +6,27 @@ import ./workspaces { TextWorkspace, through_json }
 const letters: List<Text> = ["a", "b", "c", "d", "e"]
 
 // docs holds a to e, and archive is empty. Nobody has joined.
-fn unread_office() -> TextWorkspace {
+fn letters_with_no_reader() -> TextWorkspace {
   var workspace = TextWorkspace.new()
   for folder in ["docs", "archive"] { workspace.add("bob", folder, none, "v") }
   for item in letters { workspace.add("bob", item, "docs", "v") }
   workspace
 }
 
-fn office() -> TextWorkspace {
-  var workspace = unread_office()
+fn seen_letters() -> TextWorkspace {
+  var workspace = letters_with_no_reader()
   workspace.add_reader("ann")
   workspace
 }
 
-fn edited_office() -> TextWorkspace {
-  var workspace = office()
+fn edited_letters() -> TextWorkspace {
+  var workspace = seen_letters()
   for item in letters { workspace.update("bob", item, "w") }
   workspace
 }
 
 test "a feed comes a page at a time, with the latest change first" {
-  var workspace = edited_office()
+  var workspace = edited_letters()
   first = workspace.feed("ann", "docs", 2)
   expect first.lines.map(line_in_words)
     == ["e: v in docs -> w in docs, edited by bob", "d: v in docs -> w in docs, edited by bob"]
@@ -45,7 +45,7 @@ test "a feed comes a page at a time, with the latest change first" {
 expect PageSize.of(0) is none and PageSize.of(1) == 1
 
 test "a line names who made the difference, even after forgetting, saving and their leaving" {
-  var workspace = office()
+  var workspace = seen_letters()
   workspace.move("bob", "a", "archive")
   workspace.update("cy", "a", "w")
   workspace.update("dee", "a", "w")
@@ -99,7 +99,7 @@ test "what an earlier version recorded names nobody" {
 }
 
 test "any bookmark that can be read is a place in the feed" {
-  workspace = edited_office()
+  workspace = edited_letters()
   numbers = ["-1", "0", "10", "{Int.max_value()}", "1e99", "null"]
   text = `{"changed_at":` + numbers[each(0..6)] + `,"position":` + numbers[each(0..6)] + "}"
   bookmark = json.try_decode<Bookmark>(text) else return
@@ -108,8 +108,8 @@ test "any bookmark that can be read is a place in the feed" {
 }
 
 // docs also held old, with 10,000 items. Cy edited a and removed one of those, and Bob removed old.
-fn office_without_old() -> TextWorkspace {
-  var workspace = unread_office()
+fn with_old_removed() -> TextWorkspace {
+  var workspace = letters_with_no_reader()
   workspace.add("bob", "old", "docs", "v")
   for n in 0..10_000 { workspace.add("bob", "old {n}", "old", "v") }
   workspace.add_reader("ann")
@@ -120,7 +120,7 @@ fn office_without_old() -> TextWorkspace {
 }
 
 test "a removed folder takes one line, with what went in the same removal" {
-  var workspace = office_without_old()
+  var workspace = with_old_removed()
   expect workspace.count("ann", "docs") == 10_002
   expect told(workspace, "docs") == [
     "old: v in docs -> nothing, removed by bob, for 10000 items",
@@ -137,7 +137,7 @@ test "a removed folder takes one line, with what went in the same removal" {
 }
 
 test "a removed folder's own feed shows what went with it" {
-  var workspace = office()
+  var workspace = seen_letters()
   workspace.move("ann", "b", "a")
   workspace.remove("bob", "docs")
   expect told(workspace, "docs").sorted() == [
@@ -149,7 +149,7 @@ test "a removed folder's own feed shows what went with it" {
 }
 
 test "a line leaves out what's muted, and a folder that the reader never knew has none" {
-  var workspace = office()
+  var workspace = seen_letters()
   workspace.mute("ann", "c")
   workspace.add("bob", "box", "archive", "v")
   for item in ["a", "b"] { workspace.move("bob", item, "box") }
@@ -166,7 +166,7 @@ test "a line leaves out what's muted, and a folder that the reader never knew ha
 }
 
 test "an item is folded past a folder that the reader never knew" {
-  var workspace = office()
+  var workspace = seen_letters()
   workspace.add("bob", "box", "docs", "v")
   workspace.move("bob", "a", "box")
   workspace.remove("bob", "docs")
@@ -174,7 +174,7 @@ test "an item is folded past a folder that the reader never knew" {
 }
 
 test "a folder that has been brought back folds nothing" {
-  var workspace = office()
+  var workspace = seen_letters()
   workspace.remove("bob", "docs")
   workspace.add("cy", "docs", none, "w")
   lines = told(workspace)
@@ -183,7 +183,7 @@ test "a folder that has been brought back folds nothing" {
 }
 
 test "an item that changes while its reader pages waits for the next first page" {
-  var workspace = edited_office()
+  var workspace = edited_letters()
   first = workspace.feed("ann", "docs", 2)
   for item in ["e", "b"] { workspace.update("cy", item, "x") }
   workspace.mark_page_read("ann", first.receipt)
@@ -197,7 +197,7 @@ test "an item that changes while its reader pages waits for the next first page"
 
 test "one removal can be paged through, with forgetting and saving between the pages" {
   set_time_limit(120s)
-  var workspace = office_without_old(), bookmark: Bookmark? = none
+  var workspace = with_old_removed(), bookmark: Bookmark? = none
   var sizes = List<Int>(), paged = List<Text>()
   loop {
     page = workspace.feed("ann", "old", 3000, bookmark)
@@ -217,7 +217,7 @@ test "one removal can be paged through, with forgetting and saving between the p
 }
 
 test "an item that's brought back before its page is marked is new" {
-  var workspace = office()
+  var workspace = seen_letters()
   workspace.remove("bob", "docs")
   expect told(workspace) == ["docs: v in top -> nothing, removed by bob, for 6 items"]
   page = workspace.feed("ann", none, 10)
@@ -227,7 +227,7 @@ test "an item that's brought back before its page is marked is new" {
 }
 
 test "a removed folder's line doesn't cover a branch that had been brought back" {
-  var workspace = office()
+  var workspace = seen_letters()
   workspace.move("ann", "b", "a")
   workspace.remove("bob", "docs")
   workspace.add("cy", "a", "archive", "v")
@@ -240,7 +240,7 @@ test "a removed folder's line doesn't cover a branch that had been brought back"
 }
 
 test "a page is refused whole for an unknown reader, or a future or forgotten revision" {
-  var workspace = office()
+  var workspace = seen_letters()
   workspace.update("bob", "a", "w")
   receipt = workspace.feed("ann", none, 10).receipt
   expect workspace.mark_page_read("eve", receipt) fails :no_such_reader
@@ -252,7 +252,7 @@ test "a page is refused whole for an unknown reader, or a future or forgotten re
 }
 
 test "marking a page passes over an item that has been forgotten, even if its id is in use again" {
-  var workspace = office()
+  var workspace = seen_letters()
   workspace.update("bob", "a", "w")
   workspace.remove("bob", "e")
   page = workspace.feed("ann", none, 10)
@@ -268,7 +268,7 @@ test "marking a page passes over an item that has been forgotten, even if its id
 
 // Ann has seen the folder old, which holds these, each with as many items as it says.
 fn with_old(folders: [(Str, Int)]) -> TextWorkspace {
-  var workspace = unread_office()
+  var workspace = letters_with_no_reader()
   workspace.add("bob", "old", none, "v")
   for (folder, size) in folders {
     workspace.add("bob", folder, "old", "v")

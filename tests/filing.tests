@@ -5,9 +5,9 @@ import unseen { Change, State }
 import ./workspaces { TextWorkspace, through_bytes }
 
 const item_count = 10_000
-const handful = 50
+const max_marks_after_filing = 50
 
-fn office(readers: [Text] = ["ann"]) -> TextWorkspace {
+fn inbox_and_done(readers: [Text] = ["ann"]) -> TextWorkspace {
   var workspace = TextWorkspace.new()
   for folder in ["inbox", "done"] { workspace.add("bob", folder, none, "v") }
   for reader in readers { workspace.add_reader(reader) }
@@ -24,7 +24,7 @@ fn move_items(edit workspace: TextWorkspace, author: Text, folder: Text) {
 
 // Bob adds the items to inbox, each reader reads it, and then the items are moved to done.
 fn read_and_filed(author: Text, readers: [Text] = ["ann"]) -> TextWorkspace {
-  var workspace = office(readers)
+  var workspace = inbox_and_done(readers)
   add_items(edit workspace)
   for reader in readers {
     workspace.mark_folder_read(reader, "inbox", workspace.revision)
@@ -36,7 +36,7 @@ fn read_and_filed(author: Text, readers: [Text] = ["ann"]) -> TextWorkspace {
 
 fn expect_counts(workspace: TextWorkspace, inbox: Int, done: Int) {
   expect workspace.count("ann", "inbox") == inbox and workspace.count("ann", "done") == done
-  expect workspace.mark_count("ann") <= handful
+  expect workspace.mark_count("ann") <= max_marks_after_filing
 }
 
 fn state(folder: Text, value: Text) -> State<Text, Text> { State { parent: folder, value } }
@@ -60,7 +60,7 @@ test "items that were read are filed, and then history is forgotten and the work
 }
 
 test "items are added and filed while the reader is away" {
-  var workspace = office()
+  var workspace = inbox_and_done()
   workspace.add("bob", "other", "inbox", "v")
   workspace.mark_folder_read("ann", "inbox", workspace.revision)
   for n in 0..item_count {
@@ -73,7 +73,7 @@ test "items are added and filed while the reader is away" {
 }
 
 test "items are filed among those that were read in another visit" {
-  var workspace = office()
+  var workspace = inbox_and_done()
   for n in 0..1000 { workspace.add("bob", "older {n}", "done", "v") }
   workspace.mark_folder_read("ann", "done", workspace.revision)
   workspace.update("bob", "older 7", "w")
@@ -95,7 +95,7 @@ test "items are filed and then moved back" {
 test "the reader files the items" { expect_counts(read_and_filed("ann"), inbox: 0, done: 0) }
 
 test "a visit is reported after the items have been filed" {
-  var workspace = office()
+  var workspace = inbox_and_done()
   add_items(edit workspace)
   shown = workspace.revision
   workspace.update("bob", "item 0", "w")
@@ -122,7 +122,7 @@ test "500 readers don't double the size of a saved workspace" {
 }
 
 test "items that were all read by one visit don't keep a mark for each later visit" {
-  var workspace = office()
+  var workspace = inbox_and_done()
   workspace.add("bob", "unread", none, "v")
   for n in 0..1000 { workspace.add("bob", "unread {n}", "unread", "v") }
   are_folders = each(false, true)
@@ -146,7 +146,7 @@ test "items that were all read by one visit don't keep a mark for each later vis
 
 test "visits to inbox while its items are filed don't pile up" {
   set_time_limit(120s)
-  var workspace = office()
+  var workspace = inbox_and_done()
   were_read = each(true, false)
   if were_read { add_items(edit workspace) }
   for n in 0..item_count {
@@ -154,7 +154,7 @@ test "visits to inbox while its items are filed don't pile up" {
     workspace.mark_folder_read("ann", "inbox", workspace.revision)
     if not were_read { workspace.add("bob", "item {n}", "inbox", "v") }
     workspace.move("bob", "item {n}", "done")
-    expect workspace.mark_count("ann") <= handful
+    expect workspace.mark_count("ann") <= max_marks_after_filing
   }
 
   expect_counts(workspace, inbox: 0, done: item_count)
@@ -176,7 +176,7 @@ test "visits elsewhere after filing don't pile up" {
 // Each batch is added to folders of its own, and is either read in one visit or left new. A shuffle
 // of them all is moved to done, which is one of those folders, and another goes on to the archive.
 test "batches from any folders, in any order, take no more than a mark for each visit" {
-  var rng = random.new(each(0..30)), workspace = office(), visits = 0
+  var rng = random.new(each(0..30)), workspace = inbox_and_done(), visits = 0
   var seen = Map<Text, State<Text, Text>?>()
   workspace.add("bob", "archive", none, "v")
   tops = ["done", "inbox", "drafts", "shared"]
@@ -213,7 +213,7 @@ test "batches from any folders, in any order, take no more than a mark for each 
 
 // This is the limit that README.md gives.
 test "items that were each read in a different visit keep a mark each, until they're read again" {
-  var workspace = office()
+  var workspace = inbox_and_done()
   for n in 0..200 {
     workspace.add("bob", "item {n}", "inbox", "v")
     workspace.mark_folder_read("ann", "inbox", workspace.revision)
@@ -229,7 +229,7 @@ test "items that were each read in a different visit keep a mark each, until the
 }
 
 test "a folder that was emptied and removed is forgotten, and what was read in it stays read" {
-  var workspace = office()
+  var workspace = inbox_and_done()
   add_items(edit workspace)
   workspace.mark_folder_read("ann", "inbox", workspace.revision)
   move_items(edit workspace, "ann", "done")

@@ -2,6 +2,15 @@
 import unseen { Change, Line, Page, State }
 import ./workspaces { TextWorkspace, through_bytes, through_json }
 
+// docs holds a, b and c, and archive is empty. Ann has seen it all, and the revision is 5.
+pub fn docs_and_archive() -> TextWorkspace {
+  var workspace = TextWorkspace.new()
+  for folder in ["docs", "archive"] { workspace.add("bob", folder, none, "v") }
+  for item in ["a", "b", "c"] { workspace.add("bob", item, "docs", "v") }
+  workspace.add_reader("ann")
+  workspace
+}
+
 // The rest of the test runs once for each format.
 pub fn through_each_format(workspace: TextWorkspace) -> TextWorkspace {
   if each(true, false) { through_json(workspace) } else { through_bytes(workspace) }

@@ -2,20 +2,11 @@ import bytes { Bytes }
 import codec
 import json { Json }
 import unseen { Receipt, State, Workspace }
-import ./helpers { items, through_each_format, told }
+import ./helpers { docs_and_archive, items, through_each_format, told }
 import ./workspaces { TextWorkspace, through_bytes, through_json }
 
-// docs holds a, b and c, and archive is empty. Ann has seen it all.
-fn office() -> TextWorkspace {
-  var workspace = TextWorkspace.new()
-  for folder in ["docs", "archive"] { workspace.add("bob", folder, none, "v") }
-  for item in ["a", "b", "c"] { workspace.add("bob", item, "docs", "v") }
-  workspace.add_reader("ann")
-  workspace
-}
-
 test "a new id raises no badge and stores no marks, and the old one names nothing" {
-  var workspace = office()
+  var workspace = docs_and_archive()
   marks = workspace.mark_count("ann")
   workspace.change_id("docs", "manuals")
   expect workspace.count("ann") == 0 and workspace.mark_count("ann") == marks
@@ -27,7 +18,7 @@ test "a new id raises no badge and stores no marks, and the old one names nothin
 const edit_of_z = "z: v in manuals -> w in manuals, edited by cy"
 
 test "an unseen edit goes with its item, even through forgetting and saving" {
-  var workspace = office()
+  var workspace = docs_and_archive()
   workspace.update("cy", "a", "w")
   workspace.change_id("a", "z")
   workspace.change_id("docs", "manuals")
@@ -43,7 +34,7 @@ test "an unseen edit goes with its item, even through forgetting and saving" {
 }
 
 test "a line gives an old folder by its new id" {
-  var workspace = office()
+  var workspace = docs_and_archive()
   workspace.move("bob", "a", "archive")
   workspace.remove("bob", "b")
   workspace.change_id("docs", "manuals")
@@ -56,7 +47,7 @@ test "a line gives an old folder by its new id" {
 }
 
 test "an item keeps its mute and its place in the feed" {
-  var workspace = office()
+  var workspace = docs_and_archive()
   workspace.mute("ann", "c")
   for item in ["a", "b", "c"] { workspace.update("bob", item, "w") }
   workspace.change_id("a", "y")
@@ -67,7 +58,7 @@ test "an item keeps its mute and its place in the feed" {
 }
 
 test "the old id is free at once, for another item or a new one" {
-  var workspace = office()
+  var workspace = docs_and_archive()
   workspace.update("cy", "b", "w")
   workspace.change_id("a", "z")
   workspace.change_id("b", "a")
@@ -79,7 +70,7 @@ test "the old id is free at once, for another item or a new one" {
 }
 
 test "a new id is refused for a missing item, and then for an id that isn't forgotten" {
-  var workspace = office()
+  var workspace = docs_and_archive()
   workspace.remove("bob", "c")
   before = json.encode(workspace)
   expect workspace.change_id("a", each("b", "c")) fails :id_in_use
@@ -94,7 +85,7 @@ test "a new id is refused for a missing item, and then for an id that isn't forg
 }
 
 test "a late visit is for the item that had its id, and not for one that has taken it" {
-  var workspace = office()
+  var workspace = docs_and_archive()
   for item in ["a", "b"] { workspace.update("bob", item, "w") }
   workspace.change_id("b", "z")
   workspace.change_id("a", "b")
@@ -110,7 +101,7 @@ test "a late visit is for the item that had its id, and not for one that has tak
 }
 
 test "a late visit is for the folder that had its id, and not for one that has taken it" {
-  var workspace = office()
+  var workspace = docs_and_archive()
   workspace.update("bob", "a", "w")
   workspace.add("bob", "n", "archive", "v")
   workspace.change_id("archive", "z")
@@ -120,7 +111,7 @@ test "a late visit is for the folder that had its id, and not for one that has t
 }
 
 test "a late visit covers nothing if its id meant nothing then, and works if the id has gone" {
-  var workspace = office()
+  var workspace = docs_and_archive()
   workspace.update("bob", "a", "w")
   workspace.change_id("a", "z")
   expect workspace.mark_read("ann", "y", 6) fails :no_such_item
@@ -131,7 +122,7 @@ test "a late visit covers nothing if its id meant nothing then, and works if the
 }
 
 test "a late visit to a forgotten item covers nothing of the one that has taken its id" {
-  var workspace = office()
+  var workspace = docs_and_archive()
   workspace.update("bob", "a", "w")
   workspace.remove("bob", "archive")
   workspace.mark_read("ann", "archive", 7)
@@ -143,7 +134,7 @@ test "a late visit to a forgotten item covers nothing of the one that has taken 
 }
 
 test "a late visit is refused if an item only had its id between then and now" {
-  var workspace = office()
+  var workspace = docs_and_archive()
   workspace.add("bob", "n", "docs", "v")
   workspace.change_id("n", "z")
   expect workspace.mark_read("ann", "n", 5) fails :no_such_item
@@ -151,7 +142,7 @@ test "a late visit is refused if an item only had its id between then and now" {
 }
 
 test "a visit that's too late is told so, as long as its old id is remembered" {
-  var workspace = office()
+  var workspace = docs_and_archive()
   workspace.change_id("docs", "manuals")
   workspace.forget_before(5)
   expect workspace.mark_read("ann", "docs", 4) fails :forgotten_revision
@@ -203,7 +194,7 @@ fn with_page_of_a(edit workspace: TextWorkspace) -> Receipt<Text> {
 }
 
 test "a receipt covers the item that its page showed, and not one that has taken its id" {
-  var workspace = office()
+  var workspace = docs_and_archive()
   receipt = with_page_of_a(edit workspace)
   workspace.change_id("a", "z")
   workspace.change_id("b", "a")
@@ -219,7 +210,7 @@ test "a receipt covers the item that its page showed, and not one that has taken
 }
 
 test "receipts from before and after a swap have the same id, and cover different items" {
-  var workspace = office()
+  var workspace = docs_and_archive()
   first = with_page_of_a(edit workspace)
   for (item, new_id) in [("a", "z"), ("b", "a"), ("z", "b")] { workspace.change_id(item, new_id) }
   second = workspace.feed("ann", none, 1, workspace.feed("ann", none, 1).bookmark).receipt
@@ -231,7 +222,7 @@ test "receipts from before and after a swap have the same id, and cover differen
 }
 
 test "a receipt passes over a forgotten item, and the item that has taken its id" {
-  var workspace = office()
+  var workspace = docs_and_archive()
   workspace.update("cy", "a", "w")
   workspace.remove("bob", "c")
   receipt = workspace.feed("ann", none, 1).receipt
@@ -244,7 +235,7 @@ test "a receipt passes over a forgotten item, and the item that has taken its id
 }
 
 test "a removed folder's line covers what went with it, once the folder is back with a new id" {
-  var workspace = office()
+  var workspace = docs_and_archive()
   workspace.remove("bob", "docs")
   receipt = workspace.feed("ann", none, 1).receipt
   workspace.add("cy", "docs", none, "v")
@@ -261,7 +252,7 @@ test "a receipt that an earlier version gave out follows its item" {
 }
 
 test "a bookmark keeps its place when the items around it get new ids" {
-  var workspace = office()
+  var workspace = docs_and_archive()
   for item in ["a", "b", "c"] { workspace.update("bob", item, "w") }
   bookmark = workspace.feed("ann", none, 2).bookmark
   for (item, new_id) in [("b", "y"), ("a", "b"), ("c", "a")] { workspace.change_id(item, new_id) }
@@ -269,7 +260,7 @@ test "a bookmark keeps its place when the items around it get new ids" {
 }
 
 test "an old id is saved until no page can have shown it" {
-  var workspace = office()
+  var workspace = docs_and_archive()
   workspace.change_id("a", "draft")
   workspace.change_id("draft", "z")
   workspace.forget_before(workspace.revision - 1)

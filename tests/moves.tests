@@ -15,7 +15,7 @@ fn moves_kept(workspace: IntWorkspace) -> Int {
   workspace.stand_in().past.values().sum(stays => stays.size)
 }
 
-fn office(edit rng: random.Rng) -> IntWorkspace {
+fn busy_and_quiet_folders(edit rng: random.Rng) -> IntWorkspace {
   var workspace = IntWorkspace.new()
   for item in 0..busy_count { workspace.add(bob, item, none, 0) }
   for n in 0..quiet_count {
@@ -40,7 +40,7 @@ fn play_round(edit workspace: IntWorkspace, round: Int, take rng: random.Rng) {
 
 test "visits to folders that hold nothing that moves keep no move from being forgotten" {
   set_time_limit(120s)
-  var rng = random.new(each(0..40)), workspace = office(edit rng)
+  var rng = random.new(each(0..40)), workspace = busy_and_quiet_folders(edit rng)
 
   // One reader may be away, with a mark from before an item was filed in a quiet folder.
   is_one_away = rng.chance(0.5)

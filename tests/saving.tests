@@ -2,6 +2,7 @@ import bytes
 import codec
 import json
 import unseen { Receipt, Workspace }
+import ./helpers { docs_and_archive }
 import ./workspaces { TextWorkspace, through_bytes, through_json }
 
 // Users have workspaces saved in this form, which has no names, so it has to stay readable.
@@ -294,10 +295,7 @@ test "marks stay small in a program that loads its workspace for each visit" {
 
 // This is the limit that README.md gives, and the reason that an app has to discard such a receipt.
 test "going back to an earlier save uses revisions again, so a lost receipt covers a new edit" {
-  var workspace = TextWorkspace.new()
-  for folder in ["docs", "archive"] { workspace.add("bob", folder, none, "v") }
-  for item in ["a", "b", "c"] { workspace.add("bob", item, "docs", "v") }
-  workspace.add_reader("ann")
+  var workspace = docs_and_archive()
   earlier = json.encode(workspace)
   workspace.update("bob", "a", "w")
   receipt = workspace.feed("ann", none, 20).receipt
