@@ -1,6 +1,6 @@
 import json
 import unseen { Bookmark, PageSize, Receipt }
-import ./helpers { items, line_in_words, through_each_format, told }
+import ./helpers { docs_and_archive, items, line_in_words, missed, through_each_format, told }
 import ./workspaces { TextWorkspace, through_json }
 
 const letters: List<Text> = ["a", "b", "c", "d", "e"]
@@ -105,6 +105,27 @@ test "any bookmark that can be read is a place in the feed" {
   bookmark = json.try_decode<Bookmark>(text) else return
   page = workspace.feed("ann", "docs", 5, bookmark)
   expect items(page) == items(workspace.feed("ann", "docs", 5)).last_items(page.lines.size)
+}
+
+test "a bookmark is only a place, so it works for another reader and folder" {
+  var workspace = docs_and_archive()
+  workspace.add_reader("cy")
+  workspace.add("bob", "m", "archive", "v")
+  for item in ["a", "b"] { workspace.update("bob", item, "w") }
+  workspace.add("bob", "n", "archive", "v")
+  anns = workspace.feed("ann", "docs", 1)
+  expect items(anns) == ["b"] and anns.remaining == 1
+  workspace.forget_before(9)
+  cys = workspace.feed("cy", none, 10, anns.bookmark)
+  expect items(cys) == ["a", "m"] and cys.remaining == 0
+  expect workspace.count("cy") == 4
+}
+
+test "a receipt may repeat an id, or list an unknown one" {
+  var workspace = docs_and_archive()
+  for item in ["a", "b"] { workspace.update("bob", item, "w") }
+  workspace.mark_page_read("ann", Receipt { revision: 7, items: ["b", "y", "b"] })
+  expect missed(workspace) == ["a: v in docs -> w in docs"]
 }
 
 // docs also held old, with 10,000 items. Cy edited a and removed one of those, and Bob removed old.

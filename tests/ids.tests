@@ -2,7 +2,7 @@ import bytes { Bytes }
 import codec
 import json { Json }
 import unseen { Receipt, State, Workspace }
-import ./helpers { docs_and_archive, items, through_each_format, told }
+import ./helpers { docs_and_archive, items, missed, through_each_format, told }
 import ./workspaces { TextWorkspace, through_bytes, through_json }
 
 test "a new id raises no badge and stores no marks, and the old one names nothing" {
@@ -150,6 +150,32 @@ test "a visit that's too late is told so, as long as its old id is remembered" {
   workspace.forget_before(6)
   expect workspace.mark_read("ann", "docs", 4) fails :no_such_item
   expect workspace.mark_folder_read("ann", "docs", 4) fails :no_such_folder
+}
+
+test "a late visit covers what a folder held, though a new folder has taken its id" {
+  var workspace = docs_and_archive()
+  for item in ["a", "b"] { workspace.update("bob", item, "w") }
+  workspace.move("bob", "b", "archive")
+  workspace.change_id("docs", "manuals")
+  workspace.add("bob", "docs", none, "v")
+  workspace.add("bob", "n", "docs", "v")
+  workspace.forget_before(7)
+  workspace = through_each_format(workspace)
+  workspace.mark_folder_read("ann", "docs", 7)
+  expect missed(workspace)
+    == ["n: nothing -> v in docs", "docs: nothing -> v in top", "b: w in manuals -> w in archive"]
+
+  expect workspace.count("ann", "manuals") == 0
+}
+
+test "a visit is refused for its id, then for its revision, and then for its reader" {
+  var workspace = docs_and_archive()
+  workspace.forget_before(5)
+  expect workspace.mark_read("eve", "y", 9) fails :no_such_item
+  expect workspace.mark_folder_read("eve", "y", 9) fails :no_such_folder
+  expect workspace.mark_read("eve", "a", 9) fails :future_revision
+  expect workspace.mark_read("eve", "a", 4) fails :forgotten_revision
+  expect workspace.mark_read("eve", "a", 5) fails :no_such_reader
 }
 
 // The version before new ids wrote these, just after Cy edited a to w.
