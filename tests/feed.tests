@@ -1,6 +1,9 @@
 import json
 import unseen { Bookmark, PageSize, Receipt }
-import ./helpers { docs_and_archive, items, line_in_words, missed, through_each_format, told }
+import ./helpers {
+  docs_and_archive, from_json, items, line_in_words, missed, through_each_format, told,
+}
+import ./samples
 import ./workspaces { TextWorkspace, through_json }
 
 const letters: List<Text> = ["a", "b", "c", "d", "e"]
@@ -69,27 +72,8 @@ test "a line names who made the difference, even after forgetting, saving and th
   expect told(through_each_format(workspace)) == expected
 }
 
-// The version before the feed wrote this, just after Bob edited a to w.
-const before_names = `{"revision":8,"oldest_revision":0,"items":[`
-  + `{"id":"docs","slot":1,"values":[{"revision":1,"author":"bob","value":"v"}],`
-  + `"parents":[{"revision":1,"author":"bob","value":0}]},`
-  + `{"id":"archive","slot":2,"values":[{"revision":2,"author":"bob","value":"v"}],`
-  + `"parents":[{"revision":2,"author":"bob","value":0}]},`
-  + `{"id":"a","slot":3,"values":[{"revision":3,"author":"bob","value":"v"},`
-  + `{"revision":8,"author":"bob","value":"w"}],`
-  + `"parents":[{"revision":3,"author":"bob","value":1}]},`
-  + `{"id":"b","slot":4,"values":[{"revision":4,"author":"bob","value":"v"}],`
-  + `"parents":[{"revision":4,"author":"bob","value":1}]},`
-  + `{"id":"c","slot":5,"values":[{"revision":5,"author":"bob","value":"v"}],`
-  + `"parents":[{"revision":5,"author":"bob","value":1}]},`
-  + `{"id":"d","slot":6,"values":[{"revision":6,"author":"bob","value":"v"}],`
-  + `"parents":[{"revision":6,"author":"bob","value":1}]},`
-  + `{"id":"e","slot":7,"values":[{"revision":7,"author":"bob","value":"v"}],`
-  + `"parents":[{"revision":7,"author":"bob","value":1}]}],`
-  + `"readers":[{"reader":"ann","folder_marks":[[0,7]],"item_marks":[],"muted":[]}]}`
-
 test "what an earlier version recorded names nobody" {
-  var workspace = json.decode<TextWorkspace>(before_names)
+  var workspace = from_json(samples.v2_letters_json)
   workspace.move("cy", "a", "archive")
   expect told(workspace) == ["a: v in docs -> w in archive, moved by cy"]
   workspace.update("dee", "a", "w")

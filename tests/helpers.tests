@@ -1,4 +1,7 @@
 // What the tests share. Their reader is Ann.
+import bytes
+import codec
+import json
 import unseen { Change, Line, Page, State }
 import ./workspaces { TextWorkspace, through_bytes, through_json }
 
@@ -14,6 +17,18 @@ pub fn docs_and_archive() -> TextWorkspace {
 // The rest of the test runs once for each format.
 pub fn through_each_format(workspace: TextWorkspace) -> TextWorkspace {
   if each(true, false) { through_json(workspace) } else { through_bytes(workspace) }
+}
+
+// Loads a sample. The rest of the test runs once for each format.
+pub fn from_each_format(text: Str, base64: Str) -> TextWorkspace {
+  if each(true, false) { from_json(text) } else { from_bytes(base64) }
+}
+
+pub fn from_json(text: Str) -> TextWorkspace { json.decode<TextWorkspace>(text) }
+
+pub fn from_bytes(base64: Str) -> TextWorkspace {
+  bytes.try_decode<TextWorkspace>(codec.from_base64(base64) else panic("it's base64"))
+    else panic("it reads back")
 }
 
 pub fn items(page: Page<Text, Text, Text>) -> List<Text> {

@@ -1,8 +1,8 @@
 import bytes { Bytes }
-import codec
 import json { Json }
 import unseen { Receipt, State, Workspace }
-import ./helpers { docs_and_archive, items, missed, through_each_format, told }
+import ./helpers { docs_and_archive, from_each_format, items, missed, through_each_format, told }
+import ./samples
 import ./workspaces { TextWorkspace, through_bytes, through_json }
 
 test "a new id raises no badge and stores no marks, and the old one names nothing" {
@@ -178,36 +178,8 @@ test "a visit is refused for its id, then for its revision, and then for its rea
   expect workspace.mark_read("eve", "a", 5) fails :no_such_reader
 }
 
-// The version before new ids wrote these, just after Cy edited a to w.
-const earlier_json = `{"revision":6,"oldest_revision":0,"items":[`
-  + `{"id":"docs","slot":1,"values":[{"revision":1,"author":"bob","value":"v"}],`
-  + `"parents":[{"revision":1,"author":"bob","value":0}],"names":{"added_by":"bob"}},`
-  + `{"id":"archive","slot":2,"values":[{"revision":2,"author":"bob","value":"v"}],`
-  + `"parents":[{"revision":2,"author":"bob","value":0}],"names":{"added_by":"bob"}},`
-  + `{"id":"a","slot":3,"values":[{"revision":3,"author":"bob","value":"v"},`
-  + `{"revision":6,"author":"cy","value":"w"}],`
-  + `"parents":[{"revision":3,"author":"bob","value":1},`
-  + `{"revision":6,"author":"cy","value":1}],"names":{"added_by":"bob","edited_by":"cy"}},`
-  + `{"id":"b","slot":4,"values":[{"revision":4,"author":"bob","value":"v"}],`
-  + `"parents":[{"revision":4,"author":"bob","value":1}],"names":{"added_by":"bob"}},`
-  + `{"id":"c","slot":5,"values":[{"revision":5,"author":"bob","value":"v"}],`
-  + `"parents":[{"revision":5,"author":"bob","value":1}],"names":{"added_by":"bob"}}],`
-  + `"readers":[{"reader":"ann","folder_marks":[[0,5]],"item_marks":[],"muted":[]}]}`
-
-const earlier_bytes = "hfYJjUSOuVPAZ/ylBeQ32F18eGqXzqMBRGRvY3OhA5SRjrks9UF2AUNib2KEyQGP"
-  + "WPekIN/g4OBDYm9ioQOUkY65LPUAAUNib2ICR2FyY2hpdmWhA5SRjrks9UF2AkNib2KEyQGPWPekIN/g4OBDYm9i"
-  + "oQOUkY65LPUAAkNib2IDQWGiA5SRjrks9UF2A0Nib2JBdwZCY3mEyQGPWPekIN/gQmN54ENib2KiA5SRjrks9QED"
-  + "Q2JvYgEGQmN5BEFioQOUkY65LPVBdgRDYm9ihMkBj1j3pCDf4ODgQ2JvYqEDlJGOuSz1AQRDYm9iBUFjoQOUkY65"
-  + "LPVBdgVDYm9ihMkBj1j3pCDf4ODgQ2JvYqEDlJGOuSz1AQVDYm9iAAahBfyE8Yo1nyXHMvJgYgAFYENhbm5gYA=="
-
-fn earlier_office() -> TextWorkspace {
-  if each(true, false) { return json.decode<TextWorkspace>(earlier_json) }
-  bytes.try_decode<TextWorkspace>(codec.from_base64(earlier_bytes) else panic("it's base64"))
-    else panic("an earlier save reads back")
-}
-
 test "the items of an earlier save can be given new ids" {
-  var workspace = earlier_office()
+  var workspace = from_each_format(samples.v3_docs_json, samples.v3_docs_bytes)
   workspace.change_id("a", "z")
   workspace.change_id("docs", "manuals")
   expect told(workspace, "manuals") == [edit_of_z]
@@ -271,7 +243,7 @@ test "a removed folder's line covers what went with it, once the folder is back 
 }
 
 test "a receipt that an earlier version gave out follows its item" {
-  var workspace = earlier_office()
+  var workspace = from_each_format(samples.v3_docs_json, samples.v3_docs_bytes)
   workspace.change_id("a", "z")
   workspace.mark_page_read("ann", json.decode<Receipt<Text>>(`{"revision":6,"items":["a"]}`))
   expect workspace.count("ann") == 0

@@ -2,20 +2,11 @@ import bytes
 import codec
 import json
 import unseen { Receipt, Workspace }
-import ./helpers { docs_and_archive }
+import ./helpers { docs_and_archive, from_bytes, from_json }
+import ./samples
 import ./workspaces { TextWorkspace, through_bytes, through_json }
 
-// Users have workspaces saved in this form, which has no names, so it has to stay readable.
-const saved = `{"revision":4,"oldest_revision":0,"items":[`
-  + `{"id":"docs","slot":1,"values":[{"revision":1,"author":"bob","value":"Docs"}],`
-  + `"parents":[{"revision":1,"author":"bob","value":0}]},`
-  + `{"id":"plan","slot":2,"values":[{"revision":2,"author":"bob","value":"v1"},`
-  + `{"revision":4,"author":"bob"}],"parents":[{"revision":2,"author":"bob","value":1}]},`
-  + `{"id":"memo","slot":3,"values":[{"revision":3,"author":"bob","value":"v1"}],`
-  + `"parents":[{"revision":3,"author":"bob","value":1}]}],`
-  + `"readers":[{"reader":"ann","folder_marks":[[0,0]],"item_marks":[[2,3]],"muted":[3]}]}`
-
-// Returns what's written today for one of those samples, given the names of each of its items.
+// Returns what's written today for a sample with no names, given those of each of its items.
 fn with_names(sample: Str, names: [Str]) -> Text {
   (items, rest) = sample.cut_text(`}],"readers":`)
   named = items.split_text(`},{"id":`).list()
@@ -36,8 +27,8 @@ test "a workspace is written as JSON, and reads back" {
   workspace.mute("ann", "memo")
   workspace.remove("bob", "plan")
   expect json.encode(workspace)
-    == with_names(saved, [by_bob, by_bob + `,"removed_by":"bob"`, by_bob])
-  expect json.decode<TextWorkspace>(saved).changes("ann") == workspace.changes("ann")
+    == with_names(samples.v1_memo_json, [by_bob, by_bob + `,"removed_by":"bob"`, by_bob])
+  expect from_json(samples.v1_memo_json).changes("ann") == workspace.changes("ann")
 }
 
 test "a value of none isn't mistaken for a removal" {
@@ -81,19 +72,10 @@ table Damage           | good: Str                     | bad: Str {
 
 test "a workspace that doesn't hold together isn't read" {
   damage = each(Damage.all)
-  expect saved.count(damage.good) == 1
-  expect json.try_decode<TextWorkspace>(saved.replace(damage.good, damage.bad)) is none
+  expect samples.v1_memo_json.count(damage.good) == 1
+  expect json.try_decode<TextWorkspace>(samples.v1_memo_json.replace(damage.good, damage.bad))
+    is none
 }
-
-// Ann read memo in the folder "old". She moved it to the top, and "old" has been forgotten.
-const with_past = `{"revision":5,"oldest_revision":5,"items":[`
-  + `{"id":"docs","slot":1,"values":[{"revision":1,"author":"bob","value":"Docs"}],`
-  + `"parents":[{"revision":1,"author":"bob","value":0}]},`
-  + `{"id":"memo","slot":3,"values":[{"revision":3,"author":"bob","value":"v1"}],`
-  + `"parents":[{"revision":4,"author":"ann","value":0}]}],`
-  + `"readers":[{"reader":"ann","folder_marks":[[0,0]],"item_marks":[],"muted":[],`
-  + `"dated_marks":[{"folder":1,"as_of":3,"mark":3}]}],`
-  + `"past":[[3,[{"parent":2,"until":3}]],[2,[{"parent":1,"until":3}]]]}`
 
 test "a folder's mark is written with the past that it needs" {
   var workspace = TextWorkspace.new()
@@ -105,61 +87,34 @@ test "a folder's mark is written with the past that it needs" {
   workspace.move("ann", "memo", none)
   workspace.remove("ann", "old")
   workspace.forget_before(5)
-  expect json.encode(workspace) == with_names(with_past, [by_bob, by_bob + `,"moved_by":"ann"`])
-  expect json.decode<TextWorkspace>(with_past).changes("ann").changes.map(change => change.item)
+  expect json.encode(workspace)
+    == with_names(samples.v2_past_json, [by_bob, by_bob + `,"moved_by":"ann"`])
+  expect from_json(samples.v2_past_json).changes("ann").changes.map(change => change.item)
     == ["docs"]
 }
 
-// The same two workspaces as bytes, from before there were names.
-const saved_bytes = "hfYJjUSOuVPAZ/yjBOQ32F18eM6jAURkb2NzoQOUkY65LPVERG9jcwFDYm9ioQOUkY65"
-  + "LPUAAUNib2ICRHBsYW6iA5SRjrks9UJ2MQJDYm9i4ARDYm9ioQOUkY65LPUBAkNib2IDRG1lbW+hA5SR"
-  + "jrks9UJ2MQNDYm9ioQOUkY65LPUBA0Nib2IABKEF/ITxijWfJccy8mEDYgAAYENhbm5iAgNg"
-
-const with_past_bytes = "hfYJjUSOuVPAZ/yiBOQ32F18eM6jAURkb2NzoQOUkY65LPVERG9jcwFDYm9ioQOUkY65"
-  + "LPUAAUNib2IDRG1lbW+hA5SRjrks9UJ2MQNDYm9ioQOUkY65LPUABENhbm4FBaEF/ITxijWfJccy8mBi"
-  + "AAChA1MO2iOzbAMDAUNhbm5gZAOhAjAW+psCAwKhAjAW+psBAw=="
-
 test "bytes from before there were names read back, and name nobody" {
-  (text, base64, item_count) = each((saved, saved_bytes, 3), (with_past, with_past_bytes, 2))
+  (text, base64, item_count) = each(
+    (samples.v1_memo_json, samples.v2_memo_bytes, 3),
+    (samples.v2_past_json, samples.v2_past_bytes, 2),
+  )
   expect json.encode(from_bytes(base64)) == with_names(text, List.filled<Str>(item_count, ""))
-  expect json.encode(json.decode<TextWorkspace>(text)) == json.encode(from_bytes(base64))
+  expect json.encode(from_json(text)) == json.encode(from_bytes(base64))
 }
 
-fn from_bytes(base64: Str) -> TextWorkspace {
-  bytes.try_decode<TextWorkspace>(codec.from_base64(base64) else panic("it's base64"))
-    else panic("it reads back")
+fn memo_with_names() -> Text {
+  with_names(samples.v1_memo_json, [by_bob, `"removed_by":"bob"`, by_bob])
 }
 
-// And with names, from before an item could be given a new id.
-const named_bytes = "hfYJjUSOuVPAZ/yjBeQ32F18eGqXzqMBRGRvY3OhA5SRjrks9UREb2NzAUNi"
-  + "b2KEyQGPWPekIN/g4OBDYm9ioQOUkY65LPUAAUNib2ICRHBsYW6iA5SRjrks9UJ2MQJDYm9i4ARDYm9i"
-  + "hMkBj1j3pCDf4OBDYm9i4KEDlJGOuSz1AQJDYm9iA0RtZW1voQOUkY65LPVCdjEDQ2JvYoTJAY9Y96Qg"
-  + "3+Dg4ENib2KhA5SRjrks9QEDQ2JvYgAEoQX8hPGKNZ8lxzLyYQNiAABgQ2FubmICA2A="
-
-const named_with_past_bytes = "hfYJjUSOuVPAZ/yiBeQ32F18eGqXzqMBRGRvY3OhA5SRjrks9UREb2NzAUNi"
-  + "b2KEyQGPWPekIN/g4OBDYm9ioQOUkY65LPUAAUNib2IDRG1lbW+hA5SRjrks9UJ2MQNDYm9ihMkBj1j3"
-  + "pCDfQ2FubkJjeeDgoQOUkY65LPUABENhbm4FBaEF/ITxijWfJccy8mBiAAChA1MO2iOzbAMDAUNhbm5g"
-  + "ZAOhAjAW+psCAwKhAjAW+psBAw=="
-
-fn named() -> Text { with_names(saved, [by_bob, `"removed_by":"bob"`, by_bob]) }
-
-fn named_with_past() -> Text {
-  with_names(with_past, [by_bob, `"edited_by":"cy","moved_by":"ann"`])
+fn past_with_names() -> Text {
+  with_names(samples.v2_past_json, [by_bob, `"edited_by":"cy","moved_by":"ann"`])
 }
 
 test "bytes from before there were new ids read back" {
-  (text, base64) = each((named(), named_bytes), (named_with_past(), named_with_past_bytes))
+  (text, base64) =
+    each((memo_with_names(), samples.v3_memo_bytes), (past_with_names(), samples.v3_past_bytes))
   expect json.encode(from_bytes(base64)) == text
 }
-
-// The item that's now called plan was added as draft, and then was memo.
-const with_holders = `{"revision":4,"oldest_revision":1,"items":[`
-  + `{"id":"plan","slot":1,"values":[{"revision":1,"author":"bob","value":"v1"}],`
-  + `"parents":[{"revision":1,"author":"bob","value":0}],"names":{"added_by":"bob"}},`
-  + `{"id":"draft","slot":2,"values":[{"revision":4,"author":"bob","value":"v1"}],`
-  + `"parents":[{"revision":4,"author":"bob","value":0}],"names":{"added_by":"bob"}}],`
-  + `"readers":[],"past_holders":{"draft":[{"slot":1,"until":1}],`
-  + `"memo":[{"until":1},{"slot":1,"until":2}],"plan":[{"until":2}]}}`
 
 test "a workspace is written with the items that had each id" {
   var workspace = TextWorkspace.new()
@@ -168,7 +123,7 @@ test "a workspace is written with the items that had each id" {
   workspace.change_id("memo", "plan")
   workspace.add("bob", "draft", none, "v1")
   workspace.forget_before(1)
-  expect json.encode(workspace) == with_holders
+  expect json.encode(workspace) == samples.v4_holders_json
 }
 
 table HolderDamage | good: Str                       | bad: Str {
@@ -183,34 +138,19 @@ table HolderDamage | good: Str                       | bad: Str {
 
 test "a workspace whose old ids don't hold together isn't read" {
   damage = each(HolderDamage.all)
-  expect with_holders.count(damage.good) == 1
-  expect json.try_decode<TextWorkspace>(with_holders.replace(damage.good, damage.bad)) is none
+  expect samples.v4_holders_json.count(damage.good) == 1
+  expect json.try_decode<TextWorkspace>(samples.v4_holders_json.replace(damage.good, damage.bad))
+    is none
 }
-
-// The three workspaces as they're written today. Between them, they use every field that's saved.
-const todays_bytes = "hvYJjURpjY65U8Bn/KMF5DfYXXx4apfOowFEZG9jc6EDlJGOuSz1RERvY3MB"
-  + "Q2JvYoTJAY9Y96Qg3+Dg4ENib2KhA5SRjrks9QABQ2JvYgJEcGxhbqIDlJGOuSz1QnYxAkNib2LgBENi"
-  + "b2KEyQGPWPekIN/g4ENib2LgoQOUkY65LPUBAkNib2IDRG1lbW+hA5SRjrks9UJ2MQNDYm9ihMkBj1j3"
-  + "pCDf4ODgQ2JvYqEDlJGOuSz1AQNDYm9iAGAEoQX8hPGKNZ8lxzLyYQNiAABgQ2FubmICA2A="
-
-const todays_with_past_bytes = "hvYJjURpjY65U8Bn/KIF5DfYXXx4apfOowFEZG9jc6EDlJGOuSz1RERvY3MB"
-  + "Q2JvYoTJAY9Y96Qg3+Dg4ENib2KhA5SRjrks9QABQ2JvYgNEbWVtb6EDlJGOuSz1QnYxA0Nib2KEyQGP"
-  + "WPekIN9DYW5uQmN54OChA5SRjrks9QAEQ2FubgVgBaEF/ITxijWfJccy8mBiAAChA1MO2iOzbAMDAUNh"
-  + "bm5gZAOhAjAW+psCAwKhAjAW+psBAw=="
-
-const with_holders_bytes = "hvYJjURpjY65U8Bn/KIF5DfYXXx4apfOowFEcGxhbqEDlJGOuSz1QnYxAUNi"
-  + "b2KEyQGPWPekIN/g4OBDYm9ioQOUkY65LPUAAUNib2ICRWRyYWZ0oQOUkY65LPVCdjEEQ2JvYoTJAY9Y"
-  + "96Qg3+Dg4ENib2KhA5SRjrks9QAEQ2JvYgFmRWRyYWZ0oQLkN/qbAQFEbWVtb6IC5Df6m+ABAQJEcGxh"
-  + "bqEC5Df6m+ACBGBg"
 
 test "a workspace is written as bytes, and reads back" {
   (text, base64) = each(
-    (named(), todays_bytes),
-    (named_with_past(), todays_with_past_bytes),
-    ("{with_holders}", with_holders_bytes),
+    (memo_with_names(), samples.v4_memo_bytes),
+    (past_with_names(), samples.v4_past_bytes),
+    ("{samples.v4_holders_json}", samples.v4_holders_bytes),
   )
 
-  expect codec.base64(bytes.encode(json.decode<TextWorkspace>(text))) == base64
+  expect codec.base64(bytes.encode(from_json(text))) == base64
   expect json.encode(from_bytes(base64)) == text
 }
 
@@ -232,12 +172,13 @@ table PastDamage       | good: Str                | bad: Str {
 
 test "a workspace whose past doesn't hold together isn't read" {
   damage = each(PastDamage.all)
-  expect with_past.count(damage.good) == 1
-  expect json.try_decode<TextWorkspace>(with_past.replace(damage.good, damage.bad)) is none
+  expect samples.v2_past_json.count(damage.good) == 1
+  expect json.try_decode<TextWorkspace>(samples.v2_past_json.replace(damage.good, damage.bad))
+    is none
 }
 
 test "whatever is read after a digit is changed can be used" {
-  text = each(saved, with_past)
+  text = each(samples.v1_memo_json, samples.v2_past_json)
   for at, byte in text.bytes {
     if not byte.is_digit() { continue }
     for digit in 0..=5 {
@@ -263,10 +204,10 @@ test "whatever is read after a digit is changed can be used" {
 }
 
 test "whatever old ids are read after a digit is changed can be used, and saved again" {
-  for at, byte in with_holders.bytes {
+  for at, byte in samples.v4_holders_json.bytes {
     if not byte.is_digit() { continue }
     for digit in 0..=5 {
-      text = "{with_holders[..at]}{digit}{with_holders[at + 1..]}"
+      text = "{samples.v4_holders_json[..at]}{digit}{samples.v4_holders_json[at + 1..]}"
       var workspace = json.try_decode<TextWorkspace>(text) else continue
       workspace.add_reader("ann", is_all_new: true)
       workspace.change_id("draft", "memo")
@@ -300,7 +241,7 @@ test "going back to an earlier save uses revisions again, so a lost receipt cove
   workspace.update("bob", "a", "w")
   receipt = workspace.feed("ann", none, 20).receipt
 
-  workspace = json.decode<TextWorkspace>(earlier)
+  workspace = from_json(earlier)
   expect workspace.mark_page_read("ann", receipt) fails :future_revision
   workspace.update("cy", "a", "x")
   expect workspace.count("ann") == 1
