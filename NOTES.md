@@ -9,7 +9,7 @@
 6. Wherever an item is moved, and whatever other readers do, what I've read stays read, and what I haven't stays unseen.
 7. My read marks stay small, within the limits that README.md gives.
    - Only a visit of mine adds a mark, and it adds at most one. So reading a folder doesn't store a flag for each item in it, and filing items away adds no mark, even if I never come back.
-   - Marking a page counts as a visit to each item that it covers, but a removed folder's line doesn't leave a mark for each.
+   - Marking a page counts as a visit to each item that it covers, and as another each time that its receipt repeats an item's id. But a removed folder's line doesn't leave a mark for each.
    - If I've caught up and keep up, I have few marks, whatever backlog I once had.
 8. If nothing changes but my marking its pages read, a feed's pages stand for each item in the folder's count exactly once.
 9. A line never names the wrong person.

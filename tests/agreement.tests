@@ -77,17 +77,23 @@ fn expect_alike(real: fn() fails Refusal, model: fn() fails Reason) {
 // Enough visits make a tidy due, and repeating one changes nothing else.
 const visits_for_tidy = 24
 
-// Marking a page counts as a visit to each item that it covers.
 fn Both.visits_made(self, step: Step) -> Int {
   match step.kind {
     :read_item | :read_folder => 1
     :tidy => visits_for_tidy
-    :read_page | :read_damaged_page => {
-      Receipt { revision, items } = @receipt(step) else return 0
-      if revision > @model.revision() { 0 } else { @model.covered_by(items, revision).size }
-    }
+    :read_page | :read_damaged_page => @page_visits(@receipt(step) else return 0)
     else => 0
   }
+}
+
+// Marking a page counts as a visit to each item that it covers, and as another each time that its
+// receipt repeats an item's id.
+fn Both.page_visits(self, receipt: Receipt<Int>) -> Int {
+  Receipt { revision, items } = receipt
+  if revision > @model.revision() { return 0 }
+  known = @model.ids_now(items, revision).filter(item => @model.is_known(item))
+  repeats = known.size - Set.of(known).size
+  @model.covered_by(items, revision).size + repeats
 }
 
 // A damaged receipt may have any revision, and any items in any order.
@@ -342,6 +348,26 @@ test "generated steps agree with the model" (steps: List<Step>) {
     both.take_step(step)
     both.compare()
   }
+}
+
+// The reader has opened 16 folders, and nothing in them. The first visit to her own item brings on
+// a tidy, which drops that item's mark but leaves as many in all, and the second marks it again.
+test "a receipt can add a mark each time that it lists an item, and the limit allows just that" {
+  var both = Both.new()
+  for item in 0..49 {
+    author = if item == 48 { 0 } else { 1 }
+    folder = if item < 16 { none } else { some(item % 16) }
+    both.real.add(author, item, folder, 0)
+    both.model.add(author, item, folder, 0)
+  }
+
+  revision = both.real.revision
+  for folder in 0..16 { both.real.mark_read(0, folder, revision) }
+  before = both.real.mark_count(0)
+  receipt = Receipt<Int> { revision, items: [48, 48] }
+  both.real.mark_page_read(0, receipt)
+  expect both.real.mark_count(0) - before == 2 and both.page_visits(receipt) == 2
+  expect both.page_visits(Receipt { revision, items: [48, 99, 99] }) == 1
 }
 
 // Generated lists are short, and most of their steps are refused. These runs build deeper trees.
