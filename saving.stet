@@ -1,4 +1,5 @@
-// Lets a workspace be written as JSON or bytes, and read back.
+// Lets a workspace be written as JSON or bytes, and read back. What earlier versions wrote is in
+// old_saves.stet.
 part of unseen
 
 // What's written. The tree's index is left out, and is rebuilt from the histories.
@@ -24,13 +25,12 @@ pub data SavedItem<Id: Owned, Reader: Owned, Value: Owned> {
   slot: Slot,
   values: List<SavedEntry<Reader, Value?>>,
   parents: List<SavedEntry<Reader, Slot>>,
-  names: Names<Reader> = Names {},  // Earlier versions recorded no names.
+  names: Names<Reader> = Names {},
 }
 
 pub data SavedReader<Reader: Owned> {
   reader: Reader,
-  // Each is for what's beneath its folder as it's saved. Only the floor is written here, for the
-  // root, but older workspaces have all of their folder marks here.
+  // Despite its name, this has only the floor, as the root's. Folders' marks are in `dated_marks`.
   folder_marks: Map<Slot, Revision>,
   item_marks: Map<Slot, Revision>,
   muted: Set<Slot>,
@@ -60,7 +60,7 @@ pub Workspace<Id, Reader, Value> is StandIn {
         folder_marks: Map.of_pairs([(root, member.marks.floor)]),
         item_marks: member.marks.items,
         muted: member.muted,
-        dated_marks: member.marks.folder_marks(),
+        dated_marks: member.marks.dated_marks(),
       }),
       past: @tree.past_before(@oldest_revision),
       past_holders: @past_holders,
@@ -187,24 +187,22 @@ fn Workspace.load_reader(edit self, take saved: SavedReader<Reader>) -> Bool {
 
   claim if result and has_only_floor(saved) { @has_saved_reader(saved) }
 
+  if @readers.has(saved.reader) or not @is_reader_sound(saved) { return false }
   SavedReader { reader, folder_marks, item_marks, muted, dated_marks } = take saved
-  is_sound = folder_marks.has(root)
-    and folder_marks.all((slot, mark) => @tree.has(slot) and mark <= @revision)
-    and dated_marks.all(mark => @tree.knows(mark.folder) and mark.as_of <= @revision)
-    and item_marks.all((slot, mark) => @items.has(slot) and mark <= @revision)
-    and muted.all(slot => @items.has(slot))
-
-  if not is_sound or @readers.has(reader) { return false }
-  floor = folder_marks.values().min() else panic("the root has a mark")
-  present_marks = folder_marks.filter_map((folder, mark) => {
-    if floor == @revision or (folder == root and mark == floor) { return none }
-    FolderMark { folder, as_of: @revision, mark }
-  })
-
-  marks = Marks.of(floor, dated_marks + present_marks, item_marks) else return false
+  (floor, upgraded) = upgrade_folder_marks(folder_marks, @revision)
+  marks = Marks.of(floor, dated_marks + upgraded, item_marks) else return false
   proof is_by_if_each_is(marks, @revision)
   @readers[reader] = Member { marks, muted }
   true
+}
+
+// There's a floor, every mark and mute is on something, and no mark is in the future.
+fn Workspace.is_reader_sound(self, saved: SavedReader<Reader>) -> Bool {
+  saved.folder_marks.has(root)
+    and saved.folder_marks.all((slot, mark) => @tree.has(slot) and mark <= @revision)
+    and saved.dated_marks.all(mark => @tree.knows(mark.folder) and mark.as_of <= @revision)
+    and saved.item_marks.all((slot, mark) => @items.has(slot) and mark <= @revision)
+    and saved.muted.all(slot => @items.has(slot))
 }
 
 // Every parent existed when it was a parent, and nothing is left beneath a removed folder.

@@ -3,7 +3,7 @@
 
 pub module
 
-part feed, ids, forgetting, saving, rules
+part feed, ids, forgetting, saving, old_saves, rules
 part proofs/changing, proofs/counting, proofs/paging, proofs/trimming, proofs/loading
 
 import bytes { Bytes }

@@ -74,7 +74,8 @@ pub fn Marks.count(self) -> Int {
   count
 }
 
-pub fn Marks.folder_marks(self) -> List<FolderMark> {
+// Returns all of the folders' marks, which are the ones that have an `as_of`.
+pub fn Marks.dated_marks(self) -> List<FolderMark> {
   claim every mark: FolderMark { result.has(mark) == @has(mark) }
 
   var all = List<FolderMark>()
@@ -94,8 +95,8 @@ pub fn Marks.folder_marks(self) -> List<FolderMark> {
 pub fn Marks.revisions(self, last: LastMoves) -> List<Revision> {
   claim every as_of: Revision { result.has(as_of) or not @uses_revision(last, as_of) }
 
-  marks = @folder_marks()
-    .filter(mark => mark.folder != root and last_move(last, mark.folder) > mark.as_of)
+  marks =
+    @dated_marks().filter(mark => mark.folder != root and last_move(last, mark.folder) > mark.as_of)
 
   marks.map(mark => mark.as_of)
 }
@@ -369,7 +370,7 @@ fn Marks.has_read(self, tree: Tree, folder: Slot, shown: Revision) -> Bool {
   best = @beneath(tree, folder)
   latest = tree.latest_child_by(folder, tree.latest(root))
   if best.mark < min(shown, latest) { return false }
-  is_whole = not @folder_marks().any(other => {
+  is_whole = not @dated_marks().any(other => {
     other.as_of == best.as_of
       and other.mark < best.mark
       and tree.was_within(other.folder, folder, other.as_of)

@@ -83,7 +83,7 @@ test "a visit to some of a branch covers just those items, with at most one more
     })
 
     expect after.count() <= before.count() + picked.size
-    expect Marks.of(after.floor, after.folder_marks(), after.items) is not none
+    expect Marks.of(after.floor, after.dated_marks(), after.items) is not none
     for slot, revisions in changes {
       expected = max(before.mark(tree, slot), if picked.has(slot) { shown } else { 0 })
       expect covered(revisions, after.mark(tree, slot)) == covered(revisions, expected)

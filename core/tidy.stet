@@ -47,7 +47,7 @@ fn Marks.tidy(edit self, tree: Tree, show_the_same: fn(Slot, Revision, Revision)
   proof same_folders_inherit_the_same(chosen, self, tree)
 }
 
-fn Marks.leaves_any_out(self) -> Bool { @folder_marks().any(mark => mark.mark < mark.as_of) }
+fn Marks.leaves_any_out(self) -> Bool { @dated_marks().any(mark => mark.mark < mark.as_of) }
 
 fn Marks.survey_all(self, tree: Tree) -> List<Visit> {
   claim is_outline(result, tree, root), if @is_by(tree.now()) { @is_full_survey(result, tree) }
@@ -388,7 +388,7 @@ fn Marks.uses(
   // The marks that leave branches out have to be there from the start.
   var taken = Marks { floor: @floor, folders: @folders, items: Map() }
   taken.retain_folder_marks(mark => mark.mark < mark.as_of)
-  var is_taken = Set.of(taken.folder_marks())
+  var is_taken = Set.of(taken.dated_marks())
   var uses = @needs(tree, visits, show_the_same)
   spec needs = uses
   uses.sort_by_int(use => use.mark.mark)

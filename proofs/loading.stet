@@ -23,7 +23,7 @@ spec fn Workspace.has_saved_items(self, items: [SavedItem<Id, Reader, Value>]) -
   }
 }
 
-// The first version kept folder marks beside the floor.
+// This is how every version after the first saves a reader.
 spec fn has_only_floor<Reader: Owned>(saved: SavedReader<Reader>) -> Bool {
   every folder, _ in saved.folder_marks { folder == root }
 }
