@@ -237,11 +237,11 @@ fn Workspace.rows(self, reader: Reader, folder: Id?) -> List<Row> {
       }
   }
 
-  visits = @survey(reader, @known_folder(folder))
-  var rows = List<Row>(), folds = List.filled<Fold?>(visits.size, none)
-  for at, visit in visits {
-    invariant folds.size == visits.size, every later in at..visits.size { folds[later] is none }
-    invariant every row in rows { has_visit(visits[..at], row.slot) }
+  findings = @survey(reader, @known_folder(folder))
+  var rows = List<Row>(), folds = List.filled<Fold?>(findings.size, none)
+  for at, finding in findings {
+    invariant folds.size == findings.size, every later in at..findings.size { folds[later] is none }
+    invariant every row in rows { has_finding(findings[..at], row.slot) }
     invariant rows.all_distinct(row => row.slot)
     invariant if @is_sound() {
       every row in rows { @is_row(row, reader, top) }
@@ -249,50 +249,50 @@ fn Workspace.rows(self, reader: Reader, folder: Id?) -> List<Row> {
 
     invariant if @is_sound() {
       rows.sum(row => row.item_count)
-        == visits[..at].count(done => @is_counted(reader, done.slot, top))
+        == findings[..at].count(done => @is_counted(reader, done.slot, top))
     }
 
     invariant every done in 0..at {
       if folds[done] is some(fold) {
         rows.get(fold.row) is some(row)
-          and @removed_at(row.slot) == fold.removed_at == @removed_at(visits[done].slot)
-          and @tree.is_in(visits[done].slot, row.slot)
+          and @removed_at(row.slot) == fold.removed_at == @removed_at(findings[done].slot)
+          and @tree.is_in(findings[done].slot, row.slot)
       }
     }
 
     invariant if @is_sound() {
-      every done in visits[..at] {
+      every done in findings[..at] {
         not @needs_line(reader, done.slot, top) or any row in rows { row.slot == done.slot }
       }
     }
 
-    parent = visit.parent else continue
-    item = @items[visit.slot]
-    is_unseen = item.is_unseen(reader, visit.mark)
+    parent = finding.parent else continue
+    item = @items[finding.slot]
+    is_unseen = item.is_unseen(reader, finding.mark)
     prove every above: Slot {
-      @tree.is_in(visit.slot, above)
-        == (visit.slot == above or @tree.is_in(visits[parent].slot, above))
+      @tree.is_in(finding.slot, above)
+        == (finding.slot == above or @tree.is_in(findings[parent].slot, above))
     } by {
-      in_through_parent(@tree, visit.slot, above)
+      in_through_parent(@tree, finding.slot, above)
     }
 
-    prove if @is_sound() { is_unseen == @is_counted(reader, visit.slot, top) }
+    prove if @is_sound() { is_unseen == @is_counted(reader, finding.slot, top) }
 
     // A fold passes through a folder that isn't in the feed, since what it held may be.
     if folds[parent] is some(fold) and item.removed_at() == fold.removed_at {
-      prove rows[fold.row].slot != visit.slot and @goes_with(visit.slot, rows[fold.row].slot)
-      prove not @is_sound() or not @needs_line(reader, visit.slot, top)
+      prove rows[fold.row].slot != finding.slot and @goes_with(finding.slot, rows[fold.row].slot)
+      prove not @is_sound() or not @needs_line(reader, finding.slot, top)
       folds[at] = fold
       if is_unseen { rows[fold.row].item_count += 1 }
     } else if is_unseen {
       if item.removed_at() is some(removed_at) { folds[at] = Fold { row: rows.size, removed_at } }
-      rows.push(Row { slot: visit.slot, mark: visit.mark, changed_at: item.changed_at() })
+      rows.push(Row { slot: finding.slot, mark: finding.mark, changed_at: item.changed_at() })
     }
   }
 
   proof if @is_sound() {
-    counted = visits.filter(visit => @is_counted(reader, visit.slot, top))
-    visits_give_count(self, counted, reader, top)
+    counted = findings.filter(finding => @is_counted(reader, finding.slot, top))
+    findings_give_count(self, counted, reader, top)
   }
 
   rows

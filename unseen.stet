@@ -12,9 +12,9 @@ import ./core/audience { Audience, Walk }
 import ./core/history { History }
 import ./core/item { Half, Item, Slot, Stamp, View, trim_keeps_parent, trim_keeps_seen }
 import ./core/marks {
-  FolderMark, Marks, Occasion, Visit, change_keeps_mark, forgetting_keeps_mark, has_visit,
+  FolderMark, Marks, Occasion, Finding, change_keeps_mark, forgetting_keeps_mark, has_finding,
   is_by_if_each_is, is_likeness, is_outline, loading_keeps_mark, mark_is_by, pruning_keeps_mark,
-  visits_are_counted, was_beneath,
+  findings_are_counted, was_beneath,
 }
 import ./core/roll_up { is_beneath, roll_up }
 import ./core/tree {
@@ -391,40 +391,40 @@ pub fn Workspace.counts(self, reader: Reader) -> Map<Id, Int> fails Refusal {
     }
   }
 
-  visits = @survey(reader, root)
-  is_unseen = visits.map(visit => {
-    visit.parent is not none and @items[visit.slot].is_unseen(reader, visit.mark)
+  findings = @survey(reader, root)
+  is_unseen = findings.map(finding => {
+    finding.parent is not none and @items[finding.slot].is_unseen(reader, finding.mark)
   })
 
-  beneath = roll_up(@tree, visits, is_unseen)
-  prove every at, visit in visits {
-    not @is_sound() or beneath[at] == @count_of(reader, visit.slot)
+  beneath = roll_up(@tree, findings, is_unseen)
+  prove every at, finding in findings {
+    not @is_sound() or beneath[at] == @count_of(reader, finding.slot)
   } by {
-    rolled_up_is_count(self, visits, is_unseen, reader, at)
+    rolled_up_is_count(self, findings, is_unseen, reader, at)
   }
 
   prove every slot: Slot {
-    if @is_sound() and @items.has(slot) and not has_visit(visits, slot) {
+    if @is_sound() and @items.has(slot) and not has_finding(findings, slot) {
       @count_of(reader, slot) == 0
     }
   } by {
-    unvisited_folder_counts_nothing(self, visits, reader, slot)
+    unsurveyed_folder_counts_nothing(self, findings, reader, slot)
   }
 
   proof is_in_root(@tree, root)
   var counts = Map<Id, Int>()
-  for at, visit in reverse visits {
+  for at, finding in reverse findings {
     invariant if @is_sound() {
       every id, count in counts {
         count > 0 and @slots.get(id) is some(slot) and count == @count_of(reader, slot)
       }
     }
 
-    invariant every done in max(at, 1)..visits.size {
-      beneath[done] <= 0 or (@ids.get(visits[done].slot) is some(id) and counts.has(id))
+    invariant every done in max(at, 1)..findings.size {
+      beneath[done] <= 0 or (@ids.get(findings[done].slot) is some(id) and counts.has(id))
     }
 
-    if at > 0 and beneath[at] > 0 { counts[@ids[visit.slot]] = beneath[at] }
+    if at > 0 and beneath[at] > 0 { counts[@ids[finding.slot]] = beneath[at] }
   }
 
   counts
@@ -437,13 +437,13 @@ pub fn Workspace.changes(self, reader: Reader, folder: Id? = none) -> Digest<Id,
   claim if succeeds { result.revision == @revision }
   claim if succeeds and @is_sound() { @lists(result.changes, reader, @slot_of(folder)) }
 
-  var visits = @unseen_beneath(reader, folder)
-  visits.sort_by_int(visit => -@items[visit.slot].changed_at())
-  changes = visits.map(visit => @describe(reader, visit.slot, visit.mark))
+  var findings = @unseen_beneath(reader, folder)
+  findings.sort_by_int(finding => -@items[finding.slot].changed_at())
+  changes = findings.map(finding => @describe(reader, finding.slot, finding.mark))
   proof if @is_sound() {
-    prove visits.all_distinct(visit => visit.slot)
-    prove every at, change in changes { @describes(change, reader, visits[at].slot) }
-    prove every at, change in changes { @slot_of(change.item) == visits[at].slot }
+    prove findings.all_distinct(finding => finding.slot)
+    prove every at, change in changes { @describes(change, reader, findings[at].slot) }
+    prove every at, change in changes { @slot_of(change.item) == findings[at].slot }
   }
 
   Digest { revision: @revision, changes }
@@ -504,7 +504,7 @@ fn Workspace.member(self, reader: Reader) -> edit Member fails Refusal {
 }
 
 // Surveys the unmuted part of a folder. The list is empty if all of it is muted.
-fn Workspace.survey(self, reader: Reader, top: Slot) -> List<Visit> {
+fn Workspace.survey(self, reader: Reader, top: Slot) -> List<Finding> {
   claim succeeds == @readers.has(reader)
   claim if succeeds { result.is_empty() or is_outline(result, @tree, top) }
   claim if succeeds and @is_sound() { @finds_badges(result, reader, top) }
@@ -546,30 +546,30 @@ fn Workspace.tidy_if_due(edit self, reader: Reader, occasion: Occasion) {
   )
 }
 
-fn Workspace.unseen_beneath(self, reader: Reader, folder: Id?) -> List<Visit> {
+fn Workspace.unseen_beneath(self, reader: Reader, folder: Id?) -> List<Finding> {
   spec top = @slot_of(folder)
 
   claim succeeds == @knows_folder(reader, folder)
   claim if succeeds and @is_sound() {
     result.size == @count_of(reader, top)
-      and result.all_distinct(visit => visit.slot)
-      and every visit in result {
-        @is_counted(reader, visit.slot, top) and visit.mark == @mark_of(reader, visit.slot)
+      and result.all_distinct(finding => finding.slot)
+      and every finding in result {
+        @is_counted(reader, finding.slot, top) and finding.mark == @mark_of(reader, finding.slot)
       }
   }
 
-  visits = @survey(reader, @known_folder(folder))
-  unseen = visits.filter(
-    visit => visit.parent is not none and @items[visit.slot].is_unseen(reader, visit.mark)
+  findings = @survey(reader, @known_folder(folder))
+  unseen = findings.filter(
+    finding => finding.parent is not none and @items[finding.slot].is_unseen(reader, finding.mark)
   )
 
   proof if @is_sound() {
-    prove every visit in visits {
-      (visit.parent is not none and @is_unseen(reader, visit.slot))
-        == @is_counted(reader, visit.slot, top)
+    prove every finding in findings {
+      (finding.parent is not none and @is_unseen(reader, finding.slot))
+        == @is_counted(reader, finding.slot, top)
     }
 
-    visits_give_count(self, unseen, reader, top)
+    findings_give_count(self, unseen, reader, top)
   }
 
   unseen

@@ -35,10 +35,10 @@ pub type Marks {
 }
   claim are_sound(@folders)
 
-// One item that a survey reached.
-pub data Visit {
+// What a survey found of one item.
+pub data Finding {
   slot: Slot,
-  parent: Int?,  // The position of its parent's visit, or none for the folder that was surveyed.
+  parent: Int?,  // The position of its parent's finding, or none for the surveyed folder.
   mark: Revision,
   inherited: FolderMark,  // The highest that covers the item.
   beneath: FolderMark,    // The highest that covers a child which has always been in it.
@@ -462,79 +462,85 @@ inline fn drop_empty(edit folders: Folders) {
 
 // Lists a folder, and then everything beneath it that has an exception or may have changed since
 // its mark, with parents before their children. It doesn't enter the branches in `skipped`.
-pub fn Marks.survey(self, tree: Tree, top: Slot, skipped: Set<Slot>) -> List<Visit> {
+pub fn Marks.survey(self, tree: Tree, top: Slot, skipped: Set<Slot>) -> List<Finding> {
   spec applies = @is_by(tree.now()) and not tree.is_in_any(top, skipped)
 
   claim is_outline(result, tree, top)
   claim if applies { @is_survey(result, tree, top, skipped) }
 
   trails = @trails(tree)
-  var visits: List<Visit> = [@visit(tree, top, none, @inherited(tree, top))], at = 0
-  while at < visits.size {
-    invariant every visit in visits { (visit.parent else -1) < at and tree.is_in(visit.slot, top) }
+  var findings: List<Finding> = [@finding(tree, top, none, @inherited(tree, top))], at = 0
+  while at < findings.size {
+    invariant every finding in findings {
+      (finding.parent else -1) < at and tree.is_in(finding.slot, top)
+    }
+
     invariant if applies {
-      every visit in visits {
-        @is_exact(tree, visit) and not tree.is_in_any(visit.slot, skipped)
+      every finding in findings {
+        @is_exact(tree, finding) and not tree.is_in_any(finding.slot, skipped)
       }
     }
 
-    invariant every done in 0..at { is_expanded(visits, visits[done], trails, tree, skipped) }
+    invariant every done in 0..at { is_expanded(findings, findings[done], trails, tree, skipped) }
 
-    @expand(edit visits, at, trails, tree, skipped)
+    @expand(edit findings, at, trails, tree, skipped)
     at += 1
   }
 
   prove every slot: Slot {
     if applies and is_surveyed(tree, slot, top, skipped) {
-      has_visit(visits, slot) or @is_passed_over(tree, slot)
+      has_finding(findings, slot) or @is_passed_over(tree, slot)
     }
   } by {
-    nothing_is_missed(self, visits, trails, tree, top, skipped, slot)
+    nothing_is_missed(self, findings, trails, tree, top, skipped, slot)
   }
 
-  visits
+  findings
 }
 
-// Adds a visit for each child of one visit's folder that has to be entered.
+// Adds a finding for each child that has to be entered, of the folder whose finding is at `at`.
 inline fn Marks.expand(
   self,
-  edit visits: List<Visit>,
+  edit findings: List<Finding>,
   at: Int,
   trails: Trails,
   tree: Tree,
   skipped: Set<Slot>,
 ) {
-  spec top = (old visits)[0].slot
-  spec own = (old visits)[at]
+  spec top = (old findings)[0].slot
+  spec own = (old findings)[at]
 
-  proved require 0 <= at < visits.size, is_outline(visits, tree, top), lists_children(trails, tree)
-  proved require tree.is_in(own.slot, top), every visit in visits { (visit.parent else -1) < at }
-  claim (old visits).is_prefix_of(visits), is_outline(visits, tree, top)
-  claim is_expanded(visits, own, trails, tree, skipped)
-  claim every visit in visits[old visits.size..] {
-    @is_child_visit(visit, own, at, tree, top, skipped)
+  proved require 0 <= at < findings.size,
+    is_outline(findings, tree, top),
+    lists_children(trails, tree)
+  proved require tree.is_in(own.slot, top),
+    every finding in findings { (finding.parent else -1) < at }
+  claim (old findings).is_prefix_of(findings), is_outline(findings, tree, top)
+  claim is_expanded(findings, own, trails, tree, skipped)
+  claim every finding in findings[old findings.size..] {
+    @is_child_finding(finding, own, at, tree, top, skipped)
   }
 
-  Visit { slot: folder, beneath, .. } = visits[at]
+  Finding { slot: folder, beneath, .. } = findings[at]
   children = due_children(trails, tree, folder, beneath.mark)
-  prove every slot in children { not has_visit(visits, slot) } by {
+  prove every slot in children { not has_finding(findings, slot) } by {
     has_no_cycle(tree, slot, folder)
   }
 
   for done, slot in children {
-    invariant (old visits).is_prefix_of(visits), is_outline(visits, tree, top)
-    invariant every visit in visits[old visits.size..] {
-      @is_child_visit(visit, own, at, tree, top, skipped)
+    invariant (old findings).is_prefix_of(findings), is_outline(findings, tree, top)
+    invariant every finding in findings[old findings.size..] {
+      @is_child_finding(finding, own, at, tree, top, skipped)
     }
 
     invariant every i, child in children {
-      has_visit(visits, child) == (i < done and not skipped.has(child))
+      has_finding(findings, child) == (i < done and not skipped.has(child))
     }
 
     if skipped.has(slot) { continue }
     proof in_through_parent(tree, slot, top)
     proof in_any_through_parent(tree, slot, skipped)
-    visits.push(@visit(tree, slot, at, @passed_down(tree, folder, beneath, slot)))
+    findings.push(@finding(tree, slot, at, @passed_down(tree, folder, beneath, slot)))
   }
 }
 
@@ -570,7 +576,7 @@ inline fn Marks.passed_down(
   beneath
 }
 
-fn Marks.visit(self, tree: Tree, slot: Slot, parent: Int?, inherited: FolderMark) -> Visit {
+fn Marks.finding(self, tree: Tree, slot: Slot, parent: Int?, inherited: FolderMark) -> Finding {
   claim result.slot == slot, result.parent == parent
   claim if @is_by(tree.now()) and @is_highest(tree, slot, false, inherited) {
     @is_exact(tree, result)
@@ -590,7 +596,7 @@ fn Marks.visit(self, tree: Tree, slot: Slot, parent: Int?, inherited: FolderMark
     }
   }
 
-  Visit { slot, parent, mark: @items.get(slot) else inherited.mark, inherited, beneath }
+  Finding { slot, parent, mark: @items.get(slot) else inherited.mark, inherited, beneath }
 }
 
 // Returns the children of each folder that lead to an exception. One that's behind can be in a

@@ -1,153 +1,173 @@
 // Adds up a survey's unseen items for every folder at once.
-import ./marks { Visit, is_outline }
+import ./marks { Finding, is_outline }
 import ./tree { Tree, has_no_cycle, in_is_transitive, in_through_parent }
 
-// Returns how many of the unseen visits are beneath each visit.
-pub fn roll_up(tree: Tree, visits: [Visit], is_unseen: [Bool]) -> List<Int> {
-  proved require is_unseen.size == visits.size
-  proved require visits.is_empty() or is_outline(visits, tree, visits[0].slot)
-  claim result.size == visits.size
+// Returns how many of the unseen findings are beneath each finding.
+pub fn roll_up(tree: Tree, findings: [Finding], is_unseen: [Bool]) -> List<Int> {
+  proved require is_unseen.size == findings.size
+  proved require findings.is_empty() or is_outline(findings, tree, findings[0].slot)
+  claim result.size == findings.size
   claim every folder, count in result {
-    count == range_list(0, visits.size)
-      .count(at => is_unseen[at] and is_beneath(tree, visits, at, folder))
+    count == range_list(0, findings.size)
+      .count(at => is_unseen[at] and is_beneath(tree, findings, at, folder))
   }
 
-  var beneath = List.filled(visits.size, 0)
-  for at, visit in reverse visits {
-    invariant every folder, count in beneath { count == rolled(visits, is_unseen, folder, at) }
+  var beneath = List.filled(findings.size, 0)
+  for at, finding in reverse findings {
+    invariant every folder, count in beneath { count == rolled(findings, is_unseen, folder, at) }
 
-    prove every folder in 0..visits.size {
-      rolled(visits, is_unseen, folder, at)
-        == rolled(visits, is_unseen, folder, at + 1)
-          + if at > 0 and visit.parent == folder {
-            rolled(visits, is_unseen, at, at + 1) + Int(is_unseen[at])
+    prove every folder in 0..findings.size {
+      rolled(findings, is_unseen, folder, at)
+        == rolled(findings, is_unseen, folder, at + 1)
+          + if at > 0 and finding.parent == folder {
+            rolled(findings, is_unseen, at, at + 1) + Int(is_unseen[at])
           } else {
             0
           }
     } by {
-      one_more_is_rolled(visits, tree, is_unseen, folder, at)
+      one_more_is_rolled(findings, tree, is_unseen, folder, at)
     }
 
-    parent = visit.parent else continue
+    parent = finding.parent else continue
     beneath[parent] += beneath[at] + Int(is_unseen[at])
   }
 
-  prove every folder in 0..visits.size {
-    rolled(visits, is_unseen, folder, 0) == range_list(0, visits.size)
-      .count(at => is_unseen[at] and is_beneath(tree, visits, at, folder))
+  prove every folder in 0..findings.size {
+    rolled(findings, is_unseen, folder, 0) == range_list(0, findings.size)
+      .count(at => is_unseen[at] and is_beneath(tree, findings, at, folder))
   } by {
-    rolled_is_count(visits, tree, is_unseen, folder, visits.size)
+    rolled_is_count(findings, tree, is_unseen, folder, findings.size)
   }
 
   beneath
 }
 
-pub spec fn is_beneath(tree: Tree, visits: [Visit], at: Int, folder: Int) -> Bool {
-  visits.get(at) is some(visit)
-    and visits.get(folder) is some(top)
-    and visit.slot != top.slot
-    and tree.is_in(visit.slot, top.slot)
+pub spec fn is_beneath(tree: Tree, findings: [Finding], at: Int, folder: Int) -> Bool {
+  findings.get(at) is some(finding)
+    and findings.get(folder) is some(top)
+    and finding.slot != top.slot
+    and tree.is_in(finding.slot, top.slot)
 }
 
-// Returns the position of the folder's child that leads to a visit, or -1 if there's none.
-spec fn branch(visits: [Visit], at: Int, folder: Int) -> Int {
+// Returns the position of the folder's child that leads to a finding, or -1 if there's none.
+spec fn branch(findings: [Finding], at: Int, folder: Int) -> Int {
   claim result == -1
-    or (0 <= folder < result <= at < visits.size and visits[result].parent == folder)
+    or (0 <= folder < result <= at < findings.size and findings[result].parent == folder)
   decreases max(at, 0)
 
-  parent = visits.get(at)?.parent else return -1
+  parent = findings.get(at)?.parent else return -1
   if not 0 <= parent < at { return -1 }
-  if parent == folder { at } else { branch(visits, parent, folder) }
+  if parent == folder { at } else { branch(findings, parent, folder) }
 }
 
-// The unseen visits beneath a folder's children, of those children from the position `from` on.
-spec fn rolled(visits: [Visit], is_unseen: [Bool], folder: Int, from: Int) -> Int {
-  rolled_by(visits, is_unseen, folder, from, visits.size)
+// The unseen findings beneath a folder's children, of those children from the position `from` on.
+spec fn rolled(findings: [Finding], is_unseen: [Bool], folder: Int, from: Int) -> Int {
+  rolled_by(findings, is_unseen, folder, from, findings.size)
 }
 
-spec fn rolled_by(visits: [Visit], is_unseen: [Bool], folder: Int, from: Int, end: Int) -> Int {
+spec fn rolled_by(findings: [Finding], is_unseen: [Bool], folder: Int, from: Int, end: Int) -> Int {
   claim from < end or result == 0
   decreases max(end, 0)
 
   if end <= 0 { return 0 }
-  rolled_by(visits, is_unseen, folder, from, end - 1)
-    + Int(is_unseen.get(end - 1) == true and branch(visits, end - 1, folder) >= from)
+  rolled_by(findings, is_unseen, folder, from, end - 1)
+    + Int(is_unseen.get(end - 1) == true and branch(findings, end - 1, folder) >= from)
 }
 
-proof fn branch_leads_on(visits: [Visit], at: Int, child: Int, folder: Int) {
-  require 0 <= folder < child < visits.size, visits[child].parent == folder
-  claim (branch(visits, at, folder) == child) == (at == child or branch(visits, at, child) >= 0)
+proof fn branch_leads_on(findings: [Finding], at: Int, child: Int, folder: Int) {
+  require 0 <= folder < child < findings.size, findings[child].parent == folder
+  claim (branch(findings, at, folder) == child) == (at == child or branch(findings, at, child) >= 0)
   decreases max(at, 0)
 
-  if visits.get(at)?.parent is some(parent) and 0 <= parent < at {
-    branch_leads_on(visits, parent, child, folder)
+  if findings.get(at)?.parent is some(parent) and 0 <= parent < at {
+    branch_leads_on(findings, parent, child, folder)
   }
 }
 
-proof fn child_is_rolled(visits: [Visit], is_unseen: [Bool], folder: Int, child: Int, end: Int) {
-  require 0 <= folder < child < visits.size, visits[child].parent == folder
-  claim rolled_by(visits, is_unseen, folder, child, end)
-    == rolled_by(visits, is_unseen, folder, child + 1, end)
-      + rolled_by(visits, is_unseen, child, child + 1, end)
+proof fn child_is_rolled(
+  findings: [Finding],
+  is_unseen: [Bool],
+  folder: Int,
+  child: Int,
+  end: Int,
+) {
+  require 0 <= folder < child < findings.size, findings[child].parent == folder
+  claim rolled_by(findings, is_unseen, folder, child, end)
+    == rolled_by(findings, is_unseen, folder, child + 1, end)
+      + rolled_by(findings, is_unseen, child, child + 1, end)
       + Int(child < end and is_unseen.get(child) == true)
   decreases max(end, 0)
 
   if end > 0 {
-    branch_leads_on(visits, end - 1, child, folder)
-    child_is_rolled(visits, is_unseen, folder, child, end - 1)
+    branch_leads_on(findings, end - 1, child, folder)
+    child_is_rolled(findings, is_unseen, folder, child, end - 1)
   }
 }
 
-proof fn one_more_is_rolled(visits: [Visit], tree: Tree, is_unseen: [Bool], folder: Int, at: Int) {
-  require 0 <= at < visits.size,
-    is_unseen.size == visits.size,
-    is_outline(visits, tree, visits[0].slot)
-  claim rolled(visits, is_unseen, folder, at)
-    == rolled(visits, is_unseen, folder, at + 1)
-      + if at > 0 and visits[at].parent == folder {
-        rolled(visits, is_unseen, at, at + 1) + Int(is_unseen[at])
+proof fn one_more_is_rolled(
+  findings: [Finding],
+  tree: Tree,
+  is_unseen: [Bool],
+  folder: Int,
+  at: Int,
+) {
+  require 0 <= at < findings.size,
+    is_unseen.size == findings.size,
+    is_outline(findings, tree, findings[0].slot)
+  claim rolled(findings, is_unseen, folder, at)
+    == rolled(findings, is_unseen, folder, at + 1)
+      + if at > 0 and findings[at].parent == folder {
+        rolled(findings, is_unseen, at, at + 1) + Int(is_unseen[at])
       } else {
         0
       }
 
-  if at > 0 and visits[at].parent == folder {
-    child_is_rolled(visits, is_unseen, folder, at, visits.size)
+  if at > 0 and findings[at].parent == folder {
+    child_is_rolled(findings, is_unseen, folder, at, findings.size)
   }
 }
 
-proof fn visit_is_in_top(visits: [Visit], tree: Tree, at: Int) {
-  require 0 <= at < visits.size, is_outline(visits, tree, visits[0].slot)
-  claim tree.is_in(visits[at].slot, visits[0].slot)
+proof fn finding_is_in_top(findings: [Finding], tree: Tree, at: Int) {
+  require 0 <= at < findings.size, is_outline(findings, tree, findings[0].slot)
+  claim tree.is_in(findings[at].slot, findings[0].slot)
   decreases at
 
-  in_through_parent(tree, visits[at].slot, visits[0].slot)
-  if visits[at].parent is some(parent) { visit_is_in_top(visits, tree, parent) }
+  in_through_parent(tree, findings[at].slot, findings[0].slot)
+  if findings[at].parent is some(parent) { finding_is_in_top(findings, tree, parent) }
 }
 
-proof fn branch_is_beneath(visits: [Visit], tree: Tree, at: Int, folder: Int) {
-  require 0 <= at < visits.size, 0 <= folder < visits.size, is_outline(visits, tree, visits[0].slot)
-  claim (branch(visits, at, folder) >= 0) == is_beneath(tree, visits, at, folder)
+proof fn branch_is_beneath(findings: [Finding], tree: Tree, at: Int, folder: Int) {
+  require 0 <= at < findings.size,
+    0 <= folder < findings.size,
+    is_outline(findings, tree, findings[0].slot)
+  claim (branch(findings, at, folder) >= 0) == is_beneath(tree, findings, at, folder)
   decreases at
 
-  (slot, top) = (visits[at].slot, visits[folder].slot)
-  if visits[at].parent is some(parent) {
-    branch_is_beneath(visits, tree, parent, folder)
+  (slot, top) = (findings[at].slot, findings[folder].slot)
+  if findings[at].parent is some(parent) {
+    branch_is_beneath(findings, tree, parent, folder)
   } else if tree.above(slot) is some(above) and tree.is_in(above, top) {
-    visit_is_in_top(visits, tree, folder)
+    finding_is_in_top(findings, tree, folder)
     in_is_transitive(tree, above, top, slot)
     has_no_cycle(tree, slot, above)
   }
 }
 
-proof fn rolled_is_count(visits: [Visit], tree: Tree, is_unseen: [Bool], folder: Int, end: Int) {
-  require 0 <= folder < visits.size, 0 <= end <= visits.size, is_unseen.size == visits.size
-  require is_outline(visits, tree, visits[0].slot)
-  claim rolled_by(visits, is_unseen, folder, 0, end)
-    == range_list(0, end).count(at => is_unseen[at] and is_beneath(tree, visits, at, folder))
+proof fn rolled_is_count(
+  findings: [Finding],
+  tree: Tree,
+  is_unseen: [Bool],
+  folder: Int,
+  end: Int,
+) {
+  require 0 <= folder < findings.size, 0 <= end <= findings.size, is_unseen.size == findings.size
+  require is_outline(findings, tree, findings[0].slot)
+  claim rolled_by(findings, is_unseen, folder, 0, end)
+    == range_list(0, end).count(at => is_unseen[at] and is_beneath(tree, findings, at, folder))
   decreases end
 
   if end > 0 {
-    branch_is_beneath(visits, tree, end - 1, folder)
-    rolled_is_count(visits, tree, is_unseen, folder, end - 1)
+    branch_is_beneath(findings, tree, end - 1, folder)
+    rolled_is_count(findings, tree, is_unseen, folder, end - 1)
   }
 }

@@ -161,29 +161,29 @@ fn Marks.backlog(
   behind
 }
 
-// `visits` is the survey that a tidy began with.
+// `findings` is the survey that a tidy began with.
 fn Marks.next_schedule(
   self,
   tree: Tree,
-  visits: [Visit],
+  findings: [Finding],
   show_the_same: fn(Slot, Revision, Revision) -> Bool,
 ) -> Schedule {
-  var size = visits.size
-  var watched = some_of(tree, visits, 4 * watched_count)
-    .filter(visit => is_behind(tree, visit.slot, visit.mark, show_the_same))
+  var size = findings.size
+  var watched = some_of(tree, findings, 4 * watched_count)
+    .filter(finding => is_behind(tree, finding.slot, finding.mark, show_the_same))
 
   // If most of it had been read, the next tidy may have far less to look at.
   if watched.size < watched_count {
     left = @survey_all(tree)
     size = left.size
-    behind = left.filter(visit => is_behind(tree, visit.slot, visit.mark, show_the_same))
+    behind = left.filter(finding => is_behind(tree, finding.slot, finding.mark, show_the_same))
     watched = some_of(tree, behind, watched_count)
   }
 
   Schedule {
     visits_left: min_visits_between_tidies + size / items_per_visit,
     extra_marks_left: min_visits_between_tidies + @count() + size / items_per_extra_mark,
-    watched: watched.first_items(watched_count).map(visit => visit.slot),
+    watched: watched.first_items(watched_count).map(finding => finding.slot),
   }
 }
 

@@ -30,8 +30,8 @@ fn Marks.tidy(edit self, tree: Tree, show_the_same: fn(Slot, Revision, Revision)
 
   claim if applies { @shows_as(old self, tree, show_the_same) }
 
-  visits = @survey_all(tree)
-  var tidied = @folded(tree, visits, show_the_same)
+  findings = @survey_all(tree)
+  var tidied = @folded(tree, findings, show_the_same)
   spec folded = tidied
   tidied.drop_unused(tree, show_the_same)
   proof if applies {
@@ -43,13 +43,13 @@ fn Marks.tidy(edit self, tree: Tree, show_the_same: fn(Slot, Revision, Revision)
   // Leaving a branch out makes the marks depend on its moves, which isn't worth it if they're few.
   if tidied.count() <= @count() and (@are_many() or not tidied.leaves_any_out()) { self = tidied }
   spec chosen = self
-  @schedule = @next_schedule(tree, visits, show_the_same)
+  @schedule = @next_schedule(tree, findings, show_the_same)
   proof same_folders_inherit_the_same(chosen, self, tree)
 }
 
 fn Marks.leaves_any_out(self) -> Bool { @dated_marks().any(mark => mark.mark < mark.as_of) }
 
-fn Marks.survey_all(self, tree: Tree) -> List<Visit> {
+fn Marks.survey_all(self, tree: Tree) -> List<Finding> {
   claim is_outline(result, tree, root), if @is_by(tree.now()) { @is_full_survey(result, tree) }
 
   prove every slot: Slot { tree.above(slot) is none or tree.is_in(slot, root) } by {
@@ -63,19 +63,19 @@ fn Marks.survey_all(self, tree: Tree) -> List<Visit> {
 fn Marks.folded(
   self,
   tree: Tree,
-  visits: [Visit],
+  findings: [Finding],
   show_the_same: fn(Slot, Revision, Revision) -> Bool,
 ) -> Marks {
-  spec applies = @is_full_survey(visits, tree) and is_likeness(tree, show_the_same)
+  spec applies = @is_full_survey(findings, tree) and is_likeness(tree, show_the_same)
 
-  proved require is_outline(visits, tree, root)
+  proved require is_outline(findings, tree, root)
   claim if applies { result.shows_as(self, tree, show_the_same) }
 
   now = tree.latest(root)
-  kept = @present_marks(tree, visits)
-  chosen = choose_all(tree, visits, kept, @costs(tree, visits, kept, show_the_same))
-  items = exceptions(visits, kept, chosen, show_the_same)
-  proof if applies { exceptions_are_by(self, tree, visits) }
+  kept = @present_marks(tree, findings)
+  chosen = choose_all(tree, findings, kept, @costs(tree, findings, kept, show_the_same))
+  items = exceptions(findings, kept, chosen, show_the_same)
+  proof if applies { exceptions_are_by(self, tree, findings) }
   if chosen.all(mark => mark == now) {
     raised = Marks { floor: now, folders: Map(), items }
     prove every slot: Slot {
@@ -87,7 +87,7 @@ fn Marks.folded(
         self,
         raised,
         tree,
-        visits,
+        findings,
         kept,
         chosen,
         show_the_same,
@@ -100,8 +100,8 @@ fn Marks.folded(
   }
 
   var folded = Marks { floor: @floor, folders: @folders, items }
-  folded.write_present(visits, chosen, now)
-  prove if applies { folded.is_folded(self, tree, visits, kept, chosen) }
+  folded.write_present(findings, chosen, now)
+  prove if applies { folded.is_folded(self, tree, findings, kept, chosen) }
   prove every slot: Slot {
     if applies and tree.above(slot) is not none {
       show_the_same(slot, @mark_of(tree, slot), folded.mark_of(tree, slot))
@@ -111,7 +111,7 @@ fn Marks.folded(
       self,
       folded,
       tree,
-      visits,
+      findings,
       kept,
       chosen,
       show_the_same,
@@ -127,29 +127,29 @@ fn Marks.folded(
 fn Marks.costs(
   self,
   tree: Tree,
-  visits: [Visit],
+  findings: [Finding],
   kept: [Revision],
   show_the_same: fn(Slot, Revision, Revision) -> Bool,
 ) -> List<Costs> {
   now = tree.latest(root)
-  var costs = List.filled(visits.size, Costs {}), use_counts = Map<FolderMark, Int>()
-  older_uses = @uses(tree, visits, show_the_same).filter(use => use.mark.as_of < now)
+  var costs = List.filled(findings.size, Costs {}), use_counts = Map<FolderMark, Int>()
+  older_uses = @uses(tree, findings, show_the_same).filter(use => use.mark.as_of < now)
   for use in older_uses { use_counts.increment(use.mark) }
   for use in older_uses {
     costs[use.folder].kept += one_mark.ceil_div(use_counts[use.mark])
   }
 
-  for at, visit in reverse visits {
-    parent = visit.parent else continue
-    costs[parent].kept += choose(tree, visit.slot, kept[at], costs[at], kept[parent]).cost
-    costs[parent].raised += choose(tree, visit.slot, kept[at], costs[at], now).cost
-    if not show_the_same(visit.slot, visit.mark, visit.inherited.mark) {
+  for at, finding in reverse findings {
+    parent = finding.parent else continue
+    costs[parent].kept += choose(tree, finding.slot, kept[at], costs[at], kept[parent]).cost
+    costs[parent].raised += choose(tree, finding.slot, kept[at], costs[at], now).cost
+    if not show_the_same(finding.slot, finding.mark, finding.inherited.mark) {
       costs[parent].kept += one_mark
     }
 
-    if not show_the_same(visit.slot, visit.mark, now) { costs[parent].raised += one_mark }
-    is_moved_folder = tree.has_children(visit.slot) and tree.arrival(visit.slot) > visit.mark
-    if (is_moved_folder or costs[at].left_out > 0) and visits[parent].slot != root {
+    if not show_the_same(finding.slot, finding.mark, now) { costs[parent].raised += one_mark }
+    is_moved_folder = tree.has_children(finding.slot) and tree.arrival(finding.slot) > finding.mark
+    if (is_moved_folder or costs[at].left_out > 0) and findings[parent].slot != root {
       costs[parent].left_out = above_moved_folder
     }
   }
@@ -158,22 +158,22 @@ fn Marks.costs(
 }
 
 // Returns the mark as of the present that each surveyed folder is to have.
-fn choose_all(tree: Tree, visits: [Visit], kept: [Revision], costs: [Costs]) -> List<Revision> {
-  spec applies = kept.size == visits.size and kept.all(mark => mark <= tree.now())
+fn choose_all(tree: Tree, findings: [Finding], kept: [Revision], costs: [Costs]) -> List<Revision> {
+  spec applies = kept.size == findings.size and kept.all(mark => mark <= tree.now())
 
-  proved require is_outline(visits, tree, root)
-  claim result.size == visits.size, if applies { all_suit(tree, visits, kept, result) }
+  proved require is_outline(findings, tree, root)
+  claim result.size == findings.size, if applies { all_suit(tree, findings, kept, result) }
 
   proof nothing_is_later(tree)
-  var chosen = List.filled(visits.size, own_mark(tree, kept[0], costs[0]).mark)
-  for at, visit in visits {
-    invariant chosen.size == visits.size, if applies { chosen.all(mark => mark <= tree.now()) }
+  var chosen = List.filled(findings.size, own_mark(tree, kept[0], costs[0]).mark)
+  for at, finding in findings {
+    invariant chosen.size == findings.size, if applies { chosen.all(mark => mark <= tree.now()) }
     invariant if applies {
-      every done in 0..max(at, 1) { suits(tree, visits[done].slot, kept[done], chosen[done]) }
+      every done in 0..max(at, 1) { suits(tree, findings[done].slot, kept[done], chosen[done]) }
     }
 
-    parent = visit.parent else continue
-    chosen[at] = choose(tree, visit.slot, kept[at], costs[at], chosen[parent]).mark
+    parent = finding.parent else continue
+    chosen[at] = choose(tree, finding.slot, kept[at], costs[at], chosen[parent]).mark
   }
 
   chosen
@@ -181,74 +181,77 @@ fn choose_all(tree: Tree, visits: [Visit], kept: [Revision], costs: [Costs]) -> 
 
 // Returns the marks of the items for which what they'll inherit won't do.
 fn exceptions(
-  visits: [Visit],
+  findings: [Finding],
   kept: [Revision],
   chosen: [Revision],
   show_the_same: fn(Slot, Revision, Revision) -> Bool,
 ) -> Map<Slot, Revision> {
-  proved require visits.all_distinct(visit => visit.slot)
-  claim are_exceptions(result, visits, kept, chosen, show_the_same)
+  proved require findings.all_distinct(finding => finding.slot)
+  claim are_exceptions(result, findings, kept, chosen, show_the_same)
 
   var items = Map<Slot, Revision>()
-  for at, visit in visits {
-    invariant are_exceptions(items, visits[..at], kept, chosen, show_the_same)
+  for at, finding in findings {
+    invariant are_exceptions(items, findings[..at], kept, chosen, show_the_same)
 
-    parent = visit.parent else continue
-    inherited = if chosen[parent] == kept[parent] { visit.inherited.mark } else { chosen[parent] }
-    if not show_the_same(visit.slot, visit.mark, inherited) { items[visit.slot] = visit.mark }
+    parent = finding.parent else continue
+    inherited = if chosen[parent] == kept[parent] { finding.inherited.mark } else { chosen[parent] }
+    if not show_the_same(finding.slot, finding.mark, inherited) {
+      items[finding.slot] = finding.mark
+    }
   }
 
   items
 }
 
 // Replaces the marks as of the present with the chosen ones.
-fn Marks.write_present(edit self, visits: [Visit], chosen: [Revision], now: Revision) {
-  proved require visits.all_distinct(visit => visit.slot), chosen.size == visits.size
-  claim identical(@items, old @items), @writes(old self, visits, chosen, now)
+fn Marks.write_present(edit self, findings: [Finding], chosen: [Revision], now: Revision) {
+  proved require findings.all_distinct(finding => finding.slot), chosen.size == findings.size
+  claim identical(@items, old @items), @writes(old self, findings, chosen, now)
 
   @retain_folder_marks(mark => mark.as_of < now)
-  for at, visit in visits {
+  for at, finding in findings {
     invariant every folder: Slot, as_of: Revision {
       if as_of < now {
         @own(folder, as_of) == (old self).own(folder, as_of)
       } else {
-        @own(folder, as_of) is none or (as_of == now and has_visit(visits[..at], folder))
+        @own(folder, as_of) is none or (as_of == now and has_finding(findings[..at], folder))
       }
     }
 
-    is_needed = if visit.parent is some(parent) {
+    is_needed = if finding.parent is some(parent) {
       chosen[at] != chosen[parent]
     } else {
       chosen[at] > @floor
     }
 
     if is_needed {
-      @insert(FolderMark { folder: visit.slot, as_of: now, mark: chosen[at] })
+      @insert(FolderMark { folder: finding.slot, as_of: now, mark: chosen[at] })
     }
   }
 }
 
 // Returns what the marks as of the present give each surveyed folder, or the floor if they don't
 // reach it. A folder that keeps this value keeps whatever the older marks give it, too.
-fn Marks.present_marks(self, tree: Tree, visits: [Visit]) -> List<Revision> {
-  proved require is_outline(visits, tree, root)
-  claim if @is_by(tree.now()) { @are_present(result, visits, tree) }
+fn Marks.present_marks(self, tree: Tree, findings: [Finding]) -> List<Revision> {
+  proved require is_outline(findings, tree, root)
+  claim if @is_by(tree.now()) { @are_present(result, findings, tree) }
 
   now = tree.latest(root)
-  var marks = List.filled(visits.size, @floor)
-  for at, visit in visits {
-    invariant marks.size == visits.size, every later in at..visits.size { marks[later] == @floor }
+  var marks = List.filled(findings.size, @floor)
+  for at, finding in findings {
+    invariant marks.size == findings.size,
+      every later in at..findings.size { marks[later] == @floor }
     invariant if @is_by(now) {
       every done in 0..at {
-        max(@floor, marks[done]) == @present(tree, visits[done].slot) and marks[done] <= now
+        max(@floor, marks[done]) == @present(tree, findings[done].slot) and marks[done] <= now
       }
     }
 
-    proof visited_exists(visits, tree, at)
-    proof present_through_parent(self, tree, visit.slot)
-    if @last_mark(visit.slot, now) is some(mark) {
+    proof found_slot_exists(findings, tree, at)
+    proof present_through_parent(self, tree, finding.slot)
+    if @last_mark(finding.slot, now) is some(mark) {
       marks[at] = mark
-    } else if visit.parent is some(parent) {
+    } else if finding.parent is some(parent) {
       marks[at] = marks[parent]
     }
   }
@@ -295,32 +298,32 @@ fn own_mark(tree: Tree, kept: Revision, costs: Costs) -> Choice {
 fn Marks.needs(
   self,
   tree: Tree,
-  visits: [Visit],
+  findings: [Finding],
   show_the_same: fn(Slot, Revision, Revision) -> Bool,
 ) -> List<Use> {
-  spec applies = @is_full_survey(visits, tree) and is_likeness(tree, show_the_same)
+  spec applies = @is_full_survey(findings, tree) and is_likeness(tree, show_the_same)
 
   claim if applies {
-    @are_uses(result, tree, visits, show_the_same) and result.all(use => @has(use.mark))
+    @are_uses(result, tree, findings, show_the_same) and result.all(use => @has(use.mark))
   }
 
   var uses = List<Use>()
-  for at, visit in visits {
+  for at, finding in findings {
     invariant if applies {
-      uses.all(use => @is_sound_use(use, tree, visits, show_the_same) and @has(use.mark))
+      uses.all(use => @is_sound_use(use, tree, findings, show_the_same) and @has(use.mark))
     }
 
     invariant if applies {
-      every done in 0..at { @is_served(uses, done, visits[done], tree, show_the_same) }
+      every done in 0..at { @is_served(uses, done, findings[done], tree, show_the_same) }
     }
 
-    if @is_needed_beneath(tree, visit, show_the_same) {
-      uses.push(Use { folder: at, item: none, mark: visit.beneath })
+    if @is_needed_beneath(tree, finding, show_the_same) {
+      uses.push(Use { folder: at, item: none, mark: finding.beneath })
     }
 
-    parent = visit.parent else continue
-    if @is_needed_by_item(tree, visit, show_the_same) {
-      uses.push(Use { folder: parent, item: at, mark: visit.inherited })
+    parent = finding.parent else continue
+    if @is_needed_by_item(tree, finding, show_the_same) {
+      uses.push(Use { folder: parent, item: at, mark: finding.inherited })
     }
   }
 
@@ -330,42 +333,50 @@ fn Marks.needs(
 inline fn Marks.is_needed_beneath(
   self,
   tree: Tree,
-  visit: Visit,
+  finding: Finding,
   _show_the_same: fn(Slot, Revision, Revision) -> Bool,
 ) -> Bool {
-  claim if @is_exact(tree, visit) {
-    will_do(tree, visit, false, if result { visit.beneath.mark } else { @floor }, _show_the_same)
-      and (not result or (@has(visit.beneath) and @backs(tree, visit.slot, true, visit.beneath)))
+  claim if @is_exact(tree, finding) {
+    will_do(
+      tree,
+      finding,
+      false,
+      if result { finding.beneath.mark } else { @floor },
+      _show_the_same,
+    )
+      and (not result
+        or (@has(finding.beneath) and @backs(tree, finding.slot, true, finding.beneath)))
   }
 
-  proof if @is_exact(tree, visit) {
-    found_mark_backs(self, self, tree, visit.slot, true, visit.beneath)
+  proof if @is_exact(tree, finding) {
+    found_mark_backs(self, self, tree, finding.slot, true, finding.beneath)
   }
 
-  visit.beneath.mark > @floor and tree.latest_child_by(visit.slot, visit.beneath.mark) > @floor
+  finding.beneath.mark > @floor
+    and tree.latest_child_by(finding.slot, finding.beneath.mark) > @floor
 }
 
 inline fn Marks.is_needed_by_item(
   self,
   tree: Tree,
-  visit: Visit,
+  finding: Finding,
   show_the_same: fn(Slot, Revision, Revision) -> Bool,
 ) -> Bool {
-  spec applies = @is_exact(tree, visit)
+  spec applies = @is_exact(tree, finding)
     and is_likeness(tree, show_the_same)
-    and tree.above(visit.slot) is not none
+    and tree.above(finding.slot) is not none
 
   claim if applies and result {
-    will_do(tree, visit, true, visit.inherited.mark, show_the_same)
-      and @has(visit.inherited)
-      and @backs(tree, visit.slot, false, visit.inherited)
+    will_do(tree, finding, true, finding.inherited.mark, show_the_same)
+      and @has(finding.inherited)
+      and @backs(tree, finding.slot, false, finding.inherited)
   }
 
   claim if applies and not result {
-    @items.has(visit.slot) or will_do(tree, visit, true, @floor, show_the_same)
+    @items.has(finding.slot) or will_do(tree, finding, true, @floor, show_the_same)
   }
 
-  Visit { slot, mark, inherited, .. } = visit
+  Finding { slot, mark, inherited, .. } = finding
   proof if applies { found_mark_backs(self, self, tree, slot, false, inherited) }
 
   inherited.mark > @floor
@@ -378,18 +389,18 @@ inline fn Marks.is_needed_by_item(
 fn Marks.uses(
   self,
   tree: Tree,
-  visits: [Visit],
+  findings: [Finding],
   show_the_same: fn(Slot, Revision, Revision) -> Bool,
 ) -> List<Use> {
-  spec applies = @is_full_survey(visits, tree) and is_likeness(tree, show_the_same)
+  spec applies = @is_full_survey(findings, tree) and is_likeness(tree, show_the_same)
 
-  claim if applies { @are_uses(result, tree, visits, show_the_same) }
+  claim if applies { @are_uses(result, tree, findings, show_the_same) }
 
   // The marks that leave branches out have to be there from the start.
   var taken = Marks { floor: @floor, folders: @folders, items: Map() }
   taken.retain_folder_marks(mark => mark.mark < mark.as_of)
   var is_taken = Set.of(taken.dated_marks())
-  var uses = @needs(tree, visits, show_the_same)
+  var uses = @needs(tree, findings, show_the_same)
   spec needs = uses
   uses.sort_by_int(use => use.mark.mark)
   spec sorted = uses
@@ -401,18 +412,18 @@ fn Marks.uses(
     }
 
     invariant if applies {
-      taken.is_base_of(self) and uses.all(use => @is_sound_use(use, tree, visits, show_the_same))
+      taken.is_base_of(self) and uses.all(use => @is_sound_use(use, tree, findings, show_the_same))
     }
 
     use = uses[at]
     if is_taken.has(use.mark) { continue }
-    if taken.substitute(use, tree, visits, show_the_same) is some(earlier) {
+    if taken.substitute(use, tree, findings, show_the_same) is some(earlier) {
       proof if applies {
         found_mark_backs(
           self,
           taken,
           tree,
-          visits[use.item else use.folder].slot,
+          findings[use.item else use.folder].slot,
           use.item is none,
           earlier,
         )
@@ -442,19 +453,19 @@ inline fn Marks.substitute(
   self,
   use: Use,
   tree: Tree,
-  visits: [Visit],
+  findings: [Finding],
   show_the_same: fn(Slot, Revision, Revision) -> Bool,
 ) -> FolderMark? {
-  spec visit = visits[use.item else use.folder]
+  spec finding = findings[use.item else use.folder]
   spec is_item = use.item is not none
 
   claim if result is some(earlier) {
-    @is_reached(tree, visit.slot, not is_item, earlier)
-      and (will_do(tree, visit, is_item, earlier.mark, show_the_same)
-        or not will_do(tree, visit, is_item, use.mark.mark, show_the_same))
+    @is_reached(tree, finding.slot, not is_item, earlier)
+      and (will_do(tree, finding, is_item, earlier.mark, show_the_same)
+        or not will_do(tree, finding, is_item, use.mark.mark, show_the_same))
   }
 
-  Visit { slot, mark, .. } = visits[use.item else use.folder]
+  Finding { slot, mark, .. } = findings[use.item else use.folder]
   if use.item is none {
     earlier = @beneath(tree, slot)
     if earlier.mark >= tree.latest_child_by(slot, use.mark.mark) { earlier } else { none }
@@ -471,16 +482,16 @@ fn Marks.drop_unused(edit self, tree: Tree, show_the_same: fn(Slot, Revision, Re
 
   proof if applies { shows_as_itself(self, tree, show_the_same) }
   if @folders.is_empty() { return }
-  visits = @survey_all(tree)
-  uses = @uses(tree, visits, show_the_same)
+  findings = @survey_all(tree)
+  uses = @uses(tree, findings, show_the_same)
   @keep_used(Set.of(uses.map(use => use.mark)))
-  prove if applies { @keeps_uses(old self, uses, tree, visits, show_the_same) }
+  prove if applies { @keeps_uses(old self, uses, tree, findings, show_the_same) }
   prove every slot: Slot {
     if applies and tree.above(slot) is not none {
       show_the_same(slot, (old self).mark_of(tree, slot), @mark_of(tree, slot))
     }
   } by {
-    thinning_shows_the_same(old self, self, uses, tree, visits, show_the_same, slot)
+    thinning_shows_the_same(old self, self, uses, tree, findings, show_the_same, slot)
   }
 }
 

@@ -65,12 +65,12 @@ proof fn shows_as_in_turn(
 
 // A survey of the whole tree. What it leaves out has no exceptions, and hasn't changed since its
 // mark.
-spec fn Marks.is_full_survey(self, visits: [Visit], tree: Tree) -> Bool {
+spec fn Marks.is_full_survey(self, findings: [Finding], tree: Tree) -> Bool {
   @is_by(tree.now())
-    and is_outline(visits, tree, root)
-    and (every visit in visits { @is_exact(tree, visit) })
+    and is_outline(findings, tree, root)
+    and (every finding in findings { @is_exact(tree, finding) })
     and every slot: Slot {
-      tree.above(slot) is none or has_visit(visits, slot) or @is_passed_over(tree, slot)
+      tree.above(slot) is none or has_finding(findings, slot) or @is_passed_over(tree, slot)
     }
 }
 
@@ -95,9 +95,9 @@ proof fn present_through_parent(marks: Marks, tree: Tree, slot: Slot) {
   is_in_root(tree, slot)
 }
 
-spec fn Marks.are_present(self, marks: [Revision], visits: [Visit], tree: Tree) -> Bool {
-  marks.size == visits.size and every at, visit in visits {
-    max(@floor, marks[at]) == @present(tree, visit.slot) and marks[at] <= tree.now()
+spec fn Marks.are_present(self, marks: [Revision], findings: [Finding], tree: Tree) -> Bool {
+  marks.size == findings.size and every at, finding in findings {
+    max(@floor, marks[at]) == @present(tree, finding.slot) and marks[at] <= tree.now()
   }
 }
 
@@ -108,47 +108,47 @@ spec fn suits(tree: Tree, folder: Slot, kept: Int, chosen: Int) -> Bool {
     or every child: Slot { tree.above(child) != folder }
 }
 
-spec fn all_suit(tree: Tree, visits: [Visit], kept: [Revision], chosen: [Revision]) -> Bool {
-  chosen.size == visits.size and kept.size == visits.size and every at, visit in visits {
-    suits(tree, visit.slot, kept[at], chosen[at]) and chosen[at] <= tree.now()
+spec fn all_suit(tree: Tree, findings: [Finding], kept: [Revision], chosen: [Revision]) -> Bool {
+  chosen.size == findings.size and kept.size == findings.size and every at, finding in findings {
+    suits(tree, finding.slot, kept[at], chosen[at]) and chosen[at] <= tree.now()
   }
 }
 
-// The visit's item has its mark as an exception, or else what it will inherit shows the same.
+// The finding's item has its mark as an exception, or else what it will inherit shows the same.
 spec fn is_excepted(
   items: Map<Slot, Revision>,
-  visit: Visit,
+  finding: Finding,
   kept: [Revision],
   chosen: [Revision],
   same: fn(Slot, Revision, Revision) -> Bool,
 ) -> Bool {
-  parent = visit.parent else return true
+  parent = finding.parent else return true
   raised = chosen.get(parent) else return false
-  if items.get(visit.slot) is some(mark) { return mark == visit.mark }
+  if items.get(finding.slot) is some(mark) { return mark == finding.mark }
   same(
-    visit.slot,
-    visit.mark,
-    if kept.get(parent) == raised { visit.inherited.mark } else { raised },
+    finding.slot,
+    finding.mark,
+    if kept.get(parent) == raised { finding.inherited.mark } else { raised },
   )
 }
 
 spec fn are_exceptions(
   items: Map<Slot, Revision>,
-  visits: [Visit],
+  findings: [Finding],
   kept: [Revision],
   chosen: [Revision],
   same: fn(Slot, Revision, Revision) -> Bool,
 ) -> Bool {
-  (every visit in visits { is_excepted(items, visit, kept, chosen, same) })
+  (every finding in findings { is_excepted(items, finding, kept, chosen, same) })
     and every slot, mark in items {
-      any visit in visits { visit.slot == slot and visit.mark == mark }
+      any finding in findings { finding.slot == slot and finding.mark == mark }
     }
 }
 
-// Returns the mark as of the present that's written for a visit's folder.
-spec fn written(visits: [Visit], chosen: [Revision], floor: Int, at: Int) -> Revision? {
+// Returns the mark as of the present that's written for a finding's folder.
+spec fn written(findings: [Finding], chosen: [Revision], floor: Int, at: Int) -> Revision? {
   mark = try chosen.get(at)
-  parent = visits.get(at)?.parent else return if mark > floor { mark } else { none }
+  parent = findings.get(at)?.parent else return if mark > floor { mark } else { none }
   if chosen.get(parent) == mark { none } else { mark }
 }
 
@@ -156,7 +156,7 @@ spec fn written(visits: [Visit], chosen: [Revision], floor: Int, at: Int) -> Rev
 spec fn Marks.writes(
   self,
   before: Marks,
-  visits: [Visit],
+  findings: [Finding],
   chosen: [Revision],
   now: Revision,
 ) -> Bool {
@@ -165,33 +165,35 @@ spec fn Marks.writes(
       if as_of < now {
         @own(folder, as_of) == before.own(folder, as_of)
       } else {
-        @own(folder, as_of) is none or (as_of == now and has_visit(visits, folder))
+        @own(folder, as_of) is none or (as_of == now and has_finding(findings, folder))
       }
     })
-    and every at, visit in visits { @own(visit.slot, now) == written(visits, chosen, @floor, at) }
+    and every at, finding in findings {
+      @own(finding.slot, now) == written(findings, chosen, @floor, at)
+    }
 }
 
-proof fn visited_exists(visits: [Visit], tree: Tree, at: Int) {
-  require is_outline(visits, tree, root), 0 <= at < visits.size
-  claim tree.has(visits[at].slot), tree.above(root) is none
+proof fn found_slot_exists(findings: [Finding], tree: Tree, at: Int) {
+  require is_outline(findings, tree, root), 0 <= at < findings.size
+  claim tree.has(findings[at].slot), tree.above(root) is none
 }
 
 proof fn chosen_is_present(
   before: Marks,
   after: Marks,
   tree: Tree,
-  visits: [Visit],
+  findings: [Finding],
   chosen: [Revision],
   at: Int,
 ) {
-  require is_outline(visits, tree, root), chosen.size == visits.size, 0 <= at < visits.size
-  require after.writes(before, visits, chosen, tree.now())
-  claim after.present(tree, visits[at].slot) == max(after.floor, chosen[at])
+  require is_outline(findings, tree, root), chosen.size == findings.size, 0 <= at < findings.size
+  require after.writes(before, findings, chosen, tree.now())
+  claim after.present(tree, findings[at].slot) == max(after.floor, chosen[at])
   decreases at
 
-  present_through_parent(after, tree, visits[at].slot)
-  if visits[at].parent is some(parent) {
-    chosen_is_present(before, after, tree, visits, chosen, parent)
+  present_through_parent(after, tree, findings[at].slot)
+  if findings[at].parent is some(parent) {
+    chosen_is_present(before, after, tree, findings, chosen, parent)
   }
 }
 
@@ -219,14 +221,14 @@ spec fn Marks.is_folded(
   self,
   before: Marks,
   tree: Tree,
-  visits: [Visit],
+  findings: [Finding],
   kept: [Revision],
   chosen: [Revision],
 ) -> Bool {
-  before.is_full_survey(visits, tree)
-    and before.are_present(kept, visits, tree)
-    and all_suit(tree, visits, kept, chosen)
-    and @writes(before, visits, chosen, tree.now())
+  before.is_full_survey(findings, tree)
+    and before.are_present(kept, findings, tree)
+    and all_suit(tree, findings, kept, chosen)
+    and @writes(before, findings, chosen, tree.now())
 }
 
 spec fn Marks.suits_folder(self, before: Marks, tree: Tree, folder: Slot) -> Bool {
@@ -237,16 +239,16 @@ proof fn every_folder_suits(
   before: Marks,
   after: Marks,
   tree: Tree,
-  visits: [Visit],
+  findings: [Finding],
   kept: [Revision],
   chosen: [Revision],
   folder: Slot,
 ) {
-  require after.is_folded(before, tree, visits, kept, chosen), tree.has(folder)
+  require after.is_folded(before, tree, findings, kept, chosen), tree.has(folder)
   claim after.suits_folder(before, tree, folder)
 
-  prove every at, visit in visits { after.suits_folder(before, tree, visit.slot) } by {
-    chosen_is_present(before, after, tree, visits, chosen, at)
+  prove every at, finding in findings { after.suits_folder(before, tree, finding.slot) } by {
+    chosen_is_present(before, after, tree, findings, chosen, at)
   }
 
   prove every child: Slot {
@@ -265,7 +267,7 @@ proof fn folding_shows_the_same(
   before: Marks,
   after: Marks,
   tree: Tree,
-  visits: [Visit],
+  findings: [Finding],
   kept: [Revision],
   chosen: [Revision],
   same: fn(Slot, Revision, Revision) -> Bool,
@@ -273,24 +275,24 @@ proof fn folding_shows_the_same(
   parent: Slot,
 ) {
   require is_likeness(tree, same), tree.above(slot) == parent
-  require after.is_folded(before, tree, visits, kept, chosen),
-    are_exceptions(after.items, visits, kept, chosen, same)
+  require after.is_folded(before, tree, findings, kept, chosen),
+    are_exceptions(after.items, findings, kept, chosen, same)
   claim same(slot, before.mark_of(tree, slot), after.mark_of(tree, slot))
 
   (was, now) = (before.mark_of(tree, slot), after.mark_of(tree, slot))
   child_is_settled(tree, slot, parent)
   older_marks_are_kept(before, after, tree, slot, parent)
   likeness(tree, same, slot, was, now, now)
-  if visits.first_where(visit => visit.slot == slot) is some(visit) {
-    visited_exists(visits, tree, 0)
-    if visit.parent is some(at) {
-      prove is_excepted(after.items, visit, kept, chosen, same)
-      chosen_is_present(before, after, tree, visits, chosen, at)
+  if findings.first_where(finding => finding.slot == slot) is some(finding) {
+    found_slot_exists(findings, tree, 0)
+    if finding.parent is some(at) {
+      prove is_excepted(after.items, finding, kept, chosen, same)
+      chosen_is_present(before, after, tree, findings, chosen, at)
       likeness(tree, same, slot, chosen[at], now, now)
       likeness(tree, same, slot, was, chosen[at], now)
     }
   } else {
-    every_folder_suits(before, after, tree, visits, kept, chosen, parent)
+    every_folder_suits(before, after, tree, findings, kept, chosen, parent)
   }
 }
 
@@ -299,7 +301,7 @@ proof fn raising_shows_the_same(
   before: Marks,
   after: Marks,
   tree: Tree,
-  visits: [Visit],
+  findings: [Finding],
   kept: [Revision],
   chosen: [Revision],
   same: fn(Slot, Revision, Revision) -> Bool,
@@ -307,23 +309,23 @@ proof fn raising_shows_the_same(
   parent: Slot,
 ) {
   require is_likeness(tree, same), tree.above(slot) == parent
-  require before.is_full_survey(visits, tree), before.are_present(kept, visits, tree)
+  require before.is_full_survey(findings, tree), before.are_present(kept, findings, tree)
   require after.floor == tree.now(),
     chosen.all(mark => mark == tree.now()),
-    are_exceptions(after.items, visits, kept, chosen, same)
+    are_exceptions(after.items, findings, kept, chosen, same)
   claim same(slot, before.mark_of(tree, slot), after.mark_of(tree, slot))
 
   (was, now) = (before.mark_of(tree, slot), after.mark_of(tree, slot))
   nothing_is_later(tree)
   older_marks_are_kept(before, before, tree, slot, parent)
   likeness(tree, same, slot, was, now, now)
-  if visits.first_where(visit => visit.slot == slot) is some(visit) {
-    visited_exists(visits, tree, 0)
-    prove is_excepted(after.items, visit, kept, chosen, same)
+  if findings.first_where(finding => finding.slot == slot) is some(finding) {
+    found_slot_exists(findings, tree, 0)
+    prove is_excepted(after.items, finding, kept, chosen, same)
   }
 }
 
-proof fn exceptions_are_by(before: Marks, tree: Tree, visits: [Visit]) {
-  require before.is_full_survey(visits, tree)
-  claim every visit in visits { visit.mark <= tree.now() }
+proof fn exceptions_are_by(before: Marks, tree: Tree, findings: [Finding]) {
+  require before.is_full_survey(findings, tree)
+  claim every finding in findings { finding.mark <= tree.now() }
 }

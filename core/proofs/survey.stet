@@ -8,27 +8,27 @@ pub spec fn Marks.is_by(self, now: Int) -> Bool {
     and every folder: Slot, as_of: Revision { as_of <= now or @own(folder, as_of) is none }
 }
 
-spec fn Marks.is_exact(self, tree: Tree, visit: Visit) -> Bool {
+spec fn Marks.is_exact(self, tree: Tree, finding: Finding) -> Bool {
   opaque
-  visit.mark == @mark_of(tree, visit.slot)
-    and @is_highest(tree, visit.slot, false, visit.inherited)
-    and @is_highest(tree, visit.slot, true, visit.beneath)
+  finding.mark == @mark_of(tree, finding.slot)
+    and @is_highest(tree, finding.slot, false, finding.inherited)
+    and @is_highest(tree, finding.slot, true, finding.beneath)
 }
 
-pub spec fn has_visit(visits: [Visit], slot: Slot) -> Bool {
-  any visit in visits { visit.slot == slot }
+pub spec fn has_finding(findings: [Finding], slot: Slot) -> Bool {
+  any finding in findings { finding.slot == slot }
 }
 
-// The first visit is to `top`, and each other is to a different slot, after its parent's.
-pub spec fn is_outline(visits: [Visit], tree: Tree, top: Slot) -> Bool {
-  visits.size > 0
-    and visits[0].slot == top
-    and visits[0].parent is none
-    and visits.all_distinct(visit => visit.slot)
-    and every at in 1..visits.size {
-      visits[at].parent is some(parent)
+// The first finding is for `top`, and each other is for a different slot, after its parent's.
+pub spec fn is_outline(findings: [Finding], tree: Tree, top: Slot) -> Bool {
+  findings.size > 0
+    and findings[0].slot == top
+    and findings[0].parent is none
+    and findings.all_distinct(finding => finding.slot)
+    and every at in 1..findings.size {
+      findings[at].parent is some(parent)
         and 0 <= parent < at
-        and tree.above(visits[at].slot) == visits[parent].slot
+        and tree.above(findings[at].slot) == findings[parent].slot
     }
 }
 
@@ -44,17 +44,17 @@ spec fn Marks.is_passed_over(self, tree: Tree, slot: Slot) -> Bool {
 
 pub spec fn Marks.is_survey(
   self,
-  visits: [Visit],
+  findings: [Finding],
   tree: Tree,
   top: Slot,
   skipped: Set<Slot>,
 ) -> Bool {
-  (every visit in visits {
-    is_surveyed(tree, visit.slot, top, skipped) and @is_exact(tree, visit)
+  (every finding in findings {
+    is_surveyed(tree, finding.slot, top, skipped) and @is_exact(tree, finding)
   })
     and every slot: Slot {
       if is_surveyed(tree, slot, top, skipped) {
-        has_visit(visits, slot) or @is_passed_over(tree, slot)
+        has_finding(findings, slot) or @is_passed_over(tree, slot)
       }
     }
 }
@@ -99,20 +99,20 @@ spec fn is_laid(trails: Trails, passed: Set<Slot>, tree: Tree, end: Slot?) -> Bo
     }
 }
 
-// A visit to a child of the folder whose own visit is at `at`.
-spec fn Marks.is_child_visit(
+// A finding for a child of the folder whose own finding is at `at`.
+spec fn Marks.is_child_finding(
   self,
-  visit: Visit,
-  own: Visit,
+  finding: Finding,
+  own: Finding,
   at: Int,
   tree: Tree,
   top: Slot,
   skipped: Set<Slot>,
 ) -> Bool {
-  visit.parent == at
-    and tree.is_in(visit.slot, top)
-    and tree.is_in_any(visit.slot, skipped) == tree.is_in_any(own.slot, skipped)
-    and (@is_exact(tree, visit) or not (@is_by(tree.now()) and @is_exact(tree, own)))
+  finding.parent == at
+    and tree.is_in(finding.slot, top)
+    and tree.is_in_any(finding.slot, skipped) == tree.is_in_any(own.slot, skipped)
+    and (@is_exact(tree, finding) or not (@is_by(tree.now()) and @is_exact(tree, own)))
 }
 
 // Whether a survey has to enter a child of a folder whose mark is `beneath`.
@@ -120,17 +120,17 @@ spec fn is_due(trails: Trails, tree: Tree, slot: Slot, beneath: Int) -> Bool {
   tree.changed_at(slot) > beneath or is_on_trail(trails, tree, slot)
 }
 
-// Each child of this visit's folder that has to be entered has been.
+// Each child of this finding's folder that has to be entered has been.
 spec fn is_expanded(
-  visits: [Visit],
-  visit: Visit,
+  findings: [Finding],
+  finding: Finding,
   trails: Trails,
   tree: Tree,
   skipped: Set<Slot>,
 ) -> Bool {
   every slot: Slot {
-    if tree.above(slot) == visit.slot and is_due(trails, tree, slot, visit.beneath.mark) {
-      skipped.has(slot) or has_visit(visits, slot)
+    if tree.above(slot) == finding.slot and is_due(trails, tree, slot, finding.beneath.mark) {
+      skipped.has(slot) or has_finding(findings, slot)
     }
   }
 }
@@ -175,39 +175,39 @@ spec fn Marks.is_quiet(self, trails: Trails, tree: Tree, slot: Slot) -> Bool {
 
 spec fn Marks.is_finished(
   self,
-  visits: [Visit],
+  findings: [Finding],
   trails: Trails,
   tree: Tree,
   skipped: Set<Slot>,
 ) -> Bool {
-  @are_trails(trails, tree) and every visit in visits {
-    @is_exact(tree, visit) and is_expanded(visits, visit, trails, tree, skipped)
+  @are_trails(trails, tree) and every finding in findings {
+    @is_exact(tree, finding) and is_expanded(findings, finding, trails, tree, skipped)
   }
 }
 
 spec fn Marks.is_dealt_with(
   self,
-  visits: [Visit],
+  findings: [Finding],
   trails: Trails,
   tree: Tree,
   skipped: Set<Slot>,
   slot: Slot,
 ) -> Bool {
-  tree.is_in_any(slot, skipped) or has_visit(visits, slot) or @is_quiet(trails, tree, slot)
+  tree.is_in_any(slot, skipped) or has_finding(findings, slot) or @is_quiet(trails, tree, slot)
 }
 
 proof fn child_is_dealt_with(
   marks: Marks,
-  visits: [Visit],
+  findings: [Finding],
   trails: Trails,
   tree: Tree,
   skipped: Set<Slot>,
   slot: Slot,
   parent: Slot,
 ) {
-  require marks.is_finished(visits, trails, tree, skipped), tree.above(slot) == parent
-  require marks.is_dealt_with(visits, trails, tree, skipped, parent)
-  claim marks.is_dealt_with(visits, trails, tree, skipped, slot)
+  require marks.is_finished(findings, trails, tree, skipped), tree.above(slot) == parent
+  require marks.is_dealt_with(findings, trails, tree, skipped, parent)
+  claim marks.is_dealt_with(findings, trails, tree, skipped, slot)
 
   in_any_through_parent(tree, slot, skipped)
   if marks.is_quiet(trails, tree, parent) {
@@ -220,39 +220,39 @@ proof fn child_is_dealt_with(
 
 proof fn nothing_is_missed(
   marks: Marks,
-  visits: [Visit],
+  findings: [Finding],
   trails: Trails,
   tree: Tree,
   top: Slot,
   skipped: Set<Slot>,
   slot: Slot,
 ) {
-  require marks.is_finished(visits, trails, tree, skipped), has_visit(visits, top)
+  require marks.is_finished(findings, trails, tree, skipped), has_finding(findings, top)
   require is_surveyed(tree, slot, top, skipped)
-  claim has_visit(visits, slot) or marks.is_passed_over(tree, slot)
+  claim has_finding(findings, slot) or marks.is_passed_over(tree, slot)
 
   prove every child: Slot {
     if tree.above(child) is some(parent)
-        and marks.is_dealt_with(visits, trails, tree, skipped, parent) {
-      marks.is_dealt_with(visits, trails, tree, skipped, child)
+        and marks.is_dealt_with(findings, trails, tree, skipped, parent) {
+      marks.is_dealt_with(findings, trails, tree, skipped, child)
     }
   } by {
-    child_is_dealt_with(marks, visits, trails, tree, skipped, child, tree.above(child) else root)
+    child_is_dealt_with(marks, findings, trails, tree, skipped, child, tree.above(child) else root)
   }
 
-  passes_down(tree, slot, top, other => marks.is_dealt_with(visits, trails, tree, skipped, other))
+  passes_down(tree, slot, top, other => marks.is_dealt_with(findings, trails, tree, skipped, other))
 }
 
-pub proof fn visits_are_counted(visits: [Visit], slots: [Slot], is_wanted: fn(Slot) -> Bool) {
-  require visits.all_distinct(visit => visit.slot), slots.all_distinct(slot => slot)
-  require every visit in visits { slots.has(visit.slot) and is_wanted(visit.slot) }
-  require every slot in slots { has_visit(visits, slot) or not is_wanted(slot) }
-  claim visits.size == slots.count(is_wanted)
+pub proof fn findings_are_counted(findings: [Finding], slots: [Slot], is_wanted: fn(Slot) -> Bool) {
+  require findings.all_distinct(finding => finding.slot), slots.all_distinct(slot => slot)
+  require every finding in findings { slots.has(finding.slot) and is_wanted(finding.slot) }
+  require every slot in slots { has_finding(findings, slot) or not is_wanted(slot) }
+  claim findings.size == slots.count(is_wanted)
 
   wanted = slots.filter(is_wanted)
-  visited = visits.map(visit => visit.slot)
-  pigeonhole(visits, visit => visit.slot, wanted)
-  pigeonhole(wanted, slot => slot, visited)
+  found = findings.map(finding => finding.slot)
+  pigeonhole(findings, finding => finding.slot, wanted)
+  pigeonhole(wanted, slot => slot, found)
 }
 
 pub proof fn is_by_if_each_is(marks: Marks, now: Int) {

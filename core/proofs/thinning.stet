@@ -82,18 +82,18 @@ proof fn found_mark_backs(
   }
 }
 
-// Whether a mark would do for a visit's item, or else for the children that the survey left out.
+// Whether a mark would do for a finding's item, or else for the children that the survey left out.
 spec fn will_do(
   tree: Tree,
-  visit: Visit,
+  finding: Finding,
   is_item: Bool,
   mark: Revision,
   same: fn(Slot, Revision, Revision) -> Bool,
 ) -> Bool {
   opaque
-  if is_item { return same(visit.slot, visit.mark, mark) }
+  if is_item { return same(finding.slot, finding.mark, mark) }
   every child: Slot {
-    if tree.above(child) == visit.slot and tree.changed_at(child) <= visit.beneath.mark {
+    if tree.above(child) == finding.slot and tree.changed_at(child) <= finding.beneath.mark {
       tree.changed_at(child) <= mark
     }
   }
@@ -103,12 +103,12 @@ spec fn Marks.is_sound_use(
   self,
   use: Use,
   tree: Tree,
-  visits: [Visit],
+  findings: [Finding],
   same: fn(Slot, Revision, Revision) -> Bool,
 ) -> Bool {
-  visits.get(use.item else use.folder) is some(visit)
-    and will_do(tree, visit, use.item is not none, use.mark.mark, same)
-    and @backs(tree, visit.slot, use.item is none, use.mark)
+  findings.get(use.item else use.folder) is some(finding)
+    and will_do(tree, finding, use.item is not none, use.mark.mark, same)
+    and @backs(tree, finding.slot, use.item is none, use.mark)
 }
 
 spec fn has_use(uses: [Use], at: Int, is_item: Bool) -> Bool {
@@ -117,31 +117,31 @@ spec fn has_use(uses: [Use], at: Int, is_item: Bool) -> Bool {
   }
 }
 
-// For the visit's item and for its children, there's a use, or else none is needed.
+// For the finding's item and for its children, there's a use, or else none is needed.
 spec fn Marks.is_served(
   self,
   uses: [Use],
   at: Int,
-  visit: Visit,
+  finding: Finding,
   tree: Tree,
   same: fn(Slot, Revision, Revision) -> Bool,
 ) -> Bool {
-  (has_use(uses, at, false) or will_do(tree, visit, false, @floor, same))
+  (has_use(uses, at, false) or will_do(tree, finding, false, @floor, same))
     and (has_use(uses, at, true)
-      or visit.parent is none
-      or @items.has(visit.slot)
-      or will_do(tree, visit, true, @floor, same))
+      or finding.parent is none
+      or @items.has(finding.slot)
+      or will_do(tree, finding, true, @floor, same))
 }
 
 spec fn Marks.are_uses(
   self,
   uses: [Use],
   tree: Tree,
-  visits: [Visit],
+  findings: [Finding],
   same: fn(Slot, Revision, Revision) -> Bool,
 ) -> Bool {
-  (every use in uses { @is_sound_use(use, tree, visits, same) })
-    and every at, visit in visits { @is_served(uses, at, visit, tree, same) }
+  (every use in uses { @is_sound_use(use, tree, findings, same) })
+    and every at, finding in findings { @is_served(uses, at, finding, tree, same) }
 }
 
 // No mark that was dropped is lower than one as of the same revision that was kept.
@@ -203,11 +203,11 @@ spec fn Marks.keeps_uses(
   before: Marks,
   uses: [Use],
   tree: Tree,
-  visits: [Visit],
+  findings: [Finding],
   same: fn(Slot, Revision, Revision) -> Bool,
 ) -> Bool {
-  before.is_full_survey(visits, tree)
-    and before.are_uses(uses, tree, visits, same)
+  before.is_full_survey(findings, tree)
+    and before.are_uses(uses, tree, findings, same)
     and @is_thinned(before)
     and every use in uses { @has(use.mark) or not before.has(use.mark) }
 }
@@ -217,29 +217,30 @@ proof fn used_mark_is_reached(
   after: Marks,
   uses: [Use],
   tree: Tree,
-  visits: [Visit],
+  findings: [Finding],
   same: fn(Slot, Revision, Revision) -> Bool,
   at: Int,
   is_item: Bool,
 ) {
-  require after.keeps_uses(before, uses, tree, visits, same), 0 <= at < visits.size
-  require not is_item or (visits[at].parent is not none and not before.items.has(visits[at].slot))
+  require after.keeps_uses(before, uses, tree, findings, same), 0 <= at < findings.size
+  require not is_item
+    or (findings[at].parent is not none and not before.items.has(findings[at].slot))
   claim any mark: Revision {
-    will_do(tree, visits[at], is_item, mark, same)
-      and mark <= after.highest_of(tree, visits[at].slot, not is_item)
+    will_do(tree, findings[at], is_item, mark, same)
+      and mark <= after.highest_of(tree, findings[at].slot, not is_item)
   }
 
-  prove before.is_served(uses, at, visits[at], tree, same)
+  prove before.is_served(uses, at, findings[at], tree, same)
 
   if uses.first_where(use => (use.item else use.folder) == at and (use.item is not none) == is_item)
       is some(use) {
-    prove will_do(tree, visits[at], is_item, use.mark.mark, same)
-    prove use.mark.mark <= after.highest_of(tree, visits[at].slot, not is_item)
+    prove will_do(tree, findings[at], is_item, use.mark.mark, same)
+    prove use.mark.mark <= after.highest_of(tree, findings[at].slot, not is_item)
   }
 }
 
-spec fn Marks.is_visited_or_read(self, tree: Tree, visits: [Visit], slot: Slot) -> Bool {
-  has_visit(visits, slot) or tree.changed_at(slot) <= @highest_of(tree, slot, false)
+spec fn Marks.is_found_or_read(self, tree: Tree, findings: [Finding], slot: Slot) -> Bool {
+  has_finding(findings, slot) or tree.changed_at(slot) <= @highest_of(tree, slot, false)
 }
 
 proof fn child_stays_read(
@@ -247,21 +248,21 @@ proof fn child_stays_read(
   after: Marks,
   uses: [Use],
   tree: Tree,
-  visits: [Visit],
+  findings: [Finding],
   same: fn(Slot, Revision, Revision) -> Bool,
   slot: Slot,
   parent: Slot,
 ) {
-  require after.keeps_uses(before, uses, tree, visits, same), tree.above(slot) == parent
-  require after.is_visited_or_read(tree, visits, parent), not has_visit(visits, slot)
-  claim after.is_visited_or_read(tree, visits, slot)
+  require after.keeps_uses(before, uses, tree, findings, same), tree.above(slot) == parent
+  require after.is_found_or_read(tree, findings, parent), not has_finding(findings, slot)
+  claim after.is_found_or_read(tree, findings, slot)
 
   child_is_settled(tree, slot, parent)
   is_in_root(tree, parent)
-  if visits.find_where(visit => visit.slot == parent) is some(at) {
+  if findings.find_where(finding => finding.slot == parent) is some(at) {
     settled_child_inherits(before, tree, slot, parent)
-    prove tree.changed_at(slot) <= visits[at].beneath.mark
-    used_mark_is_reached(before, after, uses, tree, visits, same, at, false)
+    prove tree.changed_at(slot) <= findings[at].beneath.mark
+    used_mark_is_reached(before, after, uses, tree, findings, same, at, false)
   } else {
     prove before.is_passed_over(tree, parent)
     unmarked_folder_passes_on(after, tree, parent)
@@ -275,36 +276,45 @@ proof fn thinning_shows_the_same(
   after: Marks,
   uses: [Use],
   tree: Tree,
-  visits: [Visit],
+  findings: [Finding],
   same: fn(Slot, Revision, Revision) -> Bool,
   slot: Slot,
 ) {
-  require after.keeps_uses(before, uses, tree, visits, same),
+  require after.keeps_uses(before, uses, tree, findings, same),
     is_likeness(tree, same),
     tree.above(slot) is not none
   claim same(slot, before.mark_of(tree, slot), after.mark_of(tree, slot))
 
   (was, now) = (before.mark_of(tree, slot), after.mark_of(tree, slot))
   likeness(tree, same, slot, was, now, now)
-  if visits.find_where(visit => visit.slot == slot) is some(at) {
+  if findings.find_where(finding => finding.slot == slot) is some(at) {
     if not before.items.has(slot) {
       thinning_raises_nothing(before, after, tree, slot)
-      used_mark_is_reached(before, after, uses, tree, visits, same, at, true)
+      used_mark_is_reached(before, after, uses, tree, findings, same, at, true)
       prove every mark: Revision {
-        if will_do(tree, visits[at], true, mark, same) and mark <= now { same(slot, was, now) }
+        if will_do(tree, findings[at], true, mark, same) and mark <= now { same(slot, was, now) }
       } by {
         likeness(tree, same, slot, was, now, mark)
       }
     }
   } else {
     prove every child: Slot {
-      if tree.above(child) is some(parent) and after.is_visited_or_read(tree, visits, parent) {
-        after.is_visited_or_read(tree, visits, child)
+      if tree.above(child) is some(parent) and after.is_found_or_read(tree, findings, parent) {
+        after.is_found_or_read(tree, findings, child)
       }
     } by {
-      child_stays_read(before, after, uses, tree, visits, same, child, tree.above(child) else root)
+      child_stays_read(
+        before,
+        after,
+        uses,
+        tree,
+        findings,
+        same,
+        child,
+        tree.above(child) else root,
+      )
     }
 
-    passes_down(tree, slot, root, other => after.is_visited_or_read(tree, visits, other))
+    passes_down(tree, slot, root, other => after.is_found_or_read(tree, findings, other))
   }
 }
