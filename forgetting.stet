@@ -7,7 +7,7 @@ type EntryKey = (Slot, Half, Revision)
 // Drops the old values that no reader last saw, and the removed items that no reader has to be told
 // about. Nobody's counts or changes are affected, but a visit that was shown before `revision` is
 // refused from now on. So pass a revision that's older than any screen that may still be open. This
-// also folds together the marks that have piled up.
+// also tidies the marks that have piled up.
 pub fn Workspace.forget_before(edit self, revision: Revision) fails Refusal {
   claim succeeds == (revision <= old @revision)
   claim if succeeds { @oldest_revision == max(old @oldest_revision, revision) }

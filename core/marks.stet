@@ -5,7 +5,7 @@
 // marks that cover it, unless it has a mark of its own, which can be either ahead of those or
 // behind them.
 part branches, tidy, schedule
-part proofs/cover, proofs/survey, proofs/visits, proofs/folding, proofs/thinning
+part proofs/cover, proofs/survey, proofs/visits, proofs/rewriting, proofs/thinning
 
 import random
 import ./history { Revision }
@@ -201,7 +201,7 @@ inline fn Marks.search_span(
   proved require @is_reached(tree, slot, with_own, search.best), span.until <= tree.now()
   proved require every as_of: Revision {
     if span.from <= as_of <= span.until {
-      search.is_at(self, tree, slot, with_own, as_of, @holder(tree, span.folder, as_of))
+      search.is_at(self, tree, slot, with_own, as_of, @nearest_marked(tree, span.folder, as_of))
     }
   }
 
@@ -223,7 +223,7 @@ inline fn Marks.search_span(
       search.best.mark >= old search.best.mark
     invariant every as_of: Revision {
       if span.from <= as_of <= span.until {
-        search.is_at(self, tree, slot, with_own, as_of, @holder(tree, span.folder, as_of))
+        search.is_at(self, tree, slot, with_own, as_of, @nearest_marked(tree, span.folder, as_of))
       } else {
         search.decided.has(as_of) == (old search).decided.has(as_of)
       }
@@ -338,7 +338,7 @@ fn Marks.mark_folder(edit self, tree: Tree, folder: Slot, shown: Revision) {
   } else if not @has_read(tree, folder, shown) {
     @insert(FolderMark { folder, as_of: shown, mark: shown })
     if @folders[folder].size > max(had, 1) { @schedule.extra_marks_left -= 1 }
-    proof holder_through_parent(self, tree, folder, shown)
+    proof nearest_through_parent(self, tree, folder, shown)
     prove @is_whole(tree, folder, shown, shown)
     prove not applies or @covers_folder(tree, folder, shown) by {
       prove every slot: Slot {

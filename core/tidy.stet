@@ -31,12 +31,12 @@ fn Marks.tidy(edit self, tree: Tree, show_the_same: fn(Slot, Revision, Revision)
   claim if applies { @shows_as(old self, tree, show_the_same) }
 
   findings = @survey_all(tree)
-  var tidied = @folded(tree, findings, show_the_same)
-  spec folded = tidied
+  var tidied = @rewritten(tree, findings, show_the_same)
+  spec rewritten = tidied
   tidied.drop_unused(tree, show_the_same)
   proof if applies {
     shows_as_itself(self, tree, show_the_same)
-    shows_as_in_turn(self, folded, tidied, tree, show_the_same)
+    shows_as_in_turn(self, rewritten, tidied, tree, show_the_same)
   }
 
   // A share of an older mark is only saved if its other uses end too, so the costs can mislead.
@@ -60,7 +60,7 @@ fn Marks.survey_all(self, tree: Tree) -> List<Finding> {
 }
 
 // Returns these marks, with those of items and those as of the present chosen afresh.
-fn Marks.folded(
+fn Marks.rewritten(
   self,
   tree: Tree,
   findings: [Finding],
@@ -99,17 +99,17 @@ fn Marks.folded(
     return raised
   }
 
-  var folded = Marks { floor: @floor, folders: @folders, items }
-  folded.write_present(findings, chosen, now)
-  prove if applies { folded.is_folded(self, tree, findings, kept, chosen) }
+  var rewritten = Marks { floor: @floor, folders: @folders, items }
+  rewritten.write_present(findings, chosen, now)
+  prove if applies { rewritten.is_rewritten(self, tree, findings, kept, chosen) }
   prove every slot: Slot {
     if applies and tree.above(slot) is not none {
-      show_the_same(slot, @mark_of(tree, slot), folded.mark_of(tree, slot))
+      show_the_same(slot, @mark_of(tree, slot), rewritten.mark_of(tree, slot))
     }
   } by {
-    folding_shows_the_same(
+    rewriting_shows_the_same(
       self,
-      folded,
+      rewritten,
       tree,
       findings,
       kept,
@@ -120,7 +120,7 @@ fn Marks.folded(
     )
   }
 
-  folded
+  rewritten
 }
 
 // These only decide how many marks there will be.

@@ -55,7 +55,7 @@ fn time_to_forget(workspace: IntWorkspace) -> Duration {
 }
 
 // Folder 2 goes back and forth while people read the folders 10 to 19, and is then emptied. It has
-// `edit_count` edits that nobody has seen. With two visits for each move, their marks get folded.
+// `edit_count` edits that nobody has seen. With two visits for each move, their marks get tidied.
 fn moved_among_other_visits(edit_count: Int, visits_per_move: Int) -> IntWorkspace {
   var workspace = IntWorkspace.new()
   for folder in 0..4 { workspace.add(author, folder, none, 0) }

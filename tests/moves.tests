@@ -66,8 +66,8 @@ test "visits to folders that hold nothing that moves keep no move from being for
   }
 }
 
-// A fold can mark the whole workspace read, and leave out the branch that a reader is behind on.
-test "nor does folding those visits' marks, while there are unseen edits in a folder that moves" {
+// A tidy can mark the whole workspace read, and leave out the branch that a reader is behind on.
+test "nor does tidying those visits' marks, while there are unseen edits in a folder that moves" {
   folder_count = each([10, 40])
   edit_count = each([0, 1, 5, 50])
   var workspace = IntWorkspace.new()

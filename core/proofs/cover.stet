@@ -35,43 +35,43 @@ spec fn Marks.own(self, folder: Slot, as_of: Int) -> Revision? {
 }
 
 // Returns the nearest folder with a mark as of a revision, at or within some steps above a folder.
-spec fn Marks.nearest(self, tree: Tree, folder: Slot, as_of: Int, steps: Int) -> Slot? {
+spec fn Marks.nearest_within(self, tree: Tree, folder: Slot, as_of: Int, steps: Int) -> Slot? {
   decreases max(steps, 0)
 
   if @own(folder, as_of) is not none { return folder }
   if folder == root or steps <= 0 { return none }
-  @nearest(tree, tree.parent_at(folder, as_of), as_of, steps - 1)
+  @nearest_within(tree, tree.parent_at(folder, as_of), as_of, steps - 1)
 }
 
-spec fn Marks.finds(self, tree: Tree, folder: Slot, as_of: Int, holder: Slot) -> Bool {
+spec fn Marks.finds(self, tree: Tree, folder: Slot, as_of: Int, nearest: Slot) -> Bool {
   opaque
-  any steps: Steps { @nearest(tree, folder, as_of, steps.count) == holder }
+  any steps: Steps { @nearest_within(tree, folder, as_of, steps.count) == nearest }
 }
 
-spec fn Marks.holder_up_to(self, tree: Tree, folder: Slot, as_of: Int, limit: Slot) -> Slot? {
-  claim if result is some(holder) { @finds(tree, folder, as_of, holder) }
+spec fn Marks.nearest_up_to(self, tree: Tree, folder: Slot, as_of: Int, limit: Slot) -> Slot? {
+  claim if result is some(nearest) { @finds(tree, folder, as_of, nearest) }
   claim if result is none {
-    every holder: Slot { holder > limit or not @finds(tree, folder, as_of, holder) }
+    every nearest: Slot { nearest > limit or not @finds(tree, folder, as_of, nearest) }
   }
 
   decreases limit
 
   if @finds(tree, folder, as_of, limit) { return limit }
-  if limit == 0 { none } else { @holder_up_to(tree, folder, as_of, limit - 1) }
+  if limit == 0 { none } else { @nearest_up_to(tree, folder, as_of, limit - 1) }
 }
 
-// The same as `nearest`, however many steps it takes. A spec function has to end, so this tries
-// every slot.
-spec fn Marks.holder(self, tree: Tree, folder: Slot, as_of: Int) -> Slot? {
+// The same as `nearest_within`, however many steps it takes. A spec function has to end, so this
+// tries every slot.
+spec fn Marks.nearest_marked(self, tree: Tree, folder: Slot, as_of: Int) -> Slot? {
   opaque
-  @holder_up_to(tree, folder, as_of, 1 << 56)
+  @nearest_up_to(tree, folder, as_of, 1 << 56)
 }
 
 // Returns the folder whose mark covers a slot as of a revision. That can be the slot itself only
 // if `with_own`.
 spec fn Marks.source(self, tree: Tree, slot: Slot, with_own: Bool, as_of: Int) -> Slot? {
-  if with_own { return @holder(tree, slot, as_of) }
-  if slot == root { none } else { @holder(tree, tree.parent_at(slot, as_of), as_of) }
+  if with_own { return @nearest_marked(tree, slot, as_of) }
+  if slot == root { none } else { @nearest_marked(tree, tree.parent_at(slot, as_of), as_of) }
 }
 
 spec fn Marks.mark_at(self, source: Slot?, as_of: Int) -> Int {
@@ -125,33 +125,33 @@ spec fn Marks.is_reached(self, tree: Tree, slot: Slot, with_own: Bool, best: Fol
 pub spec fn Marks.has(self, mark: FolderMark) -> Bool { @own(mark.folder, mark.as_of) == mark.mark }
 
 proof fn finds_by_steps(marks: Marks, tree: Tree, folder: Slot, as_of: Int, steps: Steps) {
-  claim if marks.nearest(tree, folder, as_of, steps.count) is some(holder) {
-    marks.finds(tree, folder, as_of, holder)
+  claim if marks.nearest_within(tree, folder, as_of, steps.count) is some(nearest) {
+    marks.finds(tree, folder, as_of, nearest)
   }
 }
 
-proof fn finds_through_parent(marks: Marks, tree: Tree, folder: Slot, as_of: Int, holder: Slot) {
-  claim marks.finds(tree, folder, as_of, holder)
+proof fn finds_through_parent(marks: Marks, tree: Tree, folder: Slot, as_of: Int, nearest: Slot) {
+  claim marks.finds(tree, folder, as_of, nearest)
     == if marks.own(folder, as_of) is not none {
-      holder == folder
+      nearest == folder
     } else {
-      folder != root and marks.finds(tree, tree.parent_at(folder, as_of), as_of, holder)
+      folder != root and marks.finds(tree, tree.parent_at(folder, as_of), as_of, nearest)
     }
 
   finds_by_steps(marks, tree, folder, as_of, Steps { count: 0 })
   if marks.own(folder, as_of) is none and folder != root {
     parent = tree.parent_at(folder, as_of)
     prove every steps: Steps {
-      if marks.nearest(tree, parent, as_of, steps.count) == holder {
-        marks.finds(tree, folder, as_of, holder)
+      if marks.nearest_within(tree, parent, as_of, steps.count) == nearest {
+        marks.finds(tree, folder, as_of, nearest)
       }
     } by {
       finds_by_steps(marks, tree, folder, as_of, Steps { count: max(steps.count, 0) + 1 })
     }
 
     prove every steps: Steps {
-      if marks.nearest(tree, folder, as_of, steps.count) == holder {
-        marks.finds(tree, parent, as_of, holder)
+      if marks.nearest_within(tree, folder, as_of, steps.count) == nearest {
+        marks.finds(tree, parent, as_of, nearest)
       }
     } by {
       finds_by_steps(marks, tree, parent, as_of, Steps { count: steps.count - 1 })
@@ -160,13 +160,13 @@ proof fn finds_through_parent(marks: Marks, tree: Tree, folder: Slot, as_of: Int
 }
 
 proof fn search_through_parent(marks: Marks, tree: Tree, folder: Slot, as_of: Int, limit: Slot) {
-  claim marks.holder_up_to(tree, folder, as_of, limit)
+  claim marks.nearest_up_to(tree, folder, as_of, limit)
     == if marks.own(folder, as_of) is not none {
       if folder <= limit { some(folder) } else { none }
     } else if folder == root {
       none
     } else {
-      marks.holder_up_to(tree, tree.parent_at(folder, as_of), as_of, limit)
+      marks.nearest_up_to(tree, tree.parent_at(folder, as_of), as_of, limit)
     }
 
   decreases limit
@@ -175,9 +175,9 @@ proof fn search_through_parent(marks: Marks, tree: Tree, folder: Slot, as_of: In
   if limit > 0 { search_through_parent(marks, tree, folder, as_of, limit - 1) }
 }
 
-// This is all that other proofs need to know of `holder`.
-proof fn holder_through_parent(marks: Marks, tree: Tree, folder: Slot, as_of: Int) {
-  claim marks.holder(tree, folder, as_of)
+// This is all that other proofs need to know of `nearest_marked`.
+proof fn nearest_through_parent(marks: Marks, tree: Tree, folder: Slot, as_of: Int) {
+  claim marks.nearest_marked(tree, folder, as_of)
     == if marks.own(folder, as_of) is not none {
       some(folder)
     } else {
@@ -192,7 +192,7 @@ proof fn given_through_parents(marks: Marks, tree: Tree, as_of: Int) {
     marks.given(tree, folder, as_of)
       == (marks.own(folder, as_of) else marks.cover(tree, folder, false, as_of))
   } by {
-    holder_through_parent(marks, tree, folder, as_of)
+    nearest_through_parent(marks, tree, folder, as_of)
   }
 }
 
@@ -414,31 +414,31 @@ pub proof fn pruning_keeps_mark(marks: Marks, full: Tree, tree: Tree, slot: Slot
   inherited_agrees(marks, full, marks, tree, tree, slot)
 }
 
-// The holder is the nearest folder that has a mark.
-spec fn Marks.holds_nearest(self, tree: Tree, start: Slot, marked: Slot, as_of: Revision) -> Bool {
-  if @holder(tree, start, as_of) is some(holder) {
-    @own(holder, as_of) is not none
-      and tree.was_in(start, holder, as_of)
-      and (tree.was_in(holder, marked, as_of) or not tree.was_in(start, marked, as_of))
+// The folder `marked` is no nearer above `start` than the one that `nearest_marked` returns.
+spec fn Marks.is_no_nearer(self, tree: Tree, start: Slot, marked: Slot, as_of: Revision) -> Bool {
+  if @nearest_marked(tree, start, as_of) is some(nearest) {
+    @own(nearest, as_of) is not none
+      and tree.was_in(start, nearest, as_of)
+      and (tree.was_in(nearest, marked, as_of) or not tree.was_in(start, marked, as_of))
   } else {
     not tree.was_in(start, marked, as_of)
   }
 }
 
-proof fn holder_is_nearest(marks: Marks, tree: Tree, start: Slot, marked: Slot, as_of: Revision) {
+proof fn no_mark_is_nearer(marks: Marks, tree: Tree, start: Slot, marked: Slot, as_of: Revision) {
   require marks.own(marked, as_of) is not none
-  claim marks.holds_nearest(tree, start, marked, as_of)
+  claim marks.is_no_nearer(tree, start, marked, as_of)
 
   was_in_through_parents(tree, marked, as_of)
   prove every child: Slot {
-    if child == root or marks.holds_nearest(tree, tree.parent_at(child, as_of), marked, as_of) {
-      marks.holds_nearest(tree, child, marked, as_of)
+    if child == root or marks.is_no_nearer(tree, tree.parent_at(child, as_of), marked, as_of) {
+      marks.is_no_nearer(tree, child, marked, as_of)
     }
   } by {
-    holder_through_parent(marks, tree, child, as_of)
+    nearest_through_parent(marks, tree, child, as_of)
   }
 
-  spreads_at(tree, start, as_of, other => marks.holds_nearest(tree, other, marked, as_of))
+  spreads_at(tree, start, as_of, other => marks.is_no_nearer(tree, other, marked, as_of))
 }
 
 proof fn same_marked_folders_give_the_same(
@@ -455,15 +455,16 @@ proof fn same_marked_folders_give_the_same(
 
   claim marks.given(tree, a, as_of) == marks.given(tree, b, as_of)
 
-  (for_a, for_b) = (marks.holder(tree, a, as_of) else root, marks.holder(tree, b, as_of) else root)
+  (for_a, for_b) =
+    (marks.nearest_marked(tree, a, as_of) else root, marks.nearest_marked(tree, b, as_of) else root)
   if marks.own(for_a, as_of) is not none {
-    holder_is_nearest(marks, tree, a, for_a, as_of)
-    holder_is_nearest(marks, tree, b, for_a, as_of)
+    no_mark_is_nearer(marks, tree, a, for_a, as_of)
+    no_mark_is_nearer(marks, tree, b, for_a, as_of)
   }
 
   if marks.own(for_b, as_of) is not none {
-    holder_is_nearest(marks, tree, a, for_b, as_of)
-    holder_is_nearest(marks, tree, b, for_b, as_of)
+    no_mark_is_nearer(marks, tree, a, for_b, as_of)
+    no_mark_is_nearer(marks, tree, b, for_b, as_of)
   }
 
   if tree.was_in(for_a, for_b, as_of) and tree.was_in(for_b, for_a, as_of) {

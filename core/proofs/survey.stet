@@ -147,14 +147,14 @@ pub proof fn child_inherits(marks: Marks, tree: Tree, slot: Slot, parent: Slot) 
 
 proof fn own_marks_decide(marks: Marks, tree: Tree, folder: Slot) {
   claim every as_of: Revision {
-    marks.holder(tree, folder, as_of)
+    marks.nearest_marked(tree, folder, as_of)
       == if marks.own(folder, as_of) is not none {
         some(folder)
       } else {
         marks.source(tree, folder, false, as_of)
       }
   } by {
-    holder_through_parent(marks, tree, folder, as_of)
+    nearest_through_parent(marks, tree, folder, as_of)
   }
 }
 

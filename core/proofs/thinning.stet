@@ -34,23 +34,23 @@ proof fn held_mark_is_kept(
   mark: FolderMark,
 ) {
   require base.is_base_of(whole), part.is_part_of(whole), part.has(mark)
-  require base.holder(tree, start, mark.as_of) == mark.folder
+  require base.nearest_marked(tree, start, mark.as_of) == mark.folder
   claim part.given(tree, start, mark.as_of) >= mark.mark
 
   given_through_parents(part, tree, mark.as_of)
   prove every folder: Slot {
-    base.holder(tree, folder, mark.as_of)
+    base.nearest_marked(tree, folder, mark.as_of)
       == if base.own(folder, mark.as_of) is not none {
         some(folder)
       } else {
         base.source(tree, folder, false, mark.as_of)
       }
   } by {
-    holder_through_parent(base, tree, folder, mark.as_of)
+    nearest_through_parent(base, tree, folder, mark.as_of)
   }
 
   spreads_at(tree, start, mark.as_of, folder => {
-    base.holder(tree, folder, mark.as_of) != mark.folder
+    base.nearest_marked(tree, folder, mark.as_of) != mark.folder
       or part.given(tree, folder, mark.as_of) >= mark.mark
   })
 }

@@ -1,4 +1,4 @@
-// Folding leaves each item with a mark that shows the same as the one that it had.
+// A tidy's rewriting leaves each item with a mark that shows the same as the one that it had.
 part of marks
 
 // Showing the same is an equivalence, whose classes are ranges of marks. All the marks from an
@@ -90,7 +90,7 @@ proof fn present_through_parent(marks: Marks, tree: Tree, slot: Slot) {
       marks.floor
     }
 
-  holder_through_parent(marks, tree, slot, tree.now())
+  nearest_through_parent(marks, tree, slot, tree.now())
   nothing_is_later(tree)
   is_in_root(tree, slot)
 }
@@ -217,7 +217,7 @@ proof fn older_marks_are_kept(before: Marks, after: Marks, tree: Tree, slot: Slo
   }
 }
 
-spec fn Marks.is_folded(
+spec fn Marks.is_rewritten(
   self,
   before: Marks,
   tree: Tree,
@@ -244,7 +244,7 @@ proof fn every_folder_suits(
   chosen: [Revision],
   folder: Slot,
 ) {
-  require after.is_folded(before, tree, findings, kept, chosen), tree.has(folder)
+  require after.is_rewritten(before, tree, findings, kept, chosen), tree.has(folder)
   claim after.suits_folder(before, tree, folder)
 
   prove every at, finding in findings { after.suits_folder(before, tree, finding.slot) } by {
@@ -263,7 +263,7 @@ proof fn every_folder_suits(
   passes_down(tree, folder, root, other => after.suits_folder(before, tree, other))
 }
 
-proof fn folding_shows_the_same(
+proof fn rewriting_shows_the_same(
   before: Marks,
   after: Marks,
   tree: Tree,
@@ -275,7 +275,7 @@ proof fn folding_shows_the_same(
   parent: Slot,
 ) {
   require is_likeness(tree, same), tree.above(slot) == parent
-  require after.is_folded(before, tree, findings, kept, chosen),
+  require after.is_rewritten(before, tree, findings, kept, chosen),
     are_exceptions(after.items, findings, kept, chosen, same)
   claim same(slot, before.mark_of(tree, slot), after.mark_of(tree, slot))
 
