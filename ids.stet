@@ -29,7 +29,7 @@ pub fn Workspace.change_id(edit self, item: Id, new_id: Id) fails Refusal {
   @past_holders.get_or_insert(item, []).push(Holder { slot, until: @revision })
   @past_holders.get_or_insert(new_id, []).push(Holder { slot: none, until: @revision })
   @revision += 1
-  @tree.touch(root, @revision)
+  @tree.advance_to(@revision)  // No item changed, but the marks get the present from the tree.
   @slots.swap_remove(item)
   @slots[new_id] = slot
   @ids[slot] = new_id

@@ -163,7 +163,7 @@ fn Marks.highest(self, tree: Tree, slot: Slot, with_own: Bool) -> FolderMark {
 
   var search = Search { best: FolderMark { folder: root, as_of: @floor, mark: @floor } }
   if @folders.is_empty() { return search.best }
-  first = Span { folder: slot, from: @floor, until: tree.latest(root) }
+  first = Span { folder: slot, from: @floor, until: tree.revision() }
   if first.until <= @floor { return search.best }
   var trace = Trace.new(first)
   if with_own { @search_span(tree, slot, with_own, first, edit search) }
@@ -368,7 +368,7 @@ fn Marks.has_read(self, tree: Tree, folder: Slot, shown: Revision) -> Bool {
   if shown <= @floor { return true }
   if tree.last_exit(folder) > shown { return false }
   best = @beneath(tree, folder)
-  latest = tree.latest_child_by(folder, tree.latest(root))
+  latest = tree.latest_child_by(folder, tree.revision())
   if best.mark < min(shown, latest) { return false }
   is_whole = not @dated_marks().any(other => {
     other.as_of == best.as_of

@@ -54,7 +54,7 @@ test "a folder's visit covers what was beneath it and nothing else, with at most
   var rng = random.new(each(0..500))
   Drawn { tree, changes, marks: before } = draw(edit rng)
   for folder in 0..=changes.size {
-    shown = rng.below(tree.latest(root) + 1)
+    shown = rng.below(tree.revision() + 1)
     var after = copy before
     after.read_folder(tree, folder, shown)
     expect after.count() <= before.count() + 1
@@ -70,7 +70,7 @@ test "a visit to some of a branch covers just those items, with at most one more
   var rng = random.new(each(0..500))
   Drawn { tree, changes, marks: before } = draw(edit rng)
   for top in 1..=changes.size {
-    shown = tree.latest(root) - if rng.chance(0.5) { 0 } else { rng.below(tree.latest(root)) }
+    shown = tree.revision() - if rng.chance(0.5) { 0 } else { rng.below(tree.revision()) }
     branch = tree.branches_as_of([top], shown)
     expect branch.sorted() == changes.keys().filter(slot => tree.was_within(slot, top, shown))
     var picked = Set<Slot>(), after = copy before

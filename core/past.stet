@@ -486,7 +486,7 @@ pub fn Tree.load_past(edit self, take past: Past, now: Revision) -> Bool {
   claim every slot: Slot { @above(slot) == (old self).above(slot) }
   claim every slot: Slot { (old self).changed_at(slot) <= @changed_at(slot) }
 
-  @touch(root, now)
+  @advance_to(now)
   @assume_exits(now)
   for slot, stays in past {
     invariant every done: Slot {

@@ -111,7 +111,7 @@ fn is_behind(
   mark: Revision,
   show_the_same: fn(Slot, Revision, Revision) -> Bool,
 ) -> Bool {
-  slot != root and not show_the_same(slot, mark, tree.latest(root))
+  slot != root and not show_the_same(slot, mark, tree.revision())
 }
 
 fn Marks.is_worth_tidying(
@@ -190,6 +190,6 @@ fn Marks.next_schedule(
 // Draws at random, but always alike for the same workspace.
 fn some_of<T: Copy + Owned>(tree: Tree, all: [T], count: Size) -> List<T> {
   if all.is_empty() { return [] }
-  var rng = random.new(tree.latest(root) + all.size)
+  var rng = random.new(tree.revision() + all.size)
   List.filled_by(count, _ => all[rng.below(all.size)])
 }

@@ -71,7 +71,7 @@ fn Marks.rewritten(
   proved require is_outline(findings, tree, root)
   claim if applies { result.shows_as(self, tree, show_the_same) }
 
-  now = tree.latest(root)
+  now = tree.revision()
   kept = @present_marks(tree, findings)
   chosen = choose_all(tree, findings, kept, @costs(tree, findings, kept, show_the_same))
   items = exceptions(findings, kept, chosen, show_the_same)
@@ -131,7 +131,7 @@ fn Marks.costs(
   kept: [Revision],
   show_the_same: fn(Slot, Revision, Revision) -> Bool,
 ) -> List<Costs> {
-  now = tree.latest(root)
+  now = tree.revision()
   var costs = List.filled(findings.size, Costs {}), use_counts = Map<FolderMark, Int>()
   older_uses = @uses(tree, findings, show_the_same).filter(use => use.mark.as_of < now)
   for use in older_uses { use_counts.increment(use.mark) }
@@ -236,7 +236,7 @@ fn Marks.present_marks(self, tree: Tree, findings: [Finding]) -> List<Revision> 
   proved require is_outline(findings, tree, root)
   claim if @is_by(tree.now()) { @are_present(result, findings, tree) }
 
-  now = tree.latest(root)
+  now = tree.revision()
   var marks = List.filled(findings.size, @floor)
   for at, finding in findings {
     invariant marks.size == findings.size,
@@ -288,7 +288,7 @@ fn choose(tree: Tree, slot: Slot, kept: Revision, costs: Costs, inherited: Revis
 // Here and in `choose`, a tie goes to the later mark, which makes later surveys shorter.
 fn own_mark(tree: Tree, kept: Revision, costs: Costs) -> Choice {
   if costs.raised <= costs.kept + costs.left_out {
-    Choice { mark: tree.latest(root), cost: costs.raised + one_mark }
+    Choice { mark: tree.revision(), cost: costs.raised + one_mark }
   } else {
     Choice { mark: kept, cost: costs.kept + costs.left_out + one_mark }
   }

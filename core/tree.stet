@@ -42,6 +42,10 @@ pub fn Tree.has(self, slot: Slot) -> Bool { @nodes.has(slot) }
 // Returns none for the root.
 pub fn Tree.parent(self, slot: Slot) -> Slot? { @nodes[slot].parent }
 
+// Returns the present revision. It's stored as the root's `latest`, which every change reaches.
+pub fn Tree.revision(self) -> Revision { @latest(root) }
+
+// Returns the revision of the latest change in a slot's branch.
 pub fn Tree.latest(self, slot: Slot) -> Revision { @nodes[slot].latest }
 
 pub fn Tree.last_exit(self, slot: Slot) -> Revision { @nodes[slot].last_exit }
@@ -193,7 +197,7 @@ pub fn Tree.descendants_since(self, folder: Slot, revision: Revision) -> List<Sl
 }
 
 pub fn Tree.add(edit self, parent: Slot, revision: Revision) -> Slot {
-  require @has(parent), revision > @latest(root)
+  require @has(parent), revision > @revision()
   claim @follows(old self), @now() == revision, @changed_at(result) == revision
   claim every earlier: Revision { @parent_at(result, earlier) == parent }
   claim not (old self).has(result), @has_moved(old self, result, parent)
@@ -210,7 +214,7 @@ pub fn Tree.add(edit self, parent: Slot, revision: Revision) -> Slot {
 
 // Puts a saved slot at the top level, with no changes yet. Returns false if it can't be used.
 pub fn Tree.insert(edit self, slot: Slot) -> Bool {
-  require @latest(root) == 0 and @past.is_empty()
+  require @revision() == 0 and @past.is_empty()
   claim if result {
     not (old self).has(slot) and @has_moved(old self, slot, root)
   }
@@ -224,7 +228,7 @@ pub fn Tree.insert(edit self, slot: Slot) -> Bool {
 
 // Gives a saved slot its parent, before any change is recorded.
 pub fn Tree.place(edit self, slot: Slot, parent: Slot) {
-  require @latest(root) == 0 and @past.is_empty()
+  require @revision() == 0 and @past.is_empty()
   proved require not @is_in(parent, slot)
   claim @has_moved(old self, slot, parent), (old self).above(slot) is not none
 
@@ -234,7 +238,7 @@ pub fn Tree.place(edit self, slot: Slot, parent: Slot) {
 }
 
 pub fn Tree.move(edit self, slot: Slot, parent: Slot, revision: Revision) {
-  require revision > @latest(root)
+  require revision > @revision()
   proved require not @is_in(parent, slot)
   claim @follows(old self), @now() == revision, @changed_at(slot) == revision
   claim @has_moved(old self, slot, parent)
@@ -270,10 +274,7 @@ pub fn Tree.remove_leaf(edit self, slot: Slot) {
 
   claim @has_past_of(old self)
 
-  stay = Stay {
-    parent: @parent(slot) else panic("the root is never removed"),
-    until: @latest(root),
-  }
+  stay = Stay { parent: @parent(slot) else panic("the root is never removed"), until: @revision() }
 
   proof root_is_latest(@nodes)
   prove newest_in(@nodes, stay.parent) is not none
@@ -287,7 +288,7 @@ pub fn Tree.remove_leaf(edit self, slot: Slot) {
 // Records that an item changed. The revision has to be the newest so far, or the children would be
 // out of order.
 pub fn Tree.touch(edit self, slot: Slot, revision: Revision) {
-  require revision >= @latest(root)
+  require revision >= @revision()
   claim @follows(old self), @now() == revision, @changed_at(slot) == revision
   claim every other: Slot { @above(other) == (old self).above(other) }
 
@@ -295,6 +296,15 @@ pub fn Tree.touch(edit self, slot: Slot, revision: Revision) {
   touch_branch(edit @nodes, slot, revision)
   proof past_survives_changes(old @nodes, @nodes, @past)
   proof same_past_is_sound(shape_of(old @nodes, old @past), shape_of(@nodes, @past))
+}
+
+// Moves the present on to a revision at which no item changed.
+pub fn Tree.advance_to(edit self, revision: Revision) {
+  require revision >= @revision()
+  claim @follows(old self), @now() == revision
+  claim every slot: Slot { @above(slot) == (old self).above(slot) }
+
+  @touch(root, revision)
 }
 
 // These take just the nodes, since the tree's claims may not hold between one and the next.

@@ -79,7 +79,7 @@ fn chain(parents: [Slot], slot: Slot) -> List<Slot> {
 }
 
 fn traced(tree: Tree, slot: Slot, revision: Revision) -> List<Slot> {
-  var folders = List<Slot>(), previous = tree.latest(root)
+  var folders = List<Slot>(), previous = tree.revision()
   var trace = Trace.new(Span { folder: slot, from: 0, until: previous })
   loop {
     span = trace.span
