@@ -159,18 +159,3 @@ fn Marks.mark_as_of(self, folder: Slot, as_of: Revision) -> Revision? {
   first = try marks.get(marks.partition_point(mark => mark.as_of < as_of))
   if first.as_of == as_of { first.mark } else { none }
 }
-
-// Unlike `insert`, this takes the place of a mark that the folder has as of the same revision.
-fn Marks.replace(edit self, mark: FolderMark) {
-  claim @floor == old @floor, identical(@items, old @items)
-  claim every folder: Slot, as_of: Revision {
-    (folder == mark.folder and as_of == mark.as_of)
-      or @own(folder, as_of) == (old self).own(folder, as_of)
-  }
-
-  if edit @folders.get(mark.folder) is some(marks) {
-    marks.retain(other => other.as_of != mark.as_of)
-  }
-
-  @insert(mark)
-}

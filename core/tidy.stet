@@ -49,16 +49,6 @@ fn Marks.tidy(edit self, tree: Tree, show_the_same: fn(Slot, Revision, Revision)
 
 fn Marks.leaves_any_out(self) -> Bool { @dated_marks().any(mark => mark.mark < mark.as_of) }
 
-fn Marks.survey_all(self, tree: Tree) -> List<Finding> {
-  claim is_outline(result, tree, root), if @is_by(tree.now()) { @is_full_survey(result, tree) }
-
-  prove every slot: Slot { tree.above(slot) is none or tree.is_in(slot, root) } by {
-    is_in_root(tree, slot)
-  }
-
-  @survey(tree, root, Set())
-}
-
 // Returns these marks, with those of items and those as of the present chosen afresh.
 fn Marks.rewritten(
   self,
