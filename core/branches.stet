@@ -5,6 +5,10 @@
 // decides how many marks there are. Keeping every folder takes one for each item that was shown.
 part of marks
 
+// How many marks are needed beneath a folder, if it's kept and if it's raised. No older mark is
+// dropped here, so unlike a tidy's costs, these are whole marks.
+data Tally { kept: Int = 0, raised: Int = 0 }
+
 // `branches` has all that was beneath each of its slots at the revision `shown`, and `covered` has
 // those that the visit showed.
 pub fn Marks.read_some(
@@ -118,20 +122,20 @@ fn Marks.choose_marks(
 
   positions = Set.of(branches)
   parents = branches.map(slot => positions.position(tree.parent_as_of(slot, shown).folder))
-  var costs = List.filled(branches.size, Costs {})
+  var tallies = List.filled(branches.size, Tally {})
   for at, slot in reverse branches {
     parent = parents[at] else continue
-    Costs { kept, raised, .. } = costs[at]
+    Tally { kept, raised } = tallies[at]
     inherited = @inherited(tree, slot).mark
-    costs[parent].kept += min(kept, raised + 1)
-    costs[parent].raised += min(raised, kept + 1)
-    if not show_the_same(slot, wanted[at], inherited) { costs[parent].kept += 1 }
-    if not show_the_same(slot, wanted[at], max(inherited, shown)) { costs[parent].raised += 1 }
+    tallies[parent].kept += min(kept, raised + 1)
+    tallies[parent].raised += min(raised, kept + 1)
+    if not show_the_same(slot, wanted[at], inherited) { tallies[parent].kept += 1 }
+    if not show_the_same(slot, wanted[at], max(inherited, shown)) { tallies[parent].raised += 1 }
   }
 
   var is_raised = List.filled(branches.size, false)
   for at, slot in branches {
-    Costs { kept, raised, .. } = costs[at]
+    Tally { kept, raised } = tallies[at]
     is_in_raised = parents[at] is some(parent) and is_raised[parent]
     is_raised[at] = if is_in_raised { raised <= kept + 1 } else { raised + 1 < kept }
     if is_raised[at] and (not is_in_raised or @mark_as_of(slot, shown) is not none) {
@@ -152,10 +156,4 @@ fn Marks.nearest_mark(self, tree: Tree, folder: Slot, as_of: Revision) -> Revisi
     if at == root { return @floor }
     at = tree.parent_as_of(at, as_of).folder
   }
-}
-
-fn Marks.mark_as_of(self, folder: Slot, as_of: Revision) -> Revision? {
-  marks = try @folders.get(folder)
-  first = try marks.get(marks.partition_point(mark => mark.as_of < as_of))
-  if first.as_of == as_of { first.mark } else { none }
 }

@@ -89,6 +89,15 @@ pub fn Marks.revisions(self, last: LastMoves) -> List<Revision> {
   marks.map(mark => mark.as_of)
 }
 
+// Returns the mark that a folder itself has as of a revision.
+fn Marks.mark_as_of(self, folder: Slot, as_of: Revision) -> Revision? {
+  claim result == @own(folder, as_of)
+
+  marks = try @folders.get(folder)
+  first = try marks.get(marks.partition_point(mark => mark.as_of < as_of))
+  if first.as_of == as_of { first.mark } else { none }
+}
+
 // Whether a span's folder has a mark as of one of its revisions.
 pub fn Marks.has_mark_in(self, span: Span) -> Bool {
   claim result == @is_marked(span)

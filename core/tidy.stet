@@ -6,6 +6,10 @@
 // writes that as folder marks as of the present, and drops the older ones that nothing relies on.
 part of marks
 
+// The unit of each cost here. It's large, so that the cost of an older mark can be shared among
+// its uses.
+const one_mark = 1 << 24
+
 // What the marks beneath a folder cost, if it's kept and if it's raised. `left_out` is the further
 // cost of keeping it by a mark of its own.
 data Costs { kept: Int = 0, raised: Int = 0, left_out: Int = 0 }
@@ -16,9 +20,6 @@ data Choice { mark: Revision, cost: Int }
 // An item that relies on a folder mark, or if that's none, the folder's children that the survey
 // left out. The folder and the item are positions in the survey.
 data Use { folder: Int, item: Int?, mark: FolderMark }
-
-// What one mark costs. It's large, so that the cost of an older mark can be shared among its uses.
-const one_mark = 1 << 24
 
 // A mark above a folder that has been moving is likely to keep its next moves from being forgotten.
 // That's worth a few marks further down.
@@ -239,7 +240,7 @@ fn Marks.present_marks(self, tree: Tree, findings: [Finding]) -> List<Revision> 
 
     proof found_slot_exists(findings, tree, at)
     proof present_through_parent(self, tree, finding.slot)
-    if @last_mark(finding.slot, now) is some(mark) {
+    if @mark_as_of(finding.slot, now) is some(mark) {
       marks[at] = mark
     } else if finding.parent is some(parent) {
       marks[at] = marks[parent]
@@ -247,14 +248,6 @@ fn Marks.present_marks(self, tree: Tree, findings: [Finding]) -> List<Revision> 
   }
 
   marks
-}
-
-// Returns a folder's latest mark, if that's as of the present.
-inline fn Marks.last_mark(self, folder: Slot, now: Revision) -> Revision? {
-  claim if @is_by(now) { result == @own(folder, now) }
-
-  last = try @folders.get(folder)?.last()
-  if last.as_of == now { last.mark } else { none }
 }
 
 // Chooses between the mark that a folder inherits and one of its own. The children that the survey
