@@ -96,7 +96,7 @@ pub fn Workspace.feed(
 pub fn Workspace.mark_page_read(edit self, reader: Reader, receipt: Receipt<Id>) fails Refusal {
   claim succeeds == ((old @readers).has(reader) and (old self).remembers(receipt.revision))
   claim if fails { identical(self, old self) }
-  claim @changes_only(old self, reader), @keeps_mutes(old self, reader)
+  claim @changes_only_marks(old self, reader)
   claim if succeeds and (old self).is_sound() {
     @is_sound()
       and @is_visit(old self, reader, receipt.revision, slot => @is_covered_by(slot, receipt))
@@ -147,13 +147,13 @@ pub fn Workspace.mark_page_read(edit self, reader: Reader, receipt: Receipt<Id>)
 
 fn Workspace.read_each(edit self, reader: Reader, slots: [Slot], shown: Revision) {
   proved require @readers.has(reader), shown <= @revision
-  claim @changes_only(old self, reader), @keeps_mutes(old self, reader)
+  claim @changes_only_marks(old self, reader)
   claim if (old self).is_sound() {
     @is_sound() and @is_visit(old self, reader, shown, slot => slots.has(slot))
   }
 
   for at, slot in slots {
-    invariant @changes_only(old self, reader), @keeps_mutes(old self, reader)
+    invariant @changes_only_marks(old self, reader)
     invariant if (old self).is_sound() {
       @is_sound() and @is_visit(old self, reader, shown, other => slots[..at].has(other))
     }
@@ -164,7 +164,7 @@ fn Workspace.read_each(edit self, reader: Reader, slots: [Slot], shown: Revision
       @is_sound() and @is_visit(before, reader, shown, other => other == slot)
     }
 
-    @end_visit(reader)
+    @tidy_if_due(reader, :item_visit)
   }
 }
 
@@ -172,7 +172,7 @@ fn Workspace.read_each(edit self, reader: Reader, slots: [Slot], shown: Revision
 // them earlier, and what had been brought back by `shown`, since those have lines of their own.
 fn Workspace.read_removals(edit self, reader: Reader, removed: [Slot], shown: Revision) {
   proved require @readers.has(reader), shown <= @revision
-  claim @changes_only(old self, reader), @keeps_mutes(old self, reader)
+  claim @changes_only_marks(old self, reader)
   claim if (old self).is_sound() {
     @is_sound() and @is_visit(old self, reader, shown, slot => any top in removed {
       @had_gone_with(slot, top, shown)

@@ -262,10 +262,19 @@ spec fn Workspace.keeps_past_ids(self, before: Workspace<Id, Reader, Value>) -> 
 
 // The items and every other reader are as they were.
 spec fn Workspace.changes_only(self, before: Workspace<Id, Reader, Value>, reader: Reader) -> Bool {
-  identical(self, Workspace { ..before, readers: @readers, has_spare_tidy: @has_spare_tidy })
-    and every other: Reader {
-      other == reader or identical(@readers.get(other), before.readers.get(other))
-    }
+  identical(self, Workspace { ..before, readers: @readers }) and every other: Reader {
+    other == reader or identical(@readers.get(other), before.readers.get(other))
+  }
+}
+
+// All that differs is one reader's marks, and when tidies are due.
+spec fn Workspace.changes_only_marks(
+  self,
+  before: Workspace<Id, Reader, Value>,
+  reader: Reader,
+) -> Bool {
+  @changes_only(Workspace { ..before, spare_tidy: @spare_tidy }, reader)
+    and @keeps_mutes(before, reader)
 }
 
 spec fn Workspace.keeps_mutes(self, before: Workspace<Id, Reader, Value>, reader: Reader) -> Bool {
@@ -283,7 +292,7 @@ spec fn Workspace.sets_only_mute(
   @changes_only(before, reader)
     and @readers.get(reader) is some(now)
     and before.readers.get(reader) is some(was)
-    and identical(now.marks, was.marks)
+    and identical(now, Member { ..was, muted: now.muted })
     and every other: Slot {
       now.muted.has(other) == if other == slot { is_muted } else { was.muted.has(other) }
     }

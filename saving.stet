@@ -82,7 +82,7 @@ pub Workspace<Id, Reader, Value> is StandIn {
     var workspace = Workspace<Id, Reader, Value>.new()
     workspace.revision = saved.revision
     workspace.oldest_revision = saved.oldest_revision
-    workspace.has_spare_tidy = true
+    workspace.spare_tidy = SpareTidy.after_load()
     is_loaded = workspace.load_items(take saved.items)
       and workspace.are_parents_sound()
       and workspace.rebuild_tree(take saved.past)
@@ -180,7 +180,7 @@ fn Workspace.load_item(edit self, take saved: SavedItem<Id, Reader, Value>) -> B
 
 fn Workspace.load_reader(edit self, take saved: SavedReader<Reader>) -> Bool {
   proved require @is_sound()
-  claim @is_sound(), @changes_only(old self, saved.reader), @has_spare_tidy == old @has_spare_tidy
+  claim @is_sound(), @changes_only(old self, saved.reader)
   claim if result {
     @readers.has(saved.reader) and not (old @readers).has(saved.reader)
   }
@@ -192,7 +192,8 @@ fn Workspace.load_reader(edit self, take saved: SavedReader<Reader>) -> Bool {
   (floor, upgraded) = upgrade_folder_marks(folder_marks, @revision)
   marks = Marks.of(floor, dated_marks + upgraded, item_marks) else return false
   proof is_by_if_each_is(marks, @revision)
-  @readers[reader] = Member { marks, muted }
+  schedule = Schedule.after_load(marks)
+  @readers[reader] = Member { marks, schedule, muted }
   true
 }
 

@@ -12,11 +12,12 @@ import ./core/audience { Audience, Walk }
 import ./core/history { History }
 import ./core/item { Half, Item, Slot, Stamp, View, trim_keeps_parent, trim_keeps_seen }
 import ./core/marks {
-  FolderMark, Marks, Occasion, Finding, change_keeps_mark, forgetting_keeps_mark, has_finding,
+  Finding, FolderMark, Marks, change_keeps_mark, forgetting_keeps_mark, has_finding,
   is_by_if_each_is, is_likeness, is_outline, loading_keeps_mark, mark_is_by, pruning_keeps_mark,
   findings_are_counted, was_beneath,
 }
 import ./core/roll_up { is_beneath, roll_up }
+import ./core/schedule { MarksOnFolder, Occasion, Schedule, SpareTidy }
 import ./core/tree {
   LastMoves, Past, Stay, Tree, add_stay, ends_before, holds_branch, in_any_passes_down,
   in_is_transitive, in_through_parent, is_in_root, nothing_is_later, passes_down, past_parent,
@@ -58,7 +59,7 @@ Refusal is Shown {
   fn text(self) -> Text { @message }
 }
 
-data Member { marks: Marks, muted: Set<Slot> = Set() }
+data Member { marks: Marks, schedule: Schedule, muted: Set<Slot> = Set() }
 
 // A tree of items, any of which can be a folder for others. You choose the types that name items
 // and readers, and the type of what an item holds.
@@ -73,9 +74,7 @@ pub type Workspace<Id: Key + Copy + Owned, Reader: Key + Copy + Owned, Value: Eq
   slots: Map<Id, Slot>,
   past_holders: Map<Id, List<Holder>>,  // For each id that has changed hands, earliest first.
   readers: Map<Reader, Member>,
-  // A load costs more than tidying one reader's marks, so it pays for that once. A program that
-  // loads its workspace for each visit would otherwise never tidy beside a large backlog.
-  has_spare_tidy: Bool = false,
+  spare_tidy: SpareTidy,
 }
   // A new or loaded workspace is sound too, so a claim that starts with `is_sound` always applies.
   claim every pub method {
@@ -98,6 +97,7 @@ pub fn Workspace.new() -> Workspace<Id, Reader, Value> {
     slots: Map(),
     past_holders: Map(),
     readers: Map(),
+    spare_tidy: SpareTidy.new(),
   }
 }
 
@@ -254,7 +254,8 @@ pub fn Workspace.add_reader(edit self, reader: Reader, is_all_new: Bool = false)
 
   proof nothing_is_later(@tree)
   if not @readers.has(reader) {
-    @readers[reader] = Member { marks: Marks.new(if is_all_new { 0 } else { @revision }) }
+    marks = Marks.new(if is_all_new { 0 } else { @revision })
+    @readers[reader] = Member { marks, schedule: Schedule.new() }
   }
 }
 
@@ -269,7 +270,7 @@ pub fn Workspace.remove_reader(edit self, reader: Reader) {
 pub fn Workspace.mark_read(edit self, reader: Reader, item: Id, shown: Revision) fails Refusal {
   claim succeeds == (old self).can_visit(reader, item, shown)
   claim if fails { identical(self, old self) }
-  claim @changes_only(old self, reader), @keeps_mutes(old self, reader)
+  claim @changes_only_marks(old self, reader)
   claim if succeeds and (old self).is_sound() {
     @is_sound() and @is_visit(old self, reader, shown, slot => @had_id(slot, item, shown))
   }
@@ -296,7 +297,7 @@ pub fn Workspace.mark_read(edit self, reader: Reader, item: Id, shown: Revision)
   }
 
   proof nothing_is_later(@tree)
-  @end_visit(reader)
+  @tidy_if_due(reader, :item_visit)
 }
 
 // Records that a reader was shown everything that was beneath a folder at the revision `shown`, or
@@ -306,7 +307,7 @@ pub fn Workspace.mark_folder_read(edit self, reader: Reader, folder: Id?, shown:
     fails Refusal {
   claim succeeds == (old self).can_visit(reader, folder, shown)
   claim if fails { identical(self, old self) }
-  claim @changes_only(old self, reader), @keeps_mutes(old self, reader)
+  claim @changes_only_marks(old self, reader)
   claim if succeeds and (old self).is_sound() {
     @is_sound() and @is_visit(old self, reader, shown, slot => @was_shown_in(slot, folder, shown))
   }
@@ -322,12 +323,14 @@ pub fn Workspace.mark_folder_read(edit self, reader: Reader, folder: Id?, shown:
   @check_shown(shown)
   edit member = @readers.get(reader) else fail Refusal.no_such_reader
   top = visited else return
+  before = member.marks.count_on(top)
   member.marks.read_folder(@tree, top, shown)
+  after = member.marks.count_on(top)
   prove if (old self).is_sound() {
     @is_sound() and @is_visit(old self, reader, shown, slot => was_beneath(@tree, slot, top, shown))
   }
 
-  @end_visit(reader)
+  @tidy_if_due(reader, :folder_visit(MarksOnFolder { before, after }))
   proof nothing_is_later(@tree)
   prove every slot: Slot {
     not @tree.has(slot) or @tree.was_in(slot, top, @tree.now()) == @tree.is_in(slot, top)
@@ -509,7 +512,7 @@ fn Workspace.survey(self, reader: Reader, top: Slot) -> List<Finding> {
   claim if succeeds { result.is_empty() or is_outline(result, @tree, top) }
   claim if succeeds and @is_sound() { @finds_badges(result, reader, top) }
 
-  Member { marks, muted } = @member(reader)
+  Member { marks, muted, .. } = @member(reader)
   if @tree.is_within_any(top, muted) {
     prove every slot: Slot { not @tree.is_in(slot, top) or @tree.is_in_any(slot, muted) } by {
       in_any_passes_down(@tree, slot, top, muted)
@@ -521,15 +524,9 @@ fn Workspace.survey(self, reader: Reader, top: Slot) -> List<Finding> {
   marks.survey(@tree, top, muted)
 }
 
-inline fn Workspace.end_visit(edit self, reader: Reader) {
-  is_paid_for = @has_spare_tidy and @readers[reader].marks.are_many()
-  if is_paid_for { @has_spare_tidy = false }
-  @tidy_if_due(reader, if is_paid_for { :paid_for } else { :visit })
-}
-
 fn Workspace.tidy_if_due(edit self, reader: Reader, occasion: Occasion) {
-  claim @changes_only(old self, reader), @keeps_mutes(old self, reader)
-  claim @has_spare_tidy == old @has_spare_tidy
+  claim @changes_only_marks(old self, reader)
+  claim if occasion is :forgetting { @changes_only(old self, reader) }
   claim if (old self).is_sound() {
     @is_sound()
       and every slot: Slot { @knows_as_at(reader, slot, (old self).mark_of(reader, slot)) }
@@ -539,7 +536,10 @@ fn Workspace.tidy_if_due(edit self, reader: Reader, occasion: Occasion) {
     is_likeness(@tree, (slot, a, b) => @items[slot].shows_the_same(reader, a, b))
   }
 
-  @readers[reader].marks.tidy_if_due(
+  edit member = @readers[reader]
+  member.schedule.tidy_if_due(
+    edit member.marks,
+    edit @spare_tidy,
     @tree,
     occasion,
     (slot, a, b) => @items[slot].shows_the_same(reader, a, b),

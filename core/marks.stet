@@ -6,10 +6,9 @@
 // behind them.
 //
 // This file stores the marks, and each part has one job that uses them.
-part search, survey, visits, branches, tidy, schedule
+part search, survey, visits, branches, tidy
 part proofs/cover, proofs/survey, proofs/visits, proofs/rewriting, proofs/thinning
 
-import random
 import ./history { Revision }
 import ./item { Slot }
 import ./tree {
@@ -31,7 +30,6 @@ pub type Marks {
   // Each list is in order of `as_of`, which is always after the floor.
   pub readonly folders: Folders,
   pub readonly items: Map<Slot, Revision>,  // Each is for the slot alone.
-  schedule: Schedule = Schedule {},
 }
   claim are_sound(@folders)
 
@@ -45,8 +43,7 @@ pub fn Marks.of(floor: Revision, folders: [FolderMark], take items: Map<Slot, Re
       and every mark: FolderMark { marks.has(mark) == folders.has(mark) }
   }
 
-  schedule = Schedule.after_load(folders.size + items.size)
-  var marks = Marks { floor, folders: Map(), items, schedule }
+  var marks = Marks { floor, folders: Map(), items }
   for mark in folders {
     previous = marks.folders.get(mark.folder)?.last()?.as_of else floor
     if mark.as_of <= previous or mark.as_of < mark.mark { return none }
@@ -61,6 +58,8 @@ pub fn Marks.count(self) -> Int {
   for _, marks in @folders { count += marks.size }
   count
 }
+
+pub fn Marks.count_on(self, folder: Slot) -> Int { @folders.get(folder)?.size else 0 }
 
 // Returns all of the folders' marks, which are the ones that have an `as_of`.
 pub fn Marks.dated_marks(self) -> List<FolderMark> {

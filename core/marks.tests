@@ -43,7 +43,11 @@ test "tidying never changes what's been seen, and never adds marks" {
   var rng = random.new(each(0..500))
   Drawn { tree, changes, marks: before } = draw(edit rng)
   var after = copy before
-  after.tidy(tree, (slot, a, b) => covered(changes[slot], a) == covered(changes[slot], b))
+  _ = after.tidy(
+    tree,
+    may_leave_out: each(true, false),
+    (slot, a, b) => covered(changes[slot], a) == covered(changes[slot], b),
+  )
   expect after.count() <= before.count()
   for slot, revisions in changes {
     expect covered(revisions, after.mark(tree, slot)) == covered(revisions, before.mark(tree, slot))

@@ -1,4 +1,5 @@
-// Decides when a reader's marks are tidied. Nothing here affects what they've seen.
+// Decides when a reader's marks are tidied. The workspace only says what has happened, and nothing
+// here affects what anyone has seen.
 //
 // A tidy looks at the reader's whole backlog, so after one, the next waits for enough visits to pay
 // for that. But a backlog can go at a stroke, and by calls that never touch the marks. So a few of
@@ -6,8 +7,12 @@
 // that in whatever order the backlog is read, most of it has typically gone by then.
 //
 // None of that is saved. So after a load, a visit first takes a short look at the backlog, and puts
-// the tidy off if it's large.
-part of marks
+// the tidy off if it's large, unless it can use the load's spare tidy.
+import random
+import ./history { Revision }
+import ./item { Slot }
+import ./marks { Finding, Marks, is_behind, is_likeness, shows_as_itself }
+import ./tree { Tree }
 
 const items_per_visit = 4
 const min_visits_between_tidies = 16
@@ -21,149 +26,150 @@ const few_marks = 16
 
 const watched_count = 4
 
-data Schedule {
+// One reader's wait for their next tidy.
+pub type Schedule {
   visits_since_tidy: Int = 0,
   visits_left: Int = min_visits_between_tidies,
   extra_marks_left: Int = min_visits_between_tidies,
   watched: List<Slot> = [],  // Items that the reader was behind on when the wait began.
-  is_guess: Bool = false,    // The marks haven't been tidied since they were loaded.
+  is_untidied_since_load: Bool = false,
 }
 
-fn Schedule.after_load(mark_count: Int) -> Schedule {
+pub fn Schedule.new() -> Schedule { Schedule {} }
+
+pub fn Schedule.after_load(marks: Marks) -> Schedule {
+  exception_count = marks.count() - 1
   Schedule {
     visits_left: 0,
-    extra_marks_left: min_visits_between_tidies + mark_count,
-    is_guess: true,
+    extra_marks_left: min_visits_between_tidies + exception_count,
+    is_untidied_since_load: true,
   }
 }
 
-// What has just happened, which may make a tidy due. One that's `paid_for` is made at any cost.
-pub type Occasion = visit | forgetting | paid_for
+// A load costs more than tidying one reader's marks, so it pays for one tidy, which goes to the
+// first visitor who has many. A program that loads its workspace for each visit would otherwise
+// never tidy beside a large backlog.
+pub type SpareTidy { is_available: Bool }
+
+pub fn SpareTidy.new() -> SpareTidy { SpareTidy { is_available: false } }
+
+pub fn SpareTidy.after_load() -> SpareTidy { SpareTidy { is_available: true } }
+
+// What has just happened, which may make a tidy due.
+pub type Occasion = item_visit | folder_visit(MarksOnFolder) | forgetting
+
+// How many marks a folder itself had before a visit, and has after it.
+pub data MarksOnFolder { before: Int, after: Int }
 
 // Tidies often enough to keep the marks small, and seldom enough to cost a visit only a few steps
 // on average.
-pub fn Marks.tidy_if_due(
+pub fn Schedule.tidy_if_due(
   edit self,
+  edit marks: Marks,
+  edit spare: SpareTidy,
   tree: Tree,
   occasion: Occasion,
   show_the_same: fn(Slot, Revision, Revision) -> Bool,
 ) {
-  spec applies = (old self).is_by(tree.now()) and is_likeness(tree, show_the_same)
+  spec applies = (old marks).is_by(tree.now()) and is_likeness(tree, show_the_same)
 
-  claim if applies { @shows_as(old self, tree, show_the_same) }
+  claim if applies { marks.shows_as(old marks, tree, show_the_same) }
+  claim if occasion is :forgetting { identical(spare, old spare) }
 
   is_due = match occasion {
-    :visit => @count_visit(tree, show_the_same)
-    :forgetting => @is_worth_tidying(tree, show_the_same)
-    :paid_for => true
+    :item_visit | :folder_visit(_) => {
+      @count_visit(occasion)
+      spare.spend_on(marks) or @update_wait(marks, tree, show_the_same)
+    }
+    :forgetting => @is_worth_tidying(marks, tree, show_the_same)
   }
 
-  proof same_folders_inherit_the_same(old self, self, tree)
-  proof if applies { shows_as_itself(self, tree, show_the_same) }
-  if is_due { @tidy(tree, show_the_same) }
+  proof if applies { shows_as_itself(marks, tree, show_the_same) }
+  if not is_due { return }
+
+  // Leaving a branch out makes the marks depend on its moves, which isn't worth it if they're few.
+  findings = marks.tidy(tree, may_leave_out: are_many(marks), show_the_same)
+  self = Schedule.after_tidy(marks, tree, findings, show_the_same)
 }
 
-pub fn Marks.are_many(self) -> Bool { @count() > few_marks }
+fn are_many(marks: Marks) -> Bool { marks.count() > few_marks }
 
-// Returns whether a tidy is due.
-fn Marks.count_visit(
-  edit self,
-  tree: Tree,
-  show_the_same: fn(Slot, Revision, Revision) -> Bool,
-) -> Bool {
-  claim identical(self, Marks { ..old self, schedule: @schedule })
+// This is a rougher `are_many`, which leaves out the floor and a folder's extra marks. Counting
+// those takes a step for each marked folder, which is too slow to do at every visit.
+fn are_on_many_slots(marks: Marks) -> Bool { marks.items.size + marks.folders.size > few_marks }
 
-  @schedule.visits_since_tidy += 1
-  @schedule.visits_left -= 1
-  if @schedule.extra_marks_left <= 0 { return true }
-  if @schedule.visits_left >= 0 and not @has_read_watched(tree, show_the_same) { return false }
-  if not @schedule.is_guess { return true }
-
-  limit = @backlog_limit()
-  backlog = @backlog(tree, limit, show_the_same)
-  if backlog.size < limit { return true }
-  @schedule.visits_left = limit / items_per_visit
-  @schedule.watched = some_of(tree, backlog, watched_count)
-  false
-}
-
-// Stops watching the items that have been read, and returns true as the last of them goes.
-fn Marks.has_read_watched(
-  edit self,
-  tree: Tree,
-  show_the_same: fn(Slot, Revision, Revision) -> Bool,
-) -> Bool {
-  claim identical(self, Marks { ..old self, schedule: @schedule })
-
-  if @items.size + @folders.size <= few_marks or @schedule.watched.is_empty() { return false }
-  while @schedule.watched.last() is some(slot) {
-    if tree.has(slot) and is_behind(tree, slot, @mark(tree, slot), show_the_same) { return false }
-    _ = @schedule.watched.pop()
-  }
-
+// Returns whether it was spent.
+fn SpareTidy.spend_on(edit self, marks: Marks) -> Bool {
+  if not (@is_available and are_many(marks)) { return false }
+  @is_available = false
   true
 }
 
-// Whether the reader would know more of an item if they opened it now. It may have no badge.
-fn is_behind(
-  tree: Tree,
-  slot: Slot,
-  mark: Revision,
-  show_the_same: fn(Slot, Revision, Revision) -> Bool,
-) -> Bool {
-  slot != root and not show_the_same(slot, mark, tree.revision())
+fn Schedule.count_visit(edit self, occasion: Occasion) {
+  @visits_since_tidy += 1
+  @visits_left -= 1
+  if occasion is :folder_visit(counts) and counts.after > max(counts.before, 1) {
+    @extra_marks_left -= 1
+  }
 }
 
-fn Marks.is_worth_tidying(
-  self,
+// Returns true if the wait is over. After a load, a large backlog begins another wait instead.
+fn Schedule.update_wait(
+  edit self,
+  marks: Marks,
   tree: Tree,
   show_the_same: fn(Slot, Revision, Revision) -> Bool,
 ) -> Bool {
-  is_tidy = @schedule.visits_since_tidy == 0 and not @schedule.is_guess
-  if is_tidy or not @are_many() { return false }
-  limit = @backlog_limit()
-  @backlog(tree, limit, show_the_same).size < limit
+  if @extra_marks_left <= 0 { return true }
+  if @visits_left >= 0 {
+    if not are_on_many_slots(marks) or @watched.is_empty() { return false }
+    @stop_watching_read(marks, tree, show_the_same)
+    if not @watched.is_empty() { return false }
+  }
+
+  if not @is_untidied_since_load { return true }
+  limit = @backlog_limit(marks)
+  backlog = marks.backlog(tree, limit, show_the_same)
+  if backlog.size < limit { return true }
+  @visits_left = limit / items_per_visit
+  @watched = some_of(tree, backlog, watched_count)
+  false
+}
+
+// Drops watched items until it comes to one that the reader is still behind on.
+fn Schedule.stop_watching_read(
+  edit self,
+  marks: Marks,
+  tree: Tree,
+  show_the_same: fn(Slot, Revision, Revision) -> Bool,
+) {
+  while @watched.last() is some(slot) {
+    if tree.has(slot) and is_behind(tree, slot, marks.mark(tree, slot), show_the_same) { return }
+    _ = @watched.pop()
+  }
+}
+
+fn Schedule.is_worth_tidying(
+  self,
+  marks: Marks,
+  tree: Tree,
+  show_the_same: fn(Slot, Revision, Revision) -> Bool,
+) -> Bool {
+  is_tidy = @visits_since_tidy == 0 and not @is_untidied_since_load
+  if is_tidy or not are_many(marks) { return false }
+  limit = @backlog_limit(marks)
+  marks.backlog(tree, limit, show_the_same).size < limit
 }
 
 // A tidy of a smaller backlog has been paid for by the visits, or else will halve the marks, since
 // it needn't leave more than one for each item.
-fn Marks.backlog_limit(self) -> Int {
-  items_per_visit * (min_visits_between_tidies + @schedule.visits_since_tidy) + @count() / 2
+fn Schedule.backlog_limit(self, marks: Marks) -> Int {
+  items_per_visit * (min_visits_between_tidies + @visits_since_tidy) + marks.count() / 2
 }
 
-// Returns the items that the reader is behind on. Unlike a survey, it stops once it has `limit`.
-fn Marks.backlog(
-  self,
-  tree: Tree,
-  limit: Int,
-  show_the_same: fn(Slot, Revision, Revision) -> Bool,
-) -> List<Slot> {
-  // A mark that's behind can be in a branch that hasn't changed, so the search starts from each.
-  var behind = @items.keys().filter(slot => is_behind(tree, slot, @items[slot], show_the_same))
-  tops = [root] + @folders.keys().filter(folder => folder != root and tree.has(folder))
-  var folders = tops.map(folder => (folder, @beneath(tree, folder)))
-  while folders.pop() is some((folder, beneath)) {
-    var next = tree.newest_child(folder)
-    while next is some(slot) and tree.latest(slot) > beneath.mark {
-      invariant next is none or tree.above(next else root) == folder
-
-      if behind.size >= limit { return behind }
-      inherited = @passed_down(tree, folder, beneath, slot)
-      if not @items.has(slot) and is_behind(tree, slot, inherited.mark, show_the_same) {
-        behind.push(slot)
-      }
-
-      if tree.has_children(slot) and not @folders.has(slot) { folders.push((slot, inherited)) }
-      next = tree.older_sibling(slot)
-    }
-  }
-
-  behind
-}
-
-// `findings` is the survey that a tidy began with.
-fn Marks.next_schedule(
-  self,
+// `findings` is the survey that the tidy began with.
+fn Schedule.after_tidy(
+  marks: Marks,
   tree: Tree,
   findings: [Finding],
   show_the_same: fn(Slot, Revision, Revision) -> Bool,
@@ -174,7 +180,7 @@ fn Marks.next_schedule(
 
   // If most of it had been read, the next tidy may have far less to look at.
   if watched.size < watched_count {
-    left = @survey_all(tree)
+    left = marks.survey_all(tree)
     size = left.size
     behind = left.filter(finding => is_behind(tree, finding.slot, finding.mark, show_the_same))
     watched = some_of(tree, behind, watched_count)
@@ -182,7 +188,7 @@ fn Marks.next_schedule(
 
   Schedule {
     visits_left: min_visits_between_tidies + size / items_per_visit,
-    extra_marks_left: min_visits_between_tidies + @count() + size / items_per_extra_mark,
+    extra_marks_left: min_visits_between_tidies + marks.count() + size / items_per_extra_mark,
     watched: watched.first_items(watched_count).map(finding => finding.slot),
   }
 }

@@ -51,7 +51,7 @@ pub fn Marks.survey(self, tree: Tree, top: Slot, skipped: Set<Slot>) -> List<Fin
   findings
 }
 
-fn Marks.survey_all(self, tree: Tree) -> List<Finding> {
+pub fn Marks.survey_all(self, tree: Tree) -> List<Finding> {
   claim is_outline(result, tree, root), if @is_by(tree.now()) { @is_full_survey(result, tree) }
 
   prove every slot: Slot { tree.above(slot) is none or tree.is_in(slot, root) } by {
@@ -209,4 +209,44 @@ inline fn lay_trail(edit trails: Trails, edit passed: Set<Slot>, tree: Tree, slo
     trails.get_or_insert(parent, []).push(at)
     at = parent
   }
+}
+
+// Returns the items that the reader is behind on. Unlike a survey, it stops once it has `limit`.
+pub fn Marks.backlog(
+  self,
+  tree: Tree,
+  limit: Int,
+  show_the_same: fn(Slot, Revision, Revision) -> Bool,
+) -> List<Slot> {
+  // A mark that's behind can be in a branch that hasn't changed, so the search starts from each.
+  var behind = @items.keys().filter(slot => is_behind(tree, slot, @items[slot], show_the_same))
+  tops = [root] + @folders.keys().filter(folder => folder != root and tree.has(folder))
+  var folders = tops.map(folder => (folder, @beneath(tree, folder)))
+  while folders.pop() is some((folder, beneath)) {
+    var next = tree.newest_child(folder)
+    while next is some(slot) and tree.latest(slot) > beneath.mark {
+      invariant next is none or tree.above(next else root) == folder
+
+      if behind.size >= limit { return behind }
+      inherited = @passed_down(tree, folder, beneath, slot)
+      if not @items.has(slot) and is_behind(tree, slot, inherited.mark, show_the_same) {
+        behind.push(slot)
+      }
+
+      if tree.has_children(slot) and not @folders.has(slot) { folders.push((slot, inherited)) }
+      next = tree.older_sibling(slot)
+    }
+  }
+
+  behind
+}
+
+// Whether the reader would know more of an item if they opened it now. It may have no badge.
+pub fn is_behind(
+  tree: Tree,
+  slot: Slot,
+  mark: Revision,
+  show_the_same: fn(Slot, Revision, Revision) -> Bool,
+) -> Bool {
+  slot != root and not show_the_same(slot, mark, tree.revision())
 }

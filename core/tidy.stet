@@ -26,7 +26,14 @@ data Use { folder: Int, item: Int?, mark: FolderMark }
 const above_moved_folder = 8 * one_mark
 
 // `show_the_same` says whether the reader would know the same of an item with either of two marks.
-fn Marks.tidy(edit self, tree: Tree, show_the_same: fn(Slot, Revision, Revision) -> Bool) {
+// Unless `may_leave_out`, the marks stay as they are if the new ones would leave a branch out of a
+// folder's. Returns the survey that it began with.
+pub fn Marks.tidy(
+  edit self,
+  tree: Tree,
+  may_leave_out: Bool,
+  show_the_same: fn(Slot, Revision, Revision) -> Bool,
+) -> List<Finding> {
   spec applies = (old self).is_by(tree.now()) and is_likeness(tree, show_the_same)
 
   claim if applies { @shows_as(old self, tree, show_the_same) }
@@ -41,11 +48,8 @@ fn Marks.tidy(edit self, tree: Tree, show_the_same: fn(Slot, Revision, Revision)
   }
 
   // A share of an older mark is only saved if its other uses end too, so the costs can mislead.
-  // Leaving a branch out makes the marks depend on its moves, which isn't worth it if they're few.
-  if tidied.count() <= @count() and (@are_many() or not tidied.leaves_any_out()) { self = tidied }
-  spec chosen = self
-  @schedule = @next_schedule(tree, findings, show_the_same)
-  proof same_folders_inherit_the_same(chosen, self, tree)
+  if tidied.count() <= @count() and (may_leave_out or not tidied.leaves_any_out()) { self = tidied }
+  findings
 }
 
 fn Marks.leaves_any_out(self) -> Bool { @dated_marks().any(mark => mark.mark < mark.as_of) }

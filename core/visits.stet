@@ -74,8 +74,6 @@ fn Marks.mark_folder(edit self, tree: Tree, folder: Slot, shown: Revision) {
     }
   }
 
-  had = @folders.get(folder)?.size else 0
-
   // An earlier mark has to stay if something that it covers may have left the folder.
   since = min(tree.last_exit(folder), shown)
   @retain_folder_marks(mark => {
@@ -96,7 +94,6 @@ fn Marks.mark_folder(edit self, tree: Tree, folder: Slot, shown: Revision) {
     @floor = max(@floor, shown)
   } else if not @has_read(tree, folder, shown) {
     @insert(FolderMark { folder, as_of: shown, mark: shown })
-    if @folders[folder].size > max(had, 1) { @schedule.extra_marks_left -= 1 }
     proof nearest_through_parent(self, tree, folder, shown)
     prove @is_whole(tree, folder, shown, shown)
     prove not applies or @covers_folder(tree, folder, shown) by {

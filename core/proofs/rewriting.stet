@@ -47,7 +47,7 @@ pub spec fn Marks.shows_as(
   }
 }
 
-proof fn shows_as_itself(marks: Marks, tree: Tree, same: fn(Slot, Revision, Revision) -> Bool) {
+pub proof fn shows_as_itself(marks: Marks, tree: Tree, same: fn(Slot, Revision, Revision) -> Bool) {
   require is_likeness(tree, same)
   claim every slot: Slot, mark: Revision { tree.above(slot) is none or same(slot, mark, mark) }
 }
