@@ -89,7 +89,7 @@ pub fn Marks.revisions(self, last: LastMoves) -> List<Revision> {
 }
 
 // Returns the mark that a folder itself has as of a revision.
-fn Marks.mark_as_of(self, folder: Slot, as_of: Revision) -> Revision? {
+inline fn Marks.mark_as_of(self, folder: Slot, as_of: Revision) -> Revision? {
   claim result == @own(folder, as_of)
 
   marks = try @folders.get(folder)
