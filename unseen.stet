@@ -132,11 +132,13 @@ pub fn Workspace.add(edit self, author: Reader, item: Id, folder: Id?, take valu
     if @tree.is_within(parent, slot) { panic("nothing is left beneath a removed item") }
     @tree.move(slot, parent, @revision)
     @items[slot].restore(stamp, parent, value)
+    prove if (old self).is_sound() { @is_item_change_by(old self, author, slot) }
   } else {
     slot = @tree.add(parent, @revision)
     @items[slot] = Item.new(stamp, parent, value)
     @ids[slot] = item
     @slots[item] = slot
+    prove if (old self).is_sound() { @is_item_change_by(old self, author, slot) }
   }
 
   proof if (old self).is_sound() {
