@@ -21,7 +21,6 @@
 - My edit clears the badge from someone else's earlier edit, and from an item that's new to me. Moving a new item doesn't, since I haven't seen what it holds.
 - Removing an item clears my badge for it, even if I never saw someone else's edit.
 - An item counts only in the folders that it's in now, and not in one that it was moved out of. A removed item counts in the folder that it was removed from, for each reader who had seen it, until they're shown that it's gone.
-- A mute outlasts its item's removal, and applies if the item comes back. So the item isn't forgotten, and its id stays in use, until everyone who muted it has unmuted it or left.
 - If a visit that's reported late showed a value that has since been reversed, I'm told of the reversal, unless a newer visit has covered it.
 - Items that were removed together come in no set order in the list of changes.
 - A removed item's id can be visited, muted and asked about until it's forgotten, and is then refused like one that never existed.
