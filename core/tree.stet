@@ -255,11 +255,6 @@ pub fn Tree.move(edit self, slot: Slot, parent: Slot, revision: Revision) {
 
   prove has_sound_past(@nodes, @past)
   prove has_known_parents(@nodes, @past)
-  prove every other: Slot {
-    not is_known_in(@nodes, @past, other, revision) or @nodes.has(other)
-  } by {
-    prove has_sound_stays(old @nodes, other, stays_in(old @past, other))
-  }
 
   proof move_is_sound(shape_of(old @nodes, old @past), shape_of(@nodes, @past), slot, revision)
 }
